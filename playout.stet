@@ -1,0 +1,1 @@
+// Keeps a channel's running order, for a playout daemon in C.
