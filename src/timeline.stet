@@ -1,0 +1,68 @@
+// A stretch of air time in which every frame has exactly one source.
+
+must only panic explicitly
+
+// Every plan runs up to this frame, which is over 100,000 years in at 60 frames a second.
+export const end_of_time = 1 << 48
+
+// A frame's number on the daemon's clock, or a count of frames.
+pub type Frame = Int where 0 <= it <= end_of_time
+pub type Length = Int where 1 <= it <= end_of_time
+
+// The daemon's own number for one entry in the running order.
+pub type ItemId = Int
+
+// The daemon's own number for a clip or a live feed. Several items may share one.
+pub type MediaId = Int
+
+// What viewers see. The holding picture is always ready, and can last for any time.
+pub type Source = holding | item(ItemId) | filler(MediaId)
+
+// The source is on air from `start` up to, but not including, `end`.
+pub data Slot { start: Frame, end: Frame, source: Source }
+
+pub type Timeline {
+  pub readonly start: Frame,
+  pub readonly end: Frame,
+  pub readonly slots: List<Slot>,
+}
+  claim tiles(@slots, @start, @end)
+
+// The slots cover the frames from `start` up to `end`, with no gap and no overlap.
+pub spec fn tiles(slots: [Slot], start: Int, end: Int) -> Bool {
+  if slots.size == 0 { return start == end }
+  slots[0].start == start
+    and slots[slots.size - 1].end == end
+    and (every slot in slots { start <= slot.start < slot.end <= end })
+    and (every i in 1..slots.size { slots[i - 1].end == slots[i].start })
+}
+
+pub fn Timeline.new(start: Frame) -> Timeline { Timeline { start, end: start, slots: [] } }
+
+// Puts the source on air from the timeline's end up to `end`.
+pub fn Timeline.add(edit self, source: Source, end: Frame) {
+  require end > @end
+
+  @slots.push(Slot { start: @end, end, source })
+  @end = end
+}
+
+// Shows the holding picture up to `end`, if the timeline stops short of it.
+pub fn Timeline.hold_until(edit self, end: Frame) {
+  if end <= @end { return }
+
+  if edit @slots.last() is some(last) and last.source is :holding {
+    last.end = end
+    @end = end
+  } else {
+    @add(:holding, end)
+  }
+}
+
+// Forgets the frames before `frame`, which is within the first slot or at its end.
+pub fn Timeline.skip_to(edit self, frame: Frame) {
+  require @slots.size > 0 and @start <= frame <= @slots[0].end
+
+  if frame == @slots[0].end { _ = @slots.remove(0) } else { @slots[0].start = frame }
+  @start = frame
+}
