@@ -1,0 +1,56 @@
+fn whole(length: Length) -> Filler { Filler { media: 0, length, shortest: length } }
+
+fn flexible(shortest: Length, length: Length) -> Filler { Filler { media: 0, length, shortest } }
+
+test "an exact fit is found where taking the longest first would miss it" {
+  expect choose([whole(700), whole(450), whole(375), whole(100)], 825) == [0, 450, 375, 0]
+}
+
+test "of two exact fits, the one with the earlier fillers is used" {
+  expect choose([whole(60), whole(40), whole(100)], 100) == [60, 40, 0]
+}
+
+test "a filler is shortened to fit, but only as far as it permits" {
+  expect choose([whole(500), flexible(200, 900)], 800) == [0, 800]
+  expect choose([whole(500), flexible(200, 900)], 1000) == [500, 500]
+  expect choose([whole(500), flexible(200, 900)], 199) == [0, 0]
+}
+
+test "the first filler can be required, even at the cost of an exact fit" {
+  expect choose([whole(60), whole(100)], 100, needs_first: true) == [60, 0]
+  expect choose([whole(101), whole(100)], 100, needs_first: true) == [0, 0]
+}
+
+test "a gap that's too long to search still ends in an exact fit" {
+  fillers = [whole(1 << 41), whole(1 << 40), whole(70), whole(50), whole(30)]
+  expect choose(fillers, (1 << 40) + 80) == [0, 1 << 40, 0, 50, 30]
+  expect choose([whole(1), whole(longest_search)], longest_search) == [0, longest_search]
+}
+
+// Returns the most of the gap that can be filled, by trying every set of fillers.
+fn best_total(fillers: [Filler], gap: Int, needs_first: Bool) -> Int {
+  var best = 0
+  for set in 0..(1 << fillers.size) {
+    var least = 0, most = 0
+    for i, filler in fillers {
+      if (set >> i) & 1 == 1 {
+        (least, most) = (least + filler.shortest, most + filler.length)
+      }
+    }
+
+    if least <= gap and (set % 2 == 1 or not needs_first) { best = max(best, min(most, gap)) }
+  }
+
+  best
+}
+
+type TestGap = Int where 0 <= it <= 900
+
+test "no other choice fills more of the gap" (sizes: [(u8, u8?)], gap: TestGap, needs_first: Bool) {
+  fillers = sizes.first_items(8)
+    .map(((least, more)) => { flexible(Int(least) + 1, Int(least) + 1 + Int(more else 0)) })
+
+  frames = choose(fillers, gap, needs_first)
+  expect frames.sum() == best_total(fillers, gap, needs_first)
+  if needs_first and frames.sum() > 0 { expect frames[0] > 0 }
+}
