@@ -19,6 +19,9 @@ pub data Need {
   priority: u8 = 0,
 } where least <= want
 
+// The need of an item that can't air.
+pub const nothing = Need { is_program: false, want: 0, least: 0 }
+
 // Returns the frames that each item gets out of `room`, with 0 for one that's dropped.
 pub fn share(needs: [Need], room: Frame) -> List<Frame> {
   claim is_permitted(needs, result) and result.sum() <= room
@@ -28,6 +31,9 @@ pub fn share(needs: [Need], room: Frame) -> List<Frame> {
 
   // No program is cut if the programs alone would fit.
   claim if needs.sum(need => program_frames(need)) <= room { keeps_programs_whole(needs, result) }
+
+  // A program that must air does, if it's first and there's any room at all.
+  claim if needs.size > 0 and insists(needs[0]) and room > 0 { result[0] > 0 }
 
   var left = room
   for i, need in needs {
@@ -48,6 +54,7 @@ fn program_frames(need: Need) -> Frame {
 fn cut_programs(needs: [Need], room: Frame) -> List<Frame> {
   claim is_permitted(needs, result) and result.sum() <= room
   claim drops_optional_items(needs, result)
+  claim if needs.size > 0 and insists(needs[0]) and room > 0 { result[0] > 0 }
 
   var frames = List.filled(needs.size, Frame(0)), left = room
 
@@ -55,6 +62,7 @@ fn cut_programs(needs: [Need], room: Frame) -> List<Frame> {
   for i, need in needs {
     invariant is_permitted(needs, frames) and drops_optional_items(needs, frames)
     invariant left >= 0 and frames.sum() + left <= room
+    invariant if i == 0 { left == room } else if insists(needs[0]) and room > 0 { frames[0] > 0 }
 
     if need.is_program and (need.least <= left or need.must_air) {
       frames[i] = min(need.least, left)
@@ -67,6 +75,7 @@ fn cut_programs(needs: [Need], room: Frame) -> List<Frame> {
   for i, need in needs {
     invariant is_permitted(needs, frames) and drops_optional_items(needs, frames)
     invariant left >= 0 and frames.sum() + left <= room
+    invariant if needs.size > 0 and insists(needs[0]) and room > 0 { frames[0] > 0 }
 
     if need.is_program and need.least <= frames[i] < need.want {
       extra = min(need.want - frames[i], left)
@@ -116,3 +125,5 @@ spec fn keeps_programs_whole(needs: [Need], frames: [Frame]) -> Bool {
 spec fn drops_optional_items(needs: [Need], frames: [Frame]) -> Bool {
   frames.size == needs.size and every i, need in needs { need.is_program or frames[i] == 0 }
 }
+
+pub spec fn insists(need: Need) -> Bool { need.is_program and need.must_air and need.least > 0 }

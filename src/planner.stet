@@ -1,0 +1,181 @@
+// Lays the running order out in time. A *block* is the items from one fixed start up to the next,
+// and each block is planned by itself.
+
+must only panic explicitly
+
+import ./sharing { Need }
+import ./timeline { Frame, Slot, Source, Timeline, end_of_time }
+
+// An item that wants air time, or the rest of what's on air.
+pub data Request {
+  source: Source,
+  need: Need,
+  fixed_start: Frame? = none,
+
+  // The first frame at which the daemon could switch to it.
+  ready: Frame = 0,
+}
+
+pub data Situation {
+  now: Frame,
+  requests: List<Request>,
+
+  // The holding picture is already up, so waiting for an optional item doesn't bring it on.
+  is_holding: Bool = false,
+}
+
+// The fixed starts are in order and still to come, and each of them is asked for as one that must
+// air.
+pub spec fn is_plannable(requests: [Request], now: Int) -> Bool {
+  every i, request in requests {
+    if request.fixed_start is some(start) {
+      now <= start < end_of_time
+        and (request.need.want == 0 or sharing.insists(request.need))
+        and every j in 0..i {
+          if requests[j].fixed_start is some(earlier) { earlier < start }
+        }
+    }
+  }
+}
+
+// Returns the source of every frame from now on.
+pub fn plan(situation: Situation) -> Timeline {
+  proved require is_plannable(situation.requests, situation.now)
+  claim result.start == situation.now and result.end == end_of_time
+  claim follows(result.slots, situation.requests, situation.requests.size)
+  claim every request in situation.requests { is_met(request, result.slots) }
+
+  requests = situation.requests[..]
+  var timeline = Timeline(situation.now), first: Size = 0
+  for i, request in requests {
+    invariant first <= i and timeline.start == situation.now
+    invariant timeline.end == situation.now or requests[first].fixed_start == some(timeline.end)
+    invariant is_block(requests, first, i, timeline.end)
+    invariant follows(timeline.slots, requests, first)
+    invariant every j in 0..first { is_met(requests[j], timeline.slots) }
+
+    deadline = request.fixed_start else continue
+    place_block(edit timeline, requests, first, i, deadline, situation.is_holding)
+    timeline.hold_until(deadline)
+    first = i
+  }
+
+  place_block(edit timeline, requests, first, requests.size, end_of_time, situation.is_holding)
+  timeline.hold_until(end_of_time)
+  timeline
+}
+
+// Places the requests from `first` up to `after` that fit before the deadline, one after the other.
+fn place_block(
+  edit timeline: Timeline,
+  requests: [Request],
+  first: Size,
+  after: Size,
+  deadline: Frame,
+  is_holding: Bool,
+) {
+  proved require is_block(requests, first, after, timeline.end) and timeline.end <= deadline
+  proved require first == after
+    or requests[first].fixed_start is none
+    or (timeline.end < deadline
+      and (requests[first].need.want == 0 or sharing.insists(requests[first].need)))
+  proved require follows(timeline.slots, requests, first)
+  claim timeline.start == old timeline.start and timeline.end <= deadline
+  claim follows(timeline.slots, requests, after) and keeps(old timeline.slots, timeline.slots)
+  claim every j in first..after { is_met(requests[j], timeline.slots) }
+
+  block = requests[first..after]
+  var frames = sharing.share(block.map(request => request.need), deadline - timeline.end)
+
+  for i, request in block {
+    invariant is_within_wants(block, frames) and timeline.end + frames[i..].sum() <= deadline
+    invariant timeline.start == old timeline.start
+    invariant follows(timeline.slots, requests, first + i)
+      and keeps(old timeline.slots, timeline.slots)
+    invariant every j in first..first + i { is_met(requests[j], timeline.slots) }
+    invariant if i == 0 and block.size > 0 {
+      timeline.end == old timeline.end
+        and (block[0].fixed_start is none or block[0].need.want == 0 or frames[0] > 0)
+    }
+
+    if frames[i] == 0 { continue }
+
+    // A fixed start never waits, and an optional item isn't worth putting up the holding picture.
+    if request.ready > timeline.end and request.fixed_start is none {
+      may_wait = request.need.is_program or (is_holding and timeline.slots.is_empty())
+      after_wait = share_again(block, frames, i, max(deadline - request.ready, 0))
+      if not may_wait or after_wait[i] == 0 {
+        frames = share_again(block, frames, i + 1, deadline - timeline.end)
+        continue
+      }
+
+      timeline.hold_until(request.ready)
+      frames = after_wait
+    }
+
+    timeline.add(request.source, timeline.end + frames[i])
+  }
+}
+
+// Shares a new room among the items from `first` on. Those that were dropped stay dropped.
+fn share_again(block: [Request], frames: [Frame], first: Size, room: Frame) -> List<Frame> {
+  proved require frames.size == block.size and first <= block.size
+  claim is_within_wants(block, result) and result[first..].sum() <= room
+
+  needs = List.filled_by(block.size, i => {
+    if i >= first and frames[i] > 0 { block[i].need } else { sharing.nothing }
+  })
+
+  sharing.share(needs, room)
+}
+
+// The slot is one that the request could be given. It's no longer than was asked for, and it's at
+// the fixed start if there is one, or else no sooner than its source is ready.
+pub spec fn grants(request: Request, slot: Slot) -> Bool {
+  slot.source == request.source
+    and 0 < slot.end - slot.start <= request.need.want
+    and if request.fixed_start is some(start) {
+      slot.start == start
+    } else {
+      slot.start >= request.ready
+    }
+}
+
+// Every item in the slots is granted to one of the first `count` requests, and they keep their
+// order.
+pub spec fn follows(slots: [Slot], requests: [Request], count: Int) -> Bool {
+  count <= requests.size and every b, slot in slots {
+    if slot.source is :item(_) {
+      any j in 0..count {
+        grants(requests[j], slot) and every a in 0..b {
+          if slots[a].source is :item(_) {
+            any i in 0..j { requests[i].source == slots[a].source }
+          }
+        }
+      }
+    }
+  }
+}
+
+// If the request has a fixed start and can air, it goes on air at that very frame.
+pub spec fn is_met(request: Request, slots: [Slot]) -> Bool {
+  if request.fixed_start is some(start) and request.source is :item(_) and request.need.want > 0 {
+    any slot in slots { slot.start == start and slot.source == request.source }
+  }
+}
+
+// Only the first of these requests may have a fixed start, and that's at `start`.
+spec fn is_block(requests: [Request], first: Int, after: Int, start: Int) -> Bool {
+  0 <= first <= after <= requests.size and every j in first..after {
+    if requests[j].fixed_start is some(fixed) { j == first and fixed == start }
+  }
+}
+
+spec fn keeps(before: [Slot], after: [Slot]) -> Bool {
+  before.size <= after.size
+    and every i, slot in before { slot.source is :holding or after[i] == slot }
+}
+
+spec fn is_within_wants(block: [Request], frames: [Frame]) -> Bool {
+  frames.size == block.size and every i, request in block { frames[i] <= request.need.want }
+}

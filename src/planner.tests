@@ -1,0 +1,56 @@
+import ./timeline { ItemId }
+
+fn program(id: ItemId, want: Frame, least: Frame, ready: Frame = 0) -> Request {
+  Request { source: :item(id), need: Need { is_program: true, want, least }, ready }
+}
+
+fn optional(id: ItemId, want: Frame, ready: Frame = 0) -> Request {
+  Request { source: :item(id), need: Need { is_program: false, want, least: want }, ready }
+}
+
+fn fixed(id: ItemId, start: Frame, want: Frame) -> Request {
+  need = Need { is_program: true, want, least: want, must_air: true }
+  Request { source: :item(id), need, fixed_start: start }
+}
+
+// Returns the frame at which each source starts.
+fn starts(situation: Situation) -> List<(Frame, Source)> {
+  plan(situation).slots.map(slot => (slot.start, slot.source))
+}
+
+expect starts(Situation { now: 7, requests: [] }) == [(7, :holding)]
+
+test "items follow each other, and the holding picture waits for a fixed start" {
+  requests: List<Request> = [program(1, 40, 40), optional(2, 10), fixed(3, 100, 20), optional(4, 5)]
+  expect starts(Situation { now: 0, requests }) == [
+    (0, :item(1)),
+    (40, :item(2)),
+    (50, :holding),
+    (100, :item(3)),
+    (120, :item(4)),
+    (125, :holding),
+  ]
+}
+
+test "a fixed start cuts the one before it, and is met even if it isn't ready" {
+  requests: List<Request> = [fixed(1, 0, 500), Request { ..fixed(2, 100, 20), ready: 101 }]
+  expect starts(Situation { now: 0, requests }) == [(0, :item(1)), (100, :item(2)), (120, :holding)]
+}
+
+test "the wait for a program is taken from the optional items after it" {
+  requests: List<Request> = [program(1, 90, 50, ready: 5), optional(2, 10), fixed(3, 100, 20)]
+  expect starts(Situation { now: 0, requests })
+    == [(0, :holding), (5, :item(1)), (95, :holding), (100, :item(3)), (120, :holding)]
+}
+
+test "a program that no longer fits once it's ready gives its time to the next" {
+  requests: List<Request> = [program(1, 98, 98, ready: 5), program(2, 100, 2), fixed(3, 100, 20)]
+  expect starts(Situation { now: 0, requests }) == [(0, :item(2)), (100, :item(3)), (120, :holding)]
+}
+
+test "an optional item is only waited for if the holding picture is up already" {
+  requests: List<Request> = [optional(1, 10, ready: 5), program(2, 20, 20)]
+  expect starts(Situation { now: 0, requests }) == [(0, :item(2)), (20, :holding)]
+  expect starts(Situation { now: 0, requests, is_holding: true })
+    == [(0, :holding), (5, :item(1)), (15, :item(2)), (35, :holding)]
+}
