@@ -3,8 +3,9 @@
 
 must only panic explicitly
 
+import ./gaps { Pool }
 import ./sharing { Need }
-import ./timeline { Frame, Slot, Source, Timeline, end_of_time }
+import ./timeline { Frame, Slot, Source, Timeline, end_of_time, keeps }
 
 // An item that wants air time, or the rest of what's on air.
 pub data Request {
@@ -19,6 +20,7 @@ pub data Request {
 pub data Situation {
   now: Frame,
   requests: List<Request>,
+  pool: Pool = Pool {},
 
   // The holding picture is already up, so waiting for an optional item doesn't bring it on.
   is_holding: Bool = false,
@@ -46,7 +48,7 @@ pub fn plan(situation: Situation) -> Timeline {
   claim every request in situation.requests { is_met(request, result.slots) }
 
   requests = situation.requests[..]
-  var timeline = Timeline(situation.now), first: Size = 0
+  var timeline = Timeline(situation.now), pool = copy situation.pool, first: Size = 0
   for i, request in requests {
     invariant first <= i and timeline.start == situation.now
     invariant timeline.end == situation.now or requests[first].fixed_start == some(timeline.end)
@@ -56,10 +58,11 @@ pub fn plan(situation: Situation) -> Timeline {
 
     deadline = request.fixed_start else continue
     place_block(edit timeline, requests, first, i, deadline, situation.is_holding)
-    timeline.hold_until(deadline)
+    pool.fill(edit timeline, deadline)
     first = i
   }
 
+  // After the last item there's no start to meet, and so no gap for fillers.
   place_block(edit timeline, requests, first, requests.size, end_of_time, situation.is_holding)
   timeline.hold_until(end_of_time)
   timeline
@@ -169,11 +172,6 @@ spec fn is_block(requests: [Request], first: Int, after: Int, start: Int) -> Boo
   0 <= first <= after <= requests.size and every j in first..after {
     if requests[j].fixed_start is some(fixed) { j == first and fixed == start }
   }
-}
-
-spec fn keeps(before: [Slot], after: [Slot]) -> Bool {
-  before.size <= after.size
-    and every i, slot in before { slot.source is :holding or after[i] == slot }
 }
 
 spec fn is_within_wants(block: [Request], frames: [Frame]) -> Bool {

@@ -1,3 +1,4 @@
+import ./fillers
 import ./timeline { ItemId }
 
 fn program(id: ItemId, want: Frame, least: Frame, ready: Frame = 0) -> Request {
@@ -53,4 +54,11 @@ test "an optional item is only waited for if the holding picture is up already" 
   expect starts(Situation { now: 0, requests }) == [(0, :item(2)), (20, :holding)]
   expect starts(Situation { now: 0, requests, is_holding: true })
     == [(0, :holding), (5, :item(1)), (15, :item(2)), (35, :holding)]
+}
+
+test "fillers come after a block's items, and not after the last one" {
+  filler = fillers.Filler { media: 9, length: 500, shortest: 1 }
+  pool = Pool { offers: [gaps.Offer { filler }] }
+  expect starts(Situation { now: 0, requests: [program(1, 40, 40), fixed(2, 100, 20)], pool })
+    == [(0, :item(1)), (40, :filler(9)), (100, :item(2)), (120, :holding)]
 }

@@ -9,6 +9,9 @@ export const end_of_time = 1 << 48
 pub type Frame = Int where 0 <= it <= end_of_time
 pub type Length = Int where 1 <= it <= end_of_time
 
+// Nothing is planned past the end of time, so any later frame is as good as that one.
+pub fn frames_after(frame: Frame, count: Frame) -> Frame { min(frame + count, end_of_time) }
+
 // The daemon's own number for one entry in the running order.
 pub type ItemId = Int
 
@@ -35,6 +38,12 @@ pub spec fn tiles(slots: [Slot], start: Int, end: Int) -> Bool {
     and slots[slots.size - 1].end == end
     and (every slot in slots { start <= slot.start < slot.end <= end })
     and (every i in 1..slots.size { slots[i - 1].end == slots[i].start })
+}
+
+// The later slots begin with the earlier ones, except that a holding picture may have grown.
+pub spec fn keeps(before: [Slot], after: [Slot]) -> Bool {
+  before.size <= after.size
+    and every i, slot in before { slot.source is :holding or after[i] == slot }
 }
 
 pub fn Timeline.new(start: Frame) -> Timeline { Timeline { start, end: start, slots: [] } }

@@ -1,0 +1,102 @@
+// Closes the gap before a fixed start, with the fillers that can be ready in time.
+
+must only panic explicitly
+
+import ./fillers { Filler }
+import ./timeline { Frame, Slot, Timeline, frames_after, keeps }
+
+// A filler, and the first frame at which the daemon could switch to it.
+pub data Offer { filler: Filler, ready: Frame = 0 }
+
+pub data Pool {
+  // The fillers to favor come first.
+  offers: List<Offer> = [],
+
+  // The frame by which a filler could be ready, if it were asked for now.
+  prepared_by: Frame = 0,
+
+  // The frames that must pass after a filler, before it's played again.
+  rest: Frame = 0,
+}
+
+// One way to fill a gap, with each filler's frames.
+data Lineup { start: Frame, fillers: List<Filler>, frames: List<Frame>, total: Frame }
+
+// Fills the timeline up to the deadline, and uses the holding picture for what's left over.
+pub fn Pool.fill(edit self, edit timeline: Timeline, deadline: Frame) {
+  proved require timeline.end <= deadline
+  claim timeline.start == old timeline.start and timeline.end == deadline
+  claim adds_no_item(old timeline.slots, timeline.slots)
+
+  lineup = @best_lineup(timeline.end, deadline)
+  timeline.hold_until(lineup.start)
+  for i, frames in lineup.frames {
+    invariant timeline.start == old timeline.start
+    invariant timeline.end + lineup.frames[i..].sum() <= deadline
+    invariant adds_no_item(old timeline.slots, timeline.slots)
+
+    if frames == 0 { continue }
+
+    filler = lineup.fillers[i]
+    timeline.add(:filler(filler.media), timeline.end + frames)
+
+    // It goes to the back, so that later gaps get other fillers.
+    if @offers.find_where(offer => offer.filler.media == filler.media) is some(at) {
+      used = @offers.remove(at)
+      @offers.push(Offer { ..used, ready: frames_after(timeline.end, @rest) })
+    }
+  }
+
+  timeline.hold_until(deadline)
+}
+
+fn Pool.best_lineup(self, start: Frame, deadline: Frame) -> Lineup {
+  proved require start <= deadline
+  claim fits(result, start, deadline)
+
+  // From this frame on, the choice is free.
+  free = min(max(start, @prepared_by), deadline)
+  usable = @offers.filter(offer => offer.ready <= free)
+  var best = line_up(usable.map(offer => offer.filler), free, deadline, needs_first: false)
+
+  // A gap that opens sooner has to begin with a filler that's prepared already, and which lasts
+  // until the others are.
+  for i, opener in usable {
+    invariant fits(best, start, deadline)
+
+    from = max(start, opener.ready)
+    if from >= free or opener.filler.length < free - from { continue }
+
+    var order = usable.map(offer => offer.filler)
+    _ = order.remove(i)
+    order.insert(0, Filler { ..opener.filler, shortest: max(opener.filler.shortest, free - from) })
+
+    lineup = line_up(order, from, deadline, needs_first: true)
+    if is_better(lineup, best) { best = lineup }
+  }
+
+  best
+}
+
+fn line_up(take order: List<Filler>, start: Frame, deadline: Frame, needs_first: Bool) -> Lineup {
+  proved require start <= deadline
+  claim fits(result, start, deadline) and result.start == start
+
+  frames = fillers.choose(order, deadline - start, needs_first)
+  Lineup { start, fillers: order, total: frames.sum(), frames }
+}
+
+// The one with less holding picture is better, or else the one that begins sooner.
+fn is_better(a: Lineup, b: Lineup) -> Bool { (a.total, b.start) > (b.total, a.start) }
+
+spec fn fits(lineup: Lineup, start: Int, deadline: Int) -> Bool {
+  lineup.frames.size == lineup.fillers.size
+    and start <= lineup.start
+    and lineup.start + lineup.frames.sum() <= deadline
+}
+
+spec fn adds_no_item(before: [Slot], after: [Slot]) -> Bool {
+  keeps(before, after) and every i, slot in after {
+    if slot.source is :item(_) { i < before.size and before[i] == slot }
+  }
+}

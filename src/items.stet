@@ -1,0 +1,81 @@
+// The items of a running order, as the daemon gives them and as they're kept.
+
+must only panic explicitly
+
+import ./refusal { Refusal }
+import ./sharing { Need }
+import ./timeline { Frame, ItemId, Length, MediaId, end_of_time }
+
+pub data Program {
+  // A live program stays on air until its end is reported, or until it has to be cut.
+  is_live: Bool = false,
+
+  // Without one, it follows the item before it.
+  fixed_start: Int? = none,
+
+  // The fewest frames that it may be cut to. Without this, it may not be shortened.
+  shortest: Int? = none,
+}
+
+// A trailer, an ident or anything else that may be dropped.
+pub data Optional {
+  // The higher number is kept longer.
+  priority: u8 = 0,
+
+  // For a trailer, the program that it's for. That needn't be in the running order yet.
+  promotes: ItemId? = none,
+}
+
+pub type Role = program(Program) | optional(Optional)
+
+// The length is in frames, and for a live program it's what's expected.
+pub data Item { id: ItemId, media: MediaId, length: Int, role: Role }
+
+// An item whose numbers have been checked.
+pub data Entry {
+  id: ItemId,
+  media: MediaId,
+  length: Frame,
+  is_program: Bool,
+  fixed_start: Frame? = none,
+  shortest: Length? = none,
+  priority: u8 = 0,
+  promotes: ItemId? = none,
+}
+
+pub fn check_frame(frame: Int) -> Frame fails Refusal {
+  claim succeeds == (0 <= frame < end_of_time)
+  claim if succeeds { result == frame }
+
+  if not 0 <= frame < end_of_time { fail :bad_frame }
+  frame
+}
+
+pub fn Entry.of(item: Item) -> Entry fails Refusal {
+  length = Length.of(item.length) else fail :bad_length(item.id)
+  var entry = Entry { id: item.id, media: item.media, length, is_program: item.role is :program(_) }
+
+  match item.role {
+    :program(program) => {
+      if program.fixed_start is some(start) { entry.fixed_start = check_frame(start) }
+      if program.shortest is some(shortest) {
+        if not 1 <= shortest <= length { fail :bad_length(item.id) }
+        entry.shortest = shortest
+      }
+    }
+    :optional(optional) => (entry.priority, entry.promotes) = (optional.priority, optional.promotes)
+  }
+
+  entry
+}
+
+// Returns what it asks for, once `aired` of its frames have gone out.
+pub fn Entry.need(self, aired: Frame) -> Need {
+  Need {
+    is_program: @is_program,
+    want: max(@length - aired, 0),
+    least: max(min(@shortest else @length, @length) - aired, 0),
+    must_air: aired > 0 or @fixed_start is not none,
+    priority: @priority,
+  }
+}

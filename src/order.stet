@@ -1,0 +1,107 @@
+// The items that have yet to go on air, in their order.
+
+must only panic explicitly
+
+import ./items { Entry }
+import ./refusal { Refusal }
+import ./timeline { Frame, ItemId, end_of_time }
+
+pub type Order {
+  pub readonly upcoming: List<Entry>,
+
+  // The items that have started, or whose turn has gone by.
+  pub readonly past: Set<ItemId>,
+}
+  claim is_well_formed(@upcoming)
+
+  // Nothing that has started is forgotten.
+  claim every method {
+    every id in old @past { @past.has(id) }
+  }
+
+// Only programs have fixed starts, and those are in order.
+pub spec fn is_well_formed(entries: [Entry]) -> Bool {
+  every i, entry in entries {
+    if entry.fixed_start is some(start) {
+      entry.is_program and start < end_of_time and every j in 0..i {
+        if entries[j].fixed_start is some(earlier) { earlier < start }
+      }
+    }
+  }
+}
+
+pub fn Order.new(started: [ItemId]) -> Order { Order { upcoming: [], past: Set.of(started) } }
+
+// Adds the entries at the end. No fixed start may be before `earliest`.
+pub fn Order.append(edit self, entries: [Entry], earliest: Frame) fails Refusal {
+  proved require every entry in entries {
+    if entry.fixed_start is some(start) { entry.is_program and start < end_of_time }
+  }
+
+  claim if fails { identical(self, old self) } else { @upcoming == old @upcoming + entries }
+  claim if succeeds { starts_from(entries, earliest) }
+
+  var ids = Set.of(@upcoming.map(entry => entry.id))
+  for entry in entries {
+    if ids.has(entry.id) or @past.has(entry.id) { fail :duplicate_item(entry.id) }
+    if entry.fixed_start is some(start) and start < earliest { fail :too_soon(entry.id) }
+    ids.add(entry.id)
+  }
+
+  all = @upcoming + entries
+  if first_out_of_order(all) is some(entry) { fail :out_of_order(entry.id) }
+  @upcoming = all
+}
+
+pub spec fn starts_from(entries: [Entry], earliest: Int) -> Bool {
+  every entry in entries {
+    if entry.fixed_start is some(start) { start >= earliest }
+  }
+}
+
+fn first_out_of_order(entries: [Entry]) -> Entry? {
+  claim if result is none {
+    every i, entry in entries {
+      every j in 0..i {
+        if entry.fixed_start is some(start) and entries[j].fixed_start is some(earlier) {
+          earlier < start
+        }
+      }
+    }
+  }
+
+  var latest = -1
+  for entry in entries {
+    start = entry.fixed_start else continue
+    if start <= latest { return entry }
+    latest = start
+  }
+
+  none
+}
+
+pub fn Order.position(self, id: ItemId) -> Size? { @upcoming.find_where(entry => entry.id == id) }
+
+// The first `count` items have had their turn, whether or not they aired.
+pub fn Order.pass(edit self, count: Size) {
+  require count <= @upcoming.size
+  claim @upcoming == (old @upcoming)[count..]
+  claim every entry in (old @upcoming)[..count] { @past.has(entry.id) }
+
+  for entry in @upcoming[..count] { @past.add(entry.id) }
+  @upcoming.remove_range(0, count)
+}
+
+// Passes every item up to the last fixed start that's before `now`.
+pub fn Order.pass_fixed_starts(edit self, now: Frame) {
+  claim starts_from(@upcoming, now)
+
+  last = @upcoming.find_last_where(entry => entry.fixed_start is some(start) and start < now)
+  if last is some(at) { @pass(at + 1) }
+}
+
+// Passes every item before the first fixed start that's after `frame`.
+pub fn Order.pass_block(edit self, frame: Frame) {
+  next = @upcoming.find_where(entry => entry.fixed_start is some(start) and start > frame)
+  @pass(next else @upcoming.size)
+}

@@ -1,0 +1,24 @@
+import ./timeline { ItemId, MediaId }
+
+// Why a call was refused. A call that's refused changes nothing.
+pub type Refusal =
+  // The preroll is negative, or the notice isn't longer than it.
+  | bad_settings
+
+  // The frame is negative, or isn't before `end_of_time`.
+  | bad_frame
+
+  // The frame is before the one that the channel has reached.
+  | clock_went_back
+
+  // The item's length isn't from 1 to `end_of_time`, or its `shortest` isn't from 1 to its length.
+  | bad_length(ItemId)
+
+  // The channel has seen this id before.
+  | duplicate_item(ItemId)
+
+  // The item's fixed start isn't after those before it and before those after it.
+  | out_of_order(ItemId)
+
+  // The item couldn't be prepared before its fixed start.
+  | too_soon(ItemId)
