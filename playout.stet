@@ -1,1 +1,73 @@
-// Keeps a channel's running order, for a playout daemon in C.
+// Keeps a channel's running order, for a playout daemon that has the clock and the video equipment.
+// The daemon calls `advance` as its clock runs, reports what happens, and carries out the
+// instructions that each call returns. A report takes effect at the frame of the last `advance`.
+
+must only panic explicitly
+
+import ./src/cues { Cues, Instruction }
+import ./src/items { Entry, Item, check_frame }
+import ./src/refusal { Refusal }
+import ./src/schedule { Schedule, Timing }
+import ./src/timeline { ItemId, Slot, end_of_time }
+
+// Both are counts of frames.
+pub data Settings {
+  // How long a source takes to get ready, once it's told to prepare.
+  preroll: Int,
+
+  // How far ahead switches are given. It has to be longer than the preroll, and the difference is
+  // the longest that the daemon may go between calls to `advance`.
+  notice: Int,
+}
+
+pub type Channel { schedule: Schedule, cues: Cues }
+
+// Opens a channel that shows the holding picture from frame `now`. `started` has the programs that
+// began before then, so that their trailers are dropped.
+export fn Channel.new(settings: Settings, now: Int, started: [ItemId]) -> Channel fails Refusal {
+  if not 0 <= settings.preroll < settings.notice < end_of_time { fail :bad_settings }
+
+  timing = Timing { preroll: settings.preroll, notice: settings.notice }
+  Channel { schedule: Schedule(timing, check_frame(now), started), cues: Cues() }
+}
+
+// Adds items to the end of the running order.
+export fn Channel.append(edit self, items: [Item]) -> List<Instruction> fails Refusal {
+  claim if fails { identical(self, old self) }
+
+  @schedule.append(items.map(item => Entry.of(item)))
+  @rework()
+}
+
+// Says that every frame before `now` has aired. After a call that comes too late, the plan has run
+// on regardless, and a switch may be for a frame that's past. Join that source in progress.
+export fn Channel.advance(edit self, now: Int) -> List<Instruction> fails Refusal {
+  claim if fails { identical(self, old self) }
+
+  target = check_frame(now)
+  if target < @schedule.now() { fail :clock_went_back }
+
+  @cues.pass(target)
+  @schedule.advance(target)
+  @instruct()
+}
+
+// Returns the source of every frame from now up to `end_of_time`.
+export fn Channel.plan(self) -> List<Slot> {
+  claim timeline.tiles(result, @schedule.now(), end_of_time)
+
+  @schedule.plan.slots
+}
+
+fn Channel.rework(edit self) -> List<Instruction> {
+  @schedule.replan(@cues)
+  @instruct()
+}
+
+fn Channel.instruct(edit self) -> List<Instruction> {
+  instructions = @cues.update(@schedule.switches(), [], @schedule.prepared_by())
+
+  // A switch that's given late is made at once.
+  @cues.pass(@schedule.now())
+  instructions
+}

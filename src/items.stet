@@ -52,6 +52,8 @@ pub fn check_frame(frame: Int) -> Frame fails Refusal {
 }
 
 pub fn Entry.of(item: Item) -> Entry fails Refusal {
+  claim if succeeds { is_checked(result) }
+
   length = Length.of(item.length) else fail :bad_length(item.id)
   var entry = Entry { id: item.id, media: item.media, length, is_program: item.role is :program(_) }
 
@@ -77,5 +79,11 @@ pub fn Entry.need(self, aired: Frame) -> Need {
     least: max(min(@shortest else @length, @length) - aired, 0),
     must_air: aired > 0 or @fixed_start is not none,
     priority: @priority,
+  }
+}
+
+pub spec fn is_checked(entry: Entry) -> Bool {
+  if entry.fixed_start is some(start) {
+    entry.is_program and entry.promotes is none and start < end_of_time
   }
 }

@@ -4,7 +4,7 @@ must only panic explicitly
 
 import ./items { Entry }
 import ./refusal { Refusal }
-import ./timeline { Frame, ItemId, end_of_time }
+import ./timeline { Frame, ItemId }
 
 pub type Order {
   pub readonly upcoming: List<Entry>,
@@ -22,11 +22,12 @@ pub type Order {
 // Only programs have fixed starts, and those are in order.
 pub spec fn is_well_formed(entries: [Entry]) -> Bool {
   every i, entry in entries {
-    if entry.fixed_start is some(start) {
-      entry.is_program and start < end_of_time and every j in 0..i {
-        if entries[j].fixed_start is some(earlier) { earlier < start }
+    items.is_checked(entry)
+      and if entry.fixed_start is some(start) {
+        every j in 0..i {
+          if entries[j].fixed_start is some(earlier) { earlier < start }
+        }
       }
-    }
   }
 }
 
@@ -34,10 +35,7 @@ pub fn Order.new(started: [ItemId]) -> Order { Order { upcoming: [], past: Set.o
 
 // Adds the entries at the end. No fixed start may be before `earliest`.
 pub fn Order.append(edit self, entries: [Entry], earliest: Frame) fails Refusal {
-  proved require every entry in entries {
-    if entry.fixed_start is some(start) { entry.is_program and start < end_of_time }
-  }
-
+  proved require every entry in entries { items.is_checked(entry) }
   claim if fails { identical(self, old self) } else { @upcoming == old @upcoming + entries }
   claim if succeeds { starts_from(entries, earliest) }
 

@@ -1,0 +1,179 @@
+// The running order, what's on air, and the plan that follows from them.
+
+must only panic explicitly
+
+import ./cues { Cues, Switch }
+import ./items { Entry }
+import ./order { Order }
+import ./planner { Request, Situation }
+import ./refusal { Refusal }
+import ./sharing { Need }
+import ./timeline { Frame, ItemId, Slot, Source, Timeline, end_of_time, frames_after }
+
+pub data Timing { preroll: Frame, notice: Frame }
+
+// A source that has aired at least one frame, and has the current one too. An item has its entry.
+data Airing { source: Source, since: Frame, entry: Entry? = none }
+
+// An edit to anything but the clock leaves the plan out of date, until `replan` is called.
+pub type Schedule {
+  timing: Timing,
+  pub readonly order: Order,
+  pub readonly plan: Timeline,
+  airing: Airing? = none,
+}
+  claim @plan.slots.size > 0 and @plan.end == end_of_time
+  claim order.starts_from(@order.upcoming, @plan.start)
+  claim if @airing is some(airing) {
+    airing.since <= @plan.start and if airing.source is :item(id) { @order.past.has(id) }
+  }
+
+pub fn Schedule.new(timing: Timing, now: Frame, started: [ItemId]) -> Schedule {
+  proved require now < end_of_time
+
+  var plan = Timeline(now)
+  plan.hold_until(end_of_time)
+  Schedule { timing, order: Order(started), plan }
+}
+
+// The first frame that hasn't aired.
+pub fn Schedule.now(self) -> Frame { @plan.start }
+
+// The frame by which a source is ready, if it's asked for now.
+pub fn Schedule.prepared_by(self) -> Frame { frames_after(@now(), @timing.preroll) }
+
+pub fn Schedule.append(edit self, entries: [Entry]) fails Refusal {
+  proved require every entry in entries { items.is_checked(entry) }
+
+  @order.append(entries, @prepared_by())
+}
+
+// Lets the plan run up to `target`.
+pub fn Schedule.advance(edit self, target: Frame) {
+  proved require @now() <= target < end_of_time
+  claim @now() == target
+
+  while @now() < target {
+    invariant @now() <= target
+
+    slot = @plan.slots[0]
+    if @airing is none { @begin() }
+
+    reached = min(slot.end, target)
+    @order.pass_fixed_starts(reached)
+    @plan.skip_to(reached)
+    if reached == slot.end { @airing = none }
+  }
+}
+
+// Puts the plan's first slot on air.
+fn Schedule.begin(edit self) {
+  slot = @plan.slots[0]
+  var airing = Airing { source: slot.source, since: slot.start }
+  if slot.source is :item(id) {
+    at = @order.position(id) else panic("a planned item is in the order until it starts")
+    airing.entry = @order.upcoming[at]
+    @order.pass(at + 1)
+  }
+
+  @airing = airing
+}
+
+pub fn Schedule.replan(edit self, cues: Cues) {
+  claim identical(@order, old @order) and @now() == old @now()
+  claim @meets_fixed_starts() and @airs_no_stale_trailer()
+
+  requests = [@airing_request()] + @requests(@order.upcoming, cues)
+  is_holding = @plan.slots[0].source is :holding
+  @plan = planner.plan(Situation { now: @now(), requests, is_holding })
+
+  if @airing is some(airing) and airing.source != @plan.slots[0].source { @airing = none }
+}
+
+// What's on air asks for the rest of its time.
+fn Schedule.airing_request(self) -> Request {
+  claim result.fixed_start is none and if result.source is :item(id) { @order.past.has(id) }
+
+  if @airing is some(airing) and airing.entry is some(entry) {
+    return Request { source: airing.source, need: entry.need(@now() - airing.since) }
+  }
+
+  Request { source: :holding, need: sharing.nothing }
+}
+
+// Returns a request for each of these entries, which are the first ones in the order.
+fn Schedule.requests(self, entries: [Entry], cues: Cues) -> List<Request> {
+  claim result.size == entries.size
+    and every j in 0..entries.size { @is_request_for(result[j], entries, j) }
+
+  var requests = List<Request>(), ahead = Set<ItemId>()
+  for i, entry in entries {
+    invariant requests.size == i and every j in 0..i {
+      ahead.has(entries[j].id) and @is_request_for(requests[j], entries, j)
+    }
+
+    ahead.add(entry.id)
+
+    // A trailer is stale if its program has had its turn, or will have by then.
+    is_stale = entry.promotes is some(id) and (@order.past.has(id) or ahead.has(id))
+    requests.push(Request {
+      source: :item(entry.id),
+      need: if is_stale { sharing.nothing } else { entry.need(0) },
+      fixed_start: entry.fixed_start,
+      ready: cues.ready(:item(entry.id), @prepared_by()),
+    })
+  }
+
+  requests
+}
+
+// Returns the switch to what's on air, and those that are near enough to tell the daemon about.
+pub fn Schedule.switches(self) -> List<Switch> {
+  var switches = List<Switch>()
+  for i, slot in @plan.slots {
+    if slot.start > @now() + @timing.notice { break }
+
+    at = if i == 0 and @airing is some(airing) { airing.since } else { slot.start }
+    switches.push(Switch { at, source: slot.source })
+  }
+
+  switches
+}
+
+// Every program with a fixed start goes on air at that very frame, unless it can't air at all.
+pub spec fn Schedule.meets_fixed_starts(self) -> Bool {
+  every entry in @order.upcoming {
+    if entry.fixed_start is some(start) and entry.length > 0 {
+      any slot in @plan.slots { slot.start == start and slot.source == :item(entry.id) }
+    }
+  }
+}
+
+// Every item in the plan has either begun, or is in the order and isn't a trailer for a program
+// that has started or comes before it in the plan.
+pub spec fn Schedule.airs_no_stale_trailer(self) -> Bool {
+  every b, slot in @plan.slots {
+    if slot.source is :item(id) and not @order.past.has(id) {
+      any entry in @order.upcoming {
+        entry.id == id
+          and if entry.promotes is some(program) {
+            not @order.past.has(program)
+              and every a in 0..b { @plan.slots[a].source != :item(program) }
+          }
+      }
+    }
+  }
+}
+
+spec fn Schedule.is_request_for(self, request: Request, entries: [Entry], j: Int) -> Bool {
+  if not 0 <= j < entries.size { return false }
+
+  entry = entries[j]
+  request.source == :item(entry.id)
+    and request.fixed_start == entry.fixed_start
+    and (request.need == sharing.nothing or request.need == entry.need(0))
+    and (if entry.promotes is none { request.need == entry.need(0) })
+    and if entry.promotes is some(program) and request.need.want > 0 {
+      not @order.past.has(program) and every i in 0..j { entries[i].id != program }
+    }
+}
