@@ -8,7 +8,7 @@ import ./src/cues { Cues, Instruction }
 import ./src/items { Entry, Item, check_frame }
 import ./src/refusal { Refusal }
 import ./src/schedule { Schedule, Timing }
-import ./src/timeline { ItemId, Slot, end_of_time }
+import ./src/timeline { ItemId, Length, Slot, end_of_time }
 
 // Both are counts of frames.
 pub data Settings {
@@ -48,8 +48,27 @@ export fn Channel.advance(edit self, now: Int) -> List<Instruction> fails Refusa
   if target < @schedule.now() { fail :clock_went_back }
 
   @cues.pass(target)
-  @schedule.advance(target)
+  @schedule.advance(target, @cues)
   @instruct()
+}
+
+// Reports that `end` is the first frame after a live program. That can be a frame that's still to
+// come, and it can be corrected until then. A program that ends before it's on air is skipped.
+export fn Channel.end_live(edit self, id: ItemId, end: Int) -> List<Instruction> fails Refusal {
+  claim if fails { identical(self, old self) }
+
+  @schedule.end_live(id, check_frame(end))
+  @rework()
+}
+
+// Reports a new guess at a live program's whole length, so that optional items can be dropped
+// before they've taken its time. It also takes back an end that was reported and hasn't come yet.
+export fn Channel.expect_live(edit self, id: ItemId, length: Int) -> List<Instruction>
+    fails Refusal {
+  claim if fails { identical(self, old self) }
+
+  @schedule.expect_live(id, Length.of(length) else fail :bad_length(id))
+  @rework()
 }
 
 // Returns the source of every frame from now up to `end_of_time`.
@@ -65,7 +84,8 @@ fn Channel.rework(edit self) -> List<Instruction> {
 }
 
 fn Channel.instruct(edit self) -> List<Instruction> {
-  instructions = @cues.update(@schedule.switches(), [], @schedule.prepared_by())
+  standbys = @schedule.standbys(@cues)
+  instructions = @cues.update(@schedule.switches(), standbys, @schedule.prepared_by())
 
   // A switch that's given late is made at once.
   @cues.pass(@schedule.now())

@@ -7,6 +7,10 @@ fn recorded(id: ItemId, length: Int, shortest: Int? = none, fixed_start: Int? = 
   Item { id, media: id, length, role: :program(Program { shortest, fixed_start }) }
 }
 
+fn live(id: ItemId, length: Int, shortest: Int? = none, fixed_start: Int? = none) -> Item {
+  Item { id, media: id, length, role: :program(Program { is_live: true, shortest, fixed_start }) }
+}
+
 fn optional(id: ItemId, length: Int, promotes: ItemId? = none, priority: u8 = 0) -> Item {
   Item { id, media: id, length, role: :optional(Optional { promotes, priority }) }
 }
@@ -90,4 +94,89 @@ test "bad numbers are refused" {
   expect channel.advance(99) fails :clock_went_back
   expect channel.advance(end_of_time) fails :bad_frame
   expect channel.append([recorded(1, 10, fixed_start: 104)]) fails :too_soon(1)
+}
+
+// Skiing from 10, two trailers, a magazine that may lose 40 frames, and the news at 450, with no
+// slack.
+fn ski_day(ski_shortest: Int? = none) -> Channel {
+  channel_with([
+    live(1, 300, ski_shortest, fixed_start: 10),
+    optional(2, 20, priority: 1),
+    optional(3, 20),
+    recorded(4, 100, shortest: 60),
+    live(5, 100, fixed_start: 450),
+  ])
+}
+
+fn Channel.ski_ends_at(edit self, end: Int) -> Text {
+  _ = @run_to(end)
+  _ = @end_live(1, end)
+  @outline()
+}
+
+test "an overrun costs trailers, then the magazine's end, then the magazine" {
+  for (end, outline) in [
+    (310, "2@310 3@330 4@350 5@450 hold@550"),
+    (311, "2@311 4@331 hold@431 5@450 hold@550"),
+    (331, "4@331 hold@431 5@450 hold@550"),
+    (351, "4@351 5@450 hold@550"),
+    (390, "4@390 5@450 hold@550"),
+    (391, "hold@391 5@450 hold@550"),
+  ] {
+    var channel = ski_day()
+    expect channel.ski_ends_at(end) == outline
+  }
+}
+
+test "the news cuts skiing that never ends, and the switch is given with full notice" {
+  var channel = ski_day()
+  expect not channel.run_to(439).any(instruction => instruction is :switch_to(_))
+  expect channel.advance(440) == [switch_to(450, :item(5))]
+  expect channel.run_to(451).is_empty()
+  expect channel.end_live(1, 451) fails :already_over(1)
+}
+
+test "skiing that may be cut is, in time to save the magazine" {
+  var channel = ski_day(ski_shortest: 300)
+  _ = channel.run_to(379)
+  expect channel.advance(380).has(switch_to(390, :item(4)))
+  _ = channel.run_to(390)
+  expect channel.outline() == "4@390 5@450 hold@550"
+}
+
+test "an end that's still to come can be taken back" {
+  var channel = ski_day()
+  _ = channel.run_to(200)
+  expect channel.end_live(1, 208) == [switch_to(208, :item(2))]
+  expect channel.expect_live(1, 300) == [:cancel(Switch { at: 208, source: :item(2) })]
+}
+
+test "an end that's reported late takes effect at once" {
+  var channel = ski_day()
+  _ = channel.run_to(200)
+  expect channel.end_live(1, 3).has(switch_to(200, :item(2)))
+}
+
+test "a forecast drops a trailer that comes before the live program" {
+  var channel = channel_with([optional(1, 20), live(2, 70), recorded(3, 50, fixed_start: 100)])
+  _ = channel.expect_live(2, 90)
+  expect channel.outline() == "hold@0 2@5 hold@95 3@100 hold@150"
+}
+
+test "a live program that ends before its turn is skipped" {
+  var channel = channel_with([recorded(1, 50), live(2, 70), recorded(3, 50)])
+  expect channel.end_live(2, 1) fails :not_on_air(2)
+  _ = channel.end_live(2, 0)
+  expect channel.outline() == "hold@0 1@5 3@55 hold@105"
+  expect channel.expect_live(2, 70) fails :already_over(2)
+  expect channel.end_live(1, 0) fails :not_live(1)
+  expect channel.end_live(9, 0) fails :unknown_item(9)
+}
+
+test "a live program runs on through a stall of any length" {
+  var channel = channel_with([live(1, 50), recorded(2, 50)])
+  _ = channel.advance(1 << 40)
+  expect channel.plan()[0].source == :item(1)
+  _ = channel.advance(end_of_time - 1)
+  expect channel.outline() == "1@{end_of_time - 1}"
 }

@@ -4,7 +4,7 @@ must only panic explicitly
 
 import ./refusal { Refusal }
 import ./sharing { Need }
-import ./timeline { Frame, ItemId, Length, MediaId, end_of_time }
+import ./timeline { Frame, ItemId, Length, MediaId, end_of_time, frames_after }
 
 pub data Program {
   // A live program stays on air until its end is reported, or until it has to be cut.
@@ -31,12 +31,16 @@ pub type Role = program(Program) | optional(Optional)
 // The length is in frames, and for a live program it's what's expected.
 pub data Item { id: ItemId, media: MediaId, length: Int, role: Role }
 
-// An item whose numbers have been checked.
+// A live program's length is a guess until its end has been reported.
+pub type Ending = recorded | expected | reported
+
+// An item whose numbers have been checked. Its length is 0 if it ended before it could air.
 pub data Entry {
   id: ItemId,
   media: MediaId,
   length: Frame,
   is_program: Bool,
+  ending: Ending = :recorded,
   fixed_start: Frame? = none,
   shortest: Length? = none,
   priority: u8 = 0,
@@ -59,6 +63,7 @@ pub fn Entry.of(item: Item) -> Entry fails Refusal {
 
   match item.role {
     :program(program) => {
+      if program.is_live { entry.ending = :expected }
       if program.fixed_start is some(start) { entry.fixed_start = check_frame(start) }
       if program.shortest is some(shortest) {
         if not 1 <= shortest <= length { fail :bad_length(item.id) }
@@ -71,12 +76,17 @@ pub fn Entry.of(item: Item) -> Entry fails Refusal {
   entry
 }
 
-// Returns what it asks for, once `aired` of its frames have gone out.
-pub fn Entry.need(self, aired: Frame) -> Need {
+// Returns what it asks for, once `aired` of its frames have gone out. A live program whose end
+// isn't known always wants more than the notice. So the switch away from it is never given on a
+// guess, and if it has to be cut, that's known in time.
+pub fn Entry.need(self, aired: Frame, notice: Frame) -> Need {
+  left = max(@length - aired, 0)
+  want = if @ending is :expected { max(left, frames_after(notice, 1)) } else { left }
+
   Need {
     is_program: @is_program,
-    want: max(@length - aired, 0),
-    least: max(min(@shortest else @length, @length) - aired, 0),
+    want,
+    least: if @shortest is some(shortest) { min(max(shortest - aired, 0), want) } else { want },
     must_air: aired > 0 or @fixed_start is not none,
     priority: @priority,
   }

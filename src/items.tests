@@ -10,7 +10,12 @@ test "numbers that are out of range are refused" {
 
 test "what has aired counts toward a program's length and its shortest" {
   entry = Entry.of(program(100, shortest: 60))
-  expect entry.need(0) == Need { is_program: true, want: 100, least: 60 }
-  expect entry.need(70) == Need { is_program: true, want: 30, least: 0, must_air: true }
-  expect Entry.of(program(100)).need(70).least == 30
+  expect entry.need(0, 10) == Need { is_program: true, want: 100, least: 60 }
+  expect entry.need(70, 10) == Need { is_program: true, want: 30, least: 0, must_air: true }
+  expect Entry.of(program(100)).need(70, 10).least == 30
+}
+
+test "a live program that overruns always wants more than the notice" {
+  entry = Entry.of(Item { id: 7, media: 0, length: 100, role: :program(Program { is_live: true }) })
+  expect entry.need(50, 10).want == 50 and entry.need(each(89, 100, 500), 10).want == 11
 }

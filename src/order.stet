@@ -2,9 +2,9 @@
 
 must only panic explicitly
 
-import ./items { Entry }
+import ./items { Ending, Entry }
 import ./refusal { Refusal }
-import ./timeline { Frame, ItemId }
+import ./timeline { Frame, ItemId, end_of_time }
 
 pub type Order {
   pub readonly upcoming: List<Entry>,
@@ -79,6 +79,21 @@ fn first_out_of_order(entries: [Entry]) -> Entry? {
 }
 
 pub fn Order.position(self, id: ItemId) -> Size? { @upcoming.find_where(entry => entry.id == id) }
+
+// Returns the items before the next fixed start, and that start.
+pub fn Order.first_block(self) -> ([Entry], Frame) {
+  for i, entry in @upcoming {
+    if entry.fixed_start is some(start) { return (@upcoming[..i], start) }
+  }
+
+  (@upcoming[..], end_of_time)
+}
+
+pub fn Order.set_length(edit self, at: Size, length: Frame, ending: Ending) {
+  require at < @upcoming.size
+
+  @upcoming[at] = Entry { ..@upcoming[at], length, ending }
+}
 
 // The first `count` items have had their turn, whether or not they aired.
 pub fn Order.pass(edit self, count: Size) {

@@ -22,3 +22,15 @@ pub type Refusal =
 
   // The item couldn't be prepared before its fixed start.
   | too_soon(ItemId)
+
+  // The channel has never been given this item.
+  | unknown_item(ItemId)
+
+  // The item has ended, been cut or missed its turn. That's usual when a live program ends after a
+  // fixed start has cut it, and the daemon needn't do anything.
+  | already_over(ItemId)
+
+  | not_live(ItemId)
+
+  // An end that's still to come can only be given for the live program that's on air.
+  | not_on_air(ItemId)

@@ -3,12 +3,12 @@
 must only panic explicitly
 
 import ./cues { Cues, Switch }
-import ./items { Entry }
+import ./items { Ending, Entry }
 import ./order { Order }
 import ./planner { Request, Situation }
 import ./refusal { Refusal }
 import ./sharing { Need }
-import ./timeline { Frame, ItemId, Slot, Source, Timeline, end_of_time, frames_after }
+import ./timeline { Frame, ItemId, Length, Source, Timeline, end_of_time, frames_after }
 
 pub data Timing { preroll: Frame, notice: Frame }
 
@@ -48,10 +48,56 @@ pub fn Schedule.append(edit self, entries: [Entry]) fails Refusal {
   @order.append(entries, @prepared_by())
 }
 
-// Lets the plan run up to `target`.
-pub fn Schedule.advance(edit self, target: Frame) {
+// Takes the length that a live program is now expected to have.
+pub fn Schedule.expect_live(edit self, id: ItemId, length: Length) fails Refusal {
+  claim if fails { identical(self, old self) }
+
+  _ = @live_since(id)
+  @set_length(id, length, :expected)
+}
+
+// Takes the frame before which a live program ends. What has aired since then can't be helped.
+pub fn Schedule.end_live(edit self, id: ItemId, end: Frame) fails Refusal {
+  claim if fails { identical(self, old self) }
+
+  since = @live_since(id)
+  if since is none and end > @now() { fail :not_on_air(id) }
+  @set_length(id, if since is some(start) { max(end, @now()) - start } else { 0 }, :reported)
+}
+
+// Returns when the live program went on air, or none if it's still to come.
+fn Schedule.live_since(self, id: ItemId) -> Frame? fails Refusal {
+  if @airing is some(airing) and airing.entry is some(entry) and entry.id == id {
+    if entry.ending is :recorded { fail :not_live(id) }
+    return airing.since
+  }
+
+  entry = @order.upcoming[@upcoming_position(id)]
+  if entry.ending is :recorded { fail :not_live(id) }
+  if entry.length == 0 { fail :already_over(id) }
+  none
+}
+
+fn Schedule.upcoming_position(self, id: ItemId) -> Size fails Refusal {
+  @order.position(id)
+    else fail if @order.past.has(id) { Refusal.already_over(id) } else { :unknown_item(id) }
+}
+
+fn Schedule.set_length(edit self, id: ItemId, length: Frame, ending: Ending) {
+  if @order.position(id) is some(at) {
+    @order.set_length(at, length, ending)
+  } else if edit @airing is some(airing) and airing.entry is some(entry) {
+    airing.entry = Entry { ..entry, length, ending }
+  }
+}
+
+// Lets the plan run up to `target`, and reworks it if a live program overruns.
+pub fn Schedule.advance(edit self, target: Frame, cues: Cues) {
   proved require @now() <= target < end_of_time
   claim @now() == target
+
+  // The daemon has been given the switches up to here. One that it has made can't be taken back.
+  settled = min(target, @now() + @timing.notice)
 
   while @now() < target {
     invariant @now() <= target
@@ -62,8 +108,24 @@ pub fn Schedule.advance(edit self, target: Frame) {
     reached = min(slot.end, target)
     @order.pass_fixed_starts(reached)
     @plan.skip_to(reached)
-    if reached == slot.end { @airing = none }
+    if slot.end > settled and @stretch_live(target) {
+      @replan(cues)
+    } else if reached == slot.end {
+      @airing = none
+    }
   }
+}
+
+// If the live program on air is due to end within the notice of `target`, and no end has been
+// reported, it's taken to be overrunning. Returns whether it is.
+fn Schedule.stretch_live(edit self, target: Frame) -> Bool {
+  airing = @airing else return false
+  entry = airing.entry else return false
+  length = frames_after(frames_after(target, @timing.notice), 1) - airing.since
+  if entry.ending is not :expected or length <= entry.length { return false }
+
+  @airing = Airing { ..airing, entry: Entry { ..entry, length } }
+  true
 }
 
 // Puts the plan's first slot on air.
@@ -95,7 +157,10 @@ fn Schedule.airing_request(self) -> Request {
   claim result.fixed_start is none and if result.source is :item(id) { @order.past.has(id) }
 
   if @airing is some(airing) and airing.entry is some(entry) {
-    return Request { source: airing.source, need: entry.need(@now() - airing.since) }
+    return Request {
+      source: airing.source,
+      need: entry.need(@now() - airing.since, @timing.notice),
+    }
   }
 
   Request { source: :holding, need: sharing.nothing }
@@ -118,7 +183,7 @@ fn Schedule.requests(self, entries: [Entry], cues: Cues) -> List<Request> {
     is_stale = entry.promotes is some(id) and (@order.past.has(id) or ahead.has(id))
     requests.push(Request {
       source: :item(entry.id),
-      need: if is_stale { sharing.nothing } else { entry.need(0) },
+      need: if is_stale { sharing.nothing } else { entry.need(0, @timing.notice) },
       fixed_start: entry.fixed_start,
       ready: cues.ready(:item(entry.id), @prepared_by()),
     })
@@ -138,6 +203,22 @@ pub fn Schedule.switches(self) -> List<Switch> {
   }
 
   switches
+}
+
+// Returns the sources to keep prepared, in case what's on air ends without warning.
+pub fn Schedule.standbys(self, cues: Cues) -> List<Source> {
+  next_planned =
+    @plan.slots.first_where(slot => { slot.source is :item(id) and not @order.past.has(id) })
+
+  // That's not always the one that would follow at once. With less time used, more would fit.
+  (entries, deadline) = @order.first_block()
+  block = @requests(entries, cues)
+  frames = sharing.share(block.map(request => request.need), deadline - @now())
+
+  var standbys = List<Source>()
+  if frames.find_where(share => share > 0) is some(at) { standbys.push(block[at].source) }
+  if next_planned is some(slot) { standbys.push(slot.source) }
+  standbys
 }
 
 // Every program with a fixed start goes on air at that very frame, unless it can't air at all.
@@ -171,8 +252,8 @@ spec fn Schedule.is_request_for(self, request: Request, entries: [Entry], j: Int
   entry = entries[j]
   request.source == :item(entry.id)
     and request.fixed_start == entry.fixed_start
-    and (request.need == sharing.nothing or request.need == entry.need(0))
-    and (if entry.promotes is none { request.need == entry.need(0) })
+    and (request.need == sharing.nothing or request.need == entry.need(0, @timing.notice))
+    and (if entry.promotes is none { request.need == entry.need(0, @timing.notice) })
     and if entry.promotes is some(program) and request.need.want > 0 {
       not @order.past.has(program) and every i in 0..j { entries[i].id != program }
     }
