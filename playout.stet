@@ -7,6 +7,7 @@ must only panic explicitly
 import ./src/cues { Cues, Instruction }
 import ./src/items { Entry, Item, check_frame }
 import ./src/refusal { Refusal }
+import ./src/rotation { FillerClip, Rotation }
 import ./src/schedule { Schedule, Timing }
 import ./src/timeline { ItemId, Length, Slot, end_of_time }
 
@@ -36,6 +37,15 @@ export fn Channel.append(edit self, items: [Item]) -> List<Instruction> fails Re
   claim if fails { identical(self, old self) }
 
   @schedule.append(items.map(item => Entry.of(item)))
+  @rework()
+}
+
+// Replaces the clips that close the gap before a fixed start. The first are favored until they've
+// aired.
+export fn Channel.set_fillers(edit self, clips: [FillerClip]) -> List<Instruction> fails Refusal {
+  claim if fails { identical(self, old self) }
+
+  @schedule.set_fillers(Rotation.of(clips))
   @rework()
 }
 

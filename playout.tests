@@ -180,3 +180,43 @@ test "a live program runs on through a stall of any length" {
   _ = channel.advance(end_of_time - 1)
   expect channel.outline() == "1@{end_of_time - 1}"
 }
+
+fn filler(media: Int, length: Int, shortest: Int? = none) -> FillerClip {
+  FillerClip { media, length, shortest }
+}
+
+test "skiing that ends without warning is followed by fillers, with no holding picture" {
+  var channel = ski_day()
+  _ = channel.set_fillers([filler(7, 37), filler(8, 12), filler(9, 200, shortest: 30)])
+  expect channel.ski_ends_at(401) == "f8@401 f7@413 5@450 hold@550"
+}
+
+test "an overrun doesn't have the daemon prepare new fillers at every frame" {
+  var channel = channel_with([live(1, 50), recorded(2, 50, fixed_start: 300)])
+  _ = channel.set_fillers([filler(7, 37), filler(8, 12), filler(9, 53), filler(6, 101)])
+  _ = channel.run_to(6)
+  expect channel.run_to(289).is_empty()
+}
+
+test "a filler that's on air plays on through a change of plan" {
+  var channel = channel_with([recorded(1, 500), recorded(2, 50, fixed_start: 105)])
+  _ = channel.set_fillers([filler(7, 60), filler(8, 40)])
+  _ = channel.run_to(30)
+  _ = channel.set_fillers([filler(7, 60), filler(9, 40)])
+  expect channel.outline() == "f7@30 f9@65 2@105 hold@155"
+}
+
+test "a filler that has aired goes to the back" {
+  var channel = channel_with([recorded(1, 50, fixed_start: 25)])
+  _ = channel.set_fillers([filler(7, 20), filler(8, 20)])
+  _ = channel.run_to(30)
+  _ = channel.append([recorded(2, 50, fixed_start: 95)])
+  expect channel.outline() == "1@30 f8@75 2@95 hold@145"
+}
+
+test "bad fillers are refused" {
+  var channel = channel_with([])
+  expect channel.set_fillers([filler(7, each(0, end_of_time + 1))]) fails :bad_filler(7)
+  expect channel.set_fillers([filler(7, 10, shortest: each(0, 11))]) fails :bad_filler(7)
+  expect channel.set_fillers([filler(7, 10), filler(7, 20)]) fails :duplicate_filler(7)
+}

@@ -34,3 +34,9 @@ pub type Refusal =
 
   // An end that's still to come can only be given for the live program that's on air.
   | not_on_air(ItemId)
+
+  // The filler's length isn't from 1 to `end_of_time`, or its `shortest` isn't from 1 to its
+  // length.
+  | bad_filler(MediaId)
+
+  | duplicate_filler(MediaId)

@@ -3,10 +3,12 @@
 must only panic explicitly
 
 import ./cues { Cues, Switch }
+import ./gaps { Offer, Pool }
 import ./items { Ending, Entry }
 import ./order { Order }
 import ./planner { Request, Situation }
 import ./refusal { Refusal }
+import ./rotation { Rotation }
 import ./sharing { Need }
 import ./timeline { Frame, ItemId, Length, Source, Timeline, end_of_time, frames_after }
 
@@ -20,6 +22,7 @@ pub type Schedule {
   timing: Timing,
   pub readonly order: Order,
   pub readonly plan: Timeline,
+  rotation: Rotation,
   airing: Airing? = none,
 }
   claim @plan.slots.size > 0 and @plan.end == end_of_time
@@ -33,7 +36,7 @@ pub fn Schedule.new(timing: Timing, now: Frame, started: [ItemId]) -> Schedule {
 
   var plan = Timeline(now)
   plan.hold_until(end_of_time)
-  Schedule { timing, order: Order(started), plan }
+  Schedule { timing, order: Order(started), plan, rotation: Rotation.empty() }
 }
 
 // The first frame that hasn't aired.
@@ -47,6 +50,8 @@ pub fn Schedule.append(edit self, entries: [Entry]) fails Refusal {
 
   @order.append(entries, @prepared_by())
 }
+
+pub fn Schedule.set_fillers(edit self, take rotation: Rotation) { @rotation = rotation }
 
 // Takes the length that a live program is now expected to have.
 pub fn Schedule.expect_live(edit self, id: ItemId, length: Length) fails Refusal {
@@ -132,10 +137,18 @@ fn Schedule.stretch_live(edit self, target: Frame) -> Bool {
 fn Schedule.begin(edit self) {
   slot = @plan.slots[0]
   var airing = Airing { source: slot.source, since: slot.start }
-  if slot.source is :item(id) {
-    at = @order.position(id) else panic("a planned item is in the order until it starts")
-    airing.entry = @order.upcoming[at]
-    @order.pass(at + 1)
+  match slot.source {
+    :holding => {}
+    :item(id) => {
+      at = @order.position(id) else panic("a planned item is in the order until it starts")
+      airing.entry = @order.upcoming[at]
+      @order.pass(at + 1)
+    }
+    :filler(media) => {
+      // Fillers come last in a block, so whatever was dropped from it has now missed its turn.
+      @order.pass_block(slot.start)
+      @rotation.note_aired(media)
+    }
   }
 
   @airing = airing
@@ -147,7 +160,7 @@ pub fn Schedule.replan(edit self, cues: Cues) {
 
   requests = [@airing_request()] + @requests(@order.upcoming, cues)
   is_holding = @plan.slots[0].source is :holding
-  @plan = planner.plan(Situation { now: @now(), requests, is_holding })
+  @plan = planner.plan(Situation { now: @now(), requests, pool: @pool(cues), is_holding })
 
   if @airing is some(airing) and airing.source != @plan.slots[0].source { @airing = none }
 }
@@ -156,14 +169,38 @@ pub fn Schedule.replan(edit self, cues: Cues) {
 fn Schedule.airing_request(self) -> Request {
   claim result.fixed_start is none and if result.source is :item(id) { @order.past.has(id) }
 
-  if @airing is some(airing) and airing.entry is some(entry) {
-    return Request {
-      source: airing.source,
-      need: entry.need(@now() - airing.since, @timing.notice),
-    }
+  airing = @airing else return Request { source: :holding, need: sharing.nothing }
+  need = if airing.entry is some(entry) {
+    entry.need(@now() - airing.since, @timing.notice)
+  } else if airing.source is :filler(_) {
+    Need { is_program: false, want: @plan.slots[0].end - @now(), least: 0, must_air: true }
+  } else {
+    sharing.nothing
   }
 
-  Request { source: :holding, need: sharing.nothing }
+  Request { source: airing.source, need }
+}
+
+fn Schedule.pool(self, cues: Cues) -> Pool {
+  // Two airings of a filler are kept more than the notice apart, so that the daemon is never asked
+  // to prepare both at once.
+  rest = @timing.notice
+  offers = @rotation.fillers.map(filler => {
+    source = Source.filler(filler.media)
+    ready = if @is_airing(source) {
+      frames_after(@plan.slots[0].end, rest)
+    } else {
+      cues.ready(source, @prepared_by())
+    }
+
+    Offer { filler, ready }
+  })
+
+  Pool { offers, prepared_by: @prepared_by(), rest }
+}
+
+fn Schedule.is_airing(self, source: Source) -> Bool {
+  @airing is some(airing) and airing.source == source
 }
 
 // Returns a request for each of these entries, which are the first ones in the order.
@@ -218,6 +255,15 @@ pub fn Schedule.standbys(self, cues: Cues) -> List<Source> {
   var standbys = List<Source>()
   if frames.find_where(share => share > 0) is some(at) { standbys.push(block[at].source) }
   if next_planned is some(slot) { standbys.push(slot.source) }
+
+  // The shortest filler fits most gaps. It has to last while the others are prepared.
+  bridges = @rotation.fillers.filter(
+    filler => filler.length >= @timing.preroll and not @is_airing(:filler(filler.media))
+  )
+  if bridges.min_by(filler => filler.shortest) is some(bridge) {
+    standbys.push(:filler(bridge.media))
+  }
+
   standbys
 }
 

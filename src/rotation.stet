@@ -1,0 +1,42 @@
+// The channel's fillers, with the one that has waited longest first.
+
+must only panic explicitly
+
+import ./fillers { Filler }
+import ./refusal { Refusal }
+import ./timeline { MediaId, end_of_time }
+
+// A clip for closing gaps, as the daemon gives it.
+pub data FillerClip {
+  media: MediaId,
+  length: Int,
+
+  // The fewest frames that it may be played for. Without this, it's only played whole.
+  shortest: Int? = none,
+}
+
+pub type Rotation { pub readonly fillers: List<Filler> }
+
+pub fn Rotation.empty() -> Rotation { Rotation { fillers: [] } }
+
+pub fn Rotation.of(clips: [FillerClip]) -> Rotation fails Refusal {
+  var all = List<Filler>(), seen = Set<MediaId>()
+  for clip in clips {
+    shortest = clip.shortest else clip.length
+    if not 1 <= shortest <= clip.length <= end_of_time { fail :bad_filler(clip.media) }
+    if seen.has(clip.media) { fail :duplicate_filler(clip.media) }
+
+    seen.add(clip.media)
+    all.push(Filler { media: clip.media, length: clip.length, shortest })
+  }
+
+  Rotation { fillers: all }
+}
+
+// Sends a filler that has gone on air to the back.
+pub fn Rotation.note_aired(edit self, media: MediaId) {
+  if @fillers.find_where(filler => filler.media == media) is some(at) {
+    aired = @fillers.remove(at)
+    @fillers.push(aired)
+  }
+}
