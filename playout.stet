@@ -9,7 +9,7 @@ import ./src/items { Entry, Item, check_frame }
 import ./src/refusal { Refusal }
 import ./src/rotation { FillerClip, Rotation }
 import ./src/schedule { Schedule, Timing }
-import ./src/timeline { ItemId, Length, Slot, end_of_time }
+import ./src/timeline { ItemId, Length, MediaId, Slot, end_of_time }
 
 // Both are counts of frames.
 pub data Settings {
@@ -78,6 +78,21 @@ export fn Channel.expect_live(edit self, id: ItemId, length: Int) -> List<Instru
   claim if fails { identical(self, old self) }
 
   @schedule.expect_live(id, Length.of(length) else fail :bad_length(id))
+  @rework()
+}
+
+// Reports that a clip or a feed can't be played. If it's on air, that item is over. Other items and
+// fillers that use it are skipped until it's restored.
+export fn Channel.fail_media(edit self, media: MediaId) -> List<Instruction> {
+  @schedule.fail_media(media)
+  @rework()
+}
+
+// Reports that failed media works again, for the items whose turn is still to come.
+export fn Channel.restore_media(edit self, media: MediaId) -> List<Instruction> fails Refusal {
+  claim if fails { identical(self, old self) }
+
+  @schedule.restore_media(media)
   @rework()
 }
 

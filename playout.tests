@@ -220,3 +220,37 @@ test "bad fillers are refused" {
   expect channel.set_fillers([filler(7, 10, shortest: each(0, 11))]) fails :bad_filler(7)
   expect channel.set_fillers([filler(7, 10), filler(7, 20)]) fails :duplicate_filler(7)
 }
+
+test "media that fails on air is replaced at once, and the news stays put" {
+  var channel = ski_day()
+  _ = channel.set_fillers([filler(7, 500, shortest: 10)])
+  _ = channel.run_to(100)
+  expect channel.fail_media(1).has(switch_to(100, :item(2)))
+  expect channel.outline() == "2@100 3@120 4@140 f7@240 5@450 hold@550"
+
+  _ = channel.run_to(300)
+  expect channel.fail_media(7).has(switch_to(300, :holding))
+  expect channel.outline() == "hold@300 5@450 hold@550"
+}
+
+test "a program that fails gives its time back to the trailers" {
+  var channel = ski_day()
+  _ = channel.expect_live(1, 350)
+  expect channel.outline() == "hold@0 1@10 4@360 5@450 hold@550"
+  _ = channel.fail_media(4)
+  expect channel.outline() == "hold@0 1@10 2@360 3@380 hold@400 5@450 hold@550"
+  _ = channel.restore_media(4)
+  expect channel.outline() == "hold@0 1@10 4@360 5@450 hold@550"
+}
+
+test "a fixed start holds when its own media has failed" {
+  var channel = channel_with([live(1, 50), recorded(2, 50, fixed_start: 100), recorded(3, 50)])
+  _ = channel.fail_media(2)
+  _ = channel.run_to(96)
+  expect channel.outline() == "1@96 3@100 hold@150"
+  expect channel.restore_media(2) fails :too_soon(2)
+
+  _ = channel.run_to(101)
+  _ = channel.restore_media(2)
+  expect channel.outline() == "3@101 hold@150"
+}

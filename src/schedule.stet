@@ -3,6 +3,7 @@
 must only panic explicitly
 
 import ./cues { Cues, Switch }
+import ./fillers { Filler }
 import ./gaps { Offer, Pool }
 import ./items { Ending, Entry }
 import ./order { Order }
@@ -10,7 +11,7 @@ import ./planner { Request, Situation }
 import ./refusal { Refusal }
 import ./rotation { Rotation }
 import ./sharing { Need }
-import ./timeline { Frame, ItemId, Length, Source, Timeline, end_of_time, frames_after }
+import ./timeline { Frame, ItemId, Length, MediaId, Source, Timeline, end_of_time, frames_after }
 
 pub data Timing { preroll: Frame, notice: Frame }
 
@@ -23,6 +24,7 @@ pub type Schedule {
   pub readonly order: Order,
   pub readonly plan: Timeline,
   rotation: Rotation,
+  failed: Set<MediaId> = Set(),
   airing: Airing? = none,
 }
   claim @plan.slots.size > 0 and @plan.end == end_of_time
@@ -52,6 +54,22 @@ pub fn Schedule.append(edit self, entries: [Entry]) fails Refusal {
 }
 
 pub fn Schedule.set_fillers(edit self, take rotation: Rotation) { @rotation = rotation }
+
+pub fn Schedule.fail_media(edit self, media: MediaId) { @failed.add(media) }
+
+pub fn Schedule.restore_media(edit self, media: MediaId) fails Refusal {
+  claim if fails { identical(self, old self) }
+
+  if not @failed.has(media) { return }
+
+  // A fixed start never waits, so it would switch to a source that isn't ready.
+  for entry in @order.upcoming {
+    is_due = entry.fixed_start is some(start) and start < @prepared_by()
+    if is_due and entry.media == media and entry.length > 0 { fail :too_soon(entry.id) }
+  }
+
+  _ = @failed.swap_remove(media)
+}
 
 // Takes the length that a live program is now expected to have.
 pub fn Schedule.expect_live(edit self, id: ItemId, length: Length) fails Refusal {
@@ -170,9 +188,9 @@ fn Schedule.airing_request(self) -> Request {
   claim result.fixed_start is none and if result.source is :item(id) { @order.past.has(id) }
 
   airing = @airing else return Request { source: :holding, need: sharing.nothing }
-  need = if airing.entry is some(entry) {
+  need = if airing.entry is some(entry) and not @failed.has(entry.media) {
     entry.need(@now() - airing.since, @timing.notice)
-  } else if airing.source is :filler(_) {
+  } else if airing.source is :filler(media) and not @failed.has(media) {
     Need { is_program: false, want: @plan.slots[0].end - @now(), least: 0, must_air: true }
   } else {
     sharing.nothing
@@ -185,7 +203,7 @@ fn Schedule.pool(self, cues: Cues) -> Pool {
   // Two airings of a filler are kept more than the notice apart, so that the daemon is never asked
   // to prepare both at once.
   rest = @timing.notice
-  offers = @rotation.fillers.map(filler => {
+  offers = @working_fillers().map(filler => {
     source = Source.filler(filler.media)
     ready = if @is_airing(source) {
       frames_after(@plan.slots[0].end, rest)
@@ -197,6 +215,10 @@ fn Schedule.pool(self, cues: Cues) -> Pool {
   })
 
   Pool { offers, prepared_by: @prepared_by(), rest }
+}
+
+fn Schedule.working_fillers(self) -> List<Filler> {
+  @rotation.fillers.filter(filler => not @failed.has(filler.media))
 }
 
 fn Schedule.is_airing(self, source: Source) -> Bool {
@@ -220,7 +242,11 @@ fn Schedule.requests(self, entries: [Entry], cues: Cues) -> List<Request> {
     is_stale = entry.promotes is some(id) and (@order.past.has(id) or ahead.has(id))
     requests.push(Request {
       source: :item(entry.id),
-      need: if is_stale { sharing.nothing } else { entry.need(0, @timing.notice) },
+      need: if is_stale or @failed.has(entry.media) {
+        sharing.nothing
+      } else {
+        entry.need(0, @timing.notice)
+      },
       fixed_start: entry.fixed_start,
       ready: cues.ready(:item(entry.id), @prepared_by()),
     })
@@ -257,9 +283,8 @@ pub fn Schedule.standbys(self, cues: Cues) -> List<Source> {
   if next_planned is some(slot) { standbys.push(slot.source) }
 
   // The shortest filler fits most gaps. It has to last while the others are prepared.
-  bridges = @rotation.fillers.filter(
-    filler => filler.length >= @timing.preroll and not @is_airing(:filler(filler.media))
-  )
+  bridges = @working_fillers()
+    .filter(filler => filler.length >= @timing.preroll and not @is_airing(:filler(filler.media)))
   if bridges.min_by(filler => filler.shortest) is some(bridge) {
     standbys.push(:filler(bridge.media))
   }
@@ -270,7 +295,7 @@ pub fn Schedule.standbys(self, cues: Cues) -> List<Source> {
 // Every program with a fixed start goes on air at that very frame, unless it can't air at all.
 pub spec fn Schedule.meets_fixed_starts(self) -> Bool {
   every entry in @order.upcoming {
-    if entry.fixed_start is some(start) and entry.length > 0 {
+    if entry.fixed_start is some(start) and entry.length > 0 and not @failed.has(entry.media) {
       any slot in @plan.slots { slot.start == start and slot.source == :item(entry.id) }
     }
   }
@@ -299,7 +324,10 @@ spec fn Schedule.is_request_for(self, request: Request, entries: [Entry], j: Int
   request.source == :item(entry.id)
     and request.fixed_start == entry.fixed_start
     and (request.need == sharing.nothing or request.need == entry.need(0, @timing.notice))
-    and (if entry.promotes is none { request.need == entry.need(0, @timing.notice) })
+    and (if entry.promotes is none and not @failed.has(entry.media) {
+      request.need == entry.need(0, @timing.notice)
+    })
+    and (if @failed.has(entry.media) { request.need.want == 0 })
     and if entry.promotes is some(program) and request.need.want > 0 {
       not @order.past.has(program) and every i in 0..j { entries[i].id != program }
     }
