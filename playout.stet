@@ -96,6 +96,16 @@ export fn Channel.restore_media(edit self, media: MediaId) -> List<Instruction> 
   @rework()
 }
 
+// An operator's order to start a program at this frame, or with none, to let it follow the item
+// before it. The program keeps its place in the running order.
+export fn Channel.set_fixed_start(edit self, id: ItemId, start: Int?) -> List<Instruction>
+    fails Refusal {
+  claim if fails { identical(self, old self) }
+
+  @schedule.set_fixed_start(id, if start is some(frame) { check_frame(frame) } else { none })
+  @rework()
+}
+
 // Returns the source of every frame from now up to `end_of_time`.
 export fn Channel.plan(self) -> List<Slot> {
   claim timeline.tiles(result, @schedule.now(), end_of_time)

@@ -254,3 +254,36 @@ test "a fixed start holds when its own media has failed" {
   _ = channel.restore_media(2)
   expect channel.outline() == "3@101 hold@150"
 }
+
+test "an operator can hold the news at the last moment, and the magazine comes back" {
+  var channel = ski_day()
+  _ = channel.run_to(449)
+  expect channel.set_fixed_start(5, 600).has(:cancel(Switch { at: 450, source: :item(5) }))
+  expect channel.ski_ends_at(500) == "4@500 5@600 hold@700"
+}
+
+test "an operator can let the news wait for the skiing" {
+  var channel = ski_day()
+  _ = channel.set_fixed_start(5, none)
+  expect channel.ski_ends_at(1000) == "2@1000 3@1020 4@1040 5@1140 hold@1240"
+}
+
+test "a trailer that's on air is cut before a program is" {
+  var channel = channel_with([optional(1, 50), recorded(2, 100, shortest: 10), recorded(3, 10)])
+  _ = channel.run_to(20)
+  _ = channel.set_fixed_start(3, 130)
+  expect channel.outline() == "1@20 2@30 3@130 hold@140"
+  _ = channel.set_fixed_start(3, 119)
+  expect channel.outline() == "2@20 3@119 hold@129"
+}
+
+test "an order that can't be carried out is refused" {
+  var channel = ski_day()
+  _ = channel.run_to(100)
+  expect channel.set_fixed_start(1, 200) fails :already_started(1)
+  expect channel.set_fixed_start(2, 200) fails :not_a_program(2)
+  expect channel.set_fixed_start(4, 450) fails :out_of_order(4)
+  expect channel.set_fixed_start(5, 104) fails :too_soon(5)
+  expect channel.set_fixed_start(5, end_of_time) fails :bad_frame
+  expect channel.set_fixed_start(6, 200) fails :unknown_item(6)
+}

@@ -93,7 +93,6 @@ pub fn Entry.need(self, aired: Frame, notice: Frame) -> Need {
 }
 
 pub spec fn is_checked(entry: Entry) -> Bool {
-  if entry.fixed_start is some(start) {
-    entry.is_program and entry.promotes is none and start < end_of_time
-  }
+  (if entry.is_program { entry.promotes is none })
+    and if entry.fixed_start is some(start) { entry.is_program and start < end_of_time }
 }

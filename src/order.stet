@@ -51,6 +51,29 @@ pub fn Order.append(edit self, entries: [Entry], earliest: Frame) fails Refusal 
   @upcoming = all
 }
 
+// Gives an item a new fixed start, no sooner than `earliest`, or lets it follow the item before it.
+pub fn Order.set_fixed_start(edit self, at: Size, start: Frame?, earliest: Frame) fails Refusal {
+  require at < @upcoming.size
+  proved require start != some(end_of_time)
+  claim if fails { identical(self, old self) }
+  claim if succeeds {
+    start is none or (start is some(frame) and frame >= earliest)
+  }
+
+  claim @upcoming.size == old @upcoming.size and every i, entry in old @upcoming {
+    @upcoming[i] == if succeeds and i == at { Entry { ..entry, fixed_start: start } } else { entry }
+  }
+
+  id = @upcoming[at].id
+  if not @upcoming[at].is_program { fail :not_a_program(id) }
+  if start is some(frame) and frame < earliest { fail :too_soon(id) }
+
+  var all = copy @upcoming
+  all[at].fixed_start = start
+  if first_out_of_order(all) is not none { fail :out_of_order(id) }
+  @upcoming = all
+}
+
 pub spec fn starts_from(entries: [Entry], earliest: Int) -> Bool {
   every entry in entries {
     if entry.fixed_start is some(start) { start >= earliest }

@@ -35,6 +35,12 @@ pub type Refusal =
   // An end that's still to come can only be given for the live program that's on air.
   | not_on_air(ItemId)
 
+  // An optional item can't have a fixed start, since a program might be cut to meet it.
+  | not_a_program(ItemId)
+
+  // The item is on air, so its start can't be changed.
+  | already_started(ItemId)
+
   // The filler's length isn't from 1 to `end_of_time`, or its `shortest` isn't from 1 to its
   // length.
   | bad_filler(MediaId)

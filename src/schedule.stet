@@ -53,6 +53,14 @@ pub fn Schedule.append(edit self, entries: [Entry]) fails Refusal {
   @order.append(entries, @prepared_by())
 }
 
+pub fn Schedule.set_fixed_start(edit self, id: ItemId, start: Frame?) fails Refusal {
+  proved require start != some(end_of_time)
+  claim if fails { identical(self, old self) }
+
+  if @is_airing(:item(id)) { fail :already_started(id) }
+  @order.set_fixed_start(@upcoming_position(id), start, @prepared_by())
+}
+
 pub fn Schedule.set_fillers(edit self, take rotation: Rotation) { @rotation = rotation }
 
 pub fn Schedule.fail_media(edit self, media: MediaId) { @failed.add(media) }
