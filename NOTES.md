@@ -1,7 +1,7 @@
 # Notes
 
 ## Open questions about the spec
-- **What gives way when no permitted cut is enough?** The fixed start wins. A program that's on air, or has a fixed start of its own, is cut there. Any other program is left out whole, since it can then be shown another day.
+- **What gives way when no permitted cut is enough?** The fixed start wins. A program that's on air, has a fixed start of its own, or is live with no `shortest`, is cut there. Any other program is left out whole, since it can then be shown another day.
 - **Does a live program end by itself?** No. It stays on air until its end is reported, or until it has to be cut.
 - **Does a fixed start still hold if its own media has failed?** Yes. What's before it is cut as usual, and what follows it moves up to that frame.
 

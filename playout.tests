@@ -163,6 +163,12 @@ test "a forecast drops a trailer that comes before the live program" {
   expect channel.outline() == "hold@0 2@5 hold@95 3@100 hold@150"
 }
 
+test "a live program that's expected to run into the news still goes on air" {
+  var channel = channel_with([recorded(1, 20), live(2, 70), recorded(3, 50, fixed_start: 100)])
+  _ = channel.expect_live(2, 500)
+  expect channel.outline() == "hold@0 1@5 2@25 3@100 hold@150"
+}
+
 test "a live program that ends before its turn is skipped" {
   var channel = channel_with([recorded(1, 50), live(2, 70), recorded(3, 50)])
   expect channel.end_live(2, 1) fails :not_on_air(2)

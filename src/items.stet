@@ -13,7 +13,8 @@ pub data Program {
   // Without one, it follows the item before it.
   fixed_start: Int? = none,
 
-  // The fewest frames that it may be cut to. Without this, it may not be shortened.
+  // The fewest frames that it may be cut to, to make room for other programs. Without this, only a
+  // fixed start can cut it.
   shortest: Int? = none,
 }
 
@@ -83,11 +84,14 @@ pub fn Entry.need(self, aired: Frame, notice: Frame) -> Need {
   left = max(@length - aired, 0)
   want = if @ending is :expected { max(left, frames_after(notice, 1)) } else { left }
 
+  // A live program can't be shown another day, so it's cut and not left out, unless it has a limit.
+  takes_any_room = @ending is not :recorded and @shortest is none
+
   Need {
     is_program: @is_program,
     want,
     least: if @shortest is some(shortest) { min(max(shortest - aired, 0), want) } else { want },
-    must_air: aired > 0 or @fixed_start is not none,
+    must_air: aired > 0 or @fixed_start is not none or takes_any_room,
     priority: @priority,
   }
 }
