@@ -263,7 +263,7 @@ test "a fixed start holds when its own media has failed" {
 
 test "an operator can hold the news at the last moment, and the magazine comes back" {
   var channel = ski_day()
-  _ = channel.run_to(449)
+  _ = channel.run_to(each(449, 450))
   expect channel.set_fixed_start(5, 600).has(:cancel(Switch { at: 450, source: :item(5) }))
   expect channel.ski_ends_at(500) == "4@500 5@600 hold@700"
 }

@@ -15,7 +15,8 @@ import ./timeline { Frame, ItemId, Length, MediaId, Source, Timeline, end_of_tim
 
 pub data Timing { preroll: Frame, notice: Frame }
 
-// A source that has aired at least one frame, and has the current one too. An item has its entry.
+// The source of the last frame that aired. An item has its entry. Even if the plan leaves it now, a
+// report can keep it on air until the current frame has gone out.
 data Airing { source: Source, since: Frame, entry: Entry? = none }
 
 // An edit to anything but the clock leaves the plan out of date, until `replan` is called.
@@ -134,16 +135,12 @@ pub fn Schedule.advance(edit self, target: Frame, cues: Cues) {
     invariant @now() <= target
 
     slot = @plan.slots[0]
-    if @airing is none { @begin() }
+    if not @is_airing(slot.source) { @begin() }
 
     reached = min(slot.end, target)
     @order.pass_fixed_starts(reached)
     @plan.skip_to(reached)
-    if slot.end > settled and @stretch_live(target) {
-      @replan(cues)
-    } else if reached == slot.end {
-      @airing = none
-    }
+    if slot.end > settled and @stretch_live(target) { @replan(cues) }
   }
 }
 
@@ -187,8 +184,6 @@ pub fn Schedule.replan(edit self, cues: Cues) {
   requests = [@airing_request()] + @requests(@order.upcoming, cues)
   is_holding = @plan.slots[0].source is :holding
   @plan = planner.plan(Situation { now: @now(), requests, pool: @pool(cues), is_holding })
-
-  if @airing is some(airing) and airing.source != @plan.slots[0].source { @airing = none }
 }
 
 // What's on air asks for the rest of its time.
@@ -199,7 +194,7 @@ fn Schedule.airing_request(self) -> Request {
   need = if airing.entry is some(entry) and not @failed.has(entry.media) {
     entry.need(@now() - airing.since, @timing.notice)
   } else if airing.source is :filler(media) and not @failed.has(media) {
-    Need { is_program: false, want: @plan.slots[0].end - @now(), least: 0, must_air: true }
+    Need { is_program: false, want: @airing_until() - @now(), least: 0, must_air: true }
   } else {
     sharing.nothing
   }
@@ -214,7 +209,7 @@ fn Schedule.pool(self, cues: Cues) -> Pool {
   offers = @working_fillers().map(filler => {
     source = Source.filler(filler.media)
     ready = if @is_airing(source) {
-      frames_after(@plan.slots[0].end, rest)
+      frames_after(@airing_until(), rest)
     } else {
       cues.ready(source, @prepared_by())
     }
@@ -231,6 +226,11 @@ fn Schedule.working_fillers(self) -> List<Filler> {
 
 fn Schedule.is_airing(self, source: Source) -> Bool {
   @airing is some(airing) and airing.source == source
+}
+
+// The frame at which the plan leaves what's on air.
+fn Schedule.airing_until(self) -> Frame {
+  if @is_airing(@plan.slots[0].source) { @plan.slots[0].end } else { @now() }
 }
 
 // Returns a request for each of these entries, which are the first ones in the order.
@@ -269,7 +269,12 @@ pub fn Schedule.switches(self) -> List<Switch> {
   for i, slot in @plan.slots {
     if slot.start > @now() + @timing.notice { break }
 
-    at = if i == 0 and @airing is some(airing) { airing.since } else { slot.start }
+    at = if i == 0 and @airing is some(airing) and airing.source == slot.source {
+      airing.since
+    } else {
+      slot.start
+    }
+
     switches.push(Switch { at, source: slot.source })
   }
 
