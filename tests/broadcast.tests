@@ -1,0 +1,267 @@
+// Runs random evenings through a model of the daemon, and checks what viewers would have seen. The
+// model knows only what it sent and what it was told, and shares no logic with the library.
+
+import random { Rng }
+import /playout { Channel, Settings }
+import /src/cues { Instruction }
+import /src/items { Item, Optional, Program }
+import /src/rotation { FillerClip }
+import /src/timeline { Source }
+
+type Daemon {
+  settings: Settings,
+  channel: Channel,
+  now: Int = 0,
+
+  // What the library was told. An item's id is its position.
+  items: List<Item> = [],
+  fixed_starts: Map<Int, Int> = Map(),
+  live_ends: Map<Int, Int> = Map(),
+  fillers: List<FillerClip> = [],
+  failed: Set<Int> = Set(),
+
+  // The equipment: when each source was told to prepare, and the switches that are waiting.
+  prepared: Map<Source, Int> = Map(),
+  switches: Map<Int, Source> = Map(),
+  on_air: Source = :holding,
+  since: Int = 0,
+  started: List<Int> = [],
+}
+
+fn Daemon.obey(edit self, instructions: [Instruction]) {
+  for instruction in instructions {
+    match instruction {
+      :prepare(source) => {
+        expect not @prepared.has(source)
+        @prepared[source] = @now
+      }
+      :release(source) => expect @prepared.swap_remove(source) is not none
+      :cancel(switch) => expect @switches.swap_remove(switch.at) == switch.source
+      :switch_to(switch) => {
+        expect switch.at >= @now and not @switches.has(switch.at)
+        @switches[switch.at] = switch.source
+      }
+    }
+  }
+}
+
+fn Daemon.program(self, id: Int) -> Program? {
+  if @items[id].role is :program(program) { program } else { none }
+}
+
+fn Daemon.has_ended(self, id: Int) -> Bool { @live_ends.get(id) is some(end) and end <= @now }
+
+fn Daemon.can_air(self, id: Int) -> Bool {
+  not @failed.has(@items[id].media) and not @has_ended(id)
+}
+
+fn Daemon.air_one_frame(edit self) {
+  if @switches.swap_remove(@now) is some(source) { @switch_to(source) }
+
+  for id, start in @fixed_starts {
+    if start == @now and @can_air(id) { expect @on_air == :item(id) and @since == @now }
+  }
+
+  match @on_air {
+    :holding => {}
+    :filler(media) => {
+      expect not @failed.has(media)
+      expect @fillers.any(clip => clip.media == media and @now - @since < clip.length)
+    }
+    :item(id) => {
+      expect @can_air(id)
+      is_live = @program(id) is some(program) and program.is_live
+      expect is_live or @now - @since < @items[id].length
+      if @items[id].role is :optional(optional) and optional.promotes is some(program) {
+        expect program == id or not @started.has(program)
+      }
+    }
+  }
+
+  @now += 1
+}
+
+fn Daemon.switch_to(edit self, source: Source) {
+  if source is not :holding {
+    expect @prepared.swap_remove(source) is some(asked) and @now - asked >= @settings.preroll
+  }
+
+  if source is :item(id) {
+    expect @started.all(earlier => earlier < id)
+    expect (@fixed_starts.get(id) else @now) == @now
+    @started.push(id)
+  }
+
+  if @on_air is :item(id) { @check_cut(id, @now - @since) }
+  (@on_air, @since) = (source, @now)
+}
+
+// A program comes off air early only for a fixed start, or as far as it permits.
+fn Daemon.check_cut(self, id: Int, aired: Int) {
+  program = @program(id) else return
+  is_whole = not program.is_live and aired == @items[id].length
+  is_permitted = program.shortest is some(shortest) and aired >= shortest
+  expect is_whole or is_permitted or not @can_air(id) or @fixed_starts.values().has(@now)
+}
+
+// Wherever the plan has an optional item, the recorded programs in its block are whole. One that
+// can't be prepared in time is lost whatever is dropped, so the frames before then don't count.
+fn Daemon.check_optional_items_go_first(self) {
+  plan = @channel.plan()
+  for slot in plan {
+    :item(optional) = slot.source else continue
+    if @program(optional) is not none or slot.end <= @now + @settings.preroll { continue }
+
+    for id in optional + 1..@items.size {
+      if @fixed_starts.has(id) { break }
+      if @program(id) is some(program) and not program.is_live and @can_air(id) {
+        expect plan.any(
+          each => each.source == :item(id) and each.end - each.start == @items[id].length
+        )
+      }
+    }
+  }
+}
+
+// A new plan doesn't end a gap with the holding picture while an unused filler would fit there.
+fn Daemon.check_holding_is_last_resort(self) {
+  plan = @channel.plan()
+  starts = @fixed_starts.values()
+  for slot in plan {
+    if slot.source is not :holding or slot.start < @now + @settings.preroll { continue }
+    if not starts.has(slot.end) or starts.any(start => slot.start < start < slot.end) { continue }
+
+    for clip in @fillers {
+      source = Source.filler(clip.media)
+      is_free = @on_air != source
+        and not @failed.has(clip.media)
+        and plan.all(each => each.source != source)
+      if is_free {
+        expect (clip.shortest else clip.length) > slot.end - slot.start
+      }
+    }
+  }
+}
+
+fn maybe(edit rng: Rng, one_in: Int, value: Int) -> Int? {
+  if rng.below(one_in) == 0 { value } else { none }
+}
+
+fn Daemon.append(edit self, edit rng: Rng) {
+  var batch = List<Item>(), latest = max(@now, @fixed_starts.values().max() else 0)
+  for id in @items.size..@items.size + 1 + rng.below(5) {
+    length = 1 + rng.below(40)
+    shortest = 1 + rng.below(length)
+    start = latest + rng.below(120)
+    promoted = rng.below(id + 4)
+
+    var item = Item {
+      id,
+      media: rng.below(12),
+      length,
+      role: :optional(Optional {
+        priority: u8(rng.below(3)),
+        promotes: maybe(edit rng, 2, promoted),
+      }),
+    }
+
+    if rng.below(5) < 3 {
+      fixed_start = maybe(edit rng, 3, start)
+      latest = fixed_start else latest
+      item.role = :program(Program {
+        is_live: rng.below(3) == 0,
+        fixed_start,
+        shortest: maybe(edit rng, 2, shortest),
+      })
+    }
+
+    batch.push(item)
+  }
+
+  @obey(@channel.append(batch))
+  for item in batch {
+    @items.push(item)
+    if @program(item.id)?.fixed_start is some(start) { @fixed_starts[item.id] = start }
+  }
+}
+
+// Makes one report, which the library may refuse. Most are about the items nearest to air.
+fn Daemon.report(edit self, edit rng: Rng) {
+  id = (@started.last() else 0) + if rng.below(2) == 0 { 0 } else { rng.below(5) }
+  media = rng.below(12)
+
+  match rng.below(9) {
+    0 | 1 => @append(edit rng)
+    2 | 3 | 4 => {
+      end = if rng.below(2) == 0 { @now } else { @now - 3 + rng.below(20) }
+      @obey(@channel.end_live(id, end))
+      @live_ends[id] = end
+    }
+    5 => {
+      @obey(@channel.expect_live(id, 1 + rng.below(80)))
+      _ = @live_ends.swap_remove(id)
+    }
+    6 => {
+      start = if rng.below(4) == 0 { none } else { some(@now + rng.below(100)) }
+      @obey(@channel.set_fixed_start(id, start))
+      if start is some(frame) {
+        @fixed_starts[id] = frame
+      } else {
+        _ = @fixed_starts.swap_remove(id)
+      }
+    }
+    7 => {
+      @obey(@channel.fail_media(media))
+      @failed.add(media)
+    }
+    else => {
+      restored = rng.choice(@failed.keys()) else return
+      @obey(@channel.restore_media(restored))
+      _ = @failed.swap_remove(restored)
+    }
+  }
+
+  @check_holding_is_last_resort()
+}
+
+fn run_evening(seed: u64) {
+  var rng = random.new(seed)
+  preroll = rng.below(6)
+  settings = Settings { preroll, notice: preroll + 1 + rng.below(6) }
+  var daemon = Daemon { settings, channel: Channel(settings, 0, []) }
+
+  for media in 8..8 + rng.below(7) {
+    length = 1 + rng.below(30)
+    shortest = 1 + rng.below(length)
+    daemon.fillers.push(FillerClip { media, length, shortest: maybe(edit rng, 3, shortest) })
+  }
+
+  daemon.obey(daemon.channel.set_fillers(daemon.fillers))
+
+  // Some evenings are quiet and some frantic, and the daemon waits as long as it may between calls.
+  quietness = 2 + rng.below(20)
+  while daemon.now < 600 {
+    daemon.obey(daemon.channel.advance(daemon.now))
+    while rng.below(quietness) == 0 {
+      daemon.report(edit rng) catch _ {}
+    }
+
+    daemon.check_optional_items_go_first()
+
+    plan = daemon.channel.plan()
+    for _ in 0..1 + rng.below(settings.notice - preroll) {
+      daemon.air_one_frame()
+      aired = daemon.now - 1
+      expect plan.filter(slot => slot.start <= aired < slot.end).map(slot => slot.source)
+        == [daemon.on_air]
+    }
+  }
+}
+
+test "every rule holds at every frame of a random evening" (seed: u64) { run_evening(seed) }
+
+// Some faults need two events in the same frame, which takes hundreds of evenings to come up.
+test "every rule holds over many evenings" {
+  set_time_limit(120s)
+  for seed in 0..1500 { run_evening(u64(seed)) }
+}
