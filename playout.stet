@@ -8,7 +8,7 @@ import ./src/cues { Cues, Instruction }
 import ./src/items { Entry, Item, check_frame }
 import ./src/refusal { Refusal }
 import ./src/rotation { FillerClip, Rotation }
-import ./src/schedule { Schedule, Timing }
+import ./src/schedule { Loss, Schedule, Timing }
 import ./src/timeline { ItemId, Length, MediaId, Slot, end_of_time }
 
 // Both are counts of frames.
@@ -112,6 +112,9 @@ export fn Channel.plan(self) -> List<Slot> {
 
   @schedule.plan.slots
 }
+
+// Returns the items that the plan drops or shortens, for an operator to see before it happens.
+export fn Channel.losses(self) -> List<Loss> { @schedule.losses(@cues) }
 
 fn Channel.rework(edit self) -> List<Instruction> {
   @schedule.replan(@cues)

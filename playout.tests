@@ -293,3 +293,22 @@ test "an order that can't be carried out is refused" {
   expect channel.set_fixed_start(5, end_of_time) fails :bad_frame
   expect channel.set_fixed_start(6, 200) fails :unknown_item(6)
 }
+
+test "the operator can see what will be lost, and why" {
+  var channel = ski_day()
+  expect channel.losses().is_empty()
+
+  _ = channel.run_to(100)
+  _ = channel.append([optional(6, 20, promotes: 5)])
+  _ = channel.fail_media(3)
+  _ = channel.expect_live(1, 350)
+  expect channel.losses() == [
+    Loss { id: 2, frames: 0, reason: :no_time },
+    Loss { id: 3, frames: 0, reason: :failed_media },
+    Loss { id: 4, frames: 90, reason: :no_time },
+    Loss { id: 6, frames: 0, reason: :stale_trailer },
+  ]
+
+  _ = channel.expect_live(1, 500)
+  expect channel.losses()[0] == Loss { id: 1, frames: 440, reason: :no_time }
+}

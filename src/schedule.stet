@@ -15,6 +15,12 @@ import ./timeline { Frame, ItemId, Length, MediaId, Source, Timeline, end_of_tim
 
 pub data Timing { preroll: Frame, notice: Frame }
 
+pub type Reason = no_time | failed_media | stale_trailer
+
+// An item that the plan drops or shortens. `frames` is how many it gets, with those that have
+// aired.
+pub data Loss { id: ItemId, frames: Frame, reason: Reason }
+
 // The source of the last frame that aired. An item has its entry. Even if the plan leaves it now, a
 // report can keep it on air until the current frame has gone out.
 data Airing { source: Source, since: Frame, entry: Entry? = none }
@@ -303,6 +309,33 @@ pub fn Schedule.standbys(self, cues: Cues) -> List<Source> {
   }
 
   standbys
+}
+
+// Returns the items that don't get their whole length, from the one on air onward.
+pub fn Schedule.losses(self, cues: Cues) -> List<Loss> {
+  var losses = List<Loss>()
+  if @airing is some(airing) and airing.entry is some(entry) {
+    frames = @airing_until() - airing.since
+    reason: Reason = if @failed.has(entry.media) { :failed_media } else { :no_time }
+    if frames < entry.length { losses.push(Loss { id: entry.id, frames, reason }) }
+  }
+
+  planned = Map.of(@plan.slots, slot => (slot.source, slot))
+  for i, request in @requests(@order.upcoming, cues) {
+    entry = @order.upcoming[i]
+    frames = planned.get(request.source).map(slot => slot.end - slot.start) else 0
+    reason: Reason = if @failed.has(entry.media) {
+      :failed_media
+    } else if request.need.want == 0 {
+      :stale_trailer
+    } else {
+      :no_time
+    }
+
+    if frames < entry.length { losses.push(Loss { id: entry.id, frames, reason }) }
+  }
+
+  losses
 }
 
 // Every program with a fixed start goes on air at that very frame, unless it can't air at all.
