@@ -1,0 +1,126 @@
+// A small playout daemon, with a printed log in place of the video equipment and a loop in place of
+// the clock. It runs an hour in which the skiing overruns and a filler fails.
+#include <inttypes.h>
+#include <stdio.h>
+#include <stdlib.h>
+
+#include "playout.h"
+
+enum { SECOND = 25, MINUTE = 60 * SECOND, HOUR = 60 * MINUTE };
+enum { PREROLL = 2 * SECOND, NOTICE = 5 * SECOND };
+
+// Here an item and its media have the same number.
+enum { SKIING, NEWS_TRAILER, SKIING_TRAILER, DRAMA_TRAILER, MAGAZINE, NEWS, FJORD, AURORA, FERRY, DRAMA };
+
+static const char *const names[] = {
+  "Skiing", "News trailer", "Skiing trailer", "Drama trailer", "Magazine", "News", "Fjord", "Aurora", "Ferry",
+};
+
+// The switches that are waiting. Each is for its own frame, from now up to NOTICE frames ahead.
+static struct { bool is_set; playout_Source source; } switches[NOTICE + 1];
+static int64_t now;
+
+static const char *name_of(playout_Source source) {
+  if (source.kind == playout_Source_holding) return "Holding picture";
+  return names[source.kind == playout_Source_item ? source.item : source.filler];
+}
+
+static void note(const char *what, const char *name) {
+  printf("%02" PRId64 ":%02" PRId64 ":%02" PRId64 ":%02" PRId64 "  %-8s %s\n",
+         now / HOUR, now / MINUTE % 60, now / SECOND % 60, now % SECOND, what, name);
+}
+
+static void obey(playout_InstructionList instructions) {
+  for (size_t i = 0; i < instructions.size; i++) {
+    playout_Instruction each = instructions.data[i];
+    switch (each.kind) {
+    case playout_Instruction_prepare:
+      note("prepare", name_of(each.prepare));
+      break;
+    case playout_Instruction_release:
+      note("release", name_of(each.release));
+      break;
+    case playout_Instruction_switch_to:
+      // This daemon never stalls. One that does can get a frame that's past, and joins in progress.
+      switches[each.switch_to.at % (NOTICE + 1)].is_set = true;
+      switches[each.switch_to.at % (NOTICE + 1)].source = each.switch_to.source;
+      break;
+    case playout_Instruction_cancel:
+      switches[each.cancel.at % (NOTICE + 1)].is_set = false;
+      break;
+    }
+  }
+  playout_drop_InstructionList(&instructions);
+}
+
+// A refusal changes nothing, so the daemon logs it and carries on.
+static void obey_unless_refused(playout_InstructionListOrRefusal answer) {
+  if (answer.kind == playout_InstructionListOrRefusal_ok) obey(answer.ok);
+  else fprintf(stderr, "a call was refused, with reason %d\n", answer.failed.kind);
+}
+
+static void air_one_frame(void) {
+  if (switches[now % (NOTICE + 1)].is_set) note("ON AIR", name_of(switches[now % (NOTICE + 1)].source));
+  switches[now % (NOTICE + 1)].is_set = false;
+}
+
+static void show_losses(const playout_Channel *channel) {
+  playout_LossList losses = playout_Channel_losses(channel);
+  for (size_t i = 0; i < losses.size; i++) {
+    note(losses.data[i].frames == 0 ? "dropping" : "cutting", names[losses.data[i].id]);
+  }
+  playout_drop_LossList(&losses);
+}
+
+#define SOME(n) {.is_some = true, .value = (n)}
+#define PROGRAM(n, frames, ...) \
+  {.id = n, .media = n, .length = frames, .role = {.kind = playout_Role_program, .program = {__VA_ARGS__}}}
+#define OPTIONAL(n, frames, ...) \
+  {.id = n, .media = n, .length = frames, .role = {.kind = playout_Role_optional, .optional = {__VA_ARGS__}}}
+#define SLICE(array) {array, sizeof array / sizeof *array}
+
+static const playout_Item running_order[] = {
+  PROGRAM(SKIING, 45 * MINUTE, .is_live = true, .fixed_start = SOME(18 * HOUR)),
+  OPTIONAL(NEWS_TRAILER, 20 * SECOND, .priority = 2, .promotes = SOME(NEWS)),
+  OPTIONAL(SKIING_TRAILER, 30 * SECOND, .priority = 3, .promotes = SOME(SKIING)),
+  OPTIONAL(DRAMA_TRAILER, 160 * SECOND, .priority = 1, .promotes = SOME(DRAMA)),
+  PROGRAM(MAGAZINE, 12 * MINUTE, .shortest = SOME(8 * MINUTE)),
+  PROGRAM(NEWS, 30 * MINUTE, .is_live = true, .fixed_start = SOME(19 * HOUR)),
+};
+
+static const playout_FillerClip fillers[] = {
+  {.media = FJORD, .length = 25 * SECOND},
+  {.media = AURORA, .length = 2 * MINUTE, .shortest = SOME(10 * SECOND)},
+  {.media = FERRY, .length = 5 * MINUTE, .shortest = SOME(15 * SECOND)},
+};
+
+int main(void) {
+  now = 18 * HOUR - 10 * SECOND;
+  playout_Settings settings = {.preroll = PREROLL, .notice = NOTICE};
+  playout_ChannelOrRefusal opened = playout_Channel_new(&settings, now, (playout_IntSlice){0});
+  if (opened.kind != playout_ChannelOrRefusal_ok) return EXIT_FAILURE;
+  playout_Channel *channel = &opened.ok;
+
+  obey_unless_refused(playout_Channel_append(channel, (playout_ItemSlice)SLICE(running_order)));
+  obey_unless_refused(playout_Channel_set_fillers(channel, (playout_FillerClipSlice)SLICE(fillers)));
+
+  // Each frame: advance, then report what has happened, and then make the switch that's due.
+  for (; now <= 19 * HOUR; now++) {
+    obey_unless_refused(playout_Channel_advance(channel, now));
+
+    if (now == 18 * HOUR + 46 * MINUTE + 38 * SECOND + 7) {
+      note("ended", names[SKIING]);
+      obey_unless_refused(playout_Channel_end_live(channel, SKIING, now));
+      show_losses(channel);
+    }
+    if (now == 18 * HOUR + 55 * MINUTE) {
+      note("failed", names[AURORA]);
+      obey(playout_Channel_fail_media(channel, AURORA));
+    }
+
+    air_one_frame();
+  }
+
+  playout_drop_Channel(channel);
+  return EXIT_SUCCESS;
+}
