@@ -11,7 +11,7 @@ import ./src/rotation { FillerClip, Rotation }
 import ./src/schedule { Loss, Schedule, Timing }
 import ./src/timeline { ItemId, Length, MediaId, Slot, end_of_time }
 
-// Both are counts of frames.
+// These are counts of frames.
 pub data Settings {
   // How long a source takes to get ready, once it's told to prepare.
   preroll: Int,
@@ -19,6 +19,10 @@ pub data Settings {
   // How far ahead switches are given. It has to be longer than the preroll, and the difference is
   // the longest that the daemon may go between calls to `advance`.
   notice: Int,
+
+  // How far ahead fillers are chosen, which is usually an hour and can't be less than the notice.
+  // The plan shows a later gap as the holding picture until its time comes nearer.
+  horizon: Int,
 }
 
 pub type Channel { schedule: Schedule, cues: Cues }
@@ -26,9 +30,11 @@ pub type Channel { schedule: Schedule, cues: Cues }
 // Opens a channel that shows the holding picture from frame `now`. `started` has the programs that
 // began before then, so that their trailers are dropped.
 export fn Channel.new(settings: Settings, now: Int, started: [ItemId]) -> Channel fails Refusal {
-  if not 0 <= settings.preroll < settings.notice < end_of_time { fail :bad_settings }
+  if not 0 <= settings.preroll < settings.notice <= settings.horizon < end_of_time {
+    fail :bad_settings
+  }
 
-  timing = Timing { preroll: settings.preroll, notice: settings.notice }
+  timing = Timing { preroll: settings.preroll, notice: settings.notice, horizon: settings.horizon }
   Channel { schedule: Schedule(timing, check_frame(now), started), cues: Cues() }
 }
 

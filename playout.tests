@@ -15,7 +15,7 @@ fn optional(id: ItemId, length: Int, promotes: ItemId? = none, priority: u8 = 0)
   Item { id, media: id, length, role: :optional(Optional { promotes, priority }) }
 }
 
-const settings = Settings { preroll: 5, notice: 10 }
+const settings = Settings { preroll: 5, notice: 10, horizon: 1000 }
 
 fn channel_with(items: [Item]) -> Channel {
   var channel = Channel(settings, 0, [])
@@ -87,7 +87,8 @@ test "a daemon that was stalled is told what should be on air" {
 }
 
 test "bad numbers are refused" {
-  expect Channel(Settings { preroll: each(-1, 10), notice: 10 }, 0, []) fails :bad_settings
+  expect Channel(Settings { ..settings, preroll: each(-1, 10) }, 0, []) fails :bad_settings
+  expect Channel(Settings { ..settings, horizon: 9 }, 0, []) fails :bad_settings
   expect Channel(settings, -1, []) fails :bad_frame
 
   var channel = Channel(settings, 100, [])
@@ -218,6 +219,16 @@ test "a filler that has aired goes to the back" {
   _ = channel.run_to(30)
   _ = channel.append([recorded(2, 50, fixed_start: 95)])
   expect channel.outline() == "1@30 f8@75 2@95 hold@145"
+}
+
+test "a gap gets its fillers once the fixed start before it is within the horizon" {
+  var channel =
+    channel_with([recorded(1, 50, fixed_start: 2000), recorded(2, 50, fixed_start: 2070)])
+  _ = channel.set_fillers([filler(7, 20), filler(8, 20)])
+  _ = channel.run_to(999)
+  expect channel.outline() == "hold@999 1@2000 hold@2050 2@2070 hold@2120"
+  _ = channel.run_to(1000)
+  expect channel.outline().ends_with(" 1@2000 f7@2050 2@2070 hold@2120")
 }
 
 test "bad fillers are refused" {

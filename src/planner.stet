@@ -22,6 +22,9 @@ pub data Situation {
   requests: List<Request>,
   pool: Pool = Pool {},
 
+  // Fillers are chosen only for the blocks that begin by this frame.
+  horizon: Frame = end_of_time,
+
   // The holding picture is already up, so waiting for an optional item doesn't bring it on.
   is_holding: Bool = false,
 }
@@ -57,8 +60,9 @@ pub fn plan(situation: Situation) -> Timeline {
     invariant every j in 0..first { is_met(requests[j], timeline.slots) }
 
     deadline = request.fixed_start else continue
+    is_near = timeline.end <= situation.horizon
     place_block(edit timeline, requests, first, i, deadline, situation.is_holding)
-    pool.fill(edit timeline, deadline)
+    if is_near { pool.fill(edit timeline, deadline) } else { timeline.hold_until(deadline) }
     first = i
   }
 

@@ -2,7 +2,7 @@ import ./timeline { ItemId, MediaId }
 
 // Why a call was refused. A call that's refused changes nothing.
 pub type Refusal =
-  // The preroll is negative, or the notice isn't longer than it.
+  // The settings don't have 0 <= preroll < notice <= horizon < `end_of_time`.
   | bad_settings
 
   // The frame is negative, or isn't before `end_of_time`.

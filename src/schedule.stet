@@ -13,7 +13,7 @@ import ./rotation { Rotation }
 import ./sharing { Need }
 import ./timeline { Frame, ItemId, Length, MediaId, Source, Timeline, end_of_time, frames_after }
 
-pub data Timing { preroll: Frame, notice: Frame }
+pub data Timing { preroll: Frame, notice: Frame, horizon: Frame }
 
 pub type Reason = no_time | failed_media | stale_trailer
 
@@ -53,6 +53,8 @@ pub fn Schedule.now(self) -> Frame { @plan.start }
 
 // The frame by which a source is ready, if it's asked for now.
 pub fn Schedule.prepared_by(self) -> Frame { frames_after(@now(), @timing.preroll) }
+
+fn Schedule.horizon(self) -> Frame { frames_after(@now(), @timing.horizon) }
 
 pub fn Schedule.append(edit self, entries: [Entry]) fails Refusal {
   proved require every entry in entries { items.is_checked(entry) }
@@ -129,13 +131,18 @@ fn Schedule.set_length(edit self, id: ItemId, length: Frame, ending: Ending) {
   }
 }
 
-// Lets the plan run up to `target`, and reworks it if a live program overruns.
+// Lets the plan run up to `target`, and reworks it if a live program overruns or another block
+// comes within the horizon.
 pub fn Schedule.advance(edit self, target: Frame, cues: Cues) {
   proved require @now() <= target < end_of_time
   claim @now() == target
 
   // The daemon has been given the switches up to here. One that it has made can't be taken back.
   settled = min(target, @now() + @timing.notice)
+
+  needs_fillers = @order.upcoming.any(entry => {
+    entry.fixed_start is some(start) and @horizon() < start <= target + @timing.horizon
+  })
 
   while @now() < target {
     invariant @now() <= target
@@ -148,6 +155,8 @@ pub fn Schedule.advance(edit self, target: Frame, cues: Cues) {
     @plan.skip_to(reached)
     if slot.end > settled and @stretch_live(target) { @replan(cues) }
   }
+
+  if needs_fillers { @replan(cues) }
 }
 
 // If the live program on air is due to end within the notice of `target`, and no end has been
@@ -189,7 +198,13 @@ pub fn Schedule.replan(edit self, cues: Cues) {
 
   requests = [@airing_request()] + @requests(@order.upcoming, cues)
   is_holding = @plan.slots[0].source is :holding
-  @plan = planner.plan(Situation { now: @now(), requests, pool: @pool(cues), is_holding })
+  @plan = planner.plan(Situation {
+    now: @now(),
+    requests,
+    pool: @pool(cues),
+    horizon: @horizon(),
+    is_holding,
+  })
 }
 
 // What's on air asks for the rest of its time.

@@ -130,6 +130,7 @@ fn Daemon.check_holding_is_last_resort(self) {
   for slot in plan {
     if slot.source is not :holding or slot.start < @now + @settings.preroll { continue }
     if not starts.has(slot.end) or starts.any(start => slot.start < start < slot.end) { continue }
+    if starts.any(start => @now + @settings.horizon < start <= slot.start) { continue }
 
     for clip in @fillers {
       source = Source.filler(clip.media)
@@ -227,7 +228,13 @@ fn Daemon.report(edit self, edit rng: Rng) {
 fn run_evening(seed: u64) {
   var rng = random.new(seed)
   preroll = rng.below(6)
-  settings = Settings { preroll, notice: preroll + 1 + rng.below(6) }
+  notice = preroll + 1 + rng.below(6)
+  settings = Settings {
+    preroll,
+    notice,
+    horizon: notice + if rng.below(2) == 0 { rng.below(50) } else { 10_000 },
+  }
+
   var daemon = Daemon { settings, channel: Channel(settings, 0, []) }
 
   for media in 8..8 + rng.below(7) {

@@ -96,7 +96,7 @@ static const playout_FillerClip fillers[] = {
 
 int main(void) {
   now = 18 * HOUR - 10 * SECOND;
-  playout_Settings settings = {.preroll = PREROLL, .notice = NOTICE};
+  playout_Settings settings = {.preroll = PREROLL, .notice = NOTICE, .horizon = HOUR};
   playout_ChannelOrRefusal opened = playout_Channel_new(&settings, now, (playout_IntSlice){0});
   if (opened.kind != playout_ChannelOrRefusal_ok) return EXIT_FAILURE;
   playout_Channel *channel = &opened.ok;
