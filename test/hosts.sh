@@ -11,3 +11,6 @@ compile() {
 compile daemon
 dist/daemon > dist/daemon.log 2>&1
 diff hosts/c/daemon.expected dist/daemon.log
+
+compile tests
+dist/tests
