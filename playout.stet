@@ -26,6 +26,14 @@ pub data Settings {
 }
 
 pub type Channel { schedule: Schedule, cues: Cues }
+  // The news starts on time, and only an operator moves it.
+  claim @schedule.meets_fixed_starts()
+  claim every method except [set_fixed_start] {
+    @schedule.order.keeps_starts_of(old @schedule.order)
+  }
+
+  // Viewers never see a trailer for a program that has already started.
+  claim @schedule.airs_no_stale_trailer()
 
 // Opens a channel that shows the holding picture from frame `now`. `started` has the programs that
 // began before then, so that their trailers are dropped.
@@ -43,7 +51,7 @@ export fn Channel.append(edit self, items: [Item]) -> List<Instruction> fails Re
   claim if fails { identical(self, old self) }
 
   @schedule.append(items.map(item => Entry.of(item)))
-  @rework()
+  rework(edit @schedule, edit @cues)
 }
 
 // Replaces the clips that close the gap before a fixed start. The first are favored until they've
@@ -52,7 +60,7 @@ export fn Channel.set_fillers(edit self, clips: [FillerClip]) -> List<Instructio
   claim if fails { identical(self, old self) }
 
   @schedule.set_fillers(Rotation.of(clips))
-  @rework()
+  rework(edit @schedule, edit @cues)
 }
 
 // Says that every frame before `now` has aired. After a call that comes too late, the plan has run
@@ -65,7 +73,7 @@ export fn Channel.advance(edit self, now: Int) -> List<Instruction> fails Refusa
 
   @cues.pass(target)
   @schedule.advance(target, @cues)
-  @instruct()
+  instruct(@schedule, edit @cues)
 }
 
 // Reports that `end` is the first frame after a live program. That can be a frame that's still to
@@ -74,7 +82,7 @@ export fn Channel.end_live(edit self, id: ItemId, end: Int) -> List<Instruction>
   claim if fails { identical(self, old self) }
 
   @schedule.end_live(id, check_frame(end))
-  @rework()
+  rework(edit @schedule, edit @cues)
 }
 
 // Reports a new guess at a live program's whole length, so that optional items can be dropped
@@ -84,14 +92,14 @@ export fn Channel.expect_live(edit self, id: ItemId, length: Int) -> List<Instru
   claim if fails { identical(self, old self) }
 
   @schedule.expect_live(id, Length.of(length) else fail :bad_length(id))
-  @rework()
+  rework(edit @schedule, edit @cues)
 }
 
 // Reports that a clip or a feed can't be played. If it's on air, that item is over. Other items and
 // fillers that use it are skipped until it's restored.
 export fn Channel.fail_media(edit self, media: MediaId) -> List<Instruction> {
   @schedule.fail_media(media)
-  @rework()
+  rework(edit @schedule, edit @cues)
 }
 
 // Reports that failed media works again, for the items whose turn is still to come.
@@ -99,7 +107,7 @@ export fn Channel.restore_media(edit self, media: MediaId) -> List<Instruction> 
   claim if fails { identical(self, old self) }
 
   @schedule.restore_media(media)
-  @rework()
+  rework(edit @schedule, edit @cues)
 }
 
 // An operator's order to start a program at this frame, or with none, to let it follow the item
@@ -109,7 +117,7 @@ export fn Channel.set_fixed_start(edit self, id: ItemId, start: Int?) -> List<In
   claim if fails { identical(self, old self) }
 
   @schedule.set_fixed_start(id, if start is some(frame) { check_frame(frame) } else { none })
-  @rework()
+  rework(edit @schedule, edit @cues)
 }
 
 // Returns the source of every frame from now up to `end_of_time`.
@@ -122,16 +130,15 @@ export fn Channel.plan(self) -> List<Slot> {
 // Returns the items that the plan drops or shortens, for an operator to see before it happens.
 export fn Channel.losses(self) -> List<Loss> { @schedule.losses(@cues) }
 
-fn Channel.rework(edit self) -> List<Instruction> {
-  @schedule.replan(@cues)
-  @instruct()
+fn rework(edit schedule: Schedule, edit cues: Cues) -> List<Instruction> {
+  schedule.replan(cues)
+  instruct(schedule, edit cues)
 }
 
-fn Channel.instruct(edit self) -> List<Instruction> {
-  standbys = @schedule.standbys(@cues)
-  instructions = @cues.update(@schedule.switches(), standbys, @schedule.prepared_by())
+fn instruct(schedule: Schedule, edit cues: Cues) -> List<Instruction> {
+  instructions = cues.update(schedule.switches(), schedule.standbys(cues), schedule.prepared_by())
 
   // A switch that's given late is made at once.
-  @cues.pass(@schedule.now())
+  cues.pass(schedule.now())
   instructions
 }

@@ -31,6 +31,15 @@ pub spec fn is_well_formed(entries: [Entry]) -> Bool {
   }
 }
 
+// Each of the earlier order's items is still here with the same fixed start, or has had its turn.
+pub spec fn Order.keeps_starts_of(self, earlier: Order) -> Bool {
+  (every id in earlier.past { @past.has(id) }) and every entry in earlier.upcoming {
+    @past.has(entry.id) or any kept in @upcoming {
+      kept.id == entry.id and kept.fixed_start == entry.fixed_start
+    }
+  }
+}
+
 pub fn Order.new(started: [ItemId]) -> Order { Order { upcoming: [], past: Set.of(started) } }
 
 // Adds the entries at the end. No fixed start may be before `earliest`.
@@ -121,8 +130,7 @@ pub fn Order.set_length(edit self, at: Size, length: Frame, ending: Ending) {
 // The first `count` items have had their turn, whether or not they aired.
 pub fn Order.pass(edit self, count: Size) {
   require count <= @upcoming.size
-  claim @upcoming == (old @upcoming)[count..]
-  claim every entry in (old @upcoming)[..count] { @past.has(entry.id) }
+  claim @upcoming.size == old @upcoming.size - count and @has_moved_on_from(old self)
 
   for entry in @upcoming[..count] { @past.add(entry.id) }
   @upcoming.remove_range(0, count)
@@ -130,7 +138,7 @@ pub fn Order.pass(edit self, count: Size) {
 
 // Passes every item up to the last fixed start that's before `now`.
 pub fn Order.pass_fixed_starts(edit self, now: Frame) {
-  claim starts_from(@upcoming, now)
+  claim starts_from(@upcoming, now) and @has_moved_on_from(old self)
 
   last = @upcoming.find_last_where(entry => entry.fixed_start is some(start) and start < now)
   if last is some(at) { @pass(at + 1) }
@@ -138,6 +146,20 @@ pub fn Order.pass_fixed_starts(edit self, now: Frame) {
 
 // Passes every item before the first fixed start that's after `frame`.
 pub fn Order.pass_block(edit self, frame: Frame) {
+  claim @has_moved_on_from(old self)
+
   next = @upcoming.find_where(entry => entry.fixed_start is some(start) and start > frame)
   @pass(next else @upcoming.size)
+}
+
+// The earlier order's first few items have had their turn, and nothing else has changed.
+pub spec fn Order.has_moved_on_from(self, earlier: Order) -> Bool {
+  count = earlier.upcoming.size - @upcoming.size
+  count >= 0
+    and @upcoming == earlier.upcoming[count..]
+    and (every id in earlier.past { @past.has(id) })
+    and (every i in 0..count { @past.has(earlier.upcoming[i].id) })
+    and every id in @past {
+      earlier.past.has(id) or any i in 0..count { earlier.upcoming[i].id == id }
+    }
 }

@@ -10,6 +10,7 @@ import ./order { Order }
 import ./planner { Request, Situation }
 import ./refusal { Refusal }
 import ./rotation { Rotation }
+import ./rules
 import ./sharing { Need }
 import ./timeline { Frame, ItemId, Length, MediaId, Source, Timeline, end_of_time, frames_after }
 
@@ -135,7 +136,9 @@ fn Schedule.set_length(edit self, id: ItemId, length: Frame, ending: Ending) {
 // comes within the horizon.
 pub fn Schedule.advance(edit self, target: Frame, cues: Cues) {
   proved require @now() <= target < end_of_time
-  claim @now() == target
+  proved require @meets_fixed_starts() and @airs_no_stale_trailer()
+  claim @now() == target and @order.keeps_starts_of(old @order)
+  claim @meets_fixed_starts() and @airs_no_stale_trailer()
 
   // The daemon has been given the switches up to here. One that it has made can't be taken back.
   settled = min(target, @now() + @timing.notice)
@@ -145,18 +148,30 @@ pub fn Schedule.advance(edit self, target: Frame, cues: Cues) {
   })
 
   while @now() < target {
-    invariant @now() <= target
+    invariant @now() <= target and @order.keeps_starts_of(old @order)
+    invariant @meets_fixed_starts() and @airs_no_stale_trailer()
 
     slot = @plan.slots[0]
     if not @is_airing(slot.source) { @begin() }
 
-    reached = min(slot.end, target)
-    @order.pass_fixed_starts(reached)
-    @plan.skip_to(reached)
+    @air_until(min(slot.end, target))
     if slot.end > settled and @stretch_live(target) { @replan(cues) }
   }
 
   if needs_fillers { @replan(cues) }
+}
+
+// Moves the clock on, within the plan's first slot.
+fn Schedule.air_until(edit self, frame: Frame) {
+  proved require @now() < frame <= @plan.slots[0].end and frame < end_of_time
+  proved require @meets_fixed_starts() and @airs_no_stale_trailer()
+  claim @now() == frame and @order.keeps_starts_of(old @order)
+  claim @meets_fixed_starts() and @airs_no_stale_trailer()
+
+  @order.pass_fixed_starts(frame)
+  proof rules.survive_passing(@plan.slots, old @order, @order, @failed)
+  @plan.skip_to(frame)
+  proof rules.survive_airing(old @plan.slots, @plan.slots, @order, @failed, frame)
 }
 
 // If the live program on air is due to end within the notice of `target`, and no end has been
@@ -173,6 +188,10 @@ fn Schedule.stretch_live(edit self, target: Frame) -> Bool {
 
 // Puts the plan's first slot on air.
 fn Schedule.begin(edit self) {
+  proved require @meets_fixed_starts() and @airs_no_stale_trailer()
+  claim identical(@plan, old @plan) and @order.keeps_starts_of(old @order)
+  claim @meets_fixed_starts() and @airs_no_stale_trailer()
+
   slot = @plan.slots[0]
   var airing = Airing { source: slot.source, since: slot.start }
   match slot.source {
@@ -189,6 +208,7 @@ fn Schedule.begin(edit self) {
     }
   }
 
+  proof rules.survive_passing(@plan.slots, old @order, @order, @failed)
   @airing = airing
 }
 
@@ -353,29 +373,12 @@ pub fn Schedule.losses(self, cues: Cues) -> List<Loss> {
   losses
 }
 
-// Every program with a fixed start goes on air at that very frame, unless it can't air at all.
 pub spec fn Schedule.meets_fixed_starts(self) -> Bool {
-  every entry in @order.upcoming {
-    if entry.fixed_start is some(start) and entry.length > 0 and not @failed.has(entry.media) {
-      any slot in @plan.slots { slot.start == start and slot.source == :item(entry.id) }
-    }
-  }
+  rules.meets_fixed_starts(@plan.slots, @order, @failed)
 }
 
-// Every item in the plan has either begun, or is in the order and isn't a trailer for a program
-// that has started or comes before it in the plan.
 pub spec fn Schedule.airs_no_stale_trailer(self) -> Bool {
-  every b, slot in @plan.slots {
-    if slot.source is :item(id) and not @order.past.has(id) {
-      any entry in @order.upcoming {
-        entry.id == id
-          and if entry.promotes is some(program) {
-            not @order.past.has(program)
-              and every a in 0..b { @plan.slots[a].source != :item(program) }
-          }
-      }
-    }
-  }
+  rules.airs_no_stale_trailer(@plan.slots, @order)
 }
 
 spec fn Schedule.is_request_for(self, request: Request, entries: [Entry], j: Int) -> Bool {

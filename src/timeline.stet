@@ -46,6 +46,14 @@ pub spec fn keeps(before: [Slot], after: [Slot]) -> Bool {
     and every i, slot in before { slot.source is :holding or after[i] == slot }
 }
 
+// The later slots are the earlier ones, less what came before `frame` in the first of them.
+pub spec fn is_rest_of(after: [Slot], before: [Slot], frame: Int) -> Bool {
+  gone = before.size - after.size
+  before.size > 0 and before[0].start < frame and 0 <= gone <= 1 and every i, slot in after {
+    slot.source == before[i + gone].source and (i + gone == 0 or slot == before[i + gone])
+  }
+}
+
 pub fn Timeline.new(start: Frame) -> Timeline { Timeline { start, end: start, slots: [] } }
 
 // Puts the source on air from the timeline's end up to `end`.
@@ -71,6 +79,8 @@ pub fn Timeline.hold_until(edit self, end: Frame) {
 // Forgets the frames before `frame`, which is within the first slot or at its end.
 pub fn Timeline.skip_to(edit self, frame: Frame) {
   require @slots.size > 0 and @start <= frame <= @slots[0].end
+  claim @start == frame and @end == old @end
+  claim if frame > old @start { is_rest_of(@slots, old @slots, frame) }
 
   if frame == @slots[0].end { _ = @slots.remove(0) } else { @slots[0].start = frame }
   @start = frame
