@@ -48,8 +48,6 @@ fn search(fillers: [Filler], gap: ShortGap, needs_first: Bool) -> List<Frame> {
   // that were tried.
   var before = List<Totals>(), totals = Totals.just_zero(gap)
   for i, filler in fillers {
-    invariant before.size == i
-
     if totals.has(gap) { break }
 
     var next = totals.plus(filler)

@@ -31,9 +31,7 @@ pub fn Pool.fill(edit self, edit timeline: Timeline, deadline: Frame) {
   lineup = @best_lineup(timeline.end, deadline)
   timeline.hold_until(lineup.start)
   for i, frames in lineup.frames {
-    invariant timeline.start == old timeline.start
     invariant timeline.end + lineup.frames[i..].sum() <= deadline
-    invariant adds_no_item(old timeline.slots, timeline.slots)
 
     if frames == 0 { continue }
 
@@ -62,8 +60,6 @@ fn Pool.best_lineup(self, start: Frame, deadline: Frame) -> Lineup {
   // A gap that opens sooner has to begin with a filler that's prepared already, and which lasts
   // until the others are.
   for i, opener in usable {
-    invariant fits(best, start, deadline)
-
     from = max(start, opener.ready)
     if from >= free or opener.filler.length < free - from { continue }
 

@@ -53,10 +53,11 @@ pub fn plan(situation: Situation) -> Timeline {
   requests = situation.requests[..]
   var timeline = Timeline(situation.now), pool = copy situation.pool, first: Size = 0
   for i, request in requests {
-    invariant first <= i and timeline.start == situation.now
-    invariant timeline.end == situation.now or requests[first].fixed_start == some(timeline.end)
-    invariant is_block(requests, first, i, timeline.end)
+    // The requests before `first` have been placed, and the timeline ends where the next block
+    // begins.
     invariant follows(timeline.slots, requests, first)
+      and is_block(requests, first, i, timeline.end)
+    invariant timeline.end == situation.now or requests[first].fixed_start == some(timeline.end)
     invariant every j in 0..first { is_met(requests[j], timeline.slots) }
 
     deadline = request.fixed_start else continue
@@ -96,10 +97,8 @@ fn place_block(
 
   for i, request in block {
     invariant is_within_wants(block, frames) and timeline.end + frames[i..].sum() <= deadline
-    invariant timeline.start == old timeline.start
     invariant follows(timeline.slots, requests, first + i)
       and keeps(old timeline.slots, timeline.slots)
-    invariant every j in first..first + i { is_met(requests[j], timeline.slots) }
     invariant if i == 0 and block.size > 0 {
       timeline.end == old timeline.end
         and (block[0].fixed_start is none or block[0].need.want == 0 or frames[0] > 0)

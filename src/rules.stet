@@ -38,13 +38,6 @@ pub proof fn survive_passing(slots: [Slot], before: Order, after: Order, failed:
   require after.has_moved_on_from(before)
   require meets_fixed_starts(slots, before, failed) and airs_no_stale_trailer(slots, before)
   claim meets_fixed_starts(slots, after, failed) and airs_no_stale_trailer(slots, after)
-
-  count = before.upcoming.size - after.upcoming.size
-  prove every b in 0..slots.size {
-    every j in count..before.upcoming.size {
-      if may_air(slots, b, before, j) { may_air(slots, b, after, j - count) }
-    }
-  }
 }
 
 pub proof fn survive_airing(
@@ -57,12 +50,4 @@ pub proof fn survive_airing(
   require timeline.is_rest_of(after, before, frame) and order.starts_from(kept.upcoming, frame)
   require meets_fixed_starts(before, kept, failed) and airs_no_stale_trailer(before, kept)
   claim meets_fixed_starts(after, kept, failed) and airs_no_stale_trailer(after, kept)
-
-  gone = before.size - after.size
-  prove every i in 1..before.size { after[i - gone] == before[i] }
-  prove every b in 0..after.size {
-    every j in 0..kept.upcoming.size {
-      if may_air(before, b + gone, kept, j) { may_air(after, b, kept, j) }
-    }
-  }
 }

@@ -149,6 +149,8 @@ pub fn Schedule.advance(edit self, target: Frame, cues: Cues) {
 
   while @now() < target {
     invariant @now() <= target and @order.keeps_starts_of(old @order)
+
+    // A plan that isn't reworked stays good as it airs.
     invariant @meets_fixed_starts() and @airs_no_stale_trailer()
 
     slot = @plan.slots[0]

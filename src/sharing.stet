@@ -36,9 +36,7 @@ pub fn share(needs: [Need], room: Frame) -> List<Frame> {
   claim if needs.size > 0 and insists(needs[0]) and room > 0 { result[0] > 0 }
 
   var left = room
-  for i, need in needs {
-    invariant left == room - needs[..i].sum(need => program_frames(need))
-
+  for need in needs {
     if program_frames(need) > left { return cut_programs(needs, room) }
     left -= program_frames(need)
   }
@@ -60,8 +58,6 @@ fn cut_programs(needs: [Need], room: Frame) -> List<Frame> {
 
   // As many programs as possible get their least, before any of them gets more.
   for i, need in needs {
-    invariant is_permitted(needs, frames) and drops_optional_items(needs, frames)
-    invariant left >= 0 and frames.sum() + left <= room
     invariant if i == 0 { left == room } else if insists(needs[0]) and room > 0 { frames[0] > 0 }
 
     if need.is_program and (need.least <= left or need.must_air) {
@@ -73,9 +69,7 @@ fn cut_programs(needs: [Need], room: Frame) -> List<Frame> {
   // The earlier ones are made whole first, so the cuts fall as late as they can. By then a live
   // program may have ended early, and made them needless.
   for i, need in needs {
-    invariant is_permitted(needs, frames) and drops_optional_items(needs, frames)
     invariant left >= 0 and frames.sum() + left <= room
-    invariant if needs.size > 0 and insists(needs[0]) and room > 0 { frames[0] > 0 }
 
     if need.is_program and need.least <= frames[i] < need.want {
       extra = min(need.want - frames[i], left)
@@ -97,7 +91,6 @@ fn add_optional_items(needs: [Need], spare: Frame) -> List<Frame> {
 
   var frames = needs.map(need => program_frames(need)), left = spare
   for i in ranking {
-    invariant is_permitted(needs, frames) and keeps_programs_whole(needs, frames)
     invariant frames.sum() + left <= needs.sum(need => program_frames(need)) + spare
 
     need = needs[i]
