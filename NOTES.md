@@ -1,14 +1,33 @@
 # Notes
 
 ## Open questions about the spec
-- **What gives way when no permitted cut is enough?** The fixed start wins. A program that's on air, has a fixed start of its own, or is live with no `shortest`, is cut there. Any other program is left out whole, since it can then be shown another day.
+- **What gives way when no permitted cut is enough?** The fixed start wins. A program that's on air, has a fixed start of its own, or is live with no `shortest`, is cut there. Any other program is left out whole, even if it's one frame too long, since it can then be shown another day.
 - **Does a live program end by itself?** No. It stays on air until its end is reported, or until it has to be cut.
 - **Does a fixed start still hold if its own media has failed?** Yes. What's before it is cut as usual, and what follows it moves up to that frame.
+- **Should a live feed that fails be rejoined when it comes back?** It isn't: an item that has left the air is over. So the daemon should ride out a short dropout, and report only a feed that it has given up on.
+- **May the running order be edited?** Items can only be added at the end. For a different order, the daemon opens a new channel.
+- **May a filler repeat within a gap?** No plan uses one twice in a gap, so a gap that's longer than all the fillers together ends in the holding picture.
 
 ## Rules that must always hold
-1. Every frame has exactly one source, and it's the holding picture only when nothing else fits.
+1. Every frame has exactly one source, and it's the holding picture only when nothing else fits or is ready.
 2. The news starts on time: a fixed start is met to the frame, and only an operator moves it.
 3. No program is cut or left out while an optional item takes up time that it needs.
 4. Viewers never see a trailer for a program that has already started.
-5. We never switch to a source that hasn't had time to get ready, or whose media has failed.
+5. We never switch to a source whose media has failed, and while the daemon calls on time, never to one that hasn't had time to get ready.
 6. A call that's refused changes nothing.
+
+## Other rules
+- An item without a fixed start follows the one before it at once, so it can start early, even if it's live.
+- Only a program can have a fixed start. Fixed starts have to be in order, and at least the preroll away when they're given.
+- A live program with no reported end is planned to last for more than the notice from now. So the plan shows an overrun that long before it begins, and an end that's reported on time undoes it.
+- Among optional items of one priority, the later goes first. A short one may stay where a longer one of higher priority can't fit. One that's on air goes last, and is cut off only as far as it must be.
+- Optional items don't take the place of a program that's left out. Fillers do.
+- An item that was dropped comes back if there's time for it again, until a later item or a filler has started, or the next fixed start has passed.
+- A trailer is also dropped once its program has missed its turn. Until then it airs, even if that program's media has failed.
+- The holding picture covers the wait for a program that isn't ready. An optional item that isn't ready is dropped, unless the holding picture is up already.
+- Up to three sources are kept prepared besides those that are due: the next item in the plan, the one that would follow a sudden end, and the shortest filler.
+- Fillers come last before a fixed start, and those that aired longest ago are favored. One isn't planned again within the notice of its end.
+- In a gap of more than 216,000 frames, fillers are taken as they come until that much is left, and only the rest is searched for an exact fit.
+- When the running order runs out, the channel shows the holding picture and no fillers.
+- If the daemon stalls, the plan runs on without it, and the items that it missed count as aired.
+- An item's id can't be used twice on a channel, and nor can one that was given to `new` as started. The channel remembers every id until it's freed.
