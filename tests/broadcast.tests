@@ -12,6 +12,10 @@ type Daemon {
   settings: Settings,
   channel: Channel,
   now: Int = 0,
+  may_stall: Bool = false,
+
+  // A stall ended just as a source did. If that was a filler, it's resting, unknown to the daemon.
+  missed_last_source: Bool = false,
 
   // What the library was told. An item's id is its position.
   items: List<Item> = [],
@@ -38,7 +42,7 @@ fn Daemon.obey(edit self, instructions: [Instruction]) {
       :release(source) => expect @prepared.swap_remove(source) is not none
       :cancel(switch) => expect @switches.swap_remove(switch.at) == switch.source
       :switch_to(switch) => {
-        expect switch.at >= @now and not @switches.has(switch.at)
+        expect (switch.at >= @now or @may_stall) and not @switches.has(switch.at)
         @switches[switch.at] = switch.source
       }
     }
@@ -132,15 +136,15 @@ fn Daemon.check_holding_is_last_resort(self) {
     if not starts.has(slot.end) or starts.any(start => slot.start < start < slot.end) { continue }
     if starts.any(start => @now + @settings.horizon < start <= slot.start) { continue }
 
-    for clip in @fillers {
+    unused = @fillers.count(clip => {
       source = Source.filler(clip.media)
-      is_free = @on_air != source
+      (clip.shortest else clip.length) <= slot.end - slot.start
+        and @on_air != source
         and not @failed.has(clip.media)
         and plan.all(each => each.source != source)
-      if is_free {
-        expect (clip.shortest else clip.length) > slot.end - slot.start
-      }
-    }
+    })
+
+    expect unused == 0 or (unused == 1 and @missed_last_source)
   }
 }
 
@@ -225,8 +229,7 @@ fn Daemon.report(edit self, edit rng: Rng) {
   @check_holding_is_last_resort()
 }
 
-fn run_evening(seed: u64) {
-  var rng = random.new(seed)
+fn open_daemon(edit rng: Rng) -> Daemon {
   preroll = rng.below(6)
   notice = preroll + 1 + rng.below(6)
   settings = Settings {
@@ -244,6 +247,12 @@ fn run_evening(seed: u64) {
   }
 
   daemon.obey(daemon.channel.set_fillers(daemon.fillers))
+  daemon
+}
+
+fn run_evening(seed: u64) {
+  var rng = random.new(seed)
+  var daemon = open_daemon(edit rng)
 
   // Some evenings are quiet and some frantic, and the daemon waits as long as it may between calls.
   quietness = 2 + rng.below(20)
@@ -256,7 +265,7 @@ fn run_evening(seed: u64) {
     daemon.check_optional_items_go_first()
 
     plan = daemon.channel.plan()
-    for _ in 0..1 + rng.below(settings.notice - preroll) {
+    for _ in 0..1 + rng.below(daemon.settings.notice - daemon.settings.preroll) {
       daemon.air_one_frame()
       aired = daemon.now - 1
       expect plan.filter(slot => slot.start <= aired < slot.end).map(slot => slot.source)
@@ -271,4 +280,43 @@ test "every rule holds at every frame of a random evening" (seed: u64) { run_eve
 test "every rule holds over many evenings" {
   set_time_limit(120s)
   for seed in 0..1500 { run_evening(u64(seed)) }
+}
+
+// Makes the switches that were given for the frames before now.
+fn Daemon.catch_up(edit self) {
+  for at in @switches.keys().sorted() {
+    if at >= @now { break }
+
+    @on_air = @switches.swap_remove(at) else panic("it's one of the keys")
+    expect @on_air is :holding or @prepared.swap_remove(@on_air) is not none
+    if @on_air is :item(id) { @started.push(id) }
+  }
+}
+
+fn run_stalling_evening(seed: u64) {
+  var rng = random.new(seed)
+  var daemon = Daemon { ..open_daemon(edit rng), may_stall: true }
+  for _ in 0..100 {
+    daemon.now += rng.below(60)
+    daemon.catch_up()
+    daemon.obey(daemon.channel.advance(daemon.now))
+    daemon.catch_up()
+    daemon.missed_last_source = daemon.switches.has(daemon.now)
+
+    // A report can keep a source that was missed on air, and so give a late switch too.
+    while rng.below(2) == 0 {
+      daemon.report(edit rng) catch _ {}
+      daemon.catch_up()
+    }
+
+    expect (daemon.switches.get(daemon.now) else daemon.on_air) == daemon.channel.plan()[0].source
+  }
+}
+
+test "a daemon that keeps stalling is always brought back to the plan" (seed: u64) {
+  run_stalling_evening(seed)
+}
+
+test "a stall can end in the same frame as a source that it missed" {
+  run_stalling_evening(each(255, 9522333216017771308))
 }
