@@ -25,7 +25,7 @@
 - An item that was dropped comes back if there's time for it again, until a later item or a filler has started, or the next fixed start has passed.
 - A trailer is also dropped once its program has missed its turn. Until then it airs, even if that program's media has failed.
 - The holding picture covers the wait for a program that isn't ready. An optional item that isn't ready is dropped, unless the holding picture is up already.
-- Up to three sources are kept prepared besides those that are due: the next item in the plan, the one that would follow a sudden end, and the shortest filler.
+- These are kept prepared besides the sources that are due: the next item and the next program in the plan, the item and the program that would follow a sudden end, and the shortest filler. That's five at most, and one more for each program after a sudden end that would be over within the preroll.
 - Fillers come last before a fixed start, and those that aired longest ago are favored. One isn't planned again within the notice of its end.
 - In a gap of more than 216,000 frames, fillers are taken as they come until that much is left, and only the rest is searched for an exact fit.
 - When the running order runs out, the channel shows the holding picture and no fillers.

@@ -45,8 +45,12 @@ fn switch_to(at: Frame, source: Source) -> Instruction { :switch_to(Switch { at,
 
 test "a new channel holds until its first item is ready" {
   var channel = Channel(settings, 1000, [])
-  expect channel.append([optional(1, 20), recorded(2, 100)])
-    == [:prepare(:item(1)), switch_to(1000, :holding), switch_to(1005, :item(1))]
+  expect channel.append([optional(1, 20), recorded(2, 100)]) == [
+    :prepare(:item(1)),
+    :prepare(:item(2)),
+    switch_to(1000, :holding),
+    switch_to(1005, :item(1)),
+  ]
   expect channel.outline() == "hold@1000 1@1005 2@1025 hold@1125"
 }
 
@@ -248,6 +252,13 @@ test "media that fails on air is replaced at once, and the news stays put" {
   _ = channel.run_to(300)
   expect channel.fail_media(7).has(switch_to(300, :holding))
   expect channel.outline() == "hold@300 5@450 hold@550"
+}
+
+test "a trailer that fails doesn't leave the program after it unprepared" {
+  var channel = channel_with([live(1, 50), optional(2, 20), recorded(3, 100)])
+  _ = channel.run_to(30)
+  _ = channel.fail_media(2)
+  expect channel.ski_ends_at(30) == "3@30 hold@130"
 }
 
 test "a program that fails gives its time back to the trailers" {

@@ -326,17 +326,19 @@ pub fn Schedule.switches(self) -> List<Switch> {
 
 // Returns the sources to keep prepared, in case what's on air ends without warning.
 pub fn Schedule.standbys(self, cues: Cues) -> List<Source> {
-  next_planned =
-    @plan.slots.first_where(slot => { slot.source is :item(id) and not @order.past.has(id) })
+  var standbys = @sudden_followers(cues)
 
-  // That's not always the one that would follow at once. With less time used, more would fit.
-  (entries, deadline) = @order.first_block()
-  block = @requests(entries, cues)
-  frames = sharing.share(block.map(request => request.need), deadline - @now())
+  // Those aren't always next in the plan, where less time is left and so less may fit.
+  var is_next = true
+  for slot in @plan.slots {
+    :item(id) = slot.source else continue
+    if @order.past.has(id) { continue }
 
-  var standbys = List<Source>()
-  if frames.find_where(share => share > 0) is some(at) { standbys.push(block[at].source) }
-  if next_planned is some(slot) { standbys.push(slot.source) }
+    is_program = @order.position(id) is some(at) and @order.upcoming[at].is_program
+    if is_next or is_program { standbys.push(slot.source) }
+    if is_program { break }
+    is_next = false
+  }
 
   // The shortest filler fits most gaps. It has to last while the others are prepared.
   bridges = @working_fillers()
@@ -346,6 +348,26 @@ pub fn Schedule.standbys(self, cues: Cues) -> List<Source> {
   }
 
   standbys
+}
+
+// Returns the item that would follow if what's on air ended now, and the programs that would have
+// to be ready by then. An optional item can't be counted on to last while a program is prepared.
+fn Schedule.sudden_followers(self, cues: Cues) -> List<Source> {
+  (entries, deadline) = @order.first_block()
+  block = @requests(entries, cues)
+  frames = sharing.share(block.map(request => request.need), deadline - @now())
+
+  var followers = List<Source>(), covered: Frame = 0
+  for i, request in block {
+    if frames[i] == 0 { continue }
+    if followers.is_empty() or request.need.is_program { followers.push(request.source) }
+    if not request.need.is_program { continue }
+
+    covered = frames_after(covered, min(frames[i], entries[i].length))
+    if covered >= @timing.preroll { break }
+  }
+
+  followers
 }
 
 // Returns the items that don't get their whole length, from the one on air onward.

@@ -3,11 +3,11 @@
 17:59:50:00  ON AIR   Holding picture
 18:00:00:00  ON AIR   Skiing
 18:00:00:01  prepare  News trailer
+18:00:00:01  prepare  Magazine
 18:46:38:07  ended    Skiing
 18:46:38:07  dropping Skiing trailer
 18:46:38:07  dropping Drama trailer
 18:46:38:07  ON AIR   News trailer
-18:46:38:08  prepare  Magazine
 18:46:58:07  ON AIR   Magazine
 18:46:58:08  prepare  News
 18:55:00:00  failed   Aurora
