@@ -2,6 +2,7 @@
 
 ## Open questions about the spec
 - **What gives way when no permitted cut is enough?** The fixed start wins. A program that's on air, has a fixed start of its own, or is live with no `shortest`, is cut there. Any other program is left out whole, even if it's one frame too long, since it can then be shown another day.
+- **May an optional item cover the wait for a program that's cut because it isn't ready?** No, since optional items go before any program is cut. The holding picture covers that wait, which is at most the preroll.
 - **Does a live program end by itself?** No. It stays on air until its end is reported, or until it has to be cut.
 - **Does a fixed start still hold if its own media has failed?** Yes. What's before it is cut as usual, and what follows it moves up to that frame.
 - **Should a live feed that fails be rejoined when it comes back?** It isn't: an item that has left the air is over. So the daemon should ride out a short dropout, and report only a feed that it has given up on.
@@ -21,7 +22,7 @@
 - Only a program can have a fixed start. Fixed starts have to be in order, and at least the preroll away when they're given.
 - A live program with no reported end is planned to last for more than the notice from now. So the plan shows an overrun that long before it begins, and an end that's reported on time undoes it.
 - Among optional items of one priority, the later goes first. A short one may stay where a longer one of higher priority can't fit. One that's on air goes last, and is cut off only as far as it must be.
-- Optional items don't take the place of a program that's left out. Fillers do.
+- Optional items don't take the place of a program that's left out, for as long as it might come back. Fillers do.
 - An item that was dropped comes back if there's time for it again, until a later item or a filler has started, or the next fixed start has passed.
 - A trailer is also dropped once its program has missed its turn. Until then it airs, even if that program's media has failed.
 - The holding picture covers the wait for a program that isn't ready. An optional item that isn't ready is dropped, unless the holding picture is up already.

@@ -92,47 +92,136 @@ fn place_block(
   claim follows(timeline.slots, requests, after) and keeps(old timeline.slots, timeline.slots)
   claim every j in first..after { is_met(requests[j], timeline.slots) }
 
-  block = requests[first..after]
-  var frames = sharing.share(block.map(request => request.need), deadline - timeline.end)
-
-  for i, request in block {
-    invariant is_within_wants(block, frames) and timeline.end + frames[i..].sum() <= deadline
+  is_holding_first = is_holding and timeline.slots.is_empty()
+  slots = lay_out(requests[first..after], timeline.end, deadline, is_holding_first)
+  for i, slot in slots {
+    invariant timeline.end <= if i == 0 { old timeline.end } else { slots[i - 1].end }
     invariant follows(timeline.slots, requests, first + i)
       and keeps(old timeline.slots, timeline.slots)
-    invariant if i == 0 and block.size > 0 {
-      timeline.end == old timeline.end
-        and (block[0].fixed_start is none or block[0].need.want == 0 or frames[0] > 0)
-    }
+    invariant every j in first..first + i { is_met(requests[j], timeline.slots) }
 
-    if frames[i] == 0 { continue }
+    if slot.length() == 0 { continue }
 
-    // A fixed start never waits, and an optional item isn't worth putting up the holding picture.
-    if request.ready > timeline.end and request.fixed_start is none {
-      may_wait = request.need.is_program or (is_holding and timeline.slots.is_empty())
-      after_wait = share_again(block, frames, i, max(deadline - request.ready, 0))
-      if not may_wait or after_wait[i] == 0 {
-        frames = share_again(block, frames, i + 1, deadline - timeline.end)
-        continue
-      }
-
-      timeline.hold_until(request.ready)
-      frames = after_wait
-    }
-
-    timeline.add(request.source, timeline.end + frames[i])
+    timeline.hold_until(slot.start)
+    timeline.add(slot.source, slot.end)
   }
 }
 
-// Shares a new room among the items from `first` on. Those that were dropped stay dropped.
+// Returns a slot for each of a block's requests, which is empty for one that's dropped.
+fn lay_out(block: [Request], start: Frame, deadline: Frame, is_holding: Bool) -> List<Slot> {
+  proved require can_open(block, start, deadline)
+  claim is_layout(block, result, start, deadline)
+
+  // Optional items go before any program is cut, even by the wait for its source.
+  claim has_whole_programs(block, result) or has_only_programs(block, result)
+
+  slots = fit(block, start, deadline, is_holding, with_optional_items: true)
+  for i, request in block {
+    if request.need.is_program and slots[i].length() < request.need.want {
+      return fit(block, start, deadline, is_holding, with_optional_items: false)
+    }
+  }
+
+  slots
+}
+
+// Shares out the time, and shares it again wherever a source isn't ready for its turn.
+fn fit(
+  block: [Request],
+  start: Frame,
+  deadline: Frame,
+  is_holding: Bool,
+  with_optional_items: Bool,
+) -> List<Slot> {
+  proved require can_open(block, start, deadline)
+  claim is_layout(block, result, start, deadline)
+  claim with_optional_items or has_only_programs(block, result)
+
+  needs = block.map(request => {
+    if with_optional_items or request.need.is_program { request.need } else { sharing.nothing }
+  })
+
+  var frames = sharing.share(needs, deadline - start), slots = List<Slot>(), next = start
+  for i, request in block {
+    invariant is_within_wants(block, frames) and next + frames[i..].sum() <= deadline
+    invariant slots.size == i and is_layout(block[..i], slots, start, next) and start <= next
+    invariant with_optional_items or every j, each in block {
+      each.need.is_program or if j < i { slots[j].length() == 0 } else { frames[j] == 0 }
+    }
+
+    invariant if i == 0 and block.size > 0 {
+      next == start and (block[0].fixed_start is none or block[0].need.want == 0 or frames[0] > 0)
+    }
+
+    // A fixed start never waits, and an optional item isn't worth putting up the holding picture.
+    if frames[i] > 0 and request.ready > next and request.fixed_start is none {
+      may_wait = request.need.is_program or (is_holding and next == start)
+      after_wait = share_again(block, frames, i, max(deadline - request.ready, 0))
+      if may_wait and after_wait[i] > 0 {
+        (frames, next) = (after_wait, request.ready)
+      } else {
+        frames = share_again(block, frames, i + 1, deadline - next)
+      }
+    }
+
+    slots.push(Slot { start: next, end: next + frames[i], source: request.source })
+    next += frames[i]
+  }
+
+  slots
+}
+
+// Shares a new room among the items from `first` on. Optional items that were dropped stay dropped.
 fn share_again(block: [Request], frames: [Frame], first: Size, room: Frame) -> List<Frame> {
   proved require frames.size == block.size and first <= block.size
   claim is_within_wants(block, result) and result[first..].sum() <= room
+  claim every i, request in block {
+    if result[i] > 0 { i >= first and (request.need.is_program or frames[i] > 0) }
+  }
 
   needs = List.filled_by(block.size, i => {
-    if i >= first and frames[i] > 0 { block[i].need } else { sharing.nothing }
+    need = block[i].need
+    if i >= first and (need.is_program or frames[i] > 0) { need } else { sharing.nothing }
   })
 
   sharing.share(needs, room)
+}
+
+// Only the block's first request may have a fixed start, and then it has some time and insists on
+// it.
+spec fn can_open(block: [Request], start: Int, deadline: Int) -> Bool {
+  start <= deadline and every i, request in block {
+    if request.fixed_start is some(fixed) {
+      i == 0
+        and fixed == start
+        and start < deadline
+        and (request.need.want == 0 or sharing.insists(request.need))
+    }
+  }
+}
+
+// The slots are in order, and each is granted to its request, or is empty if that can be dropped.
+spec fn is_layout(block: [Request], slots: [Slot], start: Int, deadline: Int) -> Bool {
+  slots.size == block.size and every i, slot in slots {
+    start <= slot.start <= slot.end <= deadline
+      and (i == 0 or slots[i - 1].end <= slot.start)
+      and if slot.length() > 0 {
+        grants(block[i], slot)
+      } else {
+        block[i].fixed_start is none or block[i].need.want == 0
+      }
+  }
+}
+
+spec fn has_whole_programs(block: [Request], slots: [Slot]) -> Bool {
+  slots.size == block.size and every i, request in block {
+    not request.need.is_program or slots[i].length() == request.need.want
+  }
+}
+
+spec fn has_only_programs(block: [Request], slots: [Slot]) -> Bool {
+  slots.size == block.size
+    and every i, request in block { request.need.is_program or slots[i].length() == 0 }
 }
 
 // The slot is one that the request could be given. It's no longer than was asked for, and it's at

@@ -49,6 +49,24 @@ test "a program that no longer fits once it's ready gives its time to the next" 
   expect starts(Situation { now: 0, requests }) == [(0, :item(2)), (100, :item(3)), (120, :holding)]
 }
 
+test "a program comes back if the one that crowded it out can't be ready" {
+  requests: List<Request> = [program(1, 98, 98, ready: 5), program(2, 50, 50), fixed(3, 100, 20)]
+  expect starts(Situation { now: 0, requests })
+    == [(0, :item(2)), (50, :holding), (100, :item(3)), (120, :holding)]
+}
+
+test "no optional item stays beside a program that's cut or left out for not being ready" {
+  (least, source) = each((90, Source.item(2)), (96, Source.holding))
+  requests: List<Request> = [
+    optional(1, 2),
+    program(2, 96, least, ready: 5),
+    optional(3, 2),
+    fixed(4, 100, 20),
+  ]
+  sources = starts(Situation { now: 0, requests }).map(start => start.1)
+  expect Set.of(sources) == Set.of([Source.holding, source, :item(4)])
+}
+
 test "an optional item is only waited for if the holding picture is up already" {
   requests: List<Request> = [optional(1, 10, ready: 5), program(2, 20, 20)]
   expect starts(Situation { now: 0, requests }) == [(0, :item(2)), (20, :holding)]

@@ -24,6 +24,8 @@ pub type Source = holding | item(ItemId) | filler(MediaId)
 // The source is on air from `start` up to, but not including, `end`.
 pub data Slot { start: Frame, end: Frame, source: Source }
 
+pub fn Slot.length(self) -> Int { @end - @start }
+
 pub type Timeline {
   pub readonly start: Frame,
   pub readonly end: Frame,

@@ -21,6 +21,7 @@ type Daemon {
   items: List<Item> = [],
   fixed_starts: Map<Int, Int> = Map(),
   live_ends: Map<Int, Int> = Map(),
+  forecasts: Map<Int, Int> = Map(),
   fillers: List<FillerClip> = [],
   failed: Set<Int> = Set(),
 
@@ -30,6 +31,9 @@ type Daemon {
   on_air: Source = :holding,
   since: Int = 0,
   started: List<Int> = [],
+
+  // The items before this one have started, or have missed their turn.
+  first_waiting: Int = 0,
 }
 
 fn Daemon.obey(edit self, instructions: [Instruction]) {
@@ -53,6 +57,8 @@ fn Daemon.program(self, id: Int) -> Program? {
   if @items[id].role is :program(program) { program } else { none }
 }
 
+fn Daemon.is_live(self, id: Int) -> Bool { @program(id) is some(program) and program.is_live }
+
 fn Daemon.has_ended(self, id: Int) -> Bool { @live_ends.get(id) is some(end) and end <= @now }
 
 fn Daemon.can_air(self, id: Int) -> Bool {
@@ -64,6 +70,7 @@ fn Daemon.air_one_frame(edit self) {
 
   for id, start in @fixed_starts {
     if start == @now and @can_air(id) { expect @on_air == :item(id) and @since == @now }
+    if start == @now { @first_waiting = max(@first_waiting, id + 1) }
   }
 
   match @on_air {
@@ -74,8 +81,8 @@ fn Daemon.air_one_frame(edit self) {
     }
     :item(id) => {
       expect @can_air(id)
-      is_live = @program(id) is some(program) and program.is_live
-      expect is_live or @now - @since < @items[id].length
+      expect @is_live(id) or @now - @since < @items[id].length
+      if @program(id) is none { @check_frame_is_spare(id) }
       if @items[id].role is :optional(optional) and optional.promotes is some(program) {
         expect program == id or not @started.has(program)
       }
@@ -91,9 +98,15 @@ fn Daemon.switch_to(edit self, source: Source) {
   }
 
   if source is :item(id) {
-    expect @started.all(earlier => earlier < id)
+    expect id >= @first_waiting
     expect (@fixed_starts.get(id) else @now) == @now
     @started.push(id)
+    @first_waiting = id + 1
+  }
+
+  if source is :filler(_) {
+    later = @fixed_starts.filter_map((id, start) => if start > @now { some(id) } else { none })
+    @first_waiting = later.min() else @items.size
   }
 
   if @on_air is :item(id) { @check_cut(id, @now - @since) }
@@ -108,23 +121,47 @@ fn Daemon.check_cut(self, id: Int, aired: Int) {
   expect is_whole or is_permitted or not @can_air(id) or @fixed_starts.values().has(@now)
 }
 
-// Wherever the plan has an optional item, the recorded programs in its block are whole. One that
-// can't be prepared in time is lost whatever is dropped, so the frames before then don't count.
+// Returns the programs that can still air between the same two fixed starts as this item.
+fn Daemon.programs_beside(self, optional: Int) -> List<Int> {
+  first = @fixed_starts.keys().filter(id => id < optional).max() else 0
+  var programs = List<Int>()
+  for id in max(first, @started.last() else 0)..@items.size {
+    if id > optional and @fixed_starts.has(id) { break }
+
+    is_over = id < @first_waiting and @on_air != :item(id)
+    if @program(id) is not none and @can_air(id) and not is_over { programs.push(id) }
+  }
+
+  programs
+}
+
+// Returns the frames of a program that have yet to air, as far as the daemon knows.
+fn Daemon.frames_left(self, id: Int) -> Int {
+  if @live_ends.get(id) is some(end) { return end - @now }
+
+  length = @forecasts.get(id) else @items[id].length
+  aired = if @on_air == :item(id) { @now - @since } else { 0 }
+  max(length - aired, if @is_live(id) { 1 } else { 0 })
+}
+
+// Wherever the plan has an optional item, all the programs in its block are whole.
 fn Daemon.check_optional_items_go_first(self) {
   plan = @channel.plan()
   for slot in plan {
     :item(optional) = slot.source else continue
-    if @program(optional) is not none or slot.end <= @now + @settings.preroll { continue }
+    if @program(optional) is not none { continue }
 
-    for id in optional + 1..@items.size {
-      if @fixed_starts.has(id) { break }
-      if @program(id) is some(program) and not program.is_live and @can_air(id) {
-        expect plan.any(
-          each => each.source == :item(id) and each.end - each.start == @items[id].length
-        )
-      }
+    for id in @programs_beside(optional) {
+      planned = plan.filter(each => each.source == :item(id)).sum(each => each.end - each.start)
+      expect planned >= @frames_left(id)
     }
   }
+}
+
+// A frame goes to an optional item only if the programs after it can all air whole without it.
+fn Daemon.check_frame_is_spare(self, optional: Int) {
+  deadline = @fixed_starts.values().filter(start => start > @now).min() else return
+  expect @now + @programs_beside(optional).sum(id => @frames_left(id)) < deadline
 }
 
 // A new plan doesn't end a gap with the holding picture while an unused filler would fit there.
@@ -203,7 +240,9 @@ fn Daemon.report(edit self, edit rng: Rng) {
       @live_ends[id] = end
     }
     5 => {
-      @obey(@channel.expect_live(id, 1 + rng.below(80)))
+      length = 1 + rng.below(80)
+      @obey(@channel.expect_live(id, length))
+      @forecasts[id] = length
       _ = @live_ends.swap_remove(id)
     }
     6 => {
