@@ -225,6 +225,14 @@ test "a filler that has aired goes to the back" {
   expect channel.outline() == "1@30 f8@75 2@95 hold@145"
 }
 
+test "a filler's rest outlasts a change of plan" {
+  var channel = channel_with([recorded(1, 50, fixed_start: 100)])
+  _ = channel.set_fillers([filler(7, 20)])
+  _ = channel.run_to(26)
+  _ = channel.set_fillers([filler(7, 20)])
+  expect channel.outline() == "hold@26 f7@35 hold@55 1@100 hold@150"
+}
+
 test "a gap gets its fillers once the fixed start before it is within the horizon" {
   var channel =
     channel_with([recorded(1, 50, fixed_start: 2000), recorded(2, 50, fixed_start: 2070)])

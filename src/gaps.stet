@@ -3,7 +3,7 @@
 must only panic explicitly
 
 import ./fillers { Filler }
-import ./timeline { Frame, Slot, Timeline, frames_after, keeps }
+import ./timeline { Frame, MediaId, Slot, Timeline, frames_after, keeps }
 
 // A filler, and the first frame at which the daemon could switch to it.
 pub data Offer { filler: Filler, ready: Frame = 0 }
@@ -28,33 +28,53 @@ pub fn Pool.fill(edit self, edit timeline: Timeline, deadline: Frame) {
   claim timeline.start == old timeline.start and timeline.end == deadline
   claim adds_no_item(old timeline.slots, timeline.slots)
 
-  lineup = @best_lineup(timeline.end, deadline)
+  // The fillers that are still resting get what the others leave, once they've rested.
+  var untried = copy @offers, start = timeline.end
+  while start < deadline {
+    invariant timeline.end <= min(start, deadline) and timeline.start == old timeline.start
+    invariant adds_no_item(old timeline.slots, timeline.slots)
+
+    @play(@best_lineup(untried, start, deadline), edit timeline, deadline)
+    untried.retain(offer => offer.ready > max(start, @prepared_by))
+    rested = untried.map(offer => offer.ready).min() else break
+    start = max(rested, timeline.end)
+  }
+
+  timeline.hold_until(deadline)
+}
+
+fn Pool.play(edit self, lineup: Lineup, edit timeline: Timeline, deadline: Frame) {
+  proved require fits(lineup, timeline.end, deadline)
+  claim timeline.start == old timeline.start and timeline.end <= deadline
+  claim adds_no_item(old timeline.slots, timeline.slots)
+
   timeline.hold_until(lineup.start)
   for i, frames in lineup.frames {
     invariant timeline.end + lineup.frames[i..].sum() <= deadline
 
     if frames == 0 { continue }
 
-    filler = lineup.fillers[i]
-    timeline.add(:filler(filler.media), timeline.end + frames)
-
-    // It goes to the back, so that later gaps get other fillers.
-    if @offers.find_where(offer => offer.filler.media == filler.media) is some(at) {
-      used = @offers.remove(at)
-      @offers.push(Offer { ..used, ready: frames_after(timeline.end, @rest) })
-    }
+    media = lineup.fillers[i].media
+    timeline.add(:filler(media), timeline.end + frames)
+    @note_played(media, timeline.end)
   }
-
-  timeline.hold_until(deadline)
 }
 
-fn Pool.best_lineup(self, start: Frame, deadline: Frame) -> Lineup {
+// The filler rests from `end`, and goes to the back so that later gaps get other fillers.
+fn Pool.note_played(edit self, media: MediaId, end: Frame) {
+  if @offers.find_where(offer => offer.filler.media == media) is some(at) {
+    used = @offers.remove(at)
+    @offers.push(Offer { ..used, ready: frames_after(end, @rest) })
+  }
+}
+
+fn Pool.best_lineup(self, offers: [Offer], start: Frame, deadline: Frame) -> Lineup {
   proved require start <= deadline
   claim fits(result, start, deadline)
 
   // From this frame on, the choice is free.
   free = min(max(start, @prepared_by), deadline)
-  usable = @offers.filter(offer => offer.ready <= free)
+  usable = offers.filter(offer => offer.ready <= free)
   var best = line_up(usable.map(offer => offer.filler), free, deadline, needs_first: false)
 
   // A gap that opens sooner has to begin with a filler that's prepared already, and which lasts

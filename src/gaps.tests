@@ -25,6 +25,12 @@ test "gaps take the fillers in turn, and a filler rests before it's used again" 
   expect pool.starts(200, 210) == [(200, :filler(1))]
 }
 
+test "a filler that's resting when a gap opens is played once it has rested" {
+  var pool = Pool { offers: [offer(1, 10), offer(2, 50, ready: 30), offer(3, 20, ready: 40)] }
+  expect pool.starts(0, 100)
+    == [(0, :filler(1)), (10, :holding), (30, :filler(2)), (80, :filler(3))]
+}
+
 test "a sudden gap opens with the filler that's prepared" {
   var pool = Pool { offers: [offer(1, 60, ready: 5), offer(2, 40)], prepared_by: 5 }
   expect pool.starts(0, 100) == [(0, :filler(2)), (40, :filler(1))]

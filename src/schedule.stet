@@ -34,6 +34,9 @@ pub type Schedule {
   rotation: Rotation,
   failed: Set<MediaId> = Set(),
   airing: Airing? = none,
+
+  // The fillers that have just left the air, and the frame from which each may be played again.
+  resting: Map<MediaId, Frame> = Map(),
 }
   claim @plan.slots.size > 0 and @plan.end == end_of_time
   claim order.starts_from(@order.upcoming, @plan.start)
@@ -195,6 +198,11 @@ fn Schedule.begin(edit self) {
   claim @meets_fixed_starts() and @airs_no_stale_trailer()
 
   slot = @plan.slots[0]
+  if @airing?.source is some(:filler(media)) {
+    @resting.retain((_, rested) => rested > slot.start)
+    @resting[media] = frames_after(slot.start, @filler_rest())
+  }
+
   var airing = Airing { source: slot.source, since: slot.start }
   match slot.source {
     :holding => {}
@@ -245,16 +253,21 @@ fn Schedule.airing_request(self) -> Request {
   Request { source: airing.source, need }
 }
 
+// Two airings of a filler are kept the notice apart, so that the daemon is never asked to prepare
+// both at once.
+fn Schedule.filler_rest(self) -> Frame { @timing.notice }
+
+// The first frame at which the filler isn't resting from an airing that's over.
+fn Schedule.rested_by(self, media: MediaId) -> Frame { @resting.get(media) else 0 }
+
 fn Schedule.pool(self, cues: Cues) -> Pool {
-  // Two airings of a filler are kept more than the notice apart, so that the daemon is never asked
-  // to prepare both at once.
-  rest = @timing.notice
+  rest = @filler_rest()
   offers = @working_fillers().map(filler => {
     source = Source.filler(filler.media)
     ready = if @is_airing(source) {
       frames_after(@airing_until(), rest)
     } else {
-      cues.ready(source, @prepared_by())
+      max(cues.ready(source, @prepared_by()), @rested_by(filler.media))
     }
 
     Offer { filler, ready }
@@ -341,8 +354,12 @@ pub fn Schedule.standbys(self, cues: Cues) -> List<Source> {
   }
 
   // The shortest filler fits most gaps. It has to last while the others are prepared.
-  bridges = @working_fillers()
-    .filter(filler => filler.length >= @timing.preroll and not @is_airing(:filler(filler.media)))
+  bridges = @working_fillers().filter(filler => {
+    filler.length >= @timing.preroll
+      and not @is_airing(:filler(filler.media))
+      and @rested_by(filler.media) <= @prepared_by()
+  })
+
   if bridges.min_by(filler => filler.shortest) is some(bridge) {
     standbys.push(:filler(bridge.media))
   }

@@ -6,7 +6,7 @@ import /playout { Channel, Settings }
 import /src/cues { Instruction }
 import /src/items { Item, Optional, Program }
 import /src/rotation { FillerClip }
-import /src/timeline { Source }
+import /src/timeline { Slot, Source }
 
 type Daemon {
   settings: Settings,
@@ -14,8 +14,8 @@ type Daemon {
   now: Int = 0,
   may_stall: Bool = false,
 
-  // A stall ended just as a source did. If that was a filler, it's resting, unknown to the daemon.
-  missed_last_source: Bool = false,
+  // Up to this frame, fillers may have aired during a stall, unknown to the daemon.
+  missed_until: Int? = none,
 
   // What the library was told. An item's id is its position.
   items: List<Item> = [],
@@ -31,6 +31,7 @@ type Daemon {
   on_air: Source = :holding,
   since: Int = 0,
   started: List<Int> = [],
+  filler_ends: Map<Int, Int> = Map(),
 
   // The items before this one have started, or have missed their turn.
   first_waiting: Int = 0,
@@ -104,13 +105,20 @@ fn Daemon.switch_to(edit self, source: Source) {
     @first_waiting = id + 1
   }
 
-  if source is :filler(_) {
+  if source is :filler(media) {
+    if @filler_ends.get(media) is some(end) { expect @now - end >= @settings.notice }
+
     later = @fixed_starts.filter_map((id, start) => if start > @now { some(id) } else { none })
     @first_waiting = later.min() else @items.size
   }
 
   if @on_air is :item(id) { @check_cut(id, @now - @since) }
-  (@on_air, @since) = (source, @now)
+  @put_on_air(source, @now)
+}
+
+fn Daemon.put_on_air(edit self, source: Source, at: Int) {
+  if @on_air is :filler(media) { @filler_ends[media] = at }
+  (@on_air, @since) = (source, at)
 }
 
 // A program comes off air early only for a fixed start, or as far as it permits.
@@ -164,24 +172,43 @@ fn Daemon.check_frame_is_spare(self, optional: Int) {
   expect @now + @programs_beside(optional).sum(id => @frames_left(id)) < deadline
 }
 
-// A new plan doesn't end a gap with the holding picture while an unused filler would fit there.
+// Returns the first frame at which a filler would be prepared and rested, after the planned slots.
+fn Daemon.filler_ready(self, media: Int, planned: [Slot]) -> Int {
+  ends = [
+    @missed_until,
+    @filler_ends.get(media),
+    if @on_air == :filler(media) { some(@now) } else { none },
+    planned.last_where(slot => slot.source == :filler(media))?.end,
+  ]
+
+  rested = ends.filter_map(end => end).max().map(end => end + @settings.notice)
+  max(@now + @settings.preroll, rested else 0)
+}
+
+// Before a fixed start, a new plan has no holding picture in which a filler could be played, unless
+// that gap has the filler already.
 fn Daemon.check_holding_is_last_resort(self) {
   plan = @channel.plan()
-  starts = @fixed_starts.values()
-  for slot in plan {
-    if slot.source is not :holding or slot.start < @now + @settings.preroll { continue }
-    if not starts.has(slot.end) or starts.any(start => slot.start < start < slot.end) { continue }
-    if starts.any(start => @now + @settings.horizon < start <= slot.start) { continue }
+  starts = @fixed_starts.values().filter(start => start > @now).sorted()
+  for n, deadline in starts {
+    opening = if n == 0 { @now } else { starts[n - 1] }
+    if opening > @now + @settings.horizon { break }
 
-    unused = @fillers.count(clip => {
-      source = Source.filler(clip.media)
-      (clip.shortest else clip.length) <= slot.end - slot.start
-        and @on_air != source
-        and not @failed.has(clip.media)
-        and plan.all(each => each.source != source)
-    })
+    block = plan.filter(slot => slot.end > opening and slot.start < deadline)
+    gap = block[(block.find_last_where(slot => slot.source is :item(_)) else -1) + 1..]
+    for hold in gap.filter(slot => slot.source is :holding) {
+      earlier = plan.filter(slot => slot.end <= hold.start)
+      for clip in @fillers {
+        if @failed.has(clip.media) or gap.any(slot => slot.source == :filler(clip.media)) {
+          continue
+        }
 
-    expect unused == 0 or (unused == 1 and @missed_last_source)
+        if @on_air == :filler(clip.media) { continue }
+
+        from = max(max(hold.start, opening), @filler_ready(clip.media, earlier))
+        expect from + (clip.shortest else clip.length) > min(hold.end, deadline)
+      }
+    }
   }
 }
 
@@ -326,7 +353,7 @@ fn Daemon.catch_up(edit self) {
   for at in @switches.keys().sorted() {
     if at >= @now { break }
 
-    @on_air = @switches.swap_remove(at) else panic("it's one of the keys")
+    @put_on_air(@switches.swap_remove(at) else panic("it's one of the keys"), at)
     expect @on_air is :holding or @prepared.swap_remove(@on_air) is not none
     if @on_air is :item(id) { @started.push(id) }
   }
@@ -336,11 +363,13 @@ fn run_stalling_evening(seed: u64) {
   var rng = random.new(seed)
   var daemon = Daemon { ..open_daemon(edit rng), may_stall: true }
   for _ in 0..100 {
+    told_until = daemon.now + daemon.settings.notice
     daemon.now += rng.below(60)
     daemon.catch_up()
     daemon.obey(daemon.channel.advance(daemon.now))
+    missed = daemon.switches.keys().filter(at => told_until < at <= daemon.now)
+    daemon.missed_until = missed.max() else daemon.missed_until
     daemon.catch_up()
-    daemon.missed_last_source = daemon.switches.has(daemon.now)
 
     // A report can keep a source that was missed on air, and so give a late switch too.
     while rng.below(2) == 0 {
