@@ -7,6 +7,7 @@
 - **Does a fixed start still hold if its own media has failed?** Yes. What's before it is cut as usual, and what follows it moves up to that frame.
 - **Should a live feed that fails be rejoined when it comes back?** It isn't: an item that has left the air is over. So the daemon should ride out a short dropout, and report only a feed that it has given up on.
 - **May the running order be edited?** Items can only be added at the end. For a different order, the daemon opens a new channel.
+- **May a filler air for less than its `shortest`?** Only once it's on air: if its media fails, if a fixed start is brought forward into it, or if programs will use its time.
 - **May a filler repeat within a gap?** No plan uses one twice in a gap, so a gap that's longer than all the fillers together ends in the holding picture.
 
 ## Rules that must always hold
@@ -27,7 +28,8 @@
 - A trailer is also dropped once its program has missed its turn. Until then it airs, even if that program's media has failed.
 - The holding picture covers the wait for a program that isn't ready. An optional item that isn't ready is dropped, unless the holding picture is up already.
 - These are kept prepared besides the sources that are due: the next item and the next program in the plan, the item and the program that would follow a sudden end, and the shortest filler. That's five at most, and one more for each program after a sudden end that would be over within the preroll.
-- Fillers come last before a fixed start, and those that aired longest ago are favored. One isn't planned again within the notice of its end.
+- Fillers come last before a fixed start, and those that aired longest ago are favored. One isn't planned again within the notice of its end. If it's still resting when a gap opens, it gets only what the others leave.
+- A filler that's on air keeps its planned end, unless another length that it permits leaves less holding picture. It keeps the lengths that it began with, even if the fillers are replaced.
 - In a gap of more than 216,000 frames, fillers are taken as they come until that much is left, and only the rest is searched for an exact fit.
 - When the running order runs out, the channel shows the holding picture and no fillers.
 - If the daemon stalls, the plan runs on without it, and the items that it missed count as aired.

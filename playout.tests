@@ -225,6 +225,57 @@ test "a filler that has aired goes to the back" {
   expect channel.outline() == "1@30 f8@75 2@95 hold@145"
 }
 
+// Filler 7 has been on air since frame 50, and it's now frame 500.
+fn long_filler_on_air(shortest: Int?, items: [Item]) -> Channel {
+  var channel = Channel(Settings { preroll: 50, notice: 125, horizon: 90_000 }, 0, [])
+  _ = channel.set_fillers([filler(7, 3000, shortest)])
+  _ = channel.append(items)
+  _ = channel.run_to(500)
+  channel
+}
+
+test "a filler that a fixed start cuts is used again once it has rested" {
+  var channel = long_filler_on_air(100, [
+    recorded(1, 500, fixed_start: 3050),
+    recorded(2, 500, fixed_start: 6000),
+  ])
+  _ = channel.set_fixed_start(1, 1000)
+  expect channel.outline() == "f7@500 1@1000 f7@1500 hold@4500 2@6000 hold@6500"
+  expect channel.run_to(1500).has(switch_to(1500, :filler(7)))
+}
+
+test "a filler plays on if the start that would have cut it is moved back" {
+  var channel = long_filler_on_air(each(none, some(100)), [recorded(1, 500, fixed_start: 3050)])
+  _ = channel.set_fixed_start(1, 1000)
+  _ = channel.run_to(each(500, 1000))
+  _ = channel.set_fixed_start(1, 3050)
+  expect channel.run_to(3050).filter(instruction => instruction is :switch_to(_))
+    == [switch_to(3050, :item(1))]
+}
+
+test "a filler that was to be shortened plays for longer if its gap grows" {
+  var channel = long_filler_on_air(100, [recorded(1, 500, fixed_start: 1000)])
+  _ = channel.set_fixed_start(1, 4000)
+  expect channel.outline() == "f7@500 hold@3050 1@4000 hold@4500"
+}
+
+test "a filler on air is shortened for an exact fit, but only as far as it permits" {
+  (shortest, outline) = each((1950, "f7@500 f8@2000 "), (1951, "f7@500 hold@3050 "))
+  var channel = long_filler_on_air(shortest, [recorded(1, 500, fixed_start: 4000)])
+  _ = channel.set_fillers([filler(7, 3000, shortest), filler(8, 2000)])
+  expect channel.outline() == outline + "1@4000 hold@4500"
+}
+
+test "a filler on air gives way to a program, but not to one that's left out anyway" {
+  (length, outline) = each((3000, "f7@500 1@1000 "), (3501, "f7@500 hold@3050 "))
+  var channel = long_filler_on_air(none, [
+    recorded(1, length, fixed_start: 3050),
+    recorded(2, 500, fixed_start: 4000),
+  ])
+  _ = channel.set_fixed_start(1, none)
+  expect channel.outline() == outline + "2@4000 hold@4500"
+}
+
 test "a filler's rest outlasts a change of plan" {
   var channel = channel_with([recorded(1, 50, fixed_start: 100)])
   _ = channel.set_fillers([filler(7, 20)])

@@ -8,6 +8,16 @@ import ./timeline { Frame, MediaId, Slot, Timeline, frames_after, keeps }
 // A filler, and the first frame at which the daemon could switch to it.
 pub data Offer { filler: Filler, ready: Frame = 0 }
 
+// The filler that has been on air from `since`, and the frame at which the last plan left it.
+pub data Playing { filler: Filler, since: Frame, planned_end: Frame }
+
+// A cut that an earlier plan made doesn't bind a later one, so this is never before its shortest.
+pub fn Playing.wanted_end(self) -> Frame { max(@planned_end, @first_end()) }
+
+fn Playing.first_end(self) -> Frame { frames_after(@since, @filler.shortest) }
+
+fn Playing.last_end(self) -> Frame { frames_after(@since, @filler.length) }
+
 pub data Pool {
   // The fillers to favor come first.
   offers: List<Offer> = [],
@@ -17,6 +27,9 @@ pub data Pool {
 
   // The frames that must pass after a filler, before it's played again.
   rest: Frame = 0,
+
+  // The filler that the next gap has opened with already, and so doesn't get again.
+  opened_with: MediaId? = none,
 }
 
 // One way to fill a gap, with each filler's frames.
@@ -28,8 +41,11 @@ pub fn Pool.fill(edit self, edit timeline: Timeline, deadline: Frame) {
   claim timeline.start == old timeline.start and timeline.end == deadline
   claim adds_no_item(old timeline.slots, timeline.slots)
 
+  opened_with = @opened_with.take()
+  var untried = @offers.filter(offer => some(offer.filler.media) != opened_with)
+
   // The fillers that are still resting get what the others leave, once they've rested.
-  var untried = copy @offers, start = timeline.end
+  var start = timeline.end
   while start < deadline {
     invariant timeline.end <= min(start, deadline) and timeline.start == old timeline.start
     invariant adds_no_item(old timeline.slots, timeline.slots)
@@ -41,6 +57,53 @@ pub fn Pool.fill(edit self, edit timeline: Timeline, deadline: Frame) {
   }
 
   timeline.hold_until(deadline)
+}
+
+// Keeps the filler on air up to `end`, where items follow it.
+pub fn Pool.play_until(edit self, playing: Playing, edit timeline: Timeline, end: Frame) {
+  proved require timeline.end <= end
+  claim timeline.start == old timeline.start and timeline.end == end
+  claim adds_no_item(old timeline.slots, timeline.slots)
+
+  if end > timeline.end { timeline.add(:filler(playing.filler.media), end) }
+  @note_played(playing.filler.media, end)
+}
+
+// Keeps the filler on air as the first of a gap, for the length that leaves the least holding
+// picture. Its end moves only if that's a gain.
+pub fn Pool.open_gap(edit self, playing: Playing, edit timeline: Timeline, deadline: Frame) {
+  proved require timeline.end <= deadline
+  claim timeline.start == old timeline.start and timeline.end <= deadline
+  claim adds_no_item(old timeline.slots, timeline.slots)
+
+  now = timeline.end
+  others = @offers.filter(offer => offer.filler.media != playing.filler.media)
+  var best: Frame = playing.wanted_end().clamp(now, deadline)
+  var covered = best + @best_lineup(others, best, deadline).total
+  if covered < deadline {
+    for end in [@fitting_end(playing, others, now, deadline), playing.last_end()] {
+      invariant now <= best <= deadline
+
+      if not now <= end <= deadline { continue }
+
+      reach = end + @best_lineup(others, end, deadline).total
+      if reach > covered { (best, covered) = (end, reach) }
+    }
+  }
+
+  @play_until(playing, edit timeline, best)
+  if best > now { @opened_with = playing.filler.media }
+}
+
+// Returns the end that best suits the other fillers, of those that leave time to prepare them.
+fn Pool.fitting_end(self, playing: Playing, others: [Offer], now: Frame, deadline: Frame) -> Frame {
+  first_end = max(max(playing.first_end(), @prepared_by), now + 1)
+  last_end = min(playing.last_end(), deadline)
+  if first_end >= last_end { return last_end }
+
+  remainder = Filler { ..playing.filler, length: last_end - now, shortest: first_end - now }
+  order = [remainder] + others.filter(offer => offer.ready <= first_end).map(offer => offer.filler)
+  frames_after(now, fillers.choose(order, deadline - now, needs_first: true)[0])
 }
 
 fn Pool.play(edit self, lineup: Lineup, edit timeline: Timeline, deadline: Frame) {

@@ -3,11 +3,11 @@
 
 must only panic explicitly
 
-import ./gaps { Pool }
+import ./gaps { Playing, Pool }
 import ./sharing { Need }
 import ./timeline { Frame, Slot, Source, Timeline, end_of_time, keeps }
 
-// An item that wants air time, or the rest of what's on air.
+// An item that wants air time, or the rest of the one that's on air.
 pub data Request {
   source: Source,
   need: Need,
@@ -21,6 +21,7 @@ pub data Situation {
   now: Frame,
   requests: List<Request>,
   pool: Pool = Pool {},
+  playing: Playing? = none,
 
   // Fillers are chosen only for the blocks that begin by this frame.
   horizon: Frame = end_of_time,
@@ -52,25 +53,61 @@ pub fn plan(situation: Situation) -> Timeline {
 
   requests = situation.requests[..]
   var timeline = Timeline(situation.now), pool = copy situation.pool, first: Size = 0
+  if situation.playing is some(playing) { play_on(playing, requests, edit pool, edit timeline) }
+
+  var is_near = true
   for i, request in requests {
     // The requests before `first` have been placed, and the timeline ends where the next block
     // begins.
     invariant follows(timeline.slots, requests, first)
       and is_block(requests, first, i, timeline.end)
-    invariant timeline.end == situation.now or requests[first].fixed_start == some(timeline.end)
+    invariant every j in i..requests.size {
+      if requests[j].fixed_start is some(start) { timeline.end <= start }
+    }
+
     invariant every j in 0..first { is_met(requests[j], timeline.slots) }
 
     deadline = request.fixed_start else continue
-    is_near = timeline.end <= situation.horizon
     place_block(edit timeline, requests, first, i, deadline, situation.is_holding)
     if is_near { pool.fill(edit timeline, deadline) } else { timeline.hold_until(deadline) }
-    first = i
+    (first, is_near) = (i, deadline <= situation.horizon)
   }
 
   // After the last item there's no start to meet, and so no gap for fillers.
   place_block(edit timeline, requests, first, requests.size, end_of_time, situation.is_holding)
   timeline.hold_until(end_of_time)
   timeline
+}
+
+// Begins the timeline with the rest of the filler that's on air. It gives up only the frames that
+// programs will use, so it isn't cut for one that's left out.
+fn play_on(playing: Playing, requests: [Request], edit pool: Pool, edit timeline: Timeline) {
+  proved require is_plannable(requests, timeline.end) and timeline.slots.is_empty()
+  claim timeline.start == old timeline.start and is_plannable(requests, timeline.end)
+  claim every slot in timeline.slots { slot.source is not :item(_) }
+
+  now = timeline.end
+  count = requests.find_where(request => request.fixed_start is not none) else requests.size
+  block = requests[..count]
+  deadline: Frame = requests.get(count)?.fixed_start else end_of_time
+
+  programs = fit(block, now, deadline, is_holding: false, with_optional_items: false)
+  var taken: Frame = 0
+  for i, slot in programs {
+    invariant now + taken <= if i == 0 { now } else { programs[i - 1].end }
+
+    taken += slot.length()
+  }
+
+  end: Frame = playing.wanted_end().clamp(now, deadline - taken)
+  is_gap = deadline < end_of_time
+    and lay_out(block, end, deadline, is_holding: false).all(slot => slot.length() == 0)
+
+  if is_gap {
+    pool.open_gap(playing, edit timeline, deadline)
+  } else {
+    pool.play_until(playing, edit timeline, end)
+  }
 }
 
 // Places the requests from `first` up to `after` that fit before the deadline, one after the other.

@@ -4,14 +4,14 @@ must only panic explicitly
 
 import ./cues { Cues, Switch }
 import ./fillers { Filler }
-import ./gaps { Offer, Pool }
+import ./gaps { Offer, Playing, Pool }
 import ./items { Ending, Entry }
 import ./order { Order }
 import ./planner { Request, Situation }
 import ./refusal { Refusal }
 import ./rotation { Rotation }
 import ./rules
-import ./sharing { Need }
+import ./sharing
 import ./timeline { Frame, ItemId, Length, MediaId, Source, Timeline, end_of_time, frames_after }
 
 pub data Timing { preroll: Frame, notice: Frame, horizon: Frame }
@@ -22,9 +22,9 @@ pub type Reason = no_time | failed_media | stale_trailer
 // aired.
 pub data Loss { id: ItemId, frames: Frame, reason: Reason }
 
-// The source of the last frame that aired. An item has its entry. Even if the plan leaves it now, a
-// report can keep it on air until the current frame has gone out.
-data Airing { source: Source, since: Frame, entry: Entry? = none }
+// The source of the last frame that aired, with an item's entry or a filler's lengths. Even if the
+// plan leaves it now, a report can keep it on air until the current frame has gone out.
+data Airing { source: Source, since: Frame, entry: Entry? = none, filler: Filler? = none }
 
 // An edit to anything but the clock leaves the plan out of date, until `replan` is called.
 pub type Schedule {
@@ -214,6 +214,7 @@ fn Schedule.begin(edit self) {
     :filler(media) => {
       // Fillers come last in a block, so whatever was dropped from it has now missed its turn.
       @order.pass_block(slot.start)
+      airing.filler = @rotation.fillers.first_where(filler => filler.media == media)
       @rotation.note_aired(media)
     }
   }
@@ -232,20 +233,19 @@ pub fn Schedule.replan(edit self, cues: Cues) {
     now: @now(),
     requests,
     pool: @pool(cues),
+    playing: @playing_filler(),
     horizon: @horizon(),
     is_holding,
   })
 }
 
-// What's on air asks for the rest of its time.
+// An item that's on air asks for the rest of its time.
 fn Schedule.airing_request(self) -> Request {
   claim result.fixed_start is none and if result.source is :item(id) { @order.past.has(id) }
 
   airing = @airing else return Request { source: :holding, need: sharing.nothing }
   need = if airing.entry is some(entry) and not @failed.has(entry.media) {
     entry.need(@now() - airing.since, @timing.notice)
-  } else if airing.source is :filler(media) and not @failed.has(media) {
-    Need { is_program: false, want: @airing_until() - @now(), least: 0, must_air: true }
   } else {
     sharing.nothing
   }
@@ -260,20 +260,20 @@ fn Schedule.filler_rest(self) -> Frame { @timing.notice }
 // The first frame at which the filler isn't resting from an airing that's over.
 fn Schedule.rested_by(self, media: MediaId) -> Frame { @resting.get(media) else 0 }
 
-fn Schedule.pool(self, cues: Cues) -> Pool {
-  rest = @filler_rest()
-  offers = @working_fillers().map(filler => {
-    source = Source.filler(filler.media)
-    ready = if @is_airing(source) {
-      frames_after(@airing_until(), rest)
-    } else {
-      max(cues.ready(source, @prepared_by()), @rested_by(filler.media))
-    }
+fn Schedule.playing_filler(self) -> Playing? {
+  airing = try @airing
+  filler = try airing.filler
+  if @failed.has(filler.media) { return none }
+  Playing { filler, since: airing.since, planned_end: @airing_until() }
+}
 
-    Offer { filler, ready }
+fn Schedule.pool(self, cues: Cues) -> Pool {
+  offers = @working_fillers().map(filler => {
+    prepared = cues.ready(:filler(filler.media), @prepared_by())
+    Offer { filler, ready: max(prepared, @rested_by(filler.media)) }
   })
 
-  Pool { offers, prepared_by: @prepared_by(), rest }
+  Pool { offers, prepared_by: @prepared_by(), rest: @filler_rest() }
 }
 
 fn Schedule.working_fillers(self) -> List<Filler> {

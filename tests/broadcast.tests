@@ -94,6 +94,8 @@ fn Daemon.air_one_frame(edit self) {
 }
 
 fn Daemon.switch_to(edit self, source: Source) {
+  if @on_air is :item(id) { @check_cut(id, @now - @since) }
+  if @on_air is :filler(media) { @check_filler_cut(media, source) }
   if source is not :holding {
     expect @prepared.swap_remove(source) is some(asked) and @now - asked >= @settings.preroll
   }
@@ -112,7 +114,6 @@ fn Daemon.switch_to(edit self, source: Source) {
     @first_waiting = later.min() else @items.size
   }
 
-  if @on_air is :item(id) { @check_cut(id, @now - @since) }
   @put_on_air(source, @now)
 }
 
@@ -129,12 +130,33 @@ fn Daemon.check_cut(self, id: Int, aired: Int) {
   expect is_whole or is_permitted or not @can_air(id) or @fixed_starts.values().has(@now)
 }
 
+fn Daemon.clip(self, media: Int) -> FillerClip {
+  @fillers.first_where(clip => clip.media == media) else panic("the library made up a filler")
+}
+
+// A filler airs for less than its shortest only if it has failed, for a fixed start, or for
+// programs that need all the time up to one.
+fn Daemon.check_filler_cut(self, media: Int, next: Source) {
+  clip = @clip(media)
+  if @now - @since >= (clip.shortest else clip.length) { return }
+  if @failed.has(media) or @fixed_starts.values().has(@now) { return }
+
+  programs = if next is :item(id) { @programs_beside(id) } else { [] }
+  needed =
+    programs.sum(id => max(@frames_left(id), if @is_live(id) { @settings.notice + 1 } else { 0 }))
+  expect @next_fixed_start() is some(deadline) and @now + needed >= deadline
+}
+
+fn Daemon.next_fixed_start(self) -> Int? {
+  @fixed_starts.values().filter(start => start > @now).min()
+}
+
 // Returns the programs that can still air between the same two fixed starts as this item.
-fn Daemon.programs_beside(self, optional: Int) -> List<Int> {
-  first = @fixed_starts.keys().filter(id => id < optional).max() else 0
+fn Daemon.programs_beside(self, item: Int) -> List<Int> {
+  first = @fixed_starts.keys().filter(id => id < item).max() else 0
   var programs = List<Int>()
   for id in max(first, @started.last() else 0)..@items.size {
-    if id > optional and @fixed_starts.has(id) { break }
+    if id > item and @fixed_starts.has(id) { break }
 
     is_over = id < @first_waiting and @on_air != :item(id)
     if @program(id) is not none and @can_air(id) and not is_over { programs.push(id) }
@@ -168,7 +190,7 @@ fn Daemon.check_optional_items_go_first(self) {
 
 // A frame goes to an optional item only if the programs after it can all air whole without it.
 fn Daemon.check_frame_is_spare(self, optional: Int) {
-  deadline = @fixed_starts.values().filter(start => start > @now).min() else return
+  deadline = @next_fixed_start() else return
   expect @now + @programs_beside(optional).sum(id => @frames_left(id)) < deadline
 }
 
@@ -197,13 +219,17 @@ fn Daemon.check_holding_is_last_resort(self) {
     block = plan.filter(slot => slot.end > opening and slot.start < deadline)
     gap = block[(block.find_last_where(slot => slot.source is :item(_)) else -1) + 1..]
     for hold in gap.filter(slot => slot.source is :holding) {
+      // Nor does the filler on air stop short, if there's still time to prepare what follows it.
+      if gap[0].source is :filler(media) and gap[0].start == @now and not @switches.has(@now) {
+        is_free = gap[0].end >= @now + @settings.preroll or gap[0].end == hold.start
+        expect gap[0].end == @since + @clip(media).length or not is_free
+      }
+
       earlier = plan.filter(slot => slot.end <= hold.start)
       for clip in @fillers {
         if @failed.has(clip.media) or gap.any(slot => slot.source == :filler(clip.media)) {
           continue
         }
-
-        if @on_air == :filler(clip.media) { continue }
 
         from = max(max(hold.start, opening), @filler_ready(clip.media, earlier))
         expect from + (clip.shortest else clip.length) > min(hold.end, deadline)
@@ -292,6 +318,8 @@ fn Daemon.report(edit self, edit rng: Rng) {
     }
   }
 
+  // A report can keep a source that a stall missed on air, and so give a late switch.
+  @catch_up()
   @check_holding_is_last_resort()
 }
 
@@ -371,10 +399,8 @@ fn run_stalling_evening(seed: u64) {
     daemon.missed_until = missed.max() else daemon.missed_until
     daemon.catch_up()
 
-    // A report can keep a source that was missed on air, and so give a late switch too.
     while rng.below(2) == 0 {
       daemon.report(edit rng) catch _ {}
-      daemon.catch_up()
     }
 
     expect (daemon.switches.get(daemon.now) else daemon.on_air) == daemon.channel.plan()[0].source
@@ -386,5 +412,5 @@ test "a daemon that keeps stalling is always brought back to the plan" (seed: u6
 }
 
 test "a stall can end in the same frame as a source that it missed" {
-  run_stalling_evening(each(255, 9522333216017771308))
+  run_stalling_evening(each(255, 3753334007293808143, 9522333216017771308))
 }
