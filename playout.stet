@@ -32,6 +32,9 @@ pub type Channel { schedule: Schedule, cues: Cues }
     @schedule.order.keeps_starts_of(old @schedule.order)
   }
 
+  // The plan keeps the running order, and no item that it has yet to air is recorded as past.
+  claim @schedule.follows_running_order()
+
   // Viewers never see a trailer for a program that has already started.
   claim @schedule.airs_no_stale_trailer()
 
@@ -67,6 +70,9 @@ export fn Channel.set_fillers(edit self, clips: [FillerClip]) -> List<Instructio
 // on regardless, and a switch may be for a frame that's past. Join that source in progress.
 export fn Channel.advance(edit self, now: Int) -> List<Instruction> fails Refusal {
   claim if fails { identical(self, old self) }
+
+  // No fixed start moves, and none is passed over before its frame has aired.
+  claim if succeeds { @schedule.order.has_moved_on_until(now, old @schedule.order) }
 
   target = check_frame(now)
   if target < @schedule.now() { fail :clock_went_back }

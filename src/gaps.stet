@@ -61,9 +61,9 @@ pub fn Pool.fill(edit self, edit timeline: Timeline, deadline: Frame) {
 
 // Keeps the filler on air up to `end`, where items follow it.
 pub fn Pool.play_until(edit self, playing: Playing, edit timeline: Timeline, end: Frame) {
-  proved require timeline.end <= end
+  proved require timeline.slots.is_empty() and timeline.end <= end
   claim timeline.start == old timeline.start and timeline.end == end
-  claim adds_no_item(old timeline.slots, timeline.slots)
+  claim playing.is_all_of(timeline.slots)
 
   if end > timeline.end { timeline.add(:filler(playing.filler.media), end) }
   @note_played(playing.filler.media, end)
@@ -72,9 +72,9 @@ pub fn Pool.play_until(edit self, playing: Playing, edit timeline: Timeline, end
 // Keeps the filler on air as the first of a gap, for the length that leaves the least holding
 // picture. Its end moves only if that's a gain.
 pub fn Pool.open_gap(edit self, playing: Playing, edit timeline: Timeline, deadline: Frame) {
-  proved require timeline.end <= deadline
+  proved require timeline.slots.is_empty() and timeline.end <= deadline
   claim timeline.start == old timeline.start and timeline.end <= deadline
-  claim adds_no_item(old timeline.slots, timeline.slots)
+  claim playing.is_all_of(timeline.slots)
 
   now = timeline.end
   others = @offers.filter(offer => offer.filler.media != playing.filler.media)
@@ -167,6 +167,10 @@ fn line_up(take order: List<Filler>, start: Frame, deadline: Frame, needs_first:
 
 // The one with less holding picture is better, or else the one that begins sooner.
 fn is_better(a: Lineup, b: Lineup) -> Bool { (a.total, b.start) > (b.total, a.start) }
+
+pub spec fn Playing.is_all_of(self, slots: [Slot]) -> Bool {
+  slots.size == 0 or (slots.size == 1 and slots[0].source == :filler(@filler.media))
+}
 
 spec fn fits(lineup: Lineup, start: Int, deadline: Int) -> Bool {
   lineup.frames.size == lineup.fillers.size

@@ -14,6 +14,10 @@ pub type Order {
 }
   claim is_well_formed(@upcoming)
 
+  // An id names one item, which is either waiting or past.
+  claim has_distinct_ids(@upcoming)
+  claim every entry in @upcoming { not @past.has(entry.id) }
+
   // Nothing that has started is forgotten.
   claim every method {
     every id in old @past { @past.has(id) }
@@ -28,6 +32,12 @@ pub spec fn is_well_formed(entries: [Entry]) -> Bool {
           if entries[j].fixed_start is some(earlier) { earlier < start }
         }
       }
+  }
+}
+
+pub spec fn has_distinct_ids(entries: [Entry]) -> Bool {
+  every i, entry in entries {
+    every j in 0..i { entries[j].id != entry.id }
   }
 }
 
@@ -49,7 +59,14 @@ pub fn Order.append(edit self, entries: [Entry], earliest: Frame) fails Refusal 
   claim if succeeds { starts_from(entries, earliest) }
 
   var ids = Set.of(@upcoming.map(entry => entry.id))
-  for entry in entries {
+  for i, entry in entries {
+    invariant (every each in @upcoming { ids.has(each.id) }) and every j in 0..i {
+      ids.has(entries[j].id)
+        and not @past.has(entries[j].id)
+        and (every each in @upcoming { each.id != entries[j].id })
+        and every k in 0..j { entries[k].id != entries[j].id }
+    }
+
     if ids.has(entry.id) or @past.has(entry.id) { fail :duplicate_item(entry.id) }
     if entry.fixed_start is some(start) and start < earliest { fail :too_soon(entry.id) }
     ids.add(entry.id)
@@ -138,7 +155,9 @@ pub fn Order.pass(edit self, count: Size) {
 
 // Passes every item up to the last fixed start that's before `now`.
 pub fn Order.pass_fixed_starts(edit self, now: Frame) {
-  claim starts_from(@upcoming, now) and @has_moved_on_from(old self)
+  claim starts_from(@upcoming, now) and @has_moved_on_until(now, old self)
+  claim @upcoming.size == old @upcoming.size
+    or (old @upcoming)[old @upcoming.size - @upcoming.size - 1].fixed_start is not none
 
   last = @upcoming.find_last_where(entry => entry.fixed_start is some(start) and start < now)
   if last is some(at) { @pass(at + 1) }
@@ -146,7 +165,7 @@ pub fn Order.pass_fixed_starts(edit self, now: Frame) {
 
 // Passes every item before the first fixed start that's after `frame`.
 pub fn Order.pass_block(edit self, frame: Frame) {
-  claim @has_moved_on_from(old self)
+  claim @has_moved_on_until(frame + 1, old self)
 
   next = @upcoming.find_where(entry => entry.fixed_start is some(start) and start > frame)
   @pass(next else @upcoming.size)
@@ -162,4 +181,17 @@ pub spec fn Order.has_moved_on_from(self, earlier: Order) -> Bool {
     and every id in @past {
       earlier.past.has(id) or any i in 0..count { earlier.upcoming[i].id == id }
     }
+}
+
+// It has moved on, but not as far as any fixed start that's at `now` or later.
+pub spec fn Order.has_moved_on_until(self, now: Int, earlier: Order) -> Bool {
+  @has_moved_on_from(earlier) and every i in 0..earlier.upcoming.size - @upcoming.size {
+    if earlier.upcoming[i].fixed_start is some(start) { start < now }
+  }
+}
+
+pub proof fn moves_add_up(first: Order, second: Order, third: Order, then: Int, now: Int) {
+  require second.has_moved_on_until(then, first) and third.has_moved_on_until(now, second)
+  require then <= now
+  claim third.has_moved_on_until(now, first)
 }

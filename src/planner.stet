@@ -44,12 +44,25 @@ pub spec fn is_plannable(requests: [Request], now: Int) -> Bool {
   }
 }
 
+pub spec fn are_for_items(requests: [Request]) -> Bool {
+  every request in requests { request.source is :item(_) or request.need.want == 0 }
+}
+
 // Returns the source of every frame from now on.
 pub fn plan(situation: Situation) -> Timeline {
   proved require is_plannable(situation.requests, situation.now)
+  proved require are_for_items(situation.requests)
   claim result.start == situation.now and result.end == end_of_time
   claim follows(result.slots, situation.requests, situation.requests.size)
   claim every request in situation.requests { is_met(request, result.slots) }
+
+  spec on_air = situation.playing.map(playing => Source.filler(playing.filler.media))
+  claim fills_last(result.slots, situation.requests, on_air, end_of_time)
+
+  // An item that's on air isn't left and then come back to.
+  claim if situation.playing is none and can_start_at_once(situation.requests) {
+    is_first_or_never(result.slots, situation.requests)
+  }
 
   requests = situation.requests[..]
   var timeline = Timeline(situation.now), pool = copy situation.pool, first: Size = 0
@@ -66,6 +79,14 @@ pub fn plan(situation: Situation) -> Timeline {
     }
 
     invariant every j in 0..first { is_met(requests[j], timeline.slots) }
+    invariant fills_last(timeline.slots, requests, on_air, timeline.end)
+    invariant every j in 0..i {
+      if requests[j].fixed_start is some(start) { start <= timeline.end }
+    }
+
+    invariant if situation.playing is none and can_start_at_once(requests) {
+      is_first_or_never(timeline.slots, requests) and (first > 0 or timeline.slots.is_empty())
+    }
 
     deadline = request.fixed_start else continue
     place_block(edit timeline, requests, first, i, deadline, situation.is_holding)
@@ -84,7 +105,7 @@ pub fn plan(situation: Situation) -> Timeline {
 fn play_on(playing: Playing, requests: [Request], edit pool: Pool, edit timeline: Timeline) {
   proved require is_plannable(requests, timeline.end) and timeline.slots.is_empty()
   claim timeline.start == old timeline.start and is_plannable(requests, timeline.end)
-  claim every slot in timeline.slots { slot.source is not :item(_) }
+  claim playing.is_all_of(timeline.slots)
 
   now = timeline.end
   count = requests.find_where(request => request.fixed_start is not none) else requests.size
@@ -124,7 +145,18 @@ fn place_block(
     or requests[first].fixed_start is none
     or (timeline.end < deadline
       and (requests[first].need.want == 0 or sharing.insists(requests[first].need)))
-  proved require follows(timeline.slots, requests, first)
+  proved require are_for_items(requests) and follows(timeline.slots, requests, first)
+  proved require every j, request in requests {
+    if request.fixed_start is some(start) {
+      if j < after { start <= timeline.end } else { deadline <= start }
+    }
+  }
+
+  spec is_first_settled = is_first_or_never(old timeline.slots, requests)
+    and (first > 0 or ((old timeline.slots).is_empty() and can_start_at_once(requests)))
+
+  claim adds_items_from(old timeline.slots, timeline.slots, old timeline.end)
+  claim if is_first_settled { is_first_or_never(timeline.slots, requests) }
   claim timeline.start == old timeline.start and timeline.end <= deadline
   claim follows(timeline.slots, requests, after) and keeps(old timeline.slots, timeline.slots)
   claim every j in first..after { is_met(requests[j], timeline.slots) }
@@ -136,6 +168,10 @@ fn place_block(
     invariant follows(timeline.slots, requests, first + i)
       and keeps(old timeline.slots, timeline.slots)
     invariant every j in first..first + i { is_met(requests[j], timeline.slots) }
+    invariant adds_items_from(old timeline.slots, timeline.slots, old timeline.end)
+    invariant if is_first_settled {
+      is_first_or_never(timeline.slots, requests) and (first + i > 0 or timeline.slots.is_empty())
+    }
 
     if slot.length() == 0 { continue }
 
@@ -243,7 +279,7 @@ spec fn is_layout(block: [Request], slots: [Slot], start: Int, deadline: Int) ->
     start <= slot.start <= slot.end <= deadline
       and (i == 0 or slots[i - 1].end <= slot.start)
       and if slot.length() > 0 {
-        grants(block[i], slot)
+        grants(block[i], slot) and (i > 0 or block[0].ready > start or slot.start == start)
       } else {
         block[i].fixed_start is none or block[i].need.want == 0
       }
@@ -273,13 +309,56 @@ pub spec fn grants(request: Request, slot: Slot) -> Bool {
     }
 }
 
+// The slot of the jth request is on the right side of every fixed start.
+pub spec fn is_in_its_block(requests: [Request], j: Int, slot: Slot) -> Bool {
+  every i, request in requests {
+    if request.fixed_start is some(start) {
+      if i <= j { start <= slot.start } else { slot.end <= start }
+    }
+  }
+}
+
+// No item comes between a filler and the next fixed start, unless that filler is on air already.
+pub spec fn fills_last(slots: [Slot], requests: [Request], on_air: Source?, end: Int) -> Bool {
+  every a, slot in slots {
+    if slot.source is :filler(_) and (a > 0 or on_air != some(slot.source)) {
+      any request in requests {
+        request.fixed_start is some(start)
+          and start <= end
+          and timeline.leads_up_to(slots, a, start)
+      }
+    }
+  }
+}
+
+spec fn adds_items_from(before: [Slot], after: [Slot], start: Int) -> Bool {
+  every i, slot in after {
+    slot.source is :holding
+      or (i < before.size and before[i] == slot)
+      or (slot.source is :item(_) and slot.start >= start)
+  }
+}
+
+// The first request has no slot but the first.
+pub spec fn is_first_or_never(slots: [Slot], requests: [Request]) -> Bool {
+  every b in 1..slots.size {
+    if slots[b].source is :item(_) {
+      any j in 1..requests.size { requests[j].source == slots[b].source }
+    }
+  }
+}
+
+spec fn can_start_at_once(requests: [Request]) -> Bool {
+  requests.size > 0 and requests[0].fixed_start is none and requests[0].ready == 0
+}
+
 // Every item in the slots is granted to one of the first `count` requests, and they keep their
 // order.
 pub spec fn follows(slots: [Slot], requests: [Request], count: Int) -> Bool {
   count <= requests.size and every b, slot in slots {
     if slot.source is :item(_) {
       any j in 0..count {
-        grants(requests[j], slot) and every a in 0..b {
+        grants(requests[j], slot) and is_in_its_block(requests, j, slot) and every a in 0..b {
           if slots[a].source is :item(_) {
             any i in 0..j { requests[i].source == slots[a].source }
           }

@@ -1,7 +1,7 @@
 // The rules that the plan has to keep, and why the passing of time doesn't break them.
 
 import ./order { Order }
-import ./timeline { MediaId, Slot }
+import ./timeline { MediaId, Slot, Source }
 
 // Every program with a fixed start goes on air at that very frame, unless it can't air at all.
 pub spec fn meets_fixed_starts(slots: [Slot], order: Order, failed: Set<MediaId>) -> Bool {
@@ -32,6 +32,90 @@ spec fn may_air(slots: [Slot], b: Int, order: Order, j: Int) -> Bool {
         and (every i in 0..j { order.upcoming[i].id != program })
         and every a in 0..b { slots[a].source != :item(program) }
     }
+}
+
+// Each item in the plan is on air or still waiting, so none is recorded as past before it airs.
+pub spec fn plans_no_past_item(slots: [Slot], order: Order, on_air: Source?) -> Bool {
+  every b, slot in slots {
+    if slot.source is :item(id) {
+      (b == 0 and on_air == some(slot.source))
+        or any j in 0..order.upcoming.size { order.upcoming[j].id == id }
+    }
+  }
+}
+
+// A waiting item is planned at most once, after the items before it, and between the same fixed
+// starts as in the order. If it has a fixed start itself, it's planned for no other frame.
+pub spec fn keeps_order(slots: [Slot], order: Order) -> Bool {
+  every b in 0..slots.size {
+    every j in 0..order.upcoming.size {
+      if slots[b].source == :item(order.upcoming[j].id) {
+        (every i in 0..order.upcoming.size {
+          if order.upcoming[i].fixed_start is some(start) {
+            if i < j {
+              start <= slots[b].start
+            } else if i == j {
+              start == slots[b].start
+            } else {
+              slots[b].end <= start
+            }
+          }
+        })
+          and every a in 0..b {
+            every i in j..order.upcoming.size { slots[a].source != :item(order.upcoming[i].id) }
+          }
+      }
+    }
+  }
+}
+
+// A filler that has yet to start comes after all that's planned before a fixed start.
+pub spec fn fills_last(slots: [Slot], order: Order, on_air: Source?) -> Bool {
+  every a, slot in slots {
+    if slot.source is :filler(_) and (a > 0 or on_air != some(slot.source)) {
+      any i in 0..order.upcoming.size {
+        order.upcoming[i].fixed_start is some(start) and timeline.leads_up_to(slots, a, start)
+      }
+    }
+  }
+}
+
+// The first slot airs up to `frame`, and that's the turn of the order's ith item. Either the slot
+// is its own, or the plan has dropped it, and a filler, a later item or a fixed start has now come.
+pub spec fn has_had_turn(order: Order, i: Int, slots: [Slot], frame: Int) -> Bool {
+  if slots.size == 0 or not 0 <= i < order.upcoming.size { return false }
+  if slots[0].source == :item(order.upcoming[i].id) { return true }
+
+  (every slot in slots { slot.source != :item(order.upcoming[i].id) })
+    and (slots[0].source is :filler(_) or any k in i..order.upcoming.size {
+      slots[0].source == :item(order.upcoming[k].id)
+        or (order.upcoming[k].fixed_start is some(start) and start < frame)
+    })
+}
+
+pub proof fn order_survives_passing(
+  slots: [Slot],
+  before: Order,
+  after: Order,
+  was_on_air: Source?,
+) {
+  require slots.size > 0 and after.has_moved_on_until(slots[0].end, before)
+  require fills_last(slots, before, was_on_air) and every slot in slots { slots[0].end <= slot.end }
+  require plans_no_past_item(slots, before, was_on_air) and keeps_order(slots, before)
+  require every i in 0..before.upcoming.size - after.upcoming.size {
+    every b in 1..slots.size { slots[b].source != :item(before.upcoming[i].id) }
+  }
+
+  claim plans_no_past_item(slots, after, slots[0].source)
+  claim keeps_order(slots, after) and fills_last(slots, after, slots[0].source)
+}
+
+pub proof fn order_survives_airing(before: [Slot], after: [Slot], kept: Order, frame: Int) {
+  require timeline.is_rest_of(after, before, frame) and fills_last(before, kept, before[0].source)
+  require if before[0].source is :item(id) { kept.past.has(id) }
+  require plans_no_past_item(before, kept, before[0].source) and keeps_order(before, kept)
+  claim plans_no_past_item(after, kept, before[0].source)
+  claim keeps_order(after, kept) and fills_last(after, kept, before[0].source)
 }
 
 pub proof fn survive_passing(slots: [Slot], before: Order, after: Order, failed: Set<MediaId>) {

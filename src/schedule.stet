@@ -44,6 +44,14 @@ pub type Schedule {
     airing.since <= @plan.start and if airing.source is :item(id) { @order.past.has(id) }
   }
 
+  claim if @airing is some(airing) and airing.filler is some(filler) {
+    airing.source == :filler(filler.media)
+  }
+
+  claim if @airing is some(airing) and airing.entry is some(entry) {
+    airing.source == :item(entry.id)
+  }
+
 pub fn Schedule.new(timing: Timing, now: Frame, started: [ItemId]) -> Schedule {
   proved require now < end_of_time
 
@@ -139,9 +147,9 @@ fn Schedule.set_length(edit self, id: ItemId, length: Frame, ending: Ending) {
 // comes within the horizon.
 pub fn Schedule.advance(edit self, target: Frame, cues: Cues) {
   proved require @now() <= target < end_of_time
-  proved require @meets_fixed_starts() and @airs_no_stale_trailer()
-  claim @now() == target and @order.keeps_starts_of(old @order)
-  claim @meets_fixed_starts() and @airs_no_stale_trailer()
+  proved require @keeps_rules()
+  claim @now() == target and @order.has_moved_on_until(target, old @order)
+  claim @keeps_rules()
 
   // The daemon has been given the switches up to here. One that it has made can't be taken back.
   settled = min(target, @now() + @timing.notice)
@@ -151,15 +159,19 @@ pub fn Schedule.advance(edit self, target: Frame, cues: Cues) {
   })
 
   while @now() < target {
-    invariant @now() <= target and @order.keeps_starts_of(old @order)
+    invariant @now() <= target and @order.has_moved_on_until(@now(), old @order)
 
     // A plan that isn't reworked stays good as it airs.
-    invariant @meets_fixed_starts() and @airs_no_stale_trailer()
+    invariant @keeps_rules()
 
     slot = @plan.slots[0]
+    spec waiting = @order
     if not @is_airing(slot.source) { @begin() }
 
+    spec begun = @order
+    proof order.moves_add_up(old @order, waiting, begun, @now(), @now() + 1)
     @air_until(min(slot.end, target))
+    proof order.moves_add_up(old @order, begun, @order, slot.start + 1, @now())
     if slot.end > settled and @stretch_live(target) { @replan(cues) }
   }
 
@@ -169,13 +181,17 @@ pub fn Schedule.advance(edit self, target: Frame, cues: Cues) {
 // Moves the clock on, within the plan's first slot.
 fn Schedule.air_until(edit self, frame: Frame) {
   proved require @now() < frame <= @plan.slots[0].end and frame < end_of_time
-  proved require @meets_fixed_starts() and @airs_no_stale_trailer()
-  claim @now() == frame and @order.keeps_starts_of(old @order)
-  claim @meets_fixed_starts() and @airs_no_stale_trailer()
+  proved require @keeps_rules()
+  proved require @is_airing(@plan.slots[0].source)
+  claim @now() == frame and @order.has_moved_on_until(frame, old @order)
+  claim @has_passed_in_turn(old self, frame)
+  claim @keeps_rules()
 
   @order.pass_fixed_starts(frame)
   proof rules.survive_passing(@plan.slots, old @order, @order, @failed)
+  proof rules.order_survives_passing(@plan.slots, old @order, @order, @airing?.source)
   @plan.skip_to(frame)
+  proof rules.order_survives_airing(old @plan.slots, @plan.slots, @order, frame)
   proof rules.survive_airing(old @plan.slots, @plan.slots, @order, @failed, frame)
 }
 
@@ -193,9 +209,10 @@ fn Schedule.stretch_live(edit self, target: Frame) -> Bool {
 
 // Puts the plan's first slot on air.
 fn Schedule.begin(edit self) {
-  proved require @meets_fixed_starts() and @airs_no_stale_trailer()
-  claim identical(@plan, old @plan) and @order.keeps_starts_of(old @order)
-  claim @meets_fixed_starts() and @airs_no_stale_trailer()
+  proved require @keeps_rules() and not @is_airing(@plan.slots[0].source)
+  claim identical(@plan, old @plan) and @order.has_moved_on_until(@now() + 1, old @order)
+  claim @is_airing(@plan.slots[0].source) and @has_passed_in_turn(old self, @now() + 1)
+  claim @keeps_rules()
 
   slot = @plan.slots[0]
   if @airing?.source is some(:filler(media)) {
@@ -207,6 +224,8 @@ fn Schedule.begin(edit self) {
   match slot.source {
     :holding => {}
     :item(id) => {
+      // So the panic below can't happen.
+      prove @order.position(id) is not none
       at = @order.position(id) else panic("a planned item is in the order until it starts")
       airing.entry = @order.upcoming[at]
       @order.pass(at + 1)
@@ -220,12 +239,13 @@ fn Schedule.begin(edit self) {
   }
 
   proof rules.survive_passing(@plan.slots, old @order, @order, @failed)
+  proof rules.order_survives_passing(@plan.slots, old @order, @order, @airing?.source)
   @airing = airing
 }
 
 pub fn Schedule.replan(edit self, cues: Cues) {
   claim identical(@order, old @order) and @now() == old @now()
-  claim @meets_fixed_starts() and @airs_no_stale_trailer()
+  claim @keeps_rules()
 
   requests = [@airing_request()] + @requests(@order.upcoming, cues)
   is_holding = @plan.slots[0].source is :holding
@@ -412,6 +432,23 @@ pub fn Schedule.losses(self, cues: Cues) -> List<Loss> {
   }
 
   losses
+}
+
+pub spec fn Schedule.keeps_rules(self) -> Bool {
+  @meets_fixed_starts() and @airs_no_stale_trailer() and @follows_running_order()
+}
+
+pub spec fn Schedule.follows_running_order(self) -> Bool {
+  rules.plans_no_past_item(@plan.slots, @order, @airing?.source)
+    and rules.keeps_order(@plan.slots, @order)
+    and rules.fills_last(@plan.slots, @order, @airing?.source)
+}
+
+// Each item that has stopped waiting had its turn as the earlier plan aired up to `frame`.
+spec fn Schedule.has_passed_in_turn(self, earlier: Schedule, frame: Int) -> Bool {
+  every i in 0..earlier.order.upcoming.size - @order.upcoming.size {
+    rules.has_had_turn(earlier.order, i, earlier.plan.slots, frame)
+  }
 }
 
 pub spec fn Schedule.meets_fixed_starts(self) -> Bool {

@@ -40,19 +40,35 @@ pub spec fn tiles(slots: [Slot], start: Int, end: Int) -> Bool {
     and slots[slots.size - 1].end == end
     and (every slot in slots { start <= slot.start < slot.end <= end })
     and (every i in 1..slots.size { slots[i - 1].end == slots[i].start })
+    and every i, slot in slots {
+      every j in 0..i { slots[j].end <= slot.start }
+    }
 }
 
 // The later slots begin with the earlier ones, except that a holding picture may have grown.
 pub spec fn keeps(before: [Slot], after: [Slot]) -> Bool {
-  before.size <= after.size
-    and every i, slot in before { slot.source is :holding or after[i] == slot }
+  before.size <= after.size and every i, slot in before {
+    after[i].source == slot.source and (slot.source is :holding or after[i] == slot)
+  }
 }
 
 // The later slots are the earlier ones, less what came before `frame` in the first of them.
 pub spec fn is_rest_of(after: [Slot], before: [Slot], frame: Int) -> Bool {
   gone = before.size - after.size
-  before.size > 0 and before[0].start < frame and 0 <= gone <= 1 and every i, slot in after {
-    slot.source == before[i + gone].source and (i + gone == 0 or slot == before[i + gone])
+  before.size > 0
+    and before[0].start < frame <= before[0].end
+    and gone == (if frame == before[0].end { 1 } else { 0 })
+    and every i, slot in after {
+      slot.source == before[i + gone].source
+        and slot.end == before[i + gone].end
+        and (i + gone == 0 or slot == before[i + gone])
+    }
+}
+
+// The ath slot is over by `frame`, and no item comes between them.
+pub spec fn leads_up_to(slots: [Slot], a: Int, frame: Int) -> Bool {
+  0 <= a < slots.size and slots[a].end <= frame and every b in a + 1..slots.size {
+    if slots[b].source is :item(_) { slots[b].start >= frame }
   }
 }
 
