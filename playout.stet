@@ -1,6 +1,9 @@
 // Keeps a channel's running order, for a playout daemon that has the clock and the video equipment.
 // The daemon calls `advance` as its clock runs, reports what happens, and carries out the
 // instructions that each call returns. A report takes effect at the frame of the last `advance`.
+//
+// Each call that edits a channel claims what it does to the running order and the failed media. One
+// `claim every method` would be shorter, but the C header lists that form as not proved.
 
 must only panic explicitly
 
@@ -26,11 +29,8 @@ pub data Settings {
 }
 
 pub type Channel { schedule: Schedule, cues: Cues }
-  // The news starts on time, and only an operator moves it.
+  // The news is planned for its very frame. Each call's claims say what it does to fixed starts.
   claim @schedule.meets_fixed_starts()
-  claim every method except [set_fixed_start] {
-    @schedule.order.keeps_starts_of(old @schedule.order)
-  }
 
   // The plan keeps the running order, and no item that it has yet to air is recorded as past.
   claim @schedule.follows_running_order()
@@ -52,6 +52,8 @@ export fn Channel.new(settings: Settings, now: Int, started: [ItemId]) -> Channe
 // Adds items to the end of the running order.
 export fn Channel.append(edit self, items: [Item]) -> List<Instruction> fails Refusal {
   claim if fails { identical(self, old self) }
+  claim if succeeds { @schedule.order.has_appended(items, old @schedule.order) }
+  claim identical(@schedule.failed, old @schedule.failed)
 
   @schedule.append(items.map(item => Entry.of(item)))
   rework(edit @schedule, edit @cues)
@@ -61,6 +63,8 @@ export fn Channel.append(edit self, items: [Item]) -> List<Instruction> fails Re
 // aired.
 export fn Channel.set_fillers(edit self, clips: [FillerClip]) -> List<Instruction> fails Refusal {
   claim if fails { identical(self, old self) }
+  claim identical(@schedule.order, old @schedule.order)
+  claim identical(@schedule.failed, old @schedule.failed)
 
   @schedule.set_fillers(Rotation.of(clips))
   rework(edit @schedule, edit @cues)
@@ -73,6 +77,7 @@ export fn Channel.advance(edit self, now: Int) -> List<Instruction> fails Refusa
 
   // No fixed start moves, and none is passed over before its frame has aired.
   claim if succeeds { @schedule.order.has_moved_on_until(now, old @schedule.order) }
+  claim identical(@schedule.failed, old @schedule.failed)
 
   target = check_frame(now)
   if target < @schedule.now() { fail :clock_went_back }
@@ -86,6 +91,8 @@ export fn Channel.advance(edit self, now: Int) -> List<Instruction> fails Refusa
 // come, and it can be corrected until then. A program that ends before it's on air is skipped.
 export fn Channel.end_live(edit self, id: ItemId, end: Int) -> List<Instruction> fails Refusal {
   claim if fails { identical(self, old self) }
+  claim @schedule.order.has_only_new_length(id, old @schedule.order)
+  claim identical(@schedule.failed, old @schedule.failed)
 
   @schedule.end_live(id, check_frame(end))
   rework(edit @schedule, edit @cues)
@@ -96,6 +103,8 @@ export fn Channel.end_live(edit self, id: ItemId, end: Int) -> List<Instruction>
 export fn Channel.expect_live(edit self, id: ItemId, length: Int) -> List<Instruction>
     fails Refusal {
   claim if fails { identical(self, old self) }
+  claim @schedule.order.has_only_new_length(id, old @schedule.order)
+  claim identical(@schedule.failed, old @schedule.failed)
 
   @schedule.expect_live(id, Length.of(length) else fail :bad_length(id))
   rework(edit @schedule, edit @cues)
@@ -104,6 +113,11 @@ export fn Channel.expect_live(edit self, id: ItemId, length: Int) -> List<Instru
 // Reports that a clip or a feed can't be played. If it's on air, that item is over. Other items and
 // fillers that use it are skipped until it's restored.
 export fn Channel.fail_media(edit self, media: MediaId) -> List<Instruction> {
+  claim identical(@schedule.order, old @schedule.order)
+  claim every each: MediaId {
+    @schedule.failed.has(each) == (each == media or (old @schedule.failed).has(each))
+  }
+
   @schedule.fail_media(media)
   rework(edit @schedule, edit @cues)
 }
@@ -111,6 +125,12 @@ export fn Channel.fail_media(edit self, media: MediaId) -> List<Instruction> {
 // Reports that failed media works again, for the items whose turn is still to come.
 export fn Channel.restore_media(edit self, media: MediaId) -> List<Instruction> fails Refusal {
   claim if fails { identical(self, old self) }
+  claim identical(@schedule.order, old @schedule.order)
+  claim if succeeds {
+    every each: MediaId {
+      @schedule.failed.has(each) == (each != media and (old @schedule.failed).has(each))
+    }
+  }
 
   @schedule.restore_media(media)
   rework(edit @schedule, edit @cues)
@@ -121,6 +141,11 @@ export fn Channel.restore_media(edit self, media: MediaId) -> List<Instruction> 
 export fn Channel.set_fixed_start(edit self, id: ItemId, start: Int?) -> List<Instruction>
     fails Refusal {
   claim if fails { identical(self, old self) }
+  claim if succeeds {
+    @schedule.order.has_only_new_start(id, start, old @schedule.order)
+  }
+
+  claim identical(@schedule.failed, old @schedule.failed)
 
   @schedule.set_fixed_start(id, if start is some(frame) { check_frame(frame) } else { none })
   rework(edit @schedule, edit @cues)
@@ -128,6 +153,7 @@ export fn Channel.set_fixed_start(edit self, id: ItemId, start: Int?) -> List<In
 
 // Returns the source of every frame from now up to `end_of_time`.
 export fn Channel.plan(self) -> List<Slot> {
+  claim result == @schedule.plan.slots
   claim timeline.tiles(result, @schedule.now(), end_of_time)
 
   @schedule.plan.slots

@@ -57,7 +57,7 @@ pub fn check_frame(frame: Int) -> Frame fails Refusal {
 }
 
 pub fn Entry.of(item: Item) -> Entry fails Refusal {
-  claim if succeeds { is_checked(result) }
+  claim if succeeds { is_checked(result) and is_kept_as(item, result) }
 
   length = Length.of(item.length) else fail :bad_length(item.id)
   var entry = Entry { id: item.id, media: item.media, length, is_program: item.role is :program(_) }
@@ -99,4 +99,21 @@ pub fn Entry.need(self, aired: Frame, notice: Frame) -> Need {
 pub spec fn is_checked(entry: Entry) -> Bool {
   (if entry.is_program { entry.promotes is none })
     and if entry.fixed_start is some(start) { entry.is_program and start < end_of_time }
+}
+
+pub spec fn is_kept_as(item: Item, entry: Entry) -> Bool {
+  (entry.id, entry.media) == (item.id, item.media)
+    and entry.length == item.length
+    and match item.role {
+      :program(program) => entry.is_program
+        and entry.ending == (if program.is_live { Ending.expected } else { :recorded })
+        and entry.fixed_start == program.fixed_start
+        and entry.shortest == program.shortest
+      :optional(optional) => not entry.is_program
+        and entry.ending is :recorded
+        and entry.fixed_start is none
+        and entry.shortest is none
+        and entry.priority == optional.priority
+        and entry.promotes == optional.promotes
+    }
 }

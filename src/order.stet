@@ -2,7 +2,7 @@
 
 must only panic explicitly
 
-import ./items { Ending, Entry }
+import ./items { Ending, Entry, Item }
 import ./refusal { Refusal }
 import ./timeline { Frame, ItemId, end_of_time }
 
@@ -41,13 +41,42 @@ pub spec fn has_distinct_ids(entries: [Entry]) -> Bool {
   }
 }
 
-// Each of the earlier order's items is still here with the same fixed start, or has had its turn.
-pub spec fn Order.keeps_starts_of(self, earlier: Order) -> Bool {
-  (every id in earlier.past { @past.has(id) }) and every entry in earlier.upcoming {
-    @past.has(entry.id) or any kept in @upcoming {
-      kept.id == entry.id and kept.fixed_start == entry.fixed_start
+// The items have been added at the end as they were given, and nothing else has changed.
+pub spec fn Order.has_appended(self, given: [Item], earlier: Order) -> Bool {
+  count = earlier.upcoming.size
+  identical(@past, earlier.past)
+    and @upcoming.size == count + given.size
+    and @upcoming[..count] == earlier.upcoming
+    and every i, item in given { items.is_kept_as(item, @upcoming[count + i]) }
+}
+
+// This item is waiting with this fixed start, and nothing else has changed.
+pub spec fn Order.has_only_new_start(self, id: ItemId, start: Int?, earlier: Order) -> Bool {
+  identical(@past, earlier.past)
+    and @upcoming.size == earlier.upcoming.size
+    and (any entry in earlier.upcoming { entry.id == id })
+    and every i, entry in @upcoming {
+      was = earlier.upcoming[i]
+      if was.id == id {
+        entry.fixed_start == start and was == Entry { ..entry, fixed_start: was.fixed_start }
+      } else {
+        entry == was
+      }
     }
-  }
+}
+
+// Nothing has changed, except perhaps the length of this live program.
+pub spec fn Order.has_only_new_length(self, id: ItemId, earlier: Order) -> Bool {
+  identical(@past, earlier.past)
+    and @upcoming.size == earlier.upcoming.size
+    and every i, entry in @upcoming {
+      was = earlier.upcoming[i]
+      if was.id == id and was.ending is not :recorded {
+        was == Entry { ..entry, length: was.length, ending: was.ending }
+      } else {
+        entry == was
+      }
+    }
 }
 
 pub fn Order.new(started: [ItemId]) -> Order { Order { upcoming: [], past: Set.of(started) } }

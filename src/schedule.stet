@@ -32,7 +32,7 @@ pub type Schedule {
   pub readonly order: Order,
   pub readonly plan: Timeline,
   rotation: Rotation,
-  failed: Set<MediaId> = Set(),
+  pub readonly failed: Set<MediaId> = Set(),
   airing: Airing? = none,
 
   // The fillers that have just left the air, and the frame from which each may be played again.
