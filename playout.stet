@@ -35,6 +35,11 @@ pub type Channel { schedule: Schedule, cues: Cues }
   // The plan keeps the running order, and no item that it has yet to air is recorded as past.
   claim @schedule.follows_running_order()
 
+  // Optional items go before any program is cut.
+  claim @schedule.puts_programs_first()
+
+  claim @schedule.plans_no_failed_item()
+
   // Viewers never see a trailer for a program that has already started.
   claim @schedule.airs_no_stale_trailer()
 

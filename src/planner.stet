@@ -30,6 +30,10 @@ pub data Situation {
   is_holding: Bool = false,
 }
 
+pub spec fn Situation.playing_source(self) -> Source? {
+  @playing.map(playing => Source.filler(playing.filler.media))
+}
+
 // The fixed starts are in order and still to come, and each of them is asked for as one that must
 // air.
 pub spec fn is_plannable(requests: [Request], now: Int) -> Bool {
@@ -55,8 +59,9 @@ pub fn plan(situation: Situation) -> Timeline {
   claim result.start == situation.now and result.end == end_of_time
   claim follows(result.slots, situation.requests, situation.requests.size)
   claim every request in situation.requests { is_met(request, result.slots) }
+  claim puts_programs_first(result.slots, situation.requests)
 
-  spec on_air = situation.playing.map(playing => Source.filler(playing.filler.media))
+  spec on_air = situation.playing_source()
   claim fills_last(result.slots, situation.requests, on_air, end_of_time)
 
   // An item that's on air isn't left and then come back to.
@@ -79,6 +84,8 @@ pub fn plan(situation: Situation) -> Timeline {
     }
 
     invariant every j in 0..first { is_met(requests[j], timeline.slots) }
+    invariant puts_programs_first(timeline.slots, requests)
+    invariant first == 0 or requests[first].fixed_start is not none
     invariant fills_last(timeline.slots, requests, on_air, timeline.end)
     invariant every j in 0..i {
       if requests[j].fixed_start is some(start) { start <= timeline.end }
@@ -152,6 +159,11 @@ fn place_block(
     }
   }
 
+  proved require first == 0 or (first < after and requests[first].fixed_start is not none)
+  proved require after == requests.size or requests[after].fixed_start is not none
+  proved require puts_programs_first(timeline.slots, requests)
+  claim puts_programs_first(timeline.slots, requests)
+
   spec is_first_settled = is_first_or_never(old timeline.slots, requests)
     and (first > 0 or ((old timeline.slots).is_empty() and can_start_at_once(requests)))
 
@@ -168,6 +180,17 @@ fn place_block(
     invariant follows(timeline.slots, requests, first + i)
       and keeps(old timeline.slots, timeline.slots)
     invariant every j in first..first + i { is_met(requests[j], timeline.slots) }
+    invariant every j in 0..i {
+      slots[j].length() == 0 or any placed in timeline.slots { placed == slots[j] }
+    }
+
+    invariant every b, placed in timeline.slots {
+      if placed.source is :item(_) {
+        (b < old timeline.slots.size and (old timeline.slots)[b] == placed)
+          or any j in 0..i { placed == slots[j] }
+      }
+    }
+
     invariant adds_items_from(old timeline.slots, timeline.slots, old timeline.end)
     invariant if is_first_settled {
       is_first_or_never(timeline.slots, requests) and (first + i > 0 or timeline.slots.is_empty())
@@ -336,6 +359,27 @@ spec fn adds_items_from(before: [Slot], after: [Slot], start: Int) -> Bool {
     slot.source is :holding
       or (i < before.size and before[i] == slot)
       or (slot.source is :item(_) and slot.start >= start)
+  }
+}
+
+// Wherever an optional item has a slot, each program in its block has all the frames that it wants.
+pub spec fn puts_programs_first(slots: [Slot], requests: [Request]) -> Bool {
+  every slot in slots {
+    if slot.source is :item(_) {
+      any j in 0..requests.size {
+        requests[j].source == slot.source
+          and requests[j].need.want > 0
+          and (requests[j].need.is_program or has_whole_block(slots, requests, j))
+      }
+    }
+  }
+}
+
+spec fn has_whole_block(slots: [Slot], requests: [Request], j: Int) -> Bool {
+  0 <= j < requests.size and every k, request in requests {
+    not request.need.is_program
+      or (any i in min(j, k) + 1..max(j, k) + 1 { requests[i].fixed_start is not none })
+      or timeline.gives(slots, request.source, request.need.want)
   }
 }
 

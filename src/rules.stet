@@ -1,5 +1,6 @@
 // The rules that the plan has to keep, and why the passing of time doesn't break them.
 
+import ./items { Entry }
 import ./order { Order }
 import ./timeline { MediaId, Slot, Source }
 
@@ -32,6 +33,43 @@ spec fn may_air(slots: [Slot], b: Int, order: Order, j: Int) -> Bool {
         and (every i in 0..j { order.upcoming[i].id != program })
         and every a in 0..b { slots[a].source != :item(program) }
     }
+}
+
+// No waiting item is planned while its media has failed.
+pub spec fn plans_no_failed_item(slots: [Slot], order: Order, failed: Set<MediaId>) -> Bool {
+  every entry in order.upcoming {
+    every slot in slots {
+      slot.source != :item(entry.id) or not failed.has(entry.media)
+    }
+  }
+}
+
+// Wherever a waiting optional item is planned, the waiting programs in its block are planned whole.
+pub spec fn puts_programs_first(slots: [Slot], order: Order, failed: Set<MediaId>) -> Bool {
+  every j in 0..order.upcoming.size {
+    if is_planned_optional(slots, order.upcoming[j]) { has_whole_block(slots, order, failed, j) }
+  }
+}
+
+pub spec fn is_planned_optional(slots: [Slot], entry: Entry) -> Bool {
+  not entry.is_program and any slot in slots { slot.source == :item(entry.id) }
+}
+
+// Each program that can air is planned whole, unless a fixed start comes between it and the jth
+// item. The item on air counts as number -1.
+pub spec fn has_whole_block(slots: [Slot], order: Order, failed: Set<MediaId>, j: Int) -> Bool {
+  every k, entry in order.upcoming {
+    not entry.is_program
+      or failed.has(entry.media)
+      or are_apart(order, j, k)
+      or timeline.gives(slots, :item(entry.id), entry.length)
+  }
+}
+
+pub spec fn are_apart(order: Order, j: Int, k: Int) -> Bool {
+  any i in 0..order.upcoming.size {
+    (j < i <= k or k < i <= j) and order.upcoming[i].fixed_start is not none
+  }
 }
 
 // Each item in the plan is on air or still waiting, so none is recorded as past before it airs.
@@ -134,4 +172,39 @@ pub proof fn survive_airing(
   require timeline.is_rest_of(after, before, frame) and order.starts_from(kept.upcoming, frame)
   require meets_fixed_starts(before, kept, failed) and airs_no_stale_trailer(before, kept)
   claim meets_fixed_starts(after, kept, failed) and airs_no_stale_trailer(after, kept)
+}
+
+pub proof fn programs_survive_passing(
+  slots: [Slot],
+  before: Order,
+  after: Order,
+  failed: Set<MediaId>,
+) {
+  require after.has_moved_on_from(before)
+  require puts_programs_first(slots, before, failed) and plans_no_failed_item(slots, before, failed)
+  claim puts_programs_first(slots, after, failed) and plans_no_failed_item(slots, after, failed)
+
+  // The last item to be passed is the one that's now on air.
+  spec last = before.upcoming.size - after.upcoming.size - 1
+  claim if has_whole_block(slots, before, failed, last) {
+    has_whole_block(slots, after, failed, -1)
+  }
+
+  claim every k in 0..after.upcoming.size {
+    are_apart(after, -1, k) or not are_apart(before, last + 1 + k, last)
+  }
+}
+
+pub proof fn programs_survive_airing(
+  before: [Slot],
+  after: [Slot],
+  kept: Order,
+  failed: Set<MediaId>,
+  frame: Int,
+) {
+  require timeline.is_rest_of(after, before, frame)
+  require if before[0].source is :item(id) { kept.past.has(id) }
+  require puts_programs_first(before, kept, failed) and plans_no_failed_item(before, kept, failed)
+  claim puts_programs_first(after, kept, failed) and plans_no_failed_item(after, kept, failed)
+  claim if has_whole_block(before, kept, failed, -1) { has_whole_block(after, kept, failed, -1) }
 }

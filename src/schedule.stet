@@ -2,6 +2,8 @@
 
 must only panic explicitly
 
+part replanning
+
 import ./cues { Cues, Switch }
 import ./fillers { Filler }
 import ./gaps { Offer, Playing, Pool }
@@ -189,8 +191,10 @@ fn Schedule.air_until(edit self, frame: Frame) {
 
   @order.pass_fixed_starts(frame)
   proof rules.survive_passing(@plan.slots, old @order, @order, @failed)
+  proof rules.programs_survive_passing(@plan.slots, old @order, @order, @failed)
   proof rules.order_survives_passing(@plan.slots, old @order, @order, @airing?.source)
   @plan.skip_to(frame)
+  proof rules.programs_survive_airing(old @plan.slots, @plan.slots, @order, @failed, frame)
   proof rules.order_survives_airing(old @plan.slots, @plan.slots, @order, frame)
   proof rules.survive_airing(old @plan.slots, @plan.slots, @order, @failed, frame)
 }
@@ -239,6 +243,7 @@ fn Schedule.begin(edit self) {
   }
 
   proof rules.survive_passing(@plan.slots, old @order, @order, @failed)
+  proof rules.programs_survive_passing(@plan.slots, old @order, @order, @failed)
   proof rules.order_survives_passing(@plan.slots, old @order, @order, @airing?.source)
   @airing = airing
 }
@@ -247,16 +252,24 @@ pub fn Schedule.replan(edit self, cues: Cues) {
   claim identical(@order, old @order) and @now() == old @now()
   claim @keeps_rules()
 
-  requests = [@airing_request()] + @requests(@order.upcoming, cues)
-  is_holding = @plan.slots[0].source is :holding
-  @plan = planner.plan(Situation {
+  situation = Situation {
     now: @now(),
-    requests,
+    requests: [@airing_request()] + @requests(@order.upcoming, cues),
     pool: @pool(cues),
     playing: @playing_filler(),
     horizon: @horizon(),
-    is_holding,
-  })
+    is_holding: @plan.slots[0].source is :holding,
+  }
+
+  @plan = planner.plan(situation)
+
+  prove @asks_for(situation.requests)
+  proof fixed_starts_carry_over(self, situation.requests)
+  proof trailers_carry_over(self, situation.requests)
+  proof failures_carry_over(self, situation.requests)
+  proof order_carries_over(self, situation.requests)
+  proof fillers_carry_over(self, situation.requests, situation.playing_source())
+  proof programs_carry_over(self, situation.requests)
 }
 
 // An item that's on air asks for the rest of its time.
@@ -435,7 +448,42 @@ pub fn Schedule.losses(self, cues: Cues) -> List<Loss> {
 }
 
 pub spec fn Schedule.keeps_rules(self) -> Bool {
-  @meets_fixed_starts() and @airs_no_stale_trailer() and @follows_running_order()
+  @meets_fixed_starts()
+    and @airs_no_stale_trailer()
+    and @follows_running_order()
+    and @puts_programs_first()
+    and @plans_no_failed_item()
+}
+
+pub spec fn Schedule.plans_no_failed_item(self) -> Bool {
+  rules.plans_no_failed_item(@plan.slots, @order, @failed)
+    and if @airing?.entry is some(entry) and @plan.slots[0].source == :item(entry.id) {
+      not @failed.has(entry.media)
+    }
+}
+
+pub spec fn Schedule.puts_programs_first(self) -> Bool {
+  rules.puts_programs_first(@plan.slots, @order, @failed) and @puts_programs_first_on_air()
+}
+
+// An optional item doesn't stay on air while a program in its block is cut, and a program isn't cut
+// on air while an optional item in its block is still planned.
+spec fn Schedule.puts_programs_first_on_air(self) -> Bool {
+  airing = @airing else return true
+  entry = airing.entry else return true
+  stays = @plan.slots[0].source == :item(entry.id)
+  end = if stays { @plan.slots[0].end } else { @plan.start }
+
+  order.starts_from(@order.upcoming, end)
+    and if entry.is_program {
+      end >= airing.since + entry.length
+        or @failed.has(entry.media)
+        or every k, waiting in @order.upcoming {
+          rules.are_apart(@order, -1, k) or not rules.is_planned_optional(@plan.slots, waiting)
+        }
+    } else {
+      not stays or rules.has_whole_block(@plan.slots, @order, @failed, -1)
+    }
 }
 
 pub spec fn Schedule.follows_running_order(self) -> Bool {

@@ -72,6 +72,11 @@ pub spec fn leads_up_to(slots: [Slot], a: Int, frame: Int) -> Bool {
   }
 }
 
+// The source gets at least this many frames in one piece.
+pub spec fn gives(slots: [Slot], source: Source, frames: Int) -> Bool {
+  frames <= 0 or any slot in slots { slot.source == source and slot.end - slot.start >= frames }
+}
+
 pub fn Timeline.new(start: Frame) -> Timeline { Timeline { start, end: start, slots: [] } }
 
 // Puts the source on air from the timeline's end up to `end`.

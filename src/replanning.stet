@@ -1,0 +1,72 @@
+// Why a new plan keeps the schedule's rules. Each lemma takes what the planner claims of its
+// requests, and restates it of the running order.
+
+part of schedule
+
+// The first request is for what's on air, and the others are for the waiting items.
+spec fn Schedule.asks_for(self, requests: [Request]) -> Bool {
+  requests.size == @order.upcoming.size + 1
+    and @is_airing_request(requests[0])
+    and every j in 0..@order.upcoming.size { @is_request_for(requests[j + 1], @order.upcoming, j) }
+}
+
+spec fn Schedule.is_airing_request(self, request: Request) -> Bool {
+  request.source == (@airing?.source else :holding)
+    and request.fixed_start is none
+    and if @airing is some(airing)
+        and airing.entry is some(entry)
+        and not @failed.has(entry.media) {
+          request.need.is_program == entry.is_program
+            and request.need.want >= airing.since + entry.length - @plan.start
+        } else {
+          request.need.want == 0
+        }
+}
+
+proof fn fixed_starts_carry_over(schedule: Schedule, requests: [Request]) {
+  require schedule.asks_for(requests)
+  require every request in requests { planner.is_met(request, schedule.plan.slots) }
+  claim schedule.meets_fixed_starts()
+}
+
+proof fn trailers_carry_over(schedule: Schedule, requests: [Request]) {
+  require schedule.asks_for(requests)
+    and planner.follows(schedule.plan.slots, requests, requests.size)
+  claim schedule.airs_no_stale_trailer()
+}
+
+proof fn failures_carry_over(schedule: Schedule, requests: [Request]) {
+  require schedule.asks_for(requests)
+    and planner.follows(schedule.plan.slots, requests, requests.size)
+  claim schedule.plans_no_failed_item()
+}
+
+proof fn order_carries_over(schedule: Schedule, requests: [Request]) {
+  require schedule.asks_for(requests)
+    and planner.follows(schedule.plan.slots, requests, requests.size)
+  require requests[0].need.want == 0 or planner.is_first_or_never(schedule.plan.slots, requests)
+  claim rules.plans_no_past_item(schedule.plan.slots, schedule.order, schedule.airing?.source)
+  claim rules.keeps_order(schedule.plan.slots, schedule.order)
+  claim if schedule.plan.slots[0].source is :item(_)
+      and schedule.plan.slots[0].source == requests[0].source {
+    order.starts_from(schedule.order.upcoming, schedule.plan.slots[0].end)
+  }
+}
+
+proof fn fillers_carry_over(schedule: Schedule, requests: [Request], playing: Source?) {
+  require schedule.asks_for(requests) and (playing is none or playing == schedule.airing?.source)
+  require planner.fills_last(schedule.plan.slots, requests, playing, end_of_time)
+  claim rules.fills_last(schedule.plan.slots, schedule.order, schedule.airing?.source)
+}
+
+proof fn programs_carry_over(schedule: Schedule, requests: [Request]) {
+  require schedule.asks_for(requests) and planner.puts_programs_first(schedule.plan.slots, requests)
+  require rules.plans_no_past_item(schedule.plan.slots, schedule.order, schedule.airing?.source)
+  require if schedule.plan.slots[0].source is :item(_)
+      and schedule.plan.slots[0].source == requests[0].source {
+    order.starts_from(schedule.order.upcoming, schedule.plan.slots[0].end)
+  }
+
+  claim rules.puts_programs_first(schedule.plan.slots, schedule.order, schedule.failed)
+  claim schedule.puts_programs_first_on_air()
+}
