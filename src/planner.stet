@@ -71,10 +71,12 @@ pub fn plan(situation: Situation) -> Timeline {
 
   requests = situation.requests[..]
   var timeline = Timeline(situation.now), pool = copy situation.pool, first: Size = 0
-  if situation.playing is some(playing) { play_on(playing, requests, edit pool, edit timeline) }
+  if situation.playing is some(playing) {
+    first = play_on(playing, requests, edit pool, edit timeline)
+  }
 
   var is_near = true
-  for i, request in requests {
+  for i in first..requests.size {
     // The requests before `first` have been placed, and the timeline ends where the next block
     // begins.
     invariant follows(timeline.slots, requests, first)
@@ -95,7 +97,7 @@ pub fn plan(situation: Situation) -> Timeline {
       is_first_or_never(timeline.slots, requests) and (first > 0 or timeline.slots.is_empty())
     }
 
-    deadline = request.fixed_start else continue
+    deadline = requests[i].fixed_start else continue
     place_block(edit timeline, requests, first, i, deadline, situation.is_holding)
     if is_near { pool.fill(edit timeline, deadline) } else { timeline.hold_until(deadline) }
     (first, is_near) = (i, deadline <= situation.horizon)
@@ -108,11 +110,19 @@ pub fn plan(situation: Situation) -> Timeline {
 }
 
 // Begins the timeline with the rest of the filler that's on air. It gives up only the frames that
-// programs will use, so it isn't cut for one that's left out.
-fn play_on(playing: Playing, requests: [Request], edit pool: Pool, edit timeline: Timeline) {
+// programs will use, so it isn't cut for one that's left out. If no item can follow it, it opens
+// the gap, and the first block's requests are all dropped. Returns how many were.
+fn play_on(
+  playing: Playing,
+  requests: [Request],
+  edit pool: Pool,
+  edit timeline: Timeline,
+) -> Size {
   proved require is_plannable(requests, timeline.end) and timeline.slots.is_empty()
   claim timeline.start == old timeline.start and is_plannable(requests, timeline.end)
   claim playing.is_all_of(timeline.slots)
+  claim result == 0 or (result < requests.size and requests[result].fixed_start is not none)
+  claim every j in 0..result { requests[j].fixed_start is none }
 
   now = timeline.end
   count = requests.find_where(request => request.fixed_start is not none) else requests.size
@@ -133,8 +143,10 @@ fn play_on(playing: Playing, requests: [Request], edit pool: Pool, edit timeline
 
   if is_gap {
     pool.open_gap(playing, edit timeline, deadline)
+    count
   } else {
     pool.play_until(playing, edit timeline, end)
+    0
   }
 }
 
@@ -159,7 +171,7 @@ fn place_block(
     }
   }
 
-  proved require first == 0 or (first < after and requests[first].fixed_start is not none)
+  proved require first == 0 or (first < requests.size and requests[first].fixed_start is not none)
   proved require after == requests.size or requests[after].fixed_start is not none
   proved require puts_programs_first(timeline.slots, requests)
   claim puts_programs_first(timeline.slots, requests)

@@ -23,6 +23,7 @@ type Daemon {
   live_ends: Map<Int, Int> = Map(),
   forecasts: Map<Int, Int> = Map(),
   fillers: List<FillerClip> = [],
+  withdrawn_fillers: List<FillerClip> = [],
   failed: Set<Int> = Set(),
 
   // The equipment: when each source was told to prepare, and the switches that are waiting.
@@ -78,7 +79,7 @@ fn Daemon.air_one_frame(edit self) {
     :holding => {}
     :filler(media) => {
       expect not @failed.has(media)
-      expect @fillers.any(clip => clip.media == media and @now - @since < clip.length)
+      expect @now - @since < @clip(media).length
     }
     :item(id) => {
       expect @can_air(id)
@@ -108,6 +109,7 @@ fn Daemon.switch_to(edit self, source: Source) {
   }
 
   if source is :filler(media) {
+    expect @fillers.any(clip => clip.media == media)
     if @filler_ends.get(media) is some(end) { expect @now - end >= @settings.notice }
 
     later = @fixed_starts.filter_map((id, start) => if start > @now { some(id) } else { none })
@@ -131,7 +133,8 @@ fn Daemon.check_cut(self, id: Int, aired: Int) {
 }
 
 fn Daemon.clip(self, media: Int) -> FillerClip {
-  @fillers.first_where(clip => clip.media == media) else panic("the library made up a filler")
+  clips = @fillers + @withdrawn_fillers
+  clips.first_where(clip => clip.media == media) else panic("the library made up a filler")
 }
 
 // A filler airs for less than its shortest only if it has failed, for a fixed start, or for
@@ -142,8 +145,7 @@ fn Daemon.check_filler_cut(self, media: Int, next: Source) {
   if @failed.has(media) or @fixed_starts.values().has(@now) { return }
 
   programs = if next is :item(id) { @programs_beside(id) } else { [] }
-  needed =
-    programs.sum(id => max(@frames_left(id), if @is_live(id) { @settings.notice + 1 } else { 0 }))
+  needed = programs.sum(id => @frames_to_allow(id))
   expect @next_fixed_start() is some(deadline) and @now + needed >= deadline
 }
 
@@ -165,13 +167,51 @@ fn Daemon.programs_beside(self, item: Int) -> List<Int> {
   programs
 }
 
-// Returns the frames of a program that have yet to air, as far as the daemon knows.
+// Returns the frames of an item that have yet to air, as far as the daemon knows.
 fn Daemon.frames_left(self, id: Int) -> Int {
   if @live_ends.get(id) is some(end) { return end - @now }
 
   length = @forecasts.get(id) else @items[id].length
   aired = if @on_air == :item(id) { @now - @since } else { 0 }
   max(length - aired, if @is_live(id) { 1 } else { 0 })
+}
+
+// A live program with no reported end is planned to last for more than the notice.
+fn Daemon.frames_to_allow(self, id: Int) -> Int {
+  is_open = @is_live(id) and not @live_ends.has(id)
+  max(@frames_left(id), if is_open { @settings.notice + 1 } else { 0 })
+}
+
+// A waiting item is planned whole if there's time for all of its block, even after a preroll.
+fn Daemon.check_nothing_is_lost_needlessly(self) {
+  planned = Map.of(@channel.plan(), slot => (slot.source, slot.end - slot.start))
+  prepared_by = @now + @settings.preroll
+  var end = prepared_by + match @on_air {
+    :holding => 0
+    :item(id) => max(@frames_to_allow(id), 0)
+    :filler(media) => @clip(media).length
+  }
+
+  var has_loss = false, is_far = false
+  for id in @first_waiting..@items.size {
+    if @fixed_starts.get(id) is some(start) {
+      expect end > start or not has_loss
+      (end, has_loss, is_far) = (max(start, prepared_by), false, start >= prepared_by)
+    }
+
+    if not @can_air(id) or @is_stale(id) { continue }
+
+    // An optional item that's nearer may have been dropped for not being ready.
+    is_short = (planned.get(:item(id)) else 0) < @frames_left(id)
+    if is_short and (is_far or @program(id) is not none) { has_loss = true }
+    end += @frames_to_allow(id)
+  }
+
+  expect not has_loss
+}
+
+fn Daemon.is_stale(self, id: Int) -> Bool {
+  @items[id].role is :optional(optional) and optional.promotes is some(program) and program <= id
 }
 
 // Wherever the plan has an optional item, all the programs in its block are whole.
@@ -238,12 +278,35 @@ fn Daemon.check_holding_is_last_resort(self) {
   }
 }
 
+// Carries out the answer to a call, or takes none for a refusal, and returns whether it was
+// accepted. After a stall the daemon doesn't know which items are over, and so which calls are
+// valid.
+fn Daemon.accepts(edit self, answer: List<Instruction>?, is_valid: Bool) -> Bool {
+  expect (answer is not none) == is_valid or @may_stall
+  @obey(answer else return false)
+  true
+}
+
+fn Daemon.is_waiting(self, id: Int) -> Bool { @first_waiting <= id < @items.size }
+
+fn Daemon.takes_live_reports(self, id: Int) -> Bool {
+  (@on_air == :item(id) or (@is_waiting(id) and not @has_ended(id))) and @is_live(id)
+}
+
+fn Daemon.can_start_at(self, id: Int, frame: Int) -> Bool {
+  frame >= @now + @settings.preroll and @fixed_starts.all((other, start) => {
+    other == id or if other < id { start < frame } else { start > frame }
+  })
+}
+
 fn maybe(edit rng: Rng, one_in: Int, value: Int) -> Int? {
   if rng.below(one_in) == 0 { value } else { none }
 }
 
-fn Daemon.append(edit self, edit rng: Rng) {
+// Returns whether the items were accepted.
+fn Daemon.append(edit self, edit rng: Rng) -> Bool {
   var batch = List<Item>(), latest = max(@now, @fixed_starts.values().max() else 0)
+  var is_valid = true
   for id in @items.size..@items.size + 1 + rng.below(5) {
     length = 1 + rng.below(40)
     shortest = 1 + rng.below(length)
@@ -262,7 +325,12 @@ fn Daemon.append(edit self, edit rng: Rng) {
 
     if rng.below(5) < 3 {
       fixed_start = maybe(edit rng, 3, start)
-      latest = fixed_start else latest
+      if fixed_start is not none {
+        is_taken = batch.any(each => each.role is :program(other) and other.fixed_start == start)
+        is_valid = is_valid and @can_start_at(id, start) and not is_taken
+        latest = start
+      }
+
       item.role = :program(Program {
         is_live: rng.below(3) == 0,
         fixed_start,
@@ -273,11 +341,14 @@ fn Daemon.append(edit self, edit rng: Rng) {
     batch.push(item)
   }
 
-  @obey(@channel.append(batch))
+  if not @accepts(some(@channel.append(batch)) catch _ { none }, is_valid) { return false }
+
   for item in batch {
     @items.push(item)
     if @program(item.id)?.fixed_start is some(start) { @fixed_starts[item.id] = start }
   }
+
+  true
 }
 
 // Makes one report, which the library may refuse. Most are about the items nearest to air.
@@ -286,21 +357,28 @@ fn Daemon.report(edit self, edit rng: Rng) {
   media = rng.below(12)
 
   match rng.below(9) {
-    0 | 1 => @append(edit rng)
+    0 | 1 => if not @append(edit rng) { return }
     2 | 3 | 4 => {
       end = if rng.below(2) == 0 { @now } else { @now - 3 + rng.below(20) }
-      @obey(@channel.end_live(id, end))
+      is_valid = @takes_live_reports(id) and end >= 0 and (end <= @now or @on_air == :item(id))
+      if not @accepts(some(@channel.end_live(id, end)) catch _ { none }, is_valid) { return }
       @live_ends[id] = end
     }
     5 => {
       length = 1 + rng.below(80)
-      @obey(@channel.expect_live(id, length))
+      answer = some(@channel.expect_live(id, length)) catch _ { none }
+      if not @accepts(answer, @takes_live_reports(id)) { return }
       @forecasts[id] = length
       _ = @live_ends.swap_remove(id)
     }
     6 => {
       start = if rng.below(4) == 0 { none } else { some(@now + rng.below(100)) }
-      @obey(@channel.set_fixed_start(id, start))
+      is_valid = @is_waiting(id)
+        and @program(id) is not none
+        and (start.map(frame => @can_start_at(id, frame)) else true)
+      answer = some(@channel.set_fixed_start(id, start)) catch _ { none }
+      if not @accepts(answer, is_valid) { return }
+
       if start is some(frame) {
         @fixed_starts[id] = frame
       } else {
@@ -313,13 +391,28 @@ fn Daemon.report(edit self, edit rng: Rng) {
     }
     else => {
       restored = rng.choice(@failed.keys()) else return
-      @obey(@channel.restore_media(restored))
+      is_too_late = @fixed_starts.any((due, start) => {
+        @now <= start < @now + @settings.preroll
+          and @items[due].media == restored
+          and not @has_ended(due)
+      })
+
+      answer = some(@channel.restore_media(restored)) catch _ { none }
+      if not @accepts(answer, not is_too_late) { return }
       _ = @failed.swap_remove(restored)
     }
   }
 
   // A report can keep a source that a stall missed on air, and so give a late switch.
   @catch_up()
+  @check_holding_is_last_resort()
+}
+
+fn Daemon.replace_fillers(edit self, edit rng: Rng) {
+  @fillers += @withdrawn_fillers
+  rng.shuffle(edit @fillers)
+  @withdrawn_fillers = @fillers.split_off(rng.below(@fillers.size + 1))
+  @obey(@channel.set_fillers(@fillers))
   @check_holding_is_last_resort()
 }
 
@@ -352,11 +445,12 @@ fn run_evening(seed: u64) {
   quietness = 2 + rng.below(20)
   while daemon.now < 600 {
     daemon.obey(daemon.channel.advance(daemon.now))
-    while rng.below(quietness) == 0 {
-      daemon.report(edit rng) catch _ {}
-    }
+    while rng.below(quietness) == 0 { daemon.report(edit rng) }
+
+    if rng.below(10 * quietness) == 0 { daemon.replace_fillers(edit rng) }
 
     daemon.check_optional_items_go_first()
+    daemon.check_nothing_is_lost_needlessly()
 
     plan = daemon.channel.plan()
     for _ in 0..1 + rng.below(daemon.settings.notice - daemon.settings.preroll) {
@@ -374,6 +468,10 @@ test "every rule holds at every frame of a random evening" (seed: u64) { run_eve
 test "every rule holds over many evenings" {
   set_time_limit(120s)
   for seed in 0..1500 { run_evening(u64(seed)) }
+}
+
+test "an optional item doesn't slip into a gap that the filler on air was shortened to fit" {
+  run_evening(12582810554133629171)
 }
 
 // Makes the switches that were given for the frames before now.
@@ -399,9 +497,7 @@ fn run_stalling_evening(seed: u64) {
     daemon.missed_until = missed.max() else daemon.missed_until
     daemon.catch_up()
 
-    while rng.below(2) == 0 {
-      daemon.report(edit rng) catch _ {}
-    }
+    while rng.below(2) == 0 { daemon.report(edit rng) }
 
     expect (daemon.switches.get(daemon.now) else daemon.on_air) == daemon.channel.plan()[0].source
   }
