@@ -192,17 +192,7 @@ fn place_block(
     invariant follows(timeline.slots, requests, first + i)
       and keeps(old timeline.slots, timeline.slots)
     invariant every j in first..first + i { is_met(requests[j], timeline.slots) }
-    invariant every j in 0..i {
-      slots[j].length() == 0 or any placed in timeline.slots { placed == slots[j] }
-    }
-
-    invariant every b, placed in timeline.slots {
-      if placed.source is :item(_) {
-        (b < old timeline.slots.size and (old timeline.slots)[b] == placed)
-          or any j in 0..i { placed == slots[j] }
-      }
-    }
-
+    invariant adds_just(old timeline.slots, timeline.slots, slots, i)
     invariant adds_items_from(old timeline.slots, timeline.slots, old timeline.end)
     invariant if is_first_settled {
       is_first_or_never(timeline.slots, requests) and (first + i > 0 or timeline.slots.is_empty())
@@ -213,6 +203,8 @@ fn place_block(
     timeline.hold_until(slot.start)
     timeline.add(slot.source, slot.end)
   }
+
+  proof block_puts_programs_first(old timeline.slots, timeline.slots, requests, first, slots)
 }
 
 // Returns a slot for each of a block's requests, which is empty for one that's dropped.
@@ -384,6 +376,48 @@ pub spec fn puts_programs_first(slots: [Slot], requests: [Request]) -> Bool {
           and (requests[j].need.is_program or has_whole_block(slots, requests, j))
       }
     }
+  }
+}
+
+// The items that have been added are the first `count` of a block's slots, less the empty ones.
+spec fn adds_just(before: [Slot], after: [Slot], block: [Slot], count: Int) -> Bool {
+  count <= block.size
+    and (every j in 0..count {
+      block[j].length() == 0 or any slot in after { slot == block[j] }
+    })
+    and every b, slot in after {
+      if slot.source is :item(_) {
+        (b < before.size and before[b] == slot)
+          or any j in 0..count { slot == block[j] and slot.length() > 0 }
+      }
+    }
+}
+
+proof fn block_puts_programs_first(
+  before: [Slot],
+  after: [Slot],
+  requests: [Request],
+  first: Size,
+  block: [Slot],
+) {
+  spec end = first + block.size
+
+  require end == requests.size or (end < requests.size and requests[end].fixed_start is not none)
+  require first == 0 or (first < requests.size and requests[first].fixed_start is not none)
+  require are_for_items(requests) and puts_programs_first(before, requests)
+  require keeps(before, after) and adds_just(before, after, block, block.size)
+  require every j, slot in block { slot.length() == 0 or grants(requests[first + j], slot) }
+  require has_whole_programs(requests[first..end], block)
+    or has_only_programs(requests[first..end], block)
+
+  claim puts_programs_first(after, requests)
+
+  prove every j in 0..requests.size {
+    if has_whole_block(before, requests, j) { has_whole_block(after, requests, j) }
+  }
+
+  prove if has_whole_programs(requests[first..end], block) {
+    every j in first..end { has_whole_block(after, requests, j) }
   }
 }
 
