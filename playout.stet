@@ -173,6 +173,8 @@ fn rework(edit schedule: Schedule, edit cues: Cues) -> List<Instruction> {
 }
 
 fn instruct(schedule: Schedule, edit cues: Cues) -> List<Instruction> {
+  proved require schedule.follows_running_order()
+
   instructions = cues.update(schedule.switches(), schedule.standbys(cues), schedule.prepared_by())
 
   // A switch that's given late is made at once.

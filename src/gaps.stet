@@ -84,7 +84,7 @@ pub fn Pool.open_gap(edit self, playing: Playing, edit timeline: Timeline, deadl
     for end in [@fitting_end(playing, others, now, deadline), playing.last_end()] {
       invariant now <= best <= deadline
 
-      if not now <= end <= deadline { continue }
+      if end == best or not now <= end <= deadline { continue }
 
       reach = end + @best_lineup(others, end, deadline).total
       if reach > covered { (best, covered) = (end, reach) }

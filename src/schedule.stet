@@ -372,19 +372,10 @@ pub fn Schedule.switches(self) -> List<Switch> {
 
 // Returns the sources to keep prepared, in case what's on air ends without warning.
 pub fn Schedule.standbys(self, cues: Cues) -> List<Source> {
-  var standbys = @sudden_followers(cues)
+  proved require @follows_running_order()
 
-  // Those aren't always next in the plan, where less time is left and so less may fit.
-  var is_next = true
-  for slot in @plan.slots {
-    :item(id) = slot.source else continue
-    if @order.past.has(id) { continue }
-
-    is_program = @order.position(id) is some(at) and @order.upcoming[at].is_program
-    if is_next or is_program { standbys.push(slot.source) }
-    if is_program { break }
-    is_next = false
-  }
+  // These can differ, since the plan leaves less time, and so less may fit.
+  var standbys = @sudden_followers(cues) + @planned_followers()
 
   // The shortest filler fits most gaps. It has to last while the others are prepared.
   bridges = @working_fillers().filter(filler => {
@@ -400,8 +391,36 @@ pub fn Schedule.standbys(self, cues: Cues) -> List<Source> {
   standbys
 }
 
-// Returns the item that would follow if what's on air ended now, and the programs that would have
-// to be ready by then. An optional item can't be counted on to last while a program is prepared.
+// Returns the next item in the plan, and the next program.
+fn Schedule.planned_followers(self) -> List<Source> {
+  proved require @follows_running_order()
+
+  // This runs at every frame, so it goes through the order just once.
+  var followers = List<Source>(), next: Size = 0
+  for b, slot in @plan.slots {
+    invariant next <= @order.upcoming.size
+      and (next == 0
+        or any a in 0..b { @plan.slots[a].source == :item(@order.upcoming[next - 1].id) })
+
+    :item(id) = slot.source else continue
+    if @is_airing(slot.source) { continue }
+
+    skipped = @order.upcoming[next..].find_where(entry => entry.id == id)
+
+    // So the panic below can't happen.
+    prove skipped is not none
+    next += 1 + (skipped else panic("the plan keeps the running order"))
+
+    is_program = @order.upcoming[next - 1].is_program
+    if followers.is_empty() or is_program { followers.push(slot.source) }
+    if is_program { break }
+  }
+
+  followers
+}
+
+// Returns the item that would follow if what's on air ended now, and the programs that couldn't be
+// prepared in time after that. An optional item can't be counted on to last while they are.
 fn Schedule.sudden_followers(self, cues: Cues) -> List<Source> {
   (entries, deadline) = @order.first_block()
   block = @requests(entries, cues)

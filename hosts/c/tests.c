@@ -56,15 +56,21 @@ static void bad_numbers_are_refused_and_do_not_abort(void) {
 
 static double cpu_ms(void) { return clock() * 1000.0 / CLOCKS_PER_SEC; }
 
+static int64_t filler_length(int64_t media) { return 500 + 38 * (-1 - media); }
+
+static void set_even_fillers(playout_Channel *channel) {
+  enum { FILLERS = 300 };
+  playout_FillerClip clips[FILLERS];
+  for (int i = 0; i < FILLERS; i++) clips[i] = (playout_FillerClip){.media = -1 - i, .length = filler_length(-1 - i)};
+  EXPECT(is_accepted(playout_Channel_set_fillers(channel, (playout_FillerClipSlice){clips, FILLERS})));
+}
+
 // Each hour has a live program that never ends, 60 trailers and a gap of about ten minutes. Every
 // filler's length is even, so at every other frame the search tries them all and finds no exact fit.
 static void every_hour_starts_on_time(int hours, int64_t every_frame_until) {
-  enum { PER_HOUR = 61, FILLERS = 300 };
+  enum { PER_HOUR = 61 };
   playout_Channel channel = open_channel();
-
-  playout_FillerClip clips[FILLERS];
-  for (int i = 0; i < FILLERS; i++) clips[i] = (playout_FillerClip){.media = -1 - i, .length = 500 + 38 * i};
-  EXPECT(is_accepted(playout_Channel_set_fillers(&channel, (playout_FillerClipSlice){clips, FILLERS})));
+  set_even_fillers(&channel);
 
   size_t count = hours * PER_HOUR + 1;
   playout_Item *items = calloc(count, sizeof *items);
@@ -106,9 +112,36 @@ static void every_hour_starts_on_time(int hours, int64_t every_frame_until) {
   playout_drop_Channel(&channel);
 }
 
+// An hour's gap is being filled, and each order makes it an odd length, which nothing fits exactly.
+static void a_filler_plays_on_while_the_next_start_moves(void) {
+  playout_Channel channel = open_channel();
+  set_even_fillers(&channel);
+
+  playout_Item news = {.length = MINUTE, .role = {.kind = playout_Role_program, .program = {.fixed_start = {true, HOUR}}}};
+  EXPECT(is_accepted(playout_Channel_append(&channel, (playout_ItemSlice){&news, 1})));
+  EXPECT(is_accepted(playout_Channel_advance(&channel, 3 * SECOND)));
+
+  double slowest = 0;
+  for (int i = 0; i < 20; i++) {
+    double before = cpu_ms();
+    EXPECT(is_accepted(playout_Channel_set_fixed_start(&channel, news.id, (playout_IntOrNone){true, HOUR + 1 + 2 * i})));
+    double took = cpu_ms() - before;
+    if (took > slowest) slowest = took;
+
+    playout_SlotList plan = playout_Channel_plan(&channel);
+    playout_Slot first = plan.data[0];
+    EXPECT(first.source.kind == playout_Source_filler && first.end == 2 * SECOND + filler_length(first.source.filler));
+    playout_drop_SlotList(&plan);
+  }
+
+  printf("an hour's gap: %.2f ms for the slowest order\n", slowest);
+  playout_drop_Channel(&channel);
+}
+
 int main(void) {
   bad_numbers_are_refused_and_do_not_abort();
   every_hour_starts_on_time(1, HOUR);
   every_hour_starts_on_time(24, 42 * MINUTE);
+  a_filler_plays_on_while_the_next_start_moves();
   return EXIT_SUCCESS;
 }
