@@ -22,7 +22,7 @@
 - An item without a fixed start follows the one before it at once, so it can start early, even if it's live.
 - Only a program can have a fixed start. Fixed starts have to be in order, and at least the preroll away when they're given.
 - A live program with no reported end is planned to last for more than the notice from now. So the plan shows an overrun that long before it begins, and an end that's reported on time undoes it.
-- Among optional items of one priority, the later goes first. A short one may stay where a longer one of higher priority can't fit. One that's on air goes last, and is cut off only as far as it must be.
+- Among optional items of one priority, the later goes first. A short one may stay where a longer one of higher priority can't fit. One that's on air goes last, and is cut off only as far as it must be to keep the programs whole, or at once if they can't be.
 - Optional items don't take the place of a program that's left out, for as long as it might come back. Fillers do.
 - An item that was dropped comes back if there's time for it again, until a later item or a filler has started, or the next fixed start has passed.
 - A trailer is also dropped once its program has missed its turn. Until then it airs, even if that program's media has failed.
