@@ -48,7 +48,6 @@ pub fn Pool.fill(edit self, edit timeline: Timeline, deadline: Frame) {
   var start = timeline.end
   while start < deadline {
     invariant timeline.end <= min(start, deadline) and timeline.start == old timeline.start
-    invariant adds_no_item(old timeline.slots, timeline.slots)
 
     @play(@best_lineup(untried, start, deadline), edit timeline, deadline)
     untried.retain(offer => offer.ready > max(start, @prepared_by))

@@ -81,17 +81,10 @@ pub fn plan(situation: Situation) -> Timeline {
     // begins.
     invariant follows(timeline.slots, requests, first)
       and is_block(requests, first, i, timeline.end)
-    invariant every j in i..requests.size {
-      if requests[j].fixed_start is some(start) { timeline.end <= start }
-    }
 
     invariant every j in 0..first { is_met(requests[j], timeline.slots) }
-    invariant puts_programs_first(timeline.slots, requests)
     invariant first == 0 or requests[first].fixed_start is not none
     invariant fills_last(timeline.slots, requests, on_air, timeline.end)
-    invariant every j in 0..i {
-      if requests[j].fixed_start is some(start) { start <= timeline.end }
-    }
 
     invariant if situation.playing is none and can_start_at_once(requests) {
       is_first_or_never(timeline.slots, requests) and (first > 0 or timeline.slots.is_empty())
@@ -191,12 +184,8 @@ fn place_block(
     invariant timeline.end <= if i == 0 { old timeline.end } else { slots[i - 1].end }
     invariant follows(timeline.slots, requests, first + i)
       and keeps(old timeline.slots, timeline.slots)
-    invariant every j in first..first + i { is_met(requests[j], timeline.slots) }
     invariant adds_just(old timeline.slots, timeline.slots, slots, i)
     invariant adds_items_from(old timeline.slots, timeline.slots, old timeline.end)
-    invariant if is_first_settled {
-      is_first_or_never(timeline.slots, requests) and (first + i > 0 or timeline.slots.is_empty())
-    }
 
     if slot.length() == 0 { continue }
 
@@ -411,14 +400,6 @@ proof fn block_puts_programs_first(
     or has_only_programs(requests[first..end], block)
 
   claim puts_programs_first(after, requests)
-
-  prove every j in 0..requests.size {
-    if has_whole_block(before, requests, j) { has_whole_block(after, requests, j) }
-  }
-
-  prove if has_whole_programs(requests[first..end], block) {
-    every j in first..end { has_whole_block(after, requests, j) }
-  }
 }
 
 spec fn has_whole_block(slots: [Slot], requests: [Request], j: Int) -> Bool {

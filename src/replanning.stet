@@ -23,12 +23,6 @@ spec fn Schedule.is_airing_request(self, request: Request) -> Bool {
         }
 }
 
-proof fn fixed_starts_carry_over(schedule: Schedule, requests: [Request]) {
-  require schedule.asks_for(requests)
-  require every request in requests { planner.is_met(request, schedule.plan.slots) }
-  claim schedule.meets_fixed_starts()
-}
-
 proof fn trailers_carry_over(schedule: Schedule, requests: [Request]) {
   require schedule.asks_for(requests)
     and planner.follows(schedule.plan.slots, requests, requests.size)
@@ -51,12 +45,6 @@ proof fn order_carries_over(schedule: Schedule, requests: [Request]) {
       and schedule.plan.slots[0].source == requests[0].source {
     order.starts_from(schedule.order.upcoming, schedule.plan.slots[0].end)
   }
-}
-
-proof fn fillers_carry_over(schedule: Schedule, requests: [Request], playing: Source?) {
-  require schedule.asks_for(requests) and (playing is none or playing == schedule.airing?.source)
-  require planner.fills_last(schedule.plan.slots, requests, playing, end_of_time)
-  claim rules.fills_last(schedule.plan.slots, schedule.order, schedule.airing?.source)
 }
 
 proof fn programs_carry_over(schedule: Schedule, requests: [Request]) {

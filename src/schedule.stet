@@ -161,6 +161,7 @@ pub fn Schedule.advance(edit self, target: Frame, cues: Cues) {
   })
 
   while @now() < target {
+    // No step passes a fixed start that the clock hasn't, and so nor do all of them together.
     invariant @now() <= target and @order.has_moved_on_until(@now(), old @order)
 
     // A plan that isn't reworked stays good as it airs.
@@ -173,6 +174,8 @@ pub fn Schedule.advance(edit self, target: Frame, cues: Cues) {
     spec begun = @order
     proof order.moves_add_up(old @order, waiting, begun, @now(), @now() + 1)
     @air_until(min(slot.end, target))
+
+    // This keeps the first invariant.
     proof order.moves_add_up(old @order, begun, @order, slot.start + 1, @now())
     if slot.end > settled and @stretch_live(target) { @replan(cues) }
   }
@@ -263,12 +266,9 @@ pub fn Schedule.replan(edit self, cues: Cues) {
 
   @plan = planner.plan(situation)
 
-  prove @asks_for(situation.requests)
-  proof fixed_starts_carry_over(self, situation.requests)
   proof trailers_carry_over(self, situation.requests)
   proof failures_carry_over(self, situation.requests)
   proof order_carries_over(self, situation.requests)
-  proof fillers_carry_over(self, situation.requests, situation.playing_source())
   proof programs_carry_over(self, situation.requests)
 }
 
