@@ -50,8 +50,12 @@ pub type Schedule {
     airing.source == :filler(filler.media)
   }
 
-  claim if @airing is some(airing) and airing.entry is some(entry) {
-    airing.source == :item(entry.id)
+  claim if @airing is some(airing) {
+    if airing.entry is some(entry) {
+      airing.source == :item(entry.id)
+    } else {
+      airing.source is not :item(_)
+    }
   }
 
 pub fn Schedule.new(timing: Timing, now: Frame, started: [ItemId]) -> Schedule {
@@ -219,6 +223,8 @@ fn Schedule.begin(edit self) {
   proved require @keeps_rules() and not @is_airing(@plan.slots[0].source)
   claim identical(@plan, old @plan) and @order.has_moved_on_until(@now() + 1, old @order)
   claim @is_airing(@plan.slots[0].source) and @has_passed_in_turn(old self, @now() + 1)
+  claim @airing?.since == @now()
+  claim if @airing?.entry is some(entry) { (old @order).upcoming.has(entry) }
   claim @keeps_rules()
 
   slot = @plan.slots[0]
