@@ -149,6 +149,19 @@ test "skiing that may be cut is, in time to save the magazine" {
   expect channel.outline() == "4@390 5@450 hold@550"
 }
 
+test "skiing isn't cut for a program until that program can air" {
+  (program, outline) = each(
+    (recorded(2, 296), "1@100 3@400 hold@450"),
+    (recorded(2, 295), "1@100 2@105 3@400 hold@450"),
+    (recorded(2, 300, shortest: 298), "1@100 3@400 hold@450"),
+    (live(2, 300), "1@100 2@105 3@400 hold@450"),
+  )
+  var channel = channel_with([live(1, 500, shortest: 50, fixed_start: 10)])
+  _ = channel.run_to(100)
+  _ = channel.append([program, recorded(3, 50, fixed_start: 400)])
+  expect channel.outline() == outline
+}
+
 test "an end that's still to come can be taken back" {
   var channel = ski_day()
   _ = channel.run_to(200)
