@@ -1,3 +1,4 @@
+import random
 import ./fillers
 import ./timeline { ItemId }
 
@@ -79,4 +80,51 @@ test "fillers come after a block's items, and not after the last one" {
   pool = Pool { offers: [gaps.Offer { filler }] }
   expect starts(Situation { now: 0, requests: [program(1, 40, 40), fixed(2, 100, 20)], pool })
     == [(0, :item(1)), (40, :filler(9)), (100, :item(2)), (120, :holding)]
+}
+
+// Returns every way to give these programs frames that they permit, between `now` and the deadline.
+fn all_shares(requests: [Request], now: Int, deadline: Int) -> List<List<Int>> {
+  request = requests.first() else return [[]]
+  var shares = List<List<Int>>()
+  for frames in 0..=request.need.want {
+    end = if frames == 0 { now } else { max(now, request.ready) + frames }
+    if end > deadline or (0 < frames < request.need.least and not request.need.must_air) {
+      continue
+    }
+
+    for rest in all_shares(requests[1..], end, deadline) { shares.push([frames] + rest) }
+  }
+
+  shares
+}
+
+// Programs get their least in their order, and then the earlier ones are made whole first.
+fn merit(requests: [Request], frames: [Int]) -> List<Int> {
+  List.filled_by(frames.size, i => min(frames[i], requests[i].need.least)) + frames
+}
+
+fn check_random_programs(seed: u64) {
+  var rng = random.new(seed), requests = List<Request>()
+  for id in 0..1 + rng.below(4) {
+    want = 1 + rng.below(6)
+    is_on_air = id == 0 and rng.below(2) == 0
+    least = if is_on_air { rng.below(want + 1) } else { 1 + rng.below(want) }
+    requests.push(Request {
+      source: :item(id),
+      need: Need { is_program: true, want, least, must_air: is_on_air or rng.below(4) == 0 },
+      ready: if is_on_air { 0 } else { rng.below(8) },
+    })
+  }
+
+  deadline = 1 + rng.below(16)
+  slots = plan(Situation { now: 0, requests: requests + [fixed(9, deadline, 1)] }).slots
+  frames = requests.map(request => {
+    slots.filter(slot => slot.source == request.source).sum(slot => slot.length())
+  })
+
+  expect all_shares(requests, 0, deadline).max_by(share => merit(requests, share)) == frames
+}
+
+test "programs get the best share that there is, whenever their sources are ready" {
+  for seed in 0..5000 { check_random_programs(u64(seed)) }
 }

@@ -228,6 +228,22 @@ fn Daemon.check_optional_items_go_first(self) {
   }
 }
 
+// A program is shortened only if programs take every frame from there up to a fixed start.
+fn Daemon.check_cuts_are_needed(self) {
+  plan = @channel.plan()
+  for id, _ in @items {
+    slot = plan.first_where(slot => slot.source == :item(id))
+    if slot is none and @on_air != :item(id) { continue }
+    if @program(id) is none or not @can_air(id) { continue }
+
+    end = slot?.end else @now
+    if end - (slot?.start else @now) >= @frames_left(id) { continue }
+
+    expect @fixed_starts.values().filter(start => start >= end).min() is some(deadline)
+      and plan.all(each => each.source is :item(_) or each.end <= end or each.start >= deadline)
+  }
+}
+
 // A frame goes to an optional item only if the programs after it can all air whole without it.
 fn Daemon.check_frame_is_spare(self, optional: Int) {
   deadline = @next_fixed_start() else return
@@ -451,6 +467,7 @@ fn run_evening(seed: u64) {
 
     daemon.check_optional_items_go_first()
     daemon.check_nothing_is_lost_needlessly()
+    daemon.check_cuts_are_needed()
 
     plan = daemon.channel.plan()
     for _ in 0..1 + rng.below(daemon.settings.notice - daemon.settings.preroll) {
