@@ -17,6 +17,11 @@ pub data Request {
   ready: Frame = 0,
 }
 
+// A fixed start never waits for its source.
+fn Request.need_before(self, deadline: Frame) -> Need {
+  Need { ..@need, room: if @fixed_start is none { max(deadline - @ready, 0) } else { deadline } }
+}
+
 pub data Situation {
   now: Frame,
   requests: List<Request>,
@@ -227,7 +232,8 @@ fn fit(
   claim with_optional_items or has_only_programs(block, result)
 
   needs = block.map(request => {
-    if with_optional_items or request.need.is_program { request.need } else { sharing.nothing }
+    is_asking = with_optional_items or request.need.is_program
+    if is_asking { request.need_before(deadline) } else { sharing.nothing }
   })
 
   var frames = sharing.share(needs, deadline - start), slots = List<Slot>(), next = start
@@ -245,11 +251,11 @@ fn fit(
     // A fixed start never waits, and an optional item isn't worth putting up the holding picture.
     if frames[i] > 0 and request.ready > next and request.fixed_start is none {
       may_wait = request.need.is_program or (is_holding and next == start)
-      after_wait = share_again(block, frames, i, max(deadline - request.ready, 0))
+      after_wait = share_again(needs, frames, i, max(deadline - request.ready, 0))
       if may_wait and after_wait[i] > 0 {
         (frames, next) = (after_wait, request.ready)
       } else {
-        frames = share_again(block, frames, i + 1, deadline - next)
+        frames = share_again(needs, frames, i + 1, deadline - next)
       }
     }
 
@@ -261,19 +267,18 @@ fn fit(
 }
 
 // Shares a new room among the items from `first` on. Optional items that were dropped stay dropped.
-fn share_again(block: [Request], frames: [Frame], first: Size, room: Frame) -> List<Frame> {
-  proved require frames.size == block.size and first <= block.size
-  claim is_within_wants(block, result) and result[first..].sum() <= room
-  claim every i, request in block {
-    if result[i] > 0 { i >= first and (request.need.is_program or frames[i] > 0) }
+fn share_again(needs: [Need], frames: [Frame], first: Size, room: Frame) -> List<Frame> {
+  proved require frames.size == needs.size and first <= needs.size
+  claim sharing.is_permitted(needs, result) and result[first..].sum() <= room
+  claim every i, need in needs {
+    if result[i] > 0 { i >= first and (need.is_program or frames[i] > 0) }
   }
 
-  needs = List.filled_by(block.size, i => {
-    need = block[i].need
-    if i >= first and (need.is_program or frames[i] > 0) { need } else { sharing.nothing }
+  remaining = List.filled_by(needs.size, i => {
+    if i >= first and (needs[i].is_program or frames[i] > 0) { needs[i] } else { sharing.nothing }
   })
 
-  sharing.share(needs, room)
+  sharing.share(remaining, room)
 }
 
 // Only the block's first request may have a fixed start, and then it has some time and insists on

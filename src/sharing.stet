@@ -2,7 +2,7 @@
 
 must only panic explicitly
 
-import ./timeline { Frame }
+import ./timeline { Frame, end_of_time }
 
 // What one item asks for.
 pub data Need {
@@ -17,6 +17,9 @@ pub data Need {
 
   // Among optional items, the higher number is kept longer.
   priority: u8 = 0,
+
+  // The frames that are left for it and all that follows it, by the time that its source is ready.
+  room: Frame = end_of_time,
 } where least <= want
 
 // The need of an item that can't air.
@@ -33,7 +36,7 @@ pub fn share(needs: [Need], room: Frame) -> List<Frame> {
   claim if needs.sum(need => program_frames(need)) <= room { keeps_programs_whole(needs, result) }
 
   // A program that must air does, if it's first and there's any room at all.
-  claim if needs.size > 0 and insists(needs[0]) and room > 0 { result[0] > 0 }
+  claim if opens_with_program(needs, room) { result[0] > 0 }
 
   var left = room
   for need in needs {
@@ -52,29 +55,39 @@ fn program_frames(need: Need) -> Frame {
 fn cut_programs(needs: [Need], room: Frame) -> List<Frame> {
   claim is_permitted(needs, result) and result.sum() <= room
   claim drops_optional_items(needs, result)
-  claim if needs.size > 0 and insists(needs[0]) and room > 0 { result[0] > 0 }
+  claim if opens_with_program(needs, room) { result[0] > 0 }
 
   var frames = List.filled(needs.size, Frame(0)), left = room
 
-  // As many programs as possible get their least, before any of them gets more.
+  // Each program in turn gets its least if it can, before any of them gets more.
   for i, need in needs {
-    invariant if i == 0 { left == room } else if insists(needs[0]) and room > 0 { frames[0] > 0 }
+    invariant if i == 0 { left == room } else if opens_with_program(needs, room) { frames[0] > 0 }
+    invariant left >= 0 and frames.sum() + left <= room
+    invariant allows_for_waits(needs, frames, left) and every j in i..needs.size { frames[j] == 0 }
 
-    if need.is_program and (need.least <= left or need.must_air) {
-      frames[i] = min(need.least, left)
-      left -= frames[i]
+    usable = min(left, need.room)
+    least = min(need.least, usable)
+    if need.is_program and least > 0 and (least == need.least or need.must_air) {
+      frames[i] = least
+      left = usable - least
     }
   }
 
   // The earlier ones are made whole first, so the cuts fall as late as they can. By then a live
-  // program may have ended early, and made them needless.
+  // program may have ended early, and made them needless. They can also use a later one's wait.
+  var rest = frames.sum()
+  var spare = room - rest
   for i, need in needs {
-    invariant left >= 0 and frames.sum() + left <= room
+    invariant spare >= 0 and frames.sum() + spare <= room and rest == frames[i..].sum()
+    invariant every j in i..needs.size { frames[j] == 0 or frames[j..].sum() <= needs[j].room }
+
+    if frames[i] > 0 { spare = min(spare, need.room - rest) }
+    rest -= frames[i]
 
     if need.is_program and need.least <= frames[i] < need.want {
-      extra = min(need.want - frames[i], left)
+      extra = min(need.want - frames[i], spare)
       frames[i] += extra
-      left -= extra
+      spare -= extra
     }
   }
 
@@ -120,3 +133,13 @@ spec fn drops_optional_items(needs: [Need], frames: [Frame]) -> Bool {
 }
 
 pub spec fn insists(need: Need) -> Bool { need.is_program and need.must_air and need.least > 0 }
+
+spec fn opens_with_program(needs: [Need], room: Int) -> Bool {
+  needs.size > 0 and insists(needs[0]) and min(room, needs[0].room) > 0
+}
+
+// No item that airs is counted on before its source is ready, even with `spare` frames after it.
+spec fn allows_for_waits(needs: [Need], frames: [Frame], spare: Int) -> Bool {
+  frames.size == needs.size
+    and every i, need in needs { frames[i] == 0 or frames[i..].sum() + spare <= need.room }
+}
