@@ -197,6 +197,17 @@ test "a live program that ends before its turn is skipped" {
   expect channel.end_live(9, 0) fails :unknown_item(9)
 }
 
+test "a trailer doesn't air for a live program that has ended before its turn" {
+  (now, outline, frames) = each((20, "1@20 4@55 hold@105", 0), (60, "hold@60 4@65 hold@115", 5))
+  var channel =
+    channel_with([recorded(1, 50), optional(2, 20, promotes: 3), live(3, 70), recorded(4, 50)])
+  _ = channel.run_to(now)
+  _ = channel.end_live(3, now)
+  expect channel.plan().all(slot => slot.source != :item(2))
+  expect channel.losses() == [Loss { id: 2, frames, reason: :stale_trailer }]
+  expect channel.outline() == outline
+}
+
 test "a live program runs on through a stall of any length" {
   var channel = channel_with([live(1, 50), recorded(2, 50)])
   _ = channel.advance(1 << 40)
