@@ -2,7 +2,7 @@
 
 import ./items { Entry }
 import ./order { Order }
-import ./timeline { MediaId, Slot, Source }
+import ./timeline { ItemId, MediaId, Slot, Source }
 
 // Every program with a fixed start goes on air at that very frame, unless it can't air at all.
 pub spec fn meets_fixed_starts(slots: [Slot], order: Order, failed: Set<MediaId>) -> Bool {
@@ -29,10 +29,16 @@ spec fn may_air(slots: [Slot], b: Int, order: Order, j: Int) -> Bool {
     and 0 <= j < order.upcoming.size
     and slots[b].source == :item(order.upcoming[j].id)
     and if order.upcoming[j].promotes is some(program) {
-      not order.past.has(program)
-        and (every i in 0..j { order.upcoming[i].id != program })
+      is_still_to_come(order, program)
+        and (every i in 0..j + 1 { order.upcoming[i].id != program })
         and every a in 0..b { slots[a].source != :item(program) }
     }
+}
+
+// The program hasn't had its turn, and hasn't been reported to have ended before it.
+pub spec fn is_still_to_come(order: Order, program: ItemId) -> Bool {
+  not order.past.has(program)
+    and every entry in order.upcoming { entry.id != program or entry.length > 0 }
 }
 
 // No waiting item is planned while its media has failed.

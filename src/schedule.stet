@@ -529,7 +529,13 @@ pub spec fn Schedule.meets_fixed_starts(self) -> Bool {
 }
 
 pub spec fn Schedule.airs_no_stale_trailer(self) -> Bool {
-  rules.airs_no_stale_trailer(@plan.slots, @order)
+  rules.airs_no_stale_trailer(@plan.slots, @order) and @keeps_no_stale_trailer_on_air()
+}
+
+spec fn Schedule.keeps_no_stale_trailer_on_air(self) -> Bool {
+  entry = @airing?.entry else return true
+  program = entry.promotes else return true
+  @plan.slots[0].source != :item(entry.id) or rules.is_still_to_come(@order, program)
 }
 
 spec fn Schedule.is_request_for(self, request: Request, entries: [Entry], j: Int) -> Bool {

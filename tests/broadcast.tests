@@ -86,7 +86,7 @@ fn Daemon.air_one_frame(edit self) {
       expect @is_live(id) or @now - @since < @items[id].length
       if @program(id) is none { @check_frame_is_spare(id) }
       if @items[id].role is :optional(optional) and optional.promotes is some(program) {
-        expect program == id or not @started.has(program)
+        expect not @started.has(program) and not @has_ended(program)
       }
     }
   }
@@ -211,7 +211,9 @@ fn Daemon.check_nothing_is_lost_needlessly(self) {
 }
 
 fn Daemon.is_stale(self, id: Int) -> Bool {
-  @items[id].role is :optional(optional) and optional.promotes is some(program) and program <= id
+  @items[id].role is :optional(optional)
+    and optional.promotes is some(program)
+    and (program <= id or @has_ended(program))
 }
 
 // Wherever the plan has an optional item, all the programs in its block are whole.
