@@ -158,6 +158,15 @@ fn first_out_of_order(entries: [Entry]) -> Entry? {
 
 pub fn Order.position(self, id: ItemId) -> Size? { @upcoming.find_where(entry => entry.id == id) }
 
+// Returns the live programs that have ended before their turn.
+pub fn Order.ended_early(self) -> Set<ItemId> {
+  claim every id: ItemId {
+    result.has(id) == any entry in @upcoming { entry.id == id and entry.length == 0 }
+  }
+
+  Set.of(@upcoming.filter(entry => entry.length == 0).map(entry => entry.id))
+}
+
 // Returns the items before the next fixed start, and that start.
 pub fn Order.first_block(self) -> ([Entry], Frame) {
   for i, entry in @upcoming {

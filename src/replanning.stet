@@ -15,7 +15,8 @@ spec fn Schedule.is_airing_request(self, request: Request) -> Bool {
     and request.fixed_start is none
     and if @airing is some(airing)
         and airing.entry is some(entry)
-        and not @failed.has(entry.media) {
+        and not @failed.has(entry.media)
+        and (if entry.promotes is some(program) { rules.is_still_to_come(@order, program) }) {
           request.need.is_program == entry.is_program
             and request.need.want >= airing.since + entry.length - @plan.start
         } else {

@@ -52,7 +52,7 @@ pub type Schedule {
 
   claim if @airing is some(airing) {
     if airing.entry is some(entry) {
-      airing.source == :item(entry.id)
+      airing.source == :item(entry.id) and items.is_checked(entry)
     } else {
       airing.source is not :item(_)
     }
@@ -283,13 +283,18 @@ fn Schedule.airing_request(self) -> Request {
   claim result.fixed_start is none and if result.source is :item(id) { @order.past.has(id) }
 
   airing = @airing else return Request { source: :holding, need: sharing.nothing }
-  need = if airing.entry is some(entry) and not @failed.has(entry.media) {
-    entry.need(@now() - airing.since, @timing.notice)
-  } else {
+  entry = airing.entry else return Request { source: airing.source, need: sharing.nothing }
+  need = if @failed.has(entry.media) or @is_stale_on_air(entry) {
     sharing.nothing
+  } else {
+    entry.need(@now() - airing.since, @timing.notice)
   }
 
   Request { source: airing.source, need }
+}
+
+fn Schedule.is_stale_on_air(self, entry: Entry) -> Bool {
+  entry.promotes is some(id) and (@order.past.has(id) or @order.ended_early().has(id))
 }
 
 // Two airings of a filler are kept the notice apart, so that the daemon is never asked to prepare
@@ -333,6 +338,7 @@ fn Schedule.requests(self, entries: [Entry], cues: Cues) -> List<Request> {
   claim result.size == entries.size
     and every j in 0..entries.size { @is_request_for(result[j], entries, j) }
 
+  ended = @order.ended_early()
   var requests = List<Request>(), ahead = Set<ItemId>()
   for i, entry in entries {
     invariant requests.size == i and every j in 0..i {
@@ -341,8 +347,9 @@ fn Schedule.requests(self, entries: [Entry], cues: Cues) -> List<Request> {
 
     ahead.add(entry.id)
 
-    // A trailer is stale if its program has had its turn, or will have by then.
-    is_stale = entry.promotes is some(id) and (@order.past.has(id) or ahead.has(id))
+    // A trailer is stale if its program has ended or had its turn, or will have by then.
+    is_stale =
+      entry.promotes is some(id) and (ended.has(id) or @order.past.has(id) or ahead.has(id))
     requests.push(Request {
       source: :item(entry.id),
       need: if is_stale or @failed.has(entry.media) {
@@ -450,7 +457,7 @@ pub fn Schedule.losses(self, cues: Cues) -> List<Loss> {
   var losses = List<Loss>()
   if @airing is some(airing) and airing.entry is some(entry) {
     frames = @airing_until() - airing.since
-    reason: Reason = if @failed.has(entry.media) { :failed_media } else { :no_time }
+    reason = @reason_for_loss(entry, is_stale: @is_stale_on_air(entry))
     if frames < entry.length { losses.push(Loss { id: entry.id, frames, reason }) }
   }
 
@@ -458,18 +465,21 @@ pub fn Schedule.losses(self, cues: Cues) -> List<Loss> {
   for i, request in @requests(@order.upcoming, cues) {
     entry = @order.upcoming[i]
     frames = planned.get(request.source).map(slot => slot.end - slot.start) else 0
-    reason: Reason = if @failed.has(entry.media) {
-      :failed_media
-    } else if request.need.want == 0 {
-      :stale_trailer
-    } else {
-      :no_time
-    }
-
+    reason = @reason_for_loss(entry, is_stale: request.need.want == 0)
     if frames < entry.length { losses.push(Loss { id: entry.id, frames, reason }) }
   }
 
   losses
+}
+
+fn Schedule.reason_for_loss(self, entry: Entry, is_stale: Bool) -> Reason {
+  if @failed.has(entry.media) {
+    :failed_media
+  } else if is_stale {
+    :stale_trailer
+  } else {
+    :no_time
+  }
 }
 
 pub spec fn Schedule.keeps_rules(self) -> Bool {
@@ -550,6 +560,6 @@ spec fn Schedule.is_request_for(self, request: Request, entries: [Entry], j: Int
     })
     and (if @failed.has(entry.media) { request.need.want == 0 })
     and if entry.promotes is some(program) and request.need.want > 0 {
-      not @order.past.has(program) and every i in 0..j { entries[i].id != program }
+      rules.is_still_to_come(@order, program) and every i in 0..j + 1 { entries[i].id != program }
     }
 }
