@@ -300,6 +300,15 @@ test "a filler on air gives way to a program, but not to one that's left out any
   expect channel.outline() == outline + "2@4000 hold@4500"
 }
 
+test "a gap of hours doesn't open with a filler that isn't ready" {
+  var channel =
+    channel_with([recorded(1, 50, fixed_start: 10), recorded(2, 50, fixed_start: 300_060)])
+  _ = channel.set_fillers([filler(7, 300_000), filler(8, 1000), filler(9, 500)])
+  _ = channel.run_to(59)
+  _ = channel.set_fixed_start(2, 250_000)
+  expect channel.outline() == "1@59 f9@60 f8@560 hold@1560 2@250000 hold@250050"
+}
+
 test "a filler's rest outlasts a change of plan" {
   var channel = channel_with([recorded(1, 50, fixed_start: 100)])
   _ = channel.set_fillers([filler(7, 20)])
