@@ -1,3 +1,4 @@
+import random
 import ./timeline { Length, MediaId, Source }
 
 fn offer(media: MediaId, length: Length, ready: Frame = 0) -> Offer {
@@ -44,4 +45,36 @@ test "a sudden gap waits, if that makes for less holding picture" {
 test "a prepared filler isn't followed by one that isn't ready" {
   var pool = Pool { offers: [offer(1, 3), offer(2, 7, ready: 5)], prepared_by: 5 }
   expect pool.starts(0, 10) == [(0, :holding), (5, :filler(1)), (8, :holding)]
+}
+
+// At a scale of 10,000, a gap can be on either side of the longest that's searched exactly.
+fn random_pool(edit rng: random.Rng, scale: Int) -> Pool {
+  var pool = Pool { prepared_by: rng.below(8) * scale }
+  for media in 0..rng.below(6) {
+    length = 1 + rng.below(if rng.below(2) == 0 { 5 } else { 40 })
+    shortest = if rng.below(3) == 0 { 1 + rng.below(length) } else { length }
+    pool.offers.push(Offer {
+      filler: Filler { media, length: length * scale, shortest: shortest * scale },
+      ready: rng.below(12) * scale,
+    })
+  }
+
+  pool
+}
+
+test "in a gap of any size, each filler is ready, and plays once for a length that it permits" {
+  for seed in 0..1000 {
+    var rng = random.new(u64(seed)), timeline = Timeline(0)
+    scale = if seed % 2 == 0 { 1 } else { 10_000 }
+    var pool = random_pool(edit rng, scale)
+    var unused = Map.of(pool.offers, offer => (offer.filler.media, offer))
+    pool.fill(edit timeline, rng.below(40) * scale)
+
+    for slot in timeline.slots {
+      :filler(media) = slot.source else continue
+      expect unused.swap_remove(media) is some(used)
+        and slot.start >= used.ready
+        and used.filler.shortest <= slot.length() <= used.filler.length
+    }
+  }
 }
