@@ -28,6 +28,8 @@ pub fn choose(fillers: [Filler], gap: Frame, needs_first: Bool = false) -> List<
     }
 
     taken = if filler.shortest <= left { min(filler.length, left) } else { 0 }
+    if needs_first and i == 0 and taken == 0 { return List.filled(fillers.size, Frame(0)) }
+
     frames.push(taken)
     left -= taken
   }
