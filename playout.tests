@@ -300,6 +300,15 @@ test "a filler on air gives way to a program, but not to one that's left out any
   expect channel.outline() == outline + "2@4000 hold@4500"
 }
 
+test "fillers that are shorter than the preroll outlast a report about something else" {
+  var channel = channel_with([recorded(1, 50, fixed_start: 10), recorded(2, 50, fixed_start: 64)])
+  _ = channel.set_fillers([filler(7, 2), filler(8, 2)])
+  _ = channel.run_to(59)
+  expect channel.outline() == "1@59 f7@60 f8@62 2@64 hold@114"
+  _ = channel.fail_media(99)
+  expect channel.outline() == "1@59 f7@60 f8@62 2@64 hold@114"
+}
+
 test "a gap of hours doesn't open with a filler that isn't ready" {
   var channel =
     channel_with([recorded(1, 50, fixed_start: 10), recorded(2, 50, fixed_start: 300_060)])
