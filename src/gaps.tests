@@ -78,3 +78,30 @@ test "in a gap of any size, each filler is ready, and plays once for a length th
     }
   }
 }
+
+// Returns the most frames that these fillers can cover without a break, from `now` on.
+fn longest_run(offers: [Offer], now: Int, deadline: Int) -> Int {
+  var best = 0
+  for next in offers.filter(offer => offer.ready <= now) {
+    others = offers.filter(offer => offer != next)
+    for frames in next.filler.shortest..=min(next.filler.length, deadline - now) {
+      best = max(best, frames + longest_run(others, now + frames, deadline))
+    }
+  }
+
+  best
+}
+
+test "no run of fillers that starts as soon as it's ready would leave less holding picture" {
+  for seed in 0..3000 {
+    var rng = random.new(u64(seed)), timeline = Timeline(0)
+    var pool = random_pool(edit rng, 1)
+    pool.offers.retain(offer => offer.ready <= pool.prepared_by)
+    offers = copy pool.offers
+    deadline = rng.below(16)
+    pool.fill(edit timeline, deadline)
+
+    filled = timeline.slots.filter(slot => slot.source is :filler(_)).sum(slot => slot.length())
+    for offer in offers { expect filled >= longest_run(offers, offer.ready, deadline) }
+  }
+}
