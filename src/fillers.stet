@@ -2,10 +2,13 @@
 
 must only panic explicitly
 
-import ./timeline { Frame, Length, MediaId }
+import ./timeline { Frame, Length, MediaId, frames_after }
 
 // A clip that can be played for any number of frames from `shortest` to `length`.
 pub data Filler { media: MediaId, length: Length, shortest: Length } where shortest <= length
+
+// A filler, and the first frame at which the daemon could switch to it.
+pub data Offer { filler: Filler, ready: Frame = 0 }
 
 // The exact search takes time and memory in proportion to the gap, so a longer gap is first brought
 // down to this by taking fillers as they come. It's an hour at 60 frames a second.
@@ -13,23 +16,21 @@ const longest_search = 216_000
 
 type ShortGap = Int where 0 <= it <= longest_search
 
-// Returns the frames to play of each filler, with 0 for one that isn't used. They fill as much of
-// the gap as any choice could, and favor the fillers that come first. With `needs_first`, only
-// choices that include the first filler count.
-pub fn choose(fillers: [Filler], gap: Frame, needs_first: Bool = false) -> List<Frame> {
-  claim is_playable(fillers, result) and result.sum() <= gap
+// Returns the frames to play of each filler, with 0 for one that isn't used. They're played in this
+// order from `start`, with no break, and none before it's ready. They fill as much of the gap as
+// any such choice could, and favor the fillers that come first.
+pub fn choose(offers: [Offer], gap: Frame, start: Frame = 0) -> List<Frame> {
+  claim is_playable(offers, result) and result.sum() <= gap
 
   var frames = List<Frame>(), left = gap
-  for i, filler in fillers {
-    invariant is_playable(fillers[..i], frames) and left >= 0 and frames.sum() + left == gap
+  for i, offer in offers {
+    invariant is_playable(offers[..i], frames) and left >= 0 and frames.sum() + left == gap
 
-    if left <= longest_search {
-      return frames + search(fillers[i..], left, needs_first and i == 0)
-    }
+    next = frames_after(start, gap - left)
+    if left <= longest_search { return frames + search(offers[i..], left, next) }
 
-    taken = if filler.shortest <= left { min(filler.length, left) } else { 0 }
-    if needs_first and i == 0 and taken == 0 { return List.filled(fillers.size, Frame(0)) }
-
+    fits = offer.ready <= next and offer.filler.shortest <= left
+    taken = if fits { min(offer.filler.length, left) } else { 0 }
     frames.push(taken)
     left -= taken
   }
@@ -37,46 +38,47 @@ pub fn choose(fillers: [Filler], gap: Frame, needs_first: Bool = false) -> List<
   frames
 }
 
-pub spec fn is_playable(fillers: [Filler], frames: [Frame]) -> Bool {
-  frames.size == fillers.size and every i, filler in fillers {
-    frames[i] == 0 or filler.shortest <= frames[i] <= filler.length
+pub spec fn is_playable(offers: [Offer], frames: [Frame]) -> Bool {
+  frames.size == offers.size and every i, offer in offers {
+    frames[i] == 0 or offer.filler.shortest <= frames[i] <= offer.filler.length
   }
 }
 
-fn search(fillers: [Filler], gap: ShortGap, needs_first: Bool) -> List<Frame> {
-  claim is_playable(fillers, result) and result.sum() <= gap
+fn search(offers: [Offer], gap: ShortGap, start: Frame) -> List<Frame> {
+  claim is_playable(offers, result) and result.sum() <= gap
 
   // `before[i]` has the totals that the fillers before the ith can make, and `totals` those of all
   // that were tried.
   var before = List<Totals>(), totals = Totals.just_zero(gap)
-  for i, filler in fillers {
+  for offer in offers {
     if totals.has(gap) { break }
 
-    var next = totals.plus(filler)
-    if i > 0 or not needs_first { next.add_all(totals, 0) }
+    var next = totals.plus(offer.filler, wait: max(offer.ready - start, 0))
+    next.add_all(totals, 0)
     before.push(replace(edit totals, next))
   }
 
   // Work back from the best total, and use a filler only if those before it can't do without it.
-  var frames = List.filled(fillers.size, Frame(0))
+  var frames = List.filled(offers.size, Frame(0))
   var left = totals.highest(gap) else return frames
   for i, earlier in reverse before {
-    invariant is_playable(fillers, frames) and left >= 0 and frames.sum() + left <= gap
+    invariant is_playable(offers, frames) and left >= 0 and frames.sum() + left <= gap
 
     if earlier.has(left) { continue }
 
-    frames[i] = longest_part(fillers[i], left, earlier)
+    frames[i] = longest_part(offers[i].filler, max(offers[i].ready - start, 0), left, earlier)
     left -= frames[i]
   }
 
   frames
 }
 
-// Returns the most that this filler can be of `total`, if the earlier ones make up the rest.
-fn longest_part(filler: Filler, total: Frame, earlier: Totals) -> Length {
-  claim filler.shortest <= result <= filler.length and result <= total
+// Returns the most that this filler can be of `total`, if the earlier ones make up the rest and
+// last through its wait.
+fn longest_part(filler: Filler, wait: Frame, total: Frame, earlier: Totals) -> Length {
+  claim filler.shortest <= result <= filler.length and wait + result <= total
 
-  for frames in reverse filler.shortest..=min(filler.length, total) {
+  for frames in reverse filler.shortest..=min(filler.length, total - wait) {
     if earlier.has(total - frames) { return frames }
   }
 
@@ -106,10 +108,11 @@ fn Totals.highest(self, limit: ShortGap) -> Frame? {
   none
 }
 
-// Returns the totals that these become when the filler is played too.
-fn Totals.plus(self, filler: Filler) -> Totals {
+// Returns the totals that these become when the filler is played too, after at least `wait` frames.
+fn Totals.plus(self, filler: Filler, wait: Frame) -> Totals {
   var sums = Totals { words: List.filled(@words.size, u64(0)) }
   sums.add_all(self, filler.shortest)
+  sums.remove_below(frames_after(wait, filler.shortest))
 
   // Each pass doubles how many of the filler's lengths are covered.
   var covered: Length = 1
@@ -121,6 +124,13 @@ fn Totals.plus(self, filler: Filler) -> Totals {
   }
 
   sums
+}
+
+fn Totals.remove_below(edit self, lowest: Frame) {
+  claim @words.size == old @words.size
+
+  for at in 0..min(lowest / 64, @words.size) { @words[at] = 0 }
+  if edit @words.get(lowest / 64) is some(word) { word &= ~u64(0) <<% (lowest % 64) }
 }
 
 // Adds each of the other set's totals, raised by `frames`.

@@ -1,6 +1,8 @@
-fn whole(length: Length) -> Filler { Filler { media: 0, length, shortest: length } }
+fn whole(length: Length, ready: Frame = 0) -> Offer { flexible(length, length, ready) }
 
-fn flexible(shortest: Length, length: Length) -> Filler { Filler { media: 0, length, shortest } }
+fn flexible(shortest: Length, length: Length, ready: Frame = 0) -> Offer {
+  Offer { filler: Filler { media: 0, length, shortest }, ready }
+}
 
 test "an exact fit is found where taking the longest first would miss it" {
   expect choose([whole(700), whole(450), whole(375), whole(100)], 825) == [0, 450, 375, 0]
@@ -16,9 +18,10 @@ test "a filler is shortened to fit, but only as far as it permits" {
   expect choose([whole(500), flexible(200, 900)], 199) == [0, 0]
 }
 
-test "the first filler can be required, even at the cost of an exact fit" {
-  expect choose([whole(60), whole(100)], 100, needs_first: true) == [60, 0]
-  expect choose([whole(101), whole(100)], 100, needs_first: true) == [0, 0]
+test "a filler isn't played before it's ready, even at the cost of an exact fit" {
+  expect choose([whole(60), whole(100, ready: 1)], 100) == [60, 0]
+  expect choose([whole(101), whole(100, ready: 1)], 100) == [0, 0]
+  expect choose([flexible(1, 90), flexible(1, 90, ready: 70)], 100) == [70, 30]
 }
 
 test "a gap that's too long to search still ends in an exact fit" {
@@ -28,17 +31,19 @@ test "a gap that's too long to search still ends in an exact fit" {
 }
 
 // Returns the most of the gap that can be filled, by trying every set of fillers.
-fn best_total(fillers: [Filler], gap: Int, needs_first: Bool) -> Int {
+fn best_total(offers: [Offer], gap: Int) -> Int {
   var best = 0
-  for set in 0..(1 << fillers.size) {
-    var least = 0, most = 0
-    for i, filler in fillers {
+  for set in 0..(1 << offers.size) {
+    var least = 0, most = 0, is_ready = true
+    for i, offer in offers {
       if (set >> i) & 1 == 1 {
-        (least, most) = (least + filler.shortest, most + filler.length)
+        is_ready = is_ready and offer.ready <= most
+        (least, most) =
+          (max(least, offer.ready) + offer.filler.shortest, most + offer.filler.length)
       }
     }
 
-    if least <= gap and (set % 2 == 1 or not needs_first) { best = max(best, min(most, gap)) }
+    if is_ready and least <= gap { best = max(best, min(most, gap)) }
   }
 
   best
@@ -46,11 +51,12 @@ fn best_total(fillers: [Filler], gap: Int, needs_first: Bool) -> Int {
 
 type TestGap = Int where 0 <= it <= 900
 
-test "no other choice fills more of the gap" (sizes: [(u8, u8?)], gap: TestGap, needs_first: Bool) {
-  fillers = sizes.first_items(8)
-    .map(((least, more)) => { flexible(Int(least) + 1, Int(least) + 1 + Int(more else 0)) })
+test "no other choice fills more of the gap" (sizes: [(u8, u8?, u8?)], gap: TestGap) {
+  offers = sizes.first_items(8).map(((least, more, ready)) => {
+    flexible(Int(least) + 1, Int(least) + 1 + Int(more else 0), Int(ready else 0))
+  })
 
-  frames = choose(fillers, gap, needs_first)
-  expect frames.sum() == best_total(fillers, gap, needs_first)
-  if needs_first and frames.sum() > 0 { expect frames[0] > 0 }
+  frames = choose(offers, gap)
+  expect frames.sum() == best_total(offers, gap)
+  for i, offer in offers { expect frames[i] == 0 or frames[..i].sum() >= offer.ready }
 }

@@ -2,11 +2,8 @@
 
 must only panic explicitly
 
-import ./fillers { Filler }
+import ./fillers { Filler, Offer }
 import ./timeline { Frame, MediaId, Slot, Timeline, frames_after, keeps }
-
-// A filler, and the first frame at which the daemon could switch to it.
-pub data Offer { filler: Filler, ready: Frame = 0 }
 
 // The filler that has been on air from `since`, and the frame at which the last plan left it.
 pub data Playing { filler: Filler, since: Frame, planned_end: Frame }
@@ -101,8 +98,10 @@ fn Pool.fitting_end(self, playing: Playing, others: [Offer], now: Frame, deadlin
   if first_end >= last_end { return last_end }
 
   remainder = Filler { ..playing.filler, length: last_end - now, shortest: first_end - now }
-  order = [remainder] + others.filter(offer => offer.ready <= first_end).map(offer => offer.filler)
-  frames_after(now, fillers.choose(order, deadline - now, needs_first: true)[0])
+  followers = others.filter(offer => offer.ready <= first_end)
+  order =
+    [Offer { filler: remainder }] + followers.map(offer => Offer { ..offer, ready: first_end })
+  frames_after(now, fillers.choose(order, deadline - now, start: now)[0])
 }
 
 fn Pool.play(edit self, lineup: Lineup, edit timeline: Timeline, deadline: Frame) {
@@ -137,31 +136,25 @@ fn Pool.best_lineup(self, offers: [Offer], start: Frame, deadline: Frame) -> Lin
   // From this frame on, the choice is free.
   free = min(max(start, @prepared_by), deadline)
   usable = offers.filter(offer => offer.ready <= free)
-  var best = line_up(usable.map(offer => offer.filler), free, deadline, needs_first: false)
+  var best = line_up(usable, free, deadline)
 
-  // A gap that opens sooner has to begin with a filler that's prepared already, and which lasts
-  // until the others are.
-  for i, opener in usable {
-    from = max(start, opener.ready)
-    if from >= free or opener.filler.length < free - from { continue }
+  // A gap can open sooner with the fillers that are prepared already.
+  for from in Set.of(usable.map(offer => max(start, offer.ready))) {
+    if from >= free { continue }
 
-    var order = usable.map(offer => offer.filler)
-    _ = order.remove(i)
-    order.insert(0, Filler { ..opener.filler, shortest: max(opener.filler.shortest, free - from) })
-
-    lineup = line_up(order, from, deadline, needs_first: true)
+    lineup = line_up(usable.sorted_by(offer => max(from, offer.ready)), from, deadline)
     if is_better(lineup, best) { best = lineup }
   }
 
   best
 }
 
-fn line_up(take order: List<Filler>, start: Frame, deadline: Frame, needs_first: Bool) -> Lineup {
+fn line_up(offers: [Offer], start: Frame, deadline: Frame) -> Lineup {
   proved require start <= deadline
   claim fits(result, start, deadline) and result.start == start
 
-  frames = fillers.choose(order, deadline - start, needs_first)
-  Lineup { start, fillers: order, total: frames.sum(), frames }
+  frames = fillers.choose(offers, deadline - start, start)
+  Lineup { start, fillers: offers.map(offer => offer.filler), total: frames.sum(), frames }
 }
 
 // The one with less holding picture is better, or else the one that begins sooner.

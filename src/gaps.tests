@@ -44,7 +44,7 @@ test "a sudden gap waits, if that makes for less holding picture" {
 
 test "a prepared filler isn't followed by one that isn't ready" {
   var pool = Pool { offers: [offer(1, 3), offer(2, 7, ready: 5)], prepared_by: 5 }
-  expect pool.starts(0, 10) == [(0, :holding), (5, :filler(1)), (8, :holding)]
+  expect pool.starts(0, 10) == [(0, :filler(1)), (3, :holding)]
 }
 
 // At a scale of 10,000, a gap can be on either side of the longest that's searched exactly.

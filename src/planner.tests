@@ -77,7 +77,7 @@ test "an optional item is only waited for if the holding picture is up already" 
 
 test "fillers come after a block's items, and not after the last one" {
   filler = fillers.Filler { media: 9, length: 500, shortest: 1 }
-  pool = Pool { offers: [gaps.Offer { filler }] }
+  pool = Pool { offers: [fillers.Offer { filler }] }
   expect starts(Situation { now: 0, requests: [program(1, 40, 40), fixed(2, 100, 20)], pool })
     == [(0, :item(1)), (40, :filler(9)), (100, :item(2)), (120, :holding)]
 }

@@ -5,8 +5,8 @@ must only panic explicitly
 part replanning
 
 import ./cues { Cues, Switch }
-import ./fillers { Filler }
-import ./gaps { Offer, Playing, Pool }
+import ./fillers { Filler, Offer }
+import ./gaps { Playing, Pool }
 import ./items { Ending, Entry }
 import ./order { Order }
 import ./planner { Request, Situation }
