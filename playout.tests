@@ -362,6 +362,22 @@ test "a trailer that fails doesn't leave the program after it unprepared" {
   expect channel.ski_ends_at(30) == "3@30 hold@130"
 }
 
+test "trailers that aren't ready are waited for, if the holding picture would come up anyway" {
+  (clips, outline): (List<FillerClip>, Str) =
+    each(([], "1@58 hold@60 3@63 4@93 hold@123 "), ([filler(7, 90)], "1@58 f7@60 "))
+  var channel = channel_with([
+    recorded(1, 50, fixed_start: 10),
+    optional(2, 30),
+    optional(3, 30),
+    optional(4, 30),
+    recorded(5, 50, fixed_start: 150),
+  ])
+  _ = channel.set_fillers(clips)
+  _ = channel.run_to(58)
+  _ = channel.fail_media(2)
+  expect channel.outline() == outline + "5@150 hold@200"
+}
+
 test "a program that fails gives its time back to the trailers" {
   var channel = ski_day()
   _ = channel.expect_live(1, 350)
