@@ -296,6 +296,32 @@ fn Daemon.check_holding_is_last_resort(self) {
   }
 }
 
+// A new plan has no holding picture that a dropped optional item could replace once it's prepared,
+// unless a filler comes first or a program beside it isn't whole.
+fn Daemon.check_optional_items_beat_holding(self) {
+  plan = @channel.plan()
+  planned = Map.of(plan, slot => (slot.source, slot.end - slot.start))
+  for id in @first_waiting..@items.size {
+    if @program(id) is not none or planned.has(:item(id)) or not @can_air(id) or @is_stale(id) {
+      continue
+    }
+
+    programs = @programs_beside(id)
+    if programs.any(each => (planned.get(:item(each)) else 0) < @frames_to_allow(each)) { continue }
+
+    starts = @fixed_starts.entry_list()
+    opening = starts.filter(start => start.key < id).map(start => start.value).max() else 0
+    deadline = starts.filter(start => start.key > id).map(start => start.value).min()
+    earlier = plan.last_where(slot => slot.source is :item(other) and other < id)
+    turn = max(max(@now, opening), earlier?.end else 0)
+
+    if plan.first_where(slot => slot.end > turn) is some(slot) and slot.source is :holding {
+      expect max(turn, @now + @settings.preroll) + @items[id].length
+        > min(slot.end, deadline else slot.end)
+    }
+  }
+}
+
 // Carries out the answer to a call, or takes none for a refusal, and returns whether it was
 // accepted. After a stall the daemon doesn't know which items are over, and so which calls are
 // valid.
@@ -424,6 +450,7 @@ fn Daemon.report(edit self, edit rng: Rng) {
   // A report can keep a source that a stall missed on air, and so give a late switch.
   @catch_up()
   @check_holding_is_last_resort()
+  if not @may_stall { @check_optional_items_beat_holding() }
 }
 
 fn Daemon.replace_fillers(edit self, edit rng: Rng) {
