@@ -31,8 +31,8 @@ pub data Situation {
   // Fillers are chosen only for the blocks that begin by this frame.
   horizon: Frame = end_of_time,
 
-  // The holding picture is already up, so waiting for an optional item doesn't bring it on.
-  is_holding: Bool = false,
+  // The holding picture comes up at this frame anyway, so optional items are waited for from then.
+  holding_from: Frame = end_of_time,
 }
 
 pub spec fn Situation.playing_source(self) -> Source? {
@@ -77,7 +77,7 @@ pub fn plan(situation: Situation) -> Timeline {
   requests = situation.requests[..]
   var timeline = Timeline(situation.now), pool = copy situation.pool, first: Size = 0
   if situation.playing is some(playing) {
-    first = play_on(playing, requests, edit pool, edit timeline)
+    first = play_on(playing, requests, situation.holding_from, edit pool, edit timeline)
   }
 
   var is_near = true
@@ -96,13 +96,13 @@ pub fn plan(situation: Situation) -> Timeline {
     }
 
     deadline = requests[i].fixed_start else continue
-    place_block(edit timeline, requests, first, i, deadline, situation.is_holding)
+    place_block(edit timeline, requests, first, i, deadline, situation.holding_from)
     if is_near { pool.fill(edit timeline, deadline) } else { timeline.hold_until(deadline) }
     (first, is_near) = (i, deadline <= situation.horizon)
   }
 
   // After the last item there's no start to meet, and so no gap for fillers.
-  place_block(edit timeline, requests, first, requests.size, end_of_time, situation.is_holding)
+  place_block(edit timeline, requests, first, requests.size, end_of_time, situation.holding_from)
   timeline.hold_until(end_of_time)
   timeline
 }
@@ -113,6 +113,7 @@ pub fn plan(situation: Situation) -> Timeline {
 fn play_on(
   playing: Playing,
   requests: [Request],
+  holding_from: Frame,
   edit pool: Pool,
   edit timeline: Timeline,
 ) -> Size {
@@ -127,7 +128,7 @@ fn play_on(
   block = requests[..count]
   deadline: Frame = requests.get(count)?.fixed_start else end_of_time
 
-  programs = fit(block, now, deadline, is_holding: false, with_optional_items: false)
+  programs = fit(block, now, deadline, holding_from, with_optional_items: false)
   var taken: Frame = 0
   for i, slot in programs {
     invariant now + taken <= if i == 0 { now } else { programs[i - 1].end }
@@ -137,7 +138,7 @@ fn play_on(
 
   end: Frame = playing.wanted_end().clamp(now, deadline - taken)
   is_gap = deadline < end_of_time
-    and lay_out(block, end, deadline, is_holding: false).all(slot => slot.length() == 0)
+    and lay_out(block, end, deadline, holding_from).all(slot => slot.length() == 0)
 
   if is_gap {
     pool.open_gap(playing, edit timeline, deadline)
@@ -155,7 +156,7 @@ fn place_block(
   first: Size,
   after: Size,
   deadline: Frame,
-  is_holding: Bool,
+  holding_from: Frame,
 ) {
   proved require is_block(requests, first, after, timeline.end) and timeline.end <= deadline
   proved require first == after
@@ -183,8 +184,7 @@ fn place_block(
   claim follows(timeline.slots, requests, after) and keeps(old timeline.slots, timeline.slots)
   claim every j in first..after { is_met(requests[j], timeline.slots) }
 
-  is_holding_first = is_holding and timeline.slots.is_empty()
-  slots = lay_out(requests[first..after], timeline.end, deadline, is_holding_first)
+  slots = lay_out(requests[first..after], timeline.end, deadline, holding_from)
   for i, slot in slots {
     invariant timeline.end <= if i == 0 { old timeline.end } else { slots[i - 1].end }
     invariant follows(timeline.slots, requests, first + i)
@@ -202,17 +202,17 @@ fn place_block(
 }
 
 // Returns a slot for each of a block's requests, which is empty for one that's dropped.
-fn lay_out(block: [Request], start: Frame, deadline: Frame, is_holding: Bool) -> List<Slot> {
+fn lay_out(block: [Request], start: Frame, deadline: Frame, holding_from: Frame) -> List<Slot> {
   proved require can_open(block, start, deadline)
   claim is_layout(block, result, start, deadline)
 
   // Optional items go before any program is cut, even by the wait for its source.
   claim has_whole_programs(block, result) or has_only_programs(block, result)
 
-  slots = fit(block, start, deadline, is_holding, with_optional_items: true)
+  slots = fit(block, start, deadline, holding_from, with_optional_items: true)
   for i, request in block {
     if request.need.is_program and slots[i].length() < request.need.want {
-      return fit(block, start, deadline, is_holding, with_optional_items: false)
+      return fit(block, start, deadline, holding_from, with_optional_items: false)
     }
   }
 
@@ -224,7 +224,7 @@ fn fit(
   block: [Request],
   start: Frame,
   deadline: Frame,
-  is_holding: Bool,
+  holding_from: Frame,
   with_optional_items: Bool,
 ) -> List<Slot> {
   proved require can_open(block, start, deadline)
@@ -250,12 +250,12 @@ fn fit(
 
     // A fixed start never waits, and an optional item isn't worth putting up the holding picture.
     if frames[i] > 0 and request.ready > next and request.fixed_start is none {
-      may_wait = request.need.is_program or (is_holding and next == start)
-      after_wait = share_again(needs, frames, i, max(deadline - request.ready, 0))
+      may_wait = request.need.is_program or next >= holding_from
+      after_wait = share_again(needs, i, max(deadline - request.ready, 0))
       if may_wait and after_wait[i] > 0 {
         (frames, next) = (after_wait, request.ready)
       } else {
-        frames = share_again(needs, frames, i + 1, deadline - next)
+        frames = share_again(needs, i + 1, deadline - next)
       }
     }
 
@@ -266,18 +266,12 @@ fn fit(
   slots
 }
 
-// Shares a new room among the items from `first` on. Optional items that were dropped stay dropped.
-fn share_again(needs: [Need], frames: [Frame], first: Size, room: Frame) -> List<Frame> {
-  proved require frames.size == needs.size and first <= needs.size
+// Shares a new room among the items from `first` on.
+fn share_again(needs: [Need], first: Size, room: Frame) -> List<Frame> {
+  proved require first <= needs.size
   claim sharing.is_permitted(needs, result) and result[first..].sum() <= room
-  claim every i, need in needs {
-    if result[i] > 0 { i >= first and (need.is_program or frames[i] > 0) }
-  }
 
-  remaining = List.filled_by(needs.size, i => {
-    if i >= first and (needs[i].is_program or frames[i] > 0) { needs[i] } else { sharing.nothing }
-  })
-
+  remaining = List.filled_by(needs.size, i => if i >= first { needs[i] } else { sharing.nothing })
   sharing.share(remaining, room)
 }
 

@@ -71,7 +71,7 @@ test "no optional item stays beside a program that's cut or left out for not bei
 test "an optional item is only waited for if the holding picture is up already" {
   requests: List<Request> = [optional(1, 10, ready: 5), program(2, 20, 20)]
   expect starts(Situation { now: 0, requests }) == [(0, :item(2)), (20, :holding)]
-  expect starts(Situation { now: 0, requests, is_holding: true })
+  expect starts(Situation { now: 0, requests, holding_from: 0 })
     == [(0, :holding), (5, :item(1)), (15, :item(2)), (35, :holding)]
 }
 

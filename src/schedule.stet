@@ -261,16 +261,24 @@ pub fn Schedule.replan(edit self, cues: Cues) {
   claim identical(@order, old @order) and @now() == old @now()
   claim @keeps_rules()
 
-  situation = Situation {
+  var situation = Situation {
     now: @now(),
     requests: [@airing_request()] + @requests(@order.upcoming, cues),
     pool: @pool(cues),
     playing: @playing_filler(),
     horizon: @horizon(),
-    is_holding: @plan.slots[0].source is :holding,
+    holding_from: if @plan.slots[0].source is :holding { @now() } else { end_of_time },
   }
 
   @plan = planner.plan(situation)
+
+  // An optional item that isn't ready may have been dropped to avoid a holding picture that has
+  // come up all the same.
+  holding_from = @plan.slots.first_where(slot => slot.source is :holding)?.start else end_of_time
+  if holding_from < min(situation.holding_from, @prepared_by()) {
+    situation.holding_from = holding_from
+    @plan = planner.plan(situation)
+  }
 
   proof trailers_carry_over(self, situation.requests)
   proof failures_carry_over(self, situation.requests)

@@ -107,7 +107,7 @@ fn add_optional_items(needs: [Need], spare: Frame) -> List<Frame> {
     invariant frames.sum() + left <= needs.sum(need => program_frames(need)) + spare
 
     need = needs[i]
-    if not need.is_program and (need.least <= left or need.must_air) {
+    if not need.is_program and (need.least <= min(left, need.room) or need.must_air) {
       frames[i] = min(need.want, left)
       left -= frames[i]
     }
