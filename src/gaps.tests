@@ -47,6 +47,11 @@ test "a prepared filler isn't followed by one that isn't ready" {
   expect pool.starts(0, 10) == [(0, :filler(1)), (3, :holding)]
 }
 
+test "if the prepared fillers run out, the others get the rest of the gap once they're ready" {
+  var pool = Pool { offers: [offer(1, 1, ready: 4), offer(2, 1)], prepared_by: 4 }
+  expect pool.starts(0, 5) == [(0, :filler(2)), (1, :holding), (4, :filler(1))]
+}
+
 // At a scale of 10,000, a gap can be on either side of the longest that's searched exactly.
 fn random_pool(edit rng: random.Rng, scale: Int) -> Pool {
   var pool = Pool { prepared_by: rng.below(8) * scale }
