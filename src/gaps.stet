@@ -41,15 +41,17 @@ pub fn Pool.fill(edit self, edit timeline: Timeline, deadline: Frame) {
   opened_with = @opened_with.take()
   var untried = @offers.filter(offer => some(offer.filler.media) != opened_with)
 
-  // The fillers that are still resting get what the others leave, once they've rested.
+  // The fillers that are still resting, or aren't ready when the others run out, get what's left.
   var start = timeline.end
   while start < deadline {
     invariant timeline.end <= min(start, deadline) and timeline.start == old timeline.start
+    decreases deadline - start
 
     @play(@best_lineup(untried, start, deadline), edit timeline, deadline)
-    untried.retain(offer => offer.ready > max(start, @prepared_by))
-    rested = untried.map(offer => offer.ready).min() else break
-    start = max(rested, timeline.end)
+    tried_until = max(start, min(@prepared_by, timeline.end))
+    untried.retain(offer => offer.ready > tried_until)
+    ready = untried.map(offer => offer.ready).min() else break
+    start = max(ready, timeline.end)
   }
 
   timeline.hold_until(deadline)
