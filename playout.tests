@@ -318,6 +318,14 @@ test "a gap of hours doesn't open with a filler that isn't ready" {
   expect channel.outline() == "1@59 f9@60 f8@560 hold@1560 2@250000 hold@250050"
 }
 
+test "a filler on air plays on until the item after it is ready" {
+  var channel = long_filler_on_air(100, [recorded(1, 500, fixed_start: 1000), recorded(2, 500)])
+  _ = channel.run_to(990)
+  _ = channel.fail_media(1)
+  _ = channel.set_fixed_start(1, none)
+  expect channel.outline() == "f7@990 2@1040 hold@1540"
+}
+
 test "a filler's rest outlasts a change of plan" {
   var channel = channel_with([recorded(1, 50, fixed_start: 100)])
   _ = channel.set_fillers([filler(7, 20)])
