@@ -128,3 +128,40 @@ fn check_random_programs(seed: u64) {
 test "programs get the best share that there is, whenever their sources are ready" {
   for seed in 0..5000 { check_random_programs(u64(seed)) }
 }
+
+fn check_random_wait(seed: u64) {
+  var rng = random.new(seed), requests = List<Request>()
+  for id in 0..1 + rng.below(3) {
+    (want, ready) = (1 + rng.below(8), rng.below(10))
+    least = 1 + rng.below(want)
+    is_program = rng.below(2) == 0
+    requests.push(
+      if is_program { program(id, want, least, ready) } else { optional(id, want, ready) }
+    )
+  }
+
+  length = 1 + rng.below(10)
+  filler = fillers.Filler { media: 7, length, shortest: 1 + rng.below(length) }
+  deadline = 1 + rng.below(25)
+  situation = Situation {
+    now: 0,
+    requests: requests + [fixed(9, deadline, 1)],
+    playing: Playing { filler, since: 0, planned_end: rng.below(length + 1) },
+  }
+
+  slots = plan(situation).slots
+  played = if slots[0].source is :filler(_) { slots[0].end } else { 0 }
+  next = slots.first_where(slot => slot.source is :item(_))?.start
+  expect played <= length and (next == played or next == deadline or played == length)
+
+  // Nor does that cost any program a frame.
+  for slot in plan(Situation { ..situation, playing: none }).slots {
+    if requests.any(request => request.source == slot.source and request.need.is_program) {
+      expect slots.any(each => each.source == slot.source and each.length() >= slot.length())
+    }
+  }
+}
+
+test "the filler on air covers as much as it can of the wait for an item" {
+  for seed in 0..5000 { check_random_wait(u64(seed)) }
+}
