@@ -13,7 +13,7 @@ pub fn Playing.wanted_end(self) -> Frame { max(@planned_end, @first_end()) }
 
 fn Playing.first_end(self) -> Frame { frames_after(@since, @filler.shortest) }
 
-fn Playing.last_end(self) -> Frame { frames_after(@since, @filler.length) }
+pub fn Playing.last_end(self) -> Frame { frames_after(@since, @filler.length) }
 
 pub data Pool {
   // The fillers to favor come first.

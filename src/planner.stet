@@ -136,7 +136,12 @@ fn play_on(
     taken += slot.length()
   }
 
-  end: Frame = playing.wanted_end().clamp(now, deadline - taken)
+  var end: Frame = playing.wanted_end().clamp(now, deadline - taken)
+
+  // If what follows isn't ready by then, the filler covers as much of the wait as it can.
+  follower = lay_out(block, end, deadline, holding_from: now).first_where(slot => slot.length() > 0)
+  if follower is some(slot) { end = max(end, min(slot.start, playing.last_end())) }
+
   is_gap = deadline < end_of_time
     and lay_out(block, end, deadline, holding_from).all(slot => slot.length() == 0)
 
