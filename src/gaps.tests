@@ -52,6 +52,11 @@ test "if the prepared fillers run out, the others get the rest of the gap once t
   expect pool.starts(0, 5) == [(0, :filler(2)), (1, :holding), (4, :filler(1))]
 }
 
+test "a short filler that's prepared leads into one that isn't" {
+  var pool = Pool { offers: [offer(1, 5, ready: 5), offer(2, 3)], prepared_by: 5 }
+  expect pool.starts(0, 12) == [(0, :holding), (2, :filler(2)), (5, :filler(1)), (10, :holding)]
+}
+
 // At a scale of 10,000, a gap can be on either side of the longest that's searched exactly.
 fn random_pool(edit rng: random.Rng, scale: Int) -> Pool {
   var pool = Pool { prepared_by: rng.below(8) * scale }
@@ -97,7 +102,7 @@ fn longest_run(offers: [Offer], now: Int, deadline: Int) -> Int {
   best
 }
 
-test "no run of fillers that starts as soon as it's ready would leave less holding picture" {
+test "no run of fillers would leave less holding picture, if it opens at once or just in time" {
   for seed in 0..3000 {
     var rng = random.new(u64(seed)), timeline = Timeline(0)
     var pool = random_pool(edit rng, 1)
@@ -107,6 +112,10 @@ test "no run of fillers that starts as soon as it's ready would leave less holdi
     pool.fill(edit timeline, deadline)
 
     filled = timeline.slots.filter(slot => slot.source is :filler(_)).sum(slot => slot.length())
-    for offer in offers { expect filled >= longest_run(offers, offer.ready, deadline) }
+    for offer in offers {
+      for start in [offer.ready, max(pool.prepared_by - offer.filler.length, 0)] {
+        expect filled >= longest_run(offers, start, deadline)
+      }
+    }
   }
 }
