@@ -140,9 +140,16 @@ fn Pool.best_lineup(self, offers: [Offer], start: Frame, deadline: Frame) -> Lin
   usable = offers.filter(offer => offer.ready <= free)
   var best = line_up(usable, free, deadline)
 
-  // A gap can open sooner with the fillers that are prepared already.
-  for from in Set.of(usable.map(offer => max(start, offer.ready))) {
-    if from >= free { continue }
+  // A gap can open sooner with a filler that's prepared already. That's as soon as it's ready, or
+  // for a short one, just in time to last until the others are.
+  var openings = Set<Frame>()
+  for offer in usable {
+    soonest = max(start, offer.ready)
+    openings.extend([soonest, max(soonest, free - offer.filler.length)])
+  }
+
+  for from in openings {
+    if not start <= from < free { continue }
 
     lineup = line_up(usable.sorted_by(offer => max(from, offer.ready)), from, deadline)
     if is_better(lineup, best) { best = lineup }

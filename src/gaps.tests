@@ -49,7 +49,10 @@ test "a prepared filler isn't followed by one that isn't ready" {
 
 test "if the prepared fillers run out, the others get the rest of the gap once they're ready" {
   var pool = Pool { offers: [offer(1, 1, ready: 4), offer(2, 1)], prepared_by: 4 }
-  expect pool.starts(0, 5) == [(0, :filler(2)), (1, :holding), (4, :filler(1))]
+  expect pool.starts(0, 5) == [(0, :holding), (3, :filler(2)), (4, :filler(1))]
+
+  pool = Pool { offers: [offer(1, 1, ready: 4), offer(2, 1), offer(3, 1)], prepared_by: 4 }
+  expect pool.starts(0, 5) == [(0, :filler(2)), (1, :filler(3)), (2, :holding), (4, :filler(1))]
 }
 
 test "a short filler that's prepared leads into one that isn't" {
