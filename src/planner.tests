@@ -75,6 +75,14 @@ test "an optional item is only waited for if the holding picture is up already" 
     == [(0, :holding), (5, :item(1)), (15, :item(2)), (35, :holding)]
 }
 
+// This runs out of time if the block is shared out again for each item that's dropped.
+test "a long run of optional items that aren't ready is dropped in one step" {
+  set_time_limit(20s)
+  trailers = List.filled_by(50_000, id => optional(id, 10, ready: 5))
+  expect starts(Situation { now: 0, requests: trailers + [program(-1, 20, 20)] })
+    == [(0, :item(-1)), (20, :holding)]
+}
+
 test "fillers come after a block's items, and not after the last one" {
   filler = fillers.Filler { media: 9, length: 500, shortest: 1 }
   pool = Pool { offers: [fillers.Offer { filler }] }
