@@ -260,7 +260,10 @@ fn fit(
       if may_wait and after_wait[i] > 0 {
         (frames, next) = (after_wait, request.ready)
       } else {
-        frames = share_again(needs, i + 1, deadline - next)
+        // If it can't be waited for, nor can the optional items after it that aren't ready either.
+        later = block[i + 1..]
+        skipped = later.find_where(each => may_wait or each.need.is_program or each.ready <= next)
+        frames = share_again(needs, i + 1 + (skipped else later.size), deadline - next)
       }
     }
 
@@ -274,7 +277,8 @@ fn fit(
 // Shares a new room among the items from `first` on.
 fn share_again(needs: [Need], first: Size, room: Frame) -> List<Frame> {
   proved require first <= needs.size
-  claim sharing.is_permitted(needs, result) and result[first..].sum() <= room
+  claim sharing.is_permitted(needs, result) and result.sum() <= room
+  claim every i in 0..first { result[i] == 0 }
 
   remaining = List.filled_by(needs.size, i => if i >= first { needs[i] } else { sharing.nothing })
   sharing.share(remaining, room)
