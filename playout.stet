@@ -46,6 +46,10 @@ pub type Channel { schedule: Schedule, cues: Cues }
 // Opens a channel that shows the holding picture from frame `now`. `started` has the programs that
 // began before then, so that their trailers are dropped.
 export fn Channel.new(settings: Settings, now: Int, started: [ItemId]) -> Channel fails Refusal {
+  claim if succeeds {
+    result.schedule.now() == now and every id in started { result.schedule.order.past.has(id) }
+  }
+
   if not 0 <= settings.preroll < settings.notice <= settings.horizon < end_of_time {
     fail :bad_settings
   }
@@ -79,6 +83,8 @@ export fn Channel.set_fillers(edit self, clips: [FillerClip]) -> List<Instructio
 // on regardless, and a switch may be for a frame that's past. Join that source in progress.
 export fn Channel.advance(edit self, now: Int) -> List<Instruction> fails Refusal {
   claim if fails { identical(self, old self) }
+  claim succeeds == (old @schedule.now() <= now < end_of_time)
+  claim if succeeds { @schedule.now() == now }
 
   // No fixed start moves, and none is passed over before its frame has aired.
   claim if succeeds { @schedule.order.has_moved_on_until(now, old @schedule.order) }
@@ -99,6 +105,13 @@ export fn Channel.end_live(edit self, id: ItemId, end: Int) -> List<Instruction>
   claim @schedule.order.has_only_new_length(id, old @schedule.order)
   claim identical(@schedule.failed, old @schedule.failed)
 
+  // A waiting program loses its place only to an end that has already come.
+  claim if succeeds {
+    every entry in @schedule.order.upcoming {
+      if entry.id == id { entry.length == 0 and end <= @schedule.now() }
+    }
+  }
+
   @schedule.end_live(id, check_frame(end))
   rework(edit @schedule, edit @cues)
 }
@@ -110,6 +123,11 @@ export fn Channel.expect_live(edit self, id: ItemId, length: Int) -> List<Instru
   claim if fails { identical(self, old self) }
   claim @schedule.order.has_only_new_length(id, old @schedule.order)
   claim identical(@schedule.failed, old @schedule.failed)
+  claim if succeeds {
+    every entry in @schedule.order.upcoming {
+      if entry.id == id { entry.length == length }
+    }
+  }
 
   @schedule.expect_live(id, Length.of(length) else fail :bad_length(id))
   rework(edit @schedule, edit @cues)
