@@ -60,6 +60,19 @@ test "a short filler that's prepared leads into one that isn't" {
   expect pool.starts(0, 12) == [(0, :holding), (2, :filler(2)), (5, :filler(1)), (10, :holding)]
 }
 
+test "the filler on air ends where one that's still resting makes an exact fit" {
+  playing = Playing {
+    filler: Filler { media: 9, length: 22, shortest: 3 },
+    since: 316,
+    planned_end: 333,
+  }
+
+  var pool = Pool { offers: [offer(11, 19, ready: 323)], prepared_by: 322 }
+  var timeline = Timeline(317)
+  pool.open_gap(playing, edit timeline, 356)
+  expect pool.starts(timeline.end, 356) == [(337, :filler(11))]
+}
+
 // At a scale of 10,000, a gap can be on either side of the longest that's searched exactly.
 fn random_pool(edit rng: random.Rng, scale: Int) -> Pool {
   var pool = Pool { prepared_by: rng.below(8) * scale }
