@@ -122,16 +122,30 @@ test "no run of fillers would leave less holding picture, if it opens at once or
   for seed in 0..3000 {
     var rng = random.new(u64(seed)), timeline = Timeline(0)
     var pool = random_pool(edit rng, 1)
-    pool.offers.retain(offer => offer.ready <= pool.prepared_by)
     offers = copy pool.offers
     deadline = rng.below(16)
     pool.fill(edit timeline, deadline)
 
     filled = timeline.slots.filter(slot => slot.source is :filler(_)).sum(slot => slot.length())
-    for offer in offers {
+    for offer in offers.filter(offer => offer.ready <= pool.prepared_by) {
       for start in [offer.ready, max(pool.prepared_by - offer.filler.length, 0)] {
         expect filled >= longest_run(offers, start, deadline)
       }
     }
+  }
+}
+
+test "the filler on air isn't shortened in a gap that has any holding picture" {
+  for seed in 0..3000 {
+    var rng = random.new(u64(seed)), timeline = Timeline(0)
+    var pool = random_pool(edit rng, 1)
+    length = 1 + rng.below(20)
+    filler = Filler { media: 9, length, shortest: 1 + rng.below(length) }
+    (planned_end, deadline) = (min(pool.prepared_by + rng.below(20), length), rng.below(40))
+    pool.open_gap(Playing { filler, since: 0, planned_end }, edit timeline, deadline)
+    end = timeline.end
+    pool.fill(edit timeline, deadline)
+
+    expect end == length or timeline.slots.all(slot => slot.source is not :holding)
   }
 }
