@@ -28,7 +28,7 @@
 - A trailer is also dropped once its program has missed its turn, or is live and has ended before its turn. If it's on air then, it's cut off. Until then it airs, even if that program's media has failed.
 - The holding picture covers the wait for a program that isn't ready. An optional item that isn't ready is dropped, unless the holding picture would be up by its turn anyway.
 - These are kept prepared besides the sources that are due: the next item and the next program in the plan, the item and the program that would follow a sudden end, and the shortest filler. That's five at most, and one more for each program after a sudden end that would be over within the preroll.
-- Fillers come last before a fixed start, and those that aired longest ago are favored. One isn't planned again within the notice of its end. If it's still resting when a gap opens, it gets only what the others leave.
+- Fillers come last before a fixed start, and those that aired longest ago are favored. One isn't planned again within the notice of its end. If it's still resting when a gap opens, it comes after the others, and the gap isn't held open for it.
 - A filler that's on air keeps its planned end, unless another length that it permits leaves less holding picture. It keeps the lengths that it began with, even if the fillers are replaced.
 - In a gap of more than 216,000 frames, fillers are taken as they come until that much is left, and only the rest is searched for an exact fit.
 - When the running order runs out, the channel shows the holding picture and no fillers.

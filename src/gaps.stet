@@ -41,17 +41,15 @@ pub fn Pool.fill(edit self, edit timeline: Timeline, deadline: Frame) {
   opened_with = @opened_with.take()
   var untried = @offers.filter(offer => some(offer.filler.media) != opened_with)
 
-  // The fillers that are still resting, or aren't ready when the others run out, get what's left.
+  // The fillers that aren't ready when the others run out get what's left, once they are.
   var start = timeline.end
   while start < deadline {
     invariant timeline.end <= min(start, deadline) and timeline.start == old timeline.start
     decreases deadline - start
 
     @play(@best_lineup(untried, start, deadline), edit timeline, deadline)
-    tried_until = max(start, min(@prepared_by, timeline.end))
-    untried.retain(offer => offer.ready > tried_until)
-    ready = untried.map(offer => offer.ready).min() else break
-    start = max(ready, timeline.end)
+    untried.retain(offer => offer.ready > timeline.end)
+    start = untried.map(offer => offer.ready).min() else break
   }
 
   timeline.hold_until(deadline)
@@ -100,16 +98,14 @@ fn Pool.fitting_end(self, playing: Playing, others: [Offer], now: Frame, deadlin
   if first_end >= last_end { return last_end }
 
   remainder = Filler { ..playing.filler, length: last_end - now, shortest: first_end - now }
-  followers = others.filter(offer => offer.ready <= first_end)
-  order =
-    [Offer { filler: remainder }] + followers.map(offer => Offer { ..offer, ready: first_end })
+  order = [Offer { filler: remainder }] + in_turn(others, first_end)
   frames_after(now, fillers.choose(order, deadline - now, start: now)[0])
 }
 
 fn Pool.play(edit self, lineup: Lineup, edit timeline: Timeline, deadline: Frame) {
   proved require fits(lineup, timeline.end, deadline)
   claim timeline.start == old timeline.start and timeline.end <= deadline
-  claim adds_no_item(old timeline.slots, timeline.slots)
+  claim adds_no_item(old timeline.slots, timeline.slots) and timeline.end >= lineup.start
 
   timeline.hold_until(lineup.start)
   for i, frames in lineup.frames {
@@ -137,13 +133,12 @@ fn Pool.best_lineup(self, offers: [Offer], start: Frame, deadline: Frame) -> Lin
 
   // From this frame on, the choice is free.
   free = min(max(start, @prepared_by), deadline)
-  usable = offers.filter(offer => offer.ready <= free)
-  var best = line_up(usable, free, deadline)
+  var best = line_up(offers, free, deadline)
 
   // A gap can open sooner with a filler that's prepared already. That's as soon as it's ready, or
   // for a short one, just in time to last until the others are.
   var openings = Set<Frame>()
-  for offer in usable {
+  for offer in offers.filter(offer => offer.ready < free and start < free) {
     soonest = max(start, offer.ready)
     openings.extend([soonest, max(soonest, free - offer.filler.length)])
   }
@@ -151,7 +146,7 @@ fn Pool.best_lineup(self, offers: [Offer], start: Frame, deadline: Frame) -> Lin
   for from in openings {
     if not start <= from < free { continue }
 
-    lineup = line_up(usable.sorted_by(offer => max(from, offer.ready)), from, deadline)
+    lineup = line_up(offers, from, deadline)
     if is_better(lineup, best) { best = lineup }
   }
 
@@ -162,8 +157,17 @@ fn line_up(offers: [Offer], start: Frame, deadline: Frame) -> Lineup {
   proved require start <= deadline
   claim fits(result, start, deadline) and result.start == start
 
-  frames = fillers.choose(offers, deadline - start, start)
-  Lineup { start, fillers: offers.map(offer => offer.filler), total: frames.sum(), frames }
+  order = in_turn(offers, start)
+  frames = fillers.choose(order, deadline - start, start)
+  Lineup { start, fillers: order.map(offer => offer.filler), total: frames.sum(), frames }
+}
+
+// Returns the fillers in the order that they could go on air from `start`. Those that are ready by
+// then keep their order.
+fn in_turn(offers: [Offer], start: Frame) -> List<Offer> {
+  var order = offers.map(offer => Offer { ..offer, ready: max(offer.ready, start) })
+  order.sort_by_int(offer => offer.ready)
+  order
 }
 
 // The one with less holding picture is better, or else the one that begins sooner.
