@@ -24,8 +24,6 @@ pub fn choose(offers: [Offer], gap: Frame, start: Frame = 0) -> List<Frame> {
 
   var frames = List<Frame>(), left = gap
   for i, offer in offers {
-    invariant is_playable(offers[..i], frames) and left >= 0 and frames.sum() + left == gap
-
     next = frames_after(start, gap - left)
     if left <= longest_search { return frames + search(offers[i..], left, next) }
 

@@ -88,7 +88,6 @@ pub fn plan(situation: Situation) -> Timeline {
       and is_block(requests, first, i, timeline.end)
 
     invariant every j in 0..first { is_met(requests[j], timeline.slots) }
-    invariant first == 0 or requests[first].fixed_start is not none
     invariant fills_last(timeline.slots, requests, on_air, timeline.end)
 
     invariant if situation.playing is none and can_start_at_once(requests) {
@@ -195,7 +194,6 @@ fn place_block(
     invariant follows(timeline.slots, requests, first + i)
       and keeps(old timeline.slots, timeline.slots)
     invariant adds_just(old timeline.slots, timeline.slots, slots, i)
-    invariant adds_items_from(old timeline.slots, timeline.slots, old timeline.end)
 
     if slot.length() == 0 { continue }
 

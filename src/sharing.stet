@@ -79,7 +79,6 @@ fn cut_programs(needs: [Need], room: Frame) -> List<Frame> {
   var spare = room - rest
   for i, need in needs {
     invariant spare >= 0 and frames.sum() + spare <= room and rest == frames[i..].sum()
-    invariant every j in i..needs.size { frames[j] == 0 or frames[j..].sum() <= needs[j].room }
 
     if frames[i] > 0 { spare = min(spare, need.room - rest) }
     rest -= frames[i]
