@@ -459,3 +459,37 @@ test "the operator can see what will be lost, and why" {
   _ = channel.expect_live(1, 500)
   expect channel.losses()[0] == Loss { id: 1, frames: 440, reason: :no_time }
 }
+
+const broadcast_settings = Settings { preroll: 50, notice: 125, horizon: 90_000 }
+
+// Skiing that never ends, the news at 10,000, a magazine and a film. The news's media fails at
+// `failure`, and it's then frame `now`.
+fn news_blip(failure: Int, now: Int, news: Item = live(2, 45_000, fixed_start: 10_000)) -> Channel {
+  var channel = Channel(broadcast_settings, 0, [])
+  _ = channel.append([
+    live(1, 5000, fixed_start: 100),
+    news,
+    recorded(3, 6000),
+    recorded(4, 9000, fixed_start: 62_000),
+  ])
+  _ = channel.run_to(failure)
+  _ = channel.fail_media(2)
+  _ = channel.run_to(now)
+  channel
+}
+
+test "the news joins late if its feed comes back within the preroll" {
+  var channel = news_blip(failure: 9970, now: 9980)
+  expect channel.restore_media(2) == [
+    :cancel(Switch { at: 10_000, source: :item(3) }),
+    :release(:item(3)),
+    :prepare(:item(2)),
+    switch_to(10_000, :holding),
+    switch_to(10_030, :item(2)),
+  ]
+  expect channel.outline() == "1@9980 hold@10000 2@10030 3@55000 hold@61000 4@62000 hold@71000"
+
+  // It's among the losses before its start, during the wait and on air.
+  expect channel.run_to(each(9980, 10_010, 10_030, 20_000)).all(given => given is :prepare(_))
+  expect channel.losses().last() == Loss { id: 2, frames: 44_970, reason: :failed_media }
+}
