@@ -147,12 +147,10 @@ export fn Channel.fail_media(edit self, media: MediaId) -> List<Instruction> {
 
 // Reports that failed media works again, for the items whose turn is still to come.
 export fn Channel.restore_media(edit self, media: MediaId) -> List<Instruction> fails Refusal {
-  claim if fails { identical(self, old self) }
+  claim succeeds
   claim identical(@schedule.order, old @schedule.order)
-  claim if succeeds {
-    every each: MediaId {
-      @schedule.failed.has(each) == (each != media and (old @schedule.failed).has(each))
-    }
+  claim every each: MediaId {
+    @schedule.failed.has(each) == (each != media and (old @schedule.failed).has(each))
   }
 
   @schedule.restore_media(media)
