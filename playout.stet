@@ -62,7 +62,7 @@ export fn Channel.new(settings: Settings, now: Int, started: [ItemId]) -> Channe
 export fn Channel.append(edit self, items: [Item]) -> List<Instruction> fails Refusal {
   claim if fails { identical(self, old self) }
   claim if succeeds { @schedule.order.has_appended(items, old @schedule.order) }
-  claim identical(@schedule.failed, old @schedule.failed)
+  claim identical(@schedule.faults, old @schedule.faults)
 
   @schedule.append(items.map(item => Entry.of(item)))
   rework(edit @schedule, edit @cues)
@@ -73,7 +73,7 @@ export fn Channel.append(edit self, items: [Item]) -> List<Instruction> fails Re
 export fn Channel.set_fillers(edit self, clips: [FillerClip]) -> List<Instruction> fails Refusal {
   claim if fails { identical(self, old self) }
   claim identical(@schedule.order, old @schedule.order)
-  claim identical(@schedule.failed, old @schedule.failed)
+  claim identical(@schedule.faults, old @schedule.faults)
 
   @schedule.set_fillers(Rotation.of(clips))
   rework(edit @schedule, edit @cues)
@@ -88,7 +88,7 @@ export fn Channel.advance(edit self, now: Int) -> List<Instruction> fails Refusa
 
   // No fixed start moves, and none is passed over before its frame has aired.
   claim if succeeds { @schedule.order.has_moved_on_until(now, old @schedule.order) }
-  claim identical(@schedule.failed, old @schedule.failed)
+  claim identical(@schedule.faults, old @schedule.faults)
 
   target = check_frame(now)
   if target < @schedule.now() { fail :clock_went_back }
@@ -103,7 +103,7 @@ export fn Channel.advance(edit self, now: Int) -> List<Instruction> fails Refusa
 export fn Channel.end_live(edit self, id: ItemId, end: Int) -> List<Instruction> fails Refusal {
   claim if fails { identical(self, old self) }
   claim @schedule.order.has_only_new_length(id, old @schedule.order)
-  claim identical(@schedule.failed, old @schedule.failed)
+  claim identical(@schedule.faults, old @schedule.faults)
 
   // A waiting program loses its place only to an end that has already come.
   claim if succeeds {
@@ -122,7 +122,7 @@ export fn Channel.expect_live(edit self, id: ItemId, length: Int) -> List<Instru
     fails Refusal {
   claim if fails { identical(self, old self) }
   claim @schedule.order.has_only_new_length(id, old @schedule.order)
-  claim identical(@schedule.failed, old @schedule.failed)
+  claim identical(@schedule.faults, old @schedule.faults)
   claim if succeeds {
     every entry in @schedule.order.upcoming {
       if entry.id == id { entry.length == length }
@@ -138,7 +138,7 @@ export fn Channel.expect_live(edit self, id: ItemId, length: Int) -> List<Instru
 export fn Channel.fail_media(edit self, media: MediaId) -> List<Instruction> {
   claim identical(@schedule.order, old @schedule.order)
   claim every each: MediaId {
-    @schedule.failed.has(each) == (each == media or (old @schedule.failed).has(each))
+    @schedule.faults.has_failed(each) == (each == media or (old @schedule.faults).has_failed(each))
   }
 
   @schedule.fail_media(media)
@@ -150,7 +150,7 @@ export fn Channel.restore_media(edit self, media: MediaId) -> List<Instruction> 
   claim succeeds
   claim identical(@schedule.order, old @schedule.order)
   claim every each: MediaId {
-    @schedule.failed.has(each) == (each != media and (old @schedule.failed).has(each))
+    @schedule.faults.has_failed(each) == (each != media and (old @schedule.faults).has_failed(each))
   }
 
   @schedule.restore_media(media)
@@ -166,7 +166,7 @@ export fn Channel.set_fixed_start(edit self, id: ItemId, start: Int?) -> List<In
     @schedule.order.has_only_new_start(id, start, old @schedule.order)
   }
 
-  claim identical(@schedule.failed, old @schedule.failed)
+  claim identical(@schedule.faults, old @schedule.faults)
 
   @schedule.set_fixed_start(id, if start is some(frame) { check_frame(frame) } else { none })
   rework(edit @schedule, edit @cues)

@@ -15,7 +15,7 @@ spec fn Schedule.is_airing_request(self, request: Request) -> Bool {
     and request.fixed_start is none
     and if @airing is some(airing)
         and airing.entry is some(entry)
-        and not @failed.has(entry.media)
+        and not @faults.has_failed(entry.media)
         and (if entry.promotes is some(program) { rules.is_still_to_come(@order, program) }) {
           request.need.is_program == entry.is_program
             and request.need.want >= airing.since + entry.length - @plan.start
@@ -56,6 +56,6 @@ proof fn programs_carry_over(schedule: Schedule, requests: [Request]) {
     order.starts_from(schedule.order.upcoming, schedule.plan.slots[0].end)
   }
 
-  claim rules.puts_programs_first(schedule.plan.slots, schedule.order, schedule.failed)
+  claim rules.puts_programs_first(schedule.plan.slots, schedule.order, schedule.faults)
   claim schedule.puts_programs_first_on_air()
 }

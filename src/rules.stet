@@ -1,13 +1,16 @@
 // The rules that the plan has to keep, and why the passing of time doesn't break them.
 
+import ./faults { Faults }
 import ./items { Entry }
 import ./order { Order }
-import ./timeline { ItemId, MediaId, Slot, Source }
+import ./timeline { ItemId, Slot, Source }
 
 // Every program with a fixed start goes on air at that very frame, unless it can't air at all.
-pub spec fn meets_fixed_starts(slots: [Slot], order: Order, failed: Set<MediaId>) -> Bool {
+pub spec fn meets_fixed_starts(slots: [Slot], order: Order, faults: Faults) -> Bool {
   every entry in order.upcoming {
-    if entry.fixed_start is some(start) and entry.length > 0 and not failed.has(entry.media) {
+    if entry.fixed_start is some(start)
+        and entry.length > 0
+        and not faults.has_failed(entry.media) {
       any slot in slots { slot.start == start and slot.source == :item(entry.id) }
     }
   }
@@ -42,18 +45,18 @@ pub spec fn is_still_to_come(order: Order, program: ItemId) -> Bool {
 }
 
 // No waiting item is planned while its media has failed.
-pub spec fn plans_no_failed_item(slots: [Slot], order: Order, failed: Set<MediaId>) -> Bool {
+pub spec fn plans_no_failed_item(slots: [Slot], order: Order, faults: Faults) -> Bool {
   every entry in order.upcoming {
     every slot in slots {
-      slot.source != :item(entry.id) or not failed.has(entry.media)
+      slot.source != :item(entry.id) or not faults.has_failed(entry.media)
     }
   }
 }
 
 // Wherever a waiting optional item is planned, the waiting programs in its block are planned whole.
-pub spec fn puts_programs_first(slots: [Slot], order: Order, failed: Set<MediaId>) -> Bool {
+pub spec fn puts_programs_first(slots: [Slot], order: Order, faults: Faults) -> Bool {
   every j in 0..order.upcoming.size {
-    if is_planned_optional(slots, order.upcoming[j]) { has_whole_block(slots, order, failed, j) }
+    if is_planned_optional(slots, order.upcoming[j]) { has_whole_block(slots, order, faults, j) }
   }
 }
 
@@ -63,10 +66,10 @@ pub spec fn is_planned_optional(slots: [Slot], entry: Entry) -> Bool {
 
 // Each program that can air is planned whole, unless a fixed start comes between it and the jth
 // item. The item on air counts as number -1.
-pub spec fn has_whole_block(slots: [Slot], order: Order, failed: Set<MediaId>, j: Int) -> Bool {
+pub spec fn has_whole_block(slots: [Slot], order: Order, faults: Faults, j: Int) -> Bool {
   every k, entry in order.upcoming {
     not entry.is_program
-      or failed.has(entry.media)
+      or faults.has_failed(entry.media)
       or are_apart(order, j, k)
       or timeline.gives(slots, :item(entry.id), entry.length)
   }
@@ -162,38 +165,33 @@ pub proof fn order_survives_airing(before: [Slot], after: [Slot], kept: Order, f
   claim keeps_order(after, kept) and fills_last(after, kept, before[0].source)
 }
 
-pub proof fn survive_passing(slots: [Slot], before: Order, after: Order, failed: Set<MediaId>) {
+pub proof fn survive_passing(slots: [Slot], before: Order, after: Order, faults: Faults) {
   require after.has_moved_on_from(before)
-  require meets_fixed_starts(slots, before, failed) and airs_no_stale_trailer(slots, before)
-  claim meets_fixed_starts(slots, after, failed) and airs_no_stale_trailer(slots, after)
+  require meets_fixed_starts(slots, before, faults) and airs_no_stale_trailer(slots, before)
+  claim meets_fixed_starts(slots, after, faults) and airs_no_stale_trailer(slots, after)
 }
 
 pub proof fn survive_airing(
   before: [Slot],
   after: [Slot],
   kept: Order,
-  failed: Set<MediaId>,
+  faults: Faults,
   frame: Int,
 ) {
   require timeline.is_rest_of(after, before, frame) and order.starts_from(kept.upcoming, frame)
-  require meets_fixed_starts(before, kept, failed) and airs_no_stale_trailer(before, kept)
-  claim meets_fixed_starts(after, kept, failed) and airs_no_stale_trailer(after, kept)
+  require meets_fixed_starts(before, kept, faults) and airs_no_stale_trailer(before, kept)
+  claim meets_fixed_starts(after, kept, faults) and airs_no_stale_trailer(after, kept)
 }
 
-pub proof fn programs_survive_passing(
-  slots: [Slot],
-  before: Order,
-  after: Order,
-  failed: Set<MediaId>,
-) {
+pub proof fn programs_survive_passing(slots: [Slot], before: Order, after: Order, faults: Faults) {
   require after.has_moved_on_from(before)
-  require puts_programs_first(slots, before, failed) and plans_no_failed_item(slots, before, failed)
-  claim puts_programs_first(slots, after, failed) and plans_no_failed_item(slots, after, failed)
+  require puts_programs_first(slots, before, faults) and plans_no_failed_item(slots, before, faults)
+  claim puts_programs_first(slots, after, faults) and plans_no_failed_item(slots, after, faults)
 
   // The last item to be passed is the one that's now on air.
   spec last = before.upcoming.size - after.upcoming.size - 1
-  claim if has_whole_block(slots, before, failed, last) {
-    has_whole_block(slots, after, failed, -1)
+  claim if has_whole_block(slots, before, faults, last) {
+    has_whole_block(slots, after, faults, -1)
   }
 
   claim every k in 0..after.upcoming.size {
@@ -205,12 +203,12 @@ pub proof fn programs_survive_airing(
   before: [Slot],
   after: [Slot],
   kept: Order,
-  failed: Set<MediaId>,
+  faults: Faults,
   frame: Int,
 ) {
   require timeline.is_rest_of(after, before, frame)
   require if before[0].source is :item(id) { kept.past.has(id) }
-  require puts_programs_first(before, kept, failed) and plans_no_failed_item(before, kept, failed)
-  claim puts_programs_first(after, kept, failed) and plans_no_failed_item(after, kept, failed)
-  claim if has_whole_block(before, kept, failed, -1) { has_whole_block(after, kept, failed, -1) }
+  require puts_programs_first(before, kept, faults) and plans_no_failed_item(before, kept, faults)
+  claim puts_programs_first(after, kept, faults) and plans_no_failed_item(after, kept, faults)
+  claim if has_whole_block(before, kept, faults, -1) { has_whole_block(after, kept, faults, -1) }
 }

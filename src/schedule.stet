@@ -5,6 +5,7 @@ must only panic explicitly
 part replanning
 
 import ./cues { Cues, Switch }
+import ./faults { Faults }
 import ./fillers { Filler, Offer }
 import ./gaps { Playing, Pool }
 import ./items { Ending, Entry }
@@ -34,7 +35,7 @@ pub type Schedule {
   pub readonly order: Order,
   pub readonly plan: Timeline,
   rotation: Rotation,
-  pub readonly failed: Set<MediaId> = Set(),
+  pub readonly faults: Faults = Faults(),
   airing: Airing? = none,
 
   // The fillers that have just left the air, and the frame from which each may be played again.
@@ -90,12 +91,12 @@ pub fn Schedule.set_fixed_start(edit self, id: ItemId, start: Frame?) fails Refu
 
 pub fn Schedule.set_fillers(edit self, take rotation: Rotation) { @rotation = rotation }
 
-pub fn Schedule.fail_media(edit self, media: MediaId) { @failed.add(media) }
+pub fn Schedule.fail_media(edit self, media: MediaId) { @faults.add(media) }
 
 pub fn Schedule.restore_media(edit self, media: MediaId) fails Refusal {
   claim if fails { identical(self, old self) }
 
-  if not @failed.has(media) { return }
+  if not @faults.has_failed(media) { return }
 
   // A fixed start never waits, so it would switch to a source that isn't ready.
   for entry in @order.upcoming {
@@ -103,7 +104,7 @@ pub fn Schedule.restore_media(edit self, media: MediaId) fails Refusal {
     if is_due and entry.media == media and entry.length > 0 { fail :too_soon(entry.id) }
   }
 
-  _ = @failed.swap_remove(media)
+  @faults.restore(media)
 }
 
 // Takes the length that a live program is now expected to have.
@@ -197,13 +198,13 @@ fn Schedule.air_until(edit self, frame: Frame) {
   claim @keeps_rules()
 
   @order.pass_fixed_starts(frame)
-  proof rules.survive_passing(@plan.slots, old @order, @order, @failed)
-  proof rules.programs_survive_passing(@plan.slots, old @order, @order, @failed)
+  proof rules.survive_passing(@plan.slots, old @order, @order, @faults)
+  proof rules.programs_survive_passing(@plan.slots, old @order, @order, @faults)
   proof rules.order_survives_passing(@plan.slots, old @order, @order, @airing?.source)
   @plan.skip_to(frame)
-  proof rules.programs_survive_airing(old @plan.slots, @plan.slots, @order, @failed, frame)
+  proof rules.programs_survive_airing(old @plan.slots, @plan.slots, @order, @faults, frame)
   proof rules.order_survives_airing(old @plan.slots, @plan.slots, @order, frame)
-  proof rules.survive_airing(old @plan.slots, @plan.slots, @order, @failed, frame)
+  proof rules.survive_airing(old @plan.slots, @plan.slots, @order, @faults, frame)
 }
 
 // If the live program on air is due to end within the notice of `target`, and no end has been
@@ -251,8 +252,8 @@ fn Schedule.begin(edit self) {
     }
   }
 
-  proof rules.survive_passing(@plan.slots, old @order, @order, @failed)
-  proof rules.programs_survive_passing(@plan.slots, old @order, @order, @failed)
+  proof rules.survive_passing(@plan.slots, old @order, @order, @faults)
+  proof rules.programs_survive_passing(@plan.slots, old @order, @order, @faults)
   proof rules.order_survives_passing(@plan.slots, old @order, @order, @airing?.source)
   @airing = airing
 }
@@ -292,7 +293,7 @@ fn Schedule.airing_request(self) -> Request {
 
   airing = @airing else return Request { source: :holding, need: sharing.nothing }
   entry = airing.entry else return Request { source: airing.source, need: sharing.nothing }
-  need = if @failed.has(entry.media) or @is_stale_on_air(entry) {
+  need = if @faults.has_failed(entry.media) or @is_stale_on_air(entry) {
     sharing.nothing
   } else {
     entry.need(@now() - airing.since, @timing.notice)
@@ -315,7 +316,7 @@ fn Schedule.rested_by(self, media: MediaId) -> Frame { @resting.get(media) else 
 fn Schedule.playing_filler(self) -> Playing? {
   airing = try @airing
   filler = try airing.filler
-  if @failed.has(filler.media) { return none }
+  if @faults.has_failed(filler.media) { return none }
   Playing { filler, since: airing.since, planned_end: @airing_until() }
 }
 
@@ -329,7 +330,7 @@ fn Schedule.pool(self, cues: Cues) -> Pool {
 }
 
 fn Schedule.working_fillers(self) -> List<Filler> {
-  @rotation.fillers.filter(filler => not @failed.has(filler.media))
+  @rotation.fillers.filter(filler => not @faults.has_failed(filler.media))
 }
 
 fn Schedule.is_airing(self, source: Source) -> Bool {
@@ -360,7 +361,7 @@ fn Schedule.requests(self, entries: [Entry], cues: Cues) -> List<Request> {
       entry.promotes is some(id) and (ended.has(id) or @order.past.has(id) or ahead.has(id))
     requests.push(Request {
       source: :item(entry.id),
-      need: if is_stale or @failed.has(entry.media) {
+      need: if is_stale or @faults.has_failed(entry.media) {
         sharing.nothing
       } else {
         entry.need(0, @timing.notice)
@@ -481,7 +482,7 @@ pub fn Schedule.losses(self, cues: Cues) -> List<Loss> {
 }
 
 fn Schedule.reason_for_loss(self, entry: Entry, is_stale: Bool) -> Reason {
-  if @failed.has(entry.media) {
+  if @faults.has_failed(entry.media) {
     :failed_media
   } else if is_stale {
     :stale_trailer
@@ -499,14 +500,14 @@ pub spec fn Schedule.keeps_rules(self) -> Bool {
 }
 
 pub spec fn Schedule.plans_no_failed_item(self) -> Bool {
-  rules.plans_no_failed_item(@plan.slots, @order, @failed)
+  rules.plans_no_failed_item(@plan.slots, @order, @faults)
     and if @airing?.entry is some(entry) and @plan.slots[0].source == :item(entry.id) {
-      not @failed.has(entry.media)
+      not @faults.has_failed(entry.media)
     }
 }
 
 pub spec fn Schedule.puts_programs_first(self) -> Bool {
-  rules.puts_programs_first(@plan.slots, @order, @failed) and @puts_programs_first_on_air()
+  rules.puts_programs_first(@plan.slots, @order, @faults) and @puts_programs_first_on_air()
 }
 
 // An optional item doesn't stay on air while a program in its block is cut, and a program isn't cut
@@ -520,12 +521,12 @@ spec fn Schedule.puts_programs_first_on_air(self) -> Bool {
   order.starts_from(@order.upcoming, end)
     and if entry.is_program {
       end >= airing.since + entry.length
-        or @failed.has(entry.media)
+        or @faults.has_failed(entry.media)
         or every k, waiting in @order.upcoming {
           rules.are_apart(@order, -1, k) or not rules.is_planned_optional(@plan.slots, waiting)
         }
     } else {
-      not stays or rules.has_whole_block(@plan.slots, @order, @failed, -1)
+      not stays or rules.has_whole_block(@plan.slots, @order, @faults, -1)
     }
 }
 
@@ -543,7 +544,7 @@ spec fn Schedule.has_passed_in_turn(self, earlier: Schedule, frame: Int) -> Bool
 }
 
 pub spec fn Schedule.meets_fixed_starts(self) -> Bool {
-  rules.meets_fixed_starts(@plan.slots, @order, @failed)
+  rules.meets_fixed_starts(@plan.slots, @order, @faults)
 }
 
 pub spec fn Schedule.airs_no_stale_trailer(self) -> Bool {
@@ -563,10 +564,10 @@ spec fn Schedule.is_request_for(self, request: Request, entries: [Entry], j: Int
   request.source == :item(entry.id)
     and request.fixed_start == entry.fixed_start
     and (request.need == sharing.nothing or request.need == entry.need(0, @timing.notice))
-    and (if entry.promotes is none and not @failed.has(entry.media) {
+    and (if entry.promotes is none and not @faults.has_failed(entry.media) {
       request.need == entry.need(0, @timing.notice)
     })
-    and (if @failed.has(entry.media) { request.need.want == 0 })
+    and (if @faults.has_failed(entry.media) { request.need.want == 0 })
     and if entry.promotes is some(program) and request.need.want > 0 {
       rules.is_still_to_come(@order, program) and every i in 0..j + 1 { entries[i].id != program }
     }
