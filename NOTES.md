@@ -1,7 +1,6 @@
 # Notes
 
 ## Open questions about the spec
-- **May the news join late if its feed comes back at the last moment?** It doesn't. `restore_media` is refused within the preroll of a fixed start that needs that media, so the whole program is skipped. The alternative is to hold until it's ready and join it in progress.
 - **May optional items use time that a left-out program can't?** No, since they go before any program is cut, so that time gets fillers or the holding picture. Once the program has missed its turn they may, but only a later report brings them back. The alternative is to air them whenever they cost no program a frame.
 - **Should a trailer behind a very short ident be kept prepared?** It isn't, since that takes another player. So if a live program ends suddenly and the next item is shorter than the preroll, the trailers after it are lost to a program or a filler, though there's time. `losses` gives that as `no_time`.
 - **What gives way when no permitted cut is enough?** The fixed start wins. A program that's on air, has a fixed start of its own, or is live with no `shortest`, is cut there. Any other program is left out whole, even if it's one frame too long, since it can then be shown another day.
@@ -16,15 +15,18 @@
 
 ## Rules that must always hold
 1. Every frame has exactly one source, and it's the holding picture only when nothing else fits or is ready.
-2. The news starts on time: a fixed start is met to the frame, and only an operator moves it.
+2. The news starts on time: a program that's still to come meets its fixed start to the frame whenever its media has worked for the whole preroll before it, and only an operator moves that start.
 3. No program is cut or left out while an optional item takes up time that it needs.
 4. Viewers never see a trailer for a program that has already started or ended.
 5. We never switch to a source whose media has failed, and while the daemon calls on time, never to one that hasn't had time to get ready.
 6. A call that's refused changes nothing.
+7. A program that joins late is never switched to before it's ready, and delays nothing after it.
 
 ## Other rules
 - An item without a fixed start follows the one before it at once, so it can start early, even if it's live.
 - Only a program can have a fixed start. Fixed starts have to be in order, and at least the preroll away when they're given.
+- A late program is skipped if the plan would end it by the time that it's ready, even by shortening it for other programs, or by an end that's reported during its wait. A live one doesn't end at its expected length, so that alone never skips it. Until its fixed start has aired, a skipped one comes back if a report makes time for it, and takes a new preroll.
+- A late program counts as started during its wait. So its start can't be moved, an end that's still to come can be reported, and if its media fails again it's over.
 - A live program with no reported end is planned to last for more than the notice from now. So the plan shows an overrun that long before it begins, and an end that's reported on time undoes it.
 - Among optional items of one priority, the later goes first. A short one may stay where a longer one of higher priority can't fit. One that's on air goes last, and is cut off only as far as it must be to keep the programs whole, or at once if they can't be.
 - Optional items don't take the place of a program that's left out, for as long as it might come back. Fillers do.

@@ -145,7 +145,9 @@ export fn Channel.fail_media(edit self, media: MediaId) -> List<Instruction> {
   rework(edit @schedule, edit @cues)
 }
 
-// Reports that failed media works again, for the items whose turn is still to come.
+// Reports that failed media works again, for the items whose turn is still to come. A program that
+// can't be ready by its fixed start is switched to once it is, and the daemon joins it in progress.
+// This is never refused. Its type is kept for the daemons that were written when it could be.
 export fn Channel.restore_media(edit self, media: MediaId) -> List<Instruction> fails Refusal {
   claim succeeds
   claim identical(@schedule.order, old @schedule.order)
@@ -174,10 +176,9 @@ export fn Channel.set_fixed_start(edit self, id: ItemId, start: Int?) -> List<In
 
 // Returns the source of every frame from now up to `end_of_time`.
 export fn Channel.plan(self) -> List<Slot> {
-  claim result == @schedule.plan.slots
   claim timeline.tiles(result, @schedule.now(), end_of_time)
 
-  @schedule.plan.slots
+  @schedule.shown_until(end_of_time).slots
 }
 
 // Returns the items that the plan drops or shortens, for an operator to see before it happens.

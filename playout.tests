@@ -30,15 +30,17 @@ fn Channel.run_to(edit self, end: Int) -> List<Instruction> {
   instructions
 }
 
-// Writes the plan as each source and the frame at which it starts. A filler's number has an f.
-fn Channel.outline(self) -> Text {
-  parts = @plan().map(slot => match slot.source {
-    :holding => "hold@{slot.start}"
-    :item(id) => "{id}@{slot.start}"
-    :filler(media) => "f{media}@{slot.start}"
-  })
+// Writes a source and the frame at which it starts. A filler's number has an f.
+fn label(source: Source, start: Frame) -> Text {
+  match source {
+    :holding => "hold@{start}"
+    :item(id) => "{id}@{start}"
+    :filler(media) => "f{media}@{start}"
+  }
+}
 
-  parts.join(" ")
+fn Channel.outline(self) -> Text {
+  @plan().map(slot => label(slot.source, slot.start)).join(" ")
 }
 
 fn switch_to(at: Frame, source: Source) -> Instruction { :switch_to(Switch { at, source }) }
@@ -401,7 +403,6 @@ test "a fixed start holds when its own media has failed" {
   _ = channel.fail_media(2)
   _ = channel.run_to(96)
   expect channel.outline() == "1@96 3@100 hold@150"
-  expect channel.restore_media(2) fails :too_soon(2)
 
   _ = channel.run_to(101)
   _ = channel.restore_media(2)
@@ -481,10 +482,9 @@ fn news_blip(failure: Int, now: Int, news: Item = live(2, 45_000, fixed_start: 1
 test "the news joins late if its feed comes back within the preroll" {
   var channel = news_blip(failure: 9970, now: 9980)
   expect channel.restore_media(2) == [
-    :cancel(Switch { at: 10_000, source: :item(3) }),
+    :cancel(Switch { at: 10_020, source: :item(3) }),
     :release(:item(3)),
     :prepare(:item(2)),
-    switch_to(10_000, :holding),
     switch_to(10_030, :item(2)),
   ]
   expect channel.outline() == "1@9980 hold@10000 2@10030 3@55000 hold@61000 4@62000 hold@71000"
@@ -492,4 +492,89 @@ test "the news joins late if its feed comes back within the preroll" {
   // It's among the losses before its start, during the wait and on air.
   expect channel.run_to(each(9980, 10_010, 10_030, 20_000)).all(given => given is :prepare(_))
   expect channel.losses().last() == Loss { id: 2, frames: 44_970, reason: :failed_media }
+}
+
+// Carries out these instructions and those up to `end`, and writes the switches that are made.
+fn Channel.switches_until(edit self, end: Int, instructions: [Instruction] = []) -> Text {
+  var switches = List<Switch>()
+  for instruction in instructions + @run_to(end) {
+    if instruction is :switch_to(switch) { switches.push(switch) }
+    if instruction is :cancel(switch) { switches.retain(each => each != switch) }
+  }
+
+  switches.map(switch => label(switch.source, switch.at)).join(" ")
+}
+
+test "the news is on time if its feed has worked for the whole preroll" {
+  var channel = news_blip(failure: 9000, now: 9950)
+  expect channel.switches_until(11_000, channel.restore_media(2)) == "2@10000"
+  expect channel.losses().is_empty()
+}
+
+test "the news can be joined until its start has aired with the feed failed" {
+  (now, switches) = each((10_000, "hold@10000 2@10050"), (10_001, ""))
+  var channel = news_blip(failure: 9000, now)
+  expect channel.switches_until(11_000, channel.restore_media(2)) == switches
+  expect channel.plan()[0].source == :item(if now == 10_000 { 2 } else { 3 })
+}
+
+test "the news is over if its feed fails again during the wait" {
+  var channel = news_blip(failure: 9970, now: 9980)
+  var instructions = channel.restore_media(2) + channel.run_to(10_010)
+  instructions.append(channel.fail_media(2))
+  expect channel.losses() == [Loss { id: 2, frames: 0, reason: :failed_media }]
+
+  instructions.append(channel.run_to(10_011))
+  instructions.append(channel.restore_media(2))
+  expect channel.switches_until(11_000, instructions) == "3@10051"
+}
+
+test "a program that would be over before it's ready is skipped, and its media is restored" {
+  (length, outline, frames) = each(
+    (40, "3@10000 hold@16000", 0),
+    (50, "3@10000 hold@16000", 0),
+    (51, "hold@10000 2@10050 3@10051 hold@16051", 1),
+  )
+  var channel = news_blip(failure: 9000, now: 10_000, recorded(2, length, fixed_start: 10_000))
+  _ = channel.append([Item { ..recorded(5, 100), media: 2 }])
+  _ = channel.restore_media(2)
+  expect channel.outline() == outline + " 4@62000 5@71000 hold@71100"
+  expect channel.losses().last() == Loss { id: 2, frames, reason: :failed_media }
+}
+
+test "a late program that the next fixed start would cut first comes back if that start is moved" {
+  var channel = news_blip(failure: 9000, now: 9980)
+  _ = channel.set_fixed_start(3, 10_030)
+  _ = channel.restore_media(2)
+  expect channel.outline().starts_with("1@9980 hold@10000 3@10030 ")
+
+  _ = channel.run_to(9990)
+  _ = channel.set_fixed_start(3, 20_000)
+  expect channel.outline().starts_with("1@9990 hold@10000 2@10040 3@20000 ")
+}
+
+test "a late program counts as started from its fixed start" {
+  var channel = news_blip(failure: 9970, now: 9980)
+  _ = channel.restore_media(2)
+  _ = channel.run_to(10_001)
+  expect channel.set_fixed_start(2, 20_000) fails :already_started(2)
+  expect channel.end_live(1, 10_001) fails :already_over(1)
+
+  _ = channel.end_live(2, 30_000)
+  expect channel.outline().starts_with("hold@10001 2@10030 3@30000 ")
+}
+
+test "a late program is on time again if an operator moves its start" {
+  var channel = news_blip(failure: 9970, now: 9980)
+  _ = channel.restore_media(2)
+  _ = channel.set_fixed_start(2, 10_030)
+  expect channel.outline().starts_with("1@9980 2@10030 3@55030 ")
+  expect channel.losses().all(loss => loss.id != 2)
+}
+
+test "a stall doesn't make a program late, and nor does restoring media that hadn't failed" {
+  var channel = channel_with([recorded(1, 50, fixed_start: 10), recorded(2, 50, fixed_start: 200)])
+  _ = channel.advance(198)
+  _ = channel.restore_media(2)
+  expect channel.outline() == "hold@198 2@200 hold@250"
 }

@@ -2,7 +2,7 @@
 
 must only panic explicitly
 
-part replanning
+part joining, replanning
 
 import ./cues { Cues, Switch }
 import ./faults { Faults }
@@ -15,7 +15,9 @@ import ./refusal { Refusal }
 import ./rotation { Rotation }
 import ./rules
 import ./sharing
-import ./timeline { Frame, ItemId, Length, MediaId, Source, Timeline, end_of_time, frames_after }
+import ./timeline {
+  Frame, ItemId, Length, MediaId, Slot, Source, Timeline, end_of_time, frames_after,
+}
 
 pub data Timing { preroll: Frame, notice: Frame, horizon: Frame }
 
@@ -40,6 +42,12 @@ pub type Schedule {
 
   // The fillers that have just left the air, and the frame from which each may be played again.
   resting: Map<MediaId, Frame> = Map(),
+
+  // The late programs, waiting or on air, and the frame at which viewers can join each.
+  joins: Map<ItemId, Frame> = Map(),
+
+  // If viewers got the holding picture in the last frame, this is when it came up.
+  holding_since: Frame? = none,
 }
   claim @plan.slots.size > 0 and @plan.end == end_of_time
   claim order.starts_from(@order.upcoming, @plan.start)
@@ -93,19 +101,7 @@ pub fn Schedule.set_fillers(edit self, take rotation: Rotation) { @rotation = ro
 
 pub fn Schedule.fail_media(edit self, media: MediaId) { @faults.add(media) }
 
-pub fn Schedule.restore_media(edit self, media: MediaId) fails Refusal {
-  claim if fails { identical(self, old self) }
-
-  if not @faults.has_failed(media) { return }
-
-  // A fixed start never waits, so it would switch to a source that isn't ready.
-  for entry in @order.upcoming {
-    is_due = entry.fixed_start is some(start) and start < @prepared_by()
-    if is_due and entry.media == media and entry.length > 0 { fail :too_soon(entry.id) }
-  }
-
-  @faults.restore(media)
-}
+pub fn Schedule.restore_media(edit self, media: MediaId) { @faults.restore(media, @prepared_by()) }
 
 // Takes the length that a live program is now expected to have.
 pub fn Schedule.expect_live(edit self, id: ItemId, length: Length) fails Refusal {
@@ -197,6 +193,9 @@ fn Schedule.air_until(edit self, frame: Frame) {
   claim @has_passed_in_turn(old self, frame)
   claim @keeps_rules()
 
+  is_holding = frame <= @shown_from(@plan.slots[0])
+  @holding_since = if is_holding { @holding_since else @now() } else { none }
+
   @order.pass_fixed_starts(frame)
   proof rules.survive_passing(@plan.slots, old @order, @order, @faults)
   proof rules.programs_survive_passing(@plan.slots, old @order, @order, @faults)
@@ -271,7 +270,9 @@ pub fn Schedule.replan(edit self, cues: Cues) {
     holding_from: if @plan.slots[0].source is :holding { @now() } else { end_of_time },
   }
 
+  @joins = @find_joins(cues)
   @plan = planner.plan(situation)
+  if @skip_missed(edit situation.requests) { @plan = planner.plan(situation) }
 
   // An optional item that isn't ready may have been dropped to avoid a holding picture that has
   // come up all the same.
@@ -377,11 +378,14 @@ fn Schedule.requests(self, entries: [Entry], cues: Cues) -> List<Request> {
 // Returns the switch to what's on air, and those that are near enough to tell the daemon about.
 pub fn Schedule.switches(self) -> List<Switch> {
   var switches = List<Switch>()
-  for i, slot in @plan.slots {
-    if slot.start > @now() + @timing.notice { break }
+  last = @now() + @timing.notice
+  for i, slot in @shown_until(last).slots {
+    if slot.start > last { break }
 
-    at = if i == 0 and @airing is some(airing) and airing.source == slot.source {
-      airing.since
+    at = if i == 0 and slot.source is :holding {
+      @holding_since else slot.start
+    } else if i == 0 and @airing is some(airing) and airing.source == slot.source {
+      @shown_since(airing)
     } else {
       slot.start
     }
@@ -465,30 +469,35 @@ fn Schedule.sudden_followers(self, cues: Cues) -> List<Source> {
 pub fn Schedule.losses(self, cues: Cues) -> List<Loss> {
   var losses = List<Loss>()
   if @airing is some(airing) and airing.entry is some(entry) {
-    frames = @airing_until() - airing.since
-    reason = @reason_for_loss(entry, is_stale: @is_stale_on_air(entry))
-    if frames < entry.length { losses.push(Loss { id: entry.id, frames, reason }) }
+    // A late program that's lost during its wait gets no frames.
+    frames = max(@airing_until() - @shown_since(airing), 0)
+    if @loss(entry, frames, @is_stale_on_air(entry)) is some(loss) { losses.push(loss) }
   }
 
   planned = Map.of(@plan.slots, slot => (slot.source, slot))
   for i, request in @requests(@order.upcoming, cues) {
-    entry = @order.upcoming[i]
-    frames = planned.get(request.source).map(slot => slot.end - slot.start) else 0
-    reason = @reason_for_loss(entry, is_stale: request.need.want == 0)
-    if frames < entry.length { losses.push(Loss { id: entry.id, frames, reason }) }
+    frames = planned.get(request.source).map(slot => slot.end - @shown_from(slot)) else 0
+    is_stale = request.need.want == 0
+    if @loss(@order.upcoming[i], frames, is_stale) is some(loss) { losses.push(loss) }
   }
 
   losses
 }
 
-fn Schedule.reason_for_loss(self, entry: Entry, is_stale: Bool) -> Reason {
-  if @faults.has_failed(entry.media) {
+fn Schedule.loss(self, entry: Entry, frames: Frame, is_stale: Bool) -> Loss? {
+  // A live program that's late has lost its opening, even if it's planned to overrun by more.
+  is_late = @joins.has(entry.id) and entry.length > 0
+  if frames >= entry.length and not is_late { return none }
+
+  reason: Reason = if is_late or @faults.has_failed(entry.media) {
     :failed_media
   } else if is_stale {
     :stale_trailer
   } else {
     :no_time
   }
+
+  Loss { id: entry.id, frames, reason }
 }
 
 pub spec fn Schedule.keeps_rules(self) -> Bool {

@@ -25,6 +25,7 @@ type Daemon {
   fillers: List<FillerClip> = [],
   withdrawn_fillers: List<FillerClip> = [],
   failed: Set<Int> = Set(),
+  restored_at: Map<Int, Int> = Map(),
 
   // The equipment: when each source was told to prepare, and the switches that are waiting.
   prepared: Map<Source, Int> = Map(),
@@ -33,6 +34,9 @@ type Daemon {
   since: Int = 0,
   started: List<Int> = [],
   filler_ends: Map<Int, Int> = Map(),
+
+  // The program on air has started late, and viewers still get the holding picture.
+  is_held: Bool = false,
 
   // The items before this one have started, or have missed their turn.
   first_waiting: Int = 0,
@@ -64,13 +68,65 @@ fn Daemon.is_live(self, id: Int) -> Bool { @program(id) is some(program) and pro
 fn Daemon.has_ended(self, id: Int) -> Bool { @live_ends.get(id) is some(end) and end <= @now }
 
 fn Daemon.can_air(self, id: Int) -> Bool {
-  not @failed.has(@items[id].media) and not @has_ended(id)
+  not @failed.has(@items[id].media) and not @has_ended(id) and not @is_skipped(id)
+}
+
+// Viewers have yet to see it, and its media hasn't worked for the whole preroll before its start.
+fn Daemon.is_late(self, id: Int) -> Bool {
+  @fixed_starts.get(id) is some(start)
+    and (start >= @now or (@is_held and @on_air == :item(id)))
+    and @restored_at.get(@items[id].media) is some(restored)
+    and restored + @settings.preroll > start
+}
+
+fn Daemon.is_skipped(self, id: Int) -> Bool {
+  @is_late(id) and not @switches.values().has(:item(id))
+}
+
+// A late program is switched to as soon as it's ready, and skipped only if it may be over by then.
+fn Daemon.check_late_programs(self) {
+  for id, start in @fixed_starts {
+    if not @is_late(id) or @failed.has(@items[id].media) { continue }
+
+    if @prepared.get(:item(id)) is some(asked) {
+      expect @switches.get(asked + @settings.preroll) == :item(id)
+      continue
+    }
+
+    ready = @now + @settings.preroll
+    least = @program(id)?.shortest else if @is_live(id) { none } else { some(@items[id].length) }
+    expect (least is some(frames) and start + frames <= ready)
+      or (@live_ends.get(id) is some(end) and end <= ready)
+      or @fixed_starts.values().any(next => start < next <= ready)
+  }
+}
+
+// Returns the plan with each late program's wait counted as its own time.
+fn Daemon.plan_with_waits(self) -> List<Slot> {
+  var plan = @channel.plan()
+  for i in 1..plan.size {
+    :item(id) = plan[i].source else continue
+    if not @is_late(id) { continue }
+
+    start = max(@fixed_starts.get(id) else panic("it's late for one"), @now)
+    expect plan[i - 1].source is :holding and plan[i - 1].start <= start
+    (plan[i - 1].end, plan[i].start) = (start, start)
+  }
+
+  plan.filter(slot => slot.start < slot.end)
 }
 
 fn Daemon.air_one_frame(edit self) {
+  if @on_air is :item(id) and @is_skipped(id) { @put_on_air(:holding, @now) }
   if @switches.swap_remove(@now) is some(source) { @switch_to(source) }
 
   for id, start in @fixed_starts {
+    if start == @now and @can_air(id) and @is_late(id) {
+      expect @on_air is :holding
+      (@on_air, @since, @is_held) = (:item(id), @now, true)
+      @started.push(id)
+    }
+
     if start == @now and @can_air(id) { expect @on_air == :item(id) and @since == @now }
     if start == @now { @first_waiting = max(@first_waiting, id + 1) }
   }
@@ -95,11 +151,20 @@ fn Daemon.air_one_frame(edit self) {
 }
 
 fn Daemon.switch_to(edit self, source: Source) {
-  if @on_air is :item(id) { @check_cut(id, @now - @since) }
-  if @on_air is :filler(media) { @check_filler_cut(media, source) }
-  if source is not :holding {
+  if source is :holding {
+    expect @picture() is not :holding or @now == 0
+  } else {
     expect @prepared.swap_remove(source) is some(asked) and @now - asked >= @settings.preroll
   }
+
+  if @is_held {
+    expect source == @on_air
+    @is_held = false
+    return
+  }
+
+  if @on_air is :item(id) { @check_cut(id, @now - @since) }
+  if @on_air is :filler(media) { @check_filler_cut(media, source) }
 
   if source is :item(id) {
     expect id >= @first_waiting
@@ -121,7 +186,11 @@ fn Daemon.switch_to(edit self, source: Source) {
 
 fn Daemon.put_on_air(edit self, source: Source, at: Int) {
   if @on_air is :filler(media) { @filler_ends[media] = at }
-  (@on_air, @since) = (source, at)
+  (@on_air, @since, @is_held) = (source, at, false)
+}
+
+fn Daemon.picture(self) -> Source {
+  if @is_held { :holding } else { @on_air }
 }
 
 // A program comes off air early only for a fixed start, or as far as it permits.
@@ -184,7 +253,7 @@ fn Daemon.frames_to_allow(self, id: Int) -> Int {
 
 // A waiting item is planned whole if there's time for all of its block, even after a preroll.
 fn Daemon.check_nothing_is_lost_needlessly(self) {
-  planned = Map.of(@channel.plan(), slot => (slot.source, slot.end - slot.start))
+  planned = Map.of(@plan_with_waits(), slot => (slot.source, slot.end - slot.start))
   prepared_by = @now + @settings.preroll
   var end = prepared_by + match @on_air {
     :holding => 0
@@ -218,7 +287,7 @@ fn Daemon.is_stale(self, id: Int) -> Bool {
 
 // Wherever the plan has an optional item, all the programs in its block are whole.
 fn Daemon.check_optional_items_go_first(self) {
-  plan = @channel.plan()
+  plan = @plan_with_waits()
   for slot in plan {
     :item(optional) = slot.source else continue
     if @program(optional) is not none { continue }
@@ -232,7 +301,7 @@ fn Daemon.check_optional_items_go_first(self) {
 
 // A program is shortened only if programs take every frame from there up to a fixed start.
 fn Daemon.check_cuts_are_needed(self) {
-  plan = @channel.plan()
+  plan = @plan_with_waits()
   for id, _ in @items {
     slot = plan.first_where(slot => slot.source == :item(id))
     if slot is none and @on_air != :item(id) { continue }
@@ -299,7 +368,7 @@ fn Daemon.check_holding_is_last_resort(self) {
 // A new plan has no holding picture that a dropped optional item could replace once it's prepared,
 // unless a filler comes first or a program beside it isn't whole.
 fn Daemon.check_optional_items_beat_holding(self) {
-  plan = @channel.plan()
+  plan = @plan_with_waits()
   planned = Map.of(plan, slot => (slot.source, slot.end - slot.start))
   for id in @first_waiting..@items.size {
     if @program(id) is not none or planned.has(:item(id)) or not @can_air(id) or @is_stale(id) {
@@ -429,28 +498,38 @@ fn Daemon.report(edit self, edit rng: Rng) {
         _ = @fixed_starts.swap_remove(id)
       }
     }
-    7 => {
-      @obey(@channel.fail_media(media))
-      @failed.add(media)
-    }
-    else => {
-      restored = rng.choice(@failed.keys()) else return
-      is_too_late = @fixed_starts.any((due, start) => {
-        @now <= start < @now + @settings.preroll
-          and @items[due].media == restored
-          and not @has_ended(due)
-      })
-
-      answer = some(@channel.restore_media(restored)) catch _ { none }
-      if not @accepts(answer, not is_too_late) { return }
-      _ = @failed.swap_remove(restored)
-    }
+    7 => @fail_media(media)
+    else => @restore_media(rng.choice(@failed.keys()) else return)
   }
 
   // A report can keep a source that a stall missed on air, and so give a late switch.
   @catch_up()
   @check_holding_is_last_resort()
   if not @may_stall { @check_optional_items_beat_holding() }
+}
+
+fn Daemon.fail_media(edit self, media: Int) {
+  @obey(@channel.fail_media(media))
+  @failed.add(media)
+}
+
+fn Daemon.restore_media(edit self, media: Int) {
+  @obey(@channel.restore_media(media))
+  _ = @failed.swap_remove(media)
+  @restored_at[media] = @now
+}
+
+// Fails or restores the media of the programs whose fixed starts are near, on either side.
+fn Daemon.blip(edit self, edit rng: Rng) {
+  for id, start in copy @fixed_starts {
+    if (start - @now).abs() > @settings.notice { continue }
+
+    media = @items[id].media
+    if rng.below(3) == 0 { @fail_media(media) }
+    if rng.below(3) > 0 and @failed.has(media) { @restore_media(media) }
+  }
+
+  @catch_up()
 }
 
 fn Daemon.replace_fillers(edit self, edit rng: Rng) {
@@ -482,7 +561,7 @@ fn open_daemon(edit rng: Rng) -> Daemon {
   daemon
 }
 
-fn run_evening(seed: u64) {
+fn run_evening(seed: u64, has_blips: Bool = false) {
   var rng = random.new(seed)
   var daemon = open_daemon(edit rng)
 
@@ -490,6 +569,7 @@ fn run_evening(seed: u64) {
   quietness = 2 + rng.below(20)
   while daemon.now < 600 {
     daemon.obey(daemon.channel.advance(daemon.now))
+    if has_blips { daemon.blip(edit rng) }
     while rng.below(quietness) == 0 { daemon.report(edit rng) }
 
     if rng.below(10 * quietness) == 0 { daemon.replace_fillers(edit rng) }
@@ -497,13 +577,14 @@ fn run_evening(seed: u64) {
     daemon.check_optional_items_go_first()
     daemon.check_nothing_is_lost_needlessly()
     daemon.check_cuts_are_needed()
+    daemon.check_late_programs()
 
     plan = daemon.channel.plan()
     for _ in 0..1 + rng.below(daemon.settings.notice - daemon.settings.preroll) {
       daemon.air_one_frame()
       aired = daemon.now - 1
       expect plan.filter(slot => slot.start <= aired < slot.end).map(slot => slot.source)
-        == [daemon.on_air]
+        == [daemon.picture()]
     }
   }
 }
@@ -514,6 +595,11 @@ test "every rule holds at every frame of a random evening" (seed: u64) { run_eve
 test "every rule holds over many evenings" {
   set_time_limit(120s)
   for seed in 0..1500 { run_evening(u64(seed)) }
+}
+
+test "every rule holds when media comes and goes around the fixed starts" {
+  set_time_limit(120s)
+  for seed in 0..700 { run_evening(u64(seed), has_blips: true) }
 }
 
 test "an optional item doesn't slip into a gap that the filler on air was shortened to fit" {
@@ -531,7 +617,7 @@ fn Daemon.catch_up(edit self) {
   }
 }
 
-fn run_stalling_evening(seed: u64) {
+fn run_stalling_evening(seed: u64, has_blips: Bool = false) {
   var rng = random.new(seed)
   var daemon = Daemon { ..open_daemon(edit rng), may_stall: true }
   for _ in 0..100 {
@@ -543,6 +629,7 @@ fn run_stalling_evening(seed: u64) {
     daemon.missed_until = missed.max() else daemon.missed_until
     daemon.catch_up()
 
+    if has_blips { daemon.blip(edit rng) }
     while rng.below(2) == 0 { daemon.report(edit rng) }
 
     expect (daemon.switches.get(daemon.now) else daemon.on_air) == daemon.channel.plan()[0].source
@@ -550,7 +637,7 @@ fn run_stalling_evening(seed: u64) {
 }
 
 test "a daemon that keeps stalling is always brought back to the plan" (seed: u64) {
-  run_stalling_evening(seed)
+  run_stalling_evening(seed, has_blips: each(false, true))
 }
 
 test "a stall can end in the same frame as a source that it missed" {
