@@ -11,6 +11,7 @@ import ./src/cues { Cues, Instruction }
 import ./src/items { Entry, Item, check_frame }
 import ./src/refusal { Refusal }
 import ./src/rotation { FillerClip, Rotation }
+import ./src/rules
 import ./src/schedule { Loss, Schedule, Timing }
 import ./src/timeline { ItemId, Length, MediaId, Slot, end_of_time }
 
@@ -40,6 +41,9 @@ pub type Channel { schedule: Schedule, cues: Cues }
 
   claim @schedule.plans_no_failed_item()
 
+  // A program whose media came back too late isn't shown before it's ready.
+  claim @schedule.waits_for_late_programs()
+
   // Viewers never see a trailer for a program that has already started.
   claim @schedule.airs_no_stale_trailer()
 
@@ -49,6 +53,8 @@ export fn Channel.new(settings: Settings, now: Int, started: [ItemId]) -> Channe
   claim if succeeds {
     result.schedule.now() == now and every id in started { result.schedule.order.past.has(id) }
   }
+
+  claim if succeeds { result.schedule.faults.recovered.is_empty() }
 
   if not 0 <= settings.preroll < settings.notice <= settings.horizon < end_of_time {
     fail :bad_settings
@@ -141,6 +147,8 @@ export fn Channel.fail_media(edit self, media: MediaId) -> List<Instruction> {
     @schedule.faults.has_failed(each) == (each == media or (old @schedule.faults).has_failed(each))
   }
 
+  claim identical(@schedule.faults.recovered, old @schedule.faults.recovered)
+
   @schedule.fail_media(media)
   rework(edit @schedule, edit @cues)
 }
@@ -153,6 +161,16 @@ export fn Channel.restore_media(edit self, media: MediaId) -> List<Instruction> 
   claim identical(@schedule.order, old @schedule.order)
   claim every each: MediaId {
     @schedule.faults.has_failed(each) == (each != media and (old @schedule.faults).has_failed(each))
+  }
+
+  // A program can only be late because its media had failed, and by no more than the preroll.
+  claim every each: MediaId {
+    @schedule.faults.recovered.get(each)
+      == if each == media and (old @schedule.faults).has_failed(media) {
+        some(min(@schedule.now() + @schedule.timing.preroll, end_of_time))
+      } else {
+        (old @schedule.faults).recovered.get(each)
+      }
   }
 
   @schedule.restore_media(media)
@@ -177,6 +195,12 @@ export fn Channel.set_fixed_start(edit self, id: ItemId, start: Int?) -> List<In
 // Returns the source of every frame from now up to `end_of_time`.
 export fn Channel.plan(self) -> List<Slot> {
   claim timeline.tiles(result, @schedule.now(), end_of_time)
+  claim rules.meets_fixed_starts(result, @schedule.order, @schedule.faults)
+
+  // It differs from the schedule's own plan only by the wait for a late program, so that program
+  // ends where it would have, and nothing else moves.
+  claim @schedule.is_shown_as(result, @schedule.plan.slots.size)
+  claim @schedule.shows_items_when_ready(result)
 
   @schedule.shown_until(end_of_time).slots
 }

@@ -23,6 +23,14 @@ pub fn Faults.is_late(self, entry: Entry) -> Bool {
   entry.fixed_start is some(start) and start < @recovered_by(entry.media)
 }
 
+// The item's media works, and did so in time for any fixed start that it has.
+pub spec fn Faults.spares(self, entry: Entry) -> Bool {
+  not @failed.has(entry.media)
+    and if entry.fixed_start is some(start) and @recovered.get(entry.media) is some(frame) {
+      frame <= start
+    }
+}
+
 pub fn Faults.add(edit self, media: MediaId) { @failed.add(media) }
 
 pub fn Faults.restore(edit self, media: MediaId, prepared_by: Frame) {

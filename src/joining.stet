@@ -6,8 +6,17 @@ part of schedule
 
 // Returns what viewers get of the plan's slots, as far as the one that has frame `last`.
 pub fn Schedule.shown_until(self, last: Int) -> Timeline {
+  claim result.start == @now()
+  claim if last >= end_of_time {
+    result.end == end_of_time and @is_shown_as(result.slots, @plan.slots.size)
+  }
+
   var shown = Timeline(@now())
-  for slot in @plan.slots {
+  for i, slot in @plan.slots {
+    invariant shown.start == @now()
+      and shown.end == if i == 0 { @now() } else { @plan.slots[i - 1].end }
+    invariant @is_shown_as(shown.slots, i)
+
     if slot.start > last { break }
 
     shown.hold_until(@shown_from(slot))
@@ -33,12 +42,24 @@ fn Schedule.shown_since(self, airing: Airing) -> Frame {
 
 // Returns the frame at which each late program is ready, or at which the one on air was joined.
 fn Schedule.find_joins(self, cues: Cues) -> Map<ItemId, Frame> {
+  claim @are_joins(result)
+
   var joins = Map<ItemId, Frame>()
   if @airing?.entry is some(entry) and @joins.get(entry.id) is some(join) {
     joins[entry.id] = if join < @now() { join } else { @ready_to_join(entry, cues) }
   }
 
-  for entry in @order.upcoming {
+  spec on_air = joins
+  for i, entry in @order.upcoming {
+    invariant every id: ItemId {
+      if @order.past.has(id) { joins.get(id) == on_air.get(id) }
+    }
+
+    invariant every j, each in @order.upcoming {
+      joins.has(each.id) == (j < i and @faults.is_late(each))
+        and if joins.get(each.id) is some(join) { join >= @faults.recovered_by(each.media) }
+    }
+
     if @faults.is_late(entry) { joins[entry.id] = @ready_to_join(entry, cues) }
   }
 
@@ -49,13 +70,72 @@ fn Schedule.ready_to_join(self, entry: Entry, cues: Cues) -> Frame {
   max(cues.ready(:item(entry.id), @prepared_by()), @faults.recovered_by(entry.media))
 }
 
-// Withdraws the request of each late program that the plan ends before it's ready. Returns whether
-// there were any.
-fn Schedule.skip_missed(self, edit requests: List<Request>) -> Bool {
-  missed = @plan.slots.filter(slot => slot.source is :item(_) and @shown_from(slot) == slot.end)
-  for edit request in requests {
-    if missed.any(slot => slot.source == request.source) { request.need = sharing.nothing }
-  }
+// Withdraws the request of each late program whose slot would be over before it's ready.
+fn Schedule.skip_missed(self, take requests: List<Request>) -> List<Request> {
+  proved require @asks_for(requests) and @waits_for_late_programs()
+  claim @asks_for(result)
 
-  not missed.is_empty()
+  if @joins.is_empty() { return requests }
+
+  trial = planner.plan(Situation { now: @now(), requests })
+  missed = trial.slots.filter(slot => slot.source is :item(_) and @shown_from(slot) == slot.end)
+  requests.map(request => {
+    is_missed = missed.any(slot => slot.source == request.source)
+    if is_missed { Request { ..request, need: sharing.nothing } } else { request }
+  })
+}
+
+// It's late, and viewers have yet to join it.
+spec fn Schedule.is_awaited(self, id: ItemId) -> Bool {
+  @joins.get(id) is some(join) and join >= @now()
+}
+
+pub spec fn Schedule.waits_for_late_programs(self) -> Bool { @are_joins(@joins) }
+
+// Just the late programs are held back, each until its media has worked for the preroll.
+spec fn Schedule.are_joins(self, joins: Map<ItemId, Frame>) -> Bool {
+  (every entry in @order.upcoming {
+    joins.has(entry.id) == @faults.is_late(entry)
+      and if joins.get(entry.id) is some(join) { join >= @faults.recovered_by(entry.media) }
+  })
+    and if @airing?.entry is some(entry) and joins.get(entry.id) is some(join) {
+      join < @now() or join >= @faults.recovered_by(entry.media)
+    }
+}
+
+// Apart from the holding picture, these are the plan's first `count` slots, each less its wait.
+pub spec fn Schedule.is_shown_as(self, shown: [Slot], count: Int) -> Bool {
+  count <= @plan.slots.size
+    and (every seen in shown {
+      seen.source is :holding or any j in 0..count { @shows(@plan.slots[j], seen) }
+    })
+    and every j in 0..count {
+      @shown_from(@plan.slots[j]) == @plan.slots[j].end
+        or any seen in shown { @shows(@plan.slots[j], seen) }
+    }
+}
+
+spec fn Schedule.shows(self, slot: Slot, seen: Slot) -> Bool {
+  (seen.source, seen.start, seen.end) == (slot.source, @shown_from(slot), slot.end)
+}
+
+// A program with a fixed start is shown only once its media has worked for the preroll, and an item
+// that no fault touches is shown for all of its slot.
+pub spec fn Schedule.shows_items_when_ready(self, shown: [Slot]) -> Bool {
+  (every entry in @order.upcoming {
+    (entry.fixed_start is none or @shows_once_recovered(entry, shown))
+      and every slot in @plan.slots {
+        if slot.source == :item(entry.id) and @faults.spares(entry) {
+          any seen in shown { seen == slot }
+        }
+      }
+  })
+    and if @airing?.entry is some(entry) and @is_awaited(entry.id) {
+      @shows_once_recovered(entry, shown)
+    }
+}
+
+spec fn Schedule.shows_once_recovered(self, entry: Entry, shown: [Slot]) -> Bool {
+  recovered = @faults.recovered.get(entry.media) else return true
+  every seen in shown { seen.source != :item(entry.id) or seen.start >= recovered }
 }

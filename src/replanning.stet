@@ -13,12 +13,14 @@ spec fn Schedule.asks_for(self, requests: [Request]) -> Bool {
 spec fn Schedule.is_airing_request(self, request: Request) -> Bool {
   request.source == (@airing?.source else :holding)
     and request.fixed_start is none
+    and request.ready == 0
     and if @airing is some(airing)
         and airing.entry is some(entry)
         and not @faults.has_failed(entry.media)
         and (if entry.promotes is some(program) { rules.is_still_to_come(@order, program) }) {
-          request.need.is_program == entry.is_program
-            and request.need.want >= airing.since + entry.length - @plan.start
+          (request.need.want == 0 and @is_awaited(entry.id))
+            or (request.need.is_program == entry.is_program
+              and request.need.want >= airing.since + entry.length - @plan.start)
         } else {
           request.need.want == 0
         }
@@ -50,6 +52,7 @@ proof fn order_carries_over(schedule: Schedule, requests: [Request]) {
 
 proof fn programs_carry_over(schedule: Schedule, requests: [Request]) {
   require schedule.asks_for(requests) and planner.puts_programs_first(schedule.plan.slots, requests)
+  require planner.follows(schedule.plan.slots, requests, requests.size)
   require rules.plans_no_past_item(schedule.plan.slots, schedule.order, schedule.airing?.source)
   require if schedule.plan.slots[0].source is :item(_)
       and schedule.plan.slots[0].source == requests[0].source {

@@ -5,12 +5,11 @@ import ./items { Entry }
 import ./order { Order }
 import ./timeline { ItemId, Slot, Source }
 
-// Every program with a fixed start goes on air at that very frame, unless it can't air at all.
+// Every program with a fixed start goes on air at that very frame, unless it has ended or its media
+// hasn't worked for the whole preroll.
 pub spec fn meets_fixed_starts(slots: [Slot], order: Order, faults: Faults) -> Bool {
   every entry in order.upcoming {
-    if entry.fixed_start is some(start)
-        and entry.length > 0
-        and not faults.has_failed(entry.media) {
+    if entry.fixed_start is some(start) and entry.length > 0 and faults.spares(entry) {
       any slot in slots { slot.start == start and slot.source == :item(entry.id) }
     }
   }
@@ -65,11 +64,12 @@ pub spec fn is_planned_optional(slots: [Slot], entry: Entry) -> Bool {
 }
 
 // Each program that can air is planned whole, unless a fixed start comes between it and the jth
-// item. The item on air counts as number -1.
+// item, or it's late and has been skipped. The item on air counts as number -1.
 pub spec fn has_whole_block(slots: [Slot], order: Order, faults: Faults, j: Int) -> Bool {
   every k, entry in order.upcoming {
     not entry.is_program
       or faults.has_failed(entry.media)
+      or (faults.is_late(entry) and every slot in slots { slot.source != :item(entry.id) })
       or are_apart(order, j, k)
       or timeline.gives(slots, :item(entry.id), entry.length)
   }

@@ -33,7 +33,7 @@ data Airing { source: Source, since: Frame, entry: Entry? = none, filler: Filler
 
 // An edit to anything but the clock leaves the plan out of date, until `replan` is called.
 pub type Schedule {
-  timing: Timing,
+  pub readonly timing: Timing,
   pub readonly order: Order,
   pub readonly plan: Timeline,
   rotation: Rotation,
@@ -261,18 +261,17 @@ pub fn Schedule.replan(edit self, cues: Cues) {
   claim identical(@order, old @order) and @now() == old @now()
   claim @keeps_rules()
 
+  @joins = @find_joins(cues)
   var situation = Situation {
     now: @now(),
-    requests: [@airing_request()] + @requests(@order.upcoming, cues),
+    requests: @skip_missed([@airing_request()] + @requests(@order.upcoming, cues)),
     pool: @pool(cues),
     playing: @playing_filler(),
     horizon: @horizon(),
     holding_from: if @plan.slots[0].source is :holding { @now() } else { end_of_time },
   }
 
-  @joins = @find_joins(cues)
   @plan = planner.plan(situation)
-  if @skip_missed(edit situation.requests) { @plan = planner.plan(situation) }
 
   // An optional item that isn't ready may have been dropped to avoid a holding picture that has
   // come up all the same.
@@ -506,6 +505,7 @@ pub spec fn Schedule.keeps_rules(self) -> Bool {
     and @follows_running_order()
     and @puts_programs_first()
     and @plans_no_failed_item()
+    and @waits_for_late_programs()
 }
 
 pub spec fn Schedule.plans_no_failed_item(self) -> Bool {
@@ -531,6 +531,7 @@ spec fn Schedule.puts_programs_first_on_air(self) -> Bool {
     and if entry.is_program {
       end >= airing.since + entry.length
         or @faults.has_failed(entry.media)
+        or (not stays and @is_awaited(entry.id))
         or every k, waiting in @order.upcoming {
           rules.are_apart(@order, -1, k) or not rules.is_planned_optional(@plan.slots, waiting)
         }
@@ -573,7 +574,7 @@ spec fn Schedule.is_request_for(self, request: Request, entries: [Entry], j: Int
   request.source == :item(entry.id)
     and request.fixed_start == entry.fixed_start
     and (request.need == sharing.nothing or request.need == entry.need(0, @timing.notice))
-    and (if entry.promotes is none and not @faults.has_failed(entry.media) {
+    and (if entry.promotes is none and @faults.spares(entry) {
       request.need == entry.need(0, @timing.notice)
     })
     and (if @faults.has_failed(entry.media) { request.need.want == 0 })
