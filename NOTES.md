@@ -1,17 +1,7 @@
 # Notes
 
 ## Open questions about the spec
-- **May optional items use time that a left-out program can't?** No, since they go before any program is cut, so that time gets fillers or the holding picture. Once the program has missed its turn they may, but only a later report brings them back. The alternative is to air them whenever they cost no program a frame.
-- **Should a trailer behind a very short ident be kept prepared?** It isn't, since that takes another player. So if a live program ends suddenly and the next item is shorter than the preroll, the trailers after it are lost to a program or a filler, though there's time. `losses` gives that as `no_time`.
-- **What gives way when no permitted cut is enough?** The fixed start wins. A program that's on air, has a fixed start of its own, or is live with no `shortest`, is cut there. Any other program is left out whole, even if it's one frame too long, since it can then be shown another day.
-- **May an optional item cover the wait for a program that's cut because it isn't ready?** No, since optional items go before any program is cut. The holding picture may have to cover that wait, which is at most the preroll.
-- **Does a live program end by itself?** No. It stays on air until its end is reported, or until it has to be cut.
-- **Does a fixed start still hold if its own media has failed?** Yes. What's before it is cut as usual, and what follows it moves up to that frame.
-- **Should a live feed that fails be rejoined when it comes back?** It isn't: an item that has left the air is over. So the daemon should ride out a short dropout, and report only a feed that it has given up on.
-- **May the running order be edited?** Items can only be added at the end. For a different order, the daemon opens a new channel. That can't take over the program on air, so viewers get the holding picture for the preroll, as they do if the daemon restarts.
-- **May a filler air for less than its `shortest`?** Only once it's on air: if its media fails, if a fixed start is brought forward into it, or if programs will use its time.
-- **May a filler repeat within a gap?** No plan uses one twice in a gap, so a gap that's longer than all the fillers together ends in the holding picture. But any report makes a new plan, which may use them again. The alternative is to loop them always.
-- **Does a gap of more than 216,000 frames need an exact fit?** Fillers are taken as they come until that much is left, and only the rest is searched. So a short filler can crowd out one that's hours long and would have fitted exactly.
+There are none.
 
 ## Rules that must always hold
 1. Every frame has exactly one source, and it's the holding picture only when nothing else fits or is ready.
@@ -21,22 +11,33 @@
 5. We never switch to a source whose media has failed, and while the daemon calls on time, never to one that hasn't had time to get ready.
 6. A call that's refused changes nothing.
 7. A program that joins late is never switched to before it's ready, and delays nothing after it.
+8. Viewers don't get the holding picture in a gap while a filler could be played.
 
 ## Other rules
 - An item without a fixed start follows the one before it at once, so it can start early, even if it's live.
+- Items can only be added at the end. For a different order, the daemon opens a new channel. That can't take over the program on air, so viewers get the holding picture for the preroll, as they do if the daemon restarts.
 - Only a program can have a fixed start. Fixed starts have to be in order, and at least the preroll away when they're given.
+- When no permitted cut is enough, the fixed start wins. A program that README.md says is left out goes whole, even if it's one frame too long, since it can then be shown another day.
+- A fixed start holds even if its own media has failed. What's before it is cut as usual, and what follows it moves up to that frame. Once that frame has aired with the media failed, the program is over.
+- An item that has left the air is over, so a live feed that fails on air isn't rejoined. The daemon should ride out a short dropout, and report only a feed that it has given up on.
 - A late program is skipped if the plan would end it by the time that it's ready, even by shortening it for other programs, or by an end that's reported during its wait. A live one doesn't end at its expected length, so that alone never skips it. Until its fixed start has aired, a skipped one comes back if a report makes time for it, and takes a new preroll.
 - A late program counts as started during its wait. So its start can't be moved, an end that's still to come can be reported, and if its media fails again it's over.
+- A live program doesn't end by itself. It stays on air until its end is reported, or until it has to be cut.
 - A live program with no reported end is planned to last for more than the notice from now. So the plan shows an overrun that long before it begins, and an end that's reported on time undoes it.
 - Among optional items of one priority, the later goes first. A short one may stay where a longer one of higher priority can't fit. One that's on air goes last, and is cut off only as far as it must be to keep the programs whole, or at once if they can't be.
-- Optional items don't take the place of a program that's left out, for as long as it might come back. Fillers do.
+- Optional items don't take the place of a program that's left out, so that time gets fillers or the holding picture. Once the program has missed its turn they may, but only a later report brings them back.
 - An item that was dropped comes back if there's time for it again, until a later item or a filler has started, or the next fixed start has passed.
 - A trailer is also dropped once its program has missed its turn, or is live and has ended before its turn. If it's on air then, it's cut off. Until then it airs, even if that program's media has failed.
-- A program that would be shortened, or the filler on air, plays on through the wait for a program that isn't ready. The holding picture covers the rest of it. An optional item that isn't ready is dropped, unless the holding picture would be up by its turn anyway.
+- A program that would be shortened, or the filler on air, plays on through the wait for a program that isn't ready. The holding picture covers the rest of it, and no optional item does if the wait cuts that program. An optional item that isn't ready is dropped, unless the holding picture would be up by its turn anyway.
 - These are kept prepared besides the sources that are due: the next item and the next program in the plan, the item and the program that would follow a sudden end, and the shortest filler. That's five at most, and one more for each program after a sudden end that would be over within the preroll.
+- No extra player is kept for a trailer behind an item that's shorter than the preroll. So if a live program ends suddenly, such trailers are lost to a program or a filler, though there's time. `losses` gives that as `no_time`.
 - Fillers come last before a fixed start, and those that aired longest ago are favored. One isn't planned again within the notice of its end. If it's still resting when a gap opens, it comes after the others, and the gap isn't held open for it.
+- A gap that can be closed exactly without a repeat gets none. Otherwise fillers repeat wherever that leaves less holding picture, and each airing keeps the rules for lengths, preroll and rest.
+- No holding picture is left where one more filler could be played, even by shortening the waiting fillers before it as they permit. The last of those is shortened first. That isn't done if the filler's rest would bring up as much holding picture as it saves. The fit needn't be the best possible, but it's never worse than the best without a repeat.
+- A gap of more than 216,000 frames needs no exact fit. Fillers are taken as they come until that much is left, so a short filler can crowd out one that's hours long and would have fitted exactly.
+- A filler airs for less than its `shortest` only once it's on air: if its media fails, if a fixed start is brought forward into it, or if programs will use its time.
 - Fillers that are shorter than the preroll can't always be chained at short notice, so a report can still cost up to the preroll of them.
-- A filler that's on air keeps its planned end, unless another length that it permits leaves less holding picture. It keeps the lengths that it began with, even if the fillers are replaced.
+- A filler that's on air keeps its planned end, unless another length that it permits leaves less holding picture or closes the gap without a repeat. It isn't shortened to make room for a repeat. It keeps the lengths that it began with, even if the fillers are replaced.
 - When the running order runs out, the channel shows the holding picture and no fillers.
 - If the daemon stalls, the plan runs on without it, and the items that it missed count as aired.
 - An item's id can't be used twice on a channel, and nor can one that was given to `new` as started. The channel remembers every id until it's freed.
