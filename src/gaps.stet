@@ -3,6 +3,7 @@
 must only panic explicitly
 
 import ./fillers { Filler, Offer }
+import ./reel { Reel }
 import ./timeline { Frame, MediaId, Slot, Timeline, frames_after, keeps }
 
 // The filler that has been on air from `since`, and the frame at which the last plan left it.
@@ -25,12 +26,12 @@ pub data Pool {
   // The frames that must pass after a filler, before it's played again.
   rest: Frame = 0,
 
-  // The filler that the next gap has opened with already, and so doesn't get again.
+  // The filler that the next gap has opened with already, so that it would be a repeat there.
   opened_with: MediaId? = none,
 }
 
-// One way to fill a gap, with each filler's frames.
-data Lineup { start: Frame, fillers: List<Filler>, frames: List<Frame>, total: Frame }
+// One unbroken run of fillers, with each one's frames.
+data Lineup { start: Frame, offers: List<Offer>, frames: List<Frame>, total: Frame }
 
 // Fills the timeline up to the deadline, and uses the holding picture for what's left over.
 pub fn Pool.fill(edit self, edit timeline: Timeline, deadline: Frame) {
@@ -38,21 +39,37 @@ pub fn Pool.fill(edit self, edit timeline: Timeline, deadline: Frame) {
   claim timeline.start == old timeline.start and timeline.end == deadline
   claim adds_no_item(old timeline.slots, timeline.slots)
 
-  opened_with = @opened_with.take()
-  var untried = @offers.filter(offer => some(offer.filler.media) != opened_with)
-
-  // The fillers that aren't ready when the others run out get what's left, once they are.
-  var start = timeline.end
-  while start < deadline {
-    invariant timeline.end <= min(start, deadline) and timeline.start == old timeline.start
-    decreases deadline - start
-
-    @play(@best_lineup(untried, start, deadline), edit timeline, deadline)
-    untried.retain(offer => offer.ready > timeline.end)
-    start = untried.map(offer => offer.ready).min() else break
+  chosen = @without_repeats(timeline.end, deadline)
+  for showing in chosen.showings {
+    timeline.hold_until(showing.start)
+    timeline.add(:filler(showing.filler.media), showing.end)
+    @note_played(showing.filler.media, showing.end)
   }
 
+  @opened_with = none
   timeline.hold_until(deadline)
+}
+
+// Returns the best fit that plays each filler at most once.
+fn Pool.without_repeats(self, start: Frame, deadline: Frame) -> Reel {
+  proved require start <= deadline
+  claim (result.start, result.deadline) == (start, deadline)
+
+  var chosen = Reel(@offers, @rest, start, deadline)
+  var untried = @offers.filter(offer => some(offer.filler.media) != @opened_with)
+
+  // The fillers that aren't ready when the others run out get what's left, once they are.
+  var from = start
+  while from < deadline {
+    invariant (chosen.start, chosen.deadline) == (start, deadline) and chosen.end() <= from
+    decreases deadline - from
+
+    end = @best_lineup(untried, from, deadline).add_to(edit chosen)
+    untried.retain(offer => offer.ready > end)
+    from = untried.map(offer => offer.ready).min() else break
+  }
+
+  chosen
 }
 
 // Keeps the filler on air up to `end`, where items follow it.
@@ -102,29 +119,27 @@ fn Pool.fitting_end(self, playing: Playing, others: [Offer], now: Frame, deadlin
   frames_after(now, fillers.choose(order, deadline - now, start: now)[0])
 }
 
-fn Pool.play(edit self, lineup: Lineup, edit timeline: Timeline, deadline: Frame) {
-  proved require fits(lineup, timeline.end, deadline)
-  claim timeline.start == old timeline.start and timeline.end <= deadline
-  claim adds_no_item(old timeline.slots, timeline.slots) and timeline.end >= lineup.start
+// Returns the frame at which the lineup ends.
+fn Lineup.add_to(self, edit chosen: Reel) -> Frame {
+  proved require fits(self, chosen.end(), chosen.deadline)
+  claim (chosen.start, chosen.deadline) == old (chosen.start, chosen.deadline)
+  claim result >= max(@start, chosen.end())
 
-  timeline.hold_until(lineup.start)
-  for i, frames in lineup.frames {
-    invariant timeline.end + lineup.frames[i..].sum() <= deadline
+  var end = @start
+  for i, frames in @frames {
+    invariant max(@start, chosen.end()) <= end and end + @frames[i..].sum() <= chosen.deadline
 
     if frames == 0 { continue }
 
-    media = lineup.fillers[i].media
-    timeline.add(:filler(media), timeline.end + frames)
-    @note_played(media, timeline.end)
+    chosen.add(@offers[i], end, end + frames)
+    end += frames
   }
+
+  end
 }
 
-// The filler rests from `end`, and goes to the back so that later gaps get other fillers.
 fn Pool.note_played(edit self, media: MediaId, end: Frame) {
-  if @offers.find_where(offer => offer.filler.media == media) is some(at) {
-    used = @offers.remove(at)
-    @offers.push(Offer { ..used, ready: frames_after(end, @rest) })
-  }
+  reel.note_played(edit @offers, media, frames_after(end, @rest))
 }
 
 fn Pool.best_lineup(self, offers: [Offer], start: Frame, deadline: Frame) -> Lineup {
@@ -159,7 +174,7 @@ fn line_up(offers: [Offer], start: Frame, deadline: Frame) -> Lineup {
 
   order = in_turn(offers, start)
   frames = fillers.choose(order, deadline - start, start)
-  Lineup { start, fillers: order.map(offer => offer.filler), total: frames.sum(), frames }
+  Lineup { start, offers: order, total: frames.sum(), frames }
 }
 
 // Returns the fillers in the order that they could go on air from `start`. Those that are ready by
@@ -178,7 +193,7 @@ pub spec fn Playing.is_all_of(self, slots: [Slot]) -> Bool {
 }
 
 spec fn fits(lineup: Lineup, start: Int, deadline: Int) -> Bool {
-  lineup.frames.size == lineup.fillers.size
+  lineup.frames.size == lineup.offers.size
     and start <= lineup.start
     and lineup.start + lineup.frames.sum() <= deadline
 }
