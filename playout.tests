@@ -266,7 +266,7 @@ test "a filler that a fixed start cuts is used again once it has rested" {
     recorded(2, 500, fixed_start: 6000),
   ])
   _ = channel.set_fixed_start(1, 1000)
-  expect channel.outline() == "f7@500 1@1000 f7@1500 hold@4500 2@6000 hold@6500"
+  expect channel.outline() == "f7@500 1@1000 f7@1500 hold@4500 f7@4625 2@6000 hold@6500"
   expect channel.run_to(1500).has(switch_to(1500, :filler(7)))
 }
 
@@ -282,7 +282,7 @@ test "a filler plays on if the start that would have cut it is moved back" {
 test "a filler that was to be shortened plays for longer if its gap grows" {
   var channel = long_filler_on_air(100, [recorded(1, 500, fixed_start: 1000)])
   _ = channel.set_fixed_start(1, 4000)
-  expect channel.outline() == "f7@500 hold@3050 1@4000 hold@4500"
+  expect channel.outline() == "f7@500 hold@3050 f7@3175 1@4000 hold@4500"
 }
 
 test "a filler on air is shortened for an exact fit, but only as far as it permits" {
@@ -317,7 +317,8 @@ test "a gap of hours doesn't open with a filler that isn't ready" {
   _ = channel.set_fillers([filler(7, 300_000), filler(8, 1000), filler(9, 500)])
   _ = channel.run_to(59)
   _ = channel.set_fixed_start(2, 250_000)
-  expect channel.outline() == "1@59 f9@60 f8@560 hold@1560 2@250000 hold@250050"
+  expect channel.outline().starts_with("1@59 f9@60 f8@560 f9@1560 ")
+  expect channel.outline().ends_with(" f8@248060 f9@249060 hold@249560 2@250000 hold@250050")
 }
 
 test "a filler on air plays on until the item after it is ready" {
@@ -333,7 +334,7 @@ test "a filler's rest outlasts a change of plan" {
   _ = channel.set_fillers([filler(7, 20)])
   _ = channel.run_to(26)
   _ = channel.set_fillers([filler(7, 20)])
-  expect channel.outline() == "hold@26 f7@35 hold@55 1@100 hold@150"
+  expect channel.outline() == "hold@26 f7@35 hold@55 f7@65 hold@85 1@100 hold@150"
 }
 
 test "a gap gets its fillers once the fixed start before it is within the horizon" {
@@ -341,9 +342,9 @@ test "a gap gets its fillers once the fixed start before it is within the horizo
     channel_with([recorded(1, 50, fixed_start: 2000), recorded(2, 50, fixed_start: 2070)])
   _ = channel.set_fillers([filler(7, 20), filler(8, 20)])
   _ = channel.run_to(999)
-  expect channel.outline() == "hold@999 1@2000 hold@2050 2@2070 hold@2120"
+  expect channel.outline().ends_with(" 1@2000 hold@2050 2@2070 hold@2120")
   _ = channel.run_to(1000)
-  expect channel.outline().ends_with(" 1@2000 f7@2050 2@2070 hold@2120")
+  expect channel.outline().ends_with(" 1@2000 f8@2050 2@2070 hold@2120")
 }
 
 test "bad fillers are refused" {
@@ -577,4 +578,51 @@ test "a stall doesn't make a program late, and nor does restoring media that had
   _ = channel.advance(198)
   _ = channel.restore_media(2)
   expect channel.outline() == "hold@198 2@200 hold@250"
+}
+
+// A gap opens at 1,000, and the program after it is fixed at `next_start`.
+fn gap_until(next_start: Int, clips: [FillerClip]) -> Channel {
+  var channel = Channel(broadcast_settings, 0, [])
+  _ = channel.set_fillers(clips)
+  _ = channel.append([
+    recorded(1, 900, fixed_start: 100),
+    recorded(2, 500, fixed_start: next_start),
+  ])
+  channel
+}
+
+fn three_fillers() -> List<FillerClip> {
+  [filler(7, 3000, shortest: 250), filler(8, 7500, shortest: 375), filler(9, 625)]
+}
+
+test "fillers repeat in a gap that's longer than all of them" {
+  (next_start, switches) = each(
+    (12_125, "f7@1000 f8@4000 f9@11500 2@12125"),
+    (19_000, "f7@1000 f8@4000 f9@11500 f7@12125 f8@15125 2@19000"),
+  )
+  var channel = gap_until(next_start, three_fillers())
+  expect channel.switches_until(next_start) == switches
+}
+
+test "a lone filler repeats after each rest" {
+  var channel = gap_until(4500, [filler(7, 1000)])
+  expect channel.switches_until(4500)
+    == "f7@1000 hold@2000 f7@2125 hold@3125 f7@3250 hold@4250 2@4500"
+}
+
+test "no holding picture airs in a gap of a day, or in one with no end in sight" {
+  (next_start, end) = each((2_161_000, 2_161_000), (100_000_000_000_000, 20_000_000))
+  var channel = gap_until(next_start, three_fillers())
+  for now in 1000..=end by 75 {
+    for instruction in channel.advance(now) {
+      expect instruction is not :switch_to(Switch { source: :holding, .. })
+    }
+  }
+}
+
+test "the far end of a very long gap is filled before it airs, and still fits" {
+  var channel = channel_with([recorded(1, 50, fixed_start: 100_000)])
+  _ = channel.set_fillers([filler(7, 20, shortest: 10), filler(8, 15, shortest: 10)])
+  expect channel.plan().count(slot => slot.source is :filler(_)) == 2002
+  expect not channel.switches_until(100_000).contains("hold")
 }

@@ -4,7 +4,7 @@ must only panic explicitly
 
 import ./fillers { Filler, Offer }
 import ./reel { Reel }
-import ./timeline { Frame, MediaId, Slot, Timeline, frames_after, keeps }
+import ./timeline { Frame, MediaId, Slot, Timeline, end_of_time, frames_after, keeps }
 
 // The filler that has been on air from `since`, and the frame at which the last plan left it.
 pub data Playing { filler: Filler, since: Frame, planned_end: Frame }
@@ -28,10 +28,24 @@ pub data Pool {
 
   // The filler that the next gap has opened with already, so that it would be a repeat there.
   opened_with: MediaId? = none,
+
+  // If a gap was too long to fill to its end, it has to be planned again by this frame.
+  refill_by: Frame = end_of_time,
 }
 
 // One unbroken run of fillers, with each one's frames.
 data Lineup { start: Frame, offers: List<Offer>, frames: List<Frame>, total: Frame }
+
+// How well a gap is filled. The greater is the better.
+data Merit {
+  is_exact_without_repeats: Bool,
+  covered: Int,
+
+  // If there's to be a holding picture either way, the filler on air doesn't stop short for it.
+  plays_until: Frame,
+}
+
+Merit is Ordered
 
 // Fills the timeline up to the deadline, and uses the holding picture for what's left over.
 pub fn Pool.fill(edit self, edit timeline: Timeline, deadline: Frame) {
@@ -39,7 +53,7 @@ pub fn Pool.fill(edit self, edit timeline: Timeline, deadline: Frame) {
   claim timeline.start == old timeline.start and timeline.end == deadline
   claim adds_no_item(old timeline.slots, timeline.slots)
 
-  chosen = @without_repeats(timeline.end, deadline)
+  chosen = @with_repeats(@without_repeats(timeline.end, deadline))
   for showing in chosen.showings {
     timeline.hold_until(showing.start)
     timeline.add(:filler(showing.filler.media), showing.end)
@@ -47,7 +61,24 @@ pub fn Pool.fill(edit self, edit timeline: Timeline, deadline: Frame) {
   }
 
   @opened_with = none
+  if chosen.refill_by is some(frame) { @refill_by = min(@refill_by, frame) }
   timeline.hold_until(deadline)
+}
+
+// Takes the best fit without repeats, and returns one with them if that leaves less holding
+// picture. They can follow that fit, or else the fillers can just take turns from the start of the
+// gap.
+fn Pool.with_repeats(self, take once: Reel) -> Reel {
+  claim (result.start, result.deadline) == (once.start, once.deadline)
+
+  if once.is_full() { return once }
+
+  turns = Reel(@offers, @rest, once.start, once.deadline).topped_up()
+  if turns.total() <= once.total() { return once.topped_up() }
+  if turns.refill_by is not none { return turns }
+
+  extended = once.topped_up()
+  if extended.total() > turns.total() { extended } else { turns }
 }
 
 // Returns the best fit that plays each filler at most once.
@@ -83,7 +114,7 @@ pub fn Pool.play_until(edit self, playing: Playing, edit timeline: Timeline, end
 }
 
 // Keeps the filler on air as the first of a gap, for the length that leaves the least holding
-// picture. Its end moves only if that's a gain.
+// picture. Its end moves only if that's a gain, or if it closes the gap without a repeat.
 pub fn Pool.open_gap(edit self, playing: Playing, edit timeline: Timeline, deadline: Frame) {
   proved require timeline.slots.is_empty() and timeline.end <= deadline
   claim timeline.start == old timeline.start and timeline.end <= deadline
@@ -92,20 +123,37 @@ pub fn Pool.open_gap(edit self, playing: Playing, edit timeline: Timeline, deadl
   now = timeline.end
   others = @offers.filter(offer => offer.filler.media != playing.filler.media)
   var best: Frame = playing.wanted_end().clamp(now, deadline)
-  var covered = best + @best_lineup(others, best, deadline).total
-  if covered < deadline {
+  var merit = @merit_of(playing, now, best, deadline)
+  if not merit.is_exact_without_repeats {
     for end in [@fitting_end(playing, others, now, deadline), playing.last_end()] {
       invariant now <= best <= deadline
 
       if end == best or not now <= end <= deadline { continue }
 
-      reach = end + @best_lineup(others, end, deadline).total
-      if reach > covered { (best, covered) = (end, reach) }
+      other = @merit_of(playing, now, end, deadline)
+      if other > merit { (best, merit) = (end, other) }
     }
   }
 
-  @play_until(playing, edit timeline, best)
-  if best > now { @opened_with = playing.filler.media }
+  if best > now { timeline.add(:filler(playing.filler.media), best) }
+  @note_opening(playing, now, best)
+}
+
+// Returns how well the gap can be filled, if the filler on air stops at `end`.
+fn Pool.merit_of(self, playing: Playing, now: Frame, end: Frame, deadline: Frame) -> Merit {
+  proved require end <= deadline
+
+  var pool = self
+  pool.note_opening(playing, now, end)
+  once = pool.without_repeats(end, deadline)
+  is_exact_without_repeats = once.is_full()
+  covered = end + pool.with_repeats(once).total()
+  Merit { is_exact_without_repeats, covered, plays_until: if covered < deadline { end } else { 0 } }
+}
+
+fn Pool.note_opening(edit self, playing: Playing, now: Frame, end: Frame) {
+  @note_played(playing.filler.media, end)
+  if end > now { @opened_with = playing.filler.media }
 }
 
 // Returns the end that best suits the other fillers, of those that leave time to prepare them.

@@ -27,7 +27,11 @@ test "gaps take the fillers in turn, and a filler rests before it's used again" 
 }
 
 test "a filler that's resting when a gap opens is played once it has rested" {
-  var pool = Pool { offers: [offer(1, 10), offer(2, 50, ready: 30), offer(3, 20, ready: 40)] }
+  var pool = Pool {
+    offers: [offer(1, 10), offer(2, 50, ready: 30), offer(3, 20, ready: 40)],
+    rest: 100,
+  }
+
   expect pool.starts(0, 100)
     == [(0, :filler(1)), (10, :holding), (30, :filler(2)), (80, :filler(3))]
 }
@@ -43,20 +47,25 @@ test "a sudden gap waits, if that makes for less holding picture" {
 }
 
 test "a prepared filler isn't followed by one that isn't ready" {
-  var pool = Pool { offers: [offer(1, 3), offer(2, 7, ready: 5)], prepared_by: 5 }
+  var pool = Pool { offers: [offer(1, 3), offer(2, 7, ready: 5)], prepared_by: 5, rest: 100 }
   expect pool.starts(0, 10) == [(0, :filler(1)), (3, :holding)]
 }
 
 test "if the prepared fillers run out, the others get the rest of the gap once they're ready" {
-  var pool = Pool { offers: [offer(1, 1, ready: 4), offer(2, 1)], prepared_by: 4 }
+  var pool = Pool { offers: [offer(1, 1, ready: 4), offer(2, 1)], prepared_by: 4, rest: 100 }
   expect pool.starts(0, 5) == [(0, :holding), (3, :filler(2)), (4, :filler(1))]
 
-  pool = Pool { offers: [offer(1, 1, ready: 4), offer(2, 1), offer(3, 1)], prepared_by: 4 }
+  pool = Pool {
+    offers: [offer(1, 1, ready: 4), offer(2, 1), offer(3, 1)],
+    prepared_by: 4,
+    rest: 100,
+  }
+
   expect pool.starts(0, 5) == [(0, :filler(2)), (1, :filler(3)), (2, :holding), (4, :filler(1))]
 }
 
 test "a short filler that's prepared leads into one that isn't" {
-  var pool = Pool { offers: [offer(1, 5, ready: 5), offer(2, 3)], prepared_by: 5 }
+  var pool = Pool { offers: [offer(1, 5, ready: 5), offer(2, 3)], prepared_by: 5, rest: 100 }
   expect pool.starts(0, 12) == [(0, :holding), (2, :filler(2)), (5, :filler(1)), (10, :holding)]
 }
 
@@ -73,9 +82,10 @@ test "the filler on air ends where one that's still resting makes an exact fit" 
   expect pool.starts(timeline.end, 356) == [(337, :filler(11))]
 }
 
-// At a scale of 10,000, a gap can be on either side of the longest that's searched exactly.
+// At a scale of 10,000, a gap can be on either side of the longest that's searched exactly. The
+// fillers rest for too long to repeat.
 fn random_pool(edit rng: random.Rng, scale: Int) -> Pool {
-  var pool = Pool { prepared_by: rng.below(8) * scale }
+  var pool = Pool { prepared_by: rng.below(8) * scale, rest: 40 * scale }
   for media in 0..rng.below(6) {
     length = 1 + rng.below(if rng.below(2) == 0 { 5 } else { 40 })
     shortest = if rng.below(3) == 0 { 1 + rng.below(length) } else { length }
@@ -148,4 +158,53 @@ test "the filler on air isn't shortened in a gap that has any holding picture" {
 
     expect end == length or timeline.slots.all(slot => slot.source is not :holding)
   }
+}
+
+// Returns the slots of a gap that opens at 0.
+fn Pool.slots_until(self, deadline: Frame) -> List<Slot> {
+  var pool = self, timeline = Timeline(0)
+  pool.fill(edit timeline, deadline)
+  timeline.slots
+}
+
+fn frames_filled(slots: [Slot]) -> Int {
+  slots.filter(slot => slot.source is :filler(_)).sum(slot => slot.length())
+}
+
+// Returns the first frame at which the filler could be played after these slots.
+fn Pool.ready_after(self, offer: Offer, slots: [Slot]) -> Int {
+  last = slots.last_where(slot => slot.source == :filler(offer.filler.media))
+  last.map(slot => slot.end + @rest) else offer.ready
+}
+
+test "fillers repeat only for less holding picture, and keep their lengths and their rest" {
+  for seed in 0..3000 {
+    var rng = random.new(u64(seed))
+    scale = if seed % 10 == 0 { 10_000 } else { 1 }
+    pool = Pool { ..random_pool(edit rng, scale), rest: (8 + rng.below(12)) * scale }
+    deadline = rng.below(150) * scale
+    slots = pool.slots_until(deadline)
+
+    for i, slot in slots {
+      :filler(media) = slot.source else continue
+      expect pool.offers.first_where(offer => offer.filler.media == media) is some(used)
+        and slot.start >= pool.ready_after(used, slots[..i])
+        and used.filler.shortest <= slot.length() <= used.filler.length
+    }
+
+    once = pool.without_repeats(0, deadline)
+    expect frames_filled(slots) > once.total()
+      or slots.filter(slot => slot.source is :filler(_)).map(slot => (slot.start, slot.end))
+        == once.showings.map(showing => (showing.start, showing.end))
+  }
+}
+
+test "fillers take turns from the start of a gap, if the best fit without repeats leaves no room" {
+  var pool = Pool { offers: [offer(1, 30), offer(2, 20), offer(3, 75)], rest: 10 }
+  expect pool.starts(0, 80) == [(0, :filler(1)), (30, :filler(2)), (50, :filler(1))]
+}
+
+test "repeats follow the best fit without them, if that leaves less than taking turns" {
+  var pool = Pool { offers: [offer(1, 10), offer(2, 30), offer(3, 65)], rest: 20 }
+  expect pool.starts(0, 85) == [(0, :filler(1)), (10, :filler(3)), (75, :filler(1))]
 }

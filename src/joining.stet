@@ -77,7 +77,7 @@ fn Schedule.skip_missed(self, take requests: List<Request>) -> List<Request> {
 
   if @joins.is_empty() { return requests }
 
-  trial = planner.plan(Situation { now: @now(), requests })
+  trial = planner.plan(Situation { now: @now(), requests }).timeline
   missed = trial.slots.filter(slot => slot.source is :item(_) and @shown_from(slot) == slot.end)
   requests.map(request => {
     is_missed = missed.any(slot => slot.source == request.source)

@@ -57,21 +57,28 @@ pub spec fn are_for_items(requests: [Request]) -> Bool {
   every request in requests { request.source is :item(_) or request.need.want == 0 }
 }
 
+pub data Plan {
+  timeline: Timeline,
+
+  // A very long gap isn't filled to its end, and has to be planned again by this frame.
+  refill_by: Frame,
+}
+
 // Returns the source of every frame from now on.
-pub fn plan(situation: Situation) -> Timeline {
+pub fn plan(situation: Situation) -> Plan {
   proved require is_plannable(situation.requests, situation.now)
   proved require are_for_items(situation.requests)
-  claim result.start == situation.now and result.end == end_of_time
-  claim follows(result.slots, situation.requests, situation.requests.size)
-  claim every request in situation.requests { is_met(request, result.slots) }
-  claim puts_programs_first(result.slots, situation.requests)
+  claim result.timeline.start == situation.now and result.timeline.end == end_of_time
+  claim follows(result.timeline.slots, situation.requests, situation.requests.size)
+  claim every request in situation.requests { is_met(request, result.timeline.slots) }
+  claim puts_programs_first(result.timeline.slots, situation.requests)
 
   spec on_air = situation.playing_source()
-  claim fills_last(result.slots, situation.requests, on_air, end_of_time)
+  claim fills_last(result.timeline.slots, situation.requests, on_air, end_of_time)
 
   // An item that's on air isn't left and then come back to.
   claim if situation.playing is none and can_start_at_once(situation.requests) {
-    is_first_or_never(result.slots, situation.requests)
+    is_first_or_never(result.timeline.slots, situation.requests)
   }
 
   requests = situation.requests[..]
@@ -103,7 +110,7 @@ pub fn plan(situation: Situation) -> Timeline {
   // After the last item there's no start to meet, and so no gap for fillers.
   place_block(edit timeline, requests, first, requests.size, end_of_time, situation.holding_from)
   timeline.hold_until(end_of_time)
-  timeline
+  Plan { timeline, refill_by: pool.refill_by }
 }
 
 // Begins the timeline with the rest of the filler that's on air. It gives up only the frames that

@@ -17,7 +17,7 @@ fn fixed(id: ItemId, start: Frame, want: Frame) -> Request {
 
 // Returns the frame at which each source starts.
 fn starts(situation: Situation) -> List<(Frame, Source)> {
-  plan(situation).slots.map(slot => (slot.start, slot.source))
+  plan(situation).timeline.slots.map(slot => (slot.start, slot.source))
 }
 
 expect starts(Situation { now: 7, requests: [] }) == [(7, :holding)]
@@ -125,7 +125,7 @@ fn check_random_programs(seed: u64) {
   }
 
   deadline = 1 + rng.below(16)
-  slots = plan(Situation { now: 0, requests: requests + [fixed(9, deadline, 1)] }).slots
+  slots = plan(Situation { now: 0, requests: requests + [fixed(9, deadline, 1)] }).timeline.slots
   frames = requests.map(request => {
     slots.filter(slot => slot.source == request.source).sum(slot => slot.length())
   })
@@ -157,13 +157,13 @@ fn check_random_wait(seed: u64) {
     playing: Playing { filler, since: 0, planned_end: rng.below(length + 1) },
   }
 
-  slots = plan(situation).slots
+  slots = plan(situation).timeline.slots
   played = if slots[0].source is :filler(_) { slots[0].end } else { 0 }
   next = slots.first_where(slot => slot.source is :item(_))?.start
   expect played <= length and (next == played or next == deadline or played == length)
 
   // Nor does that cost any program a frame.
-  for slot in plan(Situation { ..situation, playing: none }).slots {
+  for slot in plan(Situation { ..situation, playing: none }).timeline.slots {
     if requests.any(request => request.source == slot.source and request.need.is_program) {
       expect slots.any(each => each.source == slot.source and each.length() >= slot.length())
     }

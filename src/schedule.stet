@@ -43,6 +43,9 @@ pub type Schedule {
   // The fillers that have just left the air, and the frame from which each may be played again.
   resting: Map<MediaId, Frame> = Map(),
 
+  // The plan doesn't fill a very long gap to its end, and has to be reworked by this frame.
+  refill_by: Frame = end_of_time,
+
   // The late programs, waiting or on air, and the frame at which viewers can join each.
   joins: Map<ItemId, Frame> = Map(),
 
@@ -146,8 +149,8 @@ fn Schedule.set_length(edit self, id: ItemId, length: Frame, ending: Ending) {
   }
 }
 
-// Lets the plan run up to `target`, and reworks it if a live program overruns or another block
-// comes within the horizon.
+// Lets the plan run up to `target`, and reworks it if a live program overruns, another block
+// comes within the horizon, or a very long gap needs more fillers.
 pub fn Schedule.advance(edit self, target: Frame, cues: Cues) {
   proved require @now() <= target < end_of_time
   proved require @keeps_rules()
@@ -181,7 +184,7 @@ pub fn Schedule.advance(edit self, target: Frame, cues: Cues) {
     if slot.end > settled and @stretch_live(target) { @replan(cues) }
   }
 
-  if needs_fillers { @replan(cues) }
+  if needs_fillers or @refill_by < frames_after(target, @timing.notice) { @replan(cues) }
 }
 
 // Moves the clock on, within the plan's first slot.
@@ -271,15 +274,18 @@ pub fn Schedule.replan(edit self, cues: Cues) {
     holding_from: if @plan.slots[0].source is :holding { @now() } else { end_of_time },
   }
 
-  @plan = planner.plan(situation)
+  var plan = planner.plan(situation)
 
   // An optional item that isn't ready may have been dropped to avoid a holding picture that has
   // come up all the same.
-  holding_from = @plan.slots.first_where(slot => slot.source is :holding)?.start else end_of_time
+  holding = plan.timeline.slots.first_where(slot => slot.source is :holding)
+  holding_from = holding?.start else end_of_time
   if holding_from < min(situation.holding_from, @prepared_by()) {
     situation.holding_from = holding_from
-    @plan = planner.plan(situation)
+    plan = planner.plan(situation)
   }
+
+  (@plan, @refill_by) = (plan.timeline, plan.refill_by)
 
   proof trailers_carry_over(self, situation.requests)
   proof failures_carry_over(self, situation.requests)

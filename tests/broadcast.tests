@@ -334,8 +334,7 @@ fn Daemon.filler_ready(self, media: Int, planned: [Slot]) -> Int {
   max(@now + @settings.preroll, rested else 0)
 }
 
-// Before a fixed start, a new plan has no holding picture in which a filler could be played, unless
-// that gap has the filler already.
+// Before a fixed start, a new plan has no holding picture in which a filler could be played.
 fn Daemon.check_holding_is_last_resort(self) {
   plan = @channel.plan()
   starts = @fixed_starts.values().filter(start => start > @now).sorted()
@@ -346,17 +345,18 @@ fn Daemon.check_holding_is_last_resort(self) {
     block = plan.filter(slot => slot.end > opening and slot.start < deadline)
     gap = block[(block.find_last_where(slot => slot.source is :item(_)) else -1) + 1..]
     for hold in gap.filter(slot => slot.source is :holding) {
-      // Nor does the filler on air stop short, if there's still time to prepare what follows it.
-      if gap[0].source is :filler(media) and gap[0].start == @now and not @switches.has(@now) {
+      // Nor does the filler on air stop short, if there's still time to prepare what follows it,
+      // unless that's for the sake of a repeat.
+      played = gap.map(slot => slot.source).filter(source => source is :filler(_))
+      is_on_air = gap[0].start == @now and not @switches.has(@now)
+      if gap[0].source is :filler(media) and is_on_air and Set.of(played).size == played.size {
         is_free = gap[0].end >= @now + @settings.preroll or gap[0].end == hold.start
         expect gap[0].end == @since + @clip(media).length or not is_free
       }
 
       earlier = plan.filter(slot => slot.end <= hold.start)
       for clip in @fillers {
-        if @failed.has(clip.media) or gap.any(slot => slot.source == :filler(clip.media)) {
-          continue
-        }
+        if @failed.has(clip.media) { continue }
 
         from = max(max(hold.start, opening), @filler_ready(clip.media, earlier))
         expect from + (clip.shortest else clip.length) > min(hold.end, deadline)
