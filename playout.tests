@@ -598,10 +598,21 @@ fn three_fillers() -> List<FillerClip> {
 test "fillers repeat in a gap that's longer than all of them" {
   (next_start, switches) = each(
     (12_125, "f7@1000 f8@4000 f9@11500 2@12125"),
+    (12_225, "f7@1000 f8@4000 f9@11350 f7@11975 2@12225"),
     (19_000, "f7@1000 f8@4000 f9@11500 f7@12125 f8@15125 2@19000"),
   )
   var channel = gap_until(next_start, three_fillers())
   expect channel.switches_until(next_start) == switches
+}
+
+test "the filler on air is shortened to make room for a repeat, and then keeps that end" {
+  var channel = gap_until(4625, [filler(7, 3000, shortest: 250), filler(9, 625)])
+  _ = channel.run_to(2000)
+  _ = channel.set_fixed_start(2, 4725)
+  expect channel.outline() == "f7@2000 f9@3850 f7@4475 2@4725 hold@5225"
+  _ = channel.run_to(3849)
+  _ = channel.fail_media(99)
+  expect channel.outline() == "f7@3849 f9@3850 f7@4475 2@4725 hold@5225"
 }
 
 test "a lone filler repeats after each rest" {

@@ -16,6 +16,14 @@ fn Playing.first_end(self) -> Frame { frames_after(@since, @filler.shortest) }
 
 pub fn Playing.last_end(self) -> Frame { frames_after(@since, @filler.length) }
 
+// Returns the rest of it as a filler of its own, if it has a choice of ends between these frames.
+fn Playing.remainder(self, now: Frame, earliest: Frame, deadline: Frame) -> Filler? {
+  first_end = max(max(@first_end(), earliest), now + 1)
+  last_end = min(@last_end(), deadline)
+  if first_end >= last_end { return none }
+  Filler { ..@filler, length: last_end - now, shortest: first_end - now }
+}
+
 pub data Pool {
   // The fillers to favor come first.
   offers: List<Offer> = [],
@@ -125,7 +133,13 @@ pub fn Pool.open_gap(edit self, playing: Playing, edit timeline: Timeline, deadl
   var best: Frame = playing.wanted_end().clamp(now, deadline)
   var merit = @merit_of(playing, now, best, deadline)
   if not merit.is_exact_without_repeats {
-    for end in [@fitting_end(playing, others, now, deadline), playing.last_end()] {
+    ends = [
+      @fitting_end(playing, others, now, deadline),
+      playing.last_end(),
+      @end_for_repeats(playing, now, deadline),
+    ]
+
+    for end in ends {
       invariant now <= best <= deadline
 
       if end == best or not now <= end <= deadline { continue }
@@ -158,13 +172,23 @@ fn Pool.note_opening(edit self, playing: Playing, now: Frame, end: Frame) {
 
 // Returns the end that best suits the other fillers, of those that leave time to prepare them.
 fn Pool.fitting_end(self, playing: Playing, others: [Offer], now: Frame, deadline: Frame) -> Frame {
-  first_end = max(max(playing.first_end(), @prepared_by), now + 1)
-  last_end = min(playing.last_end(), deadline)
-  if first_end >= last_end { return last_end }
+  remainder =
+    playing.remainder(now, @prepared_by, deadline) else return min(playing.last_end(), deadline)
+  first_end = frames_after(now, remainder.shortest)
+  followers =
+    in_turn(others, first_end).map(offer => Offer { ..offer, ready: max(offer.ready, first_end) })
+  frames_after(
+    now,
+    fillers.choose([Offer { filler: remainder }] + followers, deadline - now, start: now)[0],
+  )
+}
 
-  remainder = Filler { ..playing.filler, length: last_end - now, shortest: first_end - now }
-  order = [Offer { filler: remainder }] + in_turn(others, first_end)
-  frames_after(now, fillers.choose(order, deadline - now, start: now)[0])
+// Returns the end that it would have if the fillers took turns after it.
+fn Pool.end_for_repeats(self, playing: Playing, now: Frame, deadline: Frame) -> Frame {
+  remainder = playing.remainder(now, now, deadline) else return min(playing.last_end(), deadline)
+  var turns = Reel(@offers, @rest, now, deadline)
+  turns.add(Offer { filler: remainder }, now, now + remainder.length)
+  turns.topped_up().showings[0].end
 }
 
 // Returns the frame at which the lineup ends.
@@ -228,8 +252,8 @@ fn line_up(offers: [Offer], start: Frame, deadline: Frame) -> Lineup {
 // Returns the fillers in the order that they could go on air from `start`. Those that are ready by
 // then keep their order.
 fn in_turn(offers: [Offer], start: Frame) -> List<Offer> {
-  var order = offers.map(offer => Offer { ..offer, ready: max(offer.ready, start) })
-  order.sort_by_int(offer => offer.ready)
+  var order = copy offers
+  order.sort_by_int(offer => max(offer.ready, start))
   order
 }
 

@@ -178,10 +178,16 @@ fn Pool.ready_after(self, offer: Offer, slots: [Slot]) -> Int {
 }
 
 test "fillers repeat only for less holding picture, and keep their lengths and their rest" {
-  for seed in 0..3000 {
+  set_time_limit(120s)
+  for seed in 0..6000 {
     var rng = random.new(u64(seed))
     scale = if seed % 10 == 0 { 10_000 } else { 1 }
-    pool = Pool { ..random_pool(edit rng, scale), rest: (8 + rng.below(12)) * scale }
+    pool = if seed % 2 == 0 {
+      Pool { ..random_pool(edit rng, scale), rest: (8 + rng.below(12)) * scale }
+    } else {
+      tight_pool(edit rng)
+    }
+
     deadline = rng.below(150) * scale
     slots = pool.slots_until(deadline)
 
@@ -207,4 +213,76 @@ test "fillers take turns from the start of a gap, if the best fit without repeat
 test "repeats follow the best fit without them, if that leaves less than taking turns" {
   var pool = Pool { offers: [offer(1, 10), offer(2, 30), offer(3, 65)], rest: 20 }
   expect pool.starts(0, 85) == [(0, :filler(1)), (10, :filler(3)), (75, :filler(1))]
+}
+
+// Returns the most frames that can be filled before `end` by the waiting slots and then one more
+// showing of this filler. Each may be shortened as it permits, if that lengthens no holding
+// picture.
+fn Pool.most_with(self, extra: Offer, played: [Slot], waiting: [Slot], end: Int) -> Int {
+  now = played.last()?.end else 0
+  slot = waiting.first() else {
+    frames = min(extra.filler.length, end - max(now, @ready_after(extra, played)))
+    return if frames >= extra.filler.shortest { frames_filled(played) + frames } else { 0 }
+  }
+
+  offer = @offers.first_where(offer => slot.source == :filler(offer.filler.media))
+  if offer is some(used) and @ready_after(used, played) > now { return 0 }
+
+  var best = 0
+  for frames in (offer?.filler.shortest else 0)..=slot.length() {
+    shortened = Slot { ..slot, start: now, end: now + frames }
+    best = max(best, @most_with(extra, played + [shortened], waiting[1..], end))
+  }
+
+  best
+}
+
+// Its fillers are about as long as their rest, so that many can't be shortened freely.
+fn tight_pool(edit rng: random.Rng) -> Pool {
+  prepared_by = rng.below(4)
+  var pool = Pool { prepared_by, rest: prepared_by + 1 + rng.below(8) }
+  for media in 0..1 + rng.below(4) {
+    length = 1 + rng.below(10)
+    shortest = if rng.below(2) == 0 { max(length - rng.below(5), 1) } else { length }
+    ready = if rng.below(2) == 0 { 0 } else { rng.below(pool.rest + 1) }
+    pool.offers.push(Offer { filler: Filler { media, length, shortest }, ready })
+  }
+
+  pool
+}
+
+test "no holding picture is left where one more filler could be played by shortening the others" {
+  set_time_limit(120s)
+  for seed in 0..20_000 {
+    var rng = random.new(u64(seed))
+    pool = tight_pool(edit rng)
+    slots = pool.slots_until(rng.below(36))
+    for i, hold in slots {
+      if hold.source is not :holding { continue }
+
+      for extra in pool.offers {
+        // A filler that's shorter than the preroll can be lost from a gap that opens within it.
+        if hold.start < pool.prepared_by and extra.filler.length < pool.prepared_by { continue }
+
+        later = slots[i..].first_where(slot => slot.source == :filler(extra.filler.media))
+        end = min(hold.end, later.map(slot => slot.start - pool.rest) else hold.end)
+        expect pool.most_with(extra, [], slots[..i], end) <= frames_filled(slots[..i])
+      }
+    }
+  }
+}
+
+fn flexible(media: MediaId, shortest: Length, length: Length, ready: Frame = 0) -> Offer {
+  Offer { filler: Filler { media, length, shortest }, ready }
+}
+
+test "a lone filler is shortened for a repeat only if its rest is less than what's left over" {
+  var pool = Pool { offers: [flexible(1, 100, 1000)], rest: 125 }
+  expect pool.starts(0, 1125) == [(0, :filler(1)), (1000, :holding)]
+  expect pool.starts(2000, 3126) == [(2000, :filler(1)), (2901, :holding), (3026, :filler(1))]
+}
+
+test "two fillers are shortened for one repeat, if the second can't move up" {
+  var pool = Pool { offers: [flexible(1, 6, 8), flexible(2, 7, 10, ready: 8)], rest: 8 }
+  expect frames_filled(pool.slots_until(30)) > 26
 }

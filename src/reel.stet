@@ -12,6 +12,8 @@ const most_repeats = 2000
 // One airing of a filler. `ready` is the first frame at which it could have started.
 pub data Showing { filler: Filler, ready: Frame, start: Frame, end: Frame }
 
+fn Showing.length(self) -> Int { @end - @start }
+
 pub type Reel {
   pub readonly start: Frame,
   pub readonly deadline: Frame,
@@ -36,7 +38,7 @@ pub fn Reel.new(take offers: List<Offer>, rest: Frame, start: Frame, deadline: F
 pub fn Reel.end(self) -> Frame { @showings.last()?.end else @start }
 
 // The frames that it takes from the holding picture.
-pub fn Reel.total(self) -> Int { @showings.sum(showing => showing.end - showing.start) }
+pub fn Reel.total(self) -> Int { @showings.sum(showing => showing.length()) }
 
 pub fn Reel.is_full(self) -> Bool { @total() == @deadline - @start }
 
@@ -55,9 +57,11 @@ pub fn note_played(edit offers: List<Offer>, media: MediaId, rested: Frame) {
   }
 }
 
-// Adds fillers in turn, each as soon as it's ready, until none of them fits.
+// Adds fillers in turn, each as soon as it's ready, until none of them fits even if those before it
+// are shortened.
 pub fn Reel.topped_up(take self) -> Reel {
   claim (result.start, result.deadline) == (@start, @deadline)
+  claim result.total() >= @total() and result.showings.size >= @showings.size
 
   var reel = self
   most_showings = reel.offers.size + most_repeats
@@ -73,6 +77,8 @@ pub fn Reel.topped_up(take self) -> Reel {
     start = max(offer.ready, end)
     if start + offer.filler.shortest <= reel.deadline {
       reel.add(offer, start, min(start + offer.filler.length, reel.deadline))
+    } else if reel.squeezed_for(offer) is some(squeezed) {
+      reel = squeezed
     } else {
       // It won't fit after any of the others either.
       _ = reel.offers.remove(at)
@@ -80,6 +86,75 @@ pub fn Reel.topped_up(take self) -> Reel {
   }
 
   reel
+}
+
+// Returns the reel with one more showing of this filler, if the others can be shortened to make
+// room and that leaves less holding picture.
+fn Reel.squeezed_for(self, offer: Offer) -> Reel? {
+  claim if result is some(squeezed) { squeezed.adds_one_to(self) and squeezed.total() > @total() }
+
+  least = @showings.sum(showing => showing.filler.shortest) + offer.filler.shortest
+  if least > @deadline - @start { return none }
+
+  start = @deadline - offer.filler.shortest
+  last = Showing { filler: offer.filler, ready: offer.ready, start, end: @deadline }
+  showings = @ending_with(last, cuts_once: true) else @ending_with(last, cuts_once: false)
+  squeezed = @closed_up(try showings)
+  if squeezed.total() > @total() { squeezed } else { none }
+}
+
+// Works back from the last showing, and shortens or moves the others just as far as it needs, so
+// the cuts fall as late as they can. A filler's rest can force a cut before that rest. With
+// `cuts_once`, the showings during the rest then move up, and aren't cut for the same frames. That
+// leaves less holding picture, but isn't always possible.
+fn Reel.ending_with(self, last: Showing, cuts_once: Bool) -> List<Showing>? {
+  proved require @start <= last.start < last.end <= @deadline
+  claim if result is some(showings) {
+    showings.size == @showings.size + 1 and are_in_order(showings, @start, @deadline)
+  }
+
+  // For each filler, the frames by which a showing now starts before it's ready. The one before
+  // that has to end so much sooner.
+  var early = Map<MediaId, Frame>(), showings = @showings + [last]
+  for i in reverse 0..@showings.size {
+    next = showings[i + 1]
+    if next.start < next.ready { early[next.filler.media] = next.ready - next.start }
+
+    showing = @showings[i]
+    end = min(next.start, showing.end - (early.swap_remove(showing.filler.media) else 0))
+    moved = if cuts_once { early.values().max() else 0 } else { 0 }
+    cut = min(max(showing.end - end - moved, 0), showing.length() - showing.filler.shortest)
+    start = end - (showing.length() - cut)
+    if start < @start { return none }
+
+    showings[i] = Showing { ..showing, start, end }
+  }
+
+  if early.is_empty() and showings[0].ready <= showings[0].start { showings } else { none }
+}
+
+// Returns a reel of these showings. A cut can leave a later filler ready sooner, and it then starts
+// sooner, and plays for longer if it may.
+fn Reel.closed_up(self, showings: [Showing]) -> Reel {
+  proved require are_in_order(showings, @start, @deadline)
+  claim (result.start, result.deadline) == (@start, @deadline)
+    and result.showings.size == showings.size
+
+  var closed = Reel(@offers, @rest, @start, @deadline), rested = Map<MediaId, Frame>()
+  for showing in showings {
+    filler = showing.filler
+    ready = rested.get(filler.media) else showing.ready
+    start = min(max(closed.end(), ready), showing.start)
+    closed.add(Offer { filler, ready }, start, min(start + filler.length, showing.end))
+    rested[filler.media] = frames_after(closed.end(), @rest)
+  }
+
+  closed
+}
+
+spec fn Reel.adds_one_to(self, earlier: Reel) -> Bool {
+  (@start, @deadline) == (earlier.start, earlier.deadline)
+    and @showings.size == earlier.showings.size + 1
 }
 
 pub spec fn are_in_order(showings: [Showing], start: Int, end: Int) -> Bool {
