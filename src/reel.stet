@@ -80,21 +80,24 @@ pub fn Reel.topped_up(take self) -> Reel {
     } else if reel.squeezed_for(offer) is some(squeezed) {
       reel = squeezed
     } else {
-      // It won't fit after any of the others either.
-      _ = reel.offers.remove(at)
+      // It won't fit after any of the others either. Those that plainly won't go with it.
+      room = reel.room()
+      reel.offers.retain(other => other != offer and other.filler.shortest <= room)
     }
   }
 
   reel
 }
 
+// The frames that would be free if every showing were at its shortest.
+fn Reel.room(self) -> Int { @deadline - @start - @showings.sum(showing => showing.filler.shortest) }
+
 // Returns the reel with one more showing of this filler, if the others can be shortened to make
 // room and that leaves less holding picture.
 fn Reel.squeezed_for(self, offer: Offer) -> Reel? {
   claim if result is some(squeezed) { squeezed.adds_one_to(self) and squeezed.total() > @total() }
 
-  least = @showings.sum(showing => showing.filler.shortest) + offer.filler.shortest
-  if least > @deadline - @start { return none }
+  if offer.filler.shortest > @room() { return none }
 
   start = @deadline - offer.filler.shortest
   last = Showing { filler: offer.filler, ready: offer.ready, start, end: @deadline }
