@@ -631,6 +631,14 @@ test "no holding picture airs in a gap of a day, or in one with no end in sight"
   }
 }
 
+test "the gaps after a very long one get their repeats in time, so a wide horizon isn't slow" {
+  var channel = Channel(Settings { ..settings, horizon: end_of_time - 1 }, 0, [])
+  _ = channel.set_fillers([filler(7, 20, shortest: 10), filler(8, 15, shortest: 10)])
+  _ = channel.append(List.filled_by(100, id => recorded(id, 50, fixed_start: (id + 1) * 50_000)))
+  expect channel.plan().size < 2500
+  expect not channel.switches_until(100_000).contains("hold")
+}
+
 test "the far end of a very long gap is filled before it airs, and still fits" {
   var channel = channel_with([recorded(1, 50, fixed_start: 100_000)])
   _ = channel.set_fillers([filler(7, 20, shortest: 10), filler(8, 15, shortest: 10)])

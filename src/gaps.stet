@@ -81,6 +81,9 @@ fn Pool.with_repeats(self, take once: Reel) -> Reel {
 
   if once.is_full() { return once }
 
+  // This gap lies beyond the far end of a very long one, so it will be planned again too.
+  if @refill_by < once.start { return once }
+
   turns = Reel(@offers, @rest, once.start, once.deadline).topped_up()
   if turns.total() <= once.total() { return once.topped_up() }
   if turns.refill_by is not none { return turns }

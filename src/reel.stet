@@ -72,9 +72,12 @@ pub fn Reel.topped_up(take self) -> Reel {
     }
 
     end = reel.end()
-    at = reel.offers.find_min_by(offer => max(offer.ready, end)) else break
-    offer = reel.offers[at]
+    offer = reel.offers.first_where(offer => offer.ready <= end)
+      else reel.offers.min_by(offer => offer.ready)
+      else break
     start = max(offer.ready, end)
+    if start >= reel.deadline { break }
+
     if start + offer.filler.shortest <= reel.deadline {
       reel.add(offer, start, min(start + offer.filler.length, reel.deadline))
     } else if reel.squeezed_for(offer) is some(squeezed) {
@@ -90,7 +93,9 @@ pub fn Reel.topped_up(take self) -> Reel {
 }
 
 // The frames that would be free if every showing were at its shortest.
-fn Reel.room(self) -> Int { @deadline - @start - @showings.sum(showing => showing.filler.shortest) }
+fn Reel.room(self) -> Int {
+  @deadline - @start - @showings.sum(showing => showing.filler.shortest)
+}
 
 // Returns the reel with one more showing of this filler, if the others can be shortened to make
 // room and that leaves less holding picture.

@@ -138,10 +138,41 @@ static void a_filler_plays_on_while_the_next_start_moves(void) {
   playout_drop_Channel(&channel);
 }
 
+// The gap has no end in sight, so the plan has as many fillers as it ever does.
+static void a_distant_start_is_quick(void) {
+  playout_Channel channel = open_channel();
+  set_even_fillers(&channel);
+
+  const int64_t start = playout_end_of_time - 1;
+  playout_Item news = {.length = 1, .role = {.kind = playout_Role_program, .program = {.fixed_start = {true, start}}}};
+  double before = cpu_ms();
+  EXPECT(is_accepted(playout_Channel_append(&channel, (playout_ItemSlice){&news, 1})));
+  double slowest = cpu_ms() - before;
+
+  // In four days, the plan's first fillers all air.
+  for (int64_t now = 3 * SECOND; now < 96 * HOUR; now += 3 * SECOND) {
+    before = cpu_ms();
+    playout_InstructionListOrRefusal answer = playout_Channel_advance(&channel, now);
+    double took = cpu_ms() - before;
+    if (took > slowest) slowest = took;
+
+    EXPECT(answer.kind == playout_InstructionListOrRefusal_ok);
+    for (size_t i = 0; i < answer.ok.size; i++) {
+      playout_Instruction each = answer.ok.data[i];
+      EXPECT(each.kind != playout_Instruction_switch_to || each.switch_to.source.kind == playout_Source_filler);
+    }
+    playout_drop_InstructionList(&answer.ok);
+  }
+
+  printf("a distant start: %.2f ms for the slowest call\n", slowest);
+  playout_drop_Channel(&channel);
+}
+
 int main(void) {
   bad_numbers_are_refused_and_do_not_abort();
   every_hour_starts_on_time(1, HOUR);
   every_hour_starts_on_time(24, 42 * MINUTE);
   a_filler_plays_on_while_the_next_start_moves();
+  a_distant_start_is_quick();
   return EXIT_SUCCESS;
 }
