@@ -79,17 +79,22 @@ pub fn Pool.fill(edit self, edit timeline: Timeline, deadline: Frame) {
 fn Pool.with_repeats(self, take once: Reel) -> Reel {
   claim (result.start, result.deadline) == (once.start, once.deadline)
 
+  // So it's never worse, and a gap that's closed without a repeat gets none.
+  claim result.total > once.total or result.showings == once.showings
+
   if once.is_full() { return once }
 
   // This gap lies beyond the far end of a very long one, so it will be planned again too.
   if @refill_by < once.start { return once }
 
-  turns = Reel(@offers, @rest, once.start, once.deadline).topped_up()
-  if turns.total() <= once.total() { return once.topped_up() }
-  if turns.refill_by is not none { return turns }
+  var turns = Reel(@offers, @rest, once.start, once.deadline)
+  turns.top_up()
+  is_gain = turns.total > once.total
+  if is_gain and turns.refill_by is not none { return turns }
 
-  extended = once.topped_up()
-  if extended.total() > turns.total() { extended } else { turns }
+  var extended = once
+  extended.top_up()
+  if is_gain and turns.total >= extended.total { turns } else { extended }
 }
 
 // Returns the best fit that plays each filler at most once.
@@ -164,7 +169,7 @@ fn Pool.merit_of(self, playing: Playing, now: Frame, end: Frame, deadline: Frame
   pool.note_opening(playing, now, end)
   once = pool.without_repeats(end, deadline)
   is_exact_without_repeats = once.is_full()
-  covered = end + pool.with_repeats(once).total()
+  covered = end + pool.with_repeats(once).total
   Merit { is_exact_without_repeats, covered, plays_until: if covered < deadline { end } else { 0 } }
 }
 
@@ -191,7 +196,8 @@ fn Pool.end_for_repeats(self, playing: Playing, now: Frame, deadline: Frame) -> 
   remainder = playing.remainder(now, now, deadline) else return min(playing.last_end(), deadline)
   var turns = Reel(@offers, @rest, now, deadline)
   turns.add(Offer { filler: remainder }, now, now + remainder.length)
-  turns.topped_up().showings[0].end
+  turns.top_up()
+  turns.showings[0].end
 }
 
 // Returns the frame at which the lineup ends.
@@ -268,7 +274,7 @@ pub spec fn Playing.is_all_of(self, slots: [Slot]) -> Bool {
 }
 
 spec fn fits(lineup: Lineup, start: Int, deadline: Int) -> Bool {
-  lineup.frames.size == lineup.offers.size
+  fillers.is_playable(lineup.offers, lineup.frames)
     and start <= lineup.start
     and lineup.start + lineup.frames.sum() <= deadline
 }

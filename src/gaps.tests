@@ -199,7 +199,7 @@ test "fillers repeat only for less holding picture, and keep their lengths and t
     }
 
     once = pool.without_repeats(0, deadline)
-    expect frames_filled(slots) > once.total()
+    expect frames_filled(slots) > once.total
       or slots.filter(slot => slot.source is :filler(_)).map(slot => (slot.start, slot.end))
         == once.showings.map(showing => (showing.start, showing.end))
   }

@@ -19,6 +19,10 @@ pub type Reel {
   pub readonly deadline: Frame,
   pub readonly showings: List<Showing> = [],
 
+  // The frames that the showings take, and that they would if each were at its shortest.
+  pub readonly total: Frame = 0,
+  least: Frame = 0,
+
   // If the reel stops short only because it's so long, the gap has to be planned again by this
   // frame. That leaves enough showings still to come to fit the gap's end.
   pub readonly refill_by: Frame? = none,
@@ -27,7 +31,9 @@ pub type Reel {
   offers: List<Offer>,
   rest: Frame,
 }
-  claim @start <= @deadline and are_in_order(@showings, @start, @deadline)
+  claim @start <= @deadline and are_playable(@showings, @start, @deadline)
+  claim @least <= @total <= (@showings.last()?.end else @start) - @start
+  claim @total == @showings.sum(showing => showing.length())
 
 pub fn Reel.new(take offers: List<Offer>, rest: Frame, start: Frame, deadline: Frame) -> Reel {
   proved require start <= deadline
@@ -37,14 +43,14 @@ pub fn Reel.new(take offers: List<Offer>, rest: Frame, start: Frame, deadline: F
 
 pub fn Reel.end(self) -> Frame { @showings.last()?.end else @start }
 
-// The frames that it takes from the holding picture.
-pub fn Reel.total(self) -> Int { @showings.sum(showing => showing.length()) }
-
-pub fn Reel.is_full(self) -> Bool { @total() == @deadline - @start }
+pub fn Reel.is_full(self) -> Bool { @total == @deadline - @start }
 
 pub fn Reel.add(edit self, offer: Offer, start: Frame, end: Frame) {
-  proved require @end() <= start < end <= @deadline
+  proved require @end() <= start and end <= @deadline
+  proved require offer.filler.shortest <= end - start <= offer.filler.length
 
+  @total += end - start
+  @least += offer.filler.shortest
   @showings.push(Showing { filler: offer.filler, ready: offer.ready, start, end })
   note_played(edit @offers, offer.filler.media, frames_after(end, @rest))
 }
@@ -59,48 +65,49 @@ pub fn note_played(edit offers: List<Offer>, media: MediaId, rested: Frame) {
 
 // Adds fillers in turn, each as soon as it's ready, until none of them fits even if those before it
 // are shortened.
-pub fn Reel.topped_up(take self) -> Reel {
-  claim (result.start, result.deadline) == (@start, @deadline)
-  claim result.total() >= @total() and result.showings.size >= @showings.size
+pub fn Reel.top_up(edit self) {
+  claim (@start, @deadline) == old (@start, @deadline) and @showings.size >= old @showings.size
 
-  var reel = self
-  most_showings = reel.offers.size + most_repeats
-  while reel.end() < reel.deadline {
-    if reel.showings.size >= most_showings {
-      reel.refill_by = reel.showings[most_showings - most_repeats / 2].start
-      break
+  // Nothing is added or shortened unless that leaves less holding picture.
+  claim @total > old @total or @showings == old @showings
+
+  most_showings = @offers.size + most_repeats
+  while @end() < @deadline {
+    invariant (@start, @deadline) == old (@start, @deadline)
+      and @showings.size >= old @showings.size
+    invariant @total > old @total or @showings == old @showings
+
+    if @showings.size >= most_showings {
+      @refill_by = @showings[most_showings - most_repeats / 2].start
+      return
     }
 
-    end = reel.end()
-    offer = reel.offers.first_where(offer => offer.ready <= end)
-      else reel.offers.min_by(offer => offer.ready)
-      else break
+    end = @end()
+    offer = @offers.first_where(offer => offer.ready <= end)
+      else @offers.min_by(offer => offer.ready)
+      else return
     start = max(offer.ready, end)
-    if start >= reel.deadline { break }
+    if start >= @deadline { return }
 
-    if start + offer.filler.shortest <= reel.deadline {
-      reel.add(offer, start, min(start + offer.filler.length, reel.deadline))
-    } else if reel.squeezed_for(offer) is some(squeezed) {
-      reel = squeezed
+    if start + offer.filler.shortest <= @deadline {
+      @add(offer, start, min(start + offer.filler.length, @deadline))
+    } else if @squeezed_for(offer) is some(squeezed) {
+      self = squeezed
     } else {
       // It won't fit after any of the others either. Those that plainly won't go with it.
-      room = reel.room()
-      reel.offers.retain(other => other != offer and other.filler.shortest <= room)
+      room = @room()
+      @offers.retain(other => other != offer and other.filler.shortest <= room)
     }
   }
-
-  reel
 }
 
 // The frames that would be free if every showing were at its shortest.
-fn Reel.room(self) -> Int {
-  @deadline - @start - @showings.sum(showing => showing.filler.shortest)
-}
+fn Reel.room(self) -> Int { @deadline - @start - @least }
 
 // Returns the reel with one more showing of this filler, if the others can be shortened to make
 // room and that leaves less holding picture.
 fn Reel.squeezed_for(self, offer: Offer) -> Reel? {
-  claim if result is some(squeezed) { squeezed.adds_one_to(self) and squeezed.total() > @total() }
+  claim if result is some(squeezed) { squeezed.adds_one_to(self) and squeezed.total > @total }
 
   if offer.filler.shortest > @room() { return none }
 
@@ -108,7 +115,7 @@ fn Reel.squeezed_for(self, offer: Offer) -> Reel? {
   last = Showing { filler: offer.filler, ready: offer.ready, start, end: @deadline }
   showings = @ending_with(last, cuts_once: true) else @ending_with(last, cuts_once: false)
   squeezed = @closed_up(try showings)
-  if squeezed.total() > @total() { squeezed } else { none }
+  if squeezed.total > @total { squeezed } else { none }
 }
 
 // Works back from the last showing, and shortens or moves the others just as far as it needs, so
@@ -116,15 +123,17 @@ fn Reel.squeezed_for(self, offer: Offer) -> Reel? {
 // `cuts_once`, the showings during the rest then move up, and aren't cut for the same frames. That
 // leaves less holding picture, but isn't always possible.
 fn Reel.ending_with(self, last: Showing, cuts_once: Bool) -> List<Showing>? {
-  proved require @start <= last.start < last.end <= @deadline
+  proved require are_playable([last], @start, @deadline)
   claim if result is some(showings) {
-    showings.size == @showings.size + 1 and are_in_order(showings, @start, @deadline)
+    showings.size == @showings.size + 1 and are_playable(showings, @start, @deadline)
   }
 
   // For each filler, the frames by which a showing now starts before it's ready. The one before
   // that has to end so much sooner.
   var early = Map<MediaId, Frame>(), showings = @showings + [last]
   for i in reverse 0..@showings.size {
+    invariant showings.size == @showings.size + 1 and are_playable(showings[i..], @start, @deadline)
+
     next = showings[i + 1]
     if next.start < next.ready { early[next.filler.media] = next.ready - next.start }
 
@@ -144,7 +153,7 @@ fn Reel.ending_with(self, last: Showing, cuts_once: Bool) -> List<Showing>? {
 // Returns a reel of these showings. A cut can leave a later filler ready sooner, and it then starts
 // sooner, and plays for longer if it may.
 fn Reel.closed_up(self, showings: [Showing]) -> Reel {
-  proved require are_in_order(showings, @start, @deadline)
+  proved require are_playable(showings, @start, @deadline)
   claim (result.start, result.deadline) == (@start, @deadline)
     and result.showings.size == showings.size
 
@@ -165,8 +174,12 @@ spec fn Reel.adds_one_to(self, earlier: Reel) -> Bool {
     and @showings.size == earlier.showings.size + 1
 }
 
-pub spec fn are_in_order(showings: [Showing], start: Int, end: Int) -> Bool {
+// They don't overlap, and each is for a length that its filler permits.
+pub spec fn are_playable(showings: [Showing], start: Int, end: Int) -> Bool {
   every i, showing in showings {
-    start <= showing.start < showing.end <= end and (i == 0 or showings[i - 1].end <= showing.start)
+    start <= showing.start
+      and showing.end <= end
+      and showing.filler.shortest <= showing.length() <= showing.filler.length
+      and (i == 0 or showings[i - 1].end <= showing.start)
   }
 }
