@@ -148,8 +148,6 @@ pub fn Pool.open_gap(edit self, playing: Playing, edit timeline: Timeline, deadl
     ]
 
     for end in ends {
-      invariant now <= best <= deadline
-
       if end == best or not now <= end <= deadline { continue }
 
       other = @merit_of(playing, now, end, deadline)

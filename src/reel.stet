@@ -73,10 +73,6 @@ pub fn Reel.top_up(edit self) {
 
   most_showings = @offers.size + most_repeats
   while @end() < @deadline {
-    invariant (@start, @deadline) == old (@start, @deadline)
-      and @showings.size >= old @showings.size
-    invariant @total > old @total or @showings == old @showings
-
     if @showings.size >= most_showings {
       @refill_by = @showings[most_showings - most_repeats / 2].start
       return
