@@ -33,11 +33,11 @@ There are none.
 - No extra player is kept for a trailer behind an item that's shorter than the preroll. So if a live program ends suddenly, such trailers are lost to a program or a filler, though there's time. `losses` gives that as `no_time`.
 - Fillers come last before a fixed start, and those that aired longest ago are favored. One isn't planned again within the notice of its end. If it's still resting when a gap opens, it comes after the others, and the gap isn't held open for it.
 - A gap that can be closed exactly without a repeat gets none. Otherwise fillers repeat wherever that leaves less holding picture, and each airing keeps the rules for lengths, preroll and rest.
-- No holding picture is left where one more filler could be played, even by shortening the waiting fillers before it as they permit. The last of those is shortened first. Where a cut would itself bring up the holding picture during a filler's rest, it's made only if that's found to leave less in all. The fit needn't be the best possible, but it's never worse than the best without a repeat.
+- No holding picture is left where one more filler could be played, even by shortening the waiting fillers before it as they permit. The last of those is shortened first. Where a cut would itself bring up the holding picture during a filler's rest, it's made only if that's found to leave less in all. The fit needn't be the best possible, but it's never worse than the one without a repeat.
 - A gap of more than 216,000 frames needs no exact fit. Fillers are taken as they come until that much is left, so a short filler can crowd out one that's hours long and would have fitted exactly.
 - A filler airs for less than its `shortest` only once it's on air: if its media fails, if a fixed start is brought forward into it, or if programs will use its time.
 - Fillers that are shorter than the preroll can't always be chained at short notice, so a report can still cost up to the preroll of them.
-- A filler that's on air keeps its planned end, unless another length that it permits leaves less holding picture or closes the gap without a repeat. It keeps the lengths that it began with, even if the fillers are replaced.
+- A filler that's on air keeps its planned end, unless another length that it permits leaves less holding picture or closes the gap without a repeat. If there's to be as much holding picture either way, it plays for longer. It keeps the lengths that it began with, even if the fillers are replaced.
 - When the running order runs out, the channel shows the holding picture and no fillers.
 - If the daemon stalls, the plan runs on without it, and the items that it missed count as aired.
 - An item's id can't be used twice on a channel, and nor can one that was given to `new` as started. The channel remembers every id until it's freed.

@@ -9,11 +9,11 @@ pub data Switch { at: Frame, source: Source }
 
 // Carry these out in the order that they're given.
 pub type Instruction =
-  // Cue the source at its first frame, now. The next switch to it uses that up. If that switch is
-  // after the program's fixed start, cue it as many frames in as it's late.
+  // Cue the source at its first frame, now. The next switch to it uses that up.
   | prepare(Source)
 
-  // Remember to switch at that frame. What was on air until then is finished with.
+  // Remember to switch at that frame. What was on air until then is finished with. If the frame is
+  // after the program's fixed start, join it in progress.
   | switch_to(Switch)
 
   // Forget a switch that hasn't happened yet.

@@ -73,9 +73,8 @@ pub fn Pool.fill(edit self, edit timeline: Timeline, deadline: Frame) {
   timeline.hold_until(deadline)
 }
 
-// Takes the best fit without repeats, and returns one with them if that leaves less holding
-// picture. They can follow that fit, or else the fillers can just take turns from the start of the
-// gap.
+// Returns a fit with repeats, if that leaves less holding picture than the one without. They can
+// follow that fit, or else the fillers can just take turns from the start of the gap.
 fn Pool.with_repeats(self, take once: Reel) -> Reel {
   claim (result.start, result.deadline) == (once.start, once.deadline)
 
@@ -183,10 +182,8 @@ fn Pool.fitting_end(self, playing: Playing, others: [Offer], now: Frame, deadlin
   first_end = frames_after(now, remainder.shortest)
   followers =
     in_turn(others, first_end).map(offer => Offer { ..offer, ready: max(offer.ready, first_end) })
-  frames_after(
-    now,
-    fillers.choose([Offer { filler: remainder }] + followers, deadline - now, start: now)[0],
-  )
+  order = [Offer { filler: remainder }] + followers
+  frames_after(now, fillers.choose(order, deadline - now, start: now)[0])
 }
 
 // Returns the end that it would have if the fillers took turns after it.

@@ -6,7 +6,7 @@ import ./fillers { Filler, Offer }
 import ./timeline { Frame, MediaId, frames_after }
 
 // A reel has at most this many showings more than there are fillers, so that a distant fixed start
-// doesn't make a call slow. Since that many are repeats, it always reaches past the notice.
+// doesn't make a call slow. Since those are repeats, it always reaches past the notice.
 const most_repeats = 2000
 
 // One airing of a filler. `ready` is the first frame at which it could have started.
@@ -90,7 +90,7 @@ pub fn Reel.top_up(edit self) {
     } else if @squeezed_for(offer) is some(squeezed) {
       self = squeezed
     } else {
-      // It won't fit after any of the others either. Those that plainly won't go with it.
+      // It won't fit later either. Those that are plainly too long go too, in the same step.
       room = @room()
       @offers.retain(other => other != offer and other.filler.shortest <= room)
     }
