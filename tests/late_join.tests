@@ -93,3 +93,7 @@ fn check_fault(seed: u64) {
 test "a fault costs only the frames before the program is ready, unless it's over by then" {
   for seed in 0..2000 { check_fault(u64(seed)) }
 }
+
+test "a program that would be over isn't joined just because the one after it isn't ready" {
+  check_fault(each(57_834, 65_834))
+}
