@@ -20,7 +20,7 @@ There are none.
 - When no permitted cut is enough, the fixed start wins. A program that README.md says is left out goes whole, even if it's one frame too long, since it can then be shown another day.
 - A fixed start holds even if its own media has failed. What's before it is cut as usual, and what follows it moves up to that frame. Once that frame has aired with the media failed, the program is over.
 - An item that has left the air is over, so a live feed that fails on air isn't rejoined. The daemon should ride out a short dropout, and report only a feed that it has given up on.
-- A late program is skipped if the plan would end it by the time that it's ready, even by shortening it for other programs, or by an end that's reported during its wait. A live one doesn't end at its expected length, so that alone never skips it. Until its fixed start has aired, a skipped one comes back if a report makes time for it, and takes a new preroll.
+- A late program is skipped if it would have ended by the time that it's ready, even by shortening it for other programs, or by an end that's reported during its wait. A live one doesn't end at its expected length, so that alone never skips it. Until its fixed start has aired, a skipped one comes back if a report makes time for it, and takes a new preroll.
 - A late program counts as started during its wait. So its start can't be moved, an end that's still to come can be reported, and if its media fails again it's over.
 - A live program doesn't end by itself. It stays on air until its end is reported, or until it has to be cut.
 - A live program with no reported end is planned to last for more than the notice from now. So the plan shows an overrun that long before it begins, and an end that's reported on time undoes it.

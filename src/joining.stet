@@ -77,7 +77,10 @@ fn Schedule.skip_missed(self, take requests: List<Request>) -> List<Request> {
 
   if @joins.is_empty() { return requests }
 
-  trial = planner.plan(Situation { now: @now(), requests }).timeline
+  // The fault may have left the items after it unprepared, and that's no reason for it to end
+  // later.
+  prepared = requests.map(request => Request { ..request, ready: 0 })
+  trial = planner.plan(Situation { now: @now(), requests: prepared }).timeline
   missed = trial.slots.filter(slot => slot.source is :item(_) and @shown_from(slot) == slot.end)
   requests.map(request => {
     is_missed = missed.any(slot => slot.source == request.source)
