@@ -45,7 +45,9 @@ fn Schedule.find_joins(self, cues: Cues) -> Map<ItemId, Frame> {
   claim @are_joins(result)
 
   var joins = Map<ItemId, Frame>()
-  if @airing?.entry is some(entry) and @joins.get(entry.id) is some(join) {
+  if @airing?.entry is some(entry)
+      and @faults.is_late(entry)
+      and @joins.get(entry.id) is some(join) {
     joins[entry.id] = if join < @now() { join } else { @ready_to_join(entry, cues) }
   }
 
@@ -102,7 +104,7 @@ spec fn Schedule.are_joins(self, joins: Map<ItemId, Frame>) -> Bool {
       and if joins.get(entry.id) is some(join) { join >= @faults.recovered_by(entry.media) }
   })
     and if @airing?.entry is some(entry) and joins.get(entry.id) is some(join) {
-      join < @now() or join >= @faults.recovered_by(entry.media)
+      @faults.is_late(entry) and (join < @now() or join >= @faults.recovered_by(entry.media))
     }
 }
 
@@ -127,18 +129,23 @@ spec fn Schedule.shows(self, slot: Slot, seen: Slot) -> Bool {
 pub spec fn Schedule.shows_items_when_ready(self, shown: [Slot]) -> Bool {
   (every entry in @order.upcoming {
     (entry.fixed_start is none or @shows_once_recovered(entry, shown))
-      and every slot in @plan.slots {
-        if slot.source == :item(entry.id) and @faults.spares(entry) {
-          any seen in shown { seen == slot }
-        }
-      }
+      and @shows_whole_if_spared(entry, shown)
   })
-    and if @airing?.entry is some(entry) and @is_awaited(entry.id) {
-      @shows_once_recovered(entry, shown)
+    and if @airing?.entry is some(entry) {
+      (not @is_awaited(entry.id) or @shows_once_recovered(entry, shown))
+        and @shows_whole_if_spared(entry, shown)
     }
 }
 
 spec fn Schedule.shows_once_recovered(self, entry: Entry, shown: [Slot]) -> Bool {
   recovered = @faults.recovered.get(entry.media) else return true
   every seen in shown { seen.source != :item(entry.id) or seen.start >= recovered }
+}
+
+spec fn Schedule.shows_whole_if_spared(self, entry: Entry, shown: [Slot]) -> Bool {
+  every slot in @plan.slots {
+    if slot.source == :item(entry.id) and @faults.spares(entry) {
+      any seen in shown { seen == slot }
+    }
+  }
 }
