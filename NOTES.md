@@ -1,7 +1,8 @@
 # Notes
 
 ## Open questions about the spec
-There are none.
+- Should a trailer that's on air play until a taken program is ready, even if the take shortens a later program? It does, since the ticket says that what's on air plays until then, and no program could use those frames. In any other wait it would be cut off at once.
+- May a rest be replaced, or given a fixed start? The ticket only says that it can be moved, removed or interrupted. Both are refused as `already_started`, since other media or a late join would break rule 9.
 
 ## Rules that must always hold
 1. Every frame has exactly one source, and it's the holding picture only when nothing else fits or is ready.
@@ -12,14 +13,16 @@ There are none.
 6. A call that's refused changes nothing.
 7. A program that joins late is never switched to before it's ready, and delays nothing after it.
 8. Viewers don't get the holding picture in a gap while a filler could be played.
+9. An interrupted recording resumes at the very frame where it left, so viewers see no frame twice, and miss none but those cut from its end.
+10. An edit or a take keeps the other items' order and fixed starts.
 
 ## Other rules
 - An item without a fixed start follows the one before it at once, so it can start early, even if it's live.
-- Items can only be added at the end. For a different order, the daemon opens a new channel. That can't take over the program on air, so viewers get the holding picture for the preroll, as they do if the daemon restarts.
-- Only a program can have a fixed start. Fixed starts have to be in order, and at least the preroll away when they're given.
+- A new channel can't take over the program on air, so if the daemon restarts, viewers get the holding picture for the preroll.
+- Only a program can have a fixed start. Fixed starts have to be in order once a call is done, and at least the preroll away when they're given or their program gets new media.
 - When no permitted cut is enough, the fixed start wins. A program that README.md says is left out goes whole, even if it's one frame too long, since it can then be shown another day.
 - A fixed start holds even if its own media has failed. What's before it is cut as usual, and what follows it moves up to that frame. Once that frame has aired with the media failed, the program is over.
-- An item that has left the air is over, so a live feed that fails on air isn't rejoined. The daemon should ride out a short dropout, and report only a feed that it has given up on.
+- An item that has left the air is over, unless a take gave it a rest. So a live feed that fails on air isn't rejoined by itself. The operator can insert a new item on that feed, and take it.
 - A late program is skipped if it would have ended by the time that it's ready, even by shortening it for other programs, or by an end that's reported during its wait. A live one doesn't end at its expected length, so that alone never skips it. Until its fixed start has aired, a skipped one comes back if a report makes time for it, and takes a new preroll.
 - A late program counts as started during its wait. So its start can't be moved, an end that's still to come can be reported, and if its media fails again it's over.
 - A live program doesn't end by itself. It stays on air until its end is reported, or until it has to be cut.
@@ -27,17 +30,39 @@ There are none.
 - Among optional items of one priority, the later goes first. A short one may stay where a longer one of higher priority can't fit. One that's on air goes last, and is cut off only as far as it must be to keep the programs whole, or at once if they can't be.
 - Optional items don't take the place of a program that's left out, so that time gets fillers or the holding picture. Once the program has missed its turn they may, but only a later report brings them back.
 - An item that was dropped comes back if there's time for it again, until a later item or a filler has started, or the next fixed start has passed.
-- A trailer is also dropped once its program has missed its turn, or is live and has ended before its turn. If it's on air then, it's cut off. Until then it airs, even if that program's media has failed.
+- A trailer is also dropped once its program has been removed or has missed its turn, or is live and has ended before its turn. If it's on air then, it's cut off. Until then it airs, even if that program's media has failed.
 - A program that would be shortened, or the filler on air, plays on through the wait for a program that isn't ready. The holding picture covers the rest of it, and no optional item does if the wait cuts that program. An optional item that isn't ready is dropped, unless the holding picture would be up by its turn anyway.
-- These are kept prepared besides the sources that are due: the next item and the next program in the plan, the item and the program that would follow a sudden end, and the shortest filler. That's five at most, and one more for each program after a sudden end that would be over within the preroll.
+- These are kept prepared besides the sources that are due: the next item and the next program in the plan, the item and the program that would follow a sudden end, and the shortest filler. That's five at most, and one more for each program after a sudden end that would be over within the preroll. While a take is pending, they're the ones after the taken program, and the ones that would follow if the take lapsed.
 - No extra player is kept for a trailer behind an item that's shorter than the preroll. So if a live program ends suddenly, such trailers are lost to a program or a filler, though there's time. `losses` gives that as `no_time`.
 - Fillers come last before a fixed start, and those that aired longest ago are favored. One isn't planned again within the notice of its end. If it's still resting when a gap opens, it comes after the others, and the gap isn't held open for it.
 - A gap that can be closed exactly without a repeat gets none. Otherwise fillers repeat wherever that leaves less holding picture, and each airing keeps the rules for lengths, preroll and rest.
 - No holding picture is left where one more filler could be played, even by shortening the waiting fillers before it as they permit. The last of those is shortened first. Where a cut would itself bring up the holding picture during a filler's rest, it's made only if that's found to leave less in all. The fit needn't be the best possible, but it's never worse than the one without a repeat.
 - A gap of more than 216,000 frames needs no exact fit. Fillers are taken as they come until that much is left, so a short filler can crowd out one that's hours long and would have fitted exactly.
-- A filler airs for less than its `shortest` only once it's on air: if its media fails, if a fixed start is brought forward into it, or if programs will use its time.
+- A filler airs for less than its `shortest` only once it's on air: if its media fails, if a fixed start is brought forward into it, if a program is taken, or if programs will use its time.
 - Fillers that are shorter than the preroll can't always be chained at short notice, so a report can still cost up to the preroll of them.
 - A filler that's on air keeps its planned end, unless another length that it permits leaves less holding picture or closes the gap without a repeat. If there's to be as much holding picture either way, it plays for longer. It keeps the lengths that it began with, even if the fillers are replaced.
 - When the running order runs out, the channel shows the holding picture and no fillers.
 - If the daemon stalls, the plan runs on without it, and the items that it missed count as aired.
 - An item's id can't be used twice on a channel, and nor can one that was given to `new` as started. The channel remembers every id until it's freed.
+
+### Edits
+- A live program that has ended before its turn is over, so an edit can't name it. If it has a fixed start, `set_fixed_start` can still lift that.
+- Moving an item before itself changes nothing.
+- A replacement can change anything but the id, even from a program to an optional item. Its length replaces any forecast.
+- An item is prepared afresh only if its media differs once the whole edit is done. A switch to it that's still for the same frame isn't given again.
+
+### Takes
+- A take is pending until the taken program's first frame has aired.
+- If what's on air ends before the taken program is ready, the holding picture covers the wait. No other item or filler starts in it.
+- A take lapses as soon as it would be refused: if the program is removed, ends, fails, becomes optional or gets a fixed start, or if a fixed start comes by the frame at which it's ready. It doesn't come back.
+- A program whose take lapses waits in its own place in the order. While the take is pending, an edit that moves it, or puts an item before it, is about that place. If an edit gives it new media, it goes on air once that's ready.
+- Once it's on air, a taken program can be shortened for other programs like any other, as far as its `shortest`.
+- A program that's cut by a take and has no rest is listed as a loss for `no_time`, until it has left the air.
+
+### Rests
+- The rest is in the plan from the take on, and can be moved or removed at once. Until the cut, it follows the reports about the program on air, and there's none if that ends or fails first. A report under the rest's own id outranks those.
+- If the frame of the cut moves, a recording's rest is released and prepared again.
+- A rest's id stays used if a program was on air at the take, even if there turns out to be no rest.
+- A rest whose program has already aired for its `shortest` may be shortened to one frame.
+- A late recording that's cut before viewers have joined it resumes from its first frame.
+- A rest's loss gives only the frames that it gets under its own id.
