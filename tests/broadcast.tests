@@ -17,7 +17,7 @@ type Daemon {
   // Up to this frame, fillers may have aired during a stall, unknown to the daemon.
   missed_until: Int? = none,
 
-  // What the library was told. An item's id is its position.
+  // What the library was told. An item's id is its index.
   items: List<Item> = [],
   fixed_starts: Map<Int, Int> = Map(),
   live_ends: Map<Int, Int> = Map(),
@@ -38,8 +38,8 @@ type Daemon {
   // The program on air has started late, and viewers still get the holding picture.
   is_held: Bool = false,
 
-  // The items before this one have started, or have missed their turn.
-  first_waiting: Int = 0,
+  // The items that haven't started or missed their turn, in their order.
+  waiting: List<Int> = [],
 }
 
 fn Daemon.obey(edit self, instructions: [Instruction]) {
@@ -120,15 +120,15 @@ fn Daemon.air_one_frame(edit self) {
   if @on_air is :item(id) and @is_skipped(id) { @put_on_air(:holding, @now) }
   if @switches.swap_remove(@now) is some(source) { @switch_to(source) }
 
-  for id, start in @fixed_starts {
-    if start == @now and @can_air(id) and @is_late(id) {
+  for id in @fixed_starts.filter_map((id, start) => if start == @now { some(id) } else { none }) {
+    if @can_air(id) and @is_late(id) {
       expect @on_air is :holding
       (@on_air, @since, @is_held) = (:item(id), @now, true)
       @started.push(id)
     }
 
-    if start == @now and @can_air(id) { expect @on_air == :item(id) and @since == @now }
-    if start == @now { @first_waiting = max(@first_waiting, id + 1) }
+    if @can_air(id) { expect @on_air == :item(id) and @since == @now }
+    @pass(id)
   }
 
   match @on_air {
@@ -150,6 +150,11 @@ fn Daemon.air_one_frame(edit self) {
   @now += 1
 }
 
+// This item has had its turn, and so have all those before it.
+fn Daemon.pass(edit self, id: Int) {
+  if @waiting.find(id) is some(at) { @waiting.remove_range(0, at + 1) }
+}
+
 fn Daemon.switch_to(edit self, source: Source) {
   if source is :holding {
     expect @picture() is not :holding or @now == 0
@@ -167,18 +172,18 @@ fn Daemon.switch_to(edit self, source: Source) {
   if @on_air is :filler(media) { @check_filler_cut(media, source) }
 
   if source is :item(id) {
-    expect id >= @first_waiting
+    expect @is_waiting(id)
     expect (@fixed_starts.get(id) else @now) == @now
     @started.push(id)
-    @first_waiting = id + 1
+    @pass(id)
   }
 
   if source is :filler(media) {
     expect @fillers.any(clip => clip.media == media)
     if @filler_ends.get(media) is some(end) { expect @now - end >= @settings.notice }
 
-    later = @fixed_starts.filter_map((id, start) => if start > @now { some(id) } else { none })
-    @first_waiting = later.min() else @items.size
+    later = @waiting.find_where(id => @fixed_starts.get(id) is some(start) and start > @now)
+    @waiting.remove_range(0, later else @waiting.size)
   }
 
   @put_on_air(source, @now)
@@ -224,17 +229,27 @@ fn Daemon.next_fixed_start(self) -> Int? {
 
 // Returns the programs that can still air between the same two fixed starts as this item.
 fn Daemon.programs_beside(self, item: Int) -> List<Int> {
-  first = @fixed_starts.keys().filter(id => id < item).max() else 0
-  var programs = List<Int>()
-  for id in max(first, @started.last() else 0)..@items.size {
-    if id > item and @fixed_starts.has(id) { break }
+  var block = List<Int>()
+  if @on_air is :item(id) { block.push(id) }
+  for id in @waiting {
+    if @fixed_starts.has(id) {
+      if block.has(item) { break }
+      block.clear()
+    }
 
-    is_over = id < @first_waiting and @on_air != :item(id)
-    if @program(id) is not none and @can_air(id) and not is_over { programs.push(id) }
+    block.push(id)
   }
 
-  programs
+  block.filter(id => @program(id) is not none and @can_air(id))
 }
+
+// Returns the items that wait before this one, and those that wait after it.
+fn Daemon.around(self, id: Int) -> ([Int], [Int]) {
+  at = @waiting.find(id) else return (@waiting[..], @waiting[..0])
+  (@waiting[..at], @waiting[at + 1..])
+}
+
+fn Daemon.starts_of(self, ids: [Int]) -> List<Int> { ids.filter_map(id => @fixed_starts.get(id)) }
 
 // Returns the frames of an item that have yet to air, as far as the daemon knows.
 fn Daemon.frames_left(self, id: Int) -> Int {
@@ -262,7 +277,7 @@ fn Daemon.check_nothing_is_lost_needlessly(self) {
   }
 
   var has_loss = false, is_far = false
-  for id in @first_waiting..@items.size {
+  for id in @waiting {
     if @fixed_starts.get(id) is some(start) {
       expect end > start or not has_loss
       (end, has_loss, is_far) = (max(start, prepared_by), false, start >= prepared_by)
@@ -282,7 +297,8 @@ fn Daemon.check_nothing_is_lost_needlessly(self) {
 fn Daemon.is_stale(self, id: Int) -> Bool {
   @items[id].role is :optional(optional)
     and optional.promotes is some(program)
-    and (program <= id or @has_ended(program))
+    and program < @items.size
+    and (not @around(id).1.has(program) or @has_ended(program))
 }
 
 // Wherever the plan has an optional item, all the programs in its block are whole.
@@ -370,7 +386,7 @@ fn Daemon.check_holding_is_last_resort(self) {
 fn Daemon.check_optional_items_beat_holding(self) {
   plan = @plan_with_waits()
   planned = Map.of(plan, slot => (slot.source, slot.end - slot.start))
-  for id in @first_waiting..@items.size {
+  for id in @waiting {
     if @program(id) is not none or planned.has(:item(id)) or not @can_air(id) or @is_stale(id) {
       continue
     }
@@ -378,10 +394,10 @@ fn Daemon.check_optional_items_beat_holding(self) {
     programs = @programs_beside(id)
     if programs.any(each => (planned.get(:item(each)) else 0) < @frames_to_allow(each)) { continue }
 
-    starts = @fixed_starts.entry_list()
-    opening = starts.filter(start => start.key < id).map(start => start.value).max() else 0
-    deadline = starts.filter(start => start.key > id).map(start => start.value).min()
-    earlier = plan.last_where(slot => slot.source is :item(other) and other < id)
+    (before, after) = @around(id)
+    opening = @starts_of(before).max() else 0
+    deadline = @starts_of(after).min()
+    earlier = plan.last_where(slot => slot.source is :item(other) and not after.has(other))
     turn = max(max(@now, opening), earlier?.end else 0)
 
     if plan.first_where(slot => slot.end > turn) is some(slot) and slot.source is :holding {
@@ -400,16 +416,17 @@ fn Daemon.accepts(edit self, answer: List<Instruction>?, is_valid: Bool) -> Bool
   true
 }
 
-fn Daemon.is_waiting(self, id: Int) -> Bool { @first_waiting <= id < @items.size }
+fn Daemon.is_waiting(self, id: Int) -> Bool { @waiting.has(id) }
 
 fn Daemon.takes_live_reports(self, id: Int) -> Bool {
   (@on_air == :item(id) or (@is_waiting(id) and not @has_ended(id))) and @is_live(id)
 }
 
 fn Daemon.can_start_at(self, id: Int, frame: Int) -> Bool {
-  frame >= @now + @settings.preroll and @fixed_starts.all((other, start) => {
-    other == id or if other < id { start < frame } else { start > frame }
-  })
+  (before, after) = @around(id)
+  frame >= @now + @settings.preroll
+    and @starts_of(before).all(start => start < frame)
+    and @starts_of(after).all(start => start > frame)
 }
 
 fn maybe(edit rng: Rng, one_in: Int, value: Int) -> Int? {
@@ -458,6 +475,7 @@ fn Daemon.append(edit self, edit rng: Rng) -> Bool {
 
   for item in batch {
     @items.push(item)
+    @waiting.push(item.id)
     if @program(item.id)?.fixed_start is some(start) { @fixed_starts[item.id] = start }
   }
 
