@@ -8,6 +8,7 @@
 must only panic explicitly
 
 import ./src/cues { Cues, Instruction }
+import ./src/edits { Change }
 import ./src/items { Entry, Item, check_frame }
 import ./src/refusal { Refusal }
 import ./src/rotation { FillerClip, Rotation }
@@ -71,6 +72,16 @@ export fn Channel.append(edit self, items: [Item]) -> List<Instruction> fails Re
   claim identical(@schedule.faults, old @schedule.faults)
 
   @schedule.append(items.map(item => Entry.of(item)))
+  rework(edit @schedule, edit @cues)
+}
+
+// An operator's edit to the running order. The changes are made in order, and one that's bad
+// refuses them all. Fixed starts need be in order only once the last has been made.
+export fn Channel.edit_order(edit self, changes: [Change]) -> List<Instruction> fails Refusal {
+  claim if fails { identical(self, old self) }
+  claim identical(@schedule.faults, old @schedule.faults)
+
+  @schedule.amend(changes)
   rework(edit @schedule, edit @cues)
 }
 

@@ -77,6 +77,10 @@ pub fn Entry.of(item: Item) -> Entry fails Refusal {
   entry
 }
 
+pub fn Entry.check_start(self, earliest: Frame) fails Refusal {
+  if @fixed_start is some(start) and start < earliest { fail :too_soon(@id) }
+}
+
 // Returns what it asks for, once `aired` of its frames have gone out. A live program whose end
 // isn't known always wants more than the notice. So the switch away from it is never given on a
 // guess, and if it has to be cut, that's known in time.

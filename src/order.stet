@@ -2,6 +2,7 @@
 
 must only panic explicitly
 
+import ./edits { Change, Draft, Terms }
 import ./items { Ending, Entry, Item }
 import ./refusal { Refusal }
 import ./timeline { Frame, ItemId, end_of_time }
@@ -9,7 +10,7 @@ import ./timeline { Frame, ItemId, end_of_time }
 pub type Order {
   pub readonly upcoming: List<Entry>,
 
-  // The items that have started, or whose turn has gone by.
+  // The items that have started, whose turn has gone by, or that were removed.
   pub readonly past: Set<ItemId>,
 }
   claim is_well_formed(@upcoming)
@@ -97,13 +98,25 @@ pub fn Order.append(edit self, entries: [Entry], earliest: Frame) fails Refusal 
     }
 
     if ids.has(entry.id) or @past.has(entry.id) { fail :duplicate_item(entry.id) }
-    if entry.fixed_start is some(start) and start < earliest { fail :too_soon(entry.id) }
+    entry.check_start(earliest)
     ids.add(entry.id)
   }
 
   all = @upcoming + entries
   if first_out_of_order(all) is some(entry) { fail :out_of_order(entry.id) }
   @upcoming = all
+}
+
+// Makes all of the changes, or none of them.
+pub fn Order.amend(edit self, changes: [Change], terms: Terms) fails Refusal {
+  claim if fails { identical(self, old self) }
+
+  var draft = Draft { entries: @upcoming }
+  for change in changes { draft.apply(change, self, terms) }
+
+  if first_out_of_order(draft.entries) is some(entry) { fail :out_of_order(entry.id) }
+  @upcoming = draft.entries
+  @past.add_all(draft.removed)
 }
 
 // Gives an item a new fixed start, no sooner than `earliest`, or lets it follow the item before it.

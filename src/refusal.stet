@@ -26,8 +26,8 @@ pub type Refusal =
   // The channel has never been given this item.
   | unknown_item(ItemId)
 
-  // The item has ended, been cut or missed its turn. That's usual when a live program ends after a
-  // fixed start has cut it, and the daemon needn't do anything.
+  // The item has ended, been cut, missed its turn or been removed. That's usual when a live program
+  // ends after a fixed start has cut it, and the daemon needn't do anything.
   | already_over(ItemId)
 
   | not_live(ItemId)
@@ -38,7 +38,7 @@ pub type Refusal =
   // An optional item can't have a fixed start, since a program might be cut to meet it.
   | not_a_program(ItemId)
 
-  // The item is on air, so its start can't be changed.
+  // The item is on air, so an edit can't name it, and its start can't be changed.
   | already_started(ItemId)
 
   // The filler's length isn't from 1 to `end_of_time`, or its `shortest` isn't from 1 to its

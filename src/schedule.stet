@@ -5,6 +5,7 @@ must only panic explicitly
 part joining, replanning
 
 import ./cues { Cues, Switch }
+import ./edits { Change, Terms }
 import ./faults { Faults }
 import ./fillers { Filler, Offer }
 import ./gaps { Playing, Pool }
@@ -90,6 +91,18 @@ pub fn Schedule.append(edit self, entries: [Entry]) fails Refusal {
   proved require every entry in entries { items.is_checked(entry) }
 
   @order.append(entries, @prepared_by())
+}
+
+pub fn Schedule.amend(edit self, changes: [Change]) fails Refusal {
+  claim if fails { identical(self, old self) }
+
+  terms = Terms {
+    earliest: @prepared_by(),
+    on_air: @airing?.entry?.id,
+    ended: @order.ended_early(),
+  }
+
+  @order.amend(changes, terms)
 }
 
 pub fn Schedule.set_fixed_start(edit self, id: ItemId, start: Frame?) fails Refusal {
