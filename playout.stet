@@ -81,7 +81,7 @@ export fn Channel.edit_order(edit self, changes: [Change]) -> List<Instruction> 
   claim if fails { identical(self, old self) }
   claim identical(@schedule.faults, old @schedule.faults)
 
-  @schedule.amend(changes)
+  for id in @schedule.amend(changes) { @cues.outdate(:item(id)) }
   rework(edit @schedule, edit @cues)
 }
 

@@ -723,6 +723,10 @@ test "one bad change refuses the whole edit, and leaves its new ids free" {
     (:remove(2), :already_over(2)),
     (move(6), :already_over(6)),
     (move(9), :unknown_item(9)),
+    (:replace(recorded(1, 10)), :already_started(1)),
+    (:replace(live(6, 10)), :already_over(6)),
+    (:replace(recorded(3, 10, shortest: 11)), :bad_length(3)),
+    (:replace(recorded(3, 10, fixed_start: 10_001)), :out_of_order(4)),
     (insert(recorded(7, 10), before: 7), :unknown_item(7)),
     (insert(recorded(1, 10)), :duplicate_item(1)),
     (insert(recorded(2, 10)), :duplicate_item(2)),
@@ -750,4 +754,36 @@ test "the instructions give only an edit's net change" {
     move(2, before: 3),
   ]
   expect channel.edit_order(changes).is_empty()
+}
+
+fn Item.on_media(self, media: MediaId) -> Item { Item { ..self, media } }
+
+test "a program that's replaced keeps its trailer, and new media is prepared afresh" {
+  (media, instructions): (MediaId, List<Instruction>) =
+    each((3, []), (33, [:release(:item(3)), :prepare(:item(3))]))
+  var channel = film_night(1000)
+  expect channel.edit_order([:replace(recorded(3, 3400).on_media(media))]) == instructions
+  expect channel.outline() == "1@1000 2@6100 3@6600 4@10000 hold@15000"
+}
+
+test "new media gets its preroll, unless the same edit takes it back" {
+  var channel = film_night(6590)
+  magazine = recorded(3, 3000)
+  expect channel.edit_order([:replace(magazine.on_media(33)), :replace(magazine)]).is_empty()
+
+  _ = channel.edit_order([:replace(magazine.on_media(33))])
+  expect channel.outline() == "2@6590 hold@6600 3@6640 hold@9640 4@10000 hold@15000"
+}
+
+test "a fixed start that's new, or has new media, has to be the preroll away" {
+  news = live(4, 4000, fixed_start: 10_000)
+  var channel = film_night(9950)
+  _ = channel.edit_order([:replace(news.on_media(44))])
+  _ = channel.run_to(9951)
+  expect channel.edit_order([
+    :replace(each(news, live(4, 4000, fixed_start: 9999).on_media(44))),
+  ]) fails :too_soon(4)
+
+  _ = channel.edit_order([:replace(live(4, 3000, fixed_start: 10_000).on_media(44))])
+  expect channel.outline() == "hold@9951 4@10000 hold@13000"
 }

@@ -26,6 +26,9 @@ pub type Cues {
   // Each source that's prepared, and the frame from which it's ready.
   prepared: Map<Source, Frame> = Map(),
 
+  // The sources that were prepared with what's no longer right, and have yet to be released.
+  outdated: List<Source> = [],
+
   // The switches that the daemon has yet to make, in order, and the last one that it made.
   pending: List<Switch> = [],
   last_made: Switch? = none,
@@ -36,6 +39,11 @@ pub fn Cues.new() -> Cues { Cues {} }
 // Returns when the source can go on air, if one that's asked for now takes until `prepared_by`.
 pub fn Cues.ready(self, source: Source, prepared_by: Frame) -> Frame {
   @prepared.get(source) else prepared_by
+}
+
+// Has the next update release the source, and prepare it afresh if it's still wanted.
+pub fn Cues.outdate(edit self, source: Source) {
+  if @prepared.swap_remove(source) is not none { @outdated.push(source) }
 }
 
 // Takes the switches before `now` as made.
@@ -67,6 +75,9 @@ pub fn Cues.update(
   for switch in @pending {
     if not due.has(switch) { instructions.push(:cancel(switch)) }
   }
+
+  for source in @outdated { instructions.push(:release(source)) }
+  @outdated.clear()
 
   for source, _ in @prepared {
     if not wanted.has(source) { instructions.push(:release(source)) }

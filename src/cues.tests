@@ -29,3 +29,14 @@ test "a switch uses up its preparation, and isn't canceled once it's made" {
   expect cues.ready(:filler(2), 26) == 26
   expect cues.update([second], [], 26).is_empty()
 }
+
+test "a source that's outdated is released once, and prepared again if it's wanted" {
+  var cues = Cues()
+  _ = cues.update([first, second], [], 5)
+
+  for source in [first.source, second.source, :item(3)] { cues.outdate(source) }
+  expect cues.ready(first.source, 7) == 7
+  expect cues.update([first], [], 7)
+    == [:cancel(second), :release(first.source), :release(second.source), :prepare(first.source)]
+  expect cues.update([first], [], 8).is_empty()
+}

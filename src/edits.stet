@@ -24,6 +24,9 @@ pub type Change =
   // Moves a waiting item, which keeps its fixed start.
   | move(Move)
 
+  // Gives the waiting item with this id new details. It keeps its place and its trailers.
+  | replace(Item)
+
 // What the changes are checked against, besides the order.
 pub data Terms {
   // No fixed start may be given for a frame before this.
@@ -57,6 +60,15 @@ pub fn Draft.apply(edit self, change: Change, order: Order, terms: Terms) fails 
       to = @place_before(move.before, order, terms)
       entry = @entries.remove(from)
       @entries.insert(if to > from { to - 1 } else { to }, entry)
+    }
+    :replace(item) => {
+      at = @waiting_position(item.id, order, terms)
+      (was, entry) = (@entries[at], Entry.of(item))
+      if entry.fixed_start != was.fixed_start or entry.media != was.media {
+        entry.check_start(terms.earliest)
+      }
+
+      @entries[at] = entry
     }
   }
 }

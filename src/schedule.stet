@@ -93,9 +93,11 @@ pub fn Schedule.append(edit self, entries: [Entry]) fails Refusal {
   @order.append(entries, @prepared_by())
 }
 
-pub fn Schedule.amend(edit self, changes: [Change]) fails Refusal {
+// Returns the items that it has given new media.
+pub fn Schedule.amend(edit self, changes: [Change]) -> List<ItemId> fails Refusal {
   claim if fails { identical(self, old self) }
 
+  media = Map.of(@order.upcoming, entry => (entry.id, entry.media))
   terms = Terms {
     earliest: @prepared_by(),
     on_air: @airing?.entry?.id,
@@ -103,6 +105,9 @@ pub fn Schedule.amend(edit self, changes: [Change]) fails Refusal {
   }
 
   @order.amend(changes, terms)
+
+  renewed = @order.upcoming.filter(entry => media.get(entry.id) is some(was) and was != entry.media)
+  renewed.map(entry => entry.id)
 }
 
 pub fn Schedule.set_fixed_start(edit self, id: ItemId, start: Frame?) fails Refusal {
