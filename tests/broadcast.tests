@@ -4,6 +4,7 @@
 import random { Rng }
 import /playout { Channel, Settings }
 import /src/cues { Instruction }
+import /src/edits { Change, Insertion, Move }
 import /src/items { Item, Optional, Program }
 import /src/rotation { FillerClip }
 import /src/timeline { Slot, Source }
@@ -13,6 +14,7 @@ type Daemon {
   channel: Channel,
   now: Int = 0,
   may_stall: Bool = false,
+  has_operator: Bool = false,
 
   // Up to this frame, fillers may have aired during a stall, unknown to the daemon.
   missed_until: Int? = none,
@@ -20,6 +22,7 @@ type Daemon {
   // What the library was told. An item's id is its index.
   items: List<Item> = [],
   fixed_starts: Map<Int, Int> = Map(),
+  removed: Set<Int> = Set(),
   live_ends: Map<Int, Int> = Map(),
   forecasts: Map<Int, Int> = Map(),
   fillers: List<FillerClip> = [],
@@ -29,6 +32,7 @@ type Daemon {
 
   // The equipment: when each source was told to prepare, and the switches that are waiting.
   prepared: Map<Source, Int> = Map(),
+  cued_media: Map<Int, Int> = Map(),
   switches: Map<Int, Source> = Map(),
   on_air: Source = :holding,
   since: Int = 0,
@@ -48,11 +52,16 @@ fn Daemon.obey(edit self, instructions: [Instruction]) {
       :prepare(source) => {
         expect not @prepared.has(source)
         @prepared[source] = @now
+        if source is :item(id) {
+          expect not instructions.has(:release(source)) or @cued_media.get(id) != @items[id].media
+          @cued_media[id] = @items[id].media
+        }
       }
       :release(source) => expect @prepared.swap_remove(source) is not none
       :cancel(switch) => expect @switches.swap_remove(switch.at) == switch.source
       :switch_to(switch) => {
         expect (switch.at >= @now or @may_stall) and not @switches.has(switch.at)
+        expect not instructions.has(:cancel(switch))
         @switches[switch.at] = switch.source
       }
     }
@@ -142,7 +151,7 @@ fn Daemon.air_one_frame(edit self) {
       expect @is_live(id) or @now - @since < @items[id].length
       if @program(id) is none { @check_frame_is_spare(id) }
       if @items[id].role is :optional(optional) and optional.promotes is some(program) {
-        expect not @started.has(program) and not @has_ended(program)
+        expect not @started.has(program) and not @has_ended(program) and not @removed.has(program)
       }
     }
   }
@@ -172,7 +181,7 @@ fn Daemon.switch_to(edit self, source: Source) {
   if @on_air is :filler(media) { @check_filler_cut(media, source) }
 
   if source is :item(id) {
-    expect @is_waiting(id)
+    expect @is_waiting(id) and @cued_media.get(id) == @items[id].media
     expect (@fixed_starts.get(id) else @now) == @now
     @started.push(id)
     @pass(id)
@@ -299,6 +308,15 @@ fn Daemon.is_stale(self, id: Int) -> Bool {
     and optional.promotes is some(program)
     and program < @items.size
     and (not @around(id).1.has(program) or @has_ended(program))
+}
+
+// The plan has the waiting items in their order, and none that isn't waiting or on air.
+fn Daemon.check_order_is_kept(self) {
+  planned = @channel.plan().filter_map(slot => {
+    if slot.source is :item(id) and slot.source != @on_air { some(id) } else { none }
+  })
+
+  expect planned == @waiting.filter(id => planned.has(id))
 }
 
 // Wherever the plan has an optional item, all the programs in its block are whole.
@@ -433,61 +451,178 @@ fn maybe(edit rng: Rng, one_in: Int, value: Int) -> Int? {
   if rng.below(one_in) == 0 { value } else { none }
 }
 
+// If it has a fixed start, that's no sooner than `earliest`.
+fn random_item(edit rng: Rng, id: Int, earliest: Int) -> Item {
+  length = 1 + rng.below(40)
+  shortest = 1 + rng.below(length)
+  start = earliest + rng.below(120)
+  promoted = rng.below(id + 4)
+
+  var item = Item {
+    id,
+    media: rng.below(12),
+    length,
+    role: :optional(Optional {
+      priority: u8(rng.below(3)),
+      promotes: maybe(edit rng, 2, promoted),
+    }),
+  }
+
+  if rng.below(5) < 3 {
+    fixed_start = maybe(edit rng, 3, start)
+    item.role = :program(Program {
+      is_live: rng.below(3) == 0,
+      fixed_start,
+      shortest: maybe(edit rng, 2, shortest),
+    })
+  }
+
+  item
+}
+
+fn start_of(item: Item) -> Int? {
+  if item.role is :program(program) { program.fixed_start } else { none }
+}
+
+// Keeps the details of a new item, or new details for an old one.
+fn Daemon.store(edit self, item: Item) {
+  if item.id == @items.size { @items.push(item) } else { @items[item.id] = item }
+  _ = @forecasts.swap_remove(item.id)
+  _ = @fixed_starts.swap_remove(item.id)
+  if start_of(item) is some(start) { @fixed_starts[item.id] = start }
+}
+
 // Returns whether the items were accepted.
 fn Daemon.append(edit self, edit rng: Rng) -> Bool {
   var batch = List<Item>(), latest = max(@now, @fixed_starts.values().max() else 0)
   var is_valid = true
   for id in @items.size..@items.size + 1 + rng.below(5) {
-    length = 1 + rng.below(40)
-    shortest = 1 + rng.below(length)
-    start = latest + rng.below(120)
-    promoted = rng.below(id + 4)
-
-    var item = Item {
-      id,
-      media: rng.below(12),
-      length,
-      role: :optional(Optional {
-        priority: u8(rng.below(3)),
-        promotes: maybe(edit rng, 2, promoted),
-      }),
-    }
-
-    if rng.below(5) < 3 {
-      fixed_start = maybe(edit rng, 3, start)
-      if fixed_start is not none {
-        is_taken = batch.any(each => each.role is :program(other) and other.fixed_start == start)
-        is_valid = is_valid and @can_start_at(id, start) and not is_taken
-        latest = start
-      }
-
-      item.role = :program(Program {
-        is_live: rng.below(3) == 0,
-        fixed_start,
-        shortest: maybe(edit rng, 2, shortest),
-      })
+    item = random_item(edit rng, id, latest)
+    if start_of(item) is some(start) {
+      is_taken = batch.any(each => start_of(each) == start)
+      is_valid = is_valid and @can_start_at(id, start) and not is_taken
+      latest = start
     }
 
     batch.push(item)
   }
 
-  if not @accepts(some(@channel.append(batch)) catch _ { none }, is_valid) { return false }
-
-  for item in batch {
-    @items.push(item)
-    @waiting.push(item.id)
-    if @program(item.id)?.fixed_start is some(start) { @fixed_starts[item.id] = start }
+  answer = some(@channel.append(batch)) catch _ { none }
+  if answer is not none {
+    for item in batch {
+      @store(item)
+      @waiting.push(item.id)
+    }
   }
 
-  true
+  @accepts(answer, is_valid)
+}
+
+// Returns the last item to start, or one that's near the front of the order.
+fn Daemon.pick(self, edit rng: Rng) -> Int {
+  last = @started.last() else 0
+  if rng.below(2) == 0 { return last }
+
+  ahead = rng.below(5)
+  if @has_operator { @waiting.get(ahead) else @items.size } else { last + ahead }
+}
+
+// Returns a waiting item, or now and then any id at all.
+fn Daemon.pick_waiting(self, edit rng: Rng) -> Int {
+  any_id = rng.below(@items.size + 1)
+  if rng.below(10) == 0 { any_id } else { rng.choice(@waiting.first_items(6)) else any_id }
+}
+
+fn Daemon.random_change(self, edit rng: Rng) -> Change {
+  id = @pick_waiting(edit rng)
+  before = if rng.below(4) == 0 { none } else { some(@pick_waiting(edit rng)) }
+  match rng.below(6) {
+    0 | 1 => :insert(Insertion { item: random_item(edit rng, @items.size, @now), before })
+    2 => :remove(id)
+    3 => :move(Move { id, before })
+    else => {
+      var item = random_item(edit rng, id, @now)
+      if rng.below(2) == 0 { item.media = @items.get(id)?.media else 0 }
+      if rng.below(2) == 0 and edit item.role is :program(program) {
+        program.fixed_start = @fixed_starts.get(id)
+      }
+
+      :replace(item)
+    }
+  }
+}
+
+fn Daemon.can_name(self, id: Int?) -> Bool {
+  named = id else return true
+  @is_waiting(named) and not @has_ended(named)
+}
+
+fn Daemon.is_too_soon(self, item: Item) -> Bool {
+  start_of(item) is some(start) and start < @now + @settings.preroll
+}
+
+fn Daemon.put_before(edit self, id: Int, before: Int?) {
+  if before == id { return }
+
+  @waiting.retain(each => each != id)
+  @waiting.insert(@waiting.find_where(each => before == each) else @waiting.size, id)
+}
+
+// Makes the change to the daemon's own records, and returns whether it's valid.
+fn Daemon.make(edit self, change: Change) -> Bool {
+  match change {
+    :insert(insertion) => {
+      is_valid = @can_name(insertion.before) and not @is_too_soon(insertion.item)
+      @store(insertion.item)
+      @put_before(insertion.item.id, insertion.before)
+      is_valid
+    }
+    :remove(id) => {
+      is_valid = @can_name(id)
+      @waiting.retain(each => each != id)
+      @removed.add(id)
+      _ = @fixed_starts.swap_remove(id)
+      is_valid
+    }
+    :move(move) => {
+      if not @can_name(move.id) or not @can_name(move.before) { return false }
+
+      @put_before(move.id, move.before)
+      true
+    }
+    :replace(item) => {
+      if not @can_name(item.id) { return false }
+
+      is_same = start_of(item) == @fixed_starts.get(item.id) and item.media == @items[item.id].media
+      @store(item)
+      is_same or not @is_too_soon(item)
+    }
+  }
+}
+
+// Returns whether the edit was accepted.
+fn Daemon.edit_order(edit self, edit rng: Rng) -> Bool {
+  var edited = copy self, changes = List<Change>(), is_valid = true
+  for _ in 0..1 + rng.below(3) {
+    change = edited.random_change(edit rng)
+    changes.push(change)
+    if not edited.make(change) { is_valid = false }
+  }
+
+  starts = edited.starts_of(edited.waiting)
+  is_valid = is_valid and starts.is_sorted() and Set.of(starts).size == starts.size
+
+  answer = some(@channel.edit_order(changes)) catch _ { none }
+  if answer is not none { self = Daemon { ..edited, channel: @channel } }
+  @accepts(answer, is_valid)
 }
 
 // Makes one report, which the library may refuse. Most are about the items nearest to air.
 fn Daemon.report(edit self, edit rng: Rng) {
-  id = (@started.last() else 0) + if rng.below(2) == 0 { 0 } else { rng.below(5) }
+  id = @pick(edit rng)
   media = rng.below(12)
 
-  match rng.below(9) {
+  match rng.below(if @has_operator { 14 } else { 9 }) {
     0 | 1 => if not @append(edit rng) { return }
     2 | 3 | 4 => {
       end = if rng.below(2) == 0 { @now } else { @now - 3 + rng.below(20) }
@@ -517,7 +652,8 @@ fn Daemon.report(edit self, edit rng: Rng) {
       }
     }
     7 => @fail_media(media)
-    else => @restore_media(rng.choice(@failed.keys()) else return)
+    8 => @restore_media(rng.choice(@failed.keys()) else return)
+    else => if not @edit_order(edit rng) { return }
   }
 
   // A report can keep a source that a stall missed on air, and so give a late switch.
@@ -579,9 +715,9 @@ fn open_daemon(edit rng: Rng) -> Daemon {
   daemon
 }
 
-fn run_evening(seed: u64, has_blips: Bool = false) {
+fn run_evening(seed: u64, has_blips: Bool = false, has_operator: Bool = false) {
   var rng = random.new(seed)
-  var daemon = open_daemon(edit rng)
+  var daemon = Daemon { ..open_daemon(edit rng), has_operator }
 
   // Some evenings are quiet and some frantic, and the daemon waits as long as it may between calls.
   quietness = 2 + rng.below(20)
@@ -596,6 +732,7 @@ fn run_evening(seed: u64, has_blips: Bool = false) {
     daemon.check_nothing_is_lost_needlessly()
     daemon.check_cuts_are_needed()
     daemon.check_late_programs()
+    daemon.check_order_is_kept()
 
     plan = daemon.channel.plan()
     for _ in 0..1 + rng.below(daemon.settings.notice - daemon.settings.preroll) {
@@ -618,6 +755,13 @@ test "every rule holds over many evenings" {
 test "every rule holds when media comes and goes around the fixed starts" {
   set_time_limit(120s)
   for seed in 0..700 { run_evening(u64(seed), has_blips: true) }
+}
+
+test "every rule holds while an operator is at work" {
+  set_time_limit(120s)
+  for seed in 0..1000 {
+    run_evening(u64(seed), has_blips: seed % 3 == 0, has_operator: true)
+  }
 }
 
 test "an optional item doesn't slip into a gap that the filler on air was shortened to fit" {
