@@ -68,7 +68,10 @@ export fn Channel.new(settings: Settings, now: Int, started: [ItemId]) -> Channe
 // Adds items to the end of the running order.
 export fn Channel.append(edit self, items: [Item]) -> List<Instruction> fails Refusal {
   claim if fails { identical(self, old self) }
-  claim if succeeds { @schedule.order.has_appended(items, old @schedule.order) }
+  claim if succeeds {
+    @schedule.booked().has_appended(items, old @schedule.booked())
+  }
+
   claim identical(@schedule.faults, old @schedule.faults)
 
   @schedule.append(items.map(item => Entry.of(item)))
@@ -85,11 +88,23 @@ export fn Channel.edit_order(edit self, changes: [Change]) -> List<Instruction> 
   rework(edit @schedule, edit @cues)
 }
 
+// An operator's order to put a waiting program on air as soon as it's ready, which may be at once.
+// What's on air plays until then, and is cut. If the program can't go on air after all, the take
+// lapses and what's on air carries on.
+export fn Channel.take_program(edit self, id: ItemId) -> List<Instruction> fails Refusal {
+  claim if fails { identical(self, old self) }
+  claim identical(@schedule.booked(), old @schedule.booked())
+  claim identical(@schedule.faults, old @schedule.faults)
+
+  @schedule.take_program(id, @cues)
+  rework(edit @schedule, edit @cues)
+}
+
 // Replaces the clips that close the gap before a fixed start. The first are favored until they've
 // aired.
 export fn Channel.set_fillers(edit self, clips: [FillerClip]) -> List<Instruction> fails Refusal {
   claim if fails { identical(self, old self) }
-  claim identical(@schedule.order, old @schedule.order)
+  claim identical(@schedule.booked(), old @schedule.booked())
   claim identical(@schedule.faults, old @schedule.faults)
 
   @schedule.set_fillers(Rotation.of(clips))
@@ -119,12 +134,12 @@ export fn Channel.advance(edit self, now: Int) -> List<Instruction> fails Refusa
 // come, and it can be corrected until then. A program that ends before it's on air is skipped.
 export fn Channel.end_live(edit self, id: ItemId, end: Int) -> List<Instruction> fails Refusal {
   claim if fails { identical(self, old self) }
-  claim @schedule.order.has_only_new_length(id, old @schedule.order)
+  claim @schedule.booked().has_only_new_length(id, old @schedule.booked())
   claim identical(@schedule.faults, old @schedule.faults)
 
   // A waiting program loses its place only to an end that has already come.
   claim if succeeds {
-    every entry in @schedule.order.upcoming {
+    every entry in @schedule.booked().upcoming {
       if entry.id == id { entry.length == 0 and end <= @schedule.now() }
     }
   }
@@ -138,10 +153,10 @@ export fn Channel.end_live(edit self, id: ItemId, end: Int) -> List<Instruction>
 export fn Channel.expect_live(edit self, id: ItemId, length: Int) -> List<Instruction>
     fails Refusal {
   claim if fails { identical(self, old self) }
-  claim @schedule.order.has_only_new_length(id, old @schedule.order)
+  claim @schedule.booked().has_only_new_length(id, old @schedule.booked())
   claim identical(@schedule.faults, old @schedule.faults)
   claim if succeeds {
-    every entry in @schedule.order.upcoming {
+    every entry in @schedule.booked().upcoming {
       if entry.id == id { entry.length == length }
     }
   }
@@ -153,7 +168,7 @@ export fn Channel.expect_live(edit self, id: ItemId, length: Int) -> List<Instru
 // Reports that a clip or a feed can't be played. If it's on air, that item is over. Other items and
 // fillers that use it are skipped until it's restored.
 export fn Channel.fail_media(edit self, media: MediaId) -> List<Instruction> {
-  claim identical(@schedule.order, old @schedule.order)
+  claim identical(@schedule.booked(), old @schedule.booked())
   claim every each: MediaId {
     @schedule.faults.has_failed(each) == (each == media or (old @schedule.faults).has_failed(each))
   }
@@ -169,7 +184,7 @@ export fn Channel.fail_media(edit self, media: MediaId) -> List<Instruction> {
 // This is never refused. Its type is kept for the daemons that were written when it could be.
 export fn Channel.restore_media(edit self, media: MediaId) -> List<Instruction> fails Refusal {
   claim succeeds
-  claim identical(@schedule.order, old @schedule.order)
+  claim identical(@schedule.booked(), old @schedule.booked())
   claim every each: MediaId {
     @schedule.faults.has_failed(each) == (each != media and (old @schedule.faults).has_failed(each))
   }
@@ -194,7 +209,7 @@ export fn Channel.set_fixed_start(edit self, id: ItemId, start: Int?) -> List<In
     fails Refusal {
   claim if fails { identical(self, old self) }
   claim if succeeds {
-    @schedule.order.has_only_new_start(id, start, old @schedule.order)
+    @schedule.booked().has_only_new_start(id, start, old @schedule.booked())
   }
 
   claim identical(@schedule.faults, old @schedule.faults)
@@ -220,6 +235,7 @@ export fn Channel.plan(self) -> List<Slot> {
 export fn Channel.losses(self) -> List<Loss> { @schedule.losses(@cues) }
 
 fn rework(edit schedule: Schedule, edit cues: Cues) -> List<Instruction> {
+  schedule.review_take(cues)
   schedule.replan(cues)
   instruct(schedule, edit cues)
 }

@@ -83,7 +83,11 @@ fn Schedule.skip_missed(self, take requests: List<Request>) -> List<Request> {
   // later.
   prepared = requests.map(request => Request { ..request, ready: 0 })
   trial = planner.plan(Situation { now: @now(), requests: prepared }).timeline
-  missed = trial.slots.filter(slot => slot.source is :item(_) and @shown_from(slot) == slot.end)
+  missed = trial.slots.filter(slot => {
+    // One that a take cuts during its wait has to carry on if that take lapses.
+    slot.source is :item(_) and @shown_from(slot) == slot.end and @pending_take?.at != slot.end
+  })
+
   requests.map(request => {
     is_missed = missed.any(slot => slot.source == request.source)
     if is_missed { Request { ..request, need: sharing.nothing } } else { request }
@@ -91,9 +95,7 @@ fn Schedule.skip_missed(self, take requests: List<Request>) -> List<Request> {
 }
 
 // It's late, and viewers have yet to join it.
-spec fn Schedule.is_awaited(self, id: ItemId) -> Bool {
-  @joins.get(id) is some(join) and join >= @now()
-}
+fn Schedule.is_awaited(self, id: ItemId) -> Bool { @joins.get(id) is some(join) and join >= @now() }
 
 pub spec fn Schedule.waits_for_late_programs(self) -> Bool { @are_joins(@joins) }
 

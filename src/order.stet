@@ -142,6 +142,15 @@ pub fn Order.set_fixed_start(edit self, at: Size, start: Frame?, earliest: Frame
   @upcoming = all
 }
 
+// Puts a program first, and fixes it at a frame that's before every other fixed start.
+pub fn Order.bring_forward(edit self, id: ItemId, start: Frame) {
+  proved require any entry in @upcoming { entry.id == id and entry.is_program }
+  proved require start < end_of_time and starts_from(@upcoming, start + 1)
+
+  entry = @upcoming.remove(@position(id) else panic("the program is waiting"))
+  @upcoming.insert(0, Entry { ..entry, fixed_start: start })
+}
+
 pub spec fn starts_from(entries: [Entry], earliest: Int) -> Bool {
   every entry in entries {
     if entry.fixed_start is some(start) { start >= earliest }

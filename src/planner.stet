@@ -28,6 +28,9 @@ pub data Situation {
   pool: Pool = Pool {},
   playing: Playing? = none,
 
+  // The second request has been taken to air, and this is its fixed start.
+  take_at: Frame? = none,
+
   // Fillers are chosen only for the blocks that begin by this frame.
   horizon: Frame = end_of_time,
 
@@ -68,6 +71,12 @@ pub data Plan {
 pub fn plan(situation: Situation) -> Plan {
   proved require is_plannable(situation.requests, situation.now)
   proved require are_for_items(situation.requests)
+  proved require if situation.take_at is some(at) {
+    situation.requests.size > 1
+      and can_start_at_once(situation.requests)
+      and situation.requests[1].fixed_start == at
+  }
+
   claim result.timeline.start == situation.now and result.timeline.end == end_of_time
   claim follows(result.timeline.slots, situation.requests, situation.requests.size)
   claim every request in situation.requests { is_met(request, result.timeline.slots) }
@@ -83,7 +92,10 @@ pub fn plan(situation: Situation) -> Plan {
 
   requests = situation.requests[..]
   var timeline = Timeline(situation.now), pool = copy situation.pool, first: Size = 0
-  if situation.playing is some(playing) {
+  if situation.take_at is some(at) {
+    wait_for_take(requests[0], situation.playing, at, edit pool, edit timeline)
+    first = 1
+  } else if situation.playing is some(playing) {
     first = play_on(playing, requests, situation.holding_from, edit pool, edit timeline)
   }
 
@@ -111,6 +123,26 @@ pub fn plan(situation: Situation) -> Plan {
   place_block(edit timeline, requests, first, requests.size, end_of_time, situation.holding_from)
   timeline.hold_until(end_of_time)
   Plan { timeline, refill_by: pool.refill_by }
+}
+
+// Begins the timeline with what's on air, which plays for as long as it can until the take. Nothing
+// else is started in the wait.
+fn wait_for_take(
+  on_air: Request,
+  playing: Playing?,
+  take_at: Frame,
+  edit pool: Pool,
+  edit timeline: Timeline,
+) {
+  proved require timeline.slots.is_empty() and timeline.end <= take_at
+
+  if playing is some(filler) {
+    pool.play_until(filler, edit timeline, filler.last_end().clamp(timeline.end, take_at))
+  } else if on_air.need.want > 0 and timeline.end < take_at {
+    timeline.add(on_air.source, min(timeline.end + on_air.need.want, take_at))
+  }
+
+  timeline.hold_until(take_at)
 }
 
 // Begins the timeline with the rest of the filler that's on air. It gives up only the frames that

@@ -35,7 +35,7 @@ pub type Refusal =
   // An end that's still to come can only be given for the live program that's on air.
   | not_on_air(ItemId)
 
-  // An optional item can't have a fixed start, since a program might be cut to meet it.
+  // An optional item can't be taken or have a fixed start, since a program might be cut for it.
   | not_a_program(ItemId)
 
   // The item is on air, so an edit can't name it, and its start can't be changed.
@@ -46,3 +46,14 @@ pub type Refusal =
   | bad_filler(MediaId)
 
   | duplicate_filler(MediaId)
+
+  // This program has been taken, and has yet to go on air.
+  | take_pending(ItemId)
+
+  // The program can't be taken, since only `set_fixed_start` or an edit changes its start.
+  | has_fixed_start(ItemId)
+
+  | media_has_failed(ItemId)
+
+  // A fixed start would come by the frame at which the program is ready to be taken.
+  | fixed_start_comes_first(ItemId)

@@ -2,7 +2,7 @@
 
 must only panic explicitly
 
-part joining, replanning
+part joining, replanning, taking
 
 import ./cues { Cues, Switch }
 import ./edits { Change, Terms }
@@ -35,11 +35,17 @@ data Airing { source: Source, since: Frame, entry: Entry? = none, filler: Filler
 // An edit to anything but the clock leaves the plan out of date, until `replan` is called.
 pub type Schedule {
   pub readonly timing: Timing,
+
+  // The order that the plan follows. It differs from `booked()` only while a take is pending.
   pub readonly order: Order,
+  pending_take: Take? = none,
   pub readonly plan: Timeline,
   rotation: Rotation,
   pub readonly faults: Faults = Faults(),
   airing: Airing? = none,
+
+  // The frame at which the plan leaves what's on air, or would but for a pending take.
+  planned_end: Frame = 0,
 
   // The fillers that have just left the air, and the frame from which each may be played again.
   resting: Map<MediaId, Frame> = Map(),
@@ -90,7 +96,7 @@ fn Schedule.horizon(self) -> Frame { frames_after(@now(), @timing.horizon) }
 pub fn Schedule.append(edit self, entries: [Entry]) fails Refusal {
   proved require every entry in entries { items.is_checked(entry) }
 
-  @order.append(entries, @prepared_by())
+  @booked().append(entries, @prepared_by())
 }
 
 // Returns the items that it has given new media.
@@ -104,9 +110,10 @@ pub fn Schedule.amend(edit self, changes: [Change]) -> List<ItemId> fails Refusa
     ended: @order.ended_early(),
   }
 
-  @order.amend(changes, terms)
+  @booked().amend(changes, terms)
 
-  renewed = @order.upcoming.filter(entry => media.get(entry.id) is some(was) and was != entry.media)
+  renewed =
+    @booked().upcoming.filter(entry => media.get(entry.id) is some(was) and was != entry.media)
   renewed.map(entry => entry.id)
 }
 
@@ -115,7 +122,8 @@ pub fn Schedule.set_fixed_start(edit self, id: ItemId, start: Frame?) fails Refu
   claim if fails { identical(self, old self) }
 
   if @is_airing(:item(id)) { fail :already_started(id) }
-  @order.set_fixed_start(@upcoming_position(id), start, @prepared_by())
+  at = @upcoming_position(id)
+  @booked().set_fixed_start(at, start, @prepared_by())
 }
 
 pub fn Schedule.set_fillers(edit self, take rotation: Rotation) { @rotation = rotation }
@@ -148,20 +156,20 @@ fn Schedule.live_since(self, id: ItemId) -> Frame? fails Refusal {
     return airing.since
   }
 
-  entry = @order.upcoming[@upcoming_position(id)]
+  entry = @booked().upcoming[@upcoming_position(id)]
   if entry.ending is :recorded { fail :not_live(id) }
   if entry.length == 0 { fail :already_over(id) }
   none
 }
 
 fn Schedule.upcoming_position(self, id: ItemId) -> Size fails Refusal {
-  @order.position(id)
-    else fail if @order.past.has(id) { Refusal.already_over(id) } else { :unknown_item(id) }
+  @booked().position(id)
+    else fail if @booked().past.has(id) { Refusal.already_over(id) } else { :unknown_item(id) }
 }
 
 fn Schedule.set_length(edit self, id: ItemId, length: Frame, ending: Ending) {
-  if @order.position(id) is some(at) {
-    @order.set_length(at, length, ending)
+  if @booked().position(id) is some(at) {
+    @booked().set_length(at, length, ending)
   } else if edit @airing is some(airing) and airing.entry is some(entry) {
     airing.entry = Entry { ..entry, length, ending }
   }
@@ -263,6 +271,7 @@ fn Schedule.begin(edit self) {
       at = @order.position(id) else panic("a planned item is in the order until it starts")
       airing.entry = @order.upcoming[at]
       @order.pass(at + 1)
+      @pending_take = none
     }
     :filler(media) => {
       // Fillers come last in a block, so whatever was dropped from it has now missed its turn.
@@ -275,7 +284,7 @@ fn Schedule.begin(edit self) {
   proof rules.survive_passing(@plan.slots, old @order, @order, @faults)
   proof rules.programs_survive_passing(@plan.slots, old @order, @order, @faults)
   proof rules.order_survives_passing(@plan.slots, old @order, @order, @airing?.source)
-  @airing = airing
+  (@airing, @planned_end) = (airing, slot.end)
 }
 
 pub fn Schedule.replan(edit self, cues: Cues) {
@@ -288,6 +297,7 @@ pub fn Schedule.replan(edit self, cues: Cues) {
     requests: @skip_missed([@airing_request()] + @requests(@order.upcoming, cues)),
     pool: @pool(cues),
     playing: @playing_filler(),
+    take_at: @pending_take?.at,
     horizon: @horizon(),
     holding_from: if @plan.slots[0].source is :holding { @now() } else { end_of_time },
   }
@@ -304,6 +314,7 @@ pub fn Schedule.replan(edit self, cues: Cues) {
   }
 
   (@plan, @refill_by) = (plan.timeline, plan.refill_by)
+  if @pending_take is none { @planned_end = @airing_until() }
 
   proof trailers_carry_over(self, situation.requests)
   proof failures_carry_over(self, situation.requests)
@@ -341,7 +352,7 @@ fn Schedule.playing_filler(self) -> Playing? {
   airing = try @airing
   filler = try airing.filler
   if @faults.has_failed(filler.media) { return none }
-  Playing { filler, since: airing.since, planned_end: @airing_until() }
+  Playing { filler, since: airing.since, planned_end: @planned_end }
 }
 
 fn Schedule.pool(self, cues: Cues) -> Pool {
@@ -426,6 +437,14 @@ pub fn Schedule.standbys(self, cues: Cues) -> List<Source> {
   // These can differ, since the plan leaves less time, and so less may fit.
   var standbys = @sudden_followers(cues) + @planned_followers()
 
+  // A late program that a take would cut during its wait is still wanted if that take lapses.
+  if @pending_take is not none
+      and @airing?.entry is some(entry)
+      and @is_awaited(entry.id)
+      and not @faults.has_failed(entry.media) {
+    standbys.push(:item(entry.id))
+  }
+
   // The shortest filler fits most gaps. It has to last while the others are prepared.
   bridges = @working_fillers().filter(filler => {
     filler.length >= @timing.preroll
@@ -440,7 +459,7 @@ pub fn Schedule.standbys(self, cues: Cues) -> List<Source> {
   standbys
 }
 
-// Returns the next item in the plan, and the next program.
+// Returns the next item in the plan, and the next program. One that's taken is as good as on air.
 fn Schedule.planned_followers(self) -> List<Source> {
   proved require @follows_running_order()
 
@@ -452,7 +471,7 @@ fn Schedule.planned_followers(self) -> List<Source> {
         or any a in 0..b { @plan.slots[a].source == :item(@order.upcoming[next - 1].id) })
 
     :item(id) = slot.source else continue
-    if @is_airing(slot.source) { continue }
+    if @is_airing(slot.source) or @is_taken(id) { continue }
 
     skipped = @order.upcoming[next..].find_where(entry => entry.id == id)
 
@@ -469,10 +488,16 @@ fn Schedule.planned_followers(self) -> List<Source> {
 }
 
 // Returns the item that would follow if what's on air ended now, and the programs that couldn't be
-// prepared in time after that. An optional item can't be counted on to last while they are.
+// prepared in time after that. An optional item can't be counted on to last while they are. Nor can
+// a pending take be counted on, since it may lapse.
 fn Schedule.sudden_followers(self, cues: Cues) -> List<Source> {
-  (entries, deadline) = @order.first_block()
-  block = @requests(entries, cues)
+  (entries, deadline) = @booked().first_block()
+  var block = @requests(entries, cues)
+  if @pending_take is some(pending)
+      and edit block.first_where(request => request.source == :item(pending.id)) is some(taken) {
+    taken.need = sharing.nothing
+  }
+
   frames = sharing.share(block.map(request => request.need), deadline - @now())
 
   var followers = List<Source>(), covered: Frame = 0
