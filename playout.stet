@@ -91,12 +91,19 @@ export fn Channel.edit_order(edit self, changes: [Change]) -> List<Instruction> 
 // An operator's order to put a waiting program on air as soon as it's ready, which may be at once.
 // What's on air plays until then, and is cut. If the program can't go on air after all, the take
 // lapses and what's on air carries on.
-export fn Channel.take_program(edit self, id: ItemId) -> List<Instruction> fails Refusal {
+//
+// `rest` is a new id for what's left of the program that's interrupted, which then waits directly
+// after the one that's taken. Without it, the interrupted program is over.
+export fn Channel.take_program(edit self, id: ItemId, rest: ItemId?) -> List<Instruction>
+    fails Refusal {
   claim if fails { identical(self, old self) }
-  claim identical(@schedule.booked(), old @schedule.booked())
+  claim if succeeds {
+    @schedule.booked().has_only_new_rest(rest, old @schedule.booked())
+  }
+
   claim identical(@schedule.faults, old @schedule.faults)
 
-  @schedule.take_program(id, @cues)
+  @schedule.take_program(id, rest, @cues)
   rework(edit @schedule, edit @cues)
 }
 
@@ -231,11 +238,16 @@ export fn Channel.plan(self) -> List<Slot> {
   @schedule.shown_until(end_of_time).slots
 }
 
+// If the item is the rest of a recording, returns the frame at which to cue it, counting from that
+// recording's frame 0. Ask whenever you're told to prepare it, since it's prepared again if that
+// frame changes. For any other item, this is none.
+export fn Channel.resume_frame(self, id: ItemId) -> Int? { @schedule.resume_frame(id) }
+
 // Returns the items that the plan drops or shortens, for an operator to see before it happens.
 export fn Channel.losses(self) -> List<Loss> { @schedule.losses(@cues) }
 
 fn rework(edit schedule: Schedule, edit cues: Cues) -> List<Instruction> {
-  schedule.review_take(cues)
+  schedule.review_take(edit cues)
   schedule.replan(cues)
   instruct(schedule, edit cues)
 }

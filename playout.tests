@@ -789,13 +789,13 @@ test "a fixed start that's new, or has new media, has to be the preroll away" {
 }
 
 // It's inserted at the end, and taken.
-fn Channel.break_in(edit self, flash: Item) -> List<Instruction> {
-  @edit_order([insert(flash)]) + @take_program(flash.id)
+fn Channel.break_in(edit self, flash: Item, rest: ItemId? = none) -> List<Instruction> {
+  @edit_order([insert(flash)]) + @take_program(flash.id, rest)
 }
 
 test "a program that's being kept prepared is taken at once, and the film is over" {
   var channel = film_night(2000)
-  instructions = channel.take_program(3)
+  instructions = channel.take_program(3, none)
   expect channel.losses() == [
     Loss { id: 1, frames: 1900, reason: :no_time },
     Loss { id: 2, frames: 0, reason: :stale_trailer },
@@ -828,18 +828,19 @@ test "a take that can't be carried out is refused" {
   _ = channel.append([recorded(5, 100), live(6, 100), recorded(7, 100)])
   _ = channel.fail_media(5)
   _ = channel.end_live(6, 2000)
-  expect channel.take_program(1) fails :already_started(1)
-  expect channel.take_program(2) fails :not_a_program(2)
-  expect channel.take_program(4) fails :has_fixed_start(4)
-  expect channel.take_program(5) fails :media_has_failed(5)
-  expect channel.take_program(6) fails :already_over(6)
-  expect channel.take_program(9) fails :unknown_item(9)
+  expect channel.take_program(1, none) fails :already_started(1)
+  expect channel.take_program(2, none) fails :not_a_program(2)
+  expect channel.take_program(4, none) fails :has_fixed_start(4)
+  expect channel.take_program(5, none) fails :media_has_failed(5)
+  expect channel.take_program(6, none) fails :already_over(6)
+  expect channel.take_program(9, none) fails :unknown_item(9)
+  for id in [1, 2, 7] { expect channel.take_program(7, id) fails :duplicate_item(_) }
 
-  _ = channel.take_program(7)
+  _ = channel.take_program(7, none)
   _ = channel.run_to(2050)
-  expect channel.take_program(each(3, 7)) fails :take_pending(7)
+  expect channel.take_program(each(3, 7), none) fails :take_pending(7)
   _ = channel.run_to(2051)
-  _ = channel.take_program(3)
+  _ = channel.take_program(3, none)
 
   var late = film_night(9950)
   expect late.break_in(live(5, 1000)) fails :fixed_start_comes_first(5)
@@ -847,7 +848,8 @@ test "a take that can't be carried out is refused" {
 
 test "a take lapses if the feed fails, and the flash goes back to its place" {
   var channel = film_night(2000)
-  var instructions = channel.break_in(live(5, 1000)) + channel.run_to(each(2020, 2050))
+  var instructions = channel.break_in(live(5, 1000), rest: each(none, some(11)))
+  instructions.append(channel.run_to(each(2020, 2050)))
   instructions.append(channel.fail_media(5))
   instructions.append(channel.restore_media(5))
   expect channel.switches_until(15_000, instructions) == "2@6100 3@6600 hold@9600 4@10000"
@@ -900,7 +902,7 @@ test "the operator goes back to the skiing, and the filler plays until it's read
 
   var instructions = channel.fail_media(1) + channel.run_to(2250) + channel.restore_media(1)
   instructions.append(channel.edit_order([insert(live(3, 6850).on_media(1), before: 2)]))
-  instructions.append(channel.take_program(3))
+  instructions.append(channel.take_program(3, none))
   expect channel.switches_until(10_000, instructions) == "f7@2000 3@2300 2@10000"
 }
 
@@ -917,9 +919,141 @@ test "a late program is still joined if the take that would have cut its wait la
   var channel = news_blip(failure: 9970, now: 9980, recorded(2, 100, fixed_start: 10_000))
   _ = channel.restore_media(2)
   _ = channel.run_to(10_010)
-  _ = channel.take_program(3)
+  _ = channel.take_program(3, none)
   expect channel.outline().starts_with("hold@10010 3@10020 ")
 
   _ = channel.run_to(10_015)
   expect channel.edit_order([:remove(3)]).has(switch_to(10_030, :item(2)))
+}
+
+// At 2,000 a live flash breaks into the film, whose rest is item 11.
+fn interrupted_film(now: Int) -> Channel {
+  var channel = film_night(2000)
+  _ = channel.break_in(live(5, 1000), rest: 11)
+  _ = channel.run_to(now)
+  channel
+}
+
+test "the film resumes after a flash, at the first frame that viewers missed" {
+  (end, switches, losses): (Int, Str, List<Loss>) = each(
+    (3050, "11@3050 3@7100", [no_time(2, 0), no_time(3, 2900)]),
+    (7000, "11@7000", [no_time(11, 3000), no_time(2, 0), no_time(3, 0)]),
+  )
+  var channel = film_night(2000)
+  var instructions = channel.break_in(live(5, 1000), rest: 11)
+  expect instructions.has(:prepare(:item(11))) and channel.resume_frame(11) == 1950
+  expect channel.losses() == [no_time(2, 0), no_time(3, 2900)]
+
+  instructions.append(channel.run_to(end))
+  instructions.append(channel.end_live(5, end))
+  expect channel.losses() == losses and channel.resume_frame(11) == 1950
+  expect channel.switches_until(10_000, instructions) == "5@2050 {switches} 4@10000"
+}
+
+fn no_time(id: ItemId, frames: Frame) -> Loss { Loss { id, frames, reason: :no_time } }
+
+test "a rest can be interrupted again" {
+  var channel = interrupted_film(3050)
+  _ = channel.end_live(5, 3050)
+  _ = channel.run_to(4000)
+  instructions = channel.break_in(recorded(6, 200), rest: 12)
+  expect [11, 12, 6, 1].map(id => channel.resume_frame(id)) == [some(1950), some(2950), none, none]
+  expect channel.switches_until(10_000, instructions) == "6@4050 12@4250 3@7300 4@10000"
+}
+
+test "a rest can be moved or removed, even before the cut, but not replaced or fixed" {
+  (change, outline) = each(
+    (move(11, before: 4), " 3@3050 11@5950 4@10000 hold@15000"),
+    (:remove(11), " 2@3050 3@3550 hold@6550 4@10000 hold@15000"),
+  )
+  var channel = interrupted_film(each(2020, 2500))
+  expect channel.edit_order([:replace(recorded(11, 100))]) fails :already_started(11)
+  expect channel.set_fixed_start(11, 5000) fails :already_started(11)
+  _ = channel.edit_order([change])
+  expect channel.outline().ends_with(outline)
+}
+
+test "no trailer airs for a program that was interrupted, under either id" {
+  var channel = interrupted_film(each(2020, 2500))
+  _ = channel.edit_order([:remove(3), insert(optional(6, 10, promotes: each(1, 11)), before: 11)])
+  expect channel.losses()[0] == Loss { id: 6, frames: 0, reason: :stale_trailer }
+}
+
+test "a rest is shortened as its program permits, counting what has aired, but never left out" {
+  (cut, length, outline) = each(
+    (130, 260, "11@140 2@190"),
+    (130, 261, "11@140 hold@340"),
+    (230, 209, "11@240 2@241"),
+    (230, 210, "11@240 hold@340"),
+  )
+  var channel = channel_with([
+    recorded(1, 320, shortest: 170, fixed_start: 10),
+    recorded(2, length),
+    recorded(3, 50, fixed_start: 450),
+  ])
+  _ = channel.run_to(cut - 5)
+  _ = channel.break_in(recorded(5, 10), rest: 11)
+  expect channel.outline().ends_with(" 5@{cut} {outline} 3@450 hold@500")
+}
+
+test "a live program is rejoined for what was left of it, and its end is reported anew" {
+  var channel = ski_day()
+  _ = channel.run_to(100)
+  _ = channel.end_live(1, 200)
+  _ = channel.break_in(recorded(6, 20), rest: 11)
+  expect channel.outline().starts_with("1@100 6@105 11@125 2@220 ")
+  expect channel.resume_frame(11) is none
+
+  _ = channel.run_to(250)
+  expect channel.end_live(1, 250) fails :already_over(1)
+  expect channel.end_live(11, 250).has(switch_to(250, :item(2)))
+}
+
+test "until the cut, a live rest follows the reports, and those under its own id come first" {
+  var channel = ski_day()
+  _ = channel.run_to(100)
+  _ = channel.break_in(recorded(6, 20), rest: 11)
+  _ = channel.end_live(1, 103)
+  expect channel.outline().starts_with("1@100 hold@103 6@105 2@125 ")
+  _ = channel.expect_live(1, 195)
+  expect channel.outline().starts_with("1@100 6@105 11@125 2@225 ")
+
+  _ = channel.expect_live(11, 50)
+  _ = channel.expect_live(1, 300)
+  expect channel.outline().starts_with("1@100 6@105 11@125 2@175 ")
+  _ = channel.end_live(11, 100)
+  expect channel.outline().starts_with("1@100 6@105 2@125 ")
+}
+
+test "there's no rest if the take interrupts no program" {
+  (now, outline) = each((6050, "1@6050 5@6100 2@6200 "), (6200, "2@6200 5@6250 3@6350 "))
+  var channel = film_night(now)
+  _ = channel.break_in(recorded(5, 100), rest: 11)
+  expect channel.outline().starts_with(outline) and channel.resume_frame(11) is none
+  expect channel.losses().all(loss => loss.id == 2)
+}
+
+test "there's no rest if the film fails before the cut, or the take lapses" {
+  (media, outline) = each((1, "hold@2020 5@2050 2@3050 "), (5, "1@2020 2@6100 "))
+  var channel = interrupted_film(2020)
+  expect channel.fail_media(media).has(:release(:item(11)))
+  expect channel.outline().starts_with(outline)
+  expect channel.edit_order([:remove(11)]) fails :already_over(11)
+  expect channel.append([recorded(11, 10)]) fails :duplicate_item(11)
+}
+
+test "a rest is prepared again if the cut moves" {
+  var channel = interrupted_film(2020)
+  instructions = channel.edit_order([:replace(live(5, 1000).on_media(55))])
+  expect instructions.has(:release(:item(11))) and instructions.has(:prepare(:item(11)))
+  expect channel.resume_frame(11) == 1970
+}
+
+test "a late recording resumes where viewers left it, or from its start if they never joined it" {
+  (now, frame) = each((10_030, 0), (10_031, 31))
+  var channel = news_blip(failure: 9970, now: 9980, recorded(2, 100, fixed_start: 10_000))
+  _ = channel.restore_media(2)
+  _ = channel.run_to(now)
+  _ = channel.take_program(3, 12)
+  expect channel.resume_frame(12) == frame
 }

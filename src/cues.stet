@@ -9,7 +9,8 @@ pub data Switch { at: Frame, source: Source }
 
 // Carry these out in the order that they're given.
 pub type Instruction =
-  // Cue the source at its first frame, now. The next switch to it uses that up.
+  // Cue the source now, at its first frame, or for the rest of a recording at its `resume_frame`.
+  // The next switch to it uses that up.
   | prepare(Source)
 
   // Remember to switch at that frame. What was on air until then is finished with. If the frame is

@@ -64,6 +64,7 @@ pub fn Draft.apply(edit self, change: Change, order: Order, terms: Terms) fails 
     :replace(item) => {
       at = @waiting_position(item.id, order, terms)
       (was, entry) = (@entries[at], Entry.of(item))
+      if was.is_rest { fail :already_started(item.id) }
       if entry.fixed_start != was.fixed_start or entry.media != was.media {
         entry.check_start(terms.earliest)
       }

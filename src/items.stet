@@ -35,7 +35,8 @@ pub data Item { id: ItemId, media: MediaId, length: Int, role: Role }
 // A live program's length is a guess until its end has been reported.
 pub type Ending = recorded | expected | reported
 
-// An item whose numbers have been checked. Its length is 0 if it ended before it could air.
+// An item whose numbers have been checked. Its length is 0 if it ended before it could air, or if
+// it's a rest with nothing to resume.
 pub data Entry {
   id: ItemId,
   media: MediaId,
@@ -46,6 +47,10 @@ pub data Entry {
   shortest: Length? = none,
   priority: u8 = 0,
   promotes: ItemId? = none,
+
+  // It's what is left of a program that was interrupted. A recording resumes at `first_frame`.
+  is_rest: Bool = false,
+  first_frame: Frame = 0,
 }
 
 pub fn check_frame(frame: Int) -> Frame fails Refusal {
@@ -95,19 +100,45 @@ pub fn Entry.need(self, aired: Frame, notice: Frame) -> Need {
     is_program: @is_program,
     want,
     least: if @shortest is some(shortest) { min(max(shortest - aired, 0), want) } else { want },
-    must_air: aired > 0 or @fixed_start is not none or takes_any_room,
+    must_air: aired > 0 or @is_rest or @fixed_start is not none or takes_any_room,
     priority: @priority,
+  }
+}
+
+// Returns a rest of this program that has nothing to resume.
+pub fn Entry.empty_rest(self, id: ItemId) -> Entry {
+  ending: Ending = if @ending is :recorded { :recorded } else { :reported }
+  Entry { id, media: @media, length: 0, is_program: true, ending, is_rest: true }
+}
+
+// Returns what's left of this program once `aired` of its frames have gone out, unless it's over.
+pub fn Entry.rest(self, id: ItemId, aired: Frame) -> Entry? {
+  proved require is_checked(self)
+
+  // A live program with no reported end isn't over, however far it has overrun.
+  left = if @ending is :expected { max(@length - aired, 1) } else { @length - aired }
+  if left <= 0 { return none }
+
+  Entry {
+    ..@empty_rest(id),
+    length: left,
+    ending: if @ending is :recorded { :recorded } else { :expected },
+    shortest: if @shortest is some(shortest) { max(shortest - aired, 1) } else { none },
+    first_frame: if @ending is :recorded { @first_frame + aired } else { 0 },
   }
 }
 
 pub spec fn is_checked(entry: Entry) -> Bool {
   (if entry.is_program { entry.promotes is none })
+    and (if entry.ending is :recorded { entry.first_frame + entry.length <= end_of_time })
     and if entry.fixed_start is some(start) { entry.is_program and start < end_of_time }
 }
 
 pub spec fn is_kept_as(item: Item, entry: Entry) -> Bool {
   (entry.id, entry.media) == (item.id, item.media)
     and entry.length == item.length
+    and not entry.is_rest
+    and entry.first_frame == 0
     and match item.role {
       :program(program) => entry.is_program
         and entry.ending == (if program.is_live { Ending.expected } else { :recorded })

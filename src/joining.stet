@@ -45,10 +45,8 @@ fn Schedule.find_joins(self, cues: Cues) -> Map<ItemId, Frame> {
   claim @are_joins(result)
 
   var joins = Map<ItemId, Frame>()
-  if @airing?.entry is some(entry)
-      and @faults.is_late(entry)
-      and @joins.get(entry.id) is some(join) {
-    joins[entry.id] = if join < @now() { join } else { @ready_to_join(entry, cues) }
+  if @airing?.entry is some(entry) and @join_on_air(entry, cues) is some(join) {
+    joins[entry.id] = join
   }
 
   spec on_air = joins
@@ -66,6 +64,14 @@ fn Schedule.find_joins(self, cues: Cues) -> Map<ItemId, Frame> {
   }
 
   joins
+}
+
+// If the program on air is late, returns the frame at which viewers joined it, or can.
+fn Schedule.join_on_air(self, entry: Entry, cues: Cues) -> Frame? {
+  if not @faults.is_late(entry) { return none }
+
+  join = try @joins.get(entry.id)
+  if join < @now() { join } else { @ready_to_join(entry, cues) }
 }
 
 fn Schedule.ready_to_join(self, entry: Entry, cues: Cues) -> Frame {

@@ -66,6 +66,15 @@ pub spec fn Order.has_only_new_start(self, id: ItemId, start: Int?, earlier: Ord
     }
 }
 
+// Nothing has changed, except that this rest may have been put first.
+pub spec fn Order.has_only_new_rest(self, rest: ItemId?, earlier: Order) -> Bool {
+  added = @upcoming.size - earlier.upcoming.size
+  identical(@past, earlier.past)
+    and (added == 0
+      or (added == 1 and rest == @upcoming[0].id and @upcoming[0].fixed_start is none))
+    and @upcoming[added..] == earlier.upcoming
+}
+
 // Nothing has changed, except perhaps the length of this live program.
 pub spec fn Order.has_only_new_length(self, id: ItemId, earlier: Order) -> Bool {
   identical(@past, earlier.past)
@@ -134,6 +143,7 @@ pub fn Order.set_fixed_start(edit self, at: Size, start: Frame?, earliest: Frame
 
   id = @upcoming[at].id
   if not @upcoming[at].is_program { fail :not_a_program(id) }
+  if @upcoming[at].is_rest { fail :already_started(id) }
   if start is some(frame) and frame < earliest { fail :too_soon(id) }
 
   var all = copy @upcoming
@@ -149,6 +159,20 @@ pub fn Order.bring_forward(edit self, id: ItemId, start: Frame) {
 
   entry = @upcoming.remove(@position(id) else panic("the program is waiting"))
   @upcoming.insert(0, Entry { ..entry, fixed_start: start })
+}
+
+// Puts a rest before all the waiting items.
+pub fn Order.add_rest(edit self, rest: Entry) {
+  proved require items.is_checked(rest) and rest.fixed_start is none and not @has_seen(rest.id)
+
+  @upcoming.insert(0, rest)
+}
+
+// Gives a rest its details, unless it has been removed.
+pub fn Order.update_rest(edit self, rest: Entry) {
+  proved require items.is_checked(rest) and rest.fixed_start is none
+
+  if @position(rest.id) is some(at) { @upcoming[at] = rest }
 }
 
 pub spec fn starts_from(entries: [Entry], earliest: Int) -> Bool {
@@ -180,13 +204,21 @@ fn first_out_of_order(entries: [Entry]) -> Entry? {
 
 pub fn Order.position(self, id: ItemId) -> Size? { @upcoming.find_where(entry => entry.id == id) }
 
-// Returns the live programs that have ended before their turn.
+pub fn Order.has_seen(self, id: ItemId) -> Bool { @past.has(id) or @position(id) is not none }
+
+// Returns the programs that have ended before their turn.
 pub fn Order.ended_early(self) -> Set<ItemId> {
+  Set.of(@upcoming.filter(entry => entry.length == 0).map(entry => entry.id))
+}
+
+// Returns the programs that have started or ended already, though their turn hasn't come.
+pub fn Order.begun_early(self) -> Set<ItemId> {
   claim every id: ItemId {
-    result.has(id) == any entry in @upcoming { entry.id == id and entry.length == 0 }
+    result.has(id)
+      == any entry in @upcoming { entry.id == id and (entry.length == 0 or entry.is_rest) }
   }
 
-  Set.of(@upcoming.filter(entry => entry.length == 0).map(entry => entry.id))
+  Set.of(@upcoming.filter(entry => entry.length == 0 or entry.is_rest).map(entry => entry.id))
 }
 
 // Returns the items before the next fixed start, and that start.
@@ -200,6 +232,7 @@ pub fn Order.first_block(self) -> ([Entry], Frame) {
 
 pub fn Order.set_length(edit self, at: Size, length: Frame, ending: Ending) {
   require at < @upcoming.size
+  proved require ending is not :recorded
 
   @upcoming[at] = Entry { ..@upcoming[at], length, ending }
 }

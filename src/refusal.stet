@@ -38,7 +38,8 @@ pub type Refusal =
   // An optional item can't be taken or have a fixed start, since a program might be cut for it.
   | not_a_program(ItemId)
 
-  // The item is on air, so an edit can't name it, and its start can't be changed.
+  // The item is on air, so an edit or a take can't name it, and its start can't be changed. Or it's
+  // a rest, which can't be replaced or given a fixed start.
   | already_started(ItemId)
 
   // The filler's length isn't from 1 to `end_of_time`, or its `shortest` isn't from 1 to its

@@ -37,10 +37,11 @@ spec fn may_air(slots: [Slot], b: Int, order: Order, j: Int) -> Bool {
     }
 }
 
-// The program hasn't had its turn, and hasn't been reported to have ended before it.
+// The program hasn't had its turn, hasn't been reported to have ended before it, and isn't a rest.
 pub spec fn is_still_to_come(order: Order, program: ItemId) -> Bool {
-  not order.past.has(program)
-    and every entry in order.upcoming { entry.id != program or entry.length > 0 }
+  not order.past.has(program) and every entry in order.upcoming {
+    entry.id != program or (entry.length > 0 and not entry.is_rest)
+  }
 }
 
 // No waiting item is planned while its media has failed.

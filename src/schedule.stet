@@ -156,7 +156,12 @@ fn Schedule.live_since(self, id: ItemId) -> Frame? fails Refusal {
     return airing.since
   }
 
-  entry = @booked().upcoming[@upcoming_position(id)]
+  entry = if @pending_rest() is some(rest) and rest.id == id {
+    rest
+  } else {
+    @booked().upcoming[@upcoming_position(id)]
+  }
+
   if entry.ending is :recorded { fail :not_live(id) }
   if entry.length == 0 { fail :already_over(id) }
   none
@@ -168,7 +173,11 @@ fn Schedule.upcoming_position(self, id: ItemId) -> Size fails Refusal {
 }
 
 fn Schedule.set_length(edit self, id: ItemId, length: Frame, ending: Ending) {
-  if @booked().position(id) is some(at) {
+  proved require ending is not :recorded
+
+  if edit @pending_take is some(pending) and pending.rest == id {
+    pending.rest_report = Report { length, ending }
+  } else if @booked().position(id) is some(at) {
     @booked().set_length(at, length, ending)
   } else if edit @airing is some(airing) and airing.entry is some(entry) {
     airing.entry = Entry { ..entry, length, ending }
@@ -338,7 +347,7 @@ fn Schedule.airing_request(self) -> Request {
 }
 
 fn Schedule.is_stale_on_air(self, entry: Entry) -> Bool {
-  entry.promotes is some(id) and (@order.past.has(id) or @order.ended_early().has(id))
+  entry.promotes is some(id) and (@order.past.has(id) or @order.begun_early().has(id))
 }
 
 // Two airings of a filler are kept the notice apart, so that the daemon is never asked to prepare
@@ -382,7 +391,7 @@ fn Schedule.requests(self, entries: [Entry], cues: Cues) -> List<Request> {
   claim result.size == entries.size
     and every j in 0..entries.size { @is_request_for(result[j], entries, j) }
 
-  ended = @order.ended_early()
+  begun = @order.begun_early()
   var requests = List<Request>(), ahead = Set<ItemId>()
   for i, entry in entries {
     invariant requests.size == i and every j in 0..i {
@@ -391,9 +400,9 @@ fn Schedule.requests(self, entries: [Entry], cues: Cues) -> List<Request> {
 
     ahead.add(entry.id)
 
-    // A trailer is stale if its program has ended or had its turn, or will have by then.
+    // A trailer is stale if its program has started, ended or had its turn, or will have by then.
     is_stale =
-      entry.promotes is some(id) and (ended.has(id) or @order.past.has(id) or ahead.has(id))
+      entry.promotes is some(id) and (begun.has(id) or @order.past.has(id) or ahead.has(id))
     requests.push(Request {
       source: :item(entry.id),
       need: if is_stale or @faults.has_failed(entry.media) {
@@ -513,10 +522,12 @@ fn Schedule.sudden_followers(self, cues: Cues) -> List<Source> {
   followers
 }
 
-// Returns the items that don't get their whole length, from the one on air onward.
+// Returns the items that don't get their whole length, from the one on air onward. If a take gives
+// that one a rest, the rest stands in for it.
 pub fn Schedule.losses(self, cues: Cues) -> List<Loss> {
   var losses = List<Loss>()
-  if @airing is some(airing) and airing.entry is some(entry) {
+  has_rest = @pending_rest() is some(rest) and rest.length > 0
+  if @airing is some(airing) and airing.entry is some(entry) and not has_rest {
     // A late program that's lost during its wait gets no frames.
     frames = max(@airing_until() - @shown_since(airing), 0)
     if @loss(entry, frames, @is_stale_on_air(entry)) is some(loss) { losses.push(loss) }

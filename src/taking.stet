@@ -5,19 +5,41 @@
 part of schedule
 
 // A take whose program has yet to air its first frame, which is `at`.
-data Take { id: ItemId, at: Frame, booked: Order }
+data Take {
+  id: ItemId,
+  at: Frame,
+
+  // Here the rest is empty, and only keeps its id and its place. It's filled in on the copy.
+  booked: Order,
+  rest: ItemId? = none,
+
+  // The last report under the rest's own id, which outranks those about the program on air.
+  rest_report: Report? = none,
+}
+
+data Report { length: Frame, ending: Ending } where ending is not :recorded
 
 // The running order that edits and reports apply to, with each item in its own place.
 pub fn Schedule.booked(self) -> edit Order {
   if edit @pending_take is some(pending) { pending.booked } else { @order }
 }
 
-pub fn Schedule.take_program(edit self, id: ItemId, cues: Cues) fails Refusal {
+pub fn Schedule.take_program(edit self, id: ItemId, rest: ItemId?, cues: Cues) fails Refusal {
   claim if fails { identical(self, old self) }
 
   if @pending_take is some(pending) { fail :take_pending(pending.id) }
   if @is_airing(:item(id)) { fail :already_started(id) }
-  @pending_take = Take { id, at: @take_frame(id, cues), booked: @order }
+
+  var pending = Take { id, at: @take_frame(id, cues), booked: @order }
+  if rest is some(rest_id) {
+    if @order.has_seen(rest_id) { fail :duplicate_item(rest_id) }
+    if @airing?.entry is some(entry) and entry.is_program {
+      pending.booked.add_rest(entry.empty_rest(rest_id))
+      pending.rest = rest_id
+    }
+  }
+
+  @pending_take = pending
 }
 
 // Returns the frame at which the program would go on air, if it can be taken.
@@ -35,13 +57,55 @@ fn Schedule.take_frame(self, id: ItemId, cues: Cues) -> Frame fails Refusal {
 }
 
 // Brings a pending take up to date with an edit or a report. It lapses if it would now be refused.
-pub fn Schedule.review_take(edit self, cues: Cues) {
+pub fn Schedule.review_take(edit self, edit cues: Cues) {
+  cued_at = @pending_rest()?.first_frame
   pending = @pending_take.take() else return
   @order = pending.booked
 
   at = @take_frame(pending.id, cues) catch _ { return }
   @order.bring_forward(pending.id, at)
+  if @rest_after(pending, at, cues) is some(rest) {
+    @order.update_rest(rest)
+    if cued_at != rest.first_frame { cues.outdate(:item(rest.id)) }
+  }
+
   @pending_take = Take { ..pending, at }
+}
+
+// Returns the rest of the program on air, if the take asks for one and cuts that program at `cut`.
+fn Schedule.rest_after(self, pending: Take, cut: Frame, cues: Cues) -> Entry? {
+  proved require cut >= @now()
+
+  airing = try @airing
+  entry = try airing.entry
+  if @faults.has_failed(entry.media) { return none }
+
+  // Viewers have missed all of a late recording that they haven't joined by then.
+  is_unseen = entry.ending is :recorded and @join_on_air(entry, cues) is some(join) and join >= cut
+  rest = try entry.rest(try pending.rest, if is_unseen { 0 } else { cut - airing.since })
+
+  report = pending.rest_report else return rest
+  Entry { ..rest, length: report.length, ending: report.ending }
+}
+
+// Returns the rest of a pending take, as it's planned.
+fn Schedule.pending_rest(self) -> Entry? {
+  @order.upcoming[try @order.position(try @pending_take?.rest)]
+}
+
+// If the item is the rest of a recording, returns the frame of that recording at which it resumes.
+pub fn Schedule.resume_frame(self, id: ItemId) -> Frame? {
+  entry = if @is_airing(:item(id)) {
+    try @airing?.entry
+  } else {
+    @order.upcoming[try @order.position(id)]
+  }
+
+  if entry.is_rest and entry.ending is :recorded and entry.length > 0 {
+    entry.first_frame
+  } else {
+    none
+  }
 }
 
 fn Schedule.is_taken(self, id: ItemId) -> Bool { @pending_take?.id == id }
