@@ -1057,3 +1057,13 @@ test "a late recording resumes where viewers left it, or from its start if they 
   _ = channel.take_program(3, 12)
   expect channel.resume_frame(12) == frame
 }
+
+test "a late recording has no rest if it's over before the cut" {
+  var channel = news_blip(failure: 9970, now: 9980, recorded(2, 60, fixed_start: 10_000))
+  _ = channel.restore_media(2)
+  _ = channel.run_to(10_020)
+  _ = channel.fail_media(2)
+  _ = channel.restore_media(2)
+  _ = channel.break_in(recorded(5, 100), rest: 12)
+  expect channel.outline().starts_with("hold@10020 5@10070 3@10170 ")
+}

@@ -80,9 +80,12 @@ fn Schedule.rest_after(self, pending: Take, cut: Frame, cues: Cues) -> Entry? {
   entry = try airing.entry
   if @faults.has_failed(entry.media) { return none }
 
-  // Viewers have missed all of a late recording that they haven't joined by then.
-  is_unseen = entry.ending is :recorded and @join_on_air(entry, cues) is some(join) and join >= cut
-  rest = try entry.rest(try pending.rest, if is_unseen { 0 } else { cut - airing.since })
+  rest = try entry.rest(try pending.rest, cut - airing.since)
+  if entry.ending is :recorded {
+    // Viewers have missed all of a late recording that they haven't joined by then.
+    is_unseen = @join_on_air(entry, cues) is some(join) and join >= cut
+    return if is_unseen { entry.rest(rest.id, 0) } else { rest }
+  }
 
   report = pending.rest_report else return rest
   Entry { ..rest, length: report.length, ending: report.ending }
