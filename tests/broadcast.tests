@@ -9,6 +9,12 @@ import /src/items { Item, Optional, Program }
 import /src/rotation { FillerClip }
 import /src/timeline { Slot, Source }
 
+// The program is to go on air at this frame.
+data Take { id: Int, at: Int, rest: Int? }
+
+// What an item's player has been loaded with.
+data Cue { media: Int, frame: Int }
+
 type Daemon {
   settings: Settings,
   channel: Channel,
@@ -23,6 +29,11 @@ type Daemon {
   items: List<Item> = [],
   fixed_starts: Map<Int, Int> = Map(),
   removed: Set<Int> = Set(),
+  pending: Take? = none,
+
+  // Each rest, with the first frame that viewers missed, and the rests that have nothing to resume.
+  rests: Map<Int, Int> = Map(),
+  empty_rests: Set<Int> = Set(),
   live_ends: Map<Int, Int> = Map(),
   forecasts: Map<Int, Int> = Map(),
   fillers: List<FillerClip> = [],
@@ -32,7 +43,7 @@ type Daemon {
 
   // The equipment: when each source was told to prepare, and the switches that are waiting.
   prepared: Map<Source, Int> = Map(),
-  cued_media: Map<Int, Int> = Map(),
+  cues: Map<Int, Cue> = Map(),
   switches: Map<Int, Source> = Map(),
   on_air: Source = :holding,
   since: Int = 0,
@@ -53,8 +64,9 @@ fn Daemon.obey(edit self, instructions: [Instruction]) {
         expect not @prepared.has(source)
         @prepared[source] = @now
         if source is :item(id) {
-          expect not instructions.has(:release(source)) or @cued_media.get(id) != @items[id].media
-          @cued_media[id] = @items[id].media
+          cue = Cue { media: @items[id].media, frame: @channel.resume_frame(id) else 0 }
+          expect not instructions.has(:release(source)) or @cues.get(id) != cue
+          @cues[id] = cue
         }
       }
       :release(source) => expect @prepared.swap_remove(source) is not none
@@ -74,7 +86,9 @@ fn Daemon.program(self, id: Int) -> Program? {
 
 fn Daemon.is_live(self, id: Int) -> Bool { @program(id) is some(program) and program.is_live }
 
-fn Daemon.has_ended(self, id: Int) -> Bool { @live_ends.get(id) is some(end) and end <= @now }
+fn Daemon.has_ended(self, id: Int) -> Bool {
+  @empty_rests.has(id) or (@live_ends.get(id) is some(end) and end <= @now)
+}
 
 fn Daemon.can_air(self, id: Int) -> Bool {
   not @failed.has(@items[id].media) and not @has_ended(id) and not @is_skipped(id)
@@ -89,13 +103,24 @@ fn Daemon.is_late(self, id: Int) -> Bool {
 }
 
 fn Daemon.is_skipped(self, id: Int) -> Bool {
-  @is_late(id) and not @switches.values().has(:item(id))
+  @is_late(id) and not @switches.values().has(:item(id)) and not @is_cut_unseen(id)
+}
+
+// It's late, and a take will cut it before it's ready.
+fn Daemon.is_cut_unseen(self, id: Int) -> Bool {
+  @on_air == :item(id)
+    and @pending is some(pending)
+    and @prepared.get(:item(id)) is some(asked)
+    and pending.at <= asked + @settings.preroll
+    and @frames_to_allow(id) >= pending.at - @now
 }
 
 // A late program is switched to as soon as it's ready, and skipped only if it may be over by then.
 fn Daemon.check_late_programs(self) {
   for id, start in @fixed_starts {
     if not @is_late(id) or @failed.has(@items[id].media) { continue }
+
+    if @pending is not none and @on_air == :item(id) { continue }
 
     if @prepared.get(:item(id)) is some(asked) {
       expect @switches.get(asked + @settings.preroll) == :item(id)
@@ -128,6 +153,7 @@ fn Daemon.plan_with_waits(self) -> List<Slot> {
 fn Daemon.air_one_frame(edit self) {
   if @on_air is :item(id) and @is_skipped(id) { @put_on_air(:holding, @now) }
   if @switches.swap_remove(@now) is some(source) { @switch_to(source) }
+  expect @pending?.at != @now
 
   for id in @fixed_starts.filter_map((id, start) => if start == @now { some(id) } else { none }) {
     if @can_air(id) and @is_late(id) {
@@ -149,9 +175,10 @@ fn Daemon.air_one_frame(edit self) {
     :item(id) => {
       expect @can_air(id)
       expect @is_live(id) or @now - @since < @items[id].length
-      if @program(id) is none { @check_frame_is_spare(id) }
+      if @program(id) is none and @pending is none { @check_frame_is_spare(id) }
       if @items[id].role is :optional(optional) and optional.promotes is some(program) {
-        expect not @started.has(program) and not @has_ended(program) and not @removed.has(program)
+        expect not @started.has(program) and not @has_ended(program)
+        expect not @removed.has(program) and not @rests.has(program)
       }
     }
   }
@@ -171,6 +198,15 @@ fn Daemon.switch_to(edit self, source: Source) {
     expect @prepared.swap_remove(source) is some(asked) and @now - asked >= @settings.preroll
   }
 
+  if source is :item(id) {
+    expect @cues.get(id) == Cue { media: @items[id].media, frame: @rests.get(id) else 0 }
+  }
+
+  if @pending is some(pending) and source != @on_air {
+    @switch_for_take(pending, source)
+    return
+  }
+
   if @is_held {
     expect source == @on_air
     @is_held = false
@@ -181,7 +217,7 @@ fn Daemon.switch_to(edit self, source: Source) {
   if @on_air is :filler(media) { @check_filler_cut(media, source) }
 
   if source is :item(id) {
-    expect @is_waiting(id) and @cued_media.get(id) == @items[id].media
+    expect @is_waiting(id)
     expect (@fixed_starts.get(id) else @now) == @now
     @started.push(id)
     @pass(id)
@@ -196,6 +232,25 @@ fn Daemon.switch_to(edit self, source: Source) {
   }
 
   @put_on_air(source, @now)
+}
+
+// Until the take, what's on air leaves only when it has run out, and only for the holding picture.
+fn Daemon.switch_for_take(edit self, pending: Take, source: Source) {
+  if @now < pending.at {
+    expect source is :holding and match @on_air {
+      :holding => true
+      :item(id) => not @can_air(id) or @frames_left(id) == 0 or @is_stale(id)
+      :filler(media) => @failed.has(media) or @now - @since == @clip(media).length
+    }
+  } else {
+    expect source == :item(pending.id)
+    @pending = none
+    @started.push(pending.id)
+    @waiting.retain(id => id != pending.id)
+  }
+
+  @put_on_air(source, @now)
+  @review_take()
 }
 
 fn Daemon.put_on_air(edit self, source: Source, at: Int) {
@@ -307,7 +362,9 @@ fn Daemon.is_stale(self, id: Int) -> Bool {
   @items[id].role is :optional(optional)
     and optional.promotes is some(program)
     and program < @items.size
-    and (not @around(id).1.has(program) or @has_ended(program))
+    and (not @waiting[(@waiting.find(id) else -1) + 1..].has(program)
+      or @has_ended(program)
+      or @rests.has(program))
 }
 
 // The plan has the waiting items in their order, and none that isn't waiting or on air.
@@ -317,6 +374,22 @@ fn Daemon.check_order_is_kept(self) {
   })
 
   expect planned == @waiting.filter(id => planned.has(id))
+}
+
+// A rest is left out only if no frame after its turn is left for it, once it's prepared.
+fn Daemon.check_rests_are_planned(self) {
+  plan = @channel.plan()
+  for id in @waiting {
+    if not @rests.has(id) or not @can_air(id) or plan.any(slot => slot.source == :item(id)) {
+      continue
+    }
+
+    (before, after) = @around(id)
+    earlier = plan.last_where(slot => slot.source is :item(other) and not after.has(other))
+    turn = max(@starts_of(before).max() else 0, earlier?.end else 0)
+    expect @starts_of(after).min() is some(deadline)
+      and deadline <= max(turn, @now + @settings.preroll)
+  }
 }
 
 // Wherever the plan has an optional item, all the programs in its block are whole.
@@ -591,7 +664,7 @@ fn Daemon.make(edit self, change: Change) -> Bool {
       true
     }
     :replace(item) => {
-      if not @can_name(item.id) { return false }
+      if not @can_name(item.id) or @rests.has(item.id) { return false }
 
       is_same = start_of(item) == @fixed_starts.get(item.id) and item.media == @items[item.id].media
       @store(item)
@@ -617,12 +690,71 @@ fn Daemon.edit_order(edit self, edit rng: Rng) -> Bool {
   @accepts(answer, is_valid)
 }
 
+// Returns the frame at which the program would be ready, if it can be taken.
+fn Daemon.take_frame(self, id: Int) -> Int? {
+  if not @is_waiting(id) or @program(id) is none or @fixed_starts.has(id) or not @can_air(id) {
+    return none
+  }
+
+  ready = max((@prepared.get(:item(id)) else @now) + @settings.preroll, @now)
+  if @starts_of(@waiting).any(start => start <= ready) { none } else { ready }
+}
+
+// Returns whether the take was accepted.
+fn Daemon.take_program(edit self, edit rng: Rng) -> Bool {
+  id = @pick_waiting(edit rng)
+  rest = if rng.below(4) == 0 { none } else { some(@items.size) }
+  at = @take_frame(id)
+  is_valid = at is not none and @pending is none
+  answer = some(@channel.take_program(id, rest)) catch _ { none }
+  if answer is not none {
+    var pending = Take { id, at: at else @now, rest: none }
+    if rest is some(new_id) and @on_air is :item(cut) and @program(cut) is not none {
+      @items.push(Item { ..@items[cut], id: new_id })
+      @waiting.insert(0, new_id)
+      @rests[new_id] = 0
+      pending.rest = new_id
+    } else if @may_stall and rest is some(new_id) {
+      // The take may interrupt a program that the daemon has missed.
+      @items.push(Item { ..@items[id], id: new_id })
+    }
+
+    @pending = pending
+  }
+
+  @accepts(answer, is_valid)
+}
+
+// Lets a pending take lapse, or works out the rest that it would now leave.
+fn Daemon.review_take(edit self) {
+  pending = @pending else return
+  at = @take_frame(pending.id)
+  @pending = at.map(frame => Take { ..pending, at: frame })
+  rest = pending.rest else return
+  @empty_rests.add(rest)
+
+  cut = at else return
+  :item(id) = @on_air else return
+  program = @program(id) else return
+  is_open = program.is_live and not @live_ends.has(id)
+  length =
+    @live_ends.get(id).map(end => end - @since) else @forecasts.get(id) else @items[id].length
+  if (@since + length <= cut and not is_open) or @failed.has(@items[id].media) { return }
+
+  aired = if @is_cut_unseen(id) and not program.is_live { 0 } else { cut - @since }
+  _ = @empty_rests.swap_remove(rest)
+  @rests[rest] = if program.is_live { 0 } else { (@rests.get(id) else 0) + aired }
+  shortest = program.shortest.map(frames => max(frames - aired, 1))
+  @items[rest].length = max(length - aired, 1)
+  @items[rest].role = :program(Program { is_live: program.is_live, shortest })
+}
+
 // Makes one report, which the library may refuse. Most are about the items nearest to air.
 fn Daemon.report(edit self, edit rng: Rng) {
   id = @pick(edit rng)
   media = rng.below(12)
 
-  match rng.below(if @has_operator { 14 } else { 9 }) {
+  match rng.below(if @has_operator { 17 } else { 9 }) {
     0 | 1 => if not @append(edit rng) { return }
     2 | 3 | 4 => {
       end = if rng.below(2) == 0 { @now } else { @now - 3 + rng.below(20) }
@@ -641,6 +773,7 @@ fn Daemon.report(edit self, edit rng: Rng) {
       start = if rng.below(4) == 0 { none } else { some(@now + rng.below(100)) }
       is_valid = @is_waiting(id)
         and @program(id) is not none
+        and not @rests.has(id)
         and (start.map(frame => @can_start_at(id, frame)) else true)
       answer = some(@channel.set_fixed_start(id, start)) catch _ { none }
       if not @accepts(answer, is_valid) { return }
@@ -653,24 +786,28 @@ fn Daemon.report(edit self, edit rng: Rng) {
     }
     7 => @fail_media(media)
     8 => @restore_media(rng.choice(@failed.keys()) else return)
-    else => if not @edit_order(edit rng) { return }
+    9..=13 => if not @edit_order(edit rng) { return }
+    else => if not @take_program(edit rng) { return }
   }
 
   // A report can keep a source that a stall missed on air, and so give a late switch.
   @catch_up()
+  @review_take()
   @check_holding_is_last_resort()
-  if not @may_stall { @check_optional_items_beat_holding() }
+  if not @may_stall and @pending is none { @check_optional_items_beat_holding() }
 }
 
 fn Daemon.fail_media(edit self, media: Int) {
   @obey(@channel.fail_media(media))
   @failed.add(media)
+  @review_take()
 }
 
 fn Daemon.restore_media(edit self, media: Int) {
   @obey(@channel.restore_media(media))
   _ = @failed.swap_remove(media)
   @restored_at[media] = @now
+  @review_take()
 }
 
 // Fails or restores the media of the programs whose fixed starts are near, on either side.
@@ -728,11 +865,15 @@ fn run_evening(seed: u64, has_blips: Bool = false, has_operator: Bool = false) {
 
     if rng.below(10 * quietness) == 0 { daemon.replace_fillers(edit rng) }
 
-    daemon.check_optional_items_go_first()
-    daemon.check_nothing_is_lost_needlessly()
-    daemon.check_cuts_are_needed()
+    // A pending take is checked as it airs, and the plan that it leaves from then on.
     daemon.check_late_programs()
-    daemon.check_order_is_kept()
+    if daemon.pending is none {
+      daemon.check_optional_items_go_first()
+      daemon.check_nothing_is_lost_needlessly()
+      daemon.check_cuts_are_needed()
+      daemon.check_order_is_kept()
+      daemon.check_rests_are_planned()
+    }
 
     plan = daemon.channel.plan()
     for _ in 0..1 + rng.below(daemon.settings.notice - daemon.settings.preroll) {
@@ -775,13 +916,17 @@ fn Daemon.catch_up(edit self) {
 
     @put_on_air(@switches.swap_remove(at) else panic("it's one of the keys"), at)
     expect @on_air is :holding or @prepared.swap_remove(@on_air) is not none
-    if @on_air is :item(id) { @started.push(id) }
+    if @on_air is :item(id) {
+      @started.push(id)
+      if @pending?.id == id { @waiting.retain(each => each != id) } else { @pass(id) }
+      @pending = none
+    }
   }
 }
 
-fn run_stalling_evening(seed: u64, has_blips: Bool = false) {
+fn run_stalling_evening(seed: u64, has_blips: Bool = false, has_operator: Bool = false) {
   var rng = random.new(seed)
-  var daemon = Daemon { ..open_daemon(edit rng), may_stall: true }
+  var daemon = Daemon { ..open_daemon(edit rng), may_stall: true, has_operator }
   for _ in 0..100 {
     told_until = daemon.now + daemon.settings.notice
     daemon.now += rng.below(60)
@@ -799,7 +944,7 @@ fn run_stalling_evening(seed: u64, has_blips: Bool = false) {
 }
 
 test "a daemon that keeps stalling is always brought back to the plan" (seed: u64) {
-  run_stalling_evening(seed, has_blips: each(false, true))
+  run_stalling_evening(seed, has_blips: each(false, true), has_operator: each(false, true))
 }
 
 test "a stall can end in the same frame as a source that it missed" {
