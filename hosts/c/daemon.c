@@ -1,5 +1,5 @@
 // A small playout daemon, with a printed log in place of the video equipment and a loop in place of
-// the clock. It runs an hour in which the skiing overruns and a filler fails.
+// the clock. It runs an hour in which the skiing overruns, a news flash breaks in and a filler fails.
 #include <inttypes.h>
 #include <stdio.h>
 #include <stdlib.h>
@@ -9,16 +9,21 @@
 enum { SECOND = 25, MINUTE = 60 * SECOND, HOUR = 60 * MINUTE };
 enum { PREROLL = 2 * SECOND, NOTICE = 5 * SECOND };
 
-// Here an item and its media have the same number.
-enum { SKIING, NEWS_TRAILER, SKIING_TRAILER, DRAMA_TRAILER, MAGAZINE, NEWS, FJORD, AURORA, FERRY, DRAMA };
+// Here an item and its media have the same number, except that a rest has its program's media.
+enum {
+  SKIING, NEWS_TRAILER, SKIING_TRAILER, DRAMA_TRAILER, MAGAZINE, NEWS, FJORD, AURORA, FERRY,
+  FLASH, MAGAZINE_REST, DRAMA,
+};
 
 static const char *const names[] = {
   "Skiing", "News trailer", "Skiing trailer", "Drama trailer", "Magazine", "News", "Fjord", "Aurora", "Ferry",
+  "News flash", "Rest of the magazine",
 };
 
 // The switches that are waiting. Each is for its own frame, from now up to NOTICE frames ahead.
 static struct { bool is_set; playout_Source source; } switches[NOTICE + 1];
 static int64_t now;
+static playout_Channel *channel;
 
 static const char *name_of(playout_Source source) {
   if (source.kind == playout_Source_holding) return "Holding picture";
@@ -30,12 +35,22 @@ static void note(const char *what, const char *name) {
          now / HOUR, now / MINUTE % 60, now / SECOND % 60, now % SECOND, what, name);
 }
 
+// The rest of a recording is cued where viewers left it, and anything else at its first frame.
+static void prepare(playout_Source source) {
+  playout_IntOrNone frame = {0};
+  if (source.kind == playout_Source_item) frame = playout_Channel_resume_frame(channel, source.item);
+
+  char cue[80];
+  snprintf(cue, sizeof cue, "%s, from frame %" PRId64, name_of(source), frame.value);
+  note("prepare", frame.is_some ? cue : name_of(source));
+}
+
 static void obey(playout_InstructionList instructions) {
   for (size_t i = 0; i < instructions.size; i++) {
     playout_Instruction each = instructions.data[i];
     switch (each.kind) {
     case playout_Instruction_prepare:
-      note("prepare", name_of(each.prepare));
+      prepare(each.prepare);
       break;
     case playout_Instruction_release:
       note("release", name_of(each.release));
@@ -64,7 +79,7 @@ static void air_one_frame(void) {
   switches[now % (NOTICE + 1)].is_set = false;
 }
 
-static void show_losses(const playout_Channel *channel) {
+static void show_losses(void) {
   playout_LossList losses = playout_Channel_losses(channel);
   for (size_t i = 0; i < losses.size; i++) {
     note(losses.data[i].frames == 0 ? "dropping" : "cutting", names[losses.data[i].id]);
@@ -94,12 +109,21 @@ static const playout_FillerClip fillers[] = {
   {.media = FERRY, .length = 5 * MINUTE, .shortest = SOME(15 * SECOND)},
 };
 
+// Inserts a live flash at the end of the order, and takes it to air.
+static void break_in(void) {
+  playout_Change changes[] = {
+    {.kind = playout_Change_insert, .insert = {.item = PROGRAM(FLASH, 45 * SECOND, .is_live = true)}},
+  };
+  obey_unless_refused(playout_Channel_edit_order(channel, (playout_ChangeSlice)SLICE(changes)));
+  obey_unless_refused(playout_Channel_take_program(channel, FLASH, (playout_IntOrNone)SOME(MAGAZINE_REST)));
+}
+
 int main(void) {
   now = 18 * HOUR - 10 * SECOND;
   playout_Settings settings = {.preroll = PREROLL, .notice = NOTICE, .horizon = HOUR};
   playout_ChannelOrRefusal opened = playout_Channel_new(&settings, now, (playout_IntSlice){0});
   if (opened.kind != playout_ChannelOrRefusal_ok) return EXIT_FAILURE;
-  playout_Channel *channel = &opened.ok;
+  channel = &opened.ok;
 
   obey_unless_refused(playout_Channel_append(channel, (playout_ItemSlice)SLICE(running_order)));
   obey_unless_refused(playout_Channel_set_fillers(channel, (playout_FillerClipSlice)SLICE(fillers)));
@@ -111,7 +135,15 @@ int main(void) {
     if (now == 18 * HOUR + 46 * MINUTE + 38 * SECOND + 7) {
       note("ended", names[SKIING]);
       obey_unless_refused(playout_Channel_end_live(channel, SKIING, now));
-      show_losses(channel);
+      show_losses();
+    }
+    if (now == 18 * HOUR + 50 * MINUTE) {
+      note("taken", names[FLASH]);
+      break_in();
+    }
+    if (now == 18 * HOUR + 50 * MINUTE + 32 * SECOND) {
+      note("ended", names[FLASH]);
+      obey_unless_refused(playout_Channel_end_live(channel, FLASH, now));
     }
     if (now == 18 * HOUR + 55 * MINUTE) {
       note("failed", names[AURORA]);

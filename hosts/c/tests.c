@@ -49,6 +49,11 @@ static void bad_numbers_are_refused_and_do_not_abort(void) {
     EXPECT(is_refused(playout_Channel_end_live(&channel, 1, bad), playout_Refusal_bad_frame));
     EXPECT(is_refused(playout_Channel_expect_live(&channel, 1, bad), playout_Refusal_bad_length));
     EXPECT(is_refused(playout_Channel_set_fixed_start(&channel, 1, (playout_IntOrNone){true, bad}), playout_Refusal_bad_frame));
+
+    playout_Change change = {.kind = playout_Change_insert, .insert = {.item = item}};
+    EXPECT(is_refused(playout_Channel_edit_order(&channel, (playout_ChangeSlice){&change, 1}), playout_Refusal_bad_length));
+    EXPECT(is_refused(playout_Channel_take_program(&channel, bad, (playout_IntOrNone){true, bad}), playout_Refusal_unknown_item));
+    EXPECT(!playout_Channel_resume_frame(&channel, bad).is_some);
   }
 
   playout_drop_Channel(&channel);
@@ -65,10 +70,11 @@ static void set_even_fillers(playout_Channel *channel) {
   EXPECT(is_accepted(playout_Channel_set_fillers(channel, (playout_FillerClipSlice){clips, FILLERS})));
 }
 
+enum { PER_HOUR = 61 };
+
 // Each hour has a live program that never ends, 60 trailers and a gap of about ten minutes. Every
 // filler's length is even, so at every other frame the search tries them all and finds no exact fit.
-static void every_hour_starts_on_time(int hours, int64_t every_frame_until) {
-  enum { PER_HOUR = 61 };
+static playout_Channel open_busy_channel(int hours) {
   playout_Channel channel = open_channel();
   set_even_fillers(&channel);
 
@@ -85,6 +91,11 @@ static void every_hour_starts_on_time(int hours, int64_t every_frame_until) {
   }
   EXPECT(is_accepted(playout_Channel_append(&channel, (playout_ItemSlice){items, count})));
   free(items);
+  return channel;
+}
+
+static void every_hour_starts_on_time(int hours, int64_t every_frame_until) {
+  playout_Channel channel = open_busy_channel(hours);
 
   // After the part that's run frame by frame, it makes as few calls as are allowed.
   int starts = 0;
@@ -168,11 +179,58 @@ static void a_distant_start_is_quick(void) {
   playout_drop_Channel(&channel);
 }
 
+// Each of 800 changes names a trailer of its own, from the far end of the day.
+static playout_Change nth_change(int n) {
+  int64_t id = (23 - n / 60) * PER_HOUR + 1 + n % 60;
+  playout_Item item = {.id = id, .media = 5000 + n, .length = SECOND, .role.kind = playout_Role_optional};
+  switch (n % 4) {
+  case 0:
+    item.id = 5000 + n;
+    return (playout_Change){.kind = playout_Change_insert, .insert = {item, {true, id}}};
+  case 1: return (playout_Change){.kind = playout_Change_remove, .remove = id};
+  case 2: return (playout_Change){.kind = playout_Change_move, .move = {id, {true, 1}}};
+  default: return (playout_Change){.kind = playout_Change_replace, .replace = item};
+  }
+}
+
+// The plan is reworked once for an edit, and comes out as if each change were an edit of its own.
+static void hundreds_of_changes_are_quick(void) {
+  enum { CHANGES = 800 };
+  playout_Change changes[CHANGES];
+  for (int n = 0; n < CHANGES; n++) changes[n] = nth_change(n);
+
+  playout_Channel whole = open_busy_channel(24), piecemeal = open_busy_channel(24);
+  double began = cpu_ms();
+  EXPECT(is_accepted(playout_Channel_edit_order(&whole, (playout_ChangeSlice){changes, CHANGES})));
+  double at_once = cpu_ms() - began;
+
+  began = cpu_ms();
+  for (int n = 0; n < CHANGES; n++) {
+    EXPECT(is_accepted(playout_Channel_edit_order(&piecemeal, (playout_ChangeSlice){&changes[n], 1})));
+  }
+  double one_by_one = cpu_ms() - began;
+  EXPECT(at_once < one_by_one / 4);
+
+  playout_SlotList a = playout_Channel_plan(&whole), b = playout_Channel_plan(&piecemeal);
+  EXPECT(a.size == b.size);
+  for (size_t i = 0; i < a.size; i++) {
+    EXPECT(a.data[i].end == b.data[i].end && a.data[i].source.kind == b.data[i].source.kind);
+    EXPECT(a.data[i].source.kind != playout_Source_item || a.data[i].source.item == b.data[i].source.item);
+  }
+
+  printf("%d changes: %.2f ms as one edit, and %.0f ms one by one\n", CHANGES, at_once, one_by_one);
+  playout_drop_SlotList(&a);
+  playout_drop_SlotList(&b);
+  playout_drop_Channel(&whole);
+  playout_drop_Channel(&piecemeal);
+}
+
 int main(void) {
   bad_numbers_are_refused_and_do_not_abort();
   every_hour_starts_on_time(1, HOUR);
   every_hour_starts_on_time(24, 42 * MINUTE);
   a_filler_plays_on_while_the_next_start_moves();
   a_distant_start_is_quick();
+  hundreds_of_changes_are_quick();
   return EXIT_SUCCESS;
 }
