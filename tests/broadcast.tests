@@ -664,11 +664,10 @@ fn Daemon.make(edit self, change: Change) -> Bool {
       true
     }
     :replace(item) => {
-      if not @can_name(item.id) or @rests.has(item.id) { return false }
-
-      is_same = start_of(item) == @fixed_starts.get(item.id) and item.media == @items[item.id].media
+      media = @items.get(item.id)?.media else return false
+      is_same = start_of(item) == @fixed_starts.get(item.id) and item.media == media
       @store(item)
-      is_same or not @is_too_soon(item)
+      @can_name(item.id) and not @rests.has(item.id) and (is_same or not @is_too_soon(item))
     }
   }
 }
@@ -949,4 +948,8 @@ test "a daemon that keeps stalling is always brought back to the plan" (seed: u6
 
 test "a stall can end in the same frame as a source that it missed" {
   run_stalling_evening(each(255, 3753334007293808143, 9522333216017771308))
+}
+
+test "the model keeps a replacement that it didn't expect to be accepted after a stall" {
+  run_stalling_evening(1417, has_operator: true)
 }
