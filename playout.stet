@@ -48,6 +48,10 @@ pub type Channel { schedule: Schedule, cues: Cues }
   // Viewers never see a trailer for a program that has already started.
   claim @schedule.airs_no_stale_trailer()
 
+  // A pending take is a fixed start before all the others, and keeps the other items as they are. A
+  // recording that it cuts plays up to that frame, and its rest has just the frames from there on.
+  claim @schedule.follows_take() and @schedule.plays_up_to_its_rest()
+
 // Opens a channel that shows the holding picture from frame `now`. `started` has the programs that
 // began before then, so that their trailers are dropped.
 export fn Channel.new(settings: Settings, now: Int, started: [ItemId]) -> Channel fails Refusal {
@@ -82,6 +86,10 @@ export fn Channel.append(edit self, items: [Item]) -> List<Instruction> fails Re
 // refuses them all. Fixed starts need be in order only once the last has been made.
 export fn Channel.edit_order(edit self, changes: [Change]) -> List<Instruction> fails Refusal {
   claim if fails { identical(self, old self) }
+  claim if succeeds {
+    @schedule.booked().has_only_changes(changes, old @schedule.booked())
+  }
+
   claim identical(@schedule.faults, old @schedule.faults)
 
   for id in @schedule.amend(changes) { @cues.outdate(:item(id)) }
@@ -162,7 +170,9 @@ export fn Channel.expect_live(edit self, id: ItemId, length: Int) -> List<Instru
   claim if fails { identical(self, old self) }
   claim @schedule.booked().has_only_new_length(id, old @schedule.booked())
   claim identical(@schedule.faults, old @schedule.faults)
-  claim if succeeds {
+
+  // The rest of a pending take has no length until it's planned, in case that take lapses.
+  claim if succeeds and not (old @schedule).is_pending_rest(id) {
     every entry in @schedule.booked().upcoming {
       if entry.id == id { entry.length == length }
     }

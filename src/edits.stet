@@ -27,6 +27,16 @@ pub type Change =
   // Gives the waiting item with this id new details. It keeps its place and its trailers.
   | replace(Item)
 
+// The item that it inserts, removes, moves or replaces.
+pub spec fn Change.subject(self) -> ItemId {
+  match self {
+    :insert(insertion) => insertion.item.id
+    :remove(id) => id
+    :move(move) => move.id
+    :replace(item) => item.id
+  }
+}
+
 // What the changes are checked against, besides the order.
 pub data Terms {
   // No fixed start may be given for a frame before this.
@@ -41,6 +51,22 @@ pub data Terms {
 pub data Draft { entries: List<Entry>, removed: Set<ItemId> = Set() }
 
 pub fn Draft.apply(edit self, change: Change, order: Order, terms: Terms) fails Refusal {
+  proved require @is_sound(order, terms.earliest)
+  claim if succeeds { @is_sound(order, terms.earliest) }
+  claim if succeeds {
+    without(@entries, change.subject()) == without(old @entries, change.subject())
+  }
+
+  claim if succeeds {
+    every entry in @entries { (old @entries).has(entry) or change.gives(entry) }
+  }
+
+  claim if succeeds {
+    every id: ItemId {
+      @removed.has(id) == ((old @removed).has(id) or change == :remove(id))
+    }
+  }
+
   match change {
     :insert(insertion) => {
       entry = Entry.of(insertion.item)
@@ -49,17 +75,26 @@ pub fn Draft.apply(edit self, change: Change, order: Order, terms: Terms) fails 
       }
 
       entry.check_start(terms.earliest)
-      @entries.insert(@place_before(insertion.before, order, terms), entry)
+      at = @place_before(insertion.before, order, terms)
+      @entries.insert(at, entry)
+      proof differs_by_one(@entries, old @entries, at)
     }
     :remove(id) => {
-      @entries.remove(@waiting_position(id, order, terms))
+      at = @waiting_position(id, order, terms)
+      @entries.remove(at)
+      proof differs_by_one(old @entries, @entries, at)
       @removed.add(id)
     }
     :move(move) => {
       from = @waiting_position(move.id, order, terms)
       to = @place_before(move.before, order, terms)
       entry = @entries.remove(from)
-      @entries.insert(if to > from { to - 1 } else { to }, entry)
+      proof differs_by_one(old @entries, @entries, from)
+
+      spec between = @entries
+      at = if to > from { to - 1 } else { to }
+      @entries.insert(at, entry)
+      proof differs_by_one(@entries, between, at)
     }
     :replace(item) => {
       at = @waiting_position(item.id, order, terms)
@@ -70,6 +105,10 @@ pub fn Draft.apply(edit self, change: Change, order: Order, terms: Terms) fails 
       }
 
       @entries[at] = entry
+
+      spec between = (old @entries)[..at] + (old @entries)[at + 1..]
+      proof differs_by_one(old @entries, between, at)
+      proof differs_by_one(@entries, between, at)
     }
   }
 }
@@ -86,4 +125,61 @@ fn Draft.waiting_position(self, id: ItemId, order: Order, terms: Terms) -> Size 
 
 fn Draft.place_before(self, before: ItemId?, order: Order, terms: Terms) -> Size fails Refusal {
   if before is some(id) { @waiting_position(id, order, terms) } else { @entries.size }
+}
+
+// The change inserts this entry, or replaces an item with it.
+pub spec fn Change.gives(self, entry: Entry) -> Bool {
+  match self {
+    :insert(insertion) => items.is_kept_as(insertion.item, entry)
+    :replace(item) => items.is_kept_as(item, entry)
+    :remove(_) | :move(_) => false
+  }
+}
+
+// Each item is there once or has been removed, no rest has changed, and no new start is too soon.
+pub spec fn Draft.is_sound(self, earlier: Order, earliest: Int) -> Bool {
+  order.has_distinct_ids(@entries)
+    and (every entry in @entries {
+      items.is_checked(entry)
+        and not @is_gone(entry.id, earlier)
+        and if entry.fixed_start is some(start) {
+          start >= earliest or any was in earlier.upcoming { was.fixed_start == start }
+        }
+    })
+    and every was in earlier.upcoming {
+      @removed.has(was.id)
+        or any entry in @entries { entry.id == was.id and (entry == was or not was.is_rest) }
+    }
+}
+
+spec fn without(entries: [Entry], id: ItemId) -> [Entry] { entries.filter(entry => entry.id != id) }
+
+proof fn differs_by_one(longer: [Entry], shorter: [Entry], at: Int) {
+  require 0 <= at < longer.size and shorter == longer[..at] + longer[at + 1..]
+  claim without(longer, longer[at].id) == without(shorter, longer[at].id)
+
+  id = longer[at].id
+  prove longer == longer[..at] + ([longer[at]] + longer[at + 1..])
+  filter_join(longer[..at], longer[at + 1..], entry => entry.id != id)
+  filter_join([longer[at]], longer[at + 1..], entry => entry.id != id)
+  filter_join(longer[..at], [longer[at]] + longer[at + 1..], entry => entry.id != id)
+}
+
+// The entries that no change is about, in their order.
+pub spec fn others(entries: [Entry], changes: [Change]) -> [Entry] {
+  entries.filter(entry => not changes.any(change => change.subject() == entry.id))
+}
+
+pub proof fn others_are_kept(before: [Entry], after: [Entry], changes: [Change], i: Size) {
+  require i < changes.size
+  require without(after, changes[i].subject()) == without(before, changes[i].subject())
+  claim others(after, changes) == others(before, changes)
+
+  others_ignore(before, changes, i)
+  others_ignore(after, changes, i)
+}
+
+proof fn others_ignore(entries: [Entry], changes: [Change], i: Size) {
+  require i < changes.size
+  claim others(without(entries, changes[i].subject()), changes) == others(entries, changes)
 }

@@ -51,6 +51,23 @@ pub spec fn Order.has_appended(self, given: [Item], earlier: Order) -> Bool {
     and every i, item in given { items.is_kept_as(item, @upcoming[count + i]) }
 }
 
+pub spec fn Order.has_only_changes(self, changes: [Change], earlier: Order) -> Bool {
+  // The other items keep their order and all their details.
+  edits.others(@upcoming, changes) == edits.others(earlier.upcoming, changes)
+    // So does one that's only moved, and one that's inserted or replaced is as it was given.
+    and (every entry in @upcoming {
+      earlier.upcoming.has(entry) or any change in changes { change.gives(entry) }
+    })
+    // Just those that are removed stop waiting, and a rest is never altered.
+    and (every id: ItemId {
+      @past.has(id) == (earlier.past.has(id) or changes.has(:remove(id)))
+    })
+    and every was in earlier.upcoming {
+      @past.has(was.id)
+        or any entry in @upcoming { entry.id == was.id and (entry == was or not was.is_rest) }
+    }
+}
+
 // This item is waiting with this fixed start, and nothing else has changed.
 pub spec fn Order.has_only_new_start(self, id: ItemId, start: Int?, earlier: Order) -> Bool {
   identical(@past, earlier.past)
@@ -63,6 +80,20 @@ pub spec fn Order.has_only_new_start(self, id: ItemId, start: Int?, earlier: Ord
       } else {
         entry == was
       }
+    }
+}
+
+// One item has been put first and given a fixed start. Nothing else has changed, except perhaps the
+// details of this rest.
+pub spec fn Order.has_brought_forward(self, rest: ItemId?, earlier: Order) -> Bool {
+  @past == earlier.past
+    and @upcoming.size == earlier.upcoming.size
+    and any from in 0..@upcoming.size {
+      earlier.upcoming[from] == Entry { ..@upcoming[0], fixed_start: none }
+        and every i in 1..@upcoming.size {
+          was = earlier.upcoming[if i <= from { i - 1 } else { i }]
+          @upcoming[i] == was or (rest == was.id and @upcoming[i].id == was.id)
+        }
     }
 }
 
@@ -118,10 +149,27 @@ pub fn Order.append(edit self, entries: [Entry], earliest: Frame) fails Refusal 
 
 // Makes all of the changes, or none of them.
 pub fn Order.amend(edit self, changes: [Change], terms: Terms) fails Refusal {
-  claim if fails { identical(self, old self) }
+  claim if fails { identical(self, old self) } else { @has_only_changes(changes, old self) }
+  claim every entry in @upcoming {
+    if entry.fixed_start is some(start) {
+      start >= terms.earliest or any was in old @upcoming { was.fixed_start == start }
+    }
+  }
 
   var draft = Draft { entries: @upcoming }
-  for change in changes { draft.apply(change, self, terms) }
+  for i, change in changes {
+    invariant draft.is_sound(self, terms.earliest)
+    invariant edits.others(draft.entries, changes) == edits.others(@upcoming, changes)
+    invariant every entry in draft.entries {
+      @upcoming.has(entry) or any each in changes { each.gives(entry) }
+    }
+
+    invariant every id: ItemId { draft.removed.has(id) == changes[..i].has(:remove(id)) }
+
+    spec before = draft.entries
+    draft.apply(change, self, terms)
+    proof edits.others_are_kept(before, draft.entries, changes, i)
+  }
 
   if first_out_of_order(draft.entries) is some(entry) { fail :out_of_order(entry.id) }
   @upcoming = draft.entries

@@ -42,6 +42,17 @@ pub spec fn Situation.playing_source(self) -> Source? {
   @playing.map(playing => Source.filler(playing.filler.media))
 }
 
+// Returns the first request's slot up to the take, if it wants all of that time.
+pub spec fn Situation.slot_until_take(self) -> Slot? {
+  at = try @take_at
+  first = try @requests.first()
+  if @now < at <= @now + first.need.want {
+    Slot { start: @now, end: at, source: first.source }
+  } else {
+    none
+  }
+}
+
 // The fixed starts are in order and still to come, and each of them is asked for as one that must
 // air.
 pub spec fn is_plannable(requests: [Request], now: Int) -> Bool {
@@ -75,6 +86,7 @@ pub fn plan(situation: Situation) -> Plan {
     situation.requests.size > 1
       and can_start_at_once(situation.requests)
       and situation.requests[1].fixed_start == at
+      and (situation.playing is none or situation.requests[0].need.want == 0)
   }
 
   claim result.timeline.start == situation.now and result.timeline.end == end_of_time
@@ -89,6 +101,10 @@ pub fn plan(situation: Situation) -> Plan {
   claim if situation.playing is none and can_start_at_once(situation.requests) {
     is_first_or_never(result.timeline.slots, situation.requests)
   }
+
+  // What's on air plays up to a take, if it lasts that long.
+  spec kept = situation.slot_until_take()
+  claim if kept is some(slot) { result.timeline.slots.first() == slot }
 
   requests = situation.requests[..]
   var timeline = Timeline(situation.now), pool = copy situation.pool, first: Size = 0
@@ -108,6 +124,7 @@ pub fn plan(situation: Situation) -> Plan {
 
     invariant every j in 0..first { is_met(requests[j], timeline.slots) }
     invariant fills_last(timeline.slots, requests, on_air, timeline.end)
+    invariant if kept is some(slot) { timeline.slots.first() == slot }
 
     invariant if situation.playing is none and can_start_at_once(requests) {
       is_first_or_never(timeline.slots, requests) and (first > 0 or timeline.slots.is_empty())

@@ -65,6 +65,18 @@ pub type Schedule {
     airing.since <= @plan.start and if airing.source is :item(id) { @order.past.has(id) }
   }
 
+  claim if @pending_take is some(pending) {
+    order.starts_from(pending.booked.upcoming, @plan.start)
+      and if @airing?.source is some(:item(id)) { pending.booked.past.has(id) }
+  }
+
+  // So a take that lapses leaves no rest.
+  claim if @pending_take is some(pending) and pending.rest is some(id) {
+    pending.booked.past.has(id) or any entry in pending.booked.upcoming {
+      entry.id == id and entry.is_rest and entry.length == 0
+    }
+  }
+
   claim if @airing is some(airing) and airing.filler is some(filler) {
     airing.source == :filler(filler.media)
   }
@@ -297,6 +309,8 @@ fn Schedule.begin(edit self) {
 }
 
 pub fn Schedule.replan(edit self, cues: Cues) {
+  proved require @follows_take()
+  claim identical(@pending_take, old @pending_take)
   claim identical(@order, old @order) and @now() == old @now()
   claim @keeps_rules()
 
@@ -566,6 +580,8 @@ pub spec fn Schedule.keeps_rules(self) -> Bool {
     and @puts_programs_first()
     and @plans_no_failed_item()
     and @waits_for_late_programs()
+    and @follows_take()
+    and @plays_up_to_its_rest()
 }
 
 pub spec fn Schedule.plans_no_failed_item(self) -> Bool {

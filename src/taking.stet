@@ -15,7 +15,7 @@ data Take {
 
   // The last report under the rest's own id, which outranks those about the program on air.
   rest_report: Report? = none,
-}
+} where rest != id
 
 data Report { length: Frame, ending: Ending } where ending is not :recorded
 
@@ -58,6 +58,8 @@ fn Schedule.take_frame(self, id: ItemId, cues: Cues) -> Frame fails Refusal {
 
 // Brings a pending take up to date with an edit or a report. It lapses if it would now be refused.
 pub fn Schedule.review_take(edit self, edit cues: Cues) {
+  claim identical(@booked(), (old self).booked()) and @follows_take()
+
   cued_at = @pending_rest()?.first_frame
   pending = @pending_take.take() else return
   @order = pending.booked
@@ -112,3 +114,43 @@ pub fn Schedule.resume_frame(self, id: ItemId) -> Frame? {
 }
 
 fn Schedule.is_taken(self, id: ItemId) -> Bool { @pending_take?.id == id }
+
+pub spec fn Schedule.is_pending_rest(self, id: ItemId) -> Bool { @pending_take?.rest == id }
+
+// The taken program is first, and fixed at the take's frame. The other items are as they were
+// booked, apart from the details of the rest.
+pub spec fn Schedule.follows_take(self) -> Bool {
+  pending = @pending_take else return true
+  taken = @order.upcoming.first() else return false
+  (taken.id == pending.id and taken.fixed_start == pending.at)
+    and (taken.length > 0 and @faults.spares(taken))
+    and order.starts_from(pending.booked.upcoming, pending.at)
+    and @order.has_brought_forward(pending.rest, pending.booked)
+    and if @cut_recording() is some(entry) {
+      aired = pending.at - (@airing?.since else 0)
+      every rest in @order.upcoming {
+        if pending.rest == rest.id {
+          (rest.is_rest and rest.ending is :recorded and rest.media == entry.media)
+            and rest.first_frame == entry.first_frame + aired
+            and rest.length == entry.length - aired
+        }
+      }
+    }
+}
+
+// The recording that a take cuts is planned up to that very frame, where its rest picks up.
+pub spec fn Schedule.plays_up_to_its_rest(self) -> Bool {
+  @cut_recording() is none or @pending_take?.at == @airing_until()
+}
+
+// Returns the recorded program on air, if no fault touches it and it would outlast a pending take.
+spec fn Schedule.cut_recording(self) -> Entry? {
+  pending = try @pending_take
+  airing = try @airing
+  entry = try airing.entry
+  is_cut = entry.is_program
+    and entry.ending is :recorded
+    and @faults.spares(entry)
+    and pending.at < airing.since + entry.length
+  if is_cut { entry } else { none }
+}
