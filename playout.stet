@@ -76,6 +76,7 @@ export fn Channel.append(edit self, items: [Item]) -> List<Instruction> fails Re
     @schedule.booked().has_appended(items, old @schedule.booked())
   }
 
+  claim @schedule.has_no_new_take(old @schedule)
   claim identical(@schedule.faults, old @schedule.faults)
 
   @schedule.append(items.map(item => Entry.of(item)))
@@ -90,6 +91,7 @@ export fn Channel.edit_order(edit self, changes: [Change]) -> List<Instruction> 
     @schedule.booked().has_only_changes(changes, old @schedule.booked())
   }
 
+  claim @schedule.has_no_new_take(old @schedule)
   claim identical(@schedule.faults, old @schedule.faults)
 
   for id in @schedule.amend(changes) { @cues.outdate(:item(id)) }
@@ -106,7 +108,7 @@ export fn Channel.take_program(edit self, id: ItemId, rest: ItemId?) -> List<Ins
     fails Refusal {
   claim if fails { identical(self, old self) }
   claim if succeeds {
-    @schedule.booked().has_only_new_rest(rest, old @schedule.booked())
+    @schedule.is_taken(id) and @schedule.booked().has_only_new_rest(rest, old @schedule.booked())
   }
 
   claim identical(@schedule.faults, old @schedule.faults)
@@ -120,6 +122,7 @@ export fn Channel.take_program(edit self, id: ItemId, rest: ItemId?) -> List<Ins
 export fn Channel.set_fillers(edit self, clips: [FillerClip]) -> List<Instruction> fails Refusal {
   claim if fails { identical(self, old self) }
   claim identical(@schedule.booked(), old @schedule.booked())
+  claim @schedule.has_no_new_take(old @schedule)
   claim identical(@schedule.faults, old @schedule.faults)
 
   @schedule.set_fillers(Rotation.of(clips))
@@ -135,6 +138,7 @@ export fn Channel.advance(edit self, now: Int) -> List<Instruction> fails Refusa
 
   // No fixed start moves, and none is passed over before its frame has aired.
   claim if succeeds { @schedule.order.has_moved_on_until(now, old @schedule.order) }
+  claim @schedule.has_no_new_take(old @schedule)
   claim identical(@schedule.faults, old @schedule.faults)
 
   target = check_frame(now)
@@ -150,6 +154,7 @@ export fn Channel.advance(edit self, now: Int) -> List<Instruction> fails Refusa
 export fn Channel.end_live(edit self, id: ItemId, end: Int) -> List<Instruction> fails Refusal {
   claim if fails { identical(self, old self) }
   claim @schedule.booked().has_only_new_length(id, old @schedule.booked())
+  claim @schedule.has_no_new_take(old @schedule)
   claim identical(@schedule.faults, old @schedule.faults)
 
   // A waiting program loses its place only to an end that has already come.
@@ -169,6 +174,7 @@ export fn Channel.expect_live(edit self, id: ItemId, length: Int) -> List<Instru
     fails Refusal {
   claim if fails { identical(self, old self) }
   claim @schedule.booked().has_only_new_length(id, old @schedule.booked())
+  claim @schedule.has_no_new_take(old @schedule)
   claim identical(@schedule.faults, old @schedule.faults)
 
   // The rest of a pending take has no length until it's planned, in case that take lapses.
@@ -186,6 +192,7 @@ export fn Channel.expect_live(edit self, id: ItemId, length: Int) -> List<Instru
 // fillers that use it are skipped until it's restored.
 export fn Channel.fail_media(edit self, media: MediaId) -> List<Instruction> {
   claim identical(@schedule.booked(), old @schedule.booked())
+  claim @schedule.has_no_new_take(old @schedule)
   claim every each: MediaId {
     @schedule.faults.has_failed(each) == (each == media or (old @schedule.faults).has_failed(each))
   }
@@ -202,6 +209,7 @@ export fn Channel.fail_media(edit self, media: MediaId) -> List<Instruction> {
 export fn Channel.restore_media(edit self, media: MediaId) -> List<Instruction> fails Refusal {
   claim succeeds
   claim identical(@schedule.booked(), old @schedule.booked())
+  claim @schedule.has_no_new_take(old @schedule)
   claim every each: MediaId {
     @schedule.faults.has_failed(each) == (each != media and (old @schedule.faults).has_failed(each))
   }
@@ -229,6 +237,7 @@ export fn Channel.set_fixed_start(edit self, id: ItemId, start: Int?) -> List<In
     @schedule.booked().has_only_new_start(id, start, old @schedule.booked())
   }
 
+  claim @schedule.has_no_new_take(old @schedule)
   claim identical(@schedule.faults, old @schedule.faults)
 
   @schedule.set_fixed_start(id, if start is some(frame) { check_frame(frame) } else { none })
@@ -251,7 +260,15 @@ export fn Channel.plan(self) -> List<Slot> {
 // If the item is the rest of a recording, returns the frame at which to cue it, counting from that
 // recording's frame 0. Ask whenever you're told to prepare it, since it's prepared again if that
 // frame changes. For any other item, this is none.
-export fn Channel.resume_frame(self, id: ItemId) -> Int? { @schedule.resume_frame(id) }
+export fn Channel.resume_frame(self, id: ItemId) -> Int? {
+  claim every entry in @schedule.order.upcoming {
+    if entry.id == id and entry.is_rest and entry.ending is :recorded and entry.length > 0 {
+      result == entry.first_frame
+    }
+  }
+
+  @schedule.resume_frame(id)
+}
 
 // Returns the items that the plan drops or shortens, for an operator to see before it happens.
 export fn Channel.losses(self) -> List<Loss> { @schedule.losses(@cues) }

@@ -13,7 +13,7 @@ fi
 
 # A call that's added later mustn't be free to move a fixed start.
 awk '
-  /^\/\/ - `.*old @schedule\.order/ { has_claim = 1 }
+  /^\/\/ - `.*old @schedule\.(order|booked)/ { has_claim = 1 }
   /\(playout_Channel \*self.*\);$/ {
     calls++
     if (!has_claim) { print "This claims nothing about the running order: " $0; is_bad = 1 }

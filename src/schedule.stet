@@ -202,6 +202,7 @@ pub fn Schedule.advance(edit self, target: Frame, cues: Cues) {
   proved require @now() <= target < end_of_time
   proved require @keeps_rules()
   claim @now() == target and @order.has_moved_on_until(target, old @order)
+  claim @pending_take is none or identical(@pending_take, old @pending_take)
   claim @keeps_rules()
 
   // The daemon has been given the switches up to here. One that it has made can't be taken back.
@@ -214,6 +215,8 @@ pub fn Schedule.advance(edit self, target: Frame, cues: Cues) {
   while @now() < target {
     // No step passes a fixed start that the clock hasn't, and so nor do all of them together.
     invariant @now() <= target and @order.has_moved_on_until(@now(), old @order)
+
+    invariant @pending_take is none or identical(@pending_take, old @pending_take)
 
     // A plan that isn't reworked stays good as it airs.
     invariant @keeps_rules()

@@ -113,9 +113,15 @@ pub fn Schedule.resume_frame(self, id: ItemId) -> Frame? {
   }
 }
 
-fn Schedule.is_taken(self, id: ItemId) -> Bool { @pending_take?.id == id }
+pub fn Schedule.is_taken(self, id: ItemId) -> Bool { @pending_take?.id == id }
 
 pub spec fn Schedule.is_pending_rest(self, id: ItemId) -> Bool { @pending_take?.rest == id }
+
+// If a take is pending, it's the one that was pending before.
+pub spec fn Schedule.has_no_new_take(self, earlier: Schedule) -> Bool {
+  pending = @pending_take else return true
+  earlier.is_taken(pending.id) and earlier.pending_take?.rest == pending.rest
+}
 
 // The taken program is first, and fixed at the take's frame. The other items are as they were
 // booked, apart from the details of the rest.
