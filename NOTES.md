@@ -52,7 +52,7 @@
 - An item is prepared afresh only if its media differs once the whole edit is done. A switch to it that's still for the same frame isn't given again.
 
 ### Takes
-- A take is pending until the taken program's first frame has aired.
+- A take is pending until the taken program's first frame has aired. It interrupts the source of the last frame that aired, so an item whose switch is due at that very frame is still waiting.
 - If what's on air ends before the taken program is ready, the holding picture covers the wait. No other item or filler starts in it.
 - A take lapses as soon as it would be refused: if the program is removed, ends, fails, becomes optional or gets a fixed start, or if a fixed start comes by the frame at which it's ready. It doesn't come back.
 - A program whose take lapses waits in its own place in the order. While the take is pending, an edit that moves it, or puts an item before it, is about that place. If an edit gives it new media, it goes on air once that's ready.
@@ -62,7 +62,7 @@
 ### Rests
 - The rest is in the plan from the take on, and can be moved or removed at once. Until the cut, it follows the reports about the program on air, and there's none if that ends or fails first. A report under the rest's own id outranks those.
 - If the frame of the cut moves, a recording's rest is released and prepared again.
-- A rest's id stays used if a program was on air at the take, even if there turns out to be no rest.
+- A rest's id has to be new. It stays used if a program was on air at the take, even if there turns out to be no rest, and is left free otherwise.
 - A rest whose program has already aired for its `shortest` may be shortened to one frame.
 - A late recording that's cut before viewers have joined it resumes from its first frame.
 - A rest's loss gives only the frames that it gets under its own id.

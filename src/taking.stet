@@ -19,7 +19,8 @@ data Take {
 
 data Report { length: Frame, ending: Ending } where ending is not :recorded
 
-// The running order that edits and reports apply to, with each item in its own place.
+// The running order that edits and reports apply to, with each item in its own place. After one of
+// those, `review_take` has to be called before `replan`.
 pub fn Schedule.booked(self) -> edit Order {
   if edit @pending_take is some(pending) { pending.booked } else { @order }
 }
