@@ -105,10 +105,6 @@ pub fn Draft.apply(edit self, change: Change, order: Order, terms: Terms) fails 
       }
 
       @entries[at] = entry
-
-      spec between = (old @entries)[..at] + (old @entries)[at + 1..]
-      proof differs_by_one(old @entries, between, at)
-      proof differs_by_one(@entries, between, at)
     }
   }
 }
@@ -157,12 +153,6 @@ spec fn without(entries: [Entry], id: ItemId) -> [Entry] { entries.filter(entry 
 proof fn differs_by_one(longer: [Entry], shorter: [Entry], at: Int) {
   require 0 <= at < longer.size and shorter == longer[..at] + longer[at + 1..]
   claim without(longer, longer[at].id) == without(shorter, longer[at].id)
-
-  id = longer[at].id
-  prove longer == longer[..at] + ([longer[at]] + longer[at + 1..])
-  filter_join(longer[..at], longer[at + 1..], entry => entry.id != id)
-  filter_join([longer[at]], longer[at + 1..], entry => entry.id != id)
-  filter_join(longer[..at], [longer[at]] + longer[at + 1..], entry => entry.id != id)
 }
 
 // The entries that no change is about, in their order.

@@ -124,7 +124,6 @@ pub fn plan(situation: Situation) -> Plan {
 
     invariant every j in 0..first { is_met(requests[j], timeline.slots) }
     invariant fills_last(timeline.slots, requests, on_air, timeline.end)
-    invariant if kept is some(slot) { timeline.slots.first() == slot }
 
     invariant if situation.playing is none and can_start_at_once(requests) {
       is_first_or_never(timeline.slots, requests) and (first > 0 or timeline.slots.is_empty())

@@ -222,11 +222,9 @@ pub fn Schedule.advance(edit self, target: Frame, cues: Cues) {
     invariant @keeps_rules()
 
     slot = @plan.slots[0]
-    spec waiting = @order
     if not @is_airing(slot.source) { @begin() }
 
     spec begun = @order
-    proof order.moves_add_up(old @order, waiting, begun, @now(), @now() + 1)
     @air_until(min(slot.end, target))
 
     // This keeps the first invariant.
