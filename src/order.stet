@@ -256,6 +256,10 @@ pub fn Order.has_seen(self, id: ItemId) -> Bool { @past.has(id) or @position(id)
 
 // Returns the programs that have ended before their turn.
 pub fn Order.ended_early(self) -> Set<ItemId> {
+  claim every id: ItemId {
+    result.has(id) == any entry in @upcoming { entry.id == id and entry.length == 0 }
+  }
+
   Set.of(@upcoming.filter(entry => entry.length == 0).map(entry => entry.id))
 }
 
