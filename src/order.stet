@@ -205,6 +205,8 @@ pub fn Order.bring_forward(edit self, id: ItemId, start: Frame) {
   proved require any entry in @upcoming { entry.id == id and entry.is_program }
   proved require start < end_of_time and starts_from(@upcoming, start + 1)
 
+  // So the panic below can't happen.
+  prove @position(id) is not none
   entry = @upcoming.remove(@position(id) else panic("the program is waiting"))
   @upcoming.insert(0, Entry { ..entry, fixed_start: start })
 }
