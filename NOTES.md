@@ -1,20 +1,22 @@
 # Notes
 
 ## Open questions about the spec
-- Should a trailer that's on air play until a taken program is ready, even if the take shortens a later program? It does, since the ticket says that what's on air plays until then, and no program could use those frames. In any other wait it would be cut off at once.
-- May a rest be replaced, or given a fixed start? The ticket only says that it can be moved, removed or interrupted. Both are refused as `already_started`, since other media or a late join would break rule 9.
+- Is a filler that's a trailer cut off on air, even below its `shortest`, if its program is removed? The ticket only says that it keeps a filler's rules for lengths. It's cut off, as a trailer in the running order is. Rule 4 asks the same if the program has ended.
+- Does rule 11 reach from one gap to the next? It's kept for each gap, with the fillers as they stand when it opens. A trailer that's favored in one gap may still be resting when the next could have used it, as any favored filler may.
 
 ## Rules that must always hold
 1. Every frame has exactly one source, and it's the holding picture only when nothing else fits or is ready.
 2. The news starts on time: a program that's still to come meets its fixed start to the frame whenever its media has worked for the whole preroll before it, and only an operator moves that start.
 3. No program is cut or left out while an optional item takes up time that it needs.
-4. Viewers never see a trailer for a program that has already started or ended.
+4. Viewers never see a trailer for a program that has already started or ended, whether it's an item or a filler.
 5. We never switch to a source whose media has failed, and while the daemon calls on time, never to one that hasn't had time to get ready.
 6. A call that's refused changes nothing.
 7. A program that joins late is never switched to before it's ready, and delays nothing after it.
 8. Viewers don't get the holding picture in a gap while a filler could be played.
 9. An interrupted recording resumes at the very frame where it left, so viewers see no frame twice, and miss none but those cut from its end.
 10. An edit or a take keeps the other items' order and fixed starts.
+11. Favoring a trailer never spoils a gap's exact fit.
+12. A daemon whose fillers name no program airs just what it did before they could.
 
 ## Other rules
 - An item without a fixed start follows the one before it at once, so it can start early, even if it's live.
@@ -34,16 +36,23 @@
 - A program that would be shortened, or the filler on air, plays on through the wait for a program that isn't ready. The holding picture covers the rest of it, and no optional item does if the wait cuts that program. An optional item that isn't ready is dropped, unless the holding picture would be up by its turn anyway.
 - These are kept prepared besides the sources that are due: the next item and the next program in the plan, the item and the program that would follow a sudden end, and the shortest filler. That's five at most, and one more for each program after a sudden end that would be over within the preroll. While a take is pending, they're the ones after the taken program, and the ones that would follow if the take lapsed.
 - No extra player is kept for a trailer behind an item that's shorter than the preroll. So if a live program ends suddenly, such trailers are lost to a program or a filler, though there's time. `losses` gives that as `no_time`.
-- Fillers come last before a fixed start, and those that aired longest ago are favored. One isn't planned again within the notice of its end. If it's still resting when a gap opens, it comes after the others, and the gap isn't held open for it.
+- Fillers come last before a fixed start, and trailers are favored, and then those that aired longest ago. One isn't planned again within the notice of its end. If it's still resting when a gap opens, it comes after the others, and the gap isn't held open for it.
 - A gap that can be closed exactly without a repeat gets none. Otherwise fillers repeat wherever that leaves less holding picture, and each airing keeps the rules for lengths, preroll and rest.
 - No holding picture is left where one more filler could be played, even by shortening the waiting fillers before it as they permit. The last of those is shortened first. Where a cut would itself bring up the holding picture during a filler's rest, it's made only if that's found to leave less in all. The fit needn't be the best possible, but it's never worse than the one without a repeat.
 - A gap of more than 216,000 frames needs no exact fit. Fillers are taken as they come until that much is left, so a short filler can crowd out one that's hours long and would have fitted exactly.
-- A filler airs for less than its `shortest` only once it's on air: if its media fails, if a fixed start is brought forward into it, if a program is taken, or if programs will use its time.
+- A filler airs for less than its `shortest` only once it's on air: if its media fails, if a fixed start is brought forward into it, if a program is taken, if programs will use its time, or if it's a trailer that has gone stale.
 - Fillers that are shorter than the preroll can't always be chained at short notice, so a report can still cost up to the preroll of them.
 - A filler that's on air keeps its planned end, unless another length that it permits leaves less holding picture or closes the gap without a repeat. If there's to be as much holding picture either way, it plays for longer. It keeps the lengths that it began with, even if the fillers are replaced.
 - When the running order runs out, the channel shows the holding picture and no fillers.
 - If the daemon stalls, the plan runs on without it, and the items that it missed count as aired.
 - An item's id can't be used twice on a channel, and nor can one that was given to `new` as started. The channel remembers every id until it's freed.
+
+### Fillers that are trailers
+- One is chosen only for the gaps that come before its program in the running order, or for any gap while that program is unknown. So it isn't played in the time of a program that's left out. It goes stale just as a trailer in the order does, and is cut off if it's on air then.
+- If the fillers are replaced while one is on air, it's cut off once it's stale by either the program that it began with or the one that it names now.
+- Trailers are favored among repeats too, so one comes round again as soon as it has rested and the filler before it has ended.
+- A gap is filled as if no filler were a trailer, if that leaves less holding picture or saves a repeat.
+- A trailer is the shortest filler that's kept prepared only while there's time to play it before its program. It wins a tie with a plain filler, unless that one can play for longer.
 
 ### Edits
 - A live program that has ended before its turn is over, so an edit can't name it. If it has a fixed start, `set_fixed_start` can still lift that.
@@ -53,6 +62,7 @@
 
 ### Takes
 - A take is pending until the taken program's first frame has aired. It interrupts the source of the last frame that aired, so an item whose switch is due at that very frame is still waiting.
+- What's on air plays until the taken program is ready, even if it's a trailer and the take shortens a later program.
 - If what's on air ends before the taken program is ready, the holding picture covers the wait. No other item or filler starts in it.
 - A take lapses as soon as it would be refused: if the program is removed, ends, fails, becomes optional or gets a fixed start, or if a fixed start comes by the frame at which it's ready. It doesn't come back.
 - A program whose take lapses waits in its own place in the order. While the take is pending, an edit that moves it, or puts an item before it, is about that place. If an edit gives it new media, it goes on air once that's ready.
@@ -61,6 +71,7 @@
 
 ### Rests
 - The rest is in the plan from the take on, and can be moved or removed at once. Until the cut, it follows the reports about the program on air, and there's none if that ends or fails first. A report under the rest's own id outranks those.
+- A rest can't be replaced or given a fixed start. Both are refused as `already_started`.
 - If the frame of the cut moves, a recording's rest is released and prepared again.
 - A rest's id has to be new. It stays used if a program was on air at the take, even if there turns out to be no rest, and is left free otherwise.
 - A rest whose program has already aired for its `shortest` may be shortened to one frame.
