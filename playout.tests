@@ -1067,3 +1067,116 @@ test "a late recording has no rest if it's over before the cut" {
   _ = channel.break_in(recorded(5, 100), rest: 12)
   expect channel.outline().starts_with("hold@10020 5@10070 3@10170 ")
 }
+
+fn trailer(media: Int, length: Int, promotes: ItemId, shortest: Int? = none) -> FillerClip {
+  FillerClip { media, length, shortest, promotes }
+}
+
+// A film, the news, the weather and a drama, with gaps of 500 at 1,100 and 2,600.
+fn two_gaps(clips: [FillerClip], started: [ItemId] = []) -> Channel {
+  var channel = Channel(broadcast_settings, 0, started)
+  _ = channel.set_fillers(clips)
+  _ = channel.append([
+    recorded(1, 1000, fixed_start: 100),
+    recorded(2, 1000, fixed_start: 1600),
+    recorded(3, 1000, fixed_start: 3100),
+    recorded(4, 1000, fixed_start: 4100),
+  ])
+  channel
+}
+
+// Writes the switches of that evening, given what's in each gap.
+fn evening(first: Str, second: Str) -> Text { "{first}@1100 2@1600 {second}@2600 3@3100 4@4100" }
+
+test "a filler that's a trailer airs only in the gaps before its program" {
+  (program, first, second) = each(
+    (77, "hold", "hold"),
+    (1, "hold", "hold"),
+    (2, "f9", "hold"),
+    (3, "f9", "f9"),
+    (Int.min_value(), "f9", "f9"),
+  )
+  var channel = two_gaps([trailer(9, 500, program)], started: [77])
+  expect channel.outline() == "hold@0 1@100 {evening(first, second)} hold@5100"
+  expect channel.switches_until(4100) == evening(first, second)
+  expect channel.losses().is_empty()
+}
+
+test "a trailer isn't played in the time of a program that's left out, or whose media has failed" {
+  var channel = two_gaps([trailer(9, 500, 5), trailer(8, 500, 2), filler(7, 500, shortest: 1)])
+  _ = channel.edit_order([insert(recorded(5, 501), before: 2)])
+  expect channel.outline().contains(" 1@100 f8@1100 2@1600 f7@2600 ")
+  _ = channel.fail_media(2)
+  expect channel.outline().contains(" 1@100 f8@1100 f7@1600 hold@2100 f7@2225 ")
+}
+
+test "a trailer follows its program when that's added, moved or taken" {
+  var channel = two_gaps([trailer(9, 500, 5)])
+  _ = channel.edit_order([insert(recorded(5, 100), before: 3)])
+  expect channel.outline().contains(" f9@1100 2@1600 5@2600 hold@2700 ")
+  _ = channel.edit_order([move(5)])
+  expect channel.outline().contains(evening("f9", "f9"))
+  _ = channel.run_to(1000)
+  _ = channel.take_program(5, none)
+  expect not channel.outline().contains("f9")
+  _ = channel.fail_media(5)
+  expect channel.outline().contains(evening("f9", "f9"))
+}
+
+test "no filler is a trailer for a program that was interrupted, under either id" {
+  var channel = two_gaps([trailer(9, 100, each(1, 6), shortest: 1)])
+  _ = channel.run_to(1000)
+  _ = channel.break_in(recorded(5, 100), rest: 6)
+  _ = channel.edit_order([move(6)])
+  expect not channel.outline().contains("f9")
+}
+
+// The trailer for a live match has been on air since 1,100, and it's now 1,200.
+fn trailer_on_air() -> Channel {
+  var channel = two_gaps([trailer(9, 500, 5), filler(7, 400)])
+  _ = channel.append([live(5, 1000)])
+  _ = channel.run_to(1200)
+  channel
+}
+
+test "a trailer on air is cut off if its program ends or is removed, even once it's withdrawn" {
+  var channel = trailer_on_air()
+  if each(false, true) { _ = channel.set_fillers([filler(7, 400)]) }
+  expect channel.outline().starts_with("f9@1200 2@1600 ")
+
+  instructions = if each(false, true) {
+    channel.end_live(5, 1200)
+  } else {
+    channel.edit_order([:remove(5)])
+  }
+
+  expect instructions.has(switch_to(1200, :filler(7)))
+  expect not channel.outline().contains("f9")
+}
+
+test "a trailer on air plays until its program is taken" {
+  var channel = trailer_on_air()
+  _ = channel.take_program(5, none)
+  expect channel.outline().starts_with("f9@1200 5@1250 2@1600 f7@2600 ")
+}
+
+test "a filler on air is cut off if it's now said to be for a program that has started" {
+  var channel = trailer_on_air()
+  _ = channel.set_fillers([trailer(9, 500, 1), filler(7, 400)])
+  expect channel.outline().starts_with("f7@1200 2@1600 ")
+}
+
+test "a trailer that's cut off rests, even if its clip is now a plain filler" {
+  var channel = trailer_on_air()
+  _ = channel.set_fillers([filler(9, 500, shortest: 1)])
+  _ = channel.end_live(5, 1200)
+  expect channel.outline().starts_with("hold@1200 f9@1325 2@1600 ")
+}
+
+test "another filler is kept prepared once a trailer can't be played before its program" {
+  var channel = two_gaps([filler(8, 500), filler(7, 450), trailer(9, 120, 2)])
+  _ = channel.run_to(1480)
+  expect channel.advance(1481) == [:release(:filler(9)), :prepare(:filler(7))]
+  _ = channel.run_to(1600)
+  expect channel.fail_media(2).has(switch_to(1600, :filler(7)))
+}

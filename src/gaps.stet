@@ -28,6 +28,9 @@ pub data Pool {
   // The fillers to favor come first.
   offers: List<Offer> = [],
 
+  // The fillers that are trailers, and the frame by which each has to be over.
+  expiries: Map<MediaId, Frame> = Map(),
+
   // The frame by which a filler could be ready, if it were asked for now.
   prepared_by: Frame = 0,
 
@@ -61,6 +64,7 @@ pub fn Pool.fill(edit self, edit timeline: Timeline, deadline: Frame) {
   claim timeline.start == old timeline.start and timeline.end == deadline
   claim adds_no_item(old timeline.slots, timeline.slots)
 
+  @drop_expired(deadline)
   chosen = @with_repeats(@without_repeats(timeline.end, deadline))
   for showing in chosen.showings {
     timeline.hold_until(showing.start)
@@ -71,6 +75,16 @@ pub fn Pool.fill(edit self, edit timeline: Timeline, deadline: Frame) {
   @opened_with = none
   if chosen.refill_by is some(frame) { @refill_by = min(@refill_by, frame) }
   timeline.hold_until(deadline)
+}
+
+// Gaps are filled in their order, so a trailer that's stale in this one is of no more use.
+fn Pool.drop_expired(edit self, deadline: Frame) {
+  @offers.retain(offer => deadline <= expiry(@expiries, offer.filler.media))
+}
+
+// A plain filler never expires.
+pub fn expiry(expiries: Map<MediaId, Frame>, media: MediaId) -> Frame {
+  expiries.get(media) else end_of_time
 }
 
 // Returns a fit with repeats, if that leaves less holding picture than the one without. They can
@@ -135,6 +149,7 @@ pub fn Pool.open_gap(edit self, playing: Playing, edit timeline: Timeline, deadl
   claim timeline.start == old timeline.start and timeline.end <= deadline
   claim playing.is_all_of(timeline.slots)
 
+  @drop_expired(deadline)
   now = timeline.end
   others = @offers.filter(offer => offer.filler.media != playing.filler.media)
   var best: Frame = playing.wanted_end().clamp(now, deadline)

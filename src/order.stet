@@ -275,6 +275,17 @@ pub fn Order.begun_early(self) -> Set<ItemId> {
   Set.of(@upcoming.filter(entry => entry.length == 0 or entry.is_rest).map(entry => entry.id))
 }
 
+// Returns the fixed start that opens each waiting item's block, or 0 for an item before them all.
+pub fn Order.block_openings(self) -> Map<ItemId, Frame> {
+  var openings = Map<ItemId, Frame>(), opening: Frame = 0
+  for entry in @upcoming {
+    opening = entry.fixed_start else opening
+    openings[entry.id] = opening
+  }
+
+  openings
+}
+
 // Returns the items before the next fixed start, and that start.
 pub fn Order.first_block(self) -> ([Entry], Frame) {
   for i, entry in @upcoming {

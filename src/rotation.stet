@@ -4,7 +4,7 @@ must only panic explicitly
 
 import ./fillers { Filler }
 import ./refusal { Refusal }
-import ./timeline { MediaId, end_of_time }
+import ./timeline { ItemId, MediaId, end_of_time }
 
 // A clip for closing gaps, as the daemon gives it.
 pub data FillerClip {
@@ -13,14 +13,22 @@ pub data FillerClip {
 
   // The fewest frames that it may be played for. Without this, it's only played whole.
   shortest: Int? = none,
+
+  // For a trailer, the program that it's for. That needn't be in the running order yet.
+  promotes: ItemId? = none,
 }
 
-pub type Rotation { pub readonly fillers: List<Filler> }
+pub type Rotation {
+  pub readonly fillers: List<Filler>,
+
+  // The fillers that are trailers, and the program that each is for.
+  pub readonly promotes: Map<MediaId, ItemId> = Map(),
+}
 
 pub fn Rotation.empty() -> Rotation { Rotation { fillers: [] } }
 
 pub fn Rotation.of(clips: [FillerClip]) -> Rotation fails Refusal {
-  var all = List<Filler>(), seen = Set<MediaId>()
+  var all = List<Filler>(), seen = Set<MediaId>(), promotes = Map<MediaId, ItemId>()
   for clip in clips {
     shortest = clip.shortest else clip.length
     if not 1 <= shortest <= clip.length <= end_of_time { fail :bad_filler(clip.media) }
@@ -28,9 +36,10 @@ pub fn Rotation.of(clips: [FillerClip]) -> Rotation fails Refusal {
 
     seen.add(clip.media)
     all.push(Filler { media: clip.media, length: clip.length, shortest })
+    if clip.promotes is some(program) { promotes[clip.media] = program }
   }
 
-  Rotation { fillers: all }
+  Rotation { fillers: all, promotes }
 }
 
 // Sends a filler that has gone on air to the back.

@@ -2,7 +2,7 @@
 
 must only panic explicitly
 
-part joining, replanning, taking
+part joining, promoting, replanning, taking
 
 import ./cues { Cues, Switch }
 import ./edits { Change, Terms }
@@ -30,7 +30,15 @@ pub data Loss { id: ItemId, frames: Frame, reason: Reason }
 
 // The source of the last frame that aired, with an item's entry or a filler's lengths. Even if the
 // plan leaves it now, a report can keep it on air until the current frame has gone out.
-data Airing { source: Source, since: Frame, entry: Entry? = none, filler: Filler? = none }
+data Airing {
+  source: Source,
+  since: Frame,
+  entry: Entry? = none,
+  filler: Filler? = none,
+
+  // The program that the filler was a trailer for when it began.
+  promotes: ItemId? = none,
+}
 
 // An edit to anything but the clock leaves the plan out of date, until `replan` is called.
 pub type Schedule {
@@ -49,6 +57,9 @@ pub type Schedule {
 
   // The fillers that have just left the air, and the frame from which each may be played again.
   resting: Map<MediaId, Frame> = Map(),
+
+  // The fillers that are trailers, and the frame by which each has to be over.
+  expiries: Map<MediaId, Frame> = Map(),
 
   // The plan doesn't fill a very long gap to its end, and has to be reworked by this frame.
   refill_by: Frame = end_of_time,
@@ -299,6 +310,7 @@ fn Schedule.begin(edit self) {
       // Fillers come last in a block, so whatever was dropped from it has now missed its turn.
       @order.pass_block(slot.start)
       airing.filler = @rotation.fillers.first_where(filler => filler.media == media)
+      airing.promotes = @rotation.promotes.get(media)
       @rotation.note_aired(media)
     }
   }
@@ -316,6 +328,7 @@ pub fn Schedule.replan(edit self, cues: Cues) {
   claim @keeps_rules()
 
   @joins = @find_joins(cues)
+  @expiries = @find_expiries()
   var situation = Situation {
     now: @now(),
     requests: @skip_missed([@airing_request()] + @requests(@order.upcoming, cues)),
@@ -352,7 +365,7 @@ fn Schedule.airing_request(self) -> Request {
 
   airing = @airing else return Request { source: :holding, need: sharing.nothing }
   entry = airing.entry else return Request { source: airing.source, need: sharing.nothing }
-  need = if @faults.has_failed(entry.media) or @is_stale_on_air(entry) {
+  need = if @faults.has_failed(entry.media) or @is_stale_on_air(entry.promotes) {
     sharing.nothing
   } else {
     entry.need(@now() - airing.since, @timing.notice)
@@ -361,21 +374,26 @@ fn Schedule.airing_request(self) -> Request {
   Request { source: airing.source, need }
 }
 
-fn Schedule.is_stale_on_air(self, entry: Entry) -> Bool {
-  entry.promotes is some(id) and (@order.past.has(id) or @order.begun_early().has(id))
+fn Schedule.is_stale_on_air(self, promotes: ItemId?) -> Bool {
+  promotes is some(id) and (@order.past.has(id) or @order.begun_early().has(id))
 }
 
 // Two airings of a filler are kept the notice apart, so that the daemon is never asked to prepare
 // both at once.
 fn Schedule.filler_rest(self) -> Frame { @timing.notice }
 
-// The first frame at which the filler isn't resting from an airing that's over.
-fn Schedule.rested_by(self, media: MediaId) -> Frame { @resting.get(media) else 0 }
+// The first frame at which the filler isn't resting, if it airs no more until then.
+fn Schedule.rested_by(self, media: MediaId) -> Frame {
+  if @is_airing(:filler(media)) { return frames_after(@now(), @filler_rest()) }
+  @resting.get(media) else 0
+}
 
 fn Schedule.playing_filler(self) -> Playing? {
   airing = try @airing
   filler = try airing.filler
-  if @faults.has_failed(filler.media) { return none }
+  is_stale =
+    @is_stale_on_air(airing.promotes) or @is_stale_on_air(@rotation.promotes.get(filler.media))
+  if is_stale or @faults.has_failed(filler.media) { return none }
   Playing { filler, since: airing.since, planned_end: @planned_end }
 }
 
@@ -385,7 +403,7 @@ fn Schedule.pool(self, cues: Cues) -> Pool {
     Offer { filler, ready: max(prepared, @rested_by(filler.media)) }
   })
 
-  Pool { offers, prepared_by: @prepared_by(), rest: @filler_rest() }
+  Pool { offers, expiries: @expiries, prepared_by: @prepared_by(), rest: @filler_rest() }
 }
 
 fn Schedule.working_fillers(self) -> List<Filler> {
@@ -474,6 +492,7 @@ pub fn Schedule.standbys(self, cues: Cues) -> List<Source> {
     filler.length >= @timing.preroll
       and not @is_airing(:filler(filler.media))
       and @rested_by(filler.media) <= @prepared_by()
+      and frames_after(@now(), filler.shortest) <= gaps.expiry(@expiries, filler.media)
   })
 
   if bridges.min_by(filler => filler.shortest) is some(bridge) {
@@ -545,7 +564,7 @@ pub fn Schedule.losses(self, cues: Cues) -> List<Loss> {
   if @airing is some(airing) and airing.entry is some(entry) and not has_rest {
     // A late program that's lost during its wait gets no frames.
     frames = max(@airing_until() - @shown_since(airing), 0)
-    if @loss(entry, frames, @is_stale_on_air(entry)) is some(loss) { losses.push(loss) }
+    if @loss(entry, frames, @is_stale_on_air(entry.promotes)) is some(loss) { losses.push(loss) }
   }
 
   planned = Map.of(@plan.slots, slot => (slot.source, slot))
