@@ -1180,3 +1180,60 @@ test "another filler is kept prepared once a trailer can't be played before its 
   _ = channel.run_to(1600)
   expect channel.fail_media(2).has(switch_to(1600, :filler(7)))
 }
+
+// Airs that evening, in which 7 is Fjord and 8 is Ferry.
+fn evening_with(clips: [FillerClip]) -> Text {
+  var channel = two_gaps(clips)
+  expect channel.losses().is_empty()
+  channel.switches_until(4100)
+}
+
+test "a trailer is favored over plain fillers, however recently it aired" {
+  plain = [filler(7, 500), filler(8, 500)]
+  expect evening_with(plain + [trailer(9, 500, 4)]) == evening("f9", "f9")
+  expect evening_with(plain + [filler(9, 500)]) == evening("f7", "f8")
+}
+
+test "a plain filler that closes the gap beats a trailer that doesn't, or that needs a repeat" {
+  expect evening_with([filler(7, 500), trailer(9, 400, 4)]) == evening("f7", "f7")
+  expect evening_with([filler(7, 500), trailer(9, 150, 4), trailer(6, 200, 4)])
+    == evening("f7", "f7")
+}
+
+test "a trailer is shortened to close the gap, but only as far as it permits" {
+  expect evening_with([filler(7, 500), trailer(9, 800, 4, shortest: 200)]) == evening("f9", "f9")
+  expect evening_with([filler(7, 500), trailer(9, 800, 4, shortest: 600)]) == evening("f7", "f7")
+}
+
+test "trailers take turns, even for a program that isn't in the running order" {
+  expect evening_with([filler(7, 500), trailer(9, 500, 4), trailer(6, 500, 88)])
+    == evening("f9", "f6")
+}
+
+test "a trailer whose media has failed is skipped until it's restored, and isn't a loss" {
+  var channel = two_gaps([filler(7, 500), filler(8, 500), trailer(9, 500, 4)])
+  _ = channel.run_to(500)
+  expect channel.switches_until(2000, channel.fail_media(9)) == "f7@1100 2@1600"
+  expect channel.losses().is_empty()
+  expect channel.switches_until(4100, channel.restore_media(9)) == "f9@2600 3@3100 4@4100"
+  expect channel.losses().is_empty()
+}
+
+test "a trailer is favored only until its program, and leaves the plain fillers their turns" {
+  expect evening_with([filler(7, 500), filler(8, 500), trailer(9, 500, 2)]) == evening("f9", "f7")
+}
+
+test "a trailer is favored among repeats too, once it has rested" {
+  var channel = gap_until(3500, [filler(7, 500), filler(8, 500), trailer(9, 500, 2)])
+  expect channel.switches_until(3500) == "f9@1000 f7@1500 f9@2000 f8@2500 f9@3000 2@3500"
+}
+
+test "a trailer gives up its favor if the fillers close the gap just by taking turns" {
+  var channel = gap_until(2750, [filler(7, 500), filler(8, 450), trailer(9, 300, 2)])
+  expect channel.switches_until(2750) == "f7@1000 f8@1500 f9@1950 f7@2250 2@2750"
+}
+
+test "a trailer doesn't crowd out the exact fit of a gap that's too long to search" {
+  var channel = gap_until(301_000, [filler(7, 300_000), trailer(9, 500, 2)])
+  expect channel.outline().contains(" f7@1000 2@301000 ")
+}

@@ -7,12 +7,13 @@ import ./timeline { Frame, Length, MediaId, frames_after }
 // A clip that can be played for any number of frames from `shortest` to `length`.
 pub data Filler { media: MediaId, length: Length, shortest: Length } where shortest <= length
 
-// A filler, and the first frame at which the daemon could switch to it.
-pub data Offer { filler: Filler, ready: Frame = 0 }
+// A filler, and the first frame at which the daemon could switch to it. One that's favored stays
+// ahead of the others, however recently it was played.
+pub data Offer { filler: Filler, ready: Frame = 0, is_favored: Bool = false }
 
 // The exact search takes time and memory in proportion to the gap, so a longer gap is first brought
 // down to this by taking fillers as they come. It's an hour at 60 frames a second.
-const longest_search = 216_000
+pub const longest_search = 216_000
 
 type ShortGap = Int where 0 <= it <= longest_search
 

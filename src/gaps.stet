@@ -25,7 +25,7 @@ fn Playing.remainder(self, now: Frame, earliest: Frame, deadline: Frame) -> Fill
 }
 
 pub data Pool {
-  // The fillers to favor come first.
+  // The one that aired longest ago comes first.
   offers: List<Offer> = [],
 
   // The fillers that are trailers, and the frame by which each has to be over.
@@ -47,6 +47,8 @@ pub data Pool {
 // One unbroken run of fillers, with each one's frames.
 data Lineup { start: Frame, offers: List<Offer>, frames: List<Frame>, total: Frame }
 
+data Fit { reel: Reel, is_exact_without_repeats: Bool }
+
 // How well a gap is filled. The greater is the better.
 data Merit {
   is_exact_without_repeats: Bool,
@@ -65,7 +67,7 @@ pub fn Pool.fill(edit self, edit timeline: Timeline, deadline: Frame) {
   claim adds_no_item(old timeline.slots, timeline.slots)
 
   @drop_expired(deadline)
-  chosen = @with_repeats(@without_repeats(timeline.end, deadline))
+  chosen = @best_fit(timeline.end, deadline).reel
   for showing in chosen.showings {
     timeline.hold_until(showing.start)
     timeline.add(:filler(showing.filler.media), showing.end)
@@ -85,6 +87,47 @@ fn Pool.drop_expired(edit self, deadline: Frame) {
 // A plain filler never expires.
 pub fn expiry(expiries: Map<MediaId, Frame>, media: MediaId) -> Frame {
   expiries.get(media) else end_of_time
+}
+
+// Returns the fit that favors trailers, unless the gap is closed better without favoring them.
+fn Pool.best_fit(self, start: Frame, deadline: Frame) -> Fit {
+  proved require start <= deadline
+  claim (result.reel.start, result.reel.deadline) == (start, deadline)
+
+  favoring = @favoring_trailers() else return @fit_from(@without_repeats(start, deadline))
+  once = favoring.without_repeats(start, deadline)
+  favored = favoring.fit_from(once)
+
+  // Where the search is exact, any order gets just as far without repeats. Knowing how far lets the
+  // second search stop early.
+  is_searched = deadline - start <= fillers.longest_search
+  if once.is_full() or (is_searched and favored.reel.is_full()) { return favored }
+
+  limit = if is_searched { max(once.end(), @prepared_by) } else { deadline }
+  plain = @fit_from(@without_repeats(start, deadline, limit))
+  if plain.beats(favored) { plain } else { favored }
+}
+
+// Returns the pool with its trailers first, unless that can make no difference.
+fn Pool.favoring_trailers(self) -> Pool? {
+  if @expiries.is_empty() { return none }
+
+  trailers = @offers.filter(offer => @expiries.has(offer.filler.media))
+  plain = @offers.filter(offer => not @expiries.has(offer.filler.media))
+  if trailers.is_empty() or plain.is_empty() { return none }
+  Pool { ..self, offers: trailers.map(offer => Offer { ..offer, is_favored: true }) + plain }
+}
+
+fn Pool.fit_from(self, take once: Reel) -> Fit {
+  is_exact_without_repeats = once.is_full()
+  Fit { reel: @with_repeats(once), is_exact_without_repeats }
+}
+
+// A reel that stops short only because it's so long will be planned again, so only a full one is
+// known to be better.
+fn Fit.beats(self, other: Fit) -> Bool {
+  (@is_exact_without_repeats, @reel.total) > (other.is_exact_without_repeats, other.reel.total)
+    and (other.reel.refill_by is none or @reel.is_full())
 }
 
 // Returns a fit with repeats, if that leaves less holding picture than the one without. They can
@@ -110,21 +153,22 @@ fn Pool.with_repeats(self, take once: Reel) -> Reel {
   if is_gain and turns.total >= extended.total { turns } else { extended }
 }
 
-// Returns the best fit that plays each filler at most once.
-fn Pool.without_repeats(self, start: Frame, deadline: Frame) -> Reel {
+// Returns the best fit that plays each filler at most once. It needn't search beyond `limit`.
+fn Pool.without_repeats(self, start: Frame, deadline: Frame, limit: Frame = end_of_time) -> Reel {
   proved require start <= deadline
   claim (result.start, result.deadline) == (start, deadline)
 
+  reach = min(limit, deadline)
   var chosen = Reel(@offers, @rest, start, deadline)
   var untried = @offers.filter(offer => some(offer.filler.media) != @opened_with)
 
   // The fillers that aren't ready when the others run out get what's left, once they are.
   var from = start
-  while from < deadline {
+  while from < reach {
     invariant (chosen.start, chosen.deadline) == (start, deadline) and chosen.end() <= from
-    decreases deadline - from
+    decreases reach - from
 
-    end = @best_lineup(untried, from, deadline).add_to(edit chosen)
+    end = @best_lineup(untried, from, reach).add_to(edit chosen)
     untried.retain(offer => offer.ready > end)
     from = untried.map(offer => offer.ready).min() else break
   }
@@ -151,17 +195,16 @@ pub fn Pool.open_gap(edit self, playing: Playing, edit timeline: Timeline, deadl
 
   @drop_expired(deadline)
   now = timeline.end
-  others = @offers.filter(offer => offer.filler.media != playing.filler.media)
   var best: Frame = playing.wanted_end().clamp(now, deadline)
   var merit = @merit_of(playing, now, best, deadline)
   if not merit.is_exact_without_repeats {
-    ends = [
-      @fitting_end(playing, others, now, deadline),
-      playing.last_end(),
-      @end_for_repeats(playing, now, deadline),
-    ]
+    // Those that suit the trailers come first, and so win a tie.
+    var ends = Set<Frame>()
+    if @favoring_trailers() is some(pool) { ends.extend(pool.other_ends(playing, now, deadline)) }
+    ends.extend(@other_ends(playing, now, deadline))
 
     for end in ends {
+      if merit.is_exact_without_repeats { break }
       if end == best or not now <= end <= deadline { continue }
 
       other = @merit_of(playing, now, end, deadline)
@@ -173,15 +216,24 @@ pub fn Pool.open_gap(edit self, playing: Playing, edit timeline: Timeline, deadl
   @note_opening(playing, now, best)
 }
 
+// Returns the ends that are worth trying for the filler on air.
+fn Pool.other_ends(self, playing: Playing, now: Frame, deadline: Frame) -> List<Frame> {
+  others = @offers.filter(offer => offer.filler.media != playing.filler.media)
+  [
+    @fitting_end(playing, others, now, deadline),
+    playing.last_end(),
+    @end_for_repeats(playing, now, deadline),
+  ]
+}
+
 // Returns how well the gap can be filled, if the filler on air stops at `end`.
 fn Pool.merit_of(self, playing: Playing, now: Frame, end: Frame, deadline: Frame) -> Merit {
   proved require end <= deadline
 
   var pool = self
   pool.note_opening(playing, now, end)
-  once = pool.without_repeats(end, deadline)
-  is_exact_without_repeats = once.is_full()
-  covered = end + pool.with_repeats(once).total
+  Fit { reel: chosen, is_exact_without_repeats } = pool.best_fit(end, deadline)
+  covered = end + chosen.total
   Merit { is_exact_without_repeats, covered, plays_until: if covered < deadline { end } else { 0 } }
 }
 

@@ -286,3 +286,69 @@ test "two fillers are shortened for one repeat, if the second can't move up" {
   var pool = Pool { offers: [flexible(1, 6, 8), flexible(2, 7, 10, ready: 8)], rest: 8 }
   expect frames_filled(pool.slots_until(30)) > 26
 }
+
+// Returns the gap's slots, with those of a filler that may be on air.
+fn Pool.gap_after(self, playing: Playing?, deadline: Frame) -> List<Slot> {
+  var pool = self, timeline = Timeline(0)
+  if playing is some(on_air) { pool.open_gap(on_air, edit timeline, deadline) }
+  pool.fill(edit timeline, deadline)
+  timeline.slots
+}
+
+fn has_repeat(slots: [Slot]) -> Bool {
+  played = slots.map(slot => slot.source).filter(source => source is :filler(_))
+  Set.of(played).size < played.size
+}
+
+fn Pool.with_random_trailers(self, edit rng: random.Rng) -> Pool {
+  var pool = self
+  for offer in @offers {
+    if rng.below(2) == 0 { pool.expiries[offer.filler.media] = end_of_time }
+  }
+
+  pool
+}
+
+test "favoring trailers never costs a gap more holding picture, or its fit without repeats" {
+  set_time_limit(120s)
+  for seed in 0..20_000 {
+    var rng = random.new(u64(seed))
+    scale = if seed % 100 == 0 { 10_000 } else { 1 }
+    plain = if seed % 2 == 0 {
+      Pool { ..random_pool(edit rng, scale), rest: (8 + rng.below(12)) * scale }
+    } else {
+      tight_pool(edit rng)
+    }
+
+    on_air = if rng.below(2) == 0 { none } else { rng.choice(plain.offers) }
+    playing = on_air.map(offer => {
+      Playing { filler: offer.filler, since: 0, planned_end: rng.below(offer.filler.length + 1) }
+    })
+
+    deadline = rng.below(80) * scale
+    before = plain.gap_after(playing, deadline)
+    after = plain.with_random_trailers(edit rng).gap_after(playing, deadline)
+    expect frames_filled(after) >= frames_filled(before)
+    if frames_filled(before) == deadline { expect has_repeat(before) or not has_repeat(after) }
+  }
+}
+
+test "trailers are chosen as if they had aired longest ago, unless that leaves more holding picture" {
+  for seed in 0..3000 {
+    var rng = random.new(u64(seed))
+    pool = random_pool(edit rng, 1).with_random_trailers(edit rng)
+    oldest_first = pool.offers.sorted_by(offer => not pool.expiries.has(offer.filler.media))
+    deadline = rng.below(40)
+    as_oldest = Pool { ..pool, offers: oldest_first, expiries: Map() }.slots_until(deadline)
+    unfavored = Pool { ..pool, expiries: Map() }.slots_until(deadline)
+    expect pool.slots_until(deadline)
+      == if frames_filled(unfavored) > frames_filled(as_oldest) { unfavored } else { as_oldest }
+  }
+}
+
+test "in a gap with too many repeats to plan, trailers are favored unless that loses an exact fit" {
+  (deadline, first) = each((500_000, 1), (500_001, 2), (end_of_time - 1, 2))
+  offers = [offer(1, 980), offer(2, 10), offer(3, 10)]
+  pool = Pool { offers, expiries: Map.of_pairs([(2, end_of_time), (3, end_of_time)]), rest: 5 }
+  expect pool.slots_until(deadline)[0].source == :filler(first)
+}

@@ -55,11 +55,18 @@ pub fn Reel.add(edit self, offer: Offer, start: Frame, end: Frame) {
   note_played(edit @offers, offer.filler.media, frames_after(end, @rest))
 }
 
-// The filler rests until `rested`, and goes to the back so that the others have their turn.
+// The filler rests until `rested`, and goes to the back so that the others have their turn. One
+// that's favored goes only behind the others that are.
 pub fn note_played(edit offers: List<Offer>, media: MediaId, rested: Frame) {
   if offers.find_where(offer => offer.filler.media == media) is some(at) {
     used = offers.remove(at)
-    offers.push(Offer { ..used, ready: rested })
+    back = if used.is_favored {
+      offers.partition_point(offer => offer.is_favored)
+    } else {
+      offers.size
+    }
+
+    offers.insert(back, Offer { ..used, ready: rested })
   }
 }
 
