@@ -1237,3 +1237,21 @@ test "a trailer doesn't crowd out the exact fit of a gap that's too long to sear
   var channel = gap_until(301_000, [filler(7, 300_000), trailer(9, 500, 2)])
   expect channel.outline().contains(" f7@1000 2@301000 ")
 }
+
+// The skiing ends without warning, this long before the news. Returns what fills that gap.
+fn sudden_gap(frames: Int, clips: [FillerClip]) -> Text {
+  var channel = Channel(broadcast_settings, 0, [])
+  _ = channel.set_fillers(clips)
+  _ = channel.append([live(1, 1900, fixed_start: 100), recorded(2, 500, fixed_start: 2000)])
+  channel.ski_ends_at(2000 - frames).trim_suffix(" 2@2000 hold@2500")
+}
+
+test "a trailer opens a sudden gap if it ties for the shortest filler, and otherwise comes next" {
+  expect sudden_gap(500, [filler(7, 500), trailer(9, 500, 2)]) == "f9@1500"
+  expect sudden_gap(800, [filler(7, 300), filler(8, 500), trailer(9, 500, 2)]) == "f7@1200 f9@1500"
+}
+
+test "a trailer isn't kept prepared if it's stale, or in place of a filler that fits more gaps" {
+  expect sudden_gap(500, [filler(7, 500), trailer(9, 100, 1)]) == "f7@1500"
+  expect sudden_gap(150, [filler(7, 500, shortest: 100), trailer(9, 100, 2)]) == "f7@1850"
+}

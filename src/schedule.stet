@@ -487,7 +487,13 @@ pub fn Schedule.standbys(self, cues: Cues) -> List<Source> {
     standbys.push(:item(entry.id))
   }
 
-  // The shortest filler fits most gaps. It has to last while the others are prepared.
+  if @bridge() is some(filler) { standbys.push(:filler(filler.media)) }
+  standbys
+}
+
+// Returns the filler to open a sudden gap with. The shortest fits most gaps, and it has to last
+// while the others are prepared.
+fn Schedule.bridge(self) -> Filler? {
   bridges = @working_fillers().filter(filler => {
     filler.length >= @timing.preroll
       and not @is_airing(:filler(filler.media))
@@ -495,11 +501,15 @@ pub fn Schedule.standbys(self, cues: Cues) -> List<Source> {
       and frames_after(@now(), filler.shortest) <= gaps.expiry(@expiries, filler.media)
   })
 
-  if bridges.min_by(filler => filler.shortest) is some(bridge) {
-    standbys.push(:filler(bridge.media))
-  }
+  // A trailer wins a tie, if it can close any gap that the other could.
+  first = try bridges.min_by(filler => filler.shortest)
+  trailer = bridges.first_where(filler => {
+    filler.shortest == first.shortest
+      and filler.length >= first.length
+      and @expiries.has(filler.media)
+  })
 
-  standbys
+  trailer else first
 }
 
 // Returns the next item in the plan, and the next program. One that's taken is as good as on air.
