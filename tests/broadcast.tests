@@ -171,6 +171,7 @@ fn Daemon.air_one_frame(edit self) {
     :filler(media) => {
       expect not @failed.has(media)
       expect @now - @since < @clip(media).length
+      if @clip(media).promotes is some(program) { expect @is_still_to_come(program) }
     }
     :item(id) => {
       expect @can_air(id)
@@ -240,7 +241,7 @@ fn Daemon.switch_for_take(edit self, pending: Take, source: Source) {
     expect source is :holding and match @on_air {
       :holding => true
       :item(id) => not @can_air(id) or @frames_left(id) == 0 or @is_stale(id)
-      :filler(media) => @failed.has(media) or @now - @since == @clip(media).length
+      :filler(media) => @must_leave(media) or @now - @since == @clip(media).length
     }
   } else {
     expect source == :item(pending.id)
@@ -275,12 +276,33 @@ fn Daemon.clip(self, media: Int) -> FillerClip {
   clips.first_where(clip => clip.media == media) else panic("the library made up a filler")
 }
 
-// A filler airs for less than its shortest only if it has failed, for a fixed start, or for
-// programs that need all the time up to one.
+fn Daemon.is_still_to_come(self, program: Int) -> Bool {
+  program >= @items.size
+    or (@is_waiting(program) and not @has_ended(program) and not @rests.has(program))
+}
+
+// The filler has failed, or is a stale trailer.
+fn Daemon.must_leave(self, media: Int) -> Bool {
+  @failed.has(media) or (@clip(media).promotes is some(program) and not @is_still_to_come(program))
+}
+
+// Its program will have had its turn by the gap before this fixed start, or may have in a stall.
+fn Daemon.is_stale_before(self, clip: FillerClip, deadline: Int) -> Bool {
+  program = clip.promotes else return false
+  if program >= @items.size { return false }
+
+  (before, _) = @around(program)
+  @may_stall
+    or @pending?.id == program
+    or @starts_of(before + [program]).all(start => start < deadline)
+}
+
+// A filler airs for less than its shortest only if it has failed or gone stale, for a fixed start,
+// or for programs that need all the time up to one.
 fn Daemon.check_filler_cut(self, media: Int, next: Source) {
   clip = @clip(media)
   if @now - @since >= (clip.shortest else clip.length) { return }
-  if @failed.has(media) or @fixed_starts.values().has(@now) { return }
+  if @must_leave(media) or @fixed_starts.values().has(@now) { return }
 
   programs = if next is :item(id) { @programs_beside(id) } else { [] }
   needed = programs.sum(id => @frames_to_allow(id))
@@ -463,7 +485,7 @@ fn Daemon.check_holding_is_last_resort(self) {
 
       earlier = plan.filter(slot => slot.end <= hold.start)
       for clip in @fillers {
-        if @failed.has(clip.media) { continue }
+        if @must_leave(clip.media) or @is_stale_before(clip, deadline) { continue }
 
         from = max(max(hold.start, opening), @filler_ready(clip.media, earlier))
         expect from + (clip.shortest else clip.length) > min(hold.end, deadline)
@@ -830,6 +852,20 @@ fn Daemon.replace_fillers(edit self, edit rng: Rng) {
   @check_holding_is_last_resort()
 }
 
+// Makes some of the fillers that aren't on air trailers, mostly for the items nearest to air.
+fn Daemon.name_programs(edit self, edit rng: Rng) {
+  for i in 0..@fillers.size {
+    if @on_air == :filler(@fillers[i].media) { continue }
+
+    program = if rng.below(4) == 0 { @items.size + rng.below(4) } else { @pick_waiting(edit rng) }
+    @fillers[i].promotes = maybe(edit rng, 2, program)
+  }
+
+  @obey(@channel.set_fillers(@fillers))
+  @catch_up()
+  @check_holding_is_last_resort()
+}
+
 fn open_daemon(edit rng: Rng) -> Daemon {
   preroll = rng.below(6)
   notice = preroll + 1 + rng.below(6)
@@ -851,7 +887,12 @@ fn open_daemon(edit rng: Rng) -> Daemon {
   daemon
 }
 
-fn run_evening(seed: u64, has_blips: Bool = false, has_operator: Bool = false) {
+fn run_evening(
+  seed: u64,
+  has_blips: Bool = false,
+  has_operator: Bool = false,
+  has_trailers: Bool = false,
+) {
   var rng = random.new(seed)
   var daemon = Daemon { ..open_daemon(edit rng), has_operator }
 
@@ -863,6 +904,7 @@ fn run_evening(seed: u64, has_blips: Bool = false, has_operator: Bool = false) {
     while rng.below(quietness) == 0 { daemon.report(edit rng) }
 
     if rng.below(10 * quietness) == 0 { daemon.replace_fillers(edit rng) }
+    if has_trailers and rng.below(10) == 0 { daemon.name_programs(edit rng) }
 
     // A pending take is checked as it airs, and the plan that it leaves from then on.
     daemon.check_late_programs()
@@ -904,6 +946,18 @@ test "every rule holds while an operator is at work" {
   }
 }
 
+test "every rule holds when some fillers are trailers" {
+  set_time_limit(120s)
+  for seed in 0..1000 {
+    run_evening(
+      u64(seed),
+      has_blips: seed % 3 == 0,
+      has_operator: seed % 2 == 0,
+      has_trailers: true,
+    )
+  }
+}
+
 test "an optional item doesn't slip into a gap that the filler on air was shortened to fit" {
   run_evening(12582810554133629171)
 }
@@ -923,7 +977,12 @@ fn Daemon.catch_up(edit self) {
   }
 }
 
-fn run_stalling_evening(seed: u64, has_blips: Bool = false, has_operator: Bool = false) {
+fn run_stalling_evening(
+  seed: u64,
+  has_blips: Bool = false,
+  has_operator: Bool = false,
+  has_trailers: Bool = false,
+) {
   var rng = random.new(seed)
   var daemon = Daemon { ..open_daemon(edit rng), may_stall: true, has_operator }
   for _ in 0..100 {
@@ -937,13 +996,19 @@ fn run_stalling_evening(seed: u64, has_blips: Bool = false, has_operator: Bool =
 
     if has_blips { daemon.blip(edit rng) }
     while rng.below(2) == 0 { daemon.report(edit rng) }
+    if has_trailers and rng.below(4) == 0 { daemon.name_programs(edit rng) }
 
     expect (daemon.switches.get(daemon.now) else daemon.on_air) == daemon.channel.plan()[0].source
   }
 }
 
 test "a daemon that keeps stalling is always brought back to the plan" (seed: u64) {
-  run_stalling_evening(seed, has_blips: each(false, true), has_operator: each(false, true))
+  run_stalling_evening(
+    seed,
+    has_blips: each(false, true),
+    has_operator: each(false, true),
+    has_trailers: each(false, true),
+  )
 }
 
 test "a stall can end in the same frame as a source that it missed" {
