@@ -12,12 +12,12 @@ enum { PREROLL = 2 * SECOND, NOTICE = 5 * SECOND };
 // Here an item and its media have the same number, except that a rest has its program's media.
 enum {
   SKIING, NEWS_TRAILER, SKIING_TRAILER, DRAMA_TRAILER, MAGAZINE, NEWS, FJORD, AURORA, FERRY,
-  FLASH, MAGAZINE_REST, DRAMA,
+  DRAMA_PROMO, FLASH, MAGAZINE_REST, DRAMA,
 };
 
 static const char *const names[] = {
   "Skiing", "News trailer", "Skiing trailer", "Drama trailer", "Magazine", "News", "Fjord", "Aurora", "Ferry",
-  "News flash", "Rest of the magazine",
+  "Drama promo", "News flash", "Rest of the magazine",
 };
 
 // The switches that are waiting. Each is for its own frame, from now up to NOTICE frames ahead.
@@ -107,6 +107,7 @@ static const playout_FillerClip fillers[] = {
   {.media = FJORD, .length = 25 * SECOND},
   {.media = AURORA, .length = 2 * MINUTE, .shortest = SOME(10 * SECOND)},
   {.media = FERRY, .length = 5 * MINUTE, .shortest = SOME(15 * SECOND)},
+  {.media = DRAMA_PROMO, .length = 40 * SECOND, .shortest = SOME(20 * SECOND), .promotes = SOME(DRAMA)},
 };
 
 // Inserts a live flash at the end of the order, and takes it to air.

@@ -21,6 +21,6 @@
 18:55:00:00  failed   Aurora
 18:55:00:00  release  Aurora
 18:55:00:00  prepare  Ferry
-18:59:28:07  ON AIR   Ferry
-18:59:28:08  prepare  Fjord
+18:59:23:07  prepare  Drama promo
+18:59:28:07  ON AIR   Drama promo
 19:00:00:00  ON AIR   News

@@ -61,16 +61,22 @@ static void bad_numbers_are_refused_and_do_not_abort(void) {
 
 static double cpu_ms(void) { return clock() * 1000.0 / CLOCKS_PER_SEC; }
 
+enum { PER_HOUR = 61 };
+
 static int64_t filler_length(int64_t media) { return 500 + 38 * (-1 - media); }
+
+// If this is set, every third filler is a trailer, for a program that's later in the day or unknown.
+static bool has_trailers;
 
 static void set_even_fillers(playout_Channel *channel) {
   enum { FILLERS = 300 };
   playout_FillerClip clips[FILLERS];
-  for (int i = 0; i < FILLERS; i++) clips[i] = (playout_FillerClip){.media = -1 - i, .length = filler_length(-1 - i)};
+  for (int i = 0; i < FILLERS; i++) {
+    clips[i] = (playout_FillerClip){.media = -1 - i, .length = filler_length(-1 - i)};
+    clips[i].promotes = (playout_IntOrNone){has_trailers && i % 3 == 0, (2 + i / 3) * PER_HOUR};
+  }
   EXPECT(is_accepted(playout_Channel_set_fillers(channel, (playout_FillerClipSlice){clips, FILLERS})));
 }
-
-enum { PER_HOUR = 61 };
 
 // Each hour has a live program that never ends, 60 trailers and a gap of about ten minutes. Every
 // filler's length is even, so at every other frame the search tries them all and finds no exact fit.
@@ -232,5 +238,11 @@ int main(void) {
   a_filler_plays_on_while_the_next_start_moves();
   a_distant_start_is_quick();
   hundreds_of_changes_are_quick();
+
+  puts("with 100 trailers among the fillers:");
+  has_trailers = true;
+  every_hour_starts_on_time(24, 42 * MINUTE);
+  a_filler_plays_on_while_the_next_start_moves();
+  a_distant_start_is_quick();
   return EXIT_SUCCESS;
 }
