@@ -98,14 +98,34 @@ fn Pool.best_fit(self, start: Frame, deadline: Frame) -> Fit {
   once = favoring.without_repeats(start, deadline)
   favored = favoring.fit_from(once)
 
+  if once.total == @most_of(deadline - start) { return favored }
+  if favored.reel.refill_by is not none and not reel.could_fill(@offers, deadline - start) {
+    return favored
+  }
+
   // Where the search is exact, any order gets just as far without repeats. Knowing how far lets the
   // second search stop early.
   is_searched = deadline - start <= fillers.longest_search
-  if once.is_full() or (is_searched and favored.reel.is_full()) { return favored }
+  if is_searched and favored.reel.is_full() { return favored }
 
   limit = if is_searched { max(once.end(), @prepared_by) } else { deadline }
   plain = @fit_from(@without_repeats(start, deadline, limit))
   if plain.beats(favored) { plain } else { favored }
+}
+
+// No fit covers more of the gap than this. Clips that all last whole seconds can't close an odd
+// one.
+fn Pool.most_of(self, gap: Frame) -> Frame {
+  var step = 0
+  for offer in @offers {
+    step = if offer.filler.shortest < offer.filler.length {
+      1
+    } else {
+      step.gcd(offer.filler.length)
+    }
+  }
+
+  if step > 0 { gap - gap % step } else { 0 }
 }
 
 // Returns the pool with its trailers first, unless that can make no difference.

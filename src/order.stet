@@ -275,12 +275,13 @@ pub fn Order.begun_early(self) -> Set<ItemId> {
   Set.of(@upcoming.filter(entry => entry.length == 0 or entry.is_rest).map(entry => entry.id))
 }
 
-// Returns the fixed start that opens each waiting item's block, or 0 for an item before them all.
-pub fn Order.block_openings(self) -> Map<ItemId, Frame> {
+// Returns the fixed start that opens the block of each of these items that's waiting. That's 0 for
+// one that comes before them all.
+pub fn Order.block_openings(self, ids: Set<ItemId>) -> Map<ItemId, Frame> {
   var openings = Map<ItemId, Frame>(), opening: Frame = 0
   for entry in @upcoming {
     opening = entry.fixed_start else opening
-    openings[entry.id] = opening
+    if ids.has(entry.id) { openings[entry.id] = opening }
   }
 
   openings

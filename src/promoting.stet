@@ -8,7 +8,8 @@ fn Schedule.find_expiries(self) -> Map<MediaId, Frame> {
   var expiries = Map<MediaId, Frame>()
   if @rotation.promotes.is_empty() { return expiries }
 
-  (openings, begun) = (@order.block_openings(), @order.begun_early())
+  openings = @order.block_openings(Set.of(@rotation.promotes.values()))
+  begun = @order.begun_early()
   for media, program in @rotation.promotes {
     is_stale = @order.past.has(program) or begun.has(program)
     expiries[media] = if is_stale { 0 } else { openings.get(program) else end_of_time }

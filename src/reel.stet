@@ -9,6 +9,11 @@ import ./timeline { Frame, MediaId, frames_after }
 // doesn't make a call slow. Since those are repeats, it always reaches past the notice.
 const most_repeats = 2000
 
+// Returns false if the gap is too long for any one reel of these fillers.
+pub fn could_fill(offers: [Offer], gap: Frame) -> Bool {
+  offers.any(offer => gap / offer.filler.length <= offers.size + most_repeats)
+}
+
 // One airing of a filler. `ready` is the first frame at which it could have started.
 pub data Showing { filler: Filler, ready: Frame, start: Frame, end: Frame }
 
