@@ -45,8 +45,8 @@ pub type Channel { schedule: Schedule, cues: Cues }
   // A program whose media came back too late isn't shown before it's ready.
   claim @schedule.waits_for_late_programs()
 
-  // Viewers never see a trailer for a program that has already started.
-  claim @schedule.airs_no_stale_trailer()
+  // Viewers never see a trailer for a program that has already started, as an item or a filler.
+  claim @schedule.airs_no_stale_trailer() and @schedule.airs_no_stale_filler()
 
   // A pending take is a fixed start before all the others, and keeps the other items as they are. A
   // recording that it cuts plays up to that frame, and its rest has just the frames from there on.
@@ -125,6 +125,9 @@ export fn Channel.set_fillers(edit self, clips: [FillerClip]) -> List<Instructio
   claim identical(@schedule.booked(), old @schedule.booked())
   claim @schedule.has_no_new_take(old @schedule)
   claim identical(@schedule.faults, old @schedule.faults)
+  claim if succeeds {
+    every clip in clips { @schedule.promoted_by(clip.media) == clip.promotes }
+  }
 
   @schedule.set_fillers(Rotation.of(clips))
   rework(edit @schedule, edit @cues)

@@ -65,10 +65,20 @@ pub fn Pool.fill(edit self, edit timeline: Timeline, deadline: Frame) {
   proved require timeline.end <= deadline
   claim timeline.start == old timeline.start and timeline.end == deadline
   claim adds_no_item(old timeline.slots, timeline.slots)
+  claim identical(@expiries, old @expiries)
+    and adds_nothing_expired(old timeline.slots, timeline.slots, @expiries)
 
   @drop_expired(deadline)
   chosen = @best_fit(timeline.end, deadline).reel
-  for showing in chosen.showings {
+  prove every showing in chosen.showings {
+    chosen.names(showing.filler.media) and showing.end <= expiry(@expiries, showing.filler.media)
+  }
+
+  for i, showing in chosen.showings {
+    invariant timeline.end == if i == 0 { chosen.start } else { chosen.showings[i - 1].end }
+    invariant identical(@expiries, old @expiries)
+      and adds_nothing_expired(old timeline.slots, timeline.slots, @expiries)
+
     timeline.hold_until(showing.start)
     timeline.add(:filler(showing.filler.media), showing.end)
     @note_played(showing.filler.media, showing.end)
@@ -93,6 +103,7 @@ pub fn expiry(expiries: Map<MediaId, Frame>, media: MediaId) -> Frame {
 fn Pool.best_fit(self, start: Frame, deadline: Frame) -> Fit {
   proved require start <= deadline
   claim (result.reel.start, result.reel.deadline) == (start, deadline)
+    and result.reel.draws_on(@offers)
 
   favoring = @favoring_trailers() else return @fit_from(@without_repeats(start, deadline))
   once = favoring.without_repeats(start, deadline)
@@ -130,6 +141,8 @@ fn Pool.most_of(self, gap: Frame) -> Frame {
 
 // Returns the pool with its trailers first, unless that can make no difference.
 fn Pool.favoring_trailers(self) -> Pool? {
+  claim if result is some(pool) { are_among(pool.offers, @offers) }
+
   if @expiries.is_empty() { return none }
 
   trailers = @offers.filter(offer => @expiries.has(offer.filler.media))
@@ -154,6 +167,7 @@ fn Fit.beats(self, other: Fit) -> Bool {
 // follow that fit, or else the fillers can just take turns from the start of the gap.
 fn Pool.with_repeats(self, take once: Reel) -> Reel {
   claim (result.start, result.deadline) == (once.start, once.deadline)
+  claim if once.draws_on(@offers) { result.draws_on(@offers) }
 
   // So it's never worse, and a gap that's closed without a repeat gets none.
   claim result.total > once.total or result.showings == once.showings
@@ -176,7 +190,7 @@ fn Pool.with_repeats(self, take once: Reel) -> Reel {
 // Returns the best fit that plays each filler at most once. It needn't search beyond `limit`.
 fn Pool.without_repeats(self, start: Frame, deadline: Frame, limit: Frame = end_of_time) -> Reel {
   proved require start <= deadline
-  claim (result.start, result.deadline) == (start, deadline)
+  claim (result.start, result.deadline) == (start, deadline) and result.draws_on(@offers)
 
   reach = min(limit, deadline)
   var chosen = Reel(@offers, @rest, start, deadline)
@@ -186,6 +200,7 @@ fn Pool.without_repeats(self, start: Frame, deadline: Frame, limit: Frame = end_
   var from = start
   while from < reach {
     invariant (chosen.start, chosen.deadline) == (start, deadline) and chosen.end() <= from
+    invariant chosen.draws_on(@offers) and are_among(untried, @offers)
     decreases reach - from
 
     end = @best_lineup(untried, from, reach).add_to(edit chosen)
@@ -287,10 +302,16 @@ fn Lineup.add_to(self, edit chosen: Reel) -> Frame {
   proved require fits(self, chosen.end(), chosen.deadline)
   claim (chosen.start, chosen.deadline) == old (chosen.start, chosen.deadline)
   claim result >= max(@start, chosen.end())
+  claim every media: MediaId {
+    if chosen.names(media) { (old chosen).names(media) or reel.is_offered(@offers, media) }
+  }
 
   var end = @start
   for i, frames in @frames {
     invariant max(@start, chosen.end()) <= end and end + @frames[i..].sum() <= chosen.deadline
+    invariant every media: MediaId {
+      if chosen.names(media) { (old chosen).names(media) or reel.is_offered(@offers, media) }
+    }
 
     if frames == 0 { continue }
 
@@ -307,7 +328,7 @@ fn Pool.note_played(edit self, media: MediaId, end: Frame) {
 
 fn Pool.best_lineup(self, offers: [Offer], start: Frame, deadline: Frame) -> Lineup {
   proved require start <= deadline
-  claim fits(result, start, deadline)
+  claim fits(result, start, deadline) and are_among(result.offers, offers)
 
   // From this frame on, the choice is free.
   free = min(max(start, @prepared_by), deadline)
@@ -333,7 +354,7 @@ fn Pool.best_lineup(self, offers: [Offer], start: Frame, deadline: Frame) -> Lin
 
 fn line_up(offers: [Offer], start: Frame, deadline: Frame) -> Lineup {
   proved require start <= deadline
-  claim fits(result, start, deadline) and result.start == start
+  claim fits(result, start, deadline) and result.start == start and are_among(result.offers, offers)
 
   order = in_turn(offers, start)
   frames = fillers.choose(order, deadline - start, start)
@@ -359,6 +380,24 @@ spec fn fits(lineup: Lineup, start: Int, deadline: Int) -> Bool {
   fillers.is_playable(lineup.offers, lineup.frames)
     and start <= lineup.start
     and lineup.start + lineup.frames.sum() <= deadline
+}
+
+spec fn are_among(offers: [Offer], others: [Offer]) -> Bool {
+  every media: MediaId {
+    if reel.is_offered(offers, media) { reel.is_offered(others, media) }
+  }
+}
+
+pub spec fn adds_nothing_expired(
+  before: [Slot],
+  after: [Slot],
+  expiries: Map<MediaId, Frame>,
+) -> Bool {
+  every i, slot in after {
+    if slot.source is :filler(media) {
+      (i < before.size and before[i] == slot) or slot.end <= expiry(expiries, media)
+    }
+  }
 }
 
 spec fn adds_no_item(before: [Slot], after: [Slot]) -> Bool {

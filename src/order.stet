@@ -278,13 +278,33 @@ pub fn Order.begun_early(self) -> Set<ItemId> {
 // Returns the fixed start that opens the block of each of these items that's waiting. That's 0 for
 // one that comes before them all.
 pub fn Order.block_openings(self, ids: Set<ItemId>) -> Map<ItemId, Frame> {
+  claim every k, entry in @upcoming {
+    if ids.has(entry.id) {
+      result.get(entry.id) is some(opening) and (opening == 0 or @follows_start(k, opening))
+    }
+  }
+
   var openings = Map<ItemId, Frame>(), opening: Frame = 0
-  for entry in @upcoming {
+  for i, entry in @upcoming {
+    invariant opening == 0 or @follows_start(i - 1, opening)
+    invariant every k in 0..i {
+      if ids.has(@upcoming[k].id) {
+        openings.get(@upcoming[k].id) is some(frame) and (frame == 0 or @follows_start(k, frame))
+      }
+    }
+
     opening = entry.fixed_start else opening
     if ids.has(entry.id) { openings[entry.id] = opening }
   }
 
   openings
+}
+
+// The kth item, or one before it, has a fixed start that's no sooner than `frame`.
+pub spec fn Order.follows_start(self, k: Int, frame: Int) -> Bool {
+  any j in 0..@upcoming.size {
+    j <= k and @upcoming[j].fixed_start is some(start) and frame <= start
+  }
 }
 
 // Returns the items before the next fixed start, and that start.

@@ -5,7 +5,7 @@ must only panic explicitly
 
 import ./gaps { Playing, Pool }
 import ./sharing { Need }
-import ./timeline { Frame, Slot, Source, Timeline, end_of_time, keeps }
+import ./timeline { Frame, MediaId, Slot, Source, Timeline, end_of_time, keeps }
 
 // An item that wants air time, or the rest of the one that's on air.
 pub data Request {
@@ -96,6 +96,9 @@ pub fn plan(situation: Situation) -> Plan {
 
   spec on_air = situation.playing_source()
   claim fills_last(result.timeline.slots, situation.requests, on_air, end_of_time)
+  claim has_nothing_expired(
+    result.timeline.slots, situation.requests, on_air, situation.pool.expiries,
+  )
 
   // An item that's on air isn't left and then come back to.
   claim if situation.playing is none and can_start_at_once(situation.requests) {
@@ -124,6 +127,8 @@ pub fn plan(situation: Situation) -> Plan {
 
     invariant every j in 0..first { is_met(requests[j], timeline.slots) }
     invariant fills_last(timeline.slots, requests, on_air, timeline.end)
+    invariant identical(pool.expiries, situation.pool.expiries)
+      and has_nothing_expired(timeline.slots, requests, on_air, situation.pool.expiries)
 
     invariant if situation.playing is none and can_start_at_once(requests) {
       is_first_or_never(timeline.slots, requests) and (first > 0 or timeline.slots.is_empty())
@@ -404,6 +409,24 @@ pub spec fn fills_last(slots: [Slot], requests: [Request], on_air: Source?, end:
           and start <= end
           and timeline.leads_up_to(slots, a, start)
       }
+    }
+  }
+}
+
+// Each filler is over by its expiry, or else it's on air already and is over by the next fixed
+// start.
+pub spec fn has_nothing_expired(
+  slots: [Slot],
+  requests: [Request],
+  on_air: Source?,
+  expiries: Map<MediaId, Frame>,
+) -> Bool {
+  every a, slot in slots {
+    if slot.source is :filler(media) {
+      slot.end <= gaps.expiry(expiries, media)
+        or (a == 0 and on_air == some(slot.source) and every request in requests {
+          if request.fixed_start is some(start) { slot.end <= start }
+        })
     }
   }
 }

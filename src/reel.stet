@@ -53,6 +53,9 @@ pub fn Reel.is_full(self) -> Bool { @total == @deadline - @start }
 pub fn Reel.add(edit self, offer: Offer, start: Frame, end: Frame) {
   proved require @end() <= start and end <= @deadline
   proved require offer.filler.shortest <= end - start <= offer.filler.length
+  claim every media: MediaId {
+    if @names(media) { (old self).names(media) or media == offer.filler.media }
+  }
 
   @total += end - start
   @least += offer.filler.shortest
@@ -63,6 +66,10 @@ pub fn Reel.add(edit self, offer: Offer, start: Frame, end: Frame) {
 // The filler rests until `rested`, and goes to the back so that the others have their turn. One
 // that's favored goes only behind the others that are.
 pub fn note_played(edit offers: List<Offer>, media: MediaId, rested: Frame) {
+  claim every each: MediaId {
+    if is_offered(offers, each) { is_offered(old offers, each) }
+  }
+
   if offers.find_where(offer => offer.filler.media == media) is some(at) {
     used = offers.remove(at)
     back = if used.is_favored {
@@ -82,9 +89,12 @@ pub fn Reel.top_up(edit self) {
 
   // Nothing is added or shortened unless that leaves less holding picture.
   claim @total > old @total or @showings == old @showings
+  claim @names_no_more_than(old self)
 
   most_showings = @offers.size + most_repeats
   while @end() < @deadline {
+    invariant @names_no_more_than(old self)
+
     if @showings.size >= most_showings {
       @refill_by = @showings[most_showings - most_repeats / 2].start
       return
@@ -116,6 +126,9 @@ fn Reel.room(self) -> Int { @deadline - @start - @least }
 // room and that leaves less holding picture.
 fn Reel.squeezed_for(self, offer: Offer) -> Reel? {
   claim if result is some(squeezed) { squeezed.adds_one_to(self) and squeezed.total > @total }
+  claim if result is some(squeezed) and @names(offer.filler.media) {
+    squeezed.names_no_more_than(self)
+  }
 
   if offer.filler.shortest > @room() { return none }
 
@@ -136,11 +149,14 @@ fn Reel.ending_with(self, last: Showing, cuts_once: Bool) -> List<Showing>? {
     showings.size == @showings.size + 1 and are_playable(showings, @start, @deadline)
   }
 
+  claim if result is some(showings) { have_same_fillers(showings, @showings + [last]) }
+
   // For each filler, the frames by which a showing now starts before it's ready. The one before
   // that has to end so much sooner.
   var early = Map<MediaId, Frame>(), showings = @showings + [last]
   for i in reverse 0..@showings.size {
     invariant showings.size == @showings.size + 1 and are_playable(showings[i..], @start, @deadline)
+    invariant have_same_fillers(showings, @showings + [last])
 
     next = showings[i + 1]
     if next.start < next.ready { early[next.filler.media] = next.ready - next.start }
@@ -164,9 +180,16 @@ fn Reel.closed_up(self, showings: [Showing]) -> Reel {
   proved require are_playable(showings, @start, @deadline)
   claim (result.start, result.deadline) == (@start, @deadline)
     and result.showings.size == showings.size
+  claim every media: MediaId {
+    if result.names(media) { is_offered(@offers, media) or is_shown(showings, media) }
+  }
 
   var closed = Reel(@offers, @rest, @start, @deadline), rested = Map<MediaId, Frame>()
   for showing in showings {
+    invariant every media: MediaId {
+      if closed.names(media) { is_offered(@offers, media) or is_shown(showings, media) }
+    }
+
     filler = showing.filler
     ready = rested.get(filler.media) else showing.ready
     start = min(max(closed.end(), ready), showing.start)
@@ -175,6 +198,35 @@ fn Reel.closed_up(self, showings: [Showing]) -> Reel {
   }
 
   closed
+}
+
+pub spec fn is_offered(offers: [Offer], media: MediaId) -> Bool {
+  any offer in offers { offer.filler.media == media }
+}
+
+spec fn is_shown(showings: [Showing], media: MediaId) -> Bool {
+  any showing in showings { showing.filler.media == media }
+}
+
+// The reel has this filler, or may add it.
+pub spec fn Reel.names(self, media: MediaId) -> Bool {
+  is_offered(@offers, media) or is_shown(@showings, media)
+}
+
+pub spec fn Reel.names_no_more_than(self, earlier: Reel) -> Bool {
+  every media: MediaId {
+    if @names(media) { earlier.names(media) }
+  }
+}
+
+pub spec fn Reel.draws_on(self, offers: [Offer]) -> Bool {
+  every media: MediaId {
+    if @names(media) { is_offered(offers, media) }
+  }
+}
+
+spec fn have_same_fillers(a: [Showing], b: [Showing]) -> Bool {
+  a.size == b.size and every i, showing in a { showing.filler == b[i].filler }
 }
 
 spec fn Reel.adds_one_to(self, earlier: Reel) -> Bool {

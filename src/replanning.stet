@@ -62,3 +62,16 @@ proof fn programs_carry_over(schedule: Schedule, requests: [Request]) {
   claim rules.puts_programs_first(schedule.plan.slots, schedule.order, schedule.faults)
   claim schedule.puts_programs_first_on_air()
 }
+
+proof fn fillers_carry_over(schedule: Schedule, requests: [Request], on_air: Source?) {
+  require schedule.asks_for(requests) and schedule.are_expiries(schedule.expiries)
+  require planner.has_nothing_expired(schedule.plan.slots, requests, on_air, schedule.expiries)
+  require if on_air is some(:filler(media)) {
+    on_air == schedule.airing?.source
+      and if schedule.rotation.promotes.get(media) is some(program) {
+        rules.is_still_to_come(schedule.order, program)
+      }
+  }
+
+  claim schedule.airs_no_stale_filler()
+}

@@ -3,7 +3,7 @@
 import ./faults { Faults }
 import ./items { Entry }
 import ./order { Order }
-import ./timeline { ItemId, Slot, Source }
+import ./timeline { ItemId, MediaId, Slot, Source }
 
 // Every program with a fixed start goes on air at that very frame, unless it has ended or its media
 // hasn't worked for the whole preroll.
@@ -35,6 +35,35 @@ spec fn may_air(slots: [Slot], b: Int, order: Order, j: Int) -> Bool {
         and (every i in 0..j + 1 { order.upcoming[i].id != program })
         and every a in 0..b { slots[a].source != :item(program) }
     }
+}
+
+// Each filler that's a trailer is for a program that's still to come, and is over by a fixed start
+// that's no later in the order than that program. One that's on air is over by the next fixed
+// start.
+pub spec fn airs_no_stale_filler(
+  slots: [Slot],
+  order: Order,
+  promotes: Map<MediaId, ItemId>,
+  on_air: Source?,
+) -> Bool {
+  every a, slot in slots {
+    if slot.source is :filler(media) and promotes.get(media) is some(program) {
+      is_still_to_come(order, program)
+        and ((a == 0 and on_air == some(slot.source) and has_no_start_before(order, slot.end))
+          or waits_until(order, program, slot.end))
+    }
+  }
+}
+
+spec fn has_no_start_before(kept: Order, frame: Int) -> Bool {
+  order.starts_from(kept.upcoming, frame)
+}
+
+// The program isn't in the order, or is held back by a fixed start that's no sooner than `frame`.
+pub spec fn waits_until(order: Order, program: ItemId, frame: Int) -> Bool {
+  every k, entry in order.upcoming {
+    if entry.id == program { order.follows_start(k, frame) }
+  }
 }
 
 // The program hasn't had its turn, hasn't been reported to have ended before it, and isn't a rest.
@@ -182,6 +211,35 @@ pub proof fn survive_airing(
   require timeline.is_rest_of(after, before, frame) and order.starts_from(kept.upcoming, frame)
   require meets_fixed_starts(before, kept, faults) and airs_no_stale_trailer(before, kept)
   claim meets_fixed_starts(after, kept, faults) and airs_no_stale_trailer(after, kept)
+}
+
+pub proof fn fillers_survive_passing(
+  slots: [Slot],
+  before: Order,
+  after: Order,
+  promotes: Map<MediaId, ItemId>,
+  was_on_air: Source?,
+) {
+  require slots.size > 0 and after.has_moved_on_until(slots[0].end, before)
+  require every slot in slots { slots[0].end <= slot.end }
+  require airs_no_stale_filler(slots, before, promotes, was_on_air)
+  require was_on_air != slots[0].source
+    or after.upcoming.size == before.upcoming.size
+    or before.upcoming[before.upcoming.size - after.upcoming.size - 1].fixed_start is not none
+
+  claim airs_no_stale_filler(slots, after, promotes, slots[0].source)
+}
+
+pub proof fn fillers_survive_airing(
+  before: [Slot],
+  after: [Slot],
+  kept: Order,
+  promotes: Map<MediaId, ItemId>,
+  frame: Int,
+) {
+  require timeline.is_rest_of(after, before, frame)
+    and airs_no_stale_filler(before, kept, promotes, before[0].source)
+  claim airs_no_stale_filler(after, kept, promotes, before[0].source)
 }
 
 pub proof fn programs_survive_passing(slots: [Slot], before: Order, after: Order, faults: Faults) {

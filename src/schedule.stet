@@ -262,9 +262,23 @@ fn Schedule.air_until(edit self, frame: Frame) {
   proof rules.survive_passing(@plan.slots, old @order, @order, @faults)
   proof rules.programs_survive_passing(@plan.slots, old @order, @order, @faults)
   proof rules.order_survives_passing(@plan.slots, old @order, @order, @airing?.source)
+  proof rules.fillers_survive_passing(
+    @plan.slots,
+    old @order,
+    @order,
+    @rotation.promotes,
+    @airing?.source,
+  )
   @plan.skip_to(frame)
   proof rules.programs_survive_airing(old @plan.slots, @plan.slots, @order, @faults, frame)
   proof rules.order_survives_airing(old @plan.slots, @plan.slots, @order, frame)
+  proof rules.fillers_survive_airing(
+    old @plan.slots,
+    @plan.slots,
+    @order,
+    @rotation.promotes,
+    frame,
+  )
   proof rules.survive_airing(old @plan.slots, @plan.slots, @order, @faults, frame)
 }
 
@@ -318,6 +332,13 @@ fn Schedule.begin(edit self) {
   proof rules.survive_passing(@plan.slots, old @order, @order, @faults)
   proof rules.programs_survive_passing(@plan.slots, old @order, @order, @faults)
   proof rules.order_survives_passing(@plan.slots, old @order, @order, @airing?.source)
+  proof rules.fillers_survive_passing(
+    @plan.slots,
+    old @order,
+    @order,
+    @rotation.promotes,
+    @airing?.source,
+  )
   (@airing, @planned_end) = (airing, slot.end)
 }
 
@@ -354,6 +375,7 @@ pub fn Schedule.replan(edit self, cues: Cues) {
   if @pending_take is none { @planned_end = @airing_until() }
 
   proof trailers_carry_over(self, situation.requests)
+  proof fillers_carry_over(self, situation.requests, situation.playing_source())
   proof failures_carry_over(self, situation.requests)
   proof order_carries_over(self, situation.requests)
   proof programs_carry_over(self, situation.requests)
@@ -606,6 +628,7 @@ fn Schedule.loss(self, entry: Entry, frames: Frame, is_stale: Bool) -> Loss? {
 pub spec fn Schedule.keeps_rules(self) -> Bool {
   @meets_fixed_starts()
     and @airs_no_stale_trailer()
+    and @airs_no_stale_filler()
     and @follows_running_order()
     and @puts_programs_first()
     and @plans_no_failed_item()
