@@ -27,6 +27,7 @@ pub fn Schedule.booked(self) -> edit Order {
 
 pub fn Schedule.take_program(edit self, id: ItemId, rest: ItemId?, cues: Cues) fails Refusal {
   claim if fails { identical(self, old self) }
+  claim if succeeds { @is_taken(id) and @can_take(id, cues) }
 
   if @pending_take is some(pending) { fail :take_pending(pending.id) }
   if @is_airing(:item(id)) { fail :already_started(id) }
@@ -45,6 +46,8 @@ pub fn Schedule.take_program(edit self, id: ItemId, rest: ItemId?, cues: Cues) f
 
 // Returns the frame at which the program would go on air, if it can be taken.
 fn Schedule.take_frame(self, id: ItemId, cues: Cues) -> Frame fails Refusal {
+  claim succeeds == @can_take(id, cues)
+
   entry = @booked().upcoming[@upcoming_position(id)]
   if entry.length == 0 { fail :already_over(id) }
   if not entry.is_program { fail :not_a_program(id) }
@@ -60,6 +63,9 @@ fn Schedule.take_frame(self, id: ItemId, cues: Cues) -> Frame fails Refusal {
 // Brings a pending take up to date with an edit or a report. It lapses if it would now be refused.
 pub fn Schedule.review_take(edit self, edit cues: Cues) {
   claim identical(@booked(), (old self).booked()) and @follows_take()
+  claim if old @pending_take is some(was) and (old self).can_take(was.id, old cues) {
+    @is_taken(was.id)
+  }
 
   cued_at = @pending_rest()?.first_frame
   pending = @pending_take.take() else return
@@ -115,6 +121,17 @@ pub fn Schedule.resume_frame(self, id: ItemId) -> Frame? {
 }
 
 pub fn Schedule.is_taken(self, id: ItemId) -> Bool { @pending_take?.id == id }
+
+// It's a waiting program that can air, and would be ready before the next fixed start.
+pub spec fn Schedule.can_take(self, id: ItemId, cues: Cues) -> Bool {
+  any entry in @booked().upcoming {
+    at = max(@now(), @ready_to_join(entry, cues))
+    (entry.id == id and entry.is_program and entry.length > 0 and entry.fixed_start is none)
+      and not @faults.has_failed(entry.media)
+      and at < end_of_time
+      and order.starts_from(@booked().upcoming, at + 1)
+  }
+}
 
 pub spec fn Schedule.is_pending_rest(self, id: ItemId) -> Bool { @pending_take?.rest == id }
 
