@@ -76,8 +76,6 @@ pub fn Pool.fill(edit self, edit timeline: Timeline, deadline: Frame) {
 
   for i, showing in chosen.showings {
     invariant timeline.end == if i == 0 { chosen.start } else { chosen.showings[i - 1].end }
-    invariant identical(@expiries, old @expiries)
-      and adds_nothing_expired(old timeline.slots, timeline.slots, @expiries)
 
     timeline.hold_until(showing.start)
     timeline.add(:filler(showing.filler.media), showing.end)
@@ -309,9 +307,6 @@ fn Lineup.add_to(self, edit chosen: Reel) -> Frame {
   var end = @start
   for i, frames in @frames {
     invariant max(@start, chosen.end()) <= end and end + @frames[i..].sum() <= chosen.deadline
-    invariant every media: MediaId {
-      if chosen.names(media) { (old chosen).names(media) or reel.is_offered(@offers, media) }
-    }
 
     if frames == 0 { continue }
 

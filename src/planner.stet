@@ -127,6 +127,8 @@ pub fn plan(situation: Situation) -> Plan {
 
     invariant every j in 0..first { is_met(requests[j], timeline.slots) }
     invariant fills_last(timeline.slots, requests, on_air, timeline.end)
+
+    // Every gap is held to the same expiries.
     invariant identical(pool.expiries, situation.pool.expiries)
       and has_nothing_expired(timeline.slots, requests, on_air, situation.pool.expiries)
 

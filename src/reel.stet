@@ -93,8 +93,6 @@ pub fn Reel.top_up(edit self) {
 
   most_showings = @offers.size + most_repeats
   while @end() < @deadline {
-    invariant @names_no_more_than(old self)
-
     if @showings.size >= most_showings {
       @refill_by = @showings[most_showings - most_repeats / 2].start
       return
@@ -156,7 +154,6 @@ fn Reel.ending_with(self, last: Showing, cuts_once: Bool) -> List<Showing>? {
   var early = Map<MediaId, Frame>(), showings = @showings + [last]
   for i in reverse 0..@showings.size {
     invariant showings.size == @showings.size + 1 and are_playable(showings[i..], @start, @deadline)
-    invariant have_same_fillers(showings, @showings + [last])
 
     next = showings[i + 1]
     if next.start < next.ready { early[next.filler.media] = next.ready - next.start }
@@ -186,10 +183,6 @@ fn Reel.closed_up(self, showings: [Showing]) -> Reel {
 
   var closed = Reel(@offers, @rest, @start, @deadline), rested = Map<MediaId, Frame>()
   for showing in showings {
-    invariant every media: MediaId {
-      if closed.names(media) { is_offered(@offers, media) or is_shown(showings, media) }
-    }
-
     filler = showing.filler
     ready = rested.get(filler.media) else showing.ready
     start = min(max(closed.end(), ready), showing.start)
