@@ -3,6 +3,7 @@
 ## Open questions about the spec
 - Is a filler that's a trailer cut off on air, even below its `shortest`, if its program is removed? The ticket only says that it keeps a filler's rules for lengths. It's cut off, as a trailer in the running order is. Rule 4 asks the same if the program has ended.
 - Does rule 11 reach from one gap to the next? It's kept for each gap, with the fillers as they stand when it opens. A trailer that's favored in one gap may still be resting when the next could have used it, as any favored filler may.
+- Should a take give a rest to a late program that has just been skipped? It rarely does: if the program is shortened to end at the very frame when it would be ready, and the take comes before that frame. Viewers then get it from its first frame. The model daemon expects no rest there.
 
 ## Rules that must always hold
 1. Every frame has exactly one source, and it's the holding picture only when nothing else fits or is ready.

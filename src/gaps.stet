@@ -107,6 +107,7 @@ fn Pool.best_fit(self, start: Frame, deadline: Frame) -> Fit {
   once = favoring.without_repeats(start, deadline)
   favored = favoring.fit_from(once)
 
+  // A second fit takes time, so it's skipped wherever it can't win.
   if once.total == @most_of(deadline - start) { return favored }
   if favored.reel.refill_by is not none and not reel.could_fill(@offers, deadline - start) {
     return favored
