@@ -39,3 +39,37 @@ README.md or NOTES.md names each of these, so they aren't counted as bugs. I tri
 - **A program that's one frame too long is left out whole,** if it has no `shortest`. A program of 8,000 with room for 7,999 doesn't air at all.
 - **A trailer on air is cut off at once if its program is removed.** One of 500, with no `shortest`, aired for 5 frames.
 - **When the running order runs out, viewers get the holding picture,** though there are fillers.
+
+## 2027-01-07, of 6378f2c
+The code is the same as in the review above, whose three bugs are still open. I looked where it didn't, again through the released C library, and found one more bug, which is rare. **The first question for the owner matters more: with a long filler that can be shortened, trailers hardly ever air.**
+- The ticket's second must-hold. With no `promotes`, 20,000 random evenings and 1,500 overnight gaps gave the very same instructions as the library from before trailers (34929c1).
+- `losses`. In 20,000 evenings, each item that was dropped or shortened was listed, with the frames that it got.
+- Rests. In 100,000 evenings with media failing and coming back around a fixed start, a quarter of them with a take that asked for a rest, each rest resumed at the right frame.
+- Pairs of evenings, with and without a stall, with and without fillers, and with a live end reported ahead or at the last moment. The bug and the second question came from these.
+- Gaps of 200,000 to 900,000 frames. Each filler kept its lengths and its rest. In 17 of 1,500, favoring trailers left more holding picture, as in bug 2 above. With a gap of 855,871, a filler of 337 and a trailer of 287, that's 80 frames in place of 30.
+- 40,000 runs of calls with extreme ids, lengths, settings and frames. None aborted, and the slowest call took at most 21 ms. Four channels ran side by side, each passed through 20,000 threads, in under 5 MB.
+- An overrun, which is planned again at every frame. With 300 fillers and a week's order, a frame took 1 ms with an hour's horizon, and 22 ms with a week's.
+- The third open question in NOTES.md. The skipped program does get a rest, from its first frame, and I saw no harm in it.
+
+The cases below have the same settings and defaults as those above.
+
+### Bug
+**4. After a stall, a program is left out that the plan had whole.**
+- Input: a live studio program of 1,000, with a `shortest` of 500, is fixed at 1,000. A recorded magazine of 2,000 follows, and the news is fixed at 4,000. There's no film and no filler. The daemon advances every frame up to 1,000, stalls, and next calls `advance` at 2,100.
+- Right: a switch to the magazine for frame 2,000, to be joined in progress. The plan had it from 2,000 to 4,000, and nothing was reported. NOTES.md says "If the daemon stalls, the plan runs on without it", and so does the header. That's what happens if the stall begins at 1,001, or if the studio program is a recording.
+- Got: **the magazine never airs,** and is listed as lost for `no_time`. The studio stays on air until 4,000.
+- I saw it only with a stall that covers the live program's whole time on air.
+
+### For the owner to decide
+- **Should a trailer share a gap with a plain filler that could close it alone?** Today it doesn't, which undoes most of what the ticket is for. The fillers are Ferry of 7,500 with a `shortest` of 250, and ten trailers of 750.
+  - A gap of 3,000 after the film gets four trailers. A gap of 3,001 gets only Ferry, though three trailers and Ferry would close it exactly. Of the 6,501 gaps from 1,000 to 7,500, just nine had a trailer.
+  - When live skiing ends without warning, which is the ticket's own story, none of those 6,501 gaps had one.
+  - The sample daemon's fillers do it too. A sudden gap of 20 seconds to two minutes is all Aurora, and never has the drama promo.
+  - It isn't counted as a bug, since the ticket favors trailers "in just the way" of the fillers that aired longest ago, and those were passed over like this before. But README.md and NOTES.md don't warn of it.
+
+README.md or NOTES.md names each of the rest. I tried each, and it could hurt viewers.
+- **A program that fits can be left out for not being ready.** Live skiing of 1,000 is fixed at 100, programs of 1,000 and 980 follow, and the news is at 3,100. The skiing ends without warning at 2,101, which leaves 999 frames. Neither program airs. The shorter one was prepared at 1,975 and released at 1,995, and does air if that end is reported ahead. A program was lost like this in 14 of 100,000 random ends.
+- **A restart loses the viewers' place in a recording.** A new channel at 2,000 refuses a film of 5,000 that's fixed at 100, as `too_soon`. Given with no fixed start, it's played again from its first frame. NOTES.md mentions only the preroll of holding picture.
+- **A live program with no fixed start goes on air however early its turn comes.** When skiing ends 4,000 frames early, the live studio after it is switched to at once, whether or not anyone is there. Fillers don't get that time.
+- **A program whose media has failed still cuts the one before it.** It's fixed at 2,000, and its feed has been down since 500. Live skiing of 5,000 is still cut at 2,000, for fillers, though the next fixed start is at 9,000.
+- **A program that's missed in a stall is never listed as a loss.** One of 500 follows the film, and the daemon stalls from 900 to 1,700. It counts as aired, and `losses` is empty.
