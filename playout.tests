@@ -1025,6 +1025,46 @@ test "until the cut, a live rest follows the reports, and those under its own id
   expect channel.outline().starts_with("1@100 6@105 2@125 ")
 }
 
+// Live skiing from 100, a film, a flash and the news. At 1,000 the flash is taken, with item 11 as
+// the rest. At frame `at`, the skiing is reported to end at `end`. It's then frame 1,020.
+fn flash_in_the_skiing(at: Int, end: Int) -> Channel {
+  var channel = Channel(broadcast_settings, 0, [])
+  _ = channel.append([
+    live(1, 5000, fixed_start: 100),
+    recorded(2, 3000),
+    recorded(3, 1500),
+    recorded(4, 1000, fixed_start: 9000),
+  ])
+  for now in 1..=1020 {
+    _ = channel.advance(now)
+    if now == at { _ = channel.end_live(1, end) }
+    if now == 1000 { _ = channel.take_program(3, 11) }
+  }
+
+  channel
+}
+
+test "a rest doesn't air and isn't a loss, if its program's reported end has come by its turn" {
+  var channel = flash_in_the_skiing(at: each(900, 1020), end: each(2000, 2550))
+  expect channel.outline() == "1@1020 3@1050 2@2550 hold@5550 4@9000 hold@10000"
+  expect channel.losses().is_empty()
+  expect channel.switches_until(2550) == "2@2550" and channel.losses().is_empty()
+  expect channel.switches_until(9000) == "hold@5550 4@9000"
+}
+
+test "a rest ends at the frame that was reported for its program" {
+  var channel = flash_in_the_skiing(at: each(900, 1020), end: 4000)
+  expect channel.switches_until(2600) == "11@2550" and channel.losses().is_empty()
+  expect channel.switches_until(9000) == "2@4000 hold@7000 4@9000"
+}
+
+test "a rest's reported end can be corrected until it has come" {
+  var channel = flash_in_the_skiing(at: 900, end: 4000)
+  _ = channel.run_to(each(1020, 2000, 2600))
+  _ = channel.end_live(11, 4500)
+  expect channel.switches_until(9000).ends_with("2@4500 hold@7500 4@9000")
+}
+
 test "there's no rest if the take interrupts no program" {
   (now, outline) = each((6050, "1@6050 5@6100 2@6200 "), (6200, "2@6200 5@6250 3@6350 "))
   var channel = film_night(now)
