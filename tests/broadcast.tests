@@ -34,6 +34,9 @@ type Daemon {
   // Each rest, with the first frame that viewers missed, and the rests that have nothing to resume.
   rests: Map<Int, Int> = Map(),
   empty_rests: Set<Int> = Set(),
+
+  // The live programs whose last report that counts was under their own id.
+  own_reports: Set<Int> = Set(),
   live_ends: Map<Int, Int> = Map(),
   forecasts: Map<Int, Int> = Map(),
   fillers: List<FillerClip> = [],
@@ -339,15 +342,29 @@ fn Daemon.starts_of(self, ids: [Int]) -> List<Int> { ids.filter_map(id => @fixed
 
 // Returns the frames of an item that have yet to air, as far as the daemon knows.
 fn Daemon.frames_left(self, id: Int) -> Int {
-  if @live_ends.get(id) is some(end) { return end - @now }
+  if @live_ends.get(id) is some(end) { return max(end - @turn_of(id), 0) }
 
   length = @forecasts.get(id) else @items[id].length
   aired = if @on_air == :item(id) { @now - @since } else { 0 }
   max(length - aired, if @is_live(id) { 1 } else { 0 })
 }
 
+// Returns the frame from which the plan has an item, or could have it once it's prepared.
+fn Daemon.turn_of(self, id: Int) -> Int {
+  if @on_air == :item(id) { return @now }
+
+  plan = @channel.plan()
+  if plan.first_where(slot => slot.source == :item(id)) is some(slot) { return slot.start }
+
+  (before, after) = @around(id)
+  earlier = plan.last_where(slot => slot.source is :item(other) and not after.has(other))
+  max(max(@starts_of(before).max() else 0, earlier?.end else 0), @now + @settings.preroll)
+}
+
 // A live program with no reported end is planned to last for more than the notice.
 fn Daemon.frames_to_allow(self, id: Int) -> Int {
+  if @live_ends.get(id) is some(end) { return end - @now }
+
   is_open = @is_live(id) and not @live_ends.has(id)
   max(@frames_left(id), if is_open { @settings.notice + 1 } else { 0 })
 }
@@ -398,7 +415,8 @@ fn Daemon.check_order_is_kept(self) {
   expect planned == @waiting.filter(id => planned.has(id))
 }
 
-// A rest is left out only if no frame after its turn is left for it, once it's prepared.
+// A rest is left out only if no frame after its turn is left for it, once it's prepared. It's no
+// loss if its end has come by then.
 fn Daemon.check_rests_are_planned(self) {
   plan = @channel.plan()
   for id in @waiting {
@@ -406,11 +424,12 @@ fn Daemon.check_rests_are_planned(self) {
       continue
     }
 
-    (before, after) = @around(id)
-    earlier = plan.last_where(slot => slot.source is :item(other) and not after.has(other))
-    turn = max(@starts_of(before).max() else 0, earlier?.end else 0)
-    expect @starts_of(after).min() is some(deadline)
-      and deadline <= max(turn, @now + @settings.preroll)
+    if @frames_left(id) == 0 {
+      expect @channel.losses().all(loss => loss.id != id)
+    } else {
+      (_, after) = @around(id)
+      expect @starts_of(after).min() is some(deadline) and deadline <= @turn_of(id)
+    }
   }
 }
 
@@ -718,6 +737,7 @@ fn Daemon.take_frame(self, id: Int) -> Int? {
   }
 
   ready = max((@prepared.get(:item(id)) else @now) + @settings.preroll, @now)
+  if @live_ends.get(id) is some(end) and end <= ready { return none }
   if @starts_of(@waiting).any(start => start <= ready) { none } else { ready }
 }
 
@@ -768,6 +788,24 @@ fn Daemon.review_take(edit self) {
   shortest = program.shortest.map(frames => max(frames - aired, 1))
   @items[rest].length = max(length - aired, 1)
   @items[rest].role = :program(Program { is_live: program.is_live, shortest })
+
+  if @own_reports.has(rest) { return }
+
+  _ = @forecasts.swap_remove(rest)
+  _ = @live_ends.swap_remove(rest)
+  if @live_ends.get(id) is some(end) { @live_ends[rest] = end }
+}
+
+// Until the cut, a report about the program on air is about its rest too. Only a guess can't
+// replace the rest's own guess, and nothing replaces an end that has come.
+fn Daemon.note_report(edit self, id: Int, is_guess: Bool) {
+  @own_reports.add(id)
+  rest = @pending?.rest else return
+  if @on_air != :item(id) { return }
+
+  if @live_ends.get(rest).map(end => end > @now) else (not is_guess) {
+    _ = @own_reports.swap_remove(rest)
+  }
 }
 
 // Makes one report, which the library may refuse. Most are about the items nearest to air.
@@ -779,9 +817,11 @@ fn Daemon.report(edit self, edit rng: Rng) {
     0 | 1 => if not @append(edit rng) { return }
     2 | 3 | 4 => {
       end = if rng.below(2) == 0 { @now } else { @now - 3 + rng.below(20) }
-      is_valid = @takes_live_reports(id) and end >= 0 and (end <= @now or @on_air == :item(id))
+      has_begun = @on_air == :item(id) or @rests.has(id)
+      is_valid = @takes_live_reports(id) and end >= 0 and (end <= @now or has_begun)
       if not @accepts(some(@channel.end_live(id, end)) catch _ { none }, is_valid) { return }
       @live_ends[id] = end
+      @note_report(id, is_guess: false)
     }
     5 => {
       length = 1 + rng.below(80)
@@ -789,6 +829,7 @@ fn Daemon.report(edit self, edit rng: Rng) {
       if not @accepts(answer, @takes_live_reports(id)) { return }
       @forecasts[id] = length
       _ = @live_ends.swap_remove(id)
+      @note_report(id, is_guess: true)
     }
     6 => {
       start = if rng.below(4) == 0 { none } else { some(@now + rng.below(100)) }
@@ -844,6 +885,17 @@ fn Daemon.blip(edit self, edit rng: Rng) {
   @catch_up()
 }
 
+// Reports an end that's still to come for the live program on air, and then tries to interrupt it.
+fn Daemon.break_in(edit self, edit rng: Rng) {
+  :item(id) = @on_air else return
+  if not @is_live(id) or @pending is not none { return }
+
+  end = @now + rng.below(80)
+  @obey(@channel.end_live(id, end))
+  @live_ends[id] = end
+  if @take_program(edit rng) { @review_take() }
+}
+
 fn Daemon.replace_fillers(edit self, edit rng: Rng) {
   @fillers += @withdrawn_fillers
   rng.shuffle(edit @fillers)
@@ -892,6 +944,7 @@ fn run_evening(
   has_blips: Bool = false,
   has_operator: Bool = false,
   has_trailers: Bool = false,
+  has_flashes: Bool = false,
 ) {
   var rng = random.new(seed)
   var daemon = Daemon { ..open_daemon(edit rng), has_operator }
@@ -901,6 +954,7 @@ fn run_evening(
   while daemon.now < 600 {
     daemon.obey(daemon.channel.advance(daemon.now))
     if has_blips { daemon.blip(edit rng) }
+    if has_flashes and rng.below(5) == 0 { daemon.break_in(edit rng) }
     while rng.below(quietness) == 0 { daemon.report(edit rng) }
 
     if rng.below(10 * quietness) == 0 { daemon.replace_fillers(edit rng) }
@@ -943,6 +997,13 @@ test "every rule holds while an operator is at work" {
   set_time_limit(120s)
   for seed in 0..1000 {
     run_evening(u64(seed), has_blips: seed % 3 == 0, has_operator: true)
+  }
+}
+
+test "viewers are never sent back to a live program whose reported end has come" {
+  set_time_limit(120s)
+  for seed in 0..700 {
+    run_evening(u64(seed), has_operator: true, has_flashes: true)
   }
 }
 
