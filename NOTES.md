@@ -18,6 +18,7 @@
 10. An edit or a take keeps the other items' order and fixed starts.
 11. Favoring a trailer never spoils a gap's exact fit.
 12. A daemon whose fillers name no program airs just what it did before they could.
+13. Viewers are never sent back to a live program whose reported end has come.
 
 ## Other rules
 - An item without a fixed start follows the one before it at once, so it can start early, even if it's live.
@@ -71,7 +72,9 @@
 - A program that's cut by a take and has no rest is listed as a loss for `no_time`, until it has left the air.
 
 ### Rests
-- The rest is in the plan from the take on, and can be moved or removed at once. Until the cut, it follows the reports about the program on air, and there's none if that ends or fails first. A report under the rest's own id outranks those.
+- The rest is in the plan from the take on, and can be moved or removed at once. Until the cut, it follows the reports about the program on air, and there's none if that ends or fails first. A forecast under the rest's own id outranks a forecast under the program's. Otherwise the later report holds, until an end has come.
+- An end that's still to come can be reported for any live rest, even while it waits. Once that end has come the rest is over, and it can't be taken for that frame or a later one.
+- A rest with a reported end takes up any time before that end. So the programs before it aren't shortened into that time for the programs after it, unless the rest has a `shortest` and is cut first.
 - A rest can't be replaced or given a fixed start. Both are refused as `already_started`.
 - If the frame of the cut moves, a recording's rest is released and prepared again.
 - A rest's id has to be new. It stays used if a program was on air at the take, even if there turns out to be no rest, and is left free otherwise.

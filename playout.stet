@@ -42,6 +42,9 @@ pub type Channel { schedule: Schedule, cues: Cues }
 
   claim @schedule.plans_no_failed_item()
 
+  // Viewers are never sent back to a live program whose reported end has come.
+  claim @schedule.plans_nothing_past_its_end()
+
   // A program whose media came back too late isn't shown before it's ready.
   claim @schedule.waits_for_late_programs()
 
@@ -155,16 +158,24 @@ export fn Channel.advance(edit self, now: Int) -> List<Instruction> fails Refusa
 
 // Reports that `end` is the first frame after a live program. That can be a frame that's still to
 // come, and it can be corrected until then. A program that ends before it's on air is skipped.
+// If a take interrupts the program, its rest ends at the same frame.
 export fn Channel.end_live(edit self, id: ItemId, end: Int) -> List<Instruction> fails Refusal {
   claim if fails { identical(self, old self) }
   claim @schedule.booked().has_only_new_length(id, old @schedule.booked())
   claim @schedule.has_no_new_take(old @schedule)
   claim identical(@schedule.faults, old @schedule.faults)
 
-  // A waiting program loses its place only to an end that has already come.
+  // A waiting program loses its place only to an end that has already come. A rest is held to one
+  // that hasn't, though that of a pending take is empty until it's planned.
   claim if succeeds {
     every entry in @schedule.booked().upcoming {
-      if entry.id == id { entry.length == 0 and end <= @schedule.now() }
+      if entry.id == id {
+        if end <= @schedule.now() {
+          entry.length == 0
+        } else {
+          entry.is_rest and (entry.ending == :reported(end) or (old @schedule).is_pending_rest(id))
+        }
+      }
     }
   }
 

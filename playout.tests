@@ -999,7 +999,7 @@ test "a rest is shortened as its program permits, counting what has aired, but n
 test "a live program is rejoined for what was left of it, and its end is reported anew" {
   var channel = ski_day()
   _ = channel.run_to(100)
-  _ = channel.end_live(1, 200)
+  _ = channel.expect_live(1, 190)
   _ = channel.break_in(recorded(6, 20), rest: 11)
   expect channel.outline().starts_with("1@100 6@105 11@125 2@220 ")
   expect channel.resume_frame(11) is none
@@ -1063,6 +1063,35 @@ test "a rest's reported end can be corrected until it has come" {
   _ = channel.run_to(each(1020, 2000, 2600))
   _ = channel.end_live(11, 4500)
   expect channel.switches_until(9000).ends_with("2@4500 hold@7500 4@9000")
+}
+
+test "a rest whose reported end has come is over, and can't be taken for that frame or later" {
+  var channel = flash_in_the_skiing(at: 900, end: 2000)
+  _ = channel.run_to(2000)
+  expect channel.take_program(11, none) fails :already_over(11)
+  expect channel.end_live(11, 3000) fails :already_over(11)
+  expect channel.expect_live(11, 3000) fails :already_over(11)
+  expect channel.edit_order([move(11)]) fails :already_over(11)
+}
+
+test "a rest is rejoined until its reported end if the flash fails, and the film is ready then" {
+  (now, switches) = each((1500, "11@1500 2@2000"), (1999, "11@1999 2@2000"), (2000, "2@2000"))
+  var channel = flash_in_the_skiing(at: 900, end: 2000)
+  _ = channel.run_to(now)
+  expect channel.switches_until(3000, channel.fail_media(3)) == switches
+}
+
+test "a flash isn't shortened for a film, if the rest would only take up that time" {
+  (length, outline) = each((300, "6@105 2@180 3@480 "), (301, "6@105 hold@205 3@480 "))
+  var channel = channel_with([
+    live(1, 300, fixed_start: 10),
+    recorded(2, length),
+    recorded(3, 50, fixed_start: 480),
+  ])
+  _ = channel.run_to(100)
+  _ = channel.end_live(1, 180)
+  _ = channel.break_in(recorded(6, 100, shortest: 10), rest: 11)
+  expect channel.outline().starts_with("1@100 {outline}")
 }
 
 test "there's no rest if the take interrupts no program" {

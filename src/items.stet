@@ -32,8 +32,9 @@ pub type Role = program(Program) | optional(Optional)
 // The length is in frames, and for a live program it's what's expected.
 pub data Item { id: ItemId, media: MediaId, length: Int, role: Role }
 
-// A live program's length is a guess until its end has been reported.
-pub type Ending = recorded | expected | reported
+// A live program's length is a guess until its end has been reported. That end is a frame on the
+// clock, so a rest gets less than its length if it starts later.
+pub type Ending = recorded | expected | reported(Frame)
 
 // An item whose numbers have been checked. Its length is 0 if it ended before it could air, or if
 // it's a rest with nothing to resume.
@@ -86,6 +87,16 @@ pub fn Entry.check_start(self, earliest: Frame) fails Refusal {
   if @fixed_start is some(start) and start < earliest { fail :too_soon(@id) }
 }
 
+// The frame by which a rest has to be off the air. Any other program's length says that already.
+pub fn Entry.until(self) -> Frame {
+  if @is_rest and @ending is :reported(end) { end } else { end_of_time }
+}
+
+// Nothing would be left of it, if it started at this frame.
+pub fn Entry.is_over_by(self, frame: Int) -> Bool {
+  @length == 0 or (@ending is :reported(end) and end <= frame)
+}
+
 // Returns what it asks for, once `aired` of its frames have gone out. A live program whose end
 // isn't known always wants more than the notice. So the switch away from it is never given on a
 // guess, and if it has to be cut, that's known in time.
@@ -107,7 +118,7 @@ pub fn Entry.need(self, aired: Frame, notice: Frame) -> Need {
 
 // Returns a rest of this program that has nothing to resume.
 pub fn Entry.empty_rest(self, id: ItemId) -> Entry {
-  ending: Ending = if @ending is :recorded { :recorded } else { :reported }
+  ending: Ending = if @ending is :recorded { :recorded } else { :reported(0) }
   Entry { id, media: @media, length: 0, is_program: true, ending, is_rest: true }
 }
 
@@ -122,7 +133,7 @@ pub fn Entry.rest(self, id: ItemId, aired: Frame) -> Entry? {
   Entry {
     ..@empty_rest(id),
     length: left,
-    ending: if @ending is :recorded { :recorded } else { :expected },
+    ending: @ending,
     shortest: if @shortest is some(shortest) { max(shortest - aired, 1) } else { none },
     first_frame: if @ending is :recorded { @first_frame + aired } else { 0 },
   }

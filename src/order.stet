@@ -256,13 +256,13 @@ pub fn Order.position(self, id: ItemId) -> Size? { @upcoming.find_where(entry =>
 
 pub fn Order.has_seen(self, id: ItemId) -> Bool { @past.has(id) or @position(id) is not none }
 
-// Returns the programs that have ended before their turn.
-pub fn Order.ended_early(self) -> Set<ItemId> {
+// Returns the programs that have ended by now, before their turn.
+pub fn Order.ended_early(self, now: Frame) -> Set<ItemId> {
   claim every id: ItemId {
-    result.has(id) == any entry in @upcoming { entry.id == id and entry.length == 0 }
+    result.has(id) == any entry in @upcoming { entry.id == id and entry.is_over_by(now) }
   }
 
-  Set.of(@upcoming.filter(entry => entry.length == 0).map(entry => entry.id))
+  Set.of(@upcoming.filter(entry => entry.is_over_by(now)).map(entry => entry.id))
 }
 
 // Returns the programs that have started or ended already, though their turn hasn't come.

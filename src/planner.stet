@@ -5,7 +5,7 @@ must only panic explicitly
 
 import ./gaps { Playing, Pool }
 import ./sharing { Need }
-import ./timeline { Frame, MediaId, Slot, Source, Timeline, end_of_time, keeps }
+import ./timeline { Frame, MediaId, Slot, Source, Timeline, end_of_time, frames_after, keeps }
 
 // An item that wants air time, or the rest of the one that's on air.
 pub data Request {
@@ -15,11 +15,25 @@ pub data Request {
 
   // The first frame at which the daemon could switch to it.
   ready: Frame = 0,
+
+  // A rest's reported end. It stops there, and wants no more, however late it starts.
+  until: Frame = end_of_time,
+}
+
+// Returns the frame at which it can start, if its turn comes at this one.
+fn Request.start_from(self, turn: Frame) -> Frame {
+  if @fixed_start is none { max(turn, @ready) } else { turn }
 }
 
 // A fixed start never waits for its source.
 fn Request.need_before(self, deadline: Frame) -> Need {
   Need { ..@need, room: if @fixed_start is none { max(deadline - @ready, 0) } else { deadline } }
+}
+
+// The slot has all that it wants, or is empty because its turn comes after its end.
+fn Request.is_whole_in(self, slot: Slot) -> Bool {
+  reached = if slot.length() > 0 { slot.end } else { max(slot.end, @ready) }
+  slot.length() == @need.want or (@until < end_of_time and @until <= reached)
 }
 
 pub data Situation {
@@ -46,7 +60,7 @@ pub spec fn Situation.playing_source(self) -> Source? {
 pub spec fn Situation.slot_until_take(self) -> Slot? {
   at = try @take_at
   first = try @requests.first()
-  if @now < at <= @now + first.need.want {
+  if @now < at <= min(@now + first.need.want, first.until) {
     Slot { start: @now, end: at, source: first.source }
   } else {
     none
@@ -67,8 +81,12 @@ pub spec fn is_plannable(requests: [Request], now: Int) -> Bool {
   }
 }
 
+// No two are for the same source, and only items want time.
 pub spec fn are_for_items(requests: [Request]) -> Bool {
-  every request in requests { request.source is :item(_) or request.need.want == 0 }
+  every i, request in requests {
+    (request.source is :item(_) or request.need.want == 0)
+      and every j in 0..i { requests[j].source != request.source }
+  }
 }
 
 pub data Plan {
@@ -161,8 +179,9 @@ fn wait_for_take(
 
   if playing is some(filler) {
     pool.play_until(filler, edit timeline, filler.last_end().clamp(timeline.end, take_at))
-  } else if on_air.need.want > 0 and timeline.end < take_at {
-    timeline.add(on_air.source, min(timeline.end + on_air.need.want, take_at))
+  } else {
+    end = min(timeline.end + on_air.need.want, min(on_air.until, take_at))
+    if end > timeline.end { timeline.add(on_air.source, end) }
   }
 
   timeline.hold_until(take_at)
@@ -276,7 +295,7 @@ fn lay_out(block: [Request], start: Frame, deadline: Frame, holding_from: Frame)
 
   slots = fit(block, start, deadline, holding_from, with_optional_items: true)
   for i, request in block {
-    if request.need.is_program and slots[i].length() < request.need.want {
+    if request.need.is_program and not request.is_whole_in(slots[i]) {
       return fit(block, start, deadline, holding_from, with_optional_items: false)
     }
   }
@@ -296,9 +315,8 @@ fn fit(
   claim is_layout(block, result, start, deadline)
   claim with_optional_items or has_only_programs(block, result)
 
-  needs = block.map(request => {
-    is_asking = with_optional_items or request.need.is_program
-    if is_asking { request.need_before(deadline) } else { sharing.nothing }
+  needs = needs_of(block, start, deadline).map(need => {
+    if with_optional_items or need.is_program { need } else { sharing.nothing }
   })
 
   var frames = sharing.share(needs, deadline - start), slots = List<Slot>(), next = start
@@ -310,7 +328,7 @@ fn fit(
     }
 
     invariant if i == 0 and block.size > 0 {
-      next == start and (block[0].fixed_start is none or block[0].need.want == 0 or frames[0] > 0)
+      next == start and (not block[0].is_due() or frames[0] > 0)
     }
 
     // A fixed start never waits, and an optional item isn't worth putting up the holding picture.
@@ -327,11 +345,62 @@ fn fit(
       }
     }
 
-    slots.push(Slot { start: next, end: next + frames[i], source: request.source })
-    next += frames[i]
+    end = min(next + frames[i], max(next, request.until))
+    slots.push(Slot { start: next, end, source: request.source })
+    next = end
   }
 
   slots
+}
+
+// Returns what each of a block's requests asks for. One with a reported end asks for the time from
+// the end of the programs before it.
+pub fn needs_of(block: [Request], start: Frame, deadline: Frame) -> List<Need> {
+  proved require start <= deadline
+  claim are_needs_of(result, block, start, deadline)
+
+  var needs = List<Need>()
+  for i, request in block {
+    invariant are_needs_of(needs, block[..i], start, deadline)
+
+    var need = request.need_before(deadline)
+    if request.until < end_of_time and need.want > 0 {
+      frames = sharing.share(
+        needs.map(each => if each.is_program { each } else { sharing.nothing }),
+        deadline - start,
+      )
+      var turn = start
+      for j, given in frames {
+        if given > 0 { turn = frames_after(block[j].start_from(turn), given) }
+      }
+
+      want = min(need.want, max(request.until - request.start_from(turn), 0))
+      need = Need { ..need, want, least: min(need.least, want) }
+
+      // It would take up any time before its end that the earlier programs gave to later ones.
+      if need.least == want { limit_cuts(edit needs, frames, max(turn - request.until, 0)) }
+    }
+
+    needs.push(need)
+  }
+
+  needs
+}
+
+// Lets these needs be cut by no more than `most` frames in all, the last one first.
+fn limit_cuts(edit needs: List<Need>, frames: [Frame], most: Frame) {
+  proved require sharing.is_permitted(needs, frames)
+  claim needs.size == old needs.size and every i, need in needs {
+    was = (old needs)[i]
+    need.least >= was.least and was == Need { ..need, least: was.least }
+  }
+
+  var left = most
+  for i in reverse 0..needs.size {
+    cut = min(left, max(frames[i] - needs[i].least, 0))
+    needs[i].least = max(needs[i].least, frames[i] - cut)
+    left -= cut
+  }
 }
 
 // Shares a new room among the items from `first` on.
@@ -365,15 +434,14 @@ spec fn is_layout(block: [Request], slots: [Slot], start: Int, deadline: Int) ->
       and if slot.length() > 0 {
         grants(block[i], slot) and (i > 0 or block[0].ready > start or slot.start == start)
       } else {
-        block[i].fixed_start is none or block[i].need.want == 0
+        not block[i].is_due()
       }
   }
 }
 
 spec fn has_whole_programs(block: [Request], slots: [Slot]) -> Bool {
-  slots.size == block.size and every i, request in block {
-    not request.need.is_program or slots[i].length() == request.need.want
-  }
+  slots.size == block.size
+    and every i, request in block { not request.need.is_program or request.is_whole_in(slots[i]) }
 }
 
 spec fn has_only_programs(block: [Request], slots: [Slot]) -> Bool {
@@ -386,6 +454,7 @@ spec fn has_only_programs(block: [Request], slots: [Slot]) -> Bool {
 pub spec fn grants(request: Request, slot: Slot) -> Bool {
   slot.source == request.source
     and 0 < slot.end - slot.start <= request.need.want
+    and slot.end <= request.until
     and if request.fixed_start is some(start) {
       slot.start == start
     } else {
@@ -481,11 +550,32 @@ proof fn block_puts_programs_first(
   require first == 0 or (first < requests.size and requests[first].fixed_start is not none)
   require are_for_items(requests) and puts_programs_first(before, requests)
   require keeps(before, after) and adds_just(before, after, block, block.size)
+  require every slot in before {
+    if slot.source is :item(_) {
+      any j in 0..first { requests[j].source == slot.source }
+    }
+  }
+
   require every j, slot in block { slot.length() == 0 or grants(requests[first + j], slot) }
   require has_whole_programs(requests[first..end], block)
     or has_only_programs(requests[first..end], block)
 
   claim puts_programs_first(after, requests)
+
+  prove every k in 0..first {
+    if requests[k].source is :item(_)
+        and timeline.never_cuts(before, requests[k].source, requests[k].until) {
+      timeline.never_cuts(after, requests[k].source, requests[k].until)
+    }
+  }
+
+  prove every j in 0..first {
+    if has_whole_block(before, requests, j) { has_whole_block(after, requests, j) }
+  }
+
+  prove if has_whole_programs(requests[first..end], block) {
+    every j in first..end { has_whole_block(after, requests, j) }
+  }
 }
 
 spec fn has_whole_block(slots: [Slot], requests: [Request], j: Int) -> Bool {
@@ -493,6 +583,9 @@ spec fn has_whole_block(slots: [Slot], requests: [Request], j: Int) -> Bool {
     not request.need.is_program
       or (any i in min(j, k) + 1..max(j, k) + 1 { requests[i].fixed_start is not none })
       or timeline.gives(slots, request.source, request.need.want)
+      or (request.source is :item(_)
+        and request.until < end_of_time
+        and timeline.never_cuts(slots, request.source, request.until))
   }
 }
 
@@ -527,7 +620,7 @@ pub spec fn follows(slots: [Slot], requests: [Request], count: Int) -> Bool {
 
 // If the request has a fixed start and can air, it goes on air at that very frame.
 pub spec fn is_met(request: Request, slots: [Slot]) -> Bool {
-  if request.fixed_start is some(start) and request.source is :item(_) and request.need.want > 0 {
+  if request.fixed_start is some(start) and request.source is :item(_) and request.is_due() {
     any slot in slots { slot.start == start and slot.source == request.source }
   }
 }
@@ -536,6 +629,22 @@ pub spec fn is_met(request: Request, slots: [Slot]) -> Bool {
 spec fn is_block(requests: [Request], first: Int, after: Int, start: Int) -> Bool {
   0 <= first <= after <= requests.size and every j in first..after {
     if requests[j].fixed_start is some(fixed) { j == first and fixed == start }
+  }
+}
+
+// It has a fixed start, and something to air there.
+spec fn Request.is_due(self) -> Bool {
+  @fixed_start is some(start) and start < @until and @need.want > 0
+}
+
+// None asks for more than its request, and one that opens the block at a fixed start still insists.
+pub spec fn are_needs_of(needs: [Need], block: [Request], start: Int, deadline: Int) -> Bool {
+  needs.size == block.size and every i, need in needs {
+    need.want <= block[i].need.want
+      and need.is_program == block[i].need.is_program
+      and if i == 0 and block[0].is_due() and block[0].fixed_start == start {
+        need.room == deadline and (sharing.insists(need) or not sharing.insists(block[0].need))
+      }
   }
 }
 

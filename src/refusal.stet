@@ -32,7 +32,7 @@ pub type Refusal =
 
   | not_live(ItemId)
 
-  // An end that's still to come can only be given for the live program that's on air.
+  // An end that's still to come can only be given for the live program on air, or for a rest.
   | not_on_air(ItemId)
 
   // An optional item can't be taken or have a fixed start, since a program might be cut for it.

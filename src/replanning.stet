@@ -14,6 +14,7 @@ spec fn Schedule.is_airing_request(self, request: Request) -> Bool {
   request.source == (@airing?.source else :holding)
     and request.fixed_start is none
     and request.ready == 0
+    and request.until == (@airing?.entry.map(entry => entry.until()) else end_of_time)
     and if @airing is some(airing)
         and airing.entry is some(entry)
         and not @faults.has_failed(entry.media)
@@ -36,6 +37,12 @@ proof fn failures_carry_over(schedule: Schedule, requests: [Request]) {
   require schedule.asks_for(requests)
     and planner.follows(schedule.plan.slots, requests, requests.size)
   claim schedule.plans_no_failed_item()
+}
+
+proof fn ends_carry_over(schedule: Schedule, requests: [Request]) {
+  require schedule.asks_for(requests)
+    and planner.follows(schedule.plan.slots, requests, requests.size)
+  claim schedule.plans_nothing_past_its_end()
 }
 
 proof fn order_carries_over(schedule: Schedule, requests: [Request]) {

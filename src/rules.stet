@@ -3,13 +3,13 @@
 import ./faults { Faults }
 import ./items { Entry }
 import ./order { Order }
-import ./timeline { ItemId, MediaId, Slot, Source }
+import ./timeline { ItemId, MediaId, Slot, Source, end_of_time }
 
 // Every program with a fixed start goes on air at that very frame, unless it has ended or its media
 // hasn't worked for the whole preroll.
 pub spec fn meets_fixed_starts(slots: [Slot], order: Order, faults: Faults) -> Bool {
   every entry in order.upcoming {
-    if entry.fixed_start is some(start) and entry.length > 0 and faults.spares(entry) {
+    if entry.fixed_start is some(start) and not entry.is_over_by(start) and faults.spares(entry) {
       any slot in slots { slot.start == start and slot.source == :item(entry.id) }
     }
   }
@@ -82,6 +82,17 @@ pub spec fn plans_no_failed_item(slots: [Slot], order: Order, faults: Faults) ->
   }
 }
 
+// No waiting rest is planned for any frame from its reported end on.
+pub spec fn plans_nothing_past_its_end(slots: [Slot], order: Order) -> Bool {
+  every entry in order.upcoming {
+    every slot in slots {
+      if slot.source == :item(entry.id) and entry.is_rest and entry.ending is :reported(end) {
+        slot.end <= end
+      }
+    }
+  }
+}
+
 // Wherever a waiting optional item is planned, the waiting programs in its block are planned whole.
 pub spec fn puts_programs_first(slots: [Slot], order: Order, faults: Faults) -> Bool {
   every j in 0..order.upcoming.size {
@@ -94,7 +105,8 @@ pub spec fn is_planned_optional(slots: [Slot], entry: Entry) -> Bool {
 }
 
 // Each program that can air is planned whole, unless a fixed start comes between it and the jth
-// item, or it's late and has been skipped. The item on air counts as number -1.
+// item, or it's late and has been skipped. A rest with a reported end plays up to that, if at all.
+// The item on air counts as number -1.
 pub spec fn has_whole_block(slots: [Slot], order: Order, faults: Faults, j: Int) -> Bool {
   every k, entry in order.upcoming {
     not entry.is_program
@@ -102,6 +114,8 @@ pub spec fn has_whole_block(slots: [Slot], order: Order, faults: Faults, j: Int)
       or (faults.is_late(entry) and every slot in slots { slot.source != :item(entry.id) })
       or are_apart(order, j, k)
       or timeline.gives(slots, :item(entry.id), entry.length)
+      or (entry.until() < end_of_time
+        and timeline.never_cuts(slots, :item(entry.id), entry.until()))
   }
 }
 
@@ -245,7 +259,9 @@ pub proof fn fillers_survive_airing(
 pub proof fn programs_survive_passing(slots: [Slot], before: Order, after: Order, faults: Faults) {
   require after.has_moved_on_from(before)
   require puts_programs_first(slots, before, faults) and plans_no_failed_item(slots, before, faults)
+  require plans_nothing_past_its_end(slots, before)
   claim puts_programs_first(slots, after, faults) and plans_no_failed_item(slots, after, faults)
+  claim plans_nothing_past_its_end(slots, after)
 
   // The last item to be passed is the one that's now on air.
   spec last = before.upcoming.size - after.upcoming.size - 1
@@ -268,6 +284,8 @@ pub proof fn programs_survive_airing(
   require timeline.is_rest_of(after, before, frame)
   require if before[0].source is :item(id) { kept.past.has(id) }
   require puts_programs_first(before, kept, faults) and plans_no_failed_item(before, kept, faults)
+  require plans_nothing_past_its_end(before, kept)
   claim puts_programs_first(after, kept, faults) and plans_no_failed_item(after, kept, faults)
+  claim plans_nothing_past_its_end(after, kept)
   claim if has_whole_block(before, kept, faults, -1) { has_whole_block(after, kept, faults, -1) }
 }

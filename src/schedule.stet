@@ -130,7 +130,7 @@ pub fn Schedule.amend(edit self, changes: [Change]) -> List<ItemId> fails Refusa
   terms = Terms {
     earliest: @prepared_by(),
     on_air: @airing?.entry?.id,
-    ended: @order.ended_early(),
+    ended: @order.ended_early(@now()),
   }
 
   @booked().amend(changes, terms)
@@ -168,8 +168,11 @@ pub fn Schedule.end_live(edit self, id: ItemId, end: Frame) fails Refusal {
   claim if fails { identical(self, old self) }
 
   since = @live_since(id)
-  if since is none and end > @now() { fail :not_on_air(id) }
-  @set_length(id, if since is some(start) { max(end, @now()) - start } else { 0 }, :reported)
+  is_rest = @booked().upcoming.any(entry => entry.id == id and entry.is_rest)
+  if since is none and not is_rest and end > @now() { fail :not_on_air(id) }
+
+  until = max(end, @now())
+  @set_length(id, until - (since else @now()), :reported(until))
 }
 
 // Returns when the live program went on air, or none if it's still to come.
@@ -186,7 +189,7 @@ fn Schedule.live_since(self, id: ItemId) -> Frame? fails Refusal {
   }
 
   if entry.ending is :recorded { fail :not_live(id) }
-  if entry.length == 0 { fail :already_over(id) }
+  if entry.is_over_by(@now()) { fail :already_over(id) }
   none
 }
 
@@ -204,6 +207,11 @@ fn Schedule.set_length(edit self, id: ItemId, length: Frame, ending: Ending) {
     @booked().set_length(at, length, ending)
   } else if edit @airing is some(airing) and airing.entry is some(entry) {
     airing.entry = Entry { ..entry, length, ending }
+    if edit @pending_take is some(pending)
+        and pending.rest_report is some(report)
+        and report.yields_to(ending, @plan.start) {
+      pending.rest_report = none
+    }
   }
 }
 
@@ -377,6 +385,7 @@ pub fn Schedule.replan(edit self, cues: Cues) {
   proof trailers_carry_over(self, situation.requests)
   proof fillers_carry_over(self, situation.requests, situation.playing_source())
   proof failures_carry_over(self, situation.requests)
+  proof ends_carry_over(self, situation.requests)
   proof order_carries_over(self, situation.requests)
   proof programs_carry_over(self, situation.requests)
 }
@@ -393,7 +402,7 @@ fn Schedule.airing_request(self) -> Request {
     entry.need(@now() - airing.since, @timing.notice)
   }
 
-  Request { source: airing.source, need }
+  Request { source: airing.source, need, until: entry.until() }
 }
 
 fn Schedule.is_stale_on_air(self, promotes: ItemId?) -> Bool {
@@ -467,6 +476,7 @@ fn Schedule.requests(self, entries: [Entry], cues: Cues) -> List<Request> {
       },
       fixed_start: entry.fixed_start,
       ready: cues.ready(:item(entry.id), @prepared_by()),
+      until: entry.until(),
     })
   }
 
@@ -573,7 +583,8 @@ fn Schedule.sudden_followers(self, cues: Cues) -> List<Source> {
     taken.need = sharing.nothing
   }
 
-  frames = sharing.share(block.map(request => request.need), deadline - @now())
+  prepared = block.map(request => Request { ..request, ready: 0 })
+  frames = sharing.share(planner.needs_of(prepared, @now(), deadline), deadline - @now())
 
   var followers = List<Source>(), covered: Frame = 0
   for i, request in block {
@@ -596,23 +607,29 @@ pub fn Schedule.losses(self, cues: Cues) -> List<Loss> {
   if @airing is some(airing) and airing.entry is some(entry) and not has_rest {
     // A late program that's lost during its wait gets no frames.
     frames = max(@airing_until() - @shown_since(airing), 0)
-    if @loss(entry, frames, @is_stale_on_air(entry.promotes)) is some(loss) { losses.push(loss) }
+    is_stale = @is_stale_on_air(entry.promotes)
+    if @loss(entry, frames, @airing_until(), is_stale) is some(loss) { losses.push(loss) }
   }
 
   planned = Map.of(@plan.slots, slot => (slot.source, slot))
+  var turn = if @is_airing(:holding) { @now() } else { @airing_until() }
   for i, request in @requests(@order.upcoming, cues) {
-    frames = planned.get(request.source).map(slot => slot.end - @shown_from(slot)) else 0
+    slot = planned.get(request.source)
+    frames = slot.map(each => each.end - @shown_from(each)) else 0
+    turn = slot?.end else request.fixed_start else turn
+    end = max(turn, request.ready)
     is_stale = request.need.want == 0
-    if @loss(@order.upcoming[i], frames, is_stale) is some(loss) { losses.push(loss) }
+    if @loss(@order.upcoming[i], frames, end, is_stale) is some(loss) { losses.push(loss) }
   }
 
   losses
 }
 
-fn Schedule.loss(self, entry: Entry, frames: Frame, is_stale: Bool) -> Loss? {
+// `end` is the frame at which the item leaves the air, or if it's dropped, at which it could start.
+fn Schedule.loss(self, entry: Entry, frames: Frame, end: Frame, is_stale: Bool) -> Loss? {
   // A live program that's late has lost its opening, even if it's planned to overrun by more.
   is_late = @joins.has(entry.id) and entry.length > 0
-  if frames >= entry.length and not is_late { return none }
+  if (frames >= entry.length or entry.is_over_by(end)) and not is_late { return none }
 
   reason: Reason = if is_late or @faults.has_failed(entry.media) {
     :failed_media
@@ -632,6 +649,7 @@ pub spec fn Schedule.keeps_rules(self) -> Bool {
     and @follows_running_order()
     and @puts_programs_first()
     and @plans_no_failed_item()
+    and @plans_nothing_past_its_end()
     and @waits_for_late_programs()
     and @follows_take()
     and @plays_up_to_its_rest()
@@ -641,6 +659,13 @@ pub spec fn Schedule.plans_no_failed_item(self) -> Bool {
   rules.plans_no_failed_item(@plan.slots, @order, @faults)
     and if @airing?.entry is some(entry) and @plan.slots[0].source == :item(entry.id) {
       not @faults.has_failed(entry.media)
+    }
+}
+
+pub spec fn Schedule.plans_nothing_past_its_end(self) -> Bool {
+  rules.plans_nothing_past_its_end(@plan.slots, @order)
+    and if @airing?.entry is some(entry) and @plan.slots[0].source == :item(entry.id) {
+      if entry.is_rest and entry.ending is :reported(end) { @plan.slots[0].end <= end }
     }
 }
 
@@ -659,6 +684,7 @@ spec fn Schedule.puts_programs_first_on_air(self) -> Bool {
   order.starts_from(@order.upcoming, end)
     and if entry.is_program {
       end >= airing.since + entry.length
+        or (entry.until() < end_of_time and (not stays or end >= entry.until()))
         or @faults.has_failed(entry.media)
         or (not stays and @is_awaited(entry.id))
         or every k, waiting in @order.upcoming {
@@ -702,6 +728,7 @@ spec fn Schedule.is_request_for(self, request: Request, entries: [Entry], j: Int
   entry = entries[j]
   request.source == :item(entry.id)
     and request.fixed_start == entry.fixed_start
+    and request.until == entry.until()
     and (request.need == sharing.nothing or request.need == entry.need(0, @timing.notice))
     and (if entry.promotes is none and @faults.spares(entry) {
       request.need == entry.need(0, @timing.notice)

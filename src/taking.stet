@@ -13,11 +13,16 @@ data Take {
   booked: Order,
   rest: ItemId? = none,
 
-  // The last report under the rest's own id, which outranks those about the program on air.
+  // The last report under the rest's own id, unless one about the program on air has replaced it.
   rest_report: Report? = none,
 } where rest != id
 
 data Report { length: Frame, ending: Ending } where ending is not :recorded
+
+// A later report about the program on air replaces it, unless both are guesses or its end has come.
+fn Report.yields_to(self, later: Ending, now: Frame) -> Bool {
+  if @ending is :reported(end) { end > now } else { later is :reported(_) }
+}
 
 // The running order that edits and reports apply to, with each item in its own place. After one of
 // those, `review_take` has to be called before `replan`.
@@ -49,12 +54,12 @@ fn Schedule.take_frame(self, id: ItemId, cues: Cues) -> Frame fails Refusal {
   claim succeeds == @can_take(id, cues)
 
   entry = @booked().upcoming[@upcoming_position(id)]
-  if entry.length == 0 { fail :already_over(id) }
+  at = max(@now(), @ready_to_join(entry, cues))
+  if entry.is_over_by(at) { fail :already_over(id) }
   if not entry.is_program { fail :not_a_program(id) }
   if entry.fixed_start is not none { fail :has_fixed_start(id) }
   if @faults.has_failed(entry.media) { fail :media_has_failed(id) }
 
-  at = max(@now(), @ready_to_join(entry, cues))
   (_, next_start) = @booked().first_block()
   if next_start <= at { fail :fixed_start_comes_first(id) }
   at
@@ -87,7 +92,7 @@ fn Schedule.rest_after(self, pending: Take, cut: Frame, cues: Cues) -> Entry? {
 
   airing = try @airing
   entry = try airing.entry
-  if @faults.has_failed(entry.media) { return none }
+  if @faults.has_failed(entry.media) or entry.is_over_by(cut) { return none }
 
   rest = try entry.rest(try pending.rest, cut - airing.since)
   if entry.ending is :recorded {
@@ -126,7 +131,8 @@ pub fn Schedule.is_taken(self, id: ItemId) -> Bool { @pending_take?.id == id }
 pub spec fn Schedule.can_take(self, id: ItemId, cues: Cues) -> Bool {
   any entry in @booked().upcoming {
     at = max(@now(), @ready_to_join(entry, cues))
-    (entry.id == id and entry.is_program and entry.length > 0 and entry.fixed_start is none)
+    (entry.id == id and entry.is_program and entry.fixed_start is none)
+      and not entry.is_over_by(at)
       and not @faults.has_failed(entry.media)
       and at < end_of_time
       and order.starts_from(@booked().upcoming, at + 1)
@@ -147,7 +153,7 @@ pub spec fn Schedule.follows_take(self) -> Bool {
   pending = @pending_take else return true
   taken = @order.upcoming.first() else return false
   (taken.id == pending.id and taken.fixed_start == pending.at)
-    and (taken.length > 0 and @faults.spares(taken))
+    and (not taken.is_over_by(pending.at) and @faults.spares(taken))
     and order.starts_from(pending.booked.upcoming, pending.at)
     and @order.has_brought_forward(pending.rest, pending.booked)
     and if @cut_recording() is some(entry) {

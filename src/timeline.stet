@@ -77,6 +77,11 @@ pub spec fn gives(slots: [Slot], source: Source, frames: Int) -> Bool {
   frames <= 0 or any slot in slots { slot.source == source and slot.end - slot.start >= frames }
 }
 
+// If the source is played at all, it's played up to this frame.
+pub spec fn never_cuts(slots: [Slot], source: Source, end: Int) -> Bool {
+  every slot in slots { slot.source != source or slot.end >= end }
+}
+
 pub fn Timeline.new(start: Frame) -> Timeline { Timeline { start, end: start, slots: [] } }
 
 // Puts the source on air from the timeline's end up to `end`.

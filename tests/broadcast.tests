@@ -358,7 +358,8 @@ fn Daemon.turn_of(self, id: Int) -> Int {
 
   (before, after) = @around(id)
   earlier = plan.last_where(slot => slot.source is :item(other) and not after.has(other))
-  max(max(@starts_of(before).max() else 0, earlier?.end else 0), @now + @settings.preroll)
+  ready = max((@prepared.get(:item(id)) else @now) + @settings.preroll, @now)
+  max(max(@starts_of(before).max() else 0, earlier?.end else 0), ready)
 }
 
 // A live program with no reported end is planned to last for more than the notice.
