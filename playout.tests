@@ -1324,3 +1324,49 @@ test "a trailer isn't kept prepared if it's stale, or in place of a filler that 
   expect sudden_gap(500, [filler(7, 500), trailer(9, 100, 1)]) == "f7@1500"
   expect sudden_gap(150, [filler(7, 500, shortest: 100), trailer(9, 100, 2)]) == "f7@1850"
 }
+
+// A gap opens at 1,100 after a film, and the news is fixed at `news`. Another program may be fixed
+// later.
+fn gap_after_film(clips: [FillerClip], news: Int, later: Int? = none) -> Channel {
+  var channel = Channel(broadcast_settings, 0, [])
+  _ = channel.set_fillers(clips)
+  _ = channel.append([recorded(1, 1000, fixed_start: 100), recorded(2, 1000, fixed_start: news)])
+  if later is not none { _ = channel.append([recorded(3, 1000, fixed_start: later)]) }
+  channel
+}
+
+// The skiing is expected to last until the news, but ends at 1,100. Returns the switches from then.
+fn gap_after_skiing(clips: [FillerClip], news: Int) -> Text {
+  var channel = Channel(broadcast_settings, 0, [])
+  _ = channel.set_fillers(clips)
+  _ = channel.append([live(1, news - 100, fixed_start: 100), recorded(2, 1000, fixed_start: news)])
+  _ = channel.run_to(1100)
+  channel.switches_until(news, channel.end_live(1, 1100))
+}
+
+fn ferry_and_ten_trailers() -> List<FillerClip> {
+  [filler(8, 7500, shortest: 250)] + List.filled_by(10, i => trailer(20 + i, 750, 2))
+}
+
+test "a long filler gives up time to the trailers" {
+  (news, last) = each((4100, 23), (4101, 8))
+  var channel = gap_after_film(ferry_and_ten_trailers(), news)
+  expect channel.switches_until(news) == "f20@1100 f21@1850 f22@2600 f{last}@3350 2@{news}"
+}
+
+test "a long filler that opens a sudden gap gives up time to the trailers" {
+  expect gap_after_skiing(ferry_and_ten_trailers(), 4100)
+    == "f8@1100 f20@1850 f21@2600 f22@3350 2@4100"
+}
+
+test "a long filler on air gives up time to trailers that are added" {
+  var channel = gap_after_film([filler(8, 7500, shortest: 250)], 4100)
+  _ = channel.run_to(2000)
+  expect channel.switches_until(4100, channel.set_fillers(ferry_and_ten_trailers()))
+    == "f20@2600 f21@3350 2@4100"
+}
+
+test "a filler of hours gives up time to a trailer, in a gap that's too long to search" {
+  expect gap_after_skiing([filler(8, 400_000, shortest: 250), trailer(9, 500, 2)], 300_000)
+    == "f8@1100 f9@299500 2@300000"
+}
