@@ -41,10 +41,10 @@
 - Fillers come last before a fixed start, and trailers are favored, and then those that aired longest ago. One isn't planned again within the notice of its end. If it's still resting when a gap opens, it comes after the others, and the gap isn't held open for it.
 - A gap that can be closed exactly without a repeat gets none. Otherwise fillers repeat wherever that leaves less holding picture, and each airing keeps the rules for lengths, preroll and rest.
 - No holding picture is left where one more filler could be played, even by shortening the waiting fillers before it as they permit. The last of those is shortened first. Where a cut would itself bring up the holding picture during a filler's rest, it's made only if that's found to leave less in all. The fit needn't be the best possible, but it's never worse than the one without a repeat.
-- A gap of more than 216,000 frames needs no exact fit. Fillers are taken as they come until that much is left, so a short filler can crowd out one that's hours long and would have fitted exactly.
+- A gap of more than 216,000 frames needs no exact fit. Fillers are taken as they come until that much is left, so a short filler can crowd out one that's hours long and would have fitted exactly. Plain fillers that take more than that make room only for all of the trailers at once.
 - A filler airs for less than its `shortest` only once it's on air: if its media fails, if a fixed start is brought forward into it, if a program is taken, if programs will use its time, or if it's a trailer that has gone stale.
 - Fillers that are shorter than the preroll can't always be chained at short notice, so a report can still cost up to the preroll of them.
-- A filler that's on air keeps its planned end, unless another length that it permits leaves less holding picture or closes the gap without a repeat. If there's to be as much holding picture either way, it plays for longer. It keeps the lengths that it began with, even if the fillers are replaced.
+- A filler that's on air keeps its planned end, unless another length that it permits leaves less holding picture, closes the gap without a repeat or makes room for a trailer. If there's to be as much holding picture either way, it plays for longer. It keeps the lengths that it began with, even if the fillers are replaced.
 - When the running order runs out, the channel shows the holding picture and no fillers.
 - If the daemon stalls, the plan runs on without it, and the items that it missed count as aired.
 - An item's id can't be used twice on a channel, and nor can one that was given to `new` as started. The channel remembers every id until it's freed.
@@ -53,7 +53,9 @@
 - One is chosen only for the gaps that come before its program in the running order, or for any gap while that program is unknown. So it isn't played in the time of a program that's left out. It goes stale just as a trailer in the order does, and is cut off if it's on air then.
 - If the fillers are replaced while one is on air, it's cut off once it's stale by either the program that it began with or the one that it names now.
 - Trailers are favored among repeats too, so one comes round again as soon as it has rested and the filler before it has ended.
-- A gap is filled as if no filler were a trailer, if that leaves less holding picture or saves a repeat.
+- A gap gets the fillers that it would if none were a trailer, if that leaves less holding picture or saves a repeat.
+- Plain fillers, even one on air, are then shortened, dropped or exchanged for each trailer in turn that they can make room for, with no more holding picture and no added repeat. No trailer is shortened for that. If there's to be holding picture anyway, it may come first, while the trailers get ready.
+- Trailers come before plain fillers as far as they're ready, unless a filler that repeats would then lose its rest.
 - A trailer is the shortest filler that's kept prepared only while there's time to play it before its program. It wins a tie with a plain filler, unless that one can play for longer.
 
 ### Edits

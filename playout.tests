@@ -1297,9 +1297,9 @@ test "a trailer is favored among repeats too, once it has rested" {
   expect channel.switches_until(3500) == "f9@1000 f7@1500 f9@2000 f8@2500 f9@3000 2@3500"
 }
 
-test "a trailer gives up its favor if the fillers close the gap just by taking turns" {
+test "a trailer gives up its second turn if that closes the gap, and still comes first" {
   var channel = gap_until(2750, [filler(7, 500), filler(8, 450), trailer(9, 300, 2)])
-  expect channel.switches_until(2750) == "f7@1000 f8@1500 f9@1950 f7@2250 2@2750"
+  expect channel.switches_until(2750) == "f9@1000 f7@1300 f8@1800 f7@2250 2@2750"
 }
 
 test "a trailer doesn't crowd out the exact fit of a gap that's too long to search" {

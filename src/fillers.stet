@@ -11,6 +11,8 @@ pub data Filler { media: MediaId, length: Length, shortest: Length } where short
 // ahead of the others, however recently it was played.
 pub data Offer { filler: Filler, ready: Frame = 0, is_favored: Bool = false }
 
+fn Offer.wait(self, start: Frame) -> Frame { max(@ready - start, 0) }
+
 // The exact search takes time and memory in proportion to the gap, so a longer gap is first brought
 // down to this by taking fillers as they come. It's an hour at 60 frames a second.
 pub const longest_search = 216_000
@@ -52,8 +54,7 @@ fn search(offers: [Offer], gap: ShortGap, start: Frame) -> List<Frame> {
   for offer in offers {
     if totals.has(gap) { break }
 
-    var next = totals.plus(offer.filler, wait: max(offer.ready - start, 0))
-    next.add_all(totals, 0)
+    next = totals.with_option(offer, start)
     before.push(replace(edit totals, next))
   }
 
@@ -65,7 +66,8 @@ fn search(offers: [Offer], gap: ShortGap, start: Frame) -> List<Frame> {
 
     if earlier.has(left) { continue }
 
-    frames[i] = longest_part(offers[i].filler, max(offers[i].ready - start, 0), left, earlier)
+    frames[i] = longest_part(offers[i], start, left, earlier)
+      else panic("every total in the search was made from an earlier one")
     left -= frames[i]
   }
 
@@ -74,14 +76,60 @@ fn search(offers: [Offer], gap: ShortGap, start: Frame) -> List<Frame> {
 
 // Returns the most that this filler can be of `total`, if the earlier ones make up the rest and
 // last through its wait.
-fn longest_part(filler: Filler, wait: Frame, total: Frame, earlier: Totals) -> Length {
-  claim filler.shortest <= result <= filler.length and wait + result <= total
+fn longest_part(offer: Offer, start: Frame, total: Frame, earlier: Totals) -> Length? {
+  claim if result is some(frames) {
+    offer.filler.shortest <= frames <= min(offer.filler.length, total)
+  }
 
-  for frames in reverse filler.shortest..=min(filler.length, total - wait) {
+  for frames in reverse offer.filler.shortest..=min(
+    offer.filler.length,
+    total - offer.wait(start),
+  ) {
     if earlier.has(total - frames) { return frames }
   }
 
-  panic("every total in the search was made from an earlier one")
+  none
+}
+
+// Returns the frames to play of each trailer, so that the others can make up just the rest of
+// `total` and last until those are ready. Each in turn is played for as long as that allows.
+pub fn admit(trailers: [Offer], others: [Offer], total: Frame, start: Frame) -> List<Frame> {
+  claim result.size == trailers.size and result.sum() <= total
+
+  var frames = List.filled(trailers.size, Frame(0))
+  if trailers.all(offer => offer.filler.shortest > total) { return frames }
+
+  // It's quicker to try them all at once, and that works for a total of any size.
+  whole = trailers.map(offer => if offer.filler.shortest > total {
+    Frame(0)
+  } else {
+    Frame(offer.filler.length)
+  })
+
+  var spare: Int = total
+  for taken in whole { spare = max(spare - taken, -1) }
+  if trailers.all(offer => offer.wait(start) <= spare)
+      and choose(others, spare, start).sum() == spare {
+    return whole
+  }
+
+  if total > longest_search { return frames }
+
+  // `after` has the totals that can be made without each trailer and those before it, last first.
+  var after = List<Totals>(), totals = Totals.just_zero(total)
+  for offer in others { totals = totals.with_option(offer, start) }
+  for offer in reverse trailers {
+    next = totals.with_option(offer, start)
+    after.push(replace(edit totals, next))
+  }
+
+  var left = total
+  for i, later in after.reversed() {
+    frames[i] = longest_part(trailers[i], start, left, later) else 0
+    left -= frames[i]
+  }
+
+  frames
 }
 
 // A set of frame counts, with a bit for each. Those too high for its words are left out.
@@ -105,6 +153,13 @@ fn Totals.highest(self, limit: ShortGap) -> Frame? {
   }
 
   none
+}
+
+// Returns these totals, and those that they become if the filler is played after them.
+fn Totals.with_option(self, offer: Offer, start: Frame) -> Totals {
+  var next = @plus(offer.filler, offer.wait(start))
+  next.add_all(self, 0)
+  next
 }
 
 // Returns the totals that these become when the filler is played too, after at least `wait` frames.

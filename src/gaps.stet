@@ -2,8 +2,11 @@
 
 must only panic explicitly
 
+part favoring
+
 import ./fillers { Filler, Offer }
 import ./reel { Reel }
+import ./rotation { Turns }
 import ./timeline { Frame, MediaId, Slot, Timeline, end_of_time, frames_after, keeps }
 
 // The filler that has been on air from `since`, and the frame at which the last plan left it.
@@ -37,6 +40,9 @@ pub data Pool {
   // The frames that must pass after a filler, before it's played again.
   rest: Frame = 0,
 
+  // The fillers that have aired in the gap that's open now.
+  turns: Turns = Turns(),
+
   // The filler that the next gap has opened with already, so that it would be a repeat there.
   opened_with: MediaId? = none,
 
@@ -54,11 +60,19 @@ data Merit {
   is_exact_without_repeats: Bool,
   covered: Int,
 
+  // The trailers that are left out, as a negative number.
+  trailers: Int,
+
   // If there's to be a holding picture either way, the filler on air doesn't stop short for it.
   plays_until: Frame,
 }
 
 Merit is Ordered
+
+// No other end for the filler on air would be better, given whether it may yield to a trailer.
+fn Merit.is_final(self, may_yield: Bool) -> Bool {
+  @is_exact_without_repeats and (@trailers == 0 or not may_yield)
+}
 
 // Fills the timeline up to the deadline, and uses the holding picture for what's left over.
 pub fn Pool.fill(edit self, edit timeline: Timeline, deadline: Frame) {
@@ -67,6 +81,11 @@ pub fn Pool.fill(edit self, edit timeline: Timeline, deadline: Frame) {
   claim adds_no_item(old timeline.slots, timeline.slots)
   claim identical(@expiries, old @expiries)
     and adds_nothing_expired(old timeline.slots, timeline.slots, @expiries)
+
+  // An item ends the gap that's open now.
+  if not @turns.is_empty() and timeline.slots.any(slot => slot.source is :item(_)) {
+    @turns = Turns()
+  }
 
   @drop_expired(deadline)
   chosen = @best_fit(timeline.end, deadline).reel
@@ -82,7 +101,7 @@ pub fn Pool.fill(edit self, edit timeline: Timeline, deadline: Frame) {
     @note_played(showing.filler.media, showing.end)
   }
 
-  @opened_with = none
+  (@opened_with, @turns) = (none, Turns())
   if chosen.refill_by is some(frame) { @refill_by = min(@refill_by, frame) }
   timeline.hold_until(deadline)
 }
@@ -104,6 +123,15 @@ fn Pool.best_fit(self, start: Frame, deadline: Frame) -> Fit {
     and result.reel.draws_on(@offers)
 
   favoring = @favoring_trailers() else return @fit_from(@without_repeats(start, deadline))
+  fit = @fullest_fit(favoring, start, deadline)
+  Fit { ..fit, reel: favoring.with_trailers_first(fit.reel) }
+}
+
+fn Pool.fullest_fit(self, favoring: Pool, start: Frame, deadline: Frame) -> Fit {
+  proved require start <= deadline and are_among(favoring.offers, @offers)
+  claim (result.reel.start, result.reel.deadline) == (start, deadline)
+    and result.reel.draws_on(@offers)
+
   once = favoring.without_repeats(start, deadline)
   favored = favoring.fit_from(once)
 
@@ -136,18 +164,6 @@ fn Pool.most_of(self, gap: Frame) -> Frame {
   }
 
   if step > 0 { gap - gap % step } else { 0 }
-}
-
-// Returns the pool with its trailers first, unless that can make no difference.
-fn Pool.favoring_trailers(self) -> Pool? {
-  claim if result is some(pool) { are_among(pool.offers, @offers) }
-
-  if @expiries.is_empty() { return none }
-
-  trailers = @offers.filter(offer => @expiries.has(offer.filler.media))
-  plain = @offers.filter(offer => not @expiries.has(offer.filler.media))
-  if trailers.is_empty() or plain.is_empty() { return none }
-  Pool { ..self, offers: trailers.map(offer => Offer { ..offer, is_favored: true }) + plain }
 }
 
 fn Pool.fit_from(self, take once: Reel) -> Fit {
@@ -221,7 +237,8 @@ pub fn Pool.play_until(edit self, playing: Playing, edit timeline: Timeline, end
 }
 
 // Keeps the filler on air as the first of a gap, for the length that leaves the least holding
-// picture. Its end moves only if that's a gain, or if it closes the gap without a repeat.
+// picture. Its end moves only if that's a gain, if it closes the gap without a repeat, or if it
+// makes room for a trailer.
 pub fn Pool.open_gap(edit self, playing: Playing, edit timeline: Timeline, deadline: Frame) {
   proved require timeline.slots.is_empty() and timeline.end <= deadline
   claim timeline.start == old timeline.start and timeline.end <= deadline
@@ -231,14 +248,16 @@ pub fn Pool.open_gap(edit self, playing: Playing, edit timeline: Timeline, deadl
   now = timeline.end
   var best: Frame = playing.wanted_end().clamp(now, deadline)
   var merit = @merit_of(playing, now, best, deadline)
-  if not merit.is_exact_without_repeats {
+  may_yield =
+    playing.filler.shortest < playing.filler.length and not @expiries.has(playing.filler.media)
+  if not merit.is_final(may_yield) {
     // Those that suit the trailers come first, and so win a tie.
     var ends = Set<Frame>()
     if @favoring_trailers() is some(pool) { ends.extend(pool.other_ends(playing, now, deadline)) }
     ends.extend(@other_ends(playing, now, deadline))
 
     for end in ends {
-      if merit.is_exact_without_repeats { break }
+      if merit.is_final(may_yield) { break }
       if end == best or not now <= end <= deadline { continue }
 
       other = @merit_of(playing, now, end, deadline)
@@ -268,12 +287,20 @@ fn Pool.merit_of(self, playing: Playing, now: Frame, end: Frame, deadline: Frame
   pool.note_opening(playing, now, end)
   Fit { reel: chosen, is_exact_without_repeats } = pool.best_fit(end, deadline)
   covered = end + chosen.total
-  Merit { is_exact_without_repeats, covered, plays_until: if covered < deadline { end } else { 0 } }
+  Merit {
+    is_exact_without_repeats,
+    covered,
+    trailers: -pool.trailers_left_out(chosen),
+    plays_until: if covered < deadline { end } else { 0 },
+  }
 }
 
 fn Pool.note_opening(edit self, playing: Playing, now: Frame, end: Frame) {
   @note_played(playing.filler.media, end)
-  if end > now { @opened_with = playing.filler.media }
+  if end <= now { return }
+
+  @opened_with = playing.filler.media
+  if not @turns.has_aired(playing.filler.media) { @turns.note_aired(playing.filler.media) }
 }
 
 // Returns the end that best suits the other fillers, of those that leave time to prepare them.
@@ -284,7 +311,17 @@ fn Pool.fitting_end(self, playing: Playing, others: [Offer], now: Frame, deadlin
   followers =
     in_turn(others, first_end).map(offer => Offer { ..offer, ready: max(offer.ready, first_end) })
   order = [Offer { filler: remainder }] + followers
-  frames_after(now, fillers.choose(order, deadline - now, start: now)[0])
+  frames = fillers.choose(order, deadline - now, start: now)
+
+  // A plain filler gives up what time it can to the trailers that have yet to air.
+  if not @expiries.has(playing.filler.media) {
+    parts = List.filled_by(order.size, i => Part { offer: order[i], frames: frames[i] })
+    if with_room_for_trailers(@without_aired(parts), now)?.first() is some(first) {
+      return frames_after(now, first.frames)
+    }
+  }
+
+  frames_after(now, frames[0])
 }
 
 // Returns the end that it would have if the fillers took turns after it.

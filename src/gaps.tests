@@ -333,7 +333,7 @@ test "favoring trailers never costs a gap more holding picture, or its fit witho
   }
 }
 
-test "trailers are chosen as if they had aired longest ago, unless that leaves more holding picture" {
+test "a gap has the trailers that it would if they had aired longest ago, unless that leaves more holding picture" {
   for seed in 0..3000 {
     var rng = random.new(u64(seed))
     pool = random_pool(edit rng, 1).with_random_trailers(edit rng)
@@ -341,14 +341,27 @@ test "trailers are chosen as if they had aired longest ago, unless that leaves m
     deadline = rng.below(40)
     as_oldest = Pool { ..pool, offers: oldest_first, expiries: Map() }.slots_until(deadline)
     unfavored = Pool { ..pool, expiries: Map() }.slots_until(deadline)
-    expect pool.slots_until(deadline)
-      == if frames_filled(unfavored) > frames_filled(as_oldest) { unfavored } else { as_oldest }
+    fullest = if frames_filled(unfavored) > frames_filled(as_oldest) {
+      unfavored
+    } else {
+      as_oldest
+    }
+
+    slots = pool.slots_until(deadline)
+    expect frames_filled(slots) >= frames_filled(fullest)
+    for slot in fullest {
+      if slot.source is :filler(media) and pool.expiries.has(media) {
+        expect slots.any(each => (each.source, each.length()) == (slot.source, slot.length()))
+      }
+    }
   }
 }
 
-test "in a gap with too many repeats to plan, trailers are favored unless that loses an exact fit" {
-  (deadline, first) = each((500_000, 1), (500_001, 2), (end_of_time - 1, 2))
+test "in a gap with too many repeats to plan, trailers come first and cost it no exact fit" {
+  deadline = each(500_000, 500_001, end_of_time - 1)
   offers = [offer(1, 980), offer(2, 10), offer(3, 10)]
   pool = Pool { offers, expiries: Map.of_pairs([(2, end_of_time), (3, end_of_time)]), rest: 5 }
-  expect pool.slots_until(deadline)[0].source == :filler(first)
+  slots = pool.slots_until(deadline)
+  expect slots[0].source == :filler(2)
+  expect deadline > 500_000 or frames_filled(slots) == deadline
 }

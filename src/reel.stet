@@ -17,7 +17,7 @@ pub fn could_fill(offers: [Offer], gap: Frame) -> Bool {
 // One airing of a filler. `ready` is the first frame at which it could have started.
 pub data Showing { filler: Filler, ready: Frame, start: Frame, end: Frame }
 
-fn Showing.length(self) -> Int { @end - @start }
+pub fn Showing.length(self) -> Int { @end - @start }
 
 pub type Reel {
   pub readonly start: Frame,
@@ -61,6 +61,21 @@ pub fn Reel.add(edit self, offer: Offer, start: Frame, end: Frame) {
   @least += offer.filler.shortest
   @showings.push(Showing { filler: offer.filler, ready: offer.ready, start, end })
   note_played(edit @offers, offer.filler.media, frames_after(end, @rest))
+}
+
+pub fn Reel.is_ready(self, media: MediaId, start: Frame) -> Bool {
+  @offers.first_where(offer => offer.filler.media == media) is some(offer) and offer.ready <= start
+}
+
+// Adds a showing and returns true, if the filler is on offer and that keeps all its rules.
+pub fn Reel.play(edit self, media: MediaId, start: Frame, frames: Frame) -> Bool {
+  claim (@start, @deadline) == old (@start, @deadline) and @names_no_more_than(old self)
+
+  offer = @offers.first_where(offer => offer.filler.media == media) else return false
+  is_playable = max(@end(), offer.ready) <= start <= @deadline - frames
+    and offer.filler.shortest <= frames <= offer.filler.length
+  if is_playable { @add(offer, start, start + frames) }
+  is_playable
 }
 
 // The filler rests until `rested`, and goes to the back so that the others have their turn. One

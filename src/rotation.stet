@@ -58,3 +58,15 @@ pub fn Rotation.note_aired(edit self, media: MediaId) {
     @fillers.push(aired)
   }
 }
+
+// The fillers that have aired in one gap. They're kept apart from the rotation, since the fillers
+// can be replaced during a gap.
+pub type Turns { aired: Set<MediaId> = Set() }
+
+pub fn Turns.new() -> Turns { Turns {} }
+
+pub fn Turns.is_empty(self) -> Bool { @aired.is_empty() }
+
+pub fn Turns.has_aired(self, media: MediaId) -> Bool { @aired.has(media) }
+
+pub fn Turns.note_aired(edit self, media: MediaId) { @aired.add(media) }

@@ -13,7 +13,7 @@ import ./items { Ending, Entry }
 import ./order { Order }
 import ./planner { Request, Situation }
 import ./refusal { Refusal }
-import ./rotation { Rotation }
+import ./rotation { Rotation, Turns }
 import ./rules
 import ./sharing
 import ./timeline {
@@ -54,6 +54,9 @@ pub type Schedule {
 
   // The frame at which the plan leaves what's on air, or would but for a pending take.
   planned_end: Frame = 0,
+
+  // The fillers that have aired since the last item or fixed start.
+  turns: Turns = Turns(),
 
   // The fillers that have just left the air, and the frame from which each may be played again.
   resting: Map<MediaId, Frame> = Map(),
@@ -241,6 +244,7 @@ pub fn Schedule.advance(edit self, target: Frame, cues: Cues) {
     invariant @keeps_rules()
 
     slot = @plan.slots[0]
+    @count_turn(slot.source, min(slot.end, target))
     if not @is_airing(slot.source) { @begin() }
 
     spec begun = @order
@@ -252,6 +256,12 @@ pub fn Schedule.advance(edit self, target: Frame, cues: Cues) {
   }
 
   if needs_fillers or @refill_by < frames_after(target, @timing.notice) { @replan(cues) }
+}
+
+// Notes that the source is about to air, up to `end`.
+fn Schedule.count_turn(edit self, source: Source, end: Frame) {
+  if source is :item(_) or @order.first_block().1 < end { @turns = Turns() }
+  if source is :filler(media) and not @is_airing(source) { @turns.note_aired(media) }
 }
 
 // Moves the clock on, within the plan's first slot.
@@ -434,7 +444,13 @@ fn Schedule.pool(self, cues: Cues) -> Pool {
     Offer { filler, ready: max(prepared, @rested_by(filler.media)) }
   })
 
-  Pool { offers, expiries: @expiries, prepared_by: @prepared_by(), rest: @filler_rest() }
+  Pool {
+    offers,
+    expiries: @expiries,
+    turns: @turns,
+    prepared_by: @prepared_by(),
+    rest: @filler_rest(),
+  }
 }
 
 fn Schedule.working_fillers(self) -> List<Filler> {
