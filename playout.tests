@@ -1370,3 +1370,16 @@ test "a filler of hours gives up time to a trailer, in a gap that's too long to 
   expect gap_after_skiing([filler(8, 400_000, shortest: 250), trailer(9, 500, 2)], 300_000)
     == "f8@1100 f9@299500 2@300000"
 }
+
+test "fillers take turns in a long gap, with the trailers first in each round" {
+  clips = [filler(7, 3000), filler(8, 3000), trailer(20, 500, 2), trailer(21, 500, 2)]
+  (news, last_round) = each((16_100, "f20@15100 f21@15600"), (18_100, "f7@15100"))
+  var channel = gap_after_film(clips, news)
+  expect channel.switches_until(news)
+    == "f20@1100 f21@1600 f7@2100 f8@5100 f20@8100 f21@8600 f7@9100 f8@12100 {last_round} 2@{news}"
+}
+
+test "a plain filler that opens a sudden gap has had its turn in the first round" {
+  expect gap_after_skiing([filler(7, 300), filler(8, 500), trailer(9, 400, 2)], 3500)
+    == "f7@1100 f9@1400 f8@1800 f9@2300 f7@2700 f8@3000 2@3500"
+}
