@@ -147,3 +147,43 @@ test "in a gap with no repeat, trailers come first as far as they're ready, and 
     expect order.map(media => (gap.clips[media].promotes is none, media)).is_sorted()
   }
 }
+
+// Returns the most that whole rounds and one more could cover, if each filler may miss that one.
+fn Gap.most_by_turns(self) -> Int {
+  round = @clips.sum(clip => clip.length)
+  var totals = Set.of([@frames - @frames % round])
+  for clip in @clips {
+    for total in totals.keys() {
+      for frames in (clip.shortest else clip.length)..=min(clip.length, @frames - total) {
+        totals.add(total + frames)
+      }
+    }
+  }
+
+  totals.keys().max() else 0
+}
+
+// Some trailer airs again before a plain filler has had as many turns.
+fn Gap.has_trailer_out_of_turn(self, aired: Aired) -> Bool {
+  plain =
+    @clips.filter(clip => clip.promotes is none and (clip.shortest else clip.length) <= @frames)
+  var turns = List.filled(@clips.size, 0)
+  for slot in aired.slots {
+    :filler(media) = slot.source else continue
+    is_ahead = plain.any(clip => turns[clip.media] < turns[media])
+    if is_ahead and @clips[media].promotes is not none { return true }
+    turns[media] += 1
+  }
+
+  false
+}
+
+test "a trailer comes round ahead of a plain filler's turn only for less holding picture" {
+  set_time_limit(120s)
+  for seed in 0..5000 {
+    var rng = random.new(u64(seed))
+    gap = Gap { ..random_gap(edit rng), is_sudden: false }
+    aired = gap.air()
+    expect aired.covered() > gap.most_by_turns() or not gap.has_trailer_out_of_turn(aired)
+  }
+}
