@@ -52,7 +52,7 @@
 ### Fillers that are trailers
 - One is chosen only for the gaps that come before its program in the running order, or for any gap while that program is unknown. So it isn't played in the time of a program that's left out. It goes stale just as a trailer in the order does, and is cut off if it's on air then.
 - If the fillers are replaced while one is on air, it's cut off once it's stale by either the program that it began with or the one that it names now.
-- Trailers are favored among repeats too, so one comes round again as soon as it has rested and the filler before it has ended.
+- In a gap that needs repeats, all the fillers take turns in rounds, with the trailers first in each. A plain filler that opens a sudden gap has had its turn in the first round. A trailer misses the last round if that lets the plain fillers keep their turns, and comes round ahead of them only for less holding picture.
 - A gap gets the fillers that it would if none were a trailer, if that leaves less holding picture or saves a repeat.
 - Plain fillers, even one on air, are then shortened, dropped or exchanged for each trailer in turn that they can make room for, with no more holding picture and no added repeat. No trailer is shortened for that. If there's to be holding picture anyway, it may come first, while the trailers get ready.
 - Trailers come before plain fillers as far as they're ready, unless a filler that repeats would then lose its rest.

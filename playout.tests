@@ -1292,9 +1292,9 @@ test "a trailer is favored only until its program, and leaves the plain fillers 
   expect evening_with([filler(7, 500), filler(8, 500), trailer(9, 500, 2)]) == evening("f9", "f7")
 }
 
-test "a trailer is favored among repeats too, once it has rested" {
+test "a trailer waits for the next round, even once it has rested" {
   var channel = gap_until(3500, [filler(7, 500), filler(8, 500), trailer(9, 500, 2)])
-  expect channel.switches_until(3500) == "f9@1000 f7@1500 f9@2000 f8@2500 f9@3000 2@3500"
+  expect channel.switches_until(3500) == "f9@1000 f7@1500 f8@2000 f9@2500 f7@3000 2@3500"
 }
 
 test "a trailer gives up its second turn if that closes the gap, and still comes first" {

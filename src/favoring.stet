@@ -6,16 +6,24 @@ part of gaps
 // One airing of a filler, which has yet to be given its place in the gap.
 data Part { offer: Offer, frames: Frame }
 
+fn as_parts(offers: [Offer], frames: [Frame]) -> List<Part> {
+  proved require frames.size == offers.size
+
+  List.filled_by(offers.size, i => Part { offer: offers[i], frames: frames[i] })
+}
+
 // Returns the pool with its trailers first, unless that can make no difference.
 fn Pool.favoring_trailers(self) -> Pool? {
   claim if result is some(pool) { are_among(pool.offers, @offers) }
 
   if @expiries.is_empty() { return none }
 
-  trailers = @offers.filter(offer => @expiries.has(offer.filler.media))
-  plain = @offers.filter(offer => not @expiries.has(offer.filler.media))
+  offers =
+    @offers.map(offer => Offer { ..offer, turns: 0, is_favored: @expiries.has(offer.filler.media) })
+  (trailers, plain) =
+    (offers.filter(offer => offer.is_favored), offers.filter(offer => not offer.is_favored))
   if trailers.is_empty() or plain.is_empty() { return none }
-  Pool { ..self, offers: trailers.map(offer => Offer { ..offer, is_favored: true }) + plain }
+  Pool { ..self, offers: trailers + plain }
 }
 
 // Returns how many trailers would neither have aired in the gap, nor be in this reel for it.

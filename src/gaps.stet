@@ -2,7 +2,7 @@
 
 must only panic explicitly
 
-part favoring
+part favoring, rounds
 
 import ./fillers { Filler, Offer }
 import ./reel { Reel }
@@ -53,7 +53,7 @@ pub data Pool {
 // One unbroken run of fillers, with each one's frames.
 data Lineup { start: Frame, offers: List<Offer>, frames: List<Frame>, total: Frame }
 
-data Fit { reel: Reel, is_exact_without_repeats: Bool }
+data Fit { reel: Reel, is_exact_without_repeats: Bool = false }
 
 // How well a gap is filled. The greater is the better.
 data Merit {
@@ -133,22 +133,49 @@ fn Pool.fullest_fit(self, favoring: Pool, start: Frame, deadline: Frame) -> Fit 
     and result.reel.draws_on(@offers)
 
   once = favoring.without_repeats(start, deadline)
-  favored = favoring.fit_from(once)
+  var best = favoring.fit_from(once)
 
-  // A second fit takes time, so it's skipped wherever it can't win.
-  if once.total == @most_of(deadline - start) { return favored }
-  if favored.reel.refill_by is not none and not reel.could_fill(@offers, deadline - start) {
-    return favored
+  // Another fit takes time, so each is skipped wherever it can't win.
+  most = @most_of(deadline - start)
+  if once.total == most { return best }
+  if best.reel.refill_by is not none and not reel.could_fill(@offers, deadline - start) {
+    return best
+  }
+
+  if best.reel.refill_by is none
+      and not favoring.is_settled(best.reel, most)
+      and favoring.with_last_round_searched(start, deadline) is some(searched) {
+    favoring.consider(Fit { reel: searched }, edit best)
   }
 
   // Where the search is exact, any order gets just as far without repeats. Knowing how far lets the
   // second search stop early.
   is_searched = deadline - start <= fillers.longest_search
-  if is_searched and favored.reel.is_full() { return favored }
+  if is_searched and favoring.is_settled(best.reel, most) { return best }
 
   limit = if is_searched { max(once.end(), @prepared_by) } else { deadline }
-  plain = @fit_from(@without_repeats(start, deadline, limit))
-  if plain.beats(favored) { plain } else { favored }
+  favoring.consider(@fit_from(@without_repeats(start, deadline, limit)), edit best)
+  best
+}
+
+// It covers the most that any fit could, and every filler keeps to its turn.
+fn Pool.is_settled(self, chosen: Reel, most: Frame) -> Bool {
+  chosen.total == most and @lead_in(chosen).of_any == 0
+}
+
+// Takes the other fit if it leaves less holding picture, or else keeps closer to the rounds. A reel
+// that stops short only because it's so long will be planned again, so only a full one is known to
+// be better.
+fn Pool.consider(self, take other: Fit, edit best: Fit) {
+  claim identical(best, other) or identical(best, old best)
+
+  if best.reel.refill_by is not none and not other.reel.is_full() { return }
+
+  ours = (best.is_exact_without_repeats, best.reel.total)
+  theirs = (other.is_exact_without_repeats, other.reel.total)
+  if theirs > ours or (theirs == ours and @lead_in(other.reel) < @lead_in(best.reel)) {
+    best = other
+  }
 }
 
 // No fit covers more of the gap than this. Clips that all last whole seconds can't close an odd
@@ -169,13 +196,6 @@ fn Pool.most_of(self, gap: Frame) -> Frame {
 fn Pool.fit_from(self, take once: Reel) -> Fit {
   is_exact_without_repeats = once.is_full()
   Fit { reel: @with_repeats(once), is_exact_without_repeats }
-}
-
-// A reel that stops short only because it's so long will be planned again, so only a full one is
-// known to be better.
-fn Fit.beats(self, other: Fit) -> Bool {
-  (@is_exact_without_repeats, @reel.total) > (other.is_exact_without_repeats, other.reel.total)
-    and (other.reel.refill_by is none or @reel.is_full())
 }
 
 // Returns a fit with repeats, if that leaves less holding picture than the one without. They can
@@ -315,7 +335,7 @@ fn Pool.fitting_end(self, playing: Playing, others: [Offer], now: Frame, deadlin
 
   // A plain filler gives up what time it can to the trailers that have yet to air.
   if not @expiries.has(playing.filler.media) {
-    parts = List.filled_by(order.size, i => Part { offer: order[i], frames: frames[i] })
+    parts = as_parts(order, frames)
     if with_room_for_trailers(@without_aired(parts), now)?.first() is some(first) {
       return frames_after(now, first.frames)
     }

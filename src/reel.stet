@@ -32,8 +32,8 @@ pub type Reel {
   // frame. That leaves enough showings still to come to fit the gap's end.
   pub readonly refill_by: Frame? = none,
 
-  // The fillers that may be added, with those to favor first, and how long each rests afterward.
-  offers: List<Offer>,
+  // The fillers that may be added, in their turn, and how long each rests afterward.
+  pub readonly offers: List<Offer>,
   rest: Frame,
 }
   claim @start <= @deadline and are_playable(@showings, @start, @deadline)
@@ -78,8 +78,26 @@ pub fn Reel.play(edit self, media: MediaId, start: Frame, frames: Frame) -> Bool
   is_playable
 }
 
+// Adds whole fillers in turn, as long as they fit, until it reaches this frame.
+pub fn Reel.take_turns_until(edit self, frame: Frame) {
+  claim (@start, @deadline) == old (@start, @deadline) and @names_no_more_than(old self)
+
+  while @end() < frame and @showings.size < @offers.size + most_repeats {
+    offer = @next_in_turn() else return
+    if not @play(offer.filler.media, max(offer.ready, @end()), offer.filler.length) { return }
+  }
+}
+
+// Returns the first filler that's ready, or else the one that's ready soonest.
+fn Reel.next_in_turn(self) -> Offer? {
+  claim if result is some(offer) { @offers.has(offer) }
+
+  end = @end()
+  @offers.first_where(offer => offer.ready <= end) else @offers.min_by(offer => offer.ready)
+}
+
 // The filler rests until `rested`, and goes to the back so that the others have their turn. One
-// that's favored goes only behind the others that are.
+// that's favored stays ahead of the plain ones that have had as many turns.
 pub fn note_played(edit offers: List<Offer>, media: MediaId, rested: Frame) {
   claim every each: MediaId {
     if is_offered(offers, each) { is_offered(old offers, each) }
@@ -87,13 +105,15 @@ pub fn note_played(edit offers: List<Offer>, media: MediaId, rested: Frame) {
 
   if offers.find_where(offer => offer.filler.media == media) is some(at) {
     used = offers.remove(at)
-    back = if used.is_favored {
-      offers.partition_point(offer => offer.is_favored)
+    var next = Offer { ..used, ready: rested }
+    next.turns += 1
+    ahead_of = if used.is_favored {
+      offers.find_where(offer => not offer.is_favored and offer.turns >= next.turns)
     } else {
-      offers.size
+      none
     }
 
-    offers.insert(back, Offer { ..used, ready: rested })
+    offers.insert(ahead_of else offers.size, next)
   }
 }
 
@@ -113,11 +133,8 @@ pub fn Reel.top_up(edit self) {
       return
     }
 
-    end = @end()
-    offer = @offers.first_where(offer => offer.ready <= end)
-      else @offers.min_by(offer => offer.ready)
-      else return
-    start = max(offer.ready, end)
+    offer = @next_in_turn() else return
+    start = max(offer.ready, @end())
     if start >= @deadline { return }
 
     if start + offer.filler.shortest <= @deadline {
