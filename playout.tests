@@ -1383,3 +1383,34 @@ test "a plain filler that opens a sudden gap has had its turn in the first round
   expect gap_after_skiing([filler(7, 300), filler(8, 500), trailer(9, 400, 2)], 3500)
     == "f7@1100 f9@1400 f8@1800 f9@2300 f7@2700 f8@3000 2@3500"
 }
+
+test "a trailer doesn't repeat after a call that has nothing to do with its gap" {
+  clips = [filler(7, 500), filler(8, 500), trailer(9, 500, 2)]
+  later = each(none, some(91_800))
+  var channel = gap_after_film(clips, 2600, later)
+  var instructions = channel.run_to(1800)
+  if later is none { instructions += channel.fail_media(99) }
+  expect channel.switches_until(2600, instructions) == "f9@1100 f7@1600 f8@2100 2@2600"
+}
+
+test "a plain filler doesn't repeat because it's the one that's kept prepared" {
+  clips = [filler(6, 200, shortest: 100), filler(7, 300), filler(8, 600), filler(9, 200)]
+  var channel = gap_after_film(clips, 2400)
+  instructions = channel.run_to(1600) + channel.fail_media(99)
+  expect channel.switches_until(2400, instructions) == "f6@1100 f7@1300 f8@1600 f9@2200 2@2400"
+}
+
+test "a filler that has aired in a gap is a repeat there, even if the fillers are given again" {
+  clips = [filler(7, 500), filler(8, 500), filler(9, 500), filler(6, 500)]
+  var channel = gap_after_film(clips, 2100)
+  _ = channel.run_to(1800)
+  instructions = channel.set_fillers(clips) + channel.set_fixed_start(2, 3100)
+  expect channel.switches_until(3100, instructions) == "f9@2100 f6@2600 2@3100"
+}
+
+test "a gap keeps its exact fit when a distant program comes within the horizon" {
+  lengths = [1200, 1000, 800, 900, 200, 1100]
+  clips = List.filled_by(6, i => filler(10 + i, lengths[i]))
+  var channel = gap_after_film(clips, 4800, later: each(none, some(93_450)))
+  expect not channel.switches_until(4800).contains("hold")
+}
