@@ -53,6 +53,9 @@ type Daemon {
   started: List<Int> = [],
   filler_ends: Map<Int, Int> = Map(),
 
+  // The fillers that have aired since the last item or fixed start.
+  aired_in_gap: Set<Source> = Set(),
+
   // The program on air has started late, and viewers still get the holding picture.
   is_held: Bool = false,
 
@@ -154,6 +157,7 @@ fn Daemon.plan_with_waits(self) -> List<Slot> {
 }
 
 fn Daemon.air_one_frame(edit self) {
+  if @fixed_starts.values().has(@now) { @aired_in_gap.clear() }
   if @on_air is :item(id) and @is_skipped(id) { @put_on_air(:holding, @now) }
   if @switches.swap_remove(@now) is some(source) { @switch_to(source) }
   expect @pending?.at != @now
@@ -259,6 +263,8 @@ fn Daemon.switch_for_take(edit self, pending: Take, source: Source) {
 
 fn Daemon.put_on_air(edit self, source: Source, at: Int) {
   if @on_air is :filler(media) { @filler_ends[media] = at }
+  if source is :item(_) { @aired_in_gap.clear() }
+  if source is :filler(_) { @aired_in_gap.add(source) }
   (@on_air, @since, @is_held) = (source, at, false)
 }
 
@@ -897,6 +903,32 @@ fn Daemon.break_in(edit self, edit rng: Rng) {
   if @take_program(edit rng) { @review_take() }
 }
 
+// Returns the frames that are planned for items and fillers before each fixed start, and the
+// repeats among those fillers as a negative number.
+fn Daemon.gap_scores(self) -> List<(Int, Int)> {
+  plan = @channel.plan()
+  var from = @now, seen = @aired_in_gap
+  @fixed_starts.values().filter(start => start >= @now).sorted().map(deadline => {
+    var covered = 0, repeats = 0
+    for slot in plan.filter(slot => from <= slot.start < deadline and slot.source is not :holding) {
+      covered += slot.length()
+      if slot.source is :item(_) { seen.clear() }
+      if seen.has(slot.source) and (slot.start, slot.source) != (@now, @on_air) { repeats += 1 }
+      seen.add(slot.source)
+    }
+
+    (from, seen) = (deadline, Set())
+    (covered, -repeats)
+  })
+}
+
+// Makes a call that has nothing to do with any gap.
+fn Daemon.check_idle_call_does_no_harm(edit self) {
+  before = @gap_scores()
+  @fail_media(999)
+  for i, score in @gap_scores() { expect score >= before[i] }
+}
+
 fn Daemon.replace_fillers(edit self, edit rng: Rng) {
   @fillers += @withdrawn_fillers
   rng.shuffle(edit @fillers)
@@ -946,6 +978,7 @@ fn run_evening(
   has_operator: Bool = false,
   has_trailers: Bool = false,
   has_flashes: Bool = false,
+  has_idle_calls: Bool = false,
 ) {
   var rng = random.new(seed)
   var daemon = Daemon { ..open_daemon(edit rng), has_operator }
@@ -960,6 +993,8 @@ fn run_evening(
 
     if rng.below(10 * quietness) == 0 { daemon.replace_fillers(edit rng) }
     if has_trailers and rng.below(10) == 0 { daemon.name_programs(edit rng) }
+
+    if has_idle_calls and daemon.pending is none { daemon.check_idle_call_does_no_harm() }
 
     // A pending take is checked as it airs, and the plan that it leaves from then on.
     daemon.check_late_programs()
@@ -1016,6 +1051,18 @@ test "every rule holds when some fillers are trailers" {
       has_blips: seed % 3 == 0,
       has_operator: seed % 2 == 0,
       has_trailers: true,
+    )
+  }
+}
+
+test "a call that has nothing to do with a gap never makes it worse" {
+  set_time_limit(120s)
+  for seed in 0..500 {
+    run_evening(
+      u64(seed),
+      has_operator: seed % 3 == 0,
+      has_trailers: seed % 2 == 0,
+      has_idle_calls: true,
     )
   }
 }

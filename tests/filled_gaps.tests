@@ -38,7 +38,8 @@ fn program(id: Int, length: Int, start: Int, is_live: Bool = false) -> Item {
   Item { id, media: 100 + id, length, role: :program(Program { is_live, fixed_start: start }) }
 }
 
-fn Gap.air(self) -> Aired {
+// At each frame in `calls`, the daemon reports the failure of media that nothing uses.
+fn Gap.air(self, calls: [Int] = []) -> Aired {
   var channel = Channel(settings, 0, []), aired = Aired {}
   var instructions = channel.set_fillers(@clips)
   instructions += channel.append([
@@ -56,6 +57,8 @@ fn Gap.air(self) -> Aired {
 
       if @is_sudden { _ = channel.end_live(1, now) }
     }
+
+    if calls.has(now) { instructions += channel.fail_media(999) }
 
     slot = channel.plan()[0]
     if slot.source is not :filler(_) { continue }
@@ -185,5 +188,24 @@ test "a trailer comes round ahead of a plain filler's turn only for less holding
     gap = Gap { ..random_gap(edit rng), is_sudden: false }
     aired = gap.air()
     expect aired.covered() > gap.most_by_turns() or not gap.has_trailer_out_of_turn(aired)
+  }
+}
+
+// Returns a few frames before or in the gap, or now and then all of them.
+fn Gap.random_calls(self, edit rng: Rng) -> List<Int> {
+  end = opening + @frames
+  if rng.below(8) == 0 { return List.filled_by(end, frame => frame) }
+  List.filled_by(1 + rng.below(4), _ => rng.below(end))
+}
+
+fn Aired.repeats(self) -> Int { @slots.size - Set.of(@slots.map(slot => slot.source)).size }
+
+test "calls that have nothing to do with a gap cost it no holding picture and no repeat" {
+  set_time_limit(120s)
+  for seed in 0..3000 {
+    var rng = random.new(u64(seed))
+    gap = random_gap(edit rng)
+    (quiet, busy) = (gap.air(), gap.air(gap.random_calls(edit rng)))
+    expect (busy.covered(), -busy.repeats()) >= (quiet.covered(), -quiet.repeats())
   }
 }
