@@ -17,8 +17,9 @@
 9. An interrupted recording resumes at the very frame where it left, so viewers see no frame twice, and miss none but those cut from its end.
 10. An edit or a take keeps the other items' order and fixed starts.
 11. Favoring a trailer never spoils a gap's exact fit.
-12. A daemon whose fillers name no program airs just what it did before they could.
+12. Apart from rules 13 and 14, a daemon whose fillers name no program airs just what it did before they could.
 13. Viewers are never sent back to a live program whose reported end has come.
+14. A call that has nothing to do with a gap never makes it worse.
 
 ## Other rules
 - An item without a fixed start follows the one before it at once, so it can start early, even if it's live.
@@ -40,6 +41,8 @@
 - No extra player is kept for a trailer behind an item that's shorter than the preroll. So if a live program ends suddenly, such trailers are lost to a program or a filler, though there's time. `losses` gives that as `no_time`.
 - Fillers come last before a fixed start, and trailers are favored, and then those that aired longest ago. One isn't planned again within the notice of its end. If it's still resting when a gap opens, it comes after the others, and the gap isn't held open for it.
 - A gap that can be closed exactly without a repeat gets none. Otherwise fillers repeat wherever that leaves less holding picture, and each airing keeps the rules for lengths, preroll and rest.
+- A filler that has aired in a gap is a repeat there, and has had its turn in that round, even if the fillers are given again. An item or a fixed start ends the gap. A filler that's added during a gap joins the present round.
+- A call has to do with a gap if it moves either end of it, offers it a filler that it didn't have, or takes away one that it was to play, or does any of those to an earlier gap. After any other call, the gap keeps its fillers unless a new fit is as good for holding picture, repeats, trailers and turns.
 - No holding picture is left where one more filler could be played, even by shortening the waiting fillers before it as they permit. The last of those is shortened first. Where a cut would itself bring up the holding picture during a filler's rest, it's made only if that's found to leave less in all. The fit needn't be the best possible, but it's never worse than the one without a repeat.
 - A gap of more than 216,000 frames needs no exact fit. Fillers are taken as they come until that much is left, so a short filler can crowd out one that's hours long and would have fitted exactly. Plain fillers that take more than that make room only for all of the trailers at once.
 - A filler airs for less than its `shortest` only once it's on air: if its media fails, if a fixed start is brought forward into it, if a program is taken, if programs will use its time, or if it's a trailer that has gone stale.

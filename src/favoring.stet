@@ -12,18 +12,11 @@ fn as_parts(offers: [Offer], frames: [Frame]) -> List<Part> {
   List.filled_by(offers.size, i => Part { offer: offers[i], frames: frames[i] })
 }
 
-// Returns the pool with its trailers first, unless that can make no difference.
-fn Pool.favoring_trailers(self) -> Pool? {
-  claim if result is some(pool) { are_among(pool.offers, @offers) }
-
-  if @expiries.is_empty() { return none }
-
-  offers =
-    @offers.map(offer => Offer { ..offer, turns: 0, is_favored: @expiries.has(offer.filler.media) })
-  (trailers, plain) =
-    (offers.filter(offer => offer.is_favored), offers.filter(offer => not offer.is_favored))
-  if trailers.is_empty() or plain.is_empty() { return none }
-  Pool { ..self, offers: trailers + plain }
+// There are both trailers and plain fillers, so favoring can make a difference.
+fn Pool.is_mixed(self) -> Bool {
+  not @expiries.is_empty()
+    and @offers.any(offer => @expiries.has(offer.filler.media))
+    and @offers.any(offer => not @expiries.has(offer.filler.media))
 }
 
 // Returns how many trailers would neither have aired in the gap, nor be in this reel for it.
@@ -73,12 +66,7 @@ fn Pool.parts_of(self, chosen: Reel) -> List<Part> {
     }
   }
 
-  @without_aired(parts)
-}
-
-// Leaves out the empty parts that would be repeats.
-fn Pool.without_aired(self, parts: [Part]) -> List<Part> {
-  parts.filter(part => part.frames > 0 or not @turns.has_aired(part.offer.filler.media))
+  parts.filter(part => part.frames > 0 or not part.offer.has_aired)
 }
 
 // Returns the parts with new lengths that take as long from `start`, if the plain ones can give
@@ -122,7 +110,9 @@ fn Pool.arranged(self, parts: [Part], opening: Frame, gap: Reel) -> Reel? {
 
   var counts = Map<MediaId, Int>(), waiting = List<(Int, Part)>()
   for part in parts.filter(part => part.frames > 0) {
-    waiting.push((counts.get(part.offer.filler.media) else 0, part))
+    waiting.push(
+      (@turns.had_by(part.offer.filler.media) + (counts.get(part.offer.filler.media) else 0), part)
+    )
     counts.increment(part.offer.filler.media)
   }
 

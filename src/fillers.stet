@@ -7,9 +7,18 @@ import ./timeline { Frame, Length, MediaId, frames_after }
 // A clip that can be played for any number of frames from `shortest` to `length`.
 pub data Filler { media: MediaId, length: Length, shortest: Length } where shortest <= length
 
-// A filler, the first frame at which the daemon could switch to it, and the turns that it has had
-// in the gap. One that's favored comes first in each round.
-pub data Offer { filler: Filler, ready: Frame = 0, turns: Size = 0, is_favored: Bool = false }
+// A filler, and the first frame at which the daemon could switch to it.
+pub data Offer {
+  filler: Filler,
+  ready: Frame = 0,
+
+  // These are set where the fillers go in rounds. One that's favored comes first in each.
+  is_favored: Bool = false,
+  turns: Size = 0,
+
+  // It aired in the gap before this plan was made.
+  has_aired: Bool = false,
+}
 
 fn Offer.wait(self, start: Frame) -> Frame { max(@ready - start, 0) }
 

@@ -2,10 +2,10 @@
 
 must only panic explicitly
 
-part favoring, rounds
+part favoring, keeping, rounds
 
 import ./fillers { Filler, Offer }
-import ./reel { Reel }
+import ./reel { Reel, Showing }
 import ./rotation { Turns }
 import ./timeline { Frame, MediaId, Slot, Timeline, end_of_time, frames_after, keeps }
 
@@ -48,12 +48,16 @@ pub data Pool {
 
   // If a gap was too long to fill to its end, it has to be planned again by this frame.
   refill_by: Frame = end_of_time,
+
+  // The gaps of the last plan that have yet to be filled again, with the next one last.
+  earlier: List<Frozen<Gap>> = [],
+
+  // The gaps that have been filled, in their order.
+  gaps: List<Frozen<Gap>> = [],
 }
 
 // One unbroken run of fillers, with each one's frames.
 data Lineup { start: Frame, offers: List<Offer>, frames: List<Frame>, total: Frame }
-
-data Fit { reel: Reel, is_exact_without_repeats: Bool = false }
 
 // How well a gap is filled. The greater is the better.
 data Merit {
@@ -88,7 +92,7 @@ pub fn Pool.fill(edit self, edit timeline: Timeline, deadline: Frame) {
   }
 
   @drop_expired(deadline)
-  chosen = @best_fit(timeline.end, deadline).reel
+  chosen = @no_worse_than_before(@best_fit(timeline.end, deadline), timeline.start)
   prove every showing in chosen.showings {
     chosen.names(showing.filler.media) and showing.end <= expiry(@expiries, showing.filler.media)
   }
@@ -116,67 +120,73 @@ pub fn expiry(expiries: Map<MediaId, Frame>, media: MediaId) -> Frame {
   expiries.get(media) else end_of_time
 }
 
-// Returns the fit that favors trailers, unless the gap is closed better without favoring them.
-fn Pool.best_fit(self, start: Frame, deadline: Frame) -> Fit {
+// Returns the fit that leaves the least holding picture, of those that are tried. In a tie, that's
+// the one that keeps closest to the rounds.
+fn Pool.best_fit(self, start: Frame, deadline: Frame) -> Reel {
   proved require start <= deadline
-  claim (result.reel.start, result.reel.deadline) == (start, deadline)
-    and result.reel.draws_on(@offers)
+  claim (result.start, result.deadline) == (start, deadline) and result.draws_on(@offers)
 
-  favoring = @favoring_trailers() else return @fit_from(@without_repeats(start, deadline))
-  fit = @fullest_fit(favoring, start, deadline)
-  Fit { ..fit, reel: favoring.with_trailers_first(fit.reel) }
-}
-
-fn Pool.fullest_fit(self, favoring: Pool, start: Frame, deadline: Frame) -> Fit {
-  proved require start <= deadline and are_among(favoring.offers, @offers)
-  claim (result.reel.start, result.reel.deadline) == (start, deadline)
-    and result.reel.draws_on(@offers)
-
-  once = favoring.without_repeats(start, deadline)
-  var best = favoring.fit_from(once)
-
-  // Another fit takes time, so each is skipped wherever it can't win.
-  most = @most_of(deadline - start)
-  if once.total == most { return best }
-  if best.reel.refill_by is not none and not reel.could_fill(@offers, deadline - start) {
-    return best
+  if @is_mixed() {
+    fair = @in_rounds()
+    return fair.with_trailers_first(@fit_with_trailers(fair, start, deadline))
   }
 
-  if best.reel.refill_by is none
-      and not favoring.is_settled(best.reel, most)
-      and favoring.with_last_round_searched(start, deadline) is some(searched) {
-    favoring.consider(Fit { reel: searched }, edit best)
+  // This may use a filler that has aired in the gap just like one that hasn't.
+  var best = @with_repeats(@without_repeats(start, deadline))
+  if not @turns.is_empty() and best.refill_by is none and @repeats_in(best) > 0 {
+    fair = @in_rounds()
+    fair.consider(fair.with_repeats(fair.without_repeats(start, deadline)), edit best)
   }
 
-  // Where the search is exact, any order gets just as far without repeats. Knowing how far lets the
-  // second search stop early.
-  is_searched = deadline - start <= fillers.longest_search
-  if is_searched and favoring.is_settled(best.reel, most) { return best }
-
-  limit = if is_searched { max(once.end(), @prepared_by) } else { deadline }
-  favoring.consider(@fit_from(@without_repeats(start, deadline, limit)), edit best)
   best
 }
 
-// It covers the most that any fit could, and every filler keeps to its turn.
+// `fair` is this pool in rounds. Each fit takes time, so it's skipped wherever it can't win.
+fn Pool.fit_with_trailers(self, fair: Pool, start: Frame, deadline: Frame) -> Reel {
+  proved require start <= deadline and are_among(fair.offers, @offers)
+  claim (result.start, result.deadline) == (start, deadline) and result.draws_on(@offers)
+
+  once = fair.without_repeats(start, deadline)
+  var best = fair.with_repeats(once)
+
+  most = @most_of(deadline - start)
+  if once.total == most { return best }
+  if best.refill_by is not none and not reel.could_fill(@offers, deadline - start) { return best }
+
+  if best.refill_by is none
+      and not fair.is_settled(best, most)
+      and fair.with_last_round_searched(start, deadline) is some(searched) {
+    fair.consider(searched, edit best)
+  }
+
+  // Where the search is exact, any order gets just as far without repeats.
+  is_searched = deadline - start <= fillers.longest_search
+  if is_searched and fair.is_settled(best, most) { return best }
+
+  // This is the fit if no filler were a trailer. Knowing how far its search gets lets it stop
+  // early.
+  limit = if is_searched and @turns.is_empty() { max(once.end(), @prepared_by) } else { deadline }
+  fair.consider(@with_repeats(@without_repeats(start, deadline, limit)), edit best)
+  best
+}
+
+// It covers the most that any fit could, and no filler misses a round.
 fn Pool.is_settled(self, chosen: Reel, most: Frame) -> Bool {
   chosen.total == most and @lead_in(chosen).of_any == 0
 }
 
-// Takes the other fit if it leaves less holding picture, or else keeps closer to the rounds. A reel
-// that stops short only because it's so long will be planned again, so only a full one is known to
-// be better.
-fn Pool.consider(self, take other: Fit, edit best: Fit) {
+// Takes the other reel if it leaves less holding picture, or else saves a repeat or keeps closer to
+// the rounds. A reel that stops short only because it's so long will be planned again, so only a
+// full one is known to be better.
+fn Pool.consider(self, take other: Reel, edit best: Reel) {
   claim identical(best, other) or identical(best, old best)
 
-  if best.reel.refill_by is not none and not other.reel.is_full() { return }
+  if other.total < best.total or (best.refill_by is not none and not other.is_full()) { return }
 
-  ours = (best.is_exact_without_repeats, best.reel.total)
-  theirs = (other.is_exact_without_repeats, other.reel.total)
-  if theirs > ours or (theirs == ours and @lead_in(other.reel) < @lead_in(best.reel)) {
-    best = other
-  }
+  if other.total > best.total or @flaws_of(other) < @flaws_of(best) { best = other }
 }
+
+fn Pool.flaws_of(self, chosen: Reel) -> (Bool, Lead) { (@repeats_in(chosen) > 0, @lead_in(chosen)) }
 
 // No fit covers more of the gap than this. Clips that all last whole seconds can't close an odd
 // one.
@@ -191,11 +201,6 @@ fn Pool.most_of(self, gap: Frame) -> Frame {
   }
 
   if step > 0 { gap - gap % step } else { 0 }
-}
-
-fn Pool.fit_from(self, take once: Reel) -> Fit {
-  is_exact_without_repeats = once.is_full()
-  Fit { reel: @with_repeats(once), is_exact_without_repeats }
 }
 
 // Returns a fit with repeats, if that leaves less holding picture than the one without. They can
@@ -229,7 +234,8 @@ fn Pool.without_repeats(self, start: Frame, deadline: Frame, limit: Frame = end_
 
   reach = min(limit, deadline)
   var chosen = Reel(@offers, @rest, start, deadline)
-  var untried = @offers.filter(offer => some(offer.filler.media) != @opened_with)
+  var untried =
+    @offers.filter(offer => not offer.has_aired and some(offer.filler.media) != @opened_with)
 
   // The fillers that aren't ready when the others run out get what's left, once they are.
   var from = start
@@ -267,22 +273,35 @@ pub fn Pool.open_gap(edit self, playing: Playing, edit timeline: Timeline, deadl
   @drop_expired(deadline)
   now = timeline.end
   var best: Frame = playing.wanted_end().clamp(now, deadline)
-  var merit = @merit_of(playing, now, best, deadline)
+  var (merit, repeats) = @merit_of(playing, now, best, deadline)
   may_yield =
     playing.filler.shortest < playing.filler.length and not @expiries.has(playing.filler.media)
   if not merit.is_final(may_yield) {
+    // The last plan's fit may be better than a new one, and mustn't be given up for a worse.
+    var pool = copy self
+    pool.note_opening(playing, now, best)
+    kept = pool.earlier_fit(now, best, deadline)
+    if kept is some(fit) and pool.merit_in(fit) >= merit {
+      (merit, repeats) = (pool.merit_in(fit), pool.repeats_in(fit))
+    }
+
     // Those that suit the trailers come first, and so win a tie.
     var ends = Set<Frame>()
-    if @favoring_trailers() is some(pool) { ends.extend(pool.other_ends(playing, now, deadline)) }
+    if @is_mixed() { ends.extend(@in_rounds().other_ends(playing, now, deadline)) }
     ends.extend(@other_ends(playing, now, deadline))
+    if not @is_mixed() { ends.extend(@in_rounds().other_ends(playing, now, deadline)) }
 
+    planned = best
     for end in ends {
       if merit.is_final(may_yield) { break }
-      if end == best or not now <= end <= deadline { continue }
+      if end == planned or not now <= end <= deadline { continue }
 
-      other = @merit_of(playing, now, end, deadline)
-      if other > merit { (best, merit) = (end, other) }
+      (other, its_repeats) = @merit_of(playing, now, end, deadline)
+      is_needless = kept is not none and other.covered == merit.covered and its_repeats > repeats
+      if other > merit and not is_needless { (best, merit, repeats) = (end, other, its_repeats) }
     }
+
+    if kept is not none and best != planned { @forget_earlier_fit(best) }
   }
 
   if best > now { timeline.add(:filler(playing.filler.media), best) }
@@ -291,7 +310,8 @@ pub fn Pool.open_gap(edit self, playing: Playing, edit timeline: Timeline, deadl
 
 // Returns the ends that are worth trying for the filler on air.
 fn Pool.other_ends(self, playing: Playing, now: Frame, deadline: Frame) -> List<Frame> {
-  others = @offers.filter(offer => offer.filler.media != playing.filler.media)
+  others =
+    @offers.filter(offer => not offer.has_aired and offer.filler.media != playing.filler.media)
   [
     @fitting_end(playing, others, now, deadline),
     playing.last_end(),
@@ -299,19 +319,24 @@ fn Pool.other_ends(self, playing: Playing, now: Frame, deadline: Frame) -> List<
   ]
 }
 
-// Returns how well the gap can be filled, if the filler on air stops at `end`.
-fn Pool.merit_of(self, playing: Playing, now: Frame, end: Frame, deadline: Frame) -> Merit {
+// Returns how well the gap can be filled if the filler on air stops at `end`, and with how many
+// repeats.
+fn Pool.merit_of(self, playing: Playing, now: Frame, end: Frame, deadline: Frame) -> (Merit, Size) {
   proved require end <= deadline
 
   var pool = self
   pool.note_opening(playing, now, end)
-  Fit { reel: chosen, is_exact_without_repeats } = pool.best_fit(end, deadline)
-  covered = end + chosen.total
+  chosen = pool.best_fit(end, deadline)
+  (pool.merit_in(chosen), pool.repeats_in(chosen))
+}
+
+// Returns how well the gap is filled, if this reel follows the filler on air.
+fn Pool.merit_in(self, chosen: Reel) -> Merit {
   Merit {
-    is_exact_without_repeats,
-    covered,
-    trailers: -pool.trailers_left_out(chosen),
-    plays_until: if covered < deadline { end } else { 0 },
+    is_exact_without_repeats: chosen.is_full() and @repeats_in(chosen) == 0,
+    covered: chosen.start + chosen.total,
+    trailers: -@trailers_left_out(chosen),
+    plays_until: if chosen.is_full() { 0 } else { chosen.start },
   }
 }
 
@@ -335,8 +360,7 @@ fn Pool.fitting_end(self, playing: Playing, others: [Offer], now: Frame, deadlin
 
   // A plain filler gives up what time it can to the trailers that have yet to air.
   if not @expiries.has(playing.filler.media) {
-    parts = as_parts(order, frames)
-    if with_room_for_trailers(@without_aired(parts), now)?.first() is some(first) {
+    if with_room_for_trailers(as_parts(order, frames), now)?.first() is some(first) {
       return frames_after(now, first.frames)
     }
   }

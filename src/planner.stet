@@ -3,7 +3,7 @@
 
 must only panic explicitly
 
-import ./gaps { Playing, Pool }
+import ./gaps { Gap, Playing, Pool }
 import ./sharing { Need }
 import ./timeline { Frame, MediaId, Slot, Source, Timeline, end_of_time, frames_after, keeps }
 
@@ -94,6 +94,7 @@ pub data Plan {
 
   // A very long gap isn't filled to its end, and has to be planned again by this frame.
   refill_by: Frame,
+  gaps: List<Frozen<Gap>>,
 }
 
 // Returns the source of every frame from now on.
@@ -163,7 +164,7 @@ pub fn plan(situation: Situation) -> Plan {
   // After the last item there's no start to meet, and so no gap for fillers.
   place_block(edit timeline, requests, first, requests.size, end_of_time, situation.holding_from)
   timeline.hold_until(end_of_time)
-  Plan { timeline, refill_by: pool.refill_by }
+  Plan { timeline, refill_by: pool.refill_by, gaps: pool.gaps }
 }
 
 // Begins the timeline with what's on air, which plays for as long as it can until the take. Nothing

@@ -61,12 +61,22 @@ pub fn Rotation.note_aired(edit self, media: MediaId) {
 
 // The fillers that have aired in one gap. They're kept apart from the rotation, since the fillers
 // can be replaced during a gap.
-pub type Turns { aired: Set<MediaId> = Set() }
+pub type Turns {
+  // The round in which each last aired, counting from 1, and the latest of those.
+  rounds: Map<MediaId, Size> = Map(),
+  round: Size = 0,
+}
 
 pub fn Turns.new() -> Turns { Turns {} }
 
-pub fn Turns.is_empty(self) -> Bool { @aired.is_empty() }
+pub fn Turns.is_empty(self) -> Bool { @rounds.is_empty() }
 
-pub fn Turns.has_aired(self, media: MediaId) -> Bool { @aired.has(media) }
+pub fn Turns.has_aired(self, media: MediaId) -> Bool { @rounds.has(media) }
 
-pub fn Turns.note_aired(edit self, media: MediaId) { @aired.add(media) }
+// A filler that's new, or has missed rounds, joins the present one and doesn't catch up.
+pub fn Turns.had_by(self, media: MediaId) -> Size { max(@rounds.get(media) else 0, @round - 1) }
+
+pub fn Turns.note_aired(edit self, media: MediaId) {
+  if @had_by(media) == @round { @round += 1 }
+  @rounds[media] = @round
+}

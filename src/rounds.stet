@@ -2,30 +2,59 @@
 
 part of gaps
 
-// How far a reel strays from that. Each lead is the turns that fillers have missed by the time that
-// another one comes round for the last time.
-data Lead { of_trailers: Int, of_any: Int }
+// Returns the pool in the order of the present round, with the trailers favored.
+fn Pool.in_rounds(self) -> Pool {
+  claim are_among(result.offers, @offers)
+
+  var offers = @offers.map(offer => {
+    media = offer.filler.media
+    Offer {
+      ..offer,
+      is_favored: @expiries.has(media),
+      turns: @turns.had_by(media),
+      has_aired: @turns.has_aired(media),
+    }
+  })
+
+  offers.sort_by_int(offer => 2 * offer.turns + if offer.is_favored { 0 } else { 1 })
+  Pool { ..self, offers }
+}
+
+// Returns how many of the reel's showings are of a filler that will have aired in the gap already.
+fn Pool.repeats_in(self, chosen: Reel) -> Size {
+  shown = Set.of(chosen.showings.map(showing => showing.filler.media))
+  max(chosen.showings.size - shown.count(media => not @turns.has_aired(media)), 0)
+}
+
+// How far a reel strays from the rounds.
+data Lead {
+  // The turns that plain fillers have missed, by the time that a trailer last comes round.
+  of_trailers: Int = 0,
+
+  // The same, for any filler and any other.
+  of_any: Int = 0,
+
+  // A filler has its turn in one round after another has had its own in a later one.
+  is_out_of_order: Bool = false,
+}
 
 Lead is Ordered
 
 fn Pool.lead_in(self, chosen: Reel) -> Lead {
-  var counts = Map<MediaId, Int>()
-  for showing in chosen.showings { counts.increment(showing.filler.media) }
-
-  offers = @offers_within(chosen.deadline - chosen.start)
-  turns = offers.map(offer => offer.turns + (counts.get(offer.filler.media) else 0))
-  var last = 0, last_trailer = 0
-  for i, offer in offers {
-    if not counts.has(offer.filler.media) { continue }
-
-    last = max(last, turns[i] - 1)
-    if offer.is_favored { last_trailer = max(last_trailer, turns[i] - 1) }
+  var lead = Lead {}, turns = Map<MediaId, Size>(), last: Size = 0, last_trailer: Size = 0
+  for showing in chosen.showings {
+    media = showing.filler.media
+    edit round = turns.get_or_insert(media, @turns.had_by(media))
+    if round < last { lead.is_out_of_order = true }
+    if @expiries.has(media) { last_trailer = max(last_trailer, round) }
+    last = max(last, round)
+    round += 1
   }
 
-  var lead = Lead { of_trailers: 0, of_any: 0 }
-  for i, offer in offers {
-    lead.of_any += max(last - turns[i], 0)
-    if not offer.is_favored { lead.of_trailers += max(last_trailer - turns[i], 0) }
+  for offer in @offers_within(chosen.deadline - chosen.start) {
+    had = turns.get(offer.filler.media) else offer.turns
+    lead.of_any += max(last - had, 0)
+    if not offer.is_favored { lead.of_trailers += max(last_trailer - had, 0) }
   }
 
   lead
@@ -42,13 +71,17 @@ fn Pool.whole_rounds(self, start: Frame, deadline: Frame) -> Reel {
   claim (result.start, result.deadline) == (start, deadline) and result.draws_on(@offers)
 
   offers = @offers_within(deadline - start)
-  var round: Frame = 0
-  for offer in offers { round = frames_after(round, offer.filler.length) }
+  var round: Frame = 0, rest_of_round: Frame = 0
+  for offer in offers {
+    round = frames_after(round, offer.filler.length)
+    if offer.turns == offers[0].turns {
+      rest_of_round = frames_after(rest_of_round, offer.filler.length)
+    }
+  }
 
   var chosen = Reel(offers, @rest, start, deadline)
-  if round > 0 {
-    chosen.take_turns_until(deadline - (deadline - start) % round)
-  }
+  beyond = deadline - start - rest_of_round
+  if round > 0 and beyond >= 0 { chosen.take_turns_until(deadline - beyond % round) }
 
   chosen
 }
@@ -61,9 +94,15 @@ fn Pool.with_last_round_searched(self, start: Frame, deadline: Frame) -> Reel? {
   }
 
   whole = @whole_rounds(start, deadline)
-  opening = try whole.showings.first()?.start
+
+  // The first round has been searched already.
+  if whole.showings.is_empty() and @turns.is_empty() { return none }
 
   // The filler that ends the whole rounds needn't be resting, once they're all arranged.
   frames = fillers.choose(whole.offers, deadline - whole.end(), start: end_of_time)
-  @arranged(@parts_of(whole) + as_parts(whole.offers, frames), opening, whole)
+  @arranged(
+    @parts_of(whole) + as_parts(whole.offers, frames),
+    whole.showings.first()?.start else start,
+    whole,
+  )
 }

@@ -8,7 +8,7 @@ import ./cues { Cues, Switch }
 import ./edits { Change, Terms }
 import ./faults { Faults }
 import ./fillers { Filler, Offer }
-import ./gaps { Playing, Pool }
+import ./gaps { Gap, Playing, Pool }
 import ./items { Ending, Entry }
 import ./order { Order }
 import ./planner { Request, Situation }
@@ -54,6 +54,9 @@ pub type Schedule {
 
   // The frame at which the plan leaves what's on air, or would but for a pending take.
   planned_end: Frame = 0,
+
+  // What the plan chose for each gap, which the next plan has to match.
+  gaps: List<Frozen<Gap>> = [],
 
   // The fillers that have aired since the last item or fixed start.
   turns: Turns = Turns(),
@@ -389,7 +392,7 @@ pub fn Schedule.replan(edit self, cues: Cues) {
     plan = planner.plan(situation)
   }
 
-  (@plan, @refill_by) = (plan.timeline, plan.refill_by)
+  (@plan, @refill_by, @gaps) = (plan.timeline, plan.refill_by, plan.gaps)
   if @pending_take is none { @planned_end = @airing_until() }
 
   proof trailers_carry_over(self, situation.requests)
@@ -450,6 +453,7 @@ fn Schedule.pool(self, cues: Cues) -> Pool {
     turns: @turns,
     prepared_by: @prepared_by(),
     rest: @filler_rest(),
+    earlier: gaps.still_open(@gaps, @now()),
   }
 }
 
