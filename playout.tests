@@ -1414,3 +1414,22 @@ test "a gap keeps its exact fit when a distant program comes within the horizon"
   var channel = gap_after_film(clips, 4800, later: each(none, some(93_450)))
   expect not channel.switches_until(4800).contains("hold")
 }
+
+test "a trailer that opens a sudden gap doesn't spoil its exact fit" {
+  clips = [
+    filler(7, 400),
+    filler(8, 700),
+    FillerClip { media: 9, length: 400, promotes: each(none, some(2)) },
+  ]
+  expect not gap_after_skiing(clips, 3700).contains("hold")
+}
+
+test "a trailer doesn't spoil an exact fit that plain fillers only find during the gap" {
+  clips = [
+    filler(7, 800),
+    FillerClip { media: 9, length: 500, promotes: each(none, some(2)) },
+    filler(8, 600),
+  ]
+  var channel = gap_after_film(clips, 3200, later: 92_000)
+  expect channel.switches_until(3200) == "f7@1100 f9@1900 f7@2400 2@3200"
+}
