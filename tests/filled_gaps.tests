@@ -209,3 +209,14 @@ test "calls that have nothing to do with a gap cost it no holding picture and no
     expect (busy.covered(), -busy.repeats()) >= (quiet.covered(), -quiet.repeats())
   }
 }
+
+test "a gap that's closed exactly when its trailers name no program is closed when they do" {
+  set_time_limit(120s)
+  for seed in 0..5000 {
+    var rng = random.new(u64(seed))
+    gap = random_gap(edit rng)
+    calls = if seed % 4 == 0 { [] } else { gap.random_calls(edit rng) }
+    plain = Gap { ..gap, clips: gap.clips.map(clip => FillerClip { ..clip, promotes: none }) }
+    expect plain.air(calls).covered() < gap.frames or gap.air(calls).covered() == gap.frames
+  }
+}
