@@ -58,6 +58,7 @@
 - In a gap that needs repeats, all the fillers take turns in rounds, with the trailers first in each. A plain filler that opens a sudden gap has had its turn in the first round. A trailer misses the last round if that lets the plain fillers keep their turns, and comes round ahead of them only for less holding picture.
 - A gap gets the fillers that it would if none were a trailer, if that leaves less holding picture or saves a repeat.
 - Plain fillers, even one on air, are then shortened, dropped or exchanged for each trailer in turn that they can make room for, with no more holding picture and no added repeat. No trailer is shortened for that. If there's to be holding picture anyway, it may come first, while the trailers get ready.
+- A gap with both trailers and plain fillers is also searched for an exact fit with any repeats, in its last whole round and what follows that, up to 216,000 frames. There a filler misses its turn if the gap couldn't be closed after it, so trailers can still loop where nothing else closes the gap. The search can miss a fit among many fillers that are shorter than the notice.
 - Trailers come before plain fillers as far as they're ready, unless a filler that repeats would then lose its rest.
 - A trailer is the shortest filler that's kept prepared only while there's time to play it before its program. It wins a tie with a plain filler, unless that one can play for longer.
 

@@ -1433,3 +1433,17 @@ test "a trailer doesn't spoil an exact fit that plain fillers only find during t
   var channel = gap_after_film(clips, 3200, later: 92_000)
   expect channel.switches_until(3200) == "f7@1100 f9@1900 f7@2400 2@3200"
 }
+
+test "a trailer doesn't spoil an exact fit that turns on which filler is resting" {
+  (clips, news): (List<FillerClip>, Int) = each(
+    ([filler(7, 600), trailer(8, 850, 2), trailer(9, 400, 2)], 5000),
+    ([trailer(7, 50, 2), filler(8, 450), trailer(9, 700, 2)], 3900),
+    (
+      [filler(5, 100), filler(6, 600), filler(7, 300), trailer(8, 100, 2), trailer(9, 500, 2)],
+      3100,
+    ),
+  )
+  var channel = gap_after_film(clips, news)
+  expect not channel.switches_until(news).contains("hold")
+  expect not gap_after_skiing(clips, news).contains("hold")
+}

@@ -2,6 +2,8 @@
 
 must only panic explicitly
 
+part runs
+
 import ./timeline { Frame, Length, MediaId, frames_after }
 
 // A clip that can be played for any number of frames from `shortest` to `length`.

@@ -1,3 +1,5 @@
+import random
+
 fn whole(length: Length, ready: Frame = 0) -> Offer { flexible(length, length, ready) }
 
 fn flexible(shortest: Length, length: Length, ready: Frame = 0) -> Offer {
@@ -59,4 +61,35 @@ test "no other choice fills more of the gap" (sizes: [(u8, u8?, u8?)], gap: Test
   frames = choose(offers, gap)
   expect frames.sum() == best_total(offers, gap)
   for i, offer in offers { expect frames[i] == 0 or frames[..i].sum() >= offer.ready }
+}
+
+test "a filler opens just the runs that some order of repeats could make" {
+  for seed in 0..300 {
+    var rng = random.new(u64(seed))
+    offers = List.filled_by(1 + rng.below(4), media => {
+      shortest = 1 + rng.below(if seed % 2 == 0 { 200 } else { 20 })
+      length = shortest + if rng.below(3) == 0 { rng.below(150) } else { 0 }
+      Offer { filler: Filler { media, length, shortest } }
+    })
+
+    // For each total, the fillers that open a run of it.
+    var openers = List<List<MediaId>>()
+    runs = Runs(offers, 600)
+    for total in 0..=600 {
+      var found = List<MediaId>()
+      for filler in offers.map(offer => offer.filler) {
+        var longest: Int? = none
+        for frames in filler.shortest..=min(filler.length, total) {
+          if frames == total or openers[total - frames].any(next => next != filler.media) {
+            longest = frames
+          }
+        }
+
+        expect runs.opening(filler, total) == longest
+        if longest is not none { found.push(filler.media) }
+      }
+
+      openers.push(found)
+    }
+  }
 }

@@ -2,9 +2,9 @@
 
 must only panic explicitly
 
-part favoring, keeping, rounds
+part closing, favoring, keeping, rounds
 
-import ./fillers { Filler, Offer }
+import ./fillers { Filler, Offer, Runs }
 import ./reel { Reel, Showing }
 import ./rotation { Turns }
 import ./timeline { Frame, MediaId, Slot, Timeline, end_of_time, frames_after, keeps }
@@ -136,6 +136,9 @@ fn Pool.best_fit(self, start: Frame, deadline: Frame) -> Reel {
   if not @turns.is_empty() and best.refill_by is none and @repeats_in(best) > 0 {
     fair = @in_rounds()
     fair.consider(fair.with_repeats(fair.without_repeats(start, deadline)), edit best)
+    if fair.lead_in(best).is_out_of_order and best.showings.first() is some(first) {
+      return fair.arranged(fair.parts_of(best), first.start, best) else best
+    }
   }
 
   best
@@ -167,6 +170,13 @@ fn Pool.fit_with_trailers(self, fair: Pool, start: Frame, deadline: Frame) -> Re
   // early.
   limit = if is_searched and @turns.is_empty() { max(once.end(), @prepared_by) } else { deadline }
   fair.consider(@with_repeats(@without_repeats(start, deadline, limit)), edit best)
+
+  if best.total < most == deadline - start
+      and best.refill_by is none
+      and @exact_fit(start, deadline) is some(exact) {
+    return exact
+  }
+
   best
 }
 

@@ -56,12 +56,7 @@ fn Pool.earlier_fit(self, now: Frame, start: Frame, deadline: Frame) -> Reel? {
   if not @choice_for(deadline - start).all(clip => known.has(clip)) { return none }
 
   var kept = Reel(@offers, @rest, start, deadline)
-  for showing in gap.showings {
-    if showing.start < now { continue }
-    if not kept.play(showing.filler.media, showing.start, max(showing.length(), 0)) { return none }
-  }
-
-  kept
+  if kept.play_all(gap.showings.filter(showing => showing.start >= now)) { kept } else { none }
 }
 
 // The filler on air has been given another end, so the last plan's fit no longer follows it.

@@ -78,6 +78,18 @@ pub fn Reel.play(edit self, media: MediaId, start: Frame, frames: Frame) -> Bool
   is_playable
 }
 
+// Adds each of these showings, and returns false at the first that it can't.
+pub fn Reel.play_all(edit self, showings: [Showing]) -> Bool {
+  claim (@start, @deadline) == old (@start, @deadline) and @names_no_more_than(old self)
+
+  for showing in showings {
+    frames = max(showing.length(), 0)
+    if not @play(showing.filler.media, showing.start, frames) { return false }
+  }
+
+  true
+}
+
 // Adds whole fillers in turn, as long as they fit, until it reaches this frame.
 pub fn Reel.take_turns_until(edit self, frame: Frame) {
   claim (@start, @deadline) == old (@start, @deadline) and @names_no_more_than(old self)

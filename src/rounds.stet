@@ -2,15 +2,15 @@
 
 part of gaps
 
-// Returns the pool in the order of the present round, with the trailers favored.
-fn Pool.in_rounds(self) -> Pool {
+// Returns the pool in the order of the present round, with the trailers favored or not.
+fn Pool.in_rounds(self, is_favoring: Bool = true) -> Pool {
   claim are_among(result.offers, @offers)
 
   var offers = @offers.map(offer => {
     media = offer.filler.media
     Offer {
       ..offer,
-      is_favored: @expiries.has(media),
+      is_favored: is_favoring and @expiries.has(media),
       turns: @turns.had_by(media),
       has_aired: @turns.has_aired(media),
     }
@@ -65,8 +65,8 @@ fn Pool.offers_within(self, gap: Int) -> List<Offer> {
   @offers.filter(offer => offer.filler.shortest <= gap)
 }
 
-// Returns a reel of all the whole rounds that fit.
-fn Pool.whole_rounds(self, start: Frame, deadline: Frame) -> Reel {
+// Returns a reel of the whole rounds that fit, but for the last if `keeps_last` is false.
+fn Pool.whole_rounds(self, start: Frame, deadline: Frame, keeps_last: Bool = true) -> Reel {
   proved require start <= deadline
   claim (result.start, result.deadline) == (start, deadline) and result.draws_on(@offers)
 
@@ -80,8 +80,9 @@ fn Pool.whole_rounds(self, start: Frame, deadline: Frame) -> Reel {
   }
 
   var chosen = Reel(offers, @rest, start, deadline)
-  beyond = deadline - start - rest_of_round
-  if round > 0 and beyond >= 0 { chosen.take_turns_until(deadline - beyond % round) }
+  end = if keeps_last { deadline } else { deadline - round }
+  beyond = end - start - rest_of_round
+  if round > 0 and beyond >= 0 { chosen.take_turns_until(end - beyond % round) }
 
   chosen
 }
