@@ -52,21 +52,30 @@ fn Pool.with_trailers_first(self, take chosen: Reel) -> Reel {
   @arranged(parts, opening, chosen) else chosen
 }
 
-// Returns the reel's showings round by round. The first round also has an empty part for each
-// filler that could be added without being a repeat.
+// Returns each filler's first showing in the reel, and then the others. One that it could add
+// without a repeat gets an empty part.
 fn Pool.parts_of(self, chosen: Reel) -> List<Part> {
-  var parts = @offers.map(offer => Part { offer, frames: 0 })
-  positions = Map.of_pairs(List.filled_by(@offers.size, i => (@offers[i].filler.media, i)))
+  var lengths = Map<MediaId, List<Frame>>()
   for showing in chosen.showings {
-    at = positions.get(showing.filler.media) else continue
-    if parts[at].frames == 0 {
-      parts[at].frames = showing.length()
-    } else {
-      parts.push(Part { offer: @offers[at], frames: showing.length() })
+    lengths.get_or_insert(showing.filler.media, []).push(showing.length())
+  }
+
+  var firsts = List<Part>(), repeats = List<Part>()
+  for offer in @offers {
+    if lengths.get(offer.filler.media) is some(all) {
+      for i, frames in all {
+        if i == 0 {
+          firsts.push(Part { offer, frames })
+        } else {
+          repeats.push(Part { offer, frames })
+        }
+      }
+    } else if not offer.has_aired {
+      firsts.push(Part { offer, frames: 0 })
     }
   }
 
-  parts.filter(part => part.frames > 0 or not part.offer.has_aired)
+  firsts + repeats
 }
 
 // Returns the parts with new lengths that take as long from `start`, if the plain ones can give
@@ -110,10 +119,9 @@ fn Pool.arranged(self, parts: [Part], opening: Frame, gap: Reel) -> Reel? {
 
   var counts = Map<MediaId, Int>(), waiting = List<(Int, Part)>()
   for part in parts.filter(part => part.frames > 0) {
-    waiting.push(
-      (@turns.had_by(part.offer.filler.media) + (counts.get(part.offer.filler.media) else 0), part)
-    )
-    counts.increment(part.offer.filler.media)
+    media = part.offer.filler.media
+    counts.increment(media)
+    waiting.push((@turns.had_by(media) + (counts.get(media) else 0), part))
   }
 
   waiting.sort_by(((round, part)) => (round, not part.offer.is_favored))
@@ -138,6 +146,5 @@ fn Pool.arranged(self, parts: [Part], opening: Frame, gap: Reel) -> Reel? {
 
   // Stretches of holding picture may have run together.
   chosen.top_up()
-
   chosen
 }

@@ -168,6 +168,13 @@ fn Totals.highest(self, limit: ShortGap) -> Frame? {
 
 // Returns these totals, and those that they become if the filler is played after them.
 fn Totals.with_option(self, offer: Offer, start: Frame) -> Totals {
+  // Most fillers are ready and have just one length, and take only one pass.
+  if offer.ready <= start and offer.filler.shortest == offer.filler.length {
+    var next = self
+    next.add_all(self, offer.filler.length)
+    return next
+  }
+
   var next = @plus(offer.filler, offer.wait(start))
   next.add_all(self, 0)
   next

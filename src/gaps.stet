@@ -282,40 +282,54 @@ pub fn Pool.open_gap(edit self, playing: Playing, edit timeline: Timeline, deadl
 
   @drop_expired(deadline)
   now = timeline.end
-  var best: Frame = playing.wanted_end().clamp(now, deadline)
-  var (merit, repeats) = @merit_of(playing, now, best, deadline)
-  may_yield =
-    playing.filler.shortest < playing.filler.length and not @expiries.has(playing.filler.media)
-  if not merit.is_final(may_yield) {
-    // The last plan's fit may be better than a new one, and mustn't be given up for a worse.
-    var pool = copy self
-    pool.note_opening(playing, now, best)
-    kept = pool.earlier_fit(now, best, deadline)
-    if kept is some(fit) and pool.merit_in(fit) >= merit {
-      (merit, repeats) = (pool.merit_in(fit), pool.repeats_in(fit))
-    }
-
-    // Those that suit the trailers come first, and so win a tie.
-    var ends = Set<Frame>()
-    if @is_mixed() { ends.extend(@in_rounds().other_ends(playing, now, deadline)) }
-    ends.extend(@other_ends(playing, now, deadline))
-    if not @is_mixed() { ends.extend(@in_rounds().other_ends(playing, now, deadline)) }
-
-    planned = best
-    for end in ends {
-      if merit.is_final(may_yield) { break }
-      if end == planned or not now <= end <= deadline { continue }
-
-      (other, its_repeats) = @merit_of(playing, now, end, deadline)
-      is_needless = kept is not none and other.covered == merit.covered and its_repeats > repeats
-      if other > merit and not is_needless { (best, merit, repeats) = (end, other, its_repeats) }
-    }
-
-    if kept is not none and best != planned { @forget_earlier_fit(best) }
+  var end: Frame = playing.wanted_end().clamp(now, deadline)
+  if playing.filler.shortest < playing.filler.length {
+    end = @best_end(playing, now, end, deadline)
   }
 
-  if best > now { timeline.add(:filler(playing.filler.media), best) }
-  @note_opening(playing, now, best)
+  if end > now { timeline.add(:filler(playing.filler.media), end) }
+  @note_opening(playing, now, end)
+}
+
+// Returns the planned end of the filler on air, unless another is better.
+fn Pool.best_end(
+  edit self,
+  playing: Playing,
+  now: Frame,
+  planned: Frame,
+  deadline: Frame,
+) -> Frame {
+  proved require now <= planned <= deadline
+  claim now <= result <= deadline
+
+  may_yield = not @expiries.has(playing.filler.media)
+  pool = @opened_by(playing, now, planned)
+  var best = pool.best_fit(planned, deadline)
+  if pool.merit_of(best).is_final(may_yield) { return planned }
+
+  // The last plan's fit may be better than a new one, and mustn't be given up for a worse.
+  kept = pool.earlier_fit(now, planned, deadline)
+  if kept is some(fit) and pool.merit_of(fit) >= pool.merit_of(best) { best = fit }
+
+  // Those that suit the trailers come first, and so win a tie.
+  (plain, fair) =
+    (@other_ends(playing, now, deadline), @in_rounds().other_ends(playing, now, deadline))
+  var best_end = planned, merit = pool.merit_of(best), repeats = pool.repeats_in(best)
+  for end in Set.of(if @is_mixed() { fair + plain } else { plain + fair }) {
+    if merit.is_final(may_yield) { break }
+    if end == planned or not now <= end <= deadline { continue }
+
+    after = @opened_by(playing, now, end)
+    fit = after.best_fit(end, deadline)
+    (its_merit, its_repeats) = (after.merit_of(fit), after.repeats_in(fit))
+    is_needless = kept is not none and its_merit.covered == merit.covered and its_repeats > repeats
+    if its_merit > merit and not is_needless {
+      (best_end, merit, repeats) = (end, its_merit, its_repeats)
+    }
+  }
+
+  if kept is not none and best_end != planned { @forget_earlier_fit(best_end) }
+  best_end
 }
 
 // Returns the ends that are worth trying for the filler on air.
@@ -329,19 +343,15 @@ fn Pool.other_ends(self, playing: Playing, now: Frame, deadline: Frame) -> List<
   ]
 }
 
-// Returns how well the gap can be filled if the filler on air stops at `end`, and with how many
-// repeats.
-fn Pool.merit_of(self, playing: Playing, now: Frame, end: Frame, deadline: Frame) -> (Merit, Size) {
-  proved require end <= deadline
-
+// Returns the pool as it would be if the filler on air stopped at `end`.
+fn Pool.opened_by(self, playing: Playing, now: Frame, end: Frame) -> Pool {
   var pool = self
   pool.note_opening(playing, now, end)
-  chosen = pool.best_fit(end, deadline)
-  (pool.merit_in(chosen), pool.repeats_in(chosen))
+  pool
 }
 
 // Returns how well the gap is filled, if this reel follows the filler on air.
-fn Pool.merit_in(self, chosen: Reel) -> Merit {
+fn Pool.merit_of(self, chosen: Reel) -> Merit {
   Merit {
     is_exact_without_repeats: chosen.is_full() and @repeats_in(chosen) == 0,
     covered: chosen.start + chosen.total,
