@@ -111,15 +111,19 @@ pub fn admit(trailers: [Offer], others: [Offer], total: Frame, start: Frame) -> 
   if trailers.all(offer => offer.filler.shortest > total) { return frames }
 
   // It's quicker to try them all at once, and that works for a total of any size.
-  whole = trailers.map(offer => if offer.filler.shortest > total {
-    Frame(0)
-  } else {
-    Frame(offer.filler.length)
-  })
+  var whole = List<Frame>(), spare: Int = total
+  for offer in trailers {
+    invariant spare < 0 or whole.sum() + spare == total
 
-  var spare: Int = total
-  for taken in whole { spare = max(spare - taken, -1) }
-  if trailers.all(offer => offer.wait(start) <= spare)
+    if spare < 0 { break }
+
+    taken = if offer.filler.shortest > total { 0 } else { offer.filler.length }
+    whole.push(taken)
+    spare -= taken
+  }
+
+  if spare >= 0
+      and trailers.all(offer => offer.wait(start) <= spare)
       and choose(others, spare, start).sum() == spare {
     return whole
   }
@@ -170,7 +174,7 @@ fn Totals.highest(self, limit: ShortGap) -> Frame? {
 fn Totals.with_option(self, offer: Offer, start: Frame) -> Totals {
   // Most fillers are ready and have just one length, and take only one pass.
   if offer.ready <= start and offer.filler.shortest == offer.filler.length {
-    var next = self
+    var next = copy self
     next.add_all(self, offer.filler.length)
     return next
   }

@@ -19,6 +19,11 @@ fn Pool.no_worse_than_before(edit self, take chosen: Reel, now: Frame) -> Reel {
   claim (result.start, result.deadline) == (chosen.start, chosen.deadline)
   claim if chosen.draws_on(@offers) { result.draws_on(@offers) }
 
+  // A gap that the last plan's fit still suits gets no more holding picture.
+  claim if (old self).earlier_fit(now, chosen.start, chosen.deadline) is some(kept) {
+    result.total >= kept.total
+  }
+
   if chosen.start == chosen.deadline { return chosen }
 
   var best = chosen, choice = @choice_for(best.deadline - best.start)

@@ -29,35 +29,37 @@ fn Pool.repeats_in(self, chosen: Reel) -> Size {
 // How far a reel strays from the rounds.
 data Lead {
   // The turns that plain fillers have missed, by the time that a trailer last comes round.
-  of_trailers: Int = 0,
+  of_trailers: i128,
 
   // The same, for any filler and any other.
-  of_any: Int = 0,
+  of_any: i128,
 
   // A filler has its turn in one round after another has had its own in a later one.
-  is_out_of_order: Bool = false,
+  is_out_of_order: Bool,
 }
 
 Lead is Ordered
 
 fn Pool.lead_in(self, chosen: Reel) -> Lead {
-  var lead = Lead {}, turns = Map<MediaId, Size>(), last: Size = 0, last_trailer: Size = 0
+  var is_out_of_order = false, turns = Map<MediaId, Size>(), last: Size = 0, last_trailer: Size = 0
   for showing in chosen.showings {
     media = showing.filler.media
     edit round = turns.get_or_insert(media, @turns.had_by(media))
-    if round < last { lead.is_out_of_order = true }
+    if round < last { is_out_of_order = true }
     if @expiries.has(media) { last_trailer = max(last_trailer, round) }
     last = max(last, round)
     round += 1
   }
 
-  for offer in @offers_within(chosen.deadline - chosen.start) {
-    had = turns.get(offer.filler.media) else offer.turns
-    lead.of_any += max(last - had, 0)
-    if not offer.is_favored { lead.of_trailers += max(last_trailer - had, 0) }
+  offers = @offers_within(chosen.deadline - chosen.start)
+  counts = offers.map(offer => (offer.is_favored, turns.get(offer.filler.media) else offer.turns))
+  Lead {
+    of_trailers: counts.sum(
+      ((is_favored, had)) => i128(if is_favored { 0 } else { max(last_trailer - had, 0) })
+    ),
+    of_any: counts.sum(((_, had)) => i128(max(last - had, 0))),
+    is_out_of_order,
   }
-
-  lead
 }
 
 // Returns the fillers that aren't too long for the gap.
