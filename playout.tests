@@ -1447,3 +1447,9 @@ test "a trailer doesn't spoil an exact fit that turns on which filler is resting
   expect not channel.switches_until(news).contains("hold")
   expect not gap_after_skiing(clips, news).contains("hold")
 }
+
+test "a trailer doesn't spoil an exact fit for which the first rounds have to be shortened" {
+  clips = [trailer(9, 125, 2), filler(7, 375), filler(8, 650, shortest: 625)]
+  var channel = gap_after_film(clips, 4850)
+  expect not channel.switches_until(4850).contains("hold")
+}

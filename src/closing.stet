@@ -18,22 +18,47 @@ fn Pool.exact_fit(self, start: Frame, deadline: Frame) -> Reel? {
 
   var runs: Runs? = none
   for is_favoring in [true, false] {
-    var chosen = @in_rounds(is_favoring).whole_rounds(start, deadline, keeps_last: false)
-    chosen.take_turns_until(max(deadline - fillers.longest_search, 0))
-    from = chosen.end()
-    if deadline - from > fillers.longest_search or chosen.total < from - start { continue }
+    fair = @in_rounds(is_favoring)
+    var whole = fair.whole_rounds(start, deadline, keeps_last: false)
+    whole.take_turns_until(max(deadline - fillers.longest_search, 0))
+    if whole.total < whole.end() - start { continue }
 
-    if runs is none { runs = Runs(chosen.offers, deadline - from) }
-    if runs is some(known)
-        and closed(Reel(chosen.offers, @rest, from, deadline), known) is some(last)
-        and chosen.play_all(last.showings) {
+    // Those rounds can be shortened to leave a total that the rest can make.
+    (least, most) = (deadline - whole.end(), min(whole.room(), fillers.longest_search))
+    if runs is none { runs = Runs(whole.offers, most) }
+    known = try runs
+    openers = whole.offers.filter(offer => offer.ready <= whole.end())
+    if known.first_total(openers, least, most) is some(total)
+        and fair.shortened(whole, total - least) is some(first)
+        and closed(first, known) is some(chosen) {
       return chosen
     }
 
-    if chosen.showings.is_empty() { break }
+    if whole.showings.is_empty() { break }
   }
 
   none
+}
+
+// Returns the same fillers with no break, less this many frames. The last are shortened first.
+fn Pool.shortened(self, whole: Reel, frames: Frame) -> Reel? {
+  claim if result is some(chosen) {
+    (chosen.start, chosen.deadline) == (whole.start, whole.deadline) and chosen.draws_on(@offers)
+  }
+
+  var chosen =
+    Reel(@offers_within(whole.deadline - whole.start), @rest, whole.start, whole.deadline)
+  var spare = max(whole.room() - (whole.deadline - whole.end()) - frames, 0)
+  for showing in whole.showings {
+    extra = min(showing.length() - showing.filler.shortest, spare)
+    if not chosen.play(showing.filler.media, chosen.end(), showing.filler.shortest + extra) {
+      return none
+    }
+
+    spare -= extra
+  }
+
+  chosen
 }
 
 // A reel that's being filled, and the showings that could come next, with the best one last.
@@ -41,7 +66,12 @@ data Attempt { reel: Reel, options: List<Part> }
 
 // Returns the reel filled to its end. A filler misses its turn only if that couldn't be done after
 // it.
-fn closed(take empty: Reel, runs: Runs) -> Reel? {
+fn closed(take first: Reel, runs: Runs) -> Reel? {
+  claim if result is some(full) {
+    (full.start, full.deadline) == (first.start, first.deadline) and full.names_no_more_than(first)
+  }
+
+  empty = Reel(first.offers, first.rest, first.end(), first.deadline)
   var attempts: List<Attempt> = [Attempt { options: options_after(empty, runs), reel: empty }]
 
   // What can follow a frame depends only on which fillers are resting then.
@@ -55,7 +85,10 @@ fn closed(take empty: Reel, runs: Runs) -> Reel? {
 
     var next = copy attempt.reel
     if not next.play(part.offer.filler.media, next.end(), part.frames) { continue }
-    if next.is_full() { return next }
+    if next.is_full() {
+      var full = first
+      return if full.play_all(next.showings) { full } else { none }
+    }
 
     resting = next.offers.filter(offer => offer.ready > next.end())
     state = (next.end(), resting.map(offer => Offer { ..offer, turns: 0 }))

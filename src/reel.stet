@@ -34,7 +34,7 @@ pub type Reel {
 
   // The fillers that may be added, in their turn, and how long each rests afterward.
   pub readonly offers: List<Offer>,
-  rest: Frame,
+  pub readonly rest: Frame,
 }
   claim @start <= @deadline and are_playable(@showings, @start, @deadline)
   claim @least <= @total <= (@showings.last()?.end else @start) - @start
@@ -162,7 +162,7 @@ pub fn Reel.top_up(edit self) {
 }
 
 // The frames that would be free if every showing were at its shortest.
-fn Reel.room(self) -> Int { @deadline - @start - @least }
+pub fn Reel.room(self) -> Int { @deadline - @start - @least }
 
 // Returns the reel with one more showing of this filler, if the others can be shortened to make
 // room and that leaves less holding picture.

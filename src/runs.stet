@@ -30,6 +30,17 @@ pub fn Runs.opening(self, filler: Filler, total: Frame) -> Length? {
   longest_part(Offer { filler }, 0, total, try @after.get(filler.media))
 }
 
+// Returns the lowest total in this range for which one of these fillers can open a run.
+pub fn Runs.first_total(self, openers: [Offer], least: Frame, most: Frame) -> Frame? {
+  claim if result is some(total) { least <= total <= most }
+
+  for total in least..=most {
+    if openers.any(offer => @opening(offer.filler, total) is not none) { return total }
+  }
+
+  none
+}
+
 // One filler's part in the search, as it goes through the totals 64 at a time.
 type Lane {
   filler: Filler,
