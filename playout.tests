@@ -1453,3 +1453,27 @@ test "a trailer doesn't spoil an exact fit for which the first rounds have to be
   var channel = gap_after_film(clips, 4850)
   expect not channel.switches_until(4850).contains("hold")
 }
+
+test "an unrelated call brings back a dropped optional item only if its gap is no worse for that" {
+  (clips, outline): (List<FillerClip>, Str) = each(
+    ([filler(7, 50)], "2@20 f7@55 4@105 hold@155"),
+    ([filler(7, 50, shortest: 10)], "2@20 3@55 f7@75 4@105 hold@155"),
+  )
+
+  // The optional item is dropped for a program that's left out, and then misses its turn.
+  var channel = channel_with([
+    recorded(1, 500),
+    recorded(2, 50),
+    optional(3, 20),
+    recorded(4, 50, fixed_start: 105),
+  ])
+  _ = channel.set_fillers(clips)
+  _ = channel.run_to(20)
+  expect channel.outline() == "2@20 f7@55 4@105 hold@155"
+
+  for _ in 0..2 { _ = channel.fail_media(99) }
+  expect channel.outline() == outline
+
+  _ = channel.set_fixed_start(4, 110)
+  expect channel.outline().starts_with("2@20 3@55 ")
+}

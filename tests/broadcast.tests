@@ -1127,3 +1127,7 @@ test "a stall can end in the same frame as a source that it missed" {
 test "the model keeps a replacement that it didn't expect to be accepted after a stall" {
   run_stalling_evening(1417, has_operator: true)
 }
+
+test "an optional item that comes back doesn't cost a gap more holding picture" {
+  run_evening(7587, has_operator: true, has_idle_calls: true)
+}
