@@ -33,7 +33,7 @@
 - A live program doesn't end by itself. It stays on air until its end is reported, or until it has to be cut.
 - A live program with no reported end is planned to last for more than the notice from now. So the plan shows an overrun that long before it begins, and an end that's reported on time undoes it.
 - Among optional items of one priority, the later goes first. A short one may stay where a longer one of higher priority can't fit. One that's on air goes last, and is cut off only as far as it must be to keep the programs whole, or at once if they can't be.
-- Optional items don't take the place of a program that's left out, so that time gets fillers or the holding picture. Once the program has missed its turn they may, but only a later report brings them back.
+- Optional items don't take the place of a program that's left out, so that time gets fillers or the holding picture. Once the program has missed its turn they may, but only a later call brings them back, and not one that would otherwise leave a gap as it was and better filled.
 - An item that was dropped comes back if there's time for it again, until a later item or a filler has started, or the next fixed start has passed.
 - A trailer is also dropped once its program has been removed or has missed its turn, or is live and has ended before its turn. If it's on air then, it's cut off. Until then it airs, even if that program's media has failed.
 - A program that would be shortened, or the filler on air, plays on through the wait for a program that isn't ready. The holding picture covers the rest of it, and no optional item does if the wait cuts that program. An optional item that isn't ready is dropped, unless the holding picture would be up by its turn anyway.

@@ -4,7 +4,16 @@
 part of gaps
 
 // What a plan chose for a gap, and the fillers that it had to choose from.
-pub type Gap { start: Frame, deadline: Frame, showings: List<Showing>, choice: List<Clip> }
+pub type Gap {
+  start: Frame,
+  deadline: Frame,
+  showings: List<Showing> = [],
+  choice: List<Clip>,
+
+  // Its frames of holding picture and its repeats, and whether the plan before had the same gap.
+  flaws: (Int, Size) = (0, 0),
+  is_unchanged: Bool = false,
+}
 
 data Clip { filler: Filler, is_trailer: Bool }
 
@@ -27,7 +36,8 @@ fn Pool.no_worse_than_before(edit self, take chosen: Reel, now: Frame) -> Reel {
   if chosen.start == chosen.deadline { return chosen }
 
   var best = chosen, choice = @choice_for(best.deadline - best.start)
-  if @earlier_fit(now, best.start, best.deadline) is some(kept) {
+  earlier = @earlier_fit(now, best.start, best.deadline)
+  if earlier is some(kept) {
     if @earlier.pop() is some(gap) { choice = gap.choice }
     if kept.showings != best.showings and @is_worse(best, kept) { best = kept }
   } else {
@@ -36,7 +46,15 @@ fn Pool.no_worse_than_before(edit self, take chosen: Reel, now: Frame) -> Reel {
 
   // A gap that's too long to plan to its end has no fit yet.
   showings = if best.refill_by is none { best.showings } else { [] }
-  @gaps.push(Frozen.of(Gap { start: best.start, deadline: best.deadline, showings, choice }))
+  @gaps.push(Frozen.of(Gap {
+    start: best.start,
+    deadline: best.deadline,
+    showings,
+    choice,
+    flaws: (best.deadline - best.start - best.total, @repeats_in(best)),
+    is_unchanged: earlier is not none,
+  }))
+
   best
 }
 
@@ -66,13 +84,8 @@ fn Pool.earlier_fit(self, now: Frame, start: Frame, deadline: Frame) -> Reel? {
 
 // The filler on air has been given another end, so the last plan's fit no longer follows it.
 fn Pool.forget_earlier_fit(edit self, end: Frame) {
-  if @earlier.pop() is some(gap) and end < gap.deadline {
-    @earlier.push(Frozen.of(Gap {
-      start: end,
-      deadline: gap.deadline,
-      showings: [],
-      choice: gap.choice,
-    }))
+  if @earlier.pop() is some(was) and end < was.deadline {
+    @earlier.push(Frozen.of(Gap { start: end, deadline: was.deadline, choice: was.choice }))
   }
 }
 
@@ -100,4 +113,12 @@ fn Pool.spoils_later_gap(self, chosen: Reel) -> Bool {
 // Returns a plan's gaps that have time left to fill, as `Pool.earlier` has them.
 pub fn still_open(gaps: [Frozen<Gap>], now: Frame) -> List<Frozen<Gap>> {
   gaps.filter(gap => gap.resumes_at(now) < gap.deadline).reversed()
+}
+
+// Some gap that the last plan had too is filled worse in `others` than in `kept`.
+pub fn loses_by(others: [Frozen<Gap>], kept: [Frozen<Gap>]) -> Bool {
+  flaws = Map.of(others, gap => (gap.deadline, gap.flaws))
+  kept.any(gap => {
+    gap.is_unchanged and flaws.get(gap.deadline) is some(theirs) and theirs > gap.flaws
+  })
 }

@@ -2,7 +2,7 @@
 
 must only panic explicitly
 
-part joining, promoting, replanning, taking
+part joining, promoting, replanning, returning, taking
 
 import ./cues { Cues, Switch }
 import ./edits { Change, Terms }
@@ -54,6 +54,9 @@ pub type Schedule {
 
   // The frame at which the plan leaves what's on air, or would but for a pending take.
   planned_end: Frame = 0,
+
+  // The optional items that were dropped when an item last missed its turn.
+  dropped: List<Entry> = [],
 
   // What the plan chose for each gap, which the next plan has to match.
   gaps: List<Frozen<Gap>> = [],
@@ -248,7 +251,9 @@ pub fn Schedule.advance(edit self, target: Frame, cues: Cues) {
 
     slot = @plan.slots[0]
     @count_turn(slot.source, min(slot.end, target))
+    waiting = @order.upcoming.size
     if not @is_airing(slot.source) { @begin() }
+    if @order.upcoming.size < waiting - 1 { @note_dropped() }
 
     spec begun = @order
     @air_until(min(slot.end, target))
@@ -390,6 +395,12 @@ pub fn Schedule.replan(edit self, cues: Cues) {
   if holding_from < min(situation.holding_from, @prepared_by()) {
     situation.holding_from = holding_from
     plan = planner.plan(situation)
+  }
+
+  if @holding_back(situation.requests, plan.timeline) is some(requests) {
+    held = Situation { ..copy situation, requests }
+    other = planner.plan(held)
+    if gaps.loses_by(plan.gaps, other.gaps) { (situation, plan) = (held, other) }
   }
 
   (@plan, @refill_by, @gaps) = (plan.timeline, plan.refill_by, plan.gaps)

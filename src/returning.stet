@@ -1,0 +1,35 @@
+// Optional items are dropped for a program that's left out, and may come back at any call once it
+// has missed its turn. A call that changes nothing else mustn't spoil a gap by that.
+
+part of schedule
+
+// Remembers the optional items that the plan drops before the next fixed start.
+fn Schedule.note_dropped(edit self) {
+  (entries, deadline) = @order.first_block()
+  slots = @plan.slots[..@plan.slots.partition_point(slot => slot.start < deadline)]
+  planned = Set.of(slots.map(slot => slot.source))
+  @dropped = entries.filter(entry => {
+    not entry.is_program
+      and not planned.has(:item(entry.id))
+      and not @faults.has_failed(entry.media)
+  })
+}
+
+// Returns the requests with those items held back, if the new plan brings any of them back.
+fn Schedule.holding_back(self, requests: [Request], plan: Timeline) -> List<Request>? {
+  proved require @asks_for(requests)
+  claim if result is some(held) { @asks_for(held) }
+
+  if @dropped.is_empty() { return none }
+
+  (entries, _) = @order.first_block()
+  unchanged = entries.filter(entry => @dropped.has(entry))
+  var sources = Set.of(unchanged.map(entry => Source.item(entry.id)))
+  for slot in @plan.slots { _ = sources.swap_remove(slot.source) }
+  if not plan.slots.any(slot => sources.has(slot.source)) { return none }
+
+  List.filled_by(requests.size, i => {
+    is_held = i > 0 and sources.has(requests[i].source)
+    if is_held { Request { ..requests[i], ready: end_of_time } } else { requests[i] }
+  })
+}
