@@ -202,7 +202,7 @@ fn Pool.flaws_of(self, chosen: Reel) -> (Bool, Lead) { (@repeats_in(chosen) > 0,
 // one.
 fn Pool.most_of(self, gap: Frame) -> Frame {
   var step = 0
-  for offer in @offers {
+  for offer in @offers_within(gap) {
     step = if offer.filler.shortest < offer.filler.length {
       1
     } else {
