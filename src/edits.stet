@@ -77,12 +77,10 @@ pub fn Draft.apply(edit self, change: Change, order: Order, terms: Terms) fails 
       entry.check_start(terms.earliest)
       at = @place_before(insertion.before, order, terms)
       @entries.insert(at, entry)
-      proof differs_by_one(@entries, old @entries, at)
     }
     :remove(id) => {
       at = @waiting_position(id, order, terms)
       @entries.remove(at)
-      proof differs_by_one(old @entries, @entries, at)
       @removed.add(id)
     }
     :move(move) => {

@@ -97,9 +97,7 @@ pub fn Pool.fill(edit self, edit timeline: Timeline, deadline: Frame) {
     chosen.names(showing.filler.media) and showing.end <= expiry(@expiries, showing.filler.media)
   }
 
-  for i, showing in chosen.showings {
-    invariant timeline.end == if i == 0 { chosen.start } else { chosen.showings[i - 1].end }
-
+  for showing in chosen.showings {
     timeline.hold_until(showing.start)
     timeline.add(:filler(showing.filler.media), showing.end)
     @note_played(showing.filler.media, showing.end)

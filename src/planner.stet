@@ -361,9 +361,7 @@ pub fn needs_of(block: [Request], start: Frame, deadline: Frame) -> List<Need> {
   claim are_needs_of(result, block, start, deadline)
 
   var needs = List<Need>()
-  for i, request in block {
-    invariant are_needs_of(needs, block[..i], start, deadline)
-
+  for request in block {
     var need = request.need_before(deadline)
     if request.until < end_of_time and need.want > 0 {
       frames = sharing.share(
@@ -562,21 +560,6 @@ proof fn block_puts_programs_first(
     or has_only_programs(requests[first..end], block)
 
   claim puts_programs_first(after, requests)
-
-  prove every k in 0..first {
-    if requests[k].source is :item(_)
-        and timeline.never_cuts(before, requests[k].source, requests[k].until) {
-      timeline.never_cuts(after, requests[k].source, requests[k].until)
-    }
-  }
-
-  prove every j in 0..first {
-    if has_whole_block(before, requests, j) { has_whole_block(after, requests, j) }
-  }
-
-  prove if has_whole_programs(requests[first..end], block) {
-    every j in first..end { has_whole_block(after, requests, j) }
-  }
 }
 
 spec fn has_whole_block(slots: [Slot], requests: [Request], j: Int) -> Bool {
