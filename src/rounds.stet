@@ -17,7 +17,9 @@ fn Pool.in_rounds(self, is_favoring: Bool = true) -> Pool {
   })
 
   offers.sort_by_int(offer => 2 * offer.turns + if offer.is_favored { 0 } else { 1 })
-  Pool { ..self, offers }
+
+  // It's only for fitting one gap, and a wide horizon has many.
+  Pool { ..self, offers, earlier: [], gaps: [] }
 }
 
 // Returns how many of the reel's showings are of a filler that will have aired in the gap already.
