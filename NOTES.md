@@ -1,9 +1,8 @@
 # Notes
 
 ## Open questions about the spec
-- Is a filler that's a trailer cut off on air, even below its `shortest`, if its program is removed? The ticket only says that it keeps a filler's rules for lengths. It's cut off, as a trailer in the running order is. Rule 4 asks the same if the program has ended.
-- Does rule 11 reach from one gap to the next? It's kept for each gap, with the fillers as they stand when it opens. A trailer that's favored in one gap may still be resting when the next could have used it, as any favored filler may.
-- Should a take give a rest to a late program that has just been skipped? It rarely does: if the program is shortened to end at the very frame when it would be ready, and the take comes before that frame. Viewers then get it from its first frame. The model daemon expects no rest there.
+- Does a call that moves one gap have to do with the gaps after it? It's taken to, since it changes whose turn it is there, and a daemon with plain fillers is to air what it did. So when skiing ends early, a later gap is fitted afresh, and may get more holding picture.
+- How far should the rounds give way to an exact fit? For rule 11, they give way entirely in a gap's last whole round and what follows it. So if only trailers can close a gap of less than two rounds, they loop, and the plain fillers don't air.
 
 ## Rules that must always hold
 1. Every frame has exactly one source, and it's the holding picture only when nothing else fits or is ready.
@@ -16,7 +15,7 @@
 8. Viewers don't get the holding picture in a gap while a filler could be played.
 9. An interrupted recording resumes at the very frame where it left, so viewers see no frame twice, and miss none but those cut from its end.
 10. An edit or a take keeps the other items' order and fixed starts.
-11. Favoring a trailer never spoils a gap's exact fit.
+11. Favoring a trailer never spoils a gap's exact fit. That's kept for each gap, with the fillers as they stand when it opens.
 12. Apart from rules 13 and 14, a daemon whose fillers name no program airs just what it did before they could.
 13. Viewers are never sent back to a live program whose reported end has come.
 14. A call that has nothing to do with a gap never makes it worse.
@@ -39,7 +38,7 @@
 - A program that would be shortened, or the filler on air, plays on through the wait for a program that isn't ready. The holding picture covers the rest of it, and no optional item does if the wait cuts that program. An optional item that isn't ready is dropped, unless the holding picture would be up by its turn anyway.
 - These are kept prepared besides the sources that are due: the next item and the next program in the plan, the item and the program that would follow a sudden end, and the shortest filler. That's five at most, and one more for each program after a sudden end that would be over within the preroll. While a take is pending, they're the ones after the taken program, and the ones that would follow if the take lapsed.
 - No extra player is kept for a trailer behind an item that's shorter than the preroll. So if a live program ends suddenly, such trailers are lost to a program or a filler, though there's time. `losses` gives that as `no_time`.
-- Fillers come last before a fixed start, and trailers are favored, and then those that aired longest ago. One isn't planned again within the notice of its end. If it's still resting when a gap opens, it comes after the others, and the gap isn't held open for it.
+- Fillers come last before a fixed start, and trailers are favored, and then those that aired longest ago. One isn't planned again within the notice of its end. If it's still resting when a gap opens, it comes after the others, or for a trailer once it has rested, and the gap isn't held open for it.
 - A gap that can be closed exactly without a repeat gets none. Otherwise fillers repeat wherever that leaves less holding picture, and each airing keeps the rules for lengths, preroll and rest.
 - A filler that has aired in a gap is a repeat there, and has had its turn in that round, even if the fillers are given again. An item or a fixed start ends the gap. A filler that's added during a gap joins the present round.
 - A call has to do with a gap if it moves either end of it, offers it a filler that it didn't have, or takes away one that it was to play, or does any of those to an earlier gap. After any other call, the gap keeps its fillers unless a new fit is as good for holding picture, repeats, trailers and turns.
@@ -49,11 +48,11 @@
 - Fillers that are shorter than the preroll can't always be chained at short notice, so a report can still cost up to the preroll of them.
 - A filler that's on air keeps its planned end, unless another length that it permits leaves less holding picture, closes the gap without a repeat or makes room for a trailer. If there's to be as much holding picture either way, it plays for longer. It keeps the lengths that it began with, even if the fillers are replaced.
 - When the running order runs out, the channel shows the holding picture and no fillers.
-- If the daemon stalls, the plan runs on without it, and the items that it missed count as aired.
+- If the daemon stalls, the plan runs on without it, and the items that it missed count as aired. One limit is a stall that covers the whole time on air of a live program with a `shortest`. That program can then stay on air, and the one after it be left out, though the plan had it whole.
 - An item's id can't be used twice on a channel, and nor can one that was given to `new` as started. The channel remembers every id until it's freed.
 
 ### Fillers that are trailers
-- One is chosen only for the gaps that come before its program in the running order, or for any gap while that program is unknown. So it isn't played in the time of a program that's left out. It goes stale just as a trailer in the order does, and is cut off if it's on air then.
+- One is chosen only for the gaps that come before its program in the running order, or for any gap while that program is unknown. So it isn't played in the time of a program that's left out. It goes stale just as a trailer in the order does, and is cut off if it's on air then, even below its `shortest`.
 - If the fillers are replaced while one is on air, it's cut off once it's stale by either the program that it began with or the one that it names now.
 - In a gap that needs repeats, all the fillers take turns in rounds, with the trailers first in each. A plain filler that opens a sudden gap has had its turn in the first round. A trailer misses the last round if that lets the plain fillers keep their turns, and comes round ahead of them only for less holding picture.
 - A gap gets the fillers that it would if none were a trailer, if that leaves less holding picture or saves a repeat.
@@ -85,5 +84,5 @@
 - If the frame of the cut moves, a recording's rest is released and prepared again.
 - A rest's id has to be new. It stays used if a program was on air at the take, even if there turns out to be no rest, and is left free otherwise.
 - A rest whose program has already aired for its `shortest` may be shortened to one frame.
-- A late recording that's cut before viewers have joined it resumes from its first frame.
+- A late recording that's cut before viewers have joined it resumes from its first frame. So may one that has just been skipped, if it would have ended at the very frame when it's ready.
 - A rest's loss gives only the frames that it gets under its own id.

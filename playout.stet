@@ -121,8 +121,8 @@ export fn Channel.take_program(edit self, id: ItemId, rest: ItemId?) -> List<Ins
 }
 
 // Replaces the clips that close the gap before a fixed start. Trailers are favored over plain
-// fillers, and within each kind, the first are favored until they've aired. A trailer is played
-// only before its program.
+// fillers, and within each kind, the first are favored until they've aired. In a gap that needs
+// repeats they all take turns. A trailer is played only before its program.
 export fn Channel.set_fillers(edit self, clips: [FillerClip]) -> List<Instruction> fails Refusal {
   claim if fails { identical(self, old self) }
   claim identical(@schedule.booked(), old @schedule.booked())
