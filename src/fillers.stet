@@ -89,7 +89,7 @@ fn search(offers: [Offer], gap: ShortGap, start: Frame) -> List<Frame> {
 // last through its wait.
 fn longest_part(offer: Offer, start: Frame, total: Frame, earlier: Totals) -> Length? {
   claim if result is some(frames) {
-    offer.filler.shortest <= frames <= min(offer.filler.length, total)
+    offer.filler.shortest <= frames <= offer.filler.length and offer.wait(start) + frames <= total
   }
 
   for frames in reverse offer.filler.shortest..=min(
