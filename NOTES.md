@@ -1,65 +1,70 @@
 # Notes
-
-## Open questions about the spec
-- Does a call that moves one gap have to do with the gaps after it? It's taken to, since it changes whose turn it is there, and a daemon with plain fillers is to air what it did. So when skiing ends early, a later gap is fitted afresh, and may get more holding picture.
-- How far should the rounds give way to an exact fit? For rule 11, they give way entirely in a gap's last whole round and what follows it. So if only trailers can close a gap of less than two rounds, they loop, and the plain fillers don't air.
+README.md explains the words that are used here.
 
 ## Rules that must always hold
-1. Every frame has exactly one source, and it's the holding picture only when nothing else fits or is ready.
+1. Every frame has exactly one source. It's the holding picture only when nothing else fits or is ready, so never in a gap while a filler could be played.
 2. The news starts on time: a program that's still to come meets its fixed start to the frame whenever its media has worked for the whole preroll before it, and only an operator moves that start.
 3. No program is cut or left out while an optional item takes up time that it needs.
 4. Viewers never see a trailer for a program that has already started or ended, whether it's an item or a filler.
 5. We never switch to a source whose media has failed, and while the daemon calls on time, never to one that hasn't had time to get ready.
 6. A call that's refused changes nothing.
 7. A program that joins late is never switched to before it's ready, and delays nothing after it.
-8. Viewers don't get the holding picture in a gap while a filler could be played.
-9. An interrupted recording resumes at the very frame where it left, so viewers see no frame twice, and miss none but those cut from its end.
-10. An edit or a take keeps the other items' order and fixed starts.
-11. Favoring a trailer never spoils a gap's exact fit. That's kept for each gap, with the fillers as they stand when it opens.
-12. Apart from rules 13 and 14, a daemon whose fillers name no program airs just what it did before they could.
-13. Viewers are never sent back to a live program whose reported end has come.
-14. A call that has nothing to do with a gap never makes it worse.
+8. An interrupted recording resumes at the very frame where it left, so viewers see no frame twice, and miss none but those cut from its end.
+9. An edit or a take keeps the other items' order and fixed starts.
+10. Favoring a trailer never spoils a gap's exact fit. That's kept for each gap, with the fillers as they stand when it opens.
+11. Viewers are never sent back to a live program whose reported end has come.
+12. A call that has nothing to do with a gap never makes it worse.
 
 ## Other rules
-- An item without a fixed start follows the one before it at once, so it can start early, even if it's live.
-- A new channel can't take over the program on air, so if the daemon restarts, viewers get the holding picture for the preroll.
+### The running order
+- An item without a fixed start follows the one before it at once, so it can start early, even if it's live. When the running order runs out, the channel shows the holding picture and no fillers.
 - Only a program can have a fixed start. Fixed starts have to be in order once a call is done, and at least the preroll away when they're given or their program gets new media.
-- When no permitted cut is enough, the fixed start wins. A program that README.md says is left out goes whole, even if it's one frame too long, since it can then be shown another day.
-- A fixed start holds even if its own media has failed. What's before it is cut as usual, and what follows it moves up to that frame. Once that frame has aired with the media failed, the program is over.
+- An item's id can't be used twice on a channel, and nor can one that was given to `new` as started. The channel remembers every id until it's freed.
+- A live program stays on air until its end is reported, or until it has to be cut. With no reported end, it's planned to last for more than the notice from now. So the plan shows an overrun that long before it begins, and an end that's reported on time undoes it.
 - An item that has left the air is over, unless a take gave it a rest. So a live feed that fails on air isn't rejoined by itself. The operator can insert a new item on that feed, and take it.
+- A trailer, as an item or a filler, is also stale once its program has been removed or has missed its turn, or is live and has ended before its turn. If it's on air then, it's cut off. Until then it airs, even if that program's media has failed.
+
+### Too little time
+- When no permitted cut is enough, the fixed start wins. A program that's left out goes whole, even if it's one frame too long, since it can then be shown another day.
+- Among optional items of one priority, the later goes first. A short one may stay where a longer one of higher priority can't fit. One that's on air goes last, and is cut off only as far as it must be to keep the programs whole, or at once if they can't be.
+- An item that was dropped comes back if there's time for it again, until a later item or a filler has started, or the next fixed start has passed.
+- Optional items don't take the place of a program that's left out, so that time gets fillers or the holding picture. Once the program has missed its turn they may, but only a later call brings them back, and not one that would otherwise leave a gap as it was and better filled.
+
+### Getting sources ready
+- These are kept prepared besides the sources that are due: the next item and the next program in the plan, the item and the program that would follow a sudden end, and the shortest filler. That's five at most, and one more for each program after a sudden end that would be over within the preroll. While a take is pending, they're the ones after the taken program, and the ones that would follow if the take lapsed.
+- A trailer is that shortest filler only while there's time to play it before its program. It wins a tie with a plain filler, unless that one can play for longer.
+- No extra player is kept for a trailer behind an item that's shorter than the preroll. So if a live program ends suddenly, such trailers are lost to a program or a filler, though there's time. `losses` gives that as `no_time`.
+- A program that would be shortened, or the filler on air, plays on through the wait for a program that isn't ready. The holding picture covers what's left of the wait, and no optional item does if the wait cuts that program. An optional item that isn't ready is dropped, unless the holding picture would be up by its turn anyway.
+- A new channel can't take over the program on air, so if the daemon restarts, viewers get the holding picture for the preroll.
+- If the daemon stalls, the plan runs on without it, and the items that it missed count as aired. One limit is a stall that covers the whole time on air of a live program with a `shortest`. That program can then stay on air, and the one after it be left out, though the plan had it whole.
+
+### Failed media and late programs
+- A fixed start holds even if its own media has failed. What's before it is cut as usual, and what follows it moves up to that frame. Once that frame has aired with the media failed, the program is over.
 - A late program is skipped if it would have ended by the time that it's ready, even by shortening it for other programs, or by an end that's reported during its wait. A live one doesn't end at its expected length, so that alone never skips it. Until its fixed start has aired, a skipped one comes back if a report makes time for it, and takes a new preroll.
 - A late program counts as started during its wait. So its start can't be moved, an end that's still to come can be reported, and if its media fails again it's over.
-- A live program doesn't end by itself. It stays on air until its end is reported, or until it has to be cut.
-- A live program with no reported end is planned to last for more than the notice from now. So the plan shows an overrun that long before it begins, and an end that's reported on time undoes it.
-- Among optional items of one priority, the later goes first. A short one may stay where a longer one of higher priority can't fit. One that's on air goes last, and is cut off only as far as it must be to keep the programs whole, or at once if they can't be.
-- Optional items don't take the place of a program that's left out, so that time gets fillers or the holding picture. Once the program has missed its turn they may, but only a later call brings them back, and not one that would otherwise leave a gap as it was and better filled.
-- An item that was dropped comes back if there's time for it again, until a later item or a filler has started, or the next fixed start has passed.
-- A trailer is also dropped once its program has been removed or has missed its turn, or is live and has ended before its turn. If it's on air then, it's cut off. Until then it airs, even if that program's media has failed.
-- A program that would be shortened, or the filler on air, plays on through the wait for a program that isn't ready. The holding picture covers the rest of it, and no optional item does if the wait cuts that program. An optional item that isn't ready is dropped, unless the holding picture would be up by its turn anyway.
-- These are kept prepared besides the sources that are due: the next item and the next program in the plan, the item and the program that would follow a sudden end, and the shortest filler. That's five at most, and one more for each program after a sudden end that would be over within the preroll. While a take is pending, they're the ones after the taken program, and the ones that would follow if the take lapsed.
-- No extra player is kept for a trailer behind an item that's shorter than the preroll. So if a live program ends suddenly, such trailers are lost to a program or a filler, though there's time. `losses` gives that as `no_time`.
-- Fillers come last before a fixed start, and trailers are favored, and then those that aired longest ago. One isn't planned again within the notice of its end. If it's still resting when a gap opens, it comes after the others, or for a trailer once it has rested, and the gap isn't held open for it.
-- A gap that can be closed exactly without a repeat gets none. Otherwise fillers repeat wherever that leaves less holding picture, and each airing keeps the rules for lengths, preroll and rest.
-- A filler that has aired in a gap is a repeat there, and has had its turn in that round, even if the fillers are given again. An item or a fixed start ends the gap. A filler that's added during a gap joins the present round.
-- A call has to do with a gap if it moves either end of it, offers it a filler that it didn't have, or takes away one that it was to play, or does any of those to an earlier gap. After any other call, the gap keeps its fillers unless a new fit is as good for holding picture, repeats, trailers and turns.
-- No holding picture is left where one more filler could be played, even by shortening the waiting fillers before it as they permit. The last of those is shortened first. Where a cut would itself bring up the holding picture during a filler's rest, it's made only if that's found to leave less in all. The fit needn't be the best possible, but it's never worse than the one without a repeat.
-- A gap of more than 216,000 frames needs no exact fit. Fillers are taken as they come until that much is left, so a short filler can crowd out one that's hours long and would have fitted exactly. Plain fillers that take more than that make room only for all of the trailers at once.
-- A filler airs for less than its `shortest` only once it's on air: if its media fails, if a fixed start is brought forward into it, if a program is taken, if programs will use its time, or if it's a trailer that has gone stale.
-- Fillers that are shorter than the preroll can't always be chained at short notice, so a report can still cost up to the preroll of them.
+
+### Fillers
+- Fillers come last before a fixed start, and those that aired longest ago are favored. A new list of fillers sets that order afresh.
+- A filler *pauses* for the notice after each airing. If it's still pausing when a gap opens, it comes after the others, or for a trailer once its pause is over, and the gap isn't held open for it.
+- A gap that can be closed exactly without a repeat gets none. Otherwise fillers repeat wherever that leaves less holding picture, and each airing keeps the rules for lengths, preroll and pause. The fit needn't be the best possible, but it's never worse than the one without a repeat.
+- No holding picture is left where one more filler could be played, even by shortening the waiting fillers before it as they permit. The last of those is shortened first. Where a cut would itself bring up the holding picture during a filler's pause, it's made only if that's found to leave less in all.
+- A filler that has aired in a gap is a repeat there, and has had its turn in that round, even if the fillers are given again. So has a plain filler that opens a sudden gap, and one that's added during a gap joins the present round. An item or a fixed start ends the gap.
+- A call has to do with a gap if it moves either end of it, offers it a filler that it didn't have, or takes away one that it was to play. After any other call, the gap keeps its fillers unless a new fit is as good for holding picture, repeats, trailers and turns.
+- A call that has to do with one gap has to do with all the later ones, since it changes whose turn it is there. So when skiing ends early, a later gap is fitted afresh, and may get more holding picture.
 - A filler that's on air keeps its planned end, unless another length that it permits leaves less holding picture, closes the gap without a repeat or makes room for a trailer. If there's to be as much holding picture either way, it plays for longer. It keeps the lengths that it began with, even if the fillers are replaced.
-- When the running order runs out, the channel shows the holding picture and no fillers.
-- If the daemon stalls, the plan runs on without it, and the items that it missed count as aired. One limit is a stall that covers the whole time on air of a live program with a `shortest`. That program can then stay on air, and the one after it be left out, though the plan had it whole.
-- An item's id can't be used twice on a channel, and nor can one that was given to `new` as started. The channel remembers every id until it's freed.
+- A filler airs for less than its `shortest` only once it's on air: if its media fails, if a fixed start is brought forward into it, if a program is taken, if programs will use its time, or if it's a trailer that has gone stale.
 
 ### Fillers that are trailers
-- One is chosen only for the gaps that come before its program in the running order, or for any gap while that program is unknown. So it isn't played in the time of a program that's left out. It goes stale just as a trailer in the order does, and is cut off if it's on air then, even below its `shortest`.
+- One is chosen only for the gaps that come before its program in the running order, or for any gap while that program is unknown. So it isn't played in the time of a program that's left out.
 - If the fillers are replaced while one is on air, it's cut off once it's stale by either the program that it began with or the one that it names now.
-- In a gap that needs repeats, all the fillers take turns in rounds, with the trailers first in each. A plain filler that opens a sudden gap has had its turn in the first round. A trailer misses the last round if that lets the plain fillers keep their turns, and comes round ahead of them only for less holding picture.
-- A gap gets the fillers that it would if none were a trailer, if that leaves less holding picture or saves a repeat.
-- Plain fillers, even one on air, are then shortened, dropped or exchanged for each trailer in turn that they can make room for, with no more holding picture and no added repeat. No trailer is shortened for that. If there's to be holding picture anyway, it may come first, while the trailers get ready.
-- A gap with both trailers and plain fillers is also searched for an exact fit with any repeats, in its last whole round and what follows that, up to 216,000 frames. There a filler misses its turn if the gap couldn't be closed after it, so trailers can still loop where nothing else closes the gap. The search can miss a fit among many fillers that are shorter than the notice.
-- Trailers come before plain fillers as far as they're ready, unless a filler that repeats would then lose its rest.
-- A trailer is the shortest filler that's kept prepared only while there's time to play it before its program. It wins a tie with a plain filler, unless that one can play for longer.
+- A gap gets the fillers that it would if none were a trailer, if that leaves less holding picture or saves a repeat. Plain fillers, even one on air, are then shortened, dropped or exchanged for each trailer in turn that they can make room for, with no more holding picture and no added repeat. No trailer is shortened for that. If there's to be holding picture anyway, it may come first, while the trailers get ready.
+- Trailers come first in each round as far as they're ready, unless a filler that repeats would then lose its pause. A trailer misses the last round if that lets the plain fillers keep their turns, and comes round ahead of them only for less holding picture.
+- The rounds give way to an exact fit. In the last whole round of a gap with both kinds of filler, and in what follows that round, a filler misses its turn if the gap couldn't be closed after it. So if only trailers can close a gap of less than two rounds, they loop, and the plain fillers don't air.
+
+### The limits of the searches
+- A gap of more than 216,000 frames needs no exact fit. Fillers are taken as they come until that much is left, so a short filler can crowd out one that's hours long and would have fitted exactly. Plain fillers that take more than that make room only for all of the trailers at once.
+- The search for an exact fit with any repeats covers up to 216,000 frames too. It can miss a fit among many fillers that are shorter than the notice.
+- Fillers that are shorter than the preroll can't always be chained at short notice, so a report can still cost up to the preroll of them.
 
 ### Edits
 - A live program that has ended before its turn is over, so an edit can't name it. If it has a fixed start, `set_fixed_start` can still lift that.
@@ -68,9 +73,8 @@
 - An item is prepared afresh only if its media differs once the whole edit is done. A switch to it that's still for the same frame isn't given again.
 
 ### Takes
-- A take is pending until the taken program's first frame has aired. It interrupts the source of the last frame that aired, so an item whose switch is due at that very frame is still waiting.
-- What's on air plays until the taken program is ready, even if it's a trailer and the take shortens a later program.
-- If what's on air ends before the taken program is ready, the holding picture covers the wait. No other item or filler starts in it.
+- A take interrupts the source of the last frame that aired, so an item whose switch is due at that very frame is still waiting.
+- What's on air plays until the taken program is ready, even if it's a trailer and the take shortens a later program. If it ends sooner, the holding picture covers the wait, and no other item or filler starts in it.
 - A take lapses as soon as it would be refused: if the program is removed, ends, fails, becomes optional or gets a fixed start, or if a fixed start comes by the frame at which it's ready. It doesn't come back.
 - A program whose take lapses waits in its own place in the order. While the take is pending, an edit that moves it, or puts an item before it, is about that place. If an edit gives it new media, it goes on air once that's ready.
 - Once it's on air, a taken program can be shortened for other programs like any other, as far as its `shortest`.
