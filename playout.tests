@@ -1081,6 +1081,34 @@ test "a rest is rejoined until its reported end if the flash fails, and the film
   expect channel.switches_until(3000, channel.fail_media(3)) == switches
 }
 
+test "a rest that's interrupted again still ends at the frame that was reported for its program" {
+  var channel = flash_in_the_skiing(at: 900, end: 4000)
+  var instructions = channel.run_to(2700)
+  instructions += channel.edit_order([insert(recorded(5, 500), before: 2)])
+  instructions += channel.take_program(5, 12)
+  expect channel.switches_until(9000, instructions)
+    == "11@2550 5@2750 12@3250 2@4000 hold@7000 4@9000"
+}
+
+test "a rest that's moved to after its reported end never airs, and isn't a loss" {
+  var channel = flash_in_the_skiing(at: 900, end: 4000)
+  _ = channel.run_to(1500)
+  instructions = channel.edit_order([move(11, before: 4)])
+  expect channel.losses().is_empty()
+  expect channel.switches_until(9000, instructions) == "2@2550 hold@5550 4@9000"
+}
+
+test "a rest stays on air until its reported end, and optional items get only what's left" {
+  var channel = flash_in_the_skiing(at: 900, end: 4000)
+  var instructions = channel.run_to(2600)
+  instructions += channel.edit_order([
+    insert(optional(5, 500), before: 2),
+    insert(optional(6, 2000), before: 2),
+  ])
+  expect channel.losses() == [no_time(6, 0)]
+  expect channel.switches_until(9000, instructions) == "11@2550 5@4000 2@4500 hold@7500 4@9000"
+}
+
 test "a flash isn't shortened for a film, if the rest would only take up that time" {
   (length, outline) = each((300, "6@105 2@180 3@480 "), (301, "6@105 hold@205 3@480 "))
   var channel = channel_with([
@@ -1406,6 +1434,28 @@ test "a filler that has aired in a gap is a repeat there, even if the fillers ar
   _ = channel.run_to(1800)
   instructions = channel.set_fillers(clips) + channel.set_fixed_start(2, 3100)
   expect channel.switches_until(3100, instructions) == "f9@2100 f6@2600 2@3100"
+}
+
+test "a filler that's added during a gap joins the present round" {
+  clips = [filler(7, 500), filler(8, 500)]
+  var channel = gap_after_film(clips, 5100)
+  instructions = channel.run_to(2800) + channel.set_fillers(clips + [filler(9, 500)])
+  expect channel.switches_until(5100, instructions)
+    == "f7@1100 f8@1600 f7@2100 f8@2600 f9@3100 f7@3600 f8@4100 f9@4600 2@5100"
+}
+
+test "trailers loop if only they can close a gap of less than two rounds" {
+  var channel = gap_after_film([filler(8, 1700), trailer(20, 500, 2), trailer(21, 500, 2)], 3100)
+  expect channel.switches_until(3100) == "f20@1100 f21@1600 f20@2100 f21@2600 2@3100"
+}
+
+test "the list's order holds afresh for the next gap, if the fillers are given again" {
+  (is_given_again, second) = each((false, 8), (true, 7))
+  clips = [filler(7, 500), filler(8, 500)]
+  var channel = gap_after_film(clips, 1600, later: 3100)
+  var instructions = channel.run_to(2000)
+  if is_given_again { instructions += channel.set_fillers(clips) }
+  expect channel.switches_until(3100, instructions) == "f7@1100 2@1600 f{second}@2600 3@3100"
 }
 
 test "a gap keeps its exact fit when a distant program comes within the horizon" {
