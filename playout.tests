@@ -581,15 +581,26 @@ test "a stall doesn't make a program late, and nor does restoring media that had
   expect channel.outline() == "hold@198 2@200 hold@250"
 }
 
-// A gap opens at 1,000, and the program after it is fixed at `next_start`.
-fn gap_until(next_start: Int, clips: [FillerClip]) -> Channel {
+// Program 1 is fixed at 100, and the news is program 2. A recording leaves a gap from `opens`, and
+// a live program is expected to last until the news.
+fn gap_before(news: Int, clips: [FillerClip], opens: Int = 1100, is_live: Bool = false) -> Channel {
   var channel = Channel(broadcast_settings, 0, [])
   _ = channel.set_fillers(clips)
-  _ = channel.append([
-    recorded(1, 900, fixed_start: 100),
-    recorded(2, 500, fixed_start: next_start),
-  ])
+  first = if is_live {
+    live(1, news - 100, fixed_start: 100)
+  } else {
+    recorded(1, opens - 100, fixed_start: 100)
+  }
+
+  _ = channel.append([first, recorded(2, 1000, fixed_start: news)])
   channel
+}
+
+// Returns the switches up to the news, if that live program ends at `opens` without warning.
+fn sudden_gap(news: Int, clips: [FillerClip], opens: Int = 1100) -> Text {
+  var channel = gap_before(news, clips, is_live: true)
+  _ = channel.run_to(opens)
+  channel.switches_until(news, channel.end_live(1, opens))
 }
 
 fn three_fillers() -> List<FillerClip> {
@@ -602,29 +613,29 @@ test "fillers repeat in a gap that's longer than all of them" {
     (12_225, "f7@1000 f8@4000 f9@11350 f7@11975 2@12225"),
     (19_000, "f7@1000 f8@4000 f9@11500 f7@12125 f8@15125 2@19000"),
   )
-  var channel = gap_until(next_start, three_fillers())
+  var channel = gap_before(next_start, three_fillers(), opens: 1000)
   expect channel.switches_until(next_start) == switches
 }
 
 test "the filler on air is shortened to make room for a repeat, and then keeps that end" {
-  var channel = gap_until(4625, [filler(7, 3000, shortest: 250), filler(9, 625)])
+  var channel = gap_before(4625, [filler(7, 3000, shortest: 250), filler(9, 625)], opens: 1000)
   _ = channel.run_to(2000)
   _ = channel.set_fixed_start(2, 4725)
-  expect channel.outline() == "f7@2000 f9@3850 f7@4475 2@4725 hold@5225"
+  expect channel.outline() == "f7@2000 f9@3850 f7@4475 2@4725 hold@5725"
   _ = channel.run_to(3849)
   _ = channel.fail_media(99)
-  expect channel.outline() == "f7@3849 f9@3850 f7@4475 2@4725 hold@5225"
+  expect channel.outline() == "f7@3849 f9@3850 f7@4475 2@4725 hold@5725"
 }
 
 test "a lone filler repeats after each rest" {
-  var channel = gap_until(4500, [filler(7, 1000)])
+  var channel = gap_before(4500, [filler(7, 1000)], opens: 1000)
   expect channel.switches_until(4500)
     == "f7@1000 hold@2000 f7@2125 hold@3125 f7@3250 hold@4250 2@4500"
 }
 
 test "no holding picture airs in a gap of a day, or in one with no end in sight" {
   (next_start, end) = each((2_161_000, 2_161_000), (100_000_000_000_000, 20_000_000))
-  var channel = gap_until(next_start, three_fillers())
+  var channel = gap_before(next_start, three_fillers(), opens: 1000)
   for now in 1000..=end by 75 {
     for instruction in channel.advance(now) {
       expect instruction is not :switch_to(Switch { source: :holding, .. })
@@ -1321,55 +1332,30 @@ test "a trailer is favored only until its program, and leaves the plain fillers 
 }
 
 test "a trailer waits for the next round, even once it has rested" {
-  var channel = gap_until(3500, [filler(7, 500), filler(8, 500), trailer(9, 500, 2)])
+  var channel = gap_before(3500, [filler(7, 500), filler(8, 500), trailer(9, 500, 2)], opens: 1000)
   expect channel.switches_until(3500) == "f9@1000 f7@1500 f8@2000 f9@2500 f7@3000 2@3500"
 }
 
 test "a trailer gives up its second turn if that closes the gap, and still comes first" {
-  var channel = gap_until(2750, [filler(7, 500), filler(8, 450), trailer(9, 300, 2)])
+  var channel = gap_before(2750, [filler(7, 500), filler(8, 450), trailer(9, 300, 2)], opens: 1000)
   expect channel.switches_until(2750) == "f9@1000 f7@1300 f8@1800 f7@2250 2@2750"
 }
 
 test "a trailer doesn't crowd out the exact fit of a gap that's too long to search" {
-  var channel = gap_until(301_000, [filler(7, 300_000), trailer(9, 500, 2)])
+  var channel = gap_before(301_000, [filler(7, 300_000), trailer(9, 500, 2)], opens: 1000)
   expect channel.outline().contains(" f7@1000 2@301000 ")
 }
 
-// The skiing ends without warning, this long before the news. Returns what fills that gap.
-fn sudden_gap(frames: Int, clips: [FillerClip]) -> Text {
-  var channel = Channel(broadcast_settings, 0, [])
-  _ = channel.set_fillers(clips)
-  _ = channel.append([live(1, 1900, fixed_start: 100), recorded(2, 500, fixed_start: 2000)])
-  channel.ski_ends_at(2000 - frames).trim_suffix(" 2@2000 hold@2500")
-}
-
 test "a trailer opens a sudden gap if it ties for the shortest filler, and otherwise comes next" {
-  expect sudden_gap(500, [filler(7, 500), trailer(9, 500, 2)]) == "f9@1500"
-  expect sudden_gap(800, [filler(7, 300), filler(8, 500), trailer(9, 500, 2)]) == "f7@1200 f9@1500"
+  expect sudden_gap(2000, [filler(7, 500), trailer(9, 500, 2)], opens: 1500) == "f9@1500 2@2000"
+  expect sudden_gap(2000, [filler(7, 300), filler(8, 500), trailer(9, 500, 2)], opens: 1200)
+    == "f7@1200 f9@1500 2@2000"
 }
 
 test "a trailer isn't kept prepared if it's stale, or in place of a filler that fits more gaps" {
-  expect sudden_gap(500, [filler(7, 500), trailer(9, 100, 1)]) == "f7@1500"
-  expect sudden_gap(150, [filler(7, 500, shortest: 100), trailer(9, 100, 2)]) == "f7@1850"
-}
-
-// A gap opens at 1,100 after a film, and the news is fixed at `news`. Another program may be fixed
-// later.
-fn gap_after_film(clips: [FillerClip], news: Int, later: Int? = none) -> Channel {
-  var channel = Channel(broadcast_settings, 0, [])
-  _ = channel.set_fillers(clips)
-  _ = channel.append([recorded(1, 1000, fixed_start: 100), recorded(2, 1000, fixed_start: news)])
-  if later is not none { _ = channel.append([recorded(3, 1000, fixed_start: later)]) }
-  channel
-}
-
-// The skiing is expected to last until the news, but ends at 1,100. Returns the switches from then.
-fn gap_after_skiing(clips: [FillerClip], news: Int) -> Text {
-  var channel = Channel(broadcast_settings, 0, [])
-  _ = channel.set_fillers(clips)
-  _ = channel.append([live(1, news - 100, fixed_start: 100), recorded(2, 1000, fixed_start: news)])
-  _ = channel.run_to(1100)
-  channel.switches_until(news, channel.end_live(1, 1100))
+  expect sudden_gap(2000, [filler(7, 500), trailer(9, 100, 1)], opens: 1500) == "f7@1500 2@2000"
+  expect sudden_gap(2000, [filler(7, 500, shortest: 100), trailer(9, 100, 2)], opens: 1850)
+    == "f7@1850 2@2000"
 }
 
 fn ferry_and_ten_trailers() -> List<FillerClip> {
@@ -1378,59 +1364,59 @@ fn ferry_and_ten_trailers() -> List<FillerClip> {
 
 test "a long filler gives up time to the trailers" {
   (news, last) = each((4100, 23), (4101, 8))
-  var channel = gap_after_film(ferry_and_ten_trailers(), news)
+  var channel = gap_before(news, ferry_and_ten_trailers())
   expect channel.switches_until(news) == "f20@1100 f21@1850 f22@2600 f{last}@3350 2@{news}"
 }
 
 test "a long filler that opens a sudden gap gives up time to the trailers" {
-  expect gap_after_skiing(ferry_and_ten_trailers(), 4100)
-    == "f8@1100 f20@1850 f21@2600 f22@3350 2@4100"
+  expect sudden_gap(4100, ferry_and_ten_trailers()) == "f8@1100 f20@1850 f21@2600 f22@3350 2@4100"
 }
 
 test "a long filler on air gives up time to trailers that are added" {
-  var channel = gap_after_film([filler(8, 7500, shortest: 250)], 4100)
+  var channel = gap_before(4100, [filler(8, 7500, shortest: 250)])
   _ = channel.run_to(2000)
   expect channel.switches_until(4100, channel.set_fillers(ferry_and_ten_trailers()))
     == "f20@2600 f21@3350 2@4100"
 }
 
 test "a filler of hours gives up time to a trailer, in a gap that's too long to search" {
-  expect gap_after_skiing([filler(8, 400_000, shortest: 250), trailer(9, 500, 2)], 300_000)
+  expect sudden_gap(300_000, [filler(8, 400_000, shortest: 250), trailer(9, 500, 2)])
     == "f8@1100 f9@299500 2@300000"
 }
 
 test "fillers take turns in a long gap, with the trailers first in each round" {
   clips = [filler(7, 3000), filler(8, 3000), trailer(20, 500, 2), trailer(21, 500, 2)]
   (news, last_round) = each((16_100, "f20@15100 f21@15600"), (18_100, "f7@15100"))
-  var channel = gap_after_film(clips, news)
+  var channel = gap_before(news, clips)
   expect channel.switches_until(news)
     == "f20@1100 f21@1600 f7@2100 f8@5100 f20@8100 f21@8600 f7@9100 f8@12100 {last_round} 2@{news}"
 }
 
 test "a plain filler that opens a sudden gap has had its turn in the first round" {
-  expect gap_after_skiing([filler(7, 300), filler(8, 500), trailer(9, 400, 2)], 3500)
+  expect sudden_gap(3500, [filler(7, 300), filler(8, 500), trailer(9, 400, 2)])
     == "f7@1100 f9@1400 f8@1800 f9@2300 f7@2700 f8@3000 2@3500"
 }
 
 test "a trailer doesn't repeat after a call that has nothing to do with its gap" {
   clips = [filler(7, 500), filler(8, 500), trailer(9, 500, 2)]
-  later = each(none, some(91_800))
-  var channel = gap_after_film(clips, 2600, later)
+  is_reported = each(true, false)
+  var channel = gap_before(2600, clips)
+  if not is_reported { _ = channel.append([recorded(3, 1000, fixed_start: 91_800)]) }
   var instructions = channel.run_to(1800)
-  if later is none { instructions += channel.fail_media(99) }
+  if is_reported { instructions += channel.fail_media(99) }
   expect channel.switches_until(2600, instructions) == "f9@1100 f7@1600 f8@2100 2@2600"
 }
 
 test "a plain filler doesn't repeat because it's the one that's kept prepared" {
   clips = [filler(6, 200, shortest: 100), filler(7, 300), filler(8, 600), filler(9, 200)]
-  var channel = gap_after_film(clips, 2400)
+  var channel = gap_before(2400, clips)
   instructions = channel.run_to(1600) + channel.fail_media(99)
   expect channel.switches_until(2400, instructions) == "f6@1100 f7@1300 f8@1600 f9@2200 2@2400"
 }
 
 test "a filler that has aired in a gap is a repeat there, even if the fillers are given again" {
   clips = [filler(7, 500), filler(8, 500), filler(9, 500), filler(6, 500)]
-  var channel = gap_after_film(clips, 2100)
+  var channel = gap_before(2100, clips)
   _ = channel.run_to(1800)
   instructions = channel.set_fillers(clips) + channel.set_fixed_start(2, 3100)
   expect channel.switches_until(3100, instructions) == "f9@2100 f6@2600 2@3100"
@@ -1438,21 +1424,22 @@ test "a filler that has aired in a gap is a repeat there, even if the fillers ar
 
 test "a filler that's added during a gap joins the present round" {
   clips = [filler(7, 500), filler(8, 500)]
-  var channel = gap_after_film(clips, 5100)
+  var channel = gap_before(5100, clips)
   instructions = channel.run_to(2800) + channel.set_fillers(clips + [filler(9, 500)])
   expect channel.switches_until(5100, instructions)
     == "f7@1100 f8@1600 f7@2100 f8@2600 f9@3100 f7@3600 f8@4100 f9@4600 2@5100"
 }
 
 test "trailers loop if only they can close a gap of less than two rounds" {
-  var channel = gap_after_film([filler(8, 1700), trailer(20, 500, 2), trailer(21, 500, 2)], 3100)
+  var channel = gap_before(3100, [filler(8, 1700), trailer(20, 500, 2), trailer(21, 500, 2)])
   expect channel.switches_until(3100) == "f20@1100 f21@1600 f20@2100 f21@2600 2@3100"
 }
 
 test "the list's order holds afresh for the next gap, if the fillers are given again" {
   (is_given_again, second) = each((false, 8), (true, 7))
   clips = [filler(7, 500), filler(8, 500)]
-  var channel = gap_after_film(clips, 1600, later: 3100)
+  var channel = gap_before(1600, clips)
+  _ = channel.append([recorded(3, 1000, fixed_start: 3100)])
   var instructions = channel.run_to(2000)
   if is_given_again { instructions += channel.set_fillers(clips) }
   expect channel.switches_until(3100, instructions) == "f7@1100 2@1600 f{second}@2600 3@3100"
@@ -1461,7 +1448,8 @@ test "the list's order holds afresh for the next gap, if the fillers are given a
 test "a gap keeps its exact fit when a distant program comes within the horizon" {
   lengths = [1200, 1000, 800, 900, 200, 1100]
   clips = List.filled_by(6, i => filler(10 + i, lengths[i]))
-  var channel = gap_after_film(clips, 4800, later: each(none, some(93_450)))
+  var channel = gap_before(4800, clips)
+  if each(false, true) { _ = channel.append([recorded(3, 1000, fixed_start: 93_450)]) }
   expect not channel.switches_until(4800).contains("hold")
 }
 
@@ -1471,7 +1459,7 @@ test "a trailer that opens a sudden gap doesn't spoil its exact fit" {
     filler(8, 700),
     FillerClip { media: 9, length: 400, promotes: each(none, some(2)) },
   ]
-  expect not gap_after_skiing(clips, 3700).contains("hold")
+  expect not sudden_gap(3700, clips).contains("hold")
 }
 
 test "a trailer doesn't spoil an exact fit that plain fillers only find during the gap" {
@@ -1480,7 +1468,8 @@ test "a trailer doesn't spoil an exact fit that plain fillers only find during t
     FillerClip { media: 9, length: 500, promotes: each(none, some(2)) },
     filler(8, 600),
   ]
-  var channel = gap_after_film(clips, 3200, later: 92_000)
+  var channel = gap_before(3200, clips)
+  _ = channel.append([recorded(3, 1000, fixed_start: 92_000)])
   expect channel.switches_until(3200) == "f7@1100 f9@1900 f7@2400 2@3200"
 }
 
@@ -1493,14 +1482,14 @@ test "a trailer doesn't spoil an exact fit that turns on which filler is resting
       3100,
     ),
   )
-  var channel = gap_after_film(clips, news)
+  var channel = gap_before(news, clips)
   expect not channel.switches_until(news).contains("hold")
-  expect not gap_after_skiing(clips, news).contains("hold")
+  expect not sudden_gap(news, clips).contains("hold")
 }
 
 test "a trailer doesn't spoil an exact fit for which the first rounds have to be shortened" {
   clips = [trailer(9, 125, 2), filler(7, 375), filler(8, 650, shortest: 625)]
-  var channel = gap_after_film(clips, 4850)
+  var channel = gap_before(4850, clips)
   expect not channel.switches_until(4850).contains("hold")
 }
 
