@@ -2,6 +2,7 @@
 // compares what viewers get. It looks only at the switches that the daemon is given.
 
 import random
+import ./switcher { Switcher }
 import /playout { Channel, Settings }
 import /src/items { Item, Optional, Program }
 import /src/rotation { FillerClip }
@@ -15,23 +16,14 @@ data Evening { settings: Settings, items: List<Item>, fillers: List<FillerClip> 
 
 // Returns the source of each frame, if the news's media fails and is restored at these frames.
 fn Evening.air(self, failure: Int?, restoration: Int?) -> List<Source> {
-  var channel = Channel(@settings, 0, [])
-  var instructions = channel.append(@items) + channel.set_fillers(@fillers)
-  var switches = Map<Int, Source>(), aired = List<Source>()
+  var channel = Channel(@settings, 0, []), switcher = Switcher(), aired = List<Source>()
+  switcher.obey(channel.append(@items) + channel.set_fillers(@fillers))
   for now in 0..120 {
-    instructions.append(channel.advance(now))
-    if failure == now { instructions.append(channel.fail_media(news)) }
-    if restoration == now { instructions.append(channel.restore_media(news)) }
+    switcher.obey(channel.advance(now))
+    if failure == now { switcher.obey(channel.fail_media(news)) }
+    if restoration == now { switcher.obey(channel.restore_media(news)) }
 
-    for instruction in replace(edit instructions, []) {
-      match instruction {
-        :switch_to(switch) => switches[switch.at] = switch.source
-        :cancel(switch) => _ = switches.swap_remove(switch.at)
-        :prepare(_) | :release(_) => {}
-      }
-    }
-
-    aired.push(switches.get(now) else aired.last() else :holding)
+    aired.push(switcher.air(now))
   }
 
   aired

@@ -2,43 +2,31 @@
 // program. It looks only at the switches that the daemon is given, and never at the plan.
 
 import random
+import ./switcher { Switcher }
 import /playout { Channel, Settings }
 import /src/items { Item, Optional, Program, Role }
-import /src/timeline { Source }
 
 // It opens with a live program, whose id is 0, and closes with the news.
 data Block { settings: Settings, items: List<Item>, live_end: Int, live_fails: Bool, news: Int }
 
 // Returns how many frames of each item air before the news. Later live programs end on time.
 fn Block.air(self) -> Map<Int, Int> {
-  var channel = Channel(@settings, 0, [])
-  var instructions = channel.append(@items)
-  var switches = Map<Int, Source>(), on_air = Source.holding, aired = Map<Int, Int>()
+  var channel = Channel(@settings, 0, []), switcher = Switcher(), aired = Map<Int, Int>()
+  switcher.obey(channel.append(@items))
   for now in 0..@news {
-    instructions.append(channel.advance(now))
-    if on_air == :item(0) and now == @live_end {
-      instructions.append(
-        if @live_fails { channel.fail_media(0) } else { channel.end_live(0, now) }
-      )
+    switcher.obey(channel.advance(now))
+    if switcher.on_air == :item(0) and now == @live_end {
+      switcher.obey(if @live_fails { channel.fail_media(0) } else { channel.end_live(0, now) })
     }
 
     for item in @items[1..] {
       is_live = item.role is :program(program) and program.is_live
-      if is_live and on_air == :item(item.id) and aired.get(item.id) == item.length {
-        instructions.append(channel.end_live(item.id, now))
+      if is_live and switcher.on_air == :item(item.id) and aired.get(item.id) == item.length {
+        switcher.obey(channel.end_live(item.id, now))
       }
     }
 
-    for instruction in replace(edit instructions, []) {
-      match instruction {
-        :switch_to(switch) => switches[switch.at] = switch.source
-        :cancel(switch) => _ = switches.swap_remove(switch.at)
-        :prepare(_) | :release(_) => {}
-      }
-    }
-
-    on_air = switches.get(now) else on_air
-    if on_air is :item(id) { aired.increment(id) }
+    if switcher.air(now) is :item(id) { aired.increment(id) }
   }
 
   aired
