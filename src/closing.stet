@@ -3,13 +3,13 @@
 
 part of gaps
 
-// A search goes back on a choice only where a filler is shorter than another's rest. It gives up
+// A search goes back on a choice only where a filler is shorter than another's pause. It gives up
 // after this many steps, so that a call stays quick.
 const most_steps = 2000
 
 // Returns a fit with no holding picture, if there's one that keeps all but the last whole round.
 // Those rounds have the trailers first if they can, but it matters which fillers they leave
-// resting.
+// pausing.
 fn Pool.exact_fit(self, start: Frame, deadline: Frame) -> Reel? {
   proved require start <= deadline
   claim if result is some(chosen) {
@@ -23,7 +23,7 @@ fn Pool.exact_fit(self, start: Frame, deadline: Frame) -> Reel? {
     whole.take_turns_until(max(deadline - fillers.longest_search, 0))
     if whole.total < whole.end() - start { continue }
 
-    // Those rounds can be shortened to leave a total that the rest can make.
+    // Those rounds can be shortened to leave a total that the others can make.
     (least, most) = (deadline - whole.end(), min(whole.room(), fillers.longest_search))
     if runs is none { runs = Runs(whole.offers, most) }
     known = try runs
@@ -47,7 +47,7 @@ fn Pool.shortened(self, whole: Reel, frames: Frame) -> Reel? {
   }
 
   var chosen =
-    Reel(@offers_within(whole.deadline - whole.start), @rest, whole.start, whole.deadline)
+    Reel(@offers_within(whole.deadline - whole.start), @pause, whole.start, whole.deadline)
   var spare = max(whole.room() - (whole.deadline - whole.end()) - frames, 0)
   for showing in whole.showings {
     extra = min(showing.length() - showing.filler.shortest, spare)
@@ -71,10 +71,10 @@ fn closed(take first: Reel, runs: Runs) -> Reel? {
     (full.start, full.deadline) == (first.start, first.deadline) and full.names_no_more_than(first)
   }
 
-  empty = Reel(first.offers, first.rest, first.end(), first.deadline)
+  empty = Reel(first.offers, first.pause, first.end(), first.deadline)
   var attempts: List<Attempt> = [Attempt { options: options_after(empty, runs), reel: empty }]
 
-  // What can follow a frame depends only on which fillers are resting then.
+  // What can follow a frame depends only on which fillers are pausing then.
   var tried = Set<(Frame, List<Offer>)>()
   for _ in 0..most_steps {
     edit attempt = attempts.last() else return none
@@ -90,8 +90,8 @@ fn closed(take first: Reel, runs: Runs) -> Reel? {
       return if full.play_all(next.showings) { full } else { none }
     }
 
-    resting = next.offers.filter(offer => offer.ready > next.end())
-    state = (next.end(), resting.map(offer => Offer { ..offer, turns: 0 }))
+    pausing = next.offers.filter(offer => offer.ready > next.end())
+    state = (next.end(), pausing.map(offer => Offer { ..offer, turns: 0 }))
     if tried.has(state) { continue }
 
     tried.add(state)

@@ -127,7 +127,7 @@ fn Pool.arranged(self, parts: [Part], opening: Frame, gap: Reel) -> Reel? {
   waiting.sort_by(((round, part)) => (round, not part.offer.is_favored))
   var queue = waiting.reversed().map(((_, part)) => (part.offer.filler.media, part.frames))
 
-  var chosen = Reel(@offers, @rest, gap.start, gap.deadline), next = opening
+  var chosen = Reel(@offers, @pause, gap.start, gap.deadline), next = opening
   while queue.first() is some((latest, _)) {
     invariant (chosen.start, chosen.deadline) == (gap.start, gap.deadline)
       and chosen.draws_on(@offers)

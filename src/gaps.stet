@@ -19,7 +19,8 @@ fn Playing.first_end(self) -> Frame { frames_after(@since, @filler.shortest) }
 
 pub fn Playing.last_end(self) -> Frame { frames_after(@since, @filler.length) }
 
-// Returns the rest of it as a filler of its own, if it has a choice of ends between these frames.
+// Returns what's left of it as a filler of its own, if it has a choice of ends between these
+// frames.
 fn Playing.remainder(self, now: Frame, earliest: Frame, deadline: Frame) -> Filler? {
   first_end = max(max(@first_end(), earliest), now + 1)
   last_end = min(@last_end(), deadline)
@@ -38,7 +39,7 @@ pub data Pool {
   prepared_by: Frame = 0,
 
   // The frames that must pass after a filler, before it's played again.
-  rest: Frame = 0,
+  pause: Frame = 0,
 
   // The fillers that have aired in the gap that's open now.
   turns: Turns = Turns(),
@@ -225,7 +226,7 @@ fn Pool.with_repeats(self, take once: Reel) -> Reel {
   // This gap lies beyond the far end of a very long one, so it will be planned again too.
   if @refill_by < once.start { return once }
 
-  var turns = Reel(@offers, @rest, once.start, once.deadline)
+  var turns = Reel(@offers, @pause, once.start, once.deadline)
   turns.top_up()
   is_gain = turns.total > once.total
   if is_gain and turns.refill_by is not none { return turns }
@@ -241,7 +242,7 @@ fn Pool.without_repeats(self, start: Frame, deadline: Frame, limit: Frame = end_
   claim (result.start, result.deadline) == (start, deadline) and result.draws_on(@offers)
 
   reach = min(limit, deadline)
-  var chosen = Reel(@offers, @rest, start, deadline)
+  var chosen = Reel(@offers, @pause, start, deadline)
   var untried =
     @offers.filter(offer => not offer.has_aired and some(offer.filler.media) != @opened_with)
 
@@ -389,7 +390,7 @@ fn Pool.fitting_end(self, playing: Playing, others: [Offer], now: Frame, deadlin
 // Returns the end that it would have if the fillers took turns after it.
 fn Pool.end_for_repeats(self, playing: Playing, now: Frame, deadline: Frame) -> Frame {
   remainder = playing.remainder(now, now, deadline) else return min(playing.last_end(), deadline)
-  var turns = Reel(@offers, @rest, now, deadline)
+  var turns = Reel(@offers, @pause, now, deadline)
   turns.add(Offer { filler: remainder }, now, now + remainder.length)
   turns.top_up()
   turns.showings[0].end
@@ -418,7 +419,7 @@ fn Lineup.add_to(self, edit chosen: Reel) -> Frame {
 }
 
 fn Pool.note_played(edit self, media: MediaId, end: Frame) {
-  reel.note_played(edit @offers, media, frames_after(end, @rest))
+  reel.note_played(edit @offers, media, frames_after(end, @pause))
 }
 
 fn Pool.best_lineup(self, offers: [Offer], start: Frame, deadline: Frame) -> Lineup {

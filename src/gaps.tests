@@ -18,18 +18,18 @@ test "the holding picture covers only what the fillers can't" {
   expect pool.starts(100, 131) == [(100, :filler(1)), (130, :holding)]
 }
 
-test "gaps take the fillers in turn, and a filler rests before it's used again" {
-  var pool = Pool { offers: [offer(1, 10), offer(2, 10)], rest: 100 }
+test "gaps take the fillers in turn, and a filler pauses before it's used again" {
+  var pool = Pool { offers: [offer(1, 10), offer(2, 10)], pause: 100 }
   expect pool.starts(0, 10) == [(0, :filler(1))]
   expect pool.starts(20, 30) == [(20, :filler(2))]
   expect pool.starts(40, 50) == [(40, :holding)]
   expect pool.starts(200, 210) == [(200, :filler(1))]
 }
 
-test "a filler that's resting when a gap opens is played once it has rested" {
+test "a filler that's pausing when a gap opens is played after its pause" {
   var pool = Pool {
     offers: [offer(1, 10), offer(2, 50, ready: 30), offer(3, 20, ready: 40)],
-    rest: 100,
+    pause: 100,
   }
 
   expect pool.starts(0, 100)
@@ -47,29 +47,29 @@ test "a sudden gap waits, if that makes for less holding picture" {
 }
 
 test "a prepared filler isn't followed by one that isn't ready" {
-  var pool = Pool { offers: [offer(1, 3), offer(2, 7, ready: 5)], prepared_by: 5, rest: 100 }
+  var pool = Pool { offers: [offer(1, 3), offer(2, 7, ready: 5)], prepared_by: 5, pause: 100 }
   expect pool.starts(0, 10) == [(0, :filler(1)), (3, :holding)]
 }
 
-test "if the prepared fillers run out, the others get the rest of the gap once they're ready" {
-  var pool = Pool { offers: [offer(1, 1, ready: 4), offer(2, 1)], prepared_by: 4, rest: 100 }
+test "if the prepared fillers run out, the others get the pause of the gap once they're ready" {
+  var pool = Pool { offers: [offer(1, 1, ready: 4), offer(2, 1)], prepared_by: 4, pause: 100 }
   expect pool.starts(0, 5) == [(0, :holding), (3, :filler(2)), (4, :filler(1))]
 
   pool = Pool {
     offers: [offer(1, 1, ready: 4), offer(2, 1), offer(3, 1)],
     prepared_by: 4,
-    rest: 100,
+    pause: 100,
   }
 
   expect pool.starts(0, 5) == [(0, :filler(2)), (1, :filler(3)), (2, :holding), (4, :filler(1))]
 }
 
 test "a short filler that's prepared leads into one that isn't" {
-  var pool = Pool { offers: [offer(1, 5, ready: 5), offer(2, 3)], prepared_by: 5, rest: 100 }
+  var pool = Pool { offers: [offer(1, 5, ready: 5), offer(2, 3)], prepared_by: 5, pause: 100 }
   expect pool.starts(0, 12) == [(0, :holding), (2, :filler(2)), (5, :filler(1)), (10, :holding)]
 }
 
-test "the filler on air ends where one that's still resting makes an exact fit" {
+test "the filler on air ends where one that's still pausing makes an exact fit" {
   playing = Playing {
     filler: Filler { media: 9, length: 22, shortest: 3 },
     since: 316,
@@ -83,9 +83,9 @@ test "the filler on air ends where one that's still resting makes an exact fit" 
 }
 
 // At a scale of 10,000, a gap can be on either side of the longest that's searched exactly. The
-// fillers rest for too long to repeat.
+// fillers pause for too long to repeat.
 fn random_pool(edit rng: random.Rng, scale: Int) -> Pool {
-  var pool = Pool { prepared_by: rng.below(8) * scale, rest: 40 * scale }
+  var pool = Pool { prepared_by: rng.below(8) * scale, pause: 40 * scale }
   for media in 0..rng.below(6) {
     length = 1 + rng.below(if rng.below(2) == 0 { 5 } else { 40 })
     shortest = if rng.below(3) == 0 { 1 + rng.below(length) } else { length }
@@ -174,16 +174,16 @@ fn frames_filled(slots: [Slot]) -> Int {
 // Returns the first frame at which the filler could be played after these slots.
 fn Pool.ready_after(self, offer: Offer, slots: [Slot]) -> Int {
   last = slots.last_where(slot => slot.source == :filler(offer.filler.media))
-  last.map(slot => slot.end + @rest) else offer.ready
+  last.map(slot => slot.end + @pause) else offer.ready
 }
 
-test "fillers repeat only for less holding picture, and keep their lengths and their rest" {
+test "fillers repeat only for less holding picture, and keep their lengths and their pause" {
   set_time_limit(120s)
   for seed in 0..6000 {
     var rng = random.new(u64(seed))
     scale = if seed % 10 == 0 { 10_000 } else { 1 }
     pool = if seed % 2 == 0 {
-      Pool { ..random_pool(edit rng, scale), rest: (8 + rng.below(12)) * scale }
+      Pool { ..random_pool(edit rng, scale), pause: (8 + rng.below(12)) * scale }
     } else {
       tight_pool(edit rng)
     }
@@ -206,12 +206,12 @@ test "fillers repeat only for less holding picture, and keep their lengths and t
 }
 
 test "fillers take turns from the start of a gap, if the best fit without repeats leaves no room" {
-  var pool = Pool { offers: [offer(1, 30), offer(2, 20), offer(3, 75)], rest: 10 }
+  var pool = Pool { offers: [offer(1, 30), offer(2, 20), offer(3, 75)], pause: 10 }
   expect pool.starts(0, 80) == [(0, :filler(1)), (30, :filler(2)), (50, :filler(1))]
 }
 
 test "repeats follow the best fit without them, if that leaves less than taking turns" {
-  var pool = Pool { offers: [offer(1, 10), offer(2, 30), offer(3, 65)], rest: 20 }
+  var pool = Pool { offers: [offer(1, 10), offer(2, 30), offer(3, 65)], pause: 20 }
   expect pool.starts(0, 85) == [(0, :filler(1)), (10, :filler(3)), (75, :filler(1))]
 }
 
@@ -237,14 +237,14 @@ fn Pool.most_with(self, extra: Offer, played: [Slot], waiting: [Slot], end: Int)
   best
 }
 
-// Its fillers are about as long as their rest, so that many can't be shortened freely.
+// Its fillers are about as long as their pause, so that many can't be shortened freely.
 fn tight_pool(edit rng: random.Rng) -> Pool {
   prepared_by = rng.below(4)
-  var pool = Pool { prepared_by, rest: prepared_by + 1 + rng.below(8) }
+  var pool = Pool { prepared_by, pause: prepared_by + 1 + rng.below(8) }
   for media in 0..1 + rng.below(4) {
     length = 1 + rng.below(10)
     shortest = if rng.below(2) == 0 { max(length - rng.below(5), 1) } else { length }
-    ready = if rng.below(2) == 0 { 0 } else { rng.below(pool.rest + 1) }
+    ready = if rng.below(2) == 0 { 0 } else { rng.below(pool.pause + 1) }
     pool.offers.push(Offer { filler: Filler { media, length, shortest }, ready })
   }
 
@@ -265,7 +265,7 @@ test "no holding picture is left where one more filler could be played by shorte
         if hold.start < pool.prepared_by and extra.filler.length < pool.prepared_by { continue }
 
         later = slots[i..].first_where(slot => slot.source == :filler(extra.filler.media))
-        end = min(hold.end, later.map(slot => slot.start - pool.rest) else hold.end)
+        end = min(hold.end, later.map(slot => slot.start - pool.pause) else hold.end)
         expect pool.most_with(extra, [], slots[..i], end) <= frames_filled(slots[..i])
       }
     }
@@ -276,14 +276,14 @@ fn flexible(media: MediaId, shortest: Length, length: Length, ready: Frame = 0) 
   Offer { filler: Filler { media, length, shortest }, ready }
 }
 
-test "a lone filler is shortened for a repeat only if its rest is less than what's left over" {
-  var pool = Pool { offers: [flexible(1, 100, 1000)], rest: 125 }
+test "a lone filler is shortened for a repeat only if its pause is less than what's left over" {
+  var pool = Pool { offers: [flexible(1, 100, 1000)], pause: 125 }
   expect pool.starts(0, 1125) == [(0, :filler(1)), (1000, :holding)]
   expect pool.starts(2000, 3126) == [(2000, :filler(1)), (2901, :holding), (3026, :filler(1))]
 }
 
 test "two fillers are shortened for one repeat, if the second can't move up" {
-  var pool = Pool { offers: [flexible(1, 6, 8), flexible(2, 7, 10, ready: 8)], rest: 8 }
+  var pool = Pool { offers: [flexible(1, 6, 8), flexible(2, 7, 10, ready: 8)], pause: 8 }
   expect frames_filled(pool.slots_until(30)) > 26
 }
 
@@ -315,7 +315,7 @@ test "favoring trailers never costs a gap more holding picture, or its fit witho
     var rng = random.new(u64(seed))
     scale = if seed % 100 == 0 { 10_000 } else { 1 }
     plain = if seed % 2 == 0 {
-      Pool { ..random_pool(edit rng, scale), rest: (8 + rng.below(12)) * scale }
+      Pool { ..random_pool(edit rng, scale), pause: (8 + rng.below(12)) * scale }
     } else {
       tight_pool(edit rng)
     }
@@ -360,7 +360,7 @@ test "a gap has the trailers that it would if they had aired longest ago, unless
 test "in a gap with too many repeats to plan, trailers come first and cost it no exact fit" {
   deadline = each(500_000, 500_001, end_of_time - 1)
   offers = [offer(1, 980), offer(2, 10), offer(3, 10)]
-  pool = Pool { offers, expiries: Map.of_pairs([(2, end_of_time), (3, end_of_time)]), rest: 5 }
+  pool = Pool { offers, expiries: Map.of_pairs([(2, end_of_time), (3, end_of_time)]), pause: 5 }
   slots = pool.slots_until(deadline)
   expect slots[0].source == :filler(2)
   expect deadline > 500_000 or frames_filled(slots) == deadline

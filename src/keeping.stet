@@ -78,7 +78,7 @@ fn Pool.earlier_fit(self, now: Frame, start: Frame, deadline: Frame) -> Reel? {
   known = Set.of(gap.choice)
   if not @choice_for(deadline - start).all(clip => known.has(clip)) { return none }
 
-  var kept = Reel(@offers, @rest, start, deadline)
+  var kept = Reel(@offers, @pause, start, deadline)
   if kept.play_all(gap.showings.filter(showing => showing.start >= now)) { kept } else { none }
 }
 
@@ -99,12 +99,12 @@ fn Pool.is_worse(self, chosen: Reel, kept: Reel) -> Bool {
     or fair.lead_in(chosen) > fair.lead_in(kept)
 }
 
-// One of its fillers would still be resting when the last plan has it in a later gap.
+// One of its fillers would still be pausing when the last plan has it in a later gap.
 fn Pool.spoils_later_gap(self, chosen: Reel) -> Bool {
   @earlier.any(gap => {
-    gap.start < chosen.deadline + @rest and chosen.showings.any(showing => {
-      showing.end + @rest > gap.start and gap.showings.any(later => {
-        later.filler.media == showing.filler.media and later.start < showing.end + @rest
+    gap.start < chosen.deadline + @pause and chosen.showings.any(showing => {
+      showing.end + @pause > gap.start and gap.showings.any(later => {
+        later.filler.media == showing.filler.media and later.start < showing.end + @pause
       })
     })
   })

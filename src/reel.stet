@@ -32,18 +32,18 @@ pub type Reel {
   // frame. That leaves enough showings still to come to fit the gap's end.
   pub readonly refill_by: Frame? = none,
 
-  // The fillers that may be added, in their turn, and how long each rests afterward.
+  // The fillers that may be added, in their turn, and how long each pauses afterward.
   pub readonly offers: List<Offer>,
-  pub readonly rest: Frame,
+  pub readonly pause: Frame,
 }
   claim @start <= @deadline and are_playable(@showings, @start, @deadline)
   claim @least <= @total <= (@showings.last()?.end else @start) - @start
   claim @total == @showings.sum(showing => showing.length())
 
-pub fn Reel.new(take offers: List<Offer>, rest: Frame, start: Frame, deadline: Frame) -> Reel {
+pub fn Reel.new(take offers: List<Offer>, pause: Frame, start: Frame, deadline: Frame) -> Reel {
   proved require start <= deadline
 
-  Reel { start, deadline, offers, rest }
+  Reel { start, deadline, offers, pause }
 }
 
 pub fn Reel.end(self) -> Frame { @showings.last()?.end else @start }
@@ -60,7 +60,7 @@ pub fn Reel.add(edit self, offer: Offer, start: Frame, end: Frame) {
   @total += end - start
   @least += offer.filler.shortest
   @showings.push(Showing { filler: offer.filler, ready: offer.ready, start, end })
-  note_played(edit @offers, offer.filler.media, frames_after(end, @rest))
+  note_played(edit @offers, offer.filler.media, frames_after(end, @pause))
 }
 
 pub fn Reel.is_ready(self, media: MediaId, start: Frame) -> Bool {
@@ -108,16 +108,16 @@ fn Reel.next_in_turn(self) -> Offer? {
   @offers.first_where(offer => offer.ready <= end) else @offers.min_by(offer => offer.ready)
 }
 
-// The filler rests until `rested`, and goes to the back so that the others have their turn. One
+// The filler pauses until `pause_end`, and goes to the back so that the others have their turn. One
 // that's favored stays ahead of the plain ones that have had as many turns.
-pub fn note_played(edit offers: List<Offer>, media: MediaId, rested: Frame) {
+pub fn note_played(edit offers: List<Offer>, media: MediaId, pause_end: Frame) {
   claim every each: MediaId {
     if is_offered(offers, each) { is_offered(old offers, each) }
   }
 
   if offers.find_where(offer => offer.filler.media == media) is some(at) {
     used = offers.remove(at)
-    var next = Offer { ..used, ready: rested }
+    var next = Offer { ..used, ready: pause_end }
     next.turns += 1
     ahead_of = if used.is_favored {
       offers.find_where(offer => not offer.is_favored and offer.turns >= next.turns)
@@ -182,8 +182,8 @@ fn Reel.squeezed_for(self, offer: Offer) -> Reel? {
 }
 
 // Works back from the last showing, and shortens or moves the others just as far as it needs, so
-// the cuts fall as late as they can. A filler's rest can force a cut before that rest. With
-// `cuts_once`, the showings during the rest then move up, and aren't cut for the same frames. That
+// the cuts fall as late as they can. A filler's pause can force a cut before that pause. With
+// `cuts_once`, the showings during the pause then move up, and aren't cut for the same frames. That
 // leaves less holding picture, but isn't always possible.
 fn Reel.ending_with(self, last: Showing, cuts_once: Bool) -> List<Showing>? {
   proved require are_playable([last], @start, @deadline)
@@ -225,13 +225,13 @@ fn Reel.closed_up(self, showings: [Showing]) -> Reel {
     if result.names(media) { is_offered(@offers, media) or is_shown(showings, media) }
   }
 
-  var closed = Reel(@offers, @rest, @start, @deadline), rested = Map<MediaId, Frame>()
+  var closed = Reel(@offers, @pause, @start, @deadline), pause_ends = Map<MediaId, Frame>()
   for showing in showings {
     filler = showing.filler
-    ready = rested.get(filler.media) else showing.ready
+    ready = pause_ends.get(filler.media) else showing.ready
     start = min(max(closed.end(), ready), showing.start)
     closed.add(Offer { filler, ready }, start, min(start + filler.length, showing.end))
-    rested[filler.media] = frames_after(closed.end(), @rest)
+    pause_ends[filler.media] = frames_after(closed.end(), @pause)
   }
 
   closed

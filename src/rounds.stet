@@ -83,7 +83,7 @@ fn Pool.whole_rounds(self, start: Frame, deadline: Frame, keeps_last: Bool = tru
     }
   }
 
-  var chosen = Reel(offers, @rest, start, deadline)
+  var chosen = Reel(offers, @pause, start, deadline)
   end = if keeps_last { deadline } else { deadline - round }
   beyond = end - start - rest_of_round
   if round > 0 and beyond >= 0 { chosen.take_turns_until(end - beyond % round) }
@@ -103,7 +103,7 @@ fn Pool.with_last_round_searched(self, start: Frame, deadline: Frame) -> Reel? {
   // The first round has been searched already.
   if whole.showings.is_empty() and @turns.is_empty() { return none }
 
-  // The filler that ends the whole rounds needn't be resting, once they're all arranged.
+  // The filler that ends the whole rounds needn't be pausing, once they're all arranged.
   frames = fillers.choose(whole.offers, deadline - whole.end(), start: end_of_time)
   @arranged(
     @parts_of(whole) + as_parts(whole.offers, frames),

@@ -65,7 +65,7 @@ pub type Schedule {
   turns: Turns = Turns(),
 
   // The fillers that have just left the air, and the frame from which each may be played again.
-  resting: Map<MediaId, Frame> = Map(),
+  pause_ends: Map<MediaId, Frame> = Map(),
 
   // The fillers that are trailers, and the frame by which each has to be over.
   expiries: Map<MediaId, Frame> = Map(),
@@ -331,8 +331,8 @@ fn Schedule.begin(edit self) {
 
   slot = @plan.slots[0]
   if @airing?.source is some(:filler(media)) {
-    @resting.retain((_, rested) => rested > slot.start)
-    @resting[media] = frames_after(slot.start, @filler_rest())
+    @pause_ends.retain((_, end) => end > slot.start)
+    @pause_ends[media] = frames_after(slot.start, @filler_pause())
   }
 
   var airing = Airing { source: slot.source, since: slot.start }
@@ -435,12 +435,12 @@ fn Schedule.is_stale_on_air(self, promotes: ItemId?) -> Bool {
 
 // Two airings of a filler are kept the notice apart, so that the daemon is never asked to prepare
 // both at once.
-fn Schedule.filler_rest(self) -> Frame { @timing.notice }
+fn Schedule.filler_pause(self) -> Frame { @timing.notice }
 
-// The first frame at which the filler isn't resting, if it airs no more until then.
-fn Schedule.rested_by(self, media: MediaId) -> Frame {
-  if @is_airing(:filler(media)) { return frames_after(@now(), @filler_rest()) }
-  @resting.get(media) else 0
+// The first frame at which the filler isn't pausing, if it airs no more until then.
+fn Schedule.pause_end(self, media: MediaId) -> Frame {
+  if @is_airing(:filler(media)) { return frames_after(@now(), @filler_pause()) }
+  @pause_ends.get(media) else 0
 }
 
 fn Schedule.playing_filler(self) -> Playing? {
@@ -455,7 +455,7 @@ fn Schedule.playing_filler(self) -> Playing? {
 fn Schedule.pool(self, cues: Cues) -> Pool {
   offers = @working_fillers().map(filler => {
     prepared = cues.ready(:filler(filler.media), @prepared_by())
-    Offer { filler, ready: max(prepared, @rested_by(filler.media)) }
+    Offer { filler, ready: max(prepared, @pause_end(filler.media)) }
   })
 
   Pool {
@@ -463,7 +463,7 @@ fn Schedule.pool(self, cues: Cues) -> Pool {
     expiries: @expiries,
     turns: @turns,
     prepared_by: @prepared_by(),
-    rest: @filler_rest(),
+    pause: @filler_pause(),
     earlier: gaps.still_open(@gaps, @now()),
   }
 }
@@ -560,7 +560,7 @@ fn Schedule.bridge(self) -> Filler? {
   bridges = @working_fillers().filter(filler => {
     filler.length >= @timing.preroll
       and not @is_airing(:filler(filler.media))
-      and @rested_by(filler.media) <= @prepared_by()
+      and @pause_end(filler.media) <= @prepared_by()
       and frames_after(@now(), filler.shortest) <= gaps.expiry(@expiries, filler.media)
   })
 

@@ -1,5 +1,5 @@
 // Airs random gaps, foreseen and sudden, and checks which fillers viewers got. Each filler here
-// lasts at least the notice, so it has rested once any other has aired.
+// lasts at least the notice, so its pause is over once any other has aired.
 
 import random { Rng }
 import /playout { Channel, Settings }

@@ -253,7 +253,8 @@ pub fn Daemon.is_stale_before(self, clip: FillerClip, deadline: Int) -> Bool {
     or @starts_of(before + [program]).all(start => start < deadline)
 }
 
-// Returns the first frame at which a filler would be prepared and rested, after the planned slots.
+// Returns the first frame at which a filler would be prepared and past its pause, after the planned
+// slots.
 pub fn Daemon.filler_ready(self, media: Int, planned: [Slot]) -> Int {
   ends = [
     @missed_until,
@@ -262,8 +263,8 @@ pub fn Daemon.filler_ready(self, media: Int, planned: [Slot]) -> Int {
     planned.last_where(slot => slot.source == :filler(media))?.end,
   ]
 
-  rested = ends.filter_map(end => end).max().map(end => end + @settings.notice)
-  max(@now + @settings.preroll, rested else 0)
+  pause_end = ends.filter_map(end => end).max().map(end => end + @settings.notice)
+  max(@now + @settings.preroll, pause_end else 0)
 }
 
 // --- Which calls are valid ---

@@ -40,7 +40,7 @@ test "fillers that are shorter than the preroll outlast a report about something
   expect outline_of(channel) == "1@59 f7@60 f8@62 2@64 hold@114"
 }
 
-test "a filler's rest outlasts a change of plan" {
+test "a filler's pause outlasts a change of plan" {
   var channel = channel_with([recorded(1, 50, fixed_start: 100)])
   _ = channel.set_fillers([filler(7, 20)])
   _ = run_to(edit channel, 26)
@@ -75,7 +75,7 @@ test "a filler that's on air plays on through a change of plan" {
   expect outline_of(channel) == "f7@30 f9@65 2@105 hold@155"
 }
 
-test "a filler that a fixed start cuts is used again once it has rested" {
+test "a filler that a fixed start cuts is used again after its pause" {
   var channel = long_filler_on_air(100, [
     recorded(1, 500, fixed_start: 3050),
     recorded(2, 500, fixed_start: 6000),
@@ -188,7 +188,7 @@ test "the filler on air is shortened to make room for a repeat, and then keeps t
   expect outline_of(channel) == "f7@3849 f9@3850 f7@4475 2@4725 hold@5725"
 }
 
-test "a lone filler repeats after each rest" {
+test "a lone filler repeats after each pause" {
   var channel = gap_before(4500, [filler(7, 1000)], opens: 1000)
   expect switches_until(edit channel, 4500)
     == "f7@1000 hold@2000 f7@2125 hold@3125 f7@3250 hold@4250 2@4500"

@@ -103,7 +103,7 @@ test "a filler on air is cut off if it's now said to be for a program that has s
   expect outline_of(channel).starts_with("f7@1200 2@1600 ")
 }
 
-test "a trailer that's cut off rests, even if its clip is now a plain filler" {
+test "a trailer that's cut off pauses, even if its clip is now a plain filler" {
   var channel = trailer_on_air()
   _ = channel.set_fillers([filler(9, 500, shortest: 1)])
   _ = channel.end_live(5, 1200)
@@ -183,7 +183,7 @@ test "a trailer isn't kept prepared if it's stale, or in place of a filler that 
 
 // --- Taking turns ---
 
-test "a trailer waits for the next round, even once it has rested" {
+test "a trailer waits for the next round, even after its pause" {
   var channel = gap_before(3500, [filler(7, 500), filler(8, 500), trailer(9, 500, 2)], opens: 1000)
   expect switches_until(edit channel, 3500) == "f9@1000 f7@1500 f8@2000 f9@2500 f7@3000 2@3500"
 }
@@ -238,7 +238,7 @@ test "a trailer doesn't spoil an exact fit that plain fillers only find during t
   expect switches_until(edit channel, 3200) == "f7@1100 f9@1900 f7@2400 2@3200"
 }
 
-test "a trailer doesn't spoil an exact fit that turns on which filler is resting" {
+test "a trailer doesn't spoil an exact fit that turns on which filler is pausing" {
   (clips, news): (List<FillerClip>, Int) = each(
     ([filler(7, 600), trailer(8, 850, 2), trailer(9, 400, 2)], 5000),
     ([trailer(7, 50, 2), filler(8, 450), trailer(9, 700, 2)], 3900),
