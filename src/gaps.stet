@@ -2,10 +2,10 @@
 
 must only panic explicitly
 
-part closing, favoring, keeping, rounds
+part gaps/closing, gaps/favoring, gaps/keeping, gaps/rounds
 
-import ./fillers { Filler, Offer, Runs }
-import ./reel { Reel, Showing }
+import ./gaps/fillers { Filler, Offer, Runs }
+import ./gaps/reel { Reel, Showing }
 import ./rotation { Turns }
 import ./timeline { Frame, MediaId, Slot, Timeline, end_of_time, frames_after, keeps }
 

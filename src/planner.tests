@@ -1,5 +1,5 @@
 import random
-import ./fillers
+import ./gaps/fillers
 import ./timeline { ItemId }
 
 fn program(id: ItemId, want: Frame, least: Frame, ready: Frame = 0) -> Request {

@@ -2,7 +2,7 @@
 
 must only panic explicitly
 
-import ./fillers { Filler }
+import ./gaps/fillers { Filler }
 import ./refusal { Refusal }
 import ./timeline { ItemId, MediaId, end_of_time }
 

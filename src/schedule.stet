@@ -7,7 +7,7 @@ part joining, promoting, replanning, returning, taking
 import ./cues { Cues, Switch }
 import ./edits { Change, Terms }
 import ./faults { Faults }
-import ./fillers { Filler, Offer }
+import ./gaps/fillers { Filler, Offer }
 import ./gaps { Gap, Playing, Pool }
 import ./items { Ending, Entry }
 import ./order { Order }

@@ -4,7 +4,7 @@ must only panic explicitly
 
 part runs
 
-import ./timeline { Frame, Length, MediaId, frames_after }
+import ../timeline { Frame, Length, MediaId, frames_after }
 
 // A clip that can be played for any number of frames from `shortest` to `length`.
 pub data Filler { media: MediaId, length: Length, shortest: Length } where shortest <= length

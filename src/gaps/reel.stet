@@ -3,7 +3,7 @@
 must only panic explicitly
 
 import ./fillers { Filler, Offer }
-import ./timeline { Frame, MediaId, frames_after }
+import ../timeline { Frame, MediaId, frames_after }
 
 // A reel has at most this many showings more than there are fillers, so that a distant fixed start
 // doesn't make a call slow. Since those are repeats, it always reaches past the notice.
