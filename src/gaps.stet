@@ -32,7 +32,7 @@ pub data Pool {
   // The one that aired longest ago comes first.
   offers: List<Offer> = [],
 
-  // The fillers that are trailers, and the frame by which each has to be over.
+  // The frame by which each trailer has to be over.
   expiries: Map<MediaId, Frame> = Map(),
 
   // The frame by which a filler could be ready, if it were asked for now.
@@ -301,7 +301,7 @@ fn Pool.best_end(
   proved require now <= planned <= deadline
   claim now <= result <= deadline
 
-  may_yield = not @expiries.has(playing.filler.media)
+  may_yield = not playing.filler.is_trailer
   pool = @opened_by(playing, now, planned)
   var best = pool.best_fit(planned, deadline)
   if pool.merit_of(best).is_final(may_yield) { return planned }
@@ -378,7 +378,7 @@ fn Pool.fitting_end(self, playing: Playing, others: [Offer], now: Frame, deadlin
   frames = fillers.choose(order, deadline - now, start: now)
 
   // A plain filler gives up what time it can to the trailers that have yet to air.
-  if not @expiries.has(playing.filler.media) {
+  if not playing.filler.is_trailer {
     if with_room_for_trailers(as_parts(order, frames), now)?.first() is some(first) {
       return frames_after(now, first.frames)
     }

@@ -5,6 +5,10 @@ fn offer(media: MediaId, length: Length, ready: Frame = 0) -> Offer {
   Offer { filler: Filler { media, length, shortest: length }, ready }
 }
 
+fn trailer(media: MediaId, length: Length) -> Offer {
+  Offer { filler: Filler { media, length, shortest: length, is_trailer: true } }
+}
+
 // Fills the gap, and returns the frame at which each source starts.
 fn Pool.starts(edit self, start: Frame, deadline: Frame) -> List<(Frame, Source)> {
   var timeline = Timeline(start)
@@ -302,11 +306,18 @@ fn has_repeat(slots: [Slot]) -> Bool {
 
 fn Pool.with_random_trailers(self, edit rng: random.Rng) -> Pool {
   var pool = self
-  for offer in @offers {
-    if rng.below(2) == 0 { pool.expiries[offer.filler.media] = end_of_time }
-  }
-
+  for edit offer in pool.offers { offer.filler.is_trailer = rng.below(2) == 0 }
   pool
+}
+
+fn Pool.as_plain(self) -> Pool {
+  var pool = self
+  for edit offer in pool.offers { offer.filler.is_trailer = false }
+  pool
+}
+
+fn Pool.has_trailer(self, media: MediaId) -> Bool {
+  @offers.any(offer => offer.filler.media == media and offer.filler.is_trailer)
 }
 
 test "favoring trailers never costs a gap more holding picture, or its fit without repeats" {
@@ -321,13 +332,18 @@ test "favoring trailers never costs a gap more holding picture, or its fit witho
     }
 
     on_air = if rng.below(2) == 0 { none } else { rng.choice(plain.offers) }
-    playing = on_air.map(offer => {
+    var playing = on_air.map(offer => {
       Playing { filler: offer.filler, since: 0, planned_end: rng.below(offer.filler.length + 1) }
     })
 
     deadline = rng.below(80) * scale
     before = plain.gap_after(playing, deadline)
-    after = plain.with_random_trailers(edit rng).gap_after(playing, deadline)
+    mixed = plain.with_random_trailers(edit rng)
+    if edit playing is some(same) {
+      same.filler.is_trailer = mixed.has_trailer(same.filler.media)
+    }
+
+    after = mixed.gap_after(playing, deadline)
     expect frames_filled(after) >= frames_filled(before)
     if frames_filled(before) == deadline { expect has_repeat(before) or not has_repeat(after) }
   }
@@ -337,10 +353,10 @@ test "a gap has the trailers that it would if they had aired longest ago, unless
   for seed in 0..3000 {
     var rng = random.new(u64(seed))
     pool = random_pool(edit rng, 1).with_random_trailers(edit rng)
-    oldest_first = pool.offers.sorted_by(offer => not pool.expiries.has(offer.filler.media))
+    oldest_first = pool.offers.sorted_by(offer => not offer.filler.is_trailer)
     deadline = rng.below(40)
-    as_oldest = Pool { ..pool, offers: oldest_first, expiries: Map() }.slots_until(deadline)
-    unfavored = Pool { ..pool, expiries: Map() }.slots_until(deadline)
+    as_oldest = Pool { ..pool, offers: oldest_first }.as_plain().slots_until(deadline)
+    unfavored = pool.as_plain().slots_until(deadline)
     fullest = if frames_filled(unfavored) > frames_filled(as_oldest) {
       unfavored
     } else {
@@ -350,7 +366,7 @@ test "a gap has the trailers that it would if they had aired longest ago, unless
     slots = pool.slots_until(deadline)
     expect frames_filled(slots) >= frames_filled(fullest)
     for slot in fullest {
-      if slot.source is :filler(media) and pool.expiries.has(media) {
+      if slot.source is :filler(media) and pool.has_trailer(media) {
         expect slots.any(each => (each.source, each.length()) == (slot.source, slot.length()))
       }
     }
@@ -359,8 +375,7 @@ test "a gap has the trailers that it would if they had aired longest ago, unless
 
 test "in a gap with too many repeats to plan, trailers come first and cost it no exact fit" {
   deadline = each(500_000, 500_001, end_of_time - 1)
-  offers = [offer(1, 980), offer(2, 10), offer(3, 10)]
-  pool = Pool { offers, expiries: Map.of_pairs([(2, end_of_time), (3, end_of_time)]), pause: 5 }
+  pool = Pool { offers: [offer(1, 980), trailer(2, 10), trailer(3, 10)], pause: 5 }
   slots = pool.slots_until(deadline)
   expect slots[0].source == :filler(2)
   expect deadline > 500_000 or frames_filled(slots) == deadline

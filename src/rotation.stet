@@ -21,9 +21,10 @@ pub data FillerClip {
 pub type Rotation {
   pub readonly fillers: List<Filler>,
 
-  // The fillers that are trailers, and the program that each is for.
+  // The program that each trailer is for.
   pub readonly promotes: Map<MediaId, ItemId> = Map(),
 }
+  claim every filler in @fillers { filler.is_trailer == @promotes.has(filler.media) }
 
 pub fn Rotation.empty() -> Rotation { Rotation { fillers: [] } }
 
@@ -44,7 +45,8 @@ pub fn Rotation.of(clips: [FillerClip]) -> Rotation fails Refusal {
     if seen.has(clip.media) { fail :duplicate_filler(clip.media) }
 
     seen.add(clip.media)
-    all.push(Filler { media: clip.media, length: clip.length, shortest })
+    is_trailer = clip.promotes is not none
+    all.push(Filler { media: clip.media, length: clip.length, shortest, is_trailer })
     if clip.promotes is some(program) { promotes[clip.media] = program }
   }
 

@@ -67,7 +67,7 @@ pub type Schedule {
   // The fillers that have just left the air, and the frame from which each may be played again.
   pause_ends: Map<MediaId, Frame> = Map(),
 
-  // The fillers that are trailers, and the frame by which each has to be over.
+  // The frame by which each filler that's a trailer has to be over.
   expiries: Map<MediaId, Frame> = Map(),
 
   // The plan doesn't fill a very long gap to its end, and has to be reworked by this frame.
@@ -449,7 +449,10 @@ fn Schedule.playing_filler(self) -> Playing? {
   is_stale =
     @is_stale_on_air(airing.promotes) or @is_stale_on_air(@rotation.promotes.get(filler.media))
   if is_stale or @faults.has_failed(filler.media) { return none }
-  Playing { filler, since: airing.since, planned_end: @planned_end }
+
+  // It keeps the lengths that it began with, but only the present list can have it favored.
+  listed = Filler { ..filler, is_trailer: @rotation.promotes.has(filler.media) }
+  Playing { filler: listed, since: airing.since, planned_end: @planned_end }
 }
 
 fn Schedule.pool(self, cues: Cues) -> Pool {
@@ -567,9 +570,7 @@ fn Schedule.bridge(self) -> Filler? {
   // A trailer wins a tie, if it can close any gap that the other could.
   first = try bridges.min_by(filler => filler.shortest)
   trailer = bridges.first_where(filler => {
-    filler.shortest == first.shortest
-      and filler.length >= first.length
-      and @expiries.has(filler.media)
+    filler.is_trailer and filler.shortest == first.shortest and filler.length >= first.length
   })
 
   trailer else first

@@ -14,19 +14,18 @@ fn as_parts(offers: [Offer], frames: [Frame]) -> List<Part> {
 
 // There are both trailers and plain fillers, so favoring can make a difference.
 fn Pool.is_mixed(self) -> Bool {
-  not @expiries.is_empty()
-    and @offers.any(offer => @expiries.has(offer.filler.media))
-    and @offers.any(offer => not @expiries.has(offer.filler.media))
+  @offers.any(offer => offer.filler.is_trailer)
+    and @offers.any(offer => not offer.filler.is_trailer)
 }
 
 // Returns how many trailers would neither have aired in the gap, nor be in this reel for it.
 fn Pool.trailers_left_out(self, chosen: Reel) -> Size {
-  if @expiries.is_empty() { return 0 }
+  if not @offers.any(offer => offer.filler.is_trailer) { return 0 }
 
   shown = Set.of(chosen.showings.map(showing => showing.filler.media))
   @offers.count(offer => {
     media = offer.filler.media
-    @expiries.has(media) and not shown.has(media) and not @turns.has_aired(media)
+    offer.filler.is_trailer and not shown.has(media) and not @turns.has_aired(media)
   })
 }
 

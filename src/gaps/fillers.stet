@@ -7,7 +7,8 @@ part runs
 import ../timeline { Frame, Length, MediaId, frames_after }
 
 // A clip that can be played for any number of frames from `shortest` to `length`.
-pub data Filler { media: MediaId, length: Length, shortest: Length } where shortest <= length
+pub data Filler { media: MediaId, length: Length, shortest: Length, is_trailer: Bool = false }
+  where shortest <= length
 
 // A filler, and the first frame at which the daemon could switch to it.
 pub data Offer {

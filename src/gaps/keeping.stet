@@ -8,14 +8,12 @@ pub type Gap {
   start: Frame,
   deadline: Frame,
   showings: List<Showing> = [],
-  choice: List<Clip>,
+  choice: List<Filler>,
 
   // Its frames of holding picture and its repeats, and whether the plan before had the same gap.
   flaws: (Int, Size) = (0, 0),
   is_unchanged: Bool = false,
 }
-
-data Clip { filler: Filler, is_trailer: Bool }
 
 // Returns the frame from which it's free, once the fillers that have begun by `now` are over.
 fn Gap.resumes_at(self, now: Frame) -> Frame {
@@ -58,10 +56,8 @@ fn Pool.no_worse_than_before(edit self, take chosen: Reel, now: Frame) -> Reel {
   best
 }
 
-fn Pool.choice_for(self, gap: Int) -> List<Clip> {
-  @offers_within(gap).map(offer => {
-    Clip { filler: offer.filler, is_trailer: @expiries.has(offer.filler.media) }
-  })
+fn Pool.choice_for(self, gap: Int) -> List<Filler> {
+  @offers_within(gap).map(offer => offer.filler)
 }
 
 // Returns what's left of the last plan's fit, if that was for the same gap, it can still be played,
@@ -76,7 +72,7 @@ fn Pool.earlier_fit(self, now: Frame, start: Frame, deadline: Frame) -> Reel? {
   if (gap.resumes_at(now), gap.deadline) != (start, deadline) { return none }
 
   known = Set.of(gap.choice)
-  if not @choice_for(deadline - start).all(clip => known.has(clip)) { return none }
+  if not @choice_for(deadline - start).all(filler => known.has(filler)) { return none }
 
   var kept = Reel(@offers, @pause, start, deadline)
   if kept.play_all(gap.showings.filter(showing => showing.start >= now)) { kept } else { none }

@@ -10,7 +10,7 @@ fn Pool.in_rounds(self, is_favoring: Bool = true) -> Pool {
     media = offer.filler.media
     Offer {
       ..offer,
-      is_favored: is_favoring and @expiries.has(media),
+      is_favored: is_favoring and offer.filler.is_trailer,
       turns: @turns.had_by(media),
       has_aired: @turns.has_aired(media),
     }
@@ -48,7 +48,7 @@ fn Pool.lead_in(self, chosen: Reel) -> Lead {
     media = showing.filler.media
     edit round = turns.get_or_insert(media, @turns.had_by(media))
     if round < last { is_out_of_order = true }
-    if @expiries.has(media) { last_trailer = max(last_trailer, round) }
+    if showing.filler.is_trailer { last_trailer = max(last_trailer, round) }
     last = max(last, round)
     round += 1
   }
