@@ -1,5 +1,6 @@
 import random
-import ./timeline { Length, MediaId, Source }
+import ./gaps/fillers { Filler, Offer }
+import ./timeline { Length, Source }
 
 fn offer(media: MediaId, length: Length, ready: Frame = 0) -> Offer {
   Offer { filler: Filler { media, length, shortest: length }, ready }
@@ -9,55 +10,63 @@ fn trailer(media: MediaId, length: Length) -> Offer {
   Offer { filler: Filler { media, length, shortest: length, is_trailer: true } }
 }
 
-// Fills the gap, and returns the frame at which each source starts.
-fn Pool.starts(edit self, start: Frame, deadline: Frame) -> List<(Frame, Source)> {
+// Fills a gap from `start`, which a filler on air may open, and returns its slots.
+fn Filling.slots(edit self, start: Frame, deadline: Frame, playing: Playing? = none) -> List<Slot> {
   var timeline = Timeline(start)
-  @fill(edit timeline, deadline)
-  timeline.slots.map(slot => (slot.start, slot.source))
+  if playing is some(on_air) {
+    @fill_after(on_air, edit timeline, deadline)
+  } else {
+    @fill(edit timeline, deadline)
+  }
+
+  timeline.slots
 }
 
+// Returns the frame at which each source starts.
+fn starts(slots: [Slot]) -> List<(Frame, Source)> { slots.map(slot => (slot.start, slot.source)) }
+
 test "the holding picture covers only what the fillers can't" {
-  var pool = Pool { offers: [offer(1, 30), offer(2, 45), offer(3, 20)] }
-  expect pool.starts(0, 65) == [(0, :filler(2)), (45, :filler(3))]
-  expect pool.starts(100, 131) == [(100, :filler(1)), (130, :holding)]
+  var filling = Filling(Pool { offers: [offer(1, 30), offer(2, 45), offer(3, 20)] })
+  expect starts(filling.slots(0, 65)) == [(0, :filler(2)), (45, :filler(3))]
+  expect starts(filling.slots(100, 131)) == [(100, :filler(1)), (130, :holding)]
 }
 
 test "gaps take the fillers in turn, and a filler pauses before it's used again" {
-  var pool = Pool { offers: [offer(1, 10), offer(2, 10)], pause: 100 }
-  expect pool.starts(0, 10) == [(0, :filler(1))]
-  expect pool.starts(20, 30) == [(20, :filler(2))]
-  expect pool.starts(40, 50) == [(40, :holding)]
-  expect pool.starts(200, 210) == [(200, :filler(1))]
+  var filling = Filling(Pool { offers: [offer(1, 10), offer(2, 10)], pause: 100 })
+  expect starts(filling.slots(0, 10)) == [(0, :filler(1))]
+  expect starts(filling.slots(20, 30)) == [(20, :filler(2))]
+  expect starts(filling.slots(40, 50)) == [(40, :holding)]
+  expect starts(filling.slots(200, 210)) == [(200, :filler(1))]
 }
 
 test "a filler that's pausing when a gap opens is played after its pause" {
-  var pool = Pool {
+  pool = Pool {
     offers: [offer(1, 10), offer(2, 50, ready: 30), offer(3, 20, ready: 40)],
     pause: 100,
   }
 
-  expect pool.starts(0, 100)
+  expect starts(Filling(pool).slots(0, 100))
     == [(0, :filler(1)), (10, :holding), (30, :filler(2)), (80, :filler(3))]
 }
 
 test "a sudden gap opens with the filler that's prepared" {
-  var pool = Pool { offers: [offer(1, 60, ready: 5), offer(2, 40)], prepared_by: 5 }
-  expect pool.starts(0, 100) == [(0, :filler(2)), (40, :filler(1))]
+  pool = Pool { offers: [offer(1, 60, ready: 5), offer(2, 40)], prepared_by: 5 }
+  expect starts(Filling(pool).slots(0, 100)) == [(0, :filler(2)), (40, :filler(1))]
 }
 
 test "a sudden gap waits, if that makes for less holding picture" {
-  var pool = Pool { offers: [offer(1, 95, ready: 5), offer(2, 40)], prepared_by: 5 }
-  expect pool.starts(0, 100) == [(0, :holding), (5, :filler(1))]
+  pool = Pool { offers: [offer(1, 95, ready: 5), offer(2, 40)], prepared_by: 5 }
+  expect starts(Filling(pool).slots(0, 100)) == [(0, :holding), (5, :filler(1))]
 }
 
 test "a prepared filler isn't followed by one that isn't ready" {
-  var pool = Pool { offers: [offer(1, 3), offer(2, 7, ready: 5)], prepared_by: 5, pause: 100 }
-  expect pool.starts(0, 10) == [(0, :filler(1)), (3, :holding)]
+  pool = Pool { offers: [offer(1, 3), offer(2, 7, ready: 5)], prepared_by: 5, pause: 100 }
+  expect starts(Filling(pool).slots(0, 10)) == [(0, :filler(1)), (3, :holding)]
 }
 
 test "if the prepared fillers run out, the others get the pause of the gap once they're ready" {
   var pool = Pool { offers: [offer(1, 1, ready: 4), offer(2, 1)], prepared_by: 4, pause: 100 }
-  expect pool.starts(0, 5) == [(0, :holding), (3, :filler(2)), (4, :filler(1))]
+  expect starts(Filling(pool).slots(0, 5)) == [(0, :holding), (3, :filler(2)), (4, :filler(1))]
 
   pool = Pool {
     offers: [offer(1, 1, ready: 4), offer(2, 1), offer(3, 1)],
@@ -65,12 +74,14 @@ test "if the prepared fillers run out, the others get the pause of the gap once 
     pause: 100,
   }
 
-  expect pool.starts(0, 5) == [(0, :filler(2)), (1, :filler(3)), (2, :holding), (4, :filler(1))]
+  expect starts(Filling(pool).slots(0, 5))
+    == [(0, :filler(2)), (1, :filler(3)), (2, :holding), (4, :filler(1))]
 }
 
 test "a short filler that's prepared leads into one that isn't" {
-  var pool = Pool { offers: [offer(1, 5, ready: 5), offer(2, 3)], prepared_by: 5, pause: 100 }
-  expect pool.starts(0, 12) == [(0, :holding), (2, :filler(2)), (5, :filler(1)), (10, :holding)]
+  pool = Pool { offers: [offer(1, 5, ready: 5), offer(2, 3)], prepared_by: 5, pause: 100 }
+  expect starts(Filling(pool).slots(0, 12))
+    == [(0, :holding), (2, :filler(2)), (5, :filler(1)), (10, :holding)]
 }
 
 test "the filler on air ends where one that's still pausing makes an exact fit" {
@@ -80,10 +91,8 @@ test "the filler on air ends where one that's still pausing makes an exact fit" 
     planned_end: 333,
   }
 
-  var pool = Pool { offers: [offer(11, 19, ready: 323)], prepared_by: 322 }
-  var timeline = Timeline(317)
-  pool.open_gap(playing, edit timeline, 356)
-  expect pool.starts(timeline.end, 356) == [(337, :filler(11))]
+  pool = Pool { offers: [offer(11, 19, ready: 323)], prepared_by: 322 }
+  expect starts(Filling(pool).slots(317, 356, playing)) == [(317, :filler(9)), (337, :filler(11))]
 }
 
 // At a scale of 10,000, a gap can be on either side of the longest that's searched exactly. The
@@ -104,13 +113,13 @@ fn random_pool(edit rng: random.Rng, scale: Int) -> Pool {
 
 test "in a gap of any size, each filler is ready, and plays once for a length that it permits" {
   for seed in 0..1000 {
-    var rng = random.new(u64(seed)), timeline = Timeline(0)
+    var rng = random.new(u64(seed))
     scale = if seed % 2 == 0 { 1 } else { 10_000 }
-    var pool = random_pool(edit rng, scale)
+    pool = random_pool(edit rng, scale)
     var unused = Map.of(pool.offers, offer => (offer.filler.media, offer))
-    pool.fill(edit timeline, rng.below(40) * scale)
+    slots = Filling(pool).slots(0, rng.below(40) * scale)
 
-    for slot in timeline.slots {
+    for slot in slots {
       :filler(media) = slot.source else continue
       expect unused.swap_remove(media) is some(used)
         and slot.start >= used.ready
@@ -134,13 +143,13 @@ fn longest_run(offers: [Offer], now: Int, deadline: Int) -> Int {
 
 test "no run of fillers would leave less holding picture, if it opens at once or just in time" {
   for seed in 0..3000 {
-    var rng = random.new(u64(seed)), timeline = Timeline(0)
-    var pool = random_pool(edit rng, 1)
-    offers = copy pool.offers
+    var rng = random.new(u64(seed))
+    pool = random_pool(edit rng, 1)
+    offers = pool.offers
     deadline = rng.below(16)
-    pool.fill(edit timeline, deadline)
+    slots = Filling(pool).slots(0, deadline)
 
-    filled = timeline.slots.filter(slot => slot.source is :filler(_)).sum(slot => slot.length())
+    filled = slots.filter(slot => slot.source is :filler(_)).sum(slot => slot.length())
     for offer in offers.filter(offer => offer.ready <= pool.prepared_by) {
       for start in [offer.ready, max(pool.prepared_by - offer.filler.length, 0)] {
         expect filled >= longest_run(offers, start, deadline)
@@ -151,24 +160,16 @@ test "no run of fillers would leave less holding picture, if it opens at once or
 
 test "the filler on air isn't shortened in a gap that has any holding picture" {
   for seed in 0..3000 {
-    var rng = random.new(u64(seed)), timeline = Timeline(0)
-    var pool = random_pool(edit rng, 1)
+    var rng = random.new(u64(seed))
+    pool = random_pool(edit rng, 1)
     length = 1 + rng.below(20)
     filler = Filler { media: 9, length, shortest: 1 + rng.below(length) }
     (planned_end, deadline) = (min(pool.prepared_by + rng.below(20), length), rng.below(40))
-    pool.open_gap(Playing { filler, since: 0, planned_end }, edit timeline, deadline)
-    end = timeline.end
-    pool.fill(edit timeline, deadline)
+    slots = Filling(pool).slots(0, deadline, Playing { filler, since: 0, planned_end })
+    end = if slots.first() is some(first) and first.source == :filler(9) { first.end } else { 0 }
 
-    expect end == length or timeline.slots.all(slot => slot.source is not :holding)
+    expect end == length or slots.all(slot => slot.source is not :holding)
   }
-}
-
-// Returns the slots of a gap that opens at 0.
-fn Pool.slots_until(self, deadline: Frame) -> List<Slot> {
-  var pool = self, timeline = Timeline(0)
-  pool.fill(edit timeline, deadline)
-  timeline.slots
 }
 
 fn frames_filled(slots: [Slot]) -> Int {
@@ -176,9 +177,9 @@ fn frames_filled(slots: [Slot]) -> Int {
 }
 
 // Returns the first frame at which the filler could be played after these slots.
-fn Pool.ready_after(self, offer: Offer, slots: [Slot]) -> Int {
+fn ready_after(pool: Pool, offer: Offer, slots: [Slot]) -> Int {
   last = slots.last_where(slot => slot.source == :filler(offer.filler.media))
-  last.map(slot => slot.end + @pause) else offer.ready
+  last.map(slot => slot.end + pool.pause) else offer.ready
 }
 
 test "fillers repeat only for less holding picture, and keep their lengths and their pause" {
@@ -193,16 +194,16 @@ test "fillers repeat only for less holding picture, and keep their lengths and t
     }
 
     deadline = rng.below(150) * scale
-    slots = pool.slots_until(deadline)
+    slots = Filling(pool).slots(0, deadline)
 
     for i, slot in slots {
       :filler(media) = slot.source else continue
       expect pool.offers.first_where(offer => offer.filler.media == media) is some(used)
-        and slot.start >= pool.ready_after(used, slots[..i])
+        and slot.start >= ready_after(pool, used, slots[..i])
         and used.filler.shortest <= slot.length() <= used.filler.length
     }
 
-    once = pool.without_repeats(0, deadline)
+    once = Gap { start: 0, deadline, pool }.without_repeats(0, deadline)
     expect frames_filled(slots) > once.total
       or slots.filter(slot => slot.source is :filler(_)).map(slot => (slot.start, slot.end))
         == once.showings.map(showing => (showing.start, showing.end))
@@ -210,32 +211,32 @@ test "fillers repeat only for less holding picture, and keep their lengths and t
 }
 
 test "fillers take turns from the start of a gap, if the best fit without repeats leaves no room" {
-  var pool = Pool { offers: [offer(1, 30), offer(2, 20), offer(3, 75)], pause: 10 }
-  expect pool.starts(0, 80) == [(0, :filler(1)), (30, :filler(2)), (50, :filler(1))]
+  pool = Pool { offers: [offer(1, 30), offer(2, 20), offer(3, 75)], pause: 10 }
+  expect starts(Filling(pool).slots(0, 80)) == [(0, :filler(1)), (30, :filler(2)), (50, :filler(1))]
 }
 
 test "repeats follow the best fit without them, if that leaves less than taking turns" {
-  var pool = Pool { offers: [offer(1, 10), offer(2, 30), offer(3, 65)], pause: 20 }
-  expect pool.starts(0, 85) == [(0, :filler(1)), (10, :filler(3)), (75, :filler(1))]
+  pool = Pool { offers: [offer(1, 10), offer(2, 30), offer(3, 65)], pause: 20 }
+  expect starts(Filling(pool).slots(0, 85)) == [(0, :filler(1)), (10, :filler(3)), (75, :filler(1))]
 }
 
 // Returns the most frames that can be filled before `end` by the waiting slots and then one more
 // showing of this filler. Each may be shortened as it permits, if that lengthens no holding
 // picture.
-fn Pool.most_with(self, extra: Offer, played: [Slot], waiting: [Slot], end: Int) -> Int {
+fn most_with(pool: Pool, extra: Offer, played: [Slot], waiting: [Slot], end: Int) -> Int {
   now = played.last()?.end else 0
   slot = waiting.first() else {
-    frames = min(extra.filler.length, end - max(now, @ready_after(extra, played)))
+    frames = min(extra.filler.length, end - max(now, ready_after(pool, extra, played)))
     return if frames >= extra.filler.shortest { frames_filled(played) + frames } else { 0 }
   }
 
-  offer = @offers.first_where(offer => slot.source == :filler(offer.filler.media))
-  if offer is some(used) and @ready_after(used, played) > now { return 0 }
+  offer = pool.offers.first_where(offer => slot.source == :filler(offer.filler.media))
+  if offer is some(used) and ready_after(pool, used, played) > now { return 0 }
 
   var best = 0
   for frames in (offer?.filler.shortest else 0)..=slot.length() {
     shortened = Slot { ..slot, start: now, end: now + frames }
-    best = max(best, @most_with(extra, played + [shortened], waiting[1..], end))
+    best = max(best, most_with(pool, extra, played + [shortened], waiting[1..], end))
   }
 
   best
@@ -260,7 +261,7 @@ test "no holding picture is left where one more filler could be played by shorte
   for seed in 0..20_000 {
     var rng = random.new(u64(seed))
     pool = tight_pool(edit rng)
-    slots = pool.slots_until(rng.below(36))
+    slots = Filling(pool).slots(0, rng.below(36))
     for i, hold in slots {
       if hold.source is not :holding { continue }
 
@@ -270,7 +271,7 @@ test "no holding picture is left where one more filler could be played by shorte
 
         later = slots[i..].first_where(slot => slot.source == :filler(extra.filler.media))
         end = min(hold.end, later.map(slot => slot.start - pool.pause) else hold.end)
-        expect pool.most_with(extra, [], slots[..i], end) <= frames_filled(slots[..i])
+        expect most_with(pool, extra, [], slots[..i], end) <= frames_filled(slots[..i])
       }
     }
   }
@@ -281,22 +282,15 @@ fn flexible(media: MediaId, shortest: Length, length: Length, ready: Frame = 0) 
 }
 
 test "a lone filler is shortened for a repeat only if its pause is less than what's left over" {
-  var pool = Pool { offers: [flexible(1, 100, 1000)], pause: 125 }
-  expect pool.starts(0, 1125) == [(0, :filler(1)), (1000, :holding)]
-  expect pool.starts(2000, 3126) == [(2000, :filler(1)), (2901, :holding), (3026, :filler(1))]
+  var filling = Filling(Pool { offers: [flexible(1, 100, 1000)], pause: 125 })
+  expect starts(filling.slots(0, 1125)) == [(0, :filler(1)), (1000, :holding)]
+  expect starts(filling.slots(2000, 3126))
+    == [(2000, :filler(1)), (2901, :holding), (3026, :filler(1))]
 }
 
 test "two fillers are shortened for one repeat, if the second can't move up" {
   var pool = Pool { offers: [flexible(1, 6, 8), flexible(2, 7, 10, ready: 8)], pause: 8 }
-  expect frames_filled(pool.slots_until(30)) > 26
-}
-
-// Returns the gap's slots, with those of a filler that may be on air.
-fn Pool.gap_after(self, playing: Playing?, deadline: Frame) -> List<Slot> {
-  var pool = self, timeline = Timeline(0)
-  if playing is some(on_air) { pool.open_gap(on_air, edit timeline, deadline) }
-  pool.fill(edit timeline, deadline)
-  timeline.slots
+  expect frames_filled(Filling(pool).slots(0, 30)) > 26
 }
 
 fn has_repeat(slots: [Slot]) -> Bool {
@@ -304,20 +298,20 @@ fn has_repeat(slots: [Slot]) -> Bool {
   Set.of(played).size < played.size
 }
 
-fn Pool.with_random_trailers(self, edit rng: random.Rng) -> Pool {
-  var pool = self
-  for edit offer in pool.offers { offer.filler.is_trailer = rng.below(2) == 0 }
-  pool
+fn with_random_trailers(pool: Pool, edit rng: random.Rng) -> Pool {
+  var mixed = pool
+  for edit offer in mixed.offers { offer.filler.is_trailer = rng.below(2) == 0 }
+  mixed
 }
 
-fn Pool.as_plain(self) -> Pool {
-  var pool = self
-  for edit offer in pool.offers { offer.filler.is_trailer = false }
-  pool
+fn as_plain(pool: Pool) -> Pool {
+  var plain = pool
+  for edit offer in plain.offers { offer.filler.is_trailer = false }
+  plain
 }
 
-fn Pool.has_trailer(self, media: MediaId) -> Bool {
-  @offers.any(offer => offer.filler.media == media and offer.filler.is_trailer)
+fn has_trailer(pool: Pool, media: MediaId) -> Bool {
+  pool.offers.any(offer => offer.filler.media == media and offer.filler.is_trailer)
 }
 
 test "favoring trailers never costs a gap more holding picture, or its fit without repeats" {
@@ -337,13 +331,13 @@ test "favoring trailers never costs a gap more holding picture, or its fit witho
     })
 
     deadline = rng.below(80) * scale
-    before = plain.gap_after(playing, deadline)
-    mixed = plain.with_random_trailers(edit rng)
+    before = Filling(plain).slots(0, deadline, playing)
+    mixed = with_random_trailers(plain, edit rng)
     if edit playing is some(same) {
-      same.filler.is_trailer = mixed.has_trailer(same.filler.media)
+      same.filler.is_trailer = has_trailer(mixed, same.filler.media)
     }
 
-    after = mixed.gap_after(playing, deadline)
+    after = Filling(mixed).slots(0, deadline, playing)
     expect frames_filled(after) >= frames_filled(before)
     if frames_filled(before) == deadline { expect has_repeat(before) or not has_repeat(after) }
   }
@@ -352,21 +346,21 @@ test "favoring trailers never costs a gap more holding picture, or its fit witho
 test "a gap has the trailers that it would if they had aired longest ago, unless that leaves more holding picture" {
   for seed in 0..3000 {
     var rng = random.new(u64(seed))
-    pool = random_pool(edit rng, 1).with_random_trailers(edit rng)
+    pool = with_random_trailers(random_pool(edit rng, 1), edit rng)
     oldest_first = pool.offers.sorted_by(offer => not offer.filler.is_trailer)
     deadline = rng.below(40)
-    as_oldest = Pool { ..pool, offers: oldest_first }.as_plain().slots_until(deadline)
-    unfavored = pool.as_plain().slots_until(deadline)
+    as_oldest = Filling(as_plain(Pool { ..pool, offers: oldest_first })).slots(0, deadline)
+    unfavored = Filling(as_plain(pool)).slots(0, deadline)
     fullest = if frames_filled(unfavored) > frames_filled(as_oldest) {
       unfavored
     } else {
       as_oldest
     }
 
-    slots = pool.slots_until(deadline)
+    slots = Filling(pool).slots(0, deadline)
     expect frames_filled(slots) >= frames_filled(fullest)
     for slot in fullest {
-      if slot.source is :filler(media) and pool.has_trailer(media) {
+      if slot.source is :filler(media) and has_trailer(pool, media) {
         expect slots.any(each => (each.source, each.length()) == (slot.source, slot.length()))
       }
     }
@@ -376,7 +370,7 @@ test "a gap has the trailers that it would if they had aired longest ago, unless
 test "in a gap with too many repeats to plan, trailers come first and cost it no exact fit" {
   deadline = each(500_000, 500_001, end_of_time - 1)
   pool = Pool { offers: [offer(1, 980), trailer(2, 10), trailer(3, 10)], pause: 5 }
-  slots = pool.slots_until(deadline)
+  slots = Filling(pool).slots(0, deadline)
   expect slots[0].source == :filler(2)
   expect deadline > 500_000 or frames_filled(slots) == deadline
 }

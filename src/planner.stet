@@ -3,7 +3,11 @@
 
 must only panic explicitly
 
-import ./gaps { Gap, Playing, Pool }
+import ./gaps { Filling }
+import ./gaps/gap { Playing }
+import ./gaps/keeping { Fit, LastPlan }
+import ./gaps/pool { Pool }
+import ./rotation { Turns }
 import ./sharing { Need }
 import ./timeline { Frame, MediaId, Slot, Source, Timeline, end_of_time, frames_after, keeps }
 
@@ -41,6 +45,13 @@ pub data Situation {
   requests: List<Request>,
   pool: Pool = Pool {},
   playing: Playing? = none,
+
+  // The frame by which each filler that's a trailer has to be over.
+  expiries: Map<MediaId, Frame> = Map(),
+
+  // The fillers that have aired in the gap that's open now, and the last plan's fit for each gap.
+  turns: Turns = Turns(),
+  last_fits: List<Frozen<Fit>> = [],
 
   // The second request has been taken to air, and this is its fixed start.
   take_at: Frame? = none,
@@ -94,7 +105,7 @@ pub data Plan {
 
   // A very long gap isn't filled to its end, and has to be planned again by this frame.
   refill_by: Frame,
-  gaps: List<Frozen<Gap>>,
+  fits: List<Frozen<Fit>>,
 }
 
 // Returns the source of every frame from now on.
@@ -115,9 +126,7 @@ pub fn plan(situation: Situation) -> Plan {
 
   spec on_air = situation.playing_source()
   claim fills_last(result.timeline.slots, situation.requests, on_air, end_of_time)
-  claim has_nothing_expired(
-    result.timeline.slots, situation.requests, on_air, situation.pool.expiries,
-  )
+  claim has_nothing_expired(result.timeline.slots, situation.requests, on_air, situation.expiries)
 
   // An item that's on air isn't left and then come back to.
   claim if situation.playing is none and can_start_at_once(situation.requests) {
@@ -129,12 +138,14 @@ pub fn plan(situation: Situation) -> Plan {
   claim if kept is some(slot) { result.timeline.slots.first() == slot }
 
   requests = situation.requests[..]
-  var timeline = Timeline(situation.now), pool = copy situation.pool, first: Size = 0
+  var timeline = Timeline(situation.now), first: Size = 0
+  last_plan = LastPlan(situation.now, situation.last_fits)
+  var filling = Filling(situation.pool, situation.expiries, situation.turns, last_plan)
   if situation.take_at is some(at) {
-    wait_for_take(requests[0], situation.playing, at, edit pool, edit timeline)
+    wait_for_take(requests[0], situation.playing, at, edit filling, edit timeline)
     first = 1
   } else if situation.playing is some(playing) {
-    first = play_on(playing, requests, situation.holding_from, edit pool, edit timeline)
+    first = play_on(playing, requests, situation.holding_from, edit filling, edit timeline)
   }
 
   var is_near = true
@@ -148,8 +159,8 @@ pub fn plan(situation: Situation) -> Plan {
     invariant fills_last(timeline.slots, requests, on_air, timeline.end)
 
     // Every gap is held to the same expiries.
-    invariant identical(pool.expiries, situation.pool.expiries)
-      and has_nothing_expired(timeline.slots, requests, on_air, situation.pool.expiries)
+    invariant identical(filling.expiries, situation.expiries)
+      and has_nothing_expired(timeline.slots, requests, on_air, situation.expiries)
 
     invariant if situation.playing is none and can_start_at_once(requests) {
       is_first_or_never(timeline.slots, requests) and (first > 0 or timeline.slots.is_empty())
@@ -157,14 +168,14 @@ pub fn plan(situation: Situation) -> Plan {
 
     deadline = requests[i].fixed_start else continue
     place_block(edit timeline, requests, first, i, deadline, situation.holding_from)
-    if is_near { pool.fill(edit timeline, deadline) } else { timeline.hold_until(deadline) }
+    if is_near { filling.fill(edit timeline, deadline) } else { timeline.hold_until(deadline) }
     (first, is_near) = (i, deadline <= situation.horizon)
   }
 
   // After the last item there's no start to meet, and so no gap for fillers.
   place_block(edit timeline, requests, first, requests.size, end_of_time, situation.holding_from)
   timeline.hold_until(end_of_time)
-  Plan { timeline, refill_by: pool.refill_by, gaps: pool.gaps }
+  Plan { timeline, refill_by: filling.refill_by, fits: filling.fits }
 }
 
 // Begins the timeline with what's on air, which plays for as long as it can until the take. Nothing
@@ -173,13 +184,13 @@ fn wait_for_take(
   on_air: Request,
   playing: Playing?,
   take_at: Frame,
-  edit pool: Pool,
+  edit filling: Filling,
   edit timeline: Timeline,
 ) {
   proved require timeline.slots.is_empty() and timeline.end <= take_at
 
   if playing is some(filler) {
-    pool.play_until(filler, edit timeline, filler.last_end().clamp(timeline.end, take_at))
+    filling.play_until(filler, edit timeline, filler.last_end().clamp(timeline.end, take_at))
   } else {
     end = min(timeline.end + on_air.need.want, min(on_air.until, take_at))
     if end > timeline.end { timeline.add(on_air.source, end) }
@@ -190,17 +201,18 @@ fn wait_for_take(
 
 // Begins the timeline with the rest of the filler that's on air. It gives up only the frames that
 // programs will use, so it isn't cut for one that's left out. If no item can follow it, it opens
-// the gap, and the first block's requests are all dropped. Returns how many were.
+// the gap, which is filled too, and the first block's requests are all dropped. Returns how many
+// were.
 fn play_on(
   playing: Playing,
   requests: [Request],
   holding_from: Frame,
-  edit pool: Pool,
+  edit filling: Filling,
   edit timeline: Timeline,
 ) -> Size {
   proved require is_plannable(requests, timeline.end) and timeline.slots.is_empty()
   claim timeline.start == old timeline.start and is_plannable(requests, timeline.end)
-  claim playing.is_all_of(timeline.slots)
+  claim if result == 0 { playing.is_all_of(timeline.slots) }
   claim result == 0 or (result < requests.size and requests[result].fixed_start is not none)
   claim every j in 0..result { requests[j].fixed_start is none }
 
@@ -227,10 +239,10 @@ fn play_on(
     and lay_out(block, end, deadline, holding_from).all(slot => slot.length() == 0)
 
   if is_gap {
-    pool.open_gap(playing, edit timeline, deadline)
+    filling.fill_after(playing, edit timeline, deadline)
     count
   } else {
-    pool.play_until(playing, edit timeline, end)
+    filling.play_until(playing, edit timeline, end)
     0
   }
 }

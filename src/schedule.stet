@@ -8,7 +8,10 @@ import ./cues { Cues, Switch }
 import ./edits { Change, Terms }
 import ./faults { Faults }
 import ./gaps/fillers { Filler, Offer }
-import ./gaps { Gap, Playing, Pool }
+import ./gaps
+import ./gaps/gap { Playing }
+import ./gaps/keeping { Fit }
+import ./gaps/pool { Pool }
 import ./items { Ending, Entry }
 import ./order { Order }
 import ./planner { Request, Situation }
@@ -58,8 +61,9 @@ pub type Schedule {
   // The optional items that were dropped when an item last missed its turn.
   dropped: List<Entry> = [],
 
-  // What the plan chose for each gap, which the next plan has to match.
-  gaps: List<Frozen<Gap>> = [],
+  // What the plan chose for each gap. The next plan keeps that where the gap is unchanged and its
+  // own fit would be worse.
+  fits: List<Frozen<Fit>> = [],
 
   // The fillers that have aired since the last item or fixed start.
   turns: Turns = Turns(),
@@ -381,6 +385,9 @@ pub fn Schedule.replan(edit self, cues: Cues) {
     requests: @skip_missed([@airing_request()] + @requests(@order.upcoming, cues)),
     pool: @pool(cues),
     playing: @playing_filler(),
+    expiries: @expiries,
+    turns: @turns,
+    last_fits: @fits,
     take_at: @pending_take?.at,
     horizon: @horizon(),
     holding_from: if @plan.slots[0].source is :holding { @now() } else { end_of_time },
@@ -400,10 +407,10 @@ pub fn Schedule.replan(edit self, cues: Cues) {
   if @holding_back(situation.requests, plan.timeline) is some(requests) {
     held = Situation { ..copy situation, requests }
     other = planner.plan(held)
-    if gaps.loses_by(plan.gaps, other.gaps) { (situation, plan) = (held, other) }
+    if keeping.loses_by(plan.fits, other.fits) { (situation, plan) = (held, other) }
   }
 
-  (@plan, @refill_by, @gaps) = (plan.timeline, plan.refill_by, plan.gaps)
+  (@plan, @refill_by, @fits) = (plan.timeline, plan.refill_by, plan.fits)
   if @pending_take is none { @planned_end = @airing_until() }
 
   proof trailers_carry_over(self, situation.requests)
@@ -461,14 +468,7 @@ fn Schedule.pool(self, cues: Cues) -> Pool {
     Offer { filler, ready: max(prepared, @pause_end(filler.media)) }
   })
 
-  Pool {
-    offers,
-    expiries: @expiries,
-    turns: @turns,
-    prepared_by: @prepared_by(),
-    pause: @filler_pause(),
-    earlier: gaps.still_open(@gaps, @now()),
-  }
+  Pool { offers, prepared_by: @prepared_by(), pause: @filler_pause() }
 }
 
 fn Schedule.working_fillers(self) -> List<Filler> {

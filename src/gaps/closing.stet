@@ -1,7 +1,7 @@
 // Plain fillers can close a gap by luck: another may open it, and it's fitted again after each
 // call. With trailers first that luck would differ, so any such fit has to be found at the outset.
 
-part of gaps
+part of gap
 
 // A search goes back on a choice only where a filler is shorter than another's pause. It gives up
 // after this many steps, so that a call stays quick.
@@ -10,10 +10,10 @@ const most_steps = 2000
 // Returns a fit with no holding picture, if there's one that keeps all but the last whole round.
 // Those rounds have the trailers first if they can, but it matters which fillers they leave
 // pausing.
-fn Pool.exact_fit(self, start: Frame, deadline: Frame) -> Reel? {
+fn Gap.exact_fit(self, start: Frame, deadline: Frame) -> Reel? {
   proved require start <= deadline
   claim if result is some(chosen) {
-    (chosen.start, chosen.deadline) == (start, deadline) and chosen.draws_on(@offers)
+    (chosen.start, chosen.deadline) == (start, deadline) and chosen.draws_on(@pool.offers)
   }
 
   var runs: Runs? = none
@@ -41,13 +41,14 @@ fn Pool.exact_fit(self, start: Frame, deadline: Frame) -> Reel? {
 }
 
 // Returns the same fillers with no break, less this many frames. The last are shortened first.
-fn Pool.shortened(self, whole: Reel, frames: Frame) -> Reel? {
+fn Gap.shortened(self, whole: Reel, frames: Frame) -> Reel? {
   claim if result is some(chosen) {
-    (chosen.start, chosen.deadline) == (whole.start, whole.deadline) and chosen.draws_on(@offers)
+    (chosen.start, chosen.deadline) == (whole.start, whole.deadline)
+      and chosen.draws_on(@pool.offers)
   }
 
   var chosen =
-    Reel(@offers_within(whole.deadline - whole.start), @pause, whole.start, whole.deadline)
+    Reel(@offers_within(whole.deadline - whole.start), @pool.pause, whole.start, whole.deadline)
   var spare = max(whole.room() - (whole.deadline - whole.end()) - frames, 0)
   for showing in whole.showings {
     extra = min(showing.length() - showing.filler.shortest, spare)

@@ -1,7 +1,7 @@
 // Trailers are favored in a gap as far as that costs no holding picture. Once a gap has been
 // fitted, its plain fillers give up what time they can to them, and they're put first.
 
-part of gaps
+part of gap
 
 // One airing of a filler, which has yet to be given its place in the gap.
 data Part { offer: Offer, frames: Frame }
@@ -13,26 +13,26 @@ fn as_parts(offers: [Offer], frames: [Frame]) -> List<Part> {
 }
 
 // There are both trailers and plain fillers, so favoring can make a difference.
-fn Pool.is_mixed(self) -> Bool {
-  @offers.any(offer => offer.filler.is_trailer)
-    and @offers.any(offer => not offer.filler.is_trailer)
+fn Gap.is_mixed(self) -> Bool {
+  @pool.offers.any(offer => offer.filler.is_trailer)
+    and @pool.offers.any(offer => not offer.filler.is_trailer)
 }
 
 // Returns how many trailers would neither have aired in the gap, nor be in this reel for it.
-fn Pool.trailers_left_out(self, chosen: Reel) -> Size {
-  if not @offers.any(offer => offer.filler.is_trailer) { return 0 }
+pub fn Gap.trailers_left_out(self, chosen: Reel) -> Size {
+  if not @pool.offers.any(offer => offer.filler.is_trailer) { return 0 }
 
   shown = Set.of(chosen.showings.map(showing => showing.filler.media))
-  @offers.count(offer => {
+  @pool.offers.count(offer => {
     media = offer.filler.media
     offer.filler.is_trailer and not shown.has(media) and not @turns.has_aired(media)
   })
 }
 
 // Returns a reel that fills just as much, with the trailers that it has room for, and those first.
-fn Pool.with_trailers_first(self, take chosen: Reel) -> Reel {
+fn Gap.with_trailers_first(self, take chosen: Reel) -> Reel {
   claim (result.start, result.deadline) == (chosen.start, chosen.deadline)
-  claim if chosen.draws_on(@offers) { result.draws_on(@offers) }
+  claim if chosen.draws_on(@pool.offers) { result.draws_on(@pool.offers) }
 
   if chosen.refill_by is not none { return chosen }
 
@@ -40,7 +40,7 @@ fn Pool.with_trailers_first(self, take chosen: Reel) -> Reel {
   // Failing that, any holding picture that there has to be can come first, and cover some of it.
   parts = @parts_of(chosen)
   opening = chosen.showings.first()?.start else return chosen
-  ready = @offers.map(offer => offer.ready).max() else opening
+  ready = @pool.offers.map(offer => offer.ready).max() else opening
   latest = max(opening, min(ready, chosen.deadline - chosen.total))
   for start in [end_of_time, latest] {
     roomier = with_room_for_trailers(parts, start) else break
@@ -53,14 +53,14 @@ fn Pool.with_trailers_first(self, take chosen: Reel) -> Reel {
 
 // Returns each filler's first showing in the reel, and then the others. One that it could add
 // without a repeat gets an empty part.
-fn Pool.parts_of(self, chosen: Reel) -> List<Part> {
+fn Gap.parts_of(self, chosen: Reel) -> List<Part> {
   var lengths = Map<MediaId, List<Frame>>()
   for showing in chosen.showings {
     lengths.get_or_insert(showing.filler.media, []).push(showing.length())
   }
 
   var firsts = List<Part>(), repeats = List<Part>()
-  for offer in @offers {
+  for offer in @pool.offers {
     if lengths.get(offer.filler.media) is some(all) {
       for i, frames in all {
         if i == 0 {
@@ -111,9 +111,9 @@ fn with_room_for_trailers(parts: [Part], start: Frame) -> List<Part>? {
 
 // Returns a reel for the same gap, if the parts can be played from `opening` with no break. They go
 // in rounds, with the trailers first in each as far as they're ready.
-fn Pool.arranged(self, parts: [Part], opening: Frame, gap: Reel) -> Reel? {
+fn Gap.arranged(self, parts: [Part], opening: Frame, gap: Reel) -> Reel? {
   claim if result is some(chosen) {
-    (chosen.start, chosen.deadline) == (gap.start, gap.deadline) and chosen.draws_on(@offers)
+    (chosen.start, chosen.deadline) == (gap.start, gap.deadline) and chosen.draws_on(@pool.offers)
   }
 
   var counts = Map<MediaId, Int>(), waiting = List<(Int, Part)>()
@@ -126,10 +126,10 @@ fn Pool.arranged(self, parts: [Part], opening: Frame, gap: Reel) -> Reel? {
   waiting.sort_by(((round, part)) => (round, not part.offer.is_favored))
   var queue = waiting.reversed().map(((_, part)) => (part.offer.filler.media, part.frames))
 
-  var chosen = Reel(@offers, @pause, gap.start, gap.deadline), next = opening
+  var chosen = Reel(@pool.offers, @pool.pause, gap.start, gap.deadline), next = opening
   while queue.first() is some((latest, _)) {
     invariant (chosen.start, chosen.deadline) == (gap.start, gap.deadline)
-      and chosen.draws_on(@offers)
+      and chosen.draws_on(@pool.offers)
 
     // No filler can follow itself, so one that has most of what's left can't wait for its round.
     is_pressed = (counts.get(latest) else 0) > queue.size / 2 and chosen.is_ready(latest, next)

@@ -1,12 +1,13 @@
 // In a gap that needs repeats, the fillers air in *rounds*, and each has one turn in each round.
 
-part of gaps
+part of gap
 
-// Returns the pool in the order of the present round, with the trailers favored or not.
-fn Pool.in_rounds(self, is_favoring: Bool = true) -> Pool {
-  claim are_among(result.offers, @offers)
+// Returns the gap with its fillers in the order of the present round, with the trailers favored or
+// not.
+pub fn Gap.in_rounds(self, is_favoring: Bool = true) -> Gap {
+  claim are_among(result.pool.offers, @pool.offers)
 
-  var offers = @offers.map(offer => {
+  var offers = @pool.offers.map(offer => {
     media = offer.filler.media
     Offer {
       ..offer,
@@ -17,19 +18,17 @@ fn Pool.in_rounds(self, is_favoring: Bool = true) -> Pool {
   })
 
   offers.sort_by_int(offer => 2 * offer.turns + if offer.is_favored { 0 } else { 1 })
-
-  // It's only for fitting one gap, and a wide horizon has many.
-  Pool { ..self, offers, earlier: [], gaps: [] }
+  Gap { ..self, pool: Pool { ..@pool, offers } }
 }
 
 // Returns how many of the reel's showings are of a filler that will have aired in the gap already.
-fn Pool.repeats_in(self, chosen: Reel) -> Size {
+pub fn Gap.repeats_in(self, chosen: Reel) -> Size {
   shown = Set.of(chosen.showings.map(showing => showing.filler.media))
   max(chosen.showings.size - shown.count(media => not @turns.has_aired(media)), 0)
 }
 
 // How far a reel strays from the rounds.
-data Lead {
+pub data Lead {
   // The turns that plain fillers have missed, by the time that a trailer last comes round.
   of_trailers: i128,
 
@@ -40,9 +39,9 @@ data Lead {
   is_out_of_order: Bool,
 }
 
-Lead is Ordered
+pub Lead is Ordered
 
-fn Pool.lead_in(self, chosen: Reel) -> Lead {
+pub fn Gap.lead_in(self, chosen: Reel) -> Lead {
   var is_out_of_order = false, turns = Map<MediaId, Size>(), last: Size = 0, last_trailer: Size = 0
   for showing in chosen.showings {
     media = showing.filler.media
@@ -65,14 +64,14 @@ fn Pool.lead_in(self, chosen: Reel) -> Lead {
 }
 
 // Returns the fillers that aren't too long for the gap.
-fn Pool.offers_within(self, gap: Int) -> List<Offer> {
-  @offers.filter(offer => offer.filler.shortest <= gap)
+pub fn Gap.offers_within(self, gap: Int) -> List<Offer> {
+  @pool.offers.filter(offer => offer.filler.shortest <= gap)
 }
 
 // Returns a reel of the whole rounds that fit, but for the last if `keeps_last` is false.
-fn Pool.whole_rounds(self, start: Frame, deadline: Frame, keeps_last: Bool = true) -> Reel {
+fn Gap.whole_rounds(self, start: Frame, deadline: Frame, keeps_last: Bool = true) -> Reel {
   proved require start <= deadline
-  claim (result.start, result.deadline) == (start, deadline) and result.draws_on(@offers)
+  claim (result.start, result.deadline) == (start, deadline) and result.draws_on(@pool.offers)
 
   offers = @offers_within(deadline - start)
   var round: Frame = 0, rest_of_round: Frame = 0
@@ -83,7 +82,7 @@ fn Pool.whole_rounds(self, start: Frame, deadline: Frame, keeps_last: Bool = tru
     }
   }
 
-  var chosen = Reel(offers, @pause, start, deadline)
+  var chosen = Reel(offers, @pool.pause, start, deadline)
   end = if keeps_last { deadline } else { deadline - round }
   beyond = end - start - rest_of_round
   if round > 0 and beyond >= 0 { chosen.take_turns_until(end - beyond % round) }
@@ -92,10 +91,10 @@ fn Pool.whole_rounds(self, start: Frame, deadline: Frame, keeps_last: Bool = tru
 }
 
 // Returns a fit in which a search picks the fillers that have a turn in the last round.
-fn Pool.with_last_round_searched(self, start: Frame, deadline: Frame) -> Reel? {
+fn Gap.with_last_round_searched(self, start: Frame, deadline: Frame) -> Reel? {
   proved require start <= deadline
   claim if result is some(chosen) {
-    (chosen.start, chosen.deadline) == (start, deadline) and chosen.draws_on(@offers)
+    (chosen.start, chosen.deadline) == (start, deadline) and chosen.draws_on(@pool.offers)
   }
 
   whole = @whole_rounds(start, deadline)

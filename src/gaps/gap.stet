@@ -1,0 +1,52 @@
+// One gap before a fixed start, with all that its fit depends on.
+
+must only panic explicitly
+
+part closing, favoring, fitting, opening, rounds
+
+import ./fillers { Filler, Offer, Runs }
+import ./keeping { LastPlan }
+import ./pool { Pool }
+import ./reel { Reel }
+import ../rotation { Turns }
+import ../timeline { Frame, MediaId, Slot, end_of_time, frames_after }
+
+pub data Gap {
+  start: Frame,
+  deadline: Frame,
+  pool: Pool,
+
+  // The fillers that have aired in it before `start`.
+  turns: Turns = Turns(),
+
+  // The filler on air, if it plays on up to `start`.
+  opener: MediaId? = none,
+
+  // It lies beyond the far end of a very long gap, so it will be planned again before it airs.
+  is_provisional: Bool = false,
+} where start <= deadline
+
+pub fn Gap.length(self) -> Frame { @deadline - @start }
+
+// Returns what's left of the gap, if the filler on air stops at `end`.
+pub fn Gap.after(self, media: MediaId, end: Frame) -> Gap {
+  proved require end <= @deadline
+  claim (result.start, result.deadline) == (end, @deadline)
+  claim every each: MediaId {
+    if result.pool.has(each) { @pool.has(each) }
+  }
+
+  var left = Gap { ..copy self, start: end }
+  left.pool.note_played(media, end)
+  if end > @start {
+    left.opener = media
+    if not @turns.has_aired(media) { left.turns.note_aired(media) }
+  }
+
+  left
+}
+
+// The reel is for this gap, and has only fillers that are on offer.
+pub spec fn Gap.is_fitted_by(self, chosen: Reel) -> Bool {
+  (chosen.start, chosen.deadline) == (@start, @deadline) and chosen.draws_on(@pool.offers)
+}
