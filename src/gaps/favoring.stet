@@ -12,23 +12,6 @@ fn as_parts(offers: [Offer], frames: [Frame]) -> List<Part> {
   List.filled_by(offers.size, i => Part { offer: offers[i], frames: frames[i] })
 }
 
-// There are both trailers and plain fillers, so favoring can make a difference.
-fn Gap.is_mixed(self) -> Bool {
-  @pool.offers.any(offer => offer.filler.is_trailer)
-    and @pool.offers.any(offer => not offer.filler.is_trailer)
-}
-
-// Returns how many trailers would neither have aired in the gap, nor be in this reel for it.
-pub fn Gap.trailers_left_out(self, chosen: Reel) -> Size {
-  if not @pool.offers.any(offer => offer.filler.is_trailer) { return 0 }
-
-  shown = Set.of(chosen.showings.map(showing => showing.filler.media))
-  @pool.offers.count(offer => {
-    media = offer.filler.media
-    offer.filler.is_trailer and not shown.has(media) and not @turns.has_aired(media)
-  })
-}
-
 // Returns a reel that fills just as much, with the trailers that it has room for, and those first.
 fn Gap.with_trailers_first(self, take chosen: Reel) -> Reel {
   claim (result.start, result.deadline) == (chosen.start, chosen.deadline)

@@ -15,10 +15,10 @@ pub fn Gap.best_fit(self, start: Frame, deadline: Frame) -> Reel {
 
   // This may use a filler that has aired in the gap just like one that hasn't.
   var best = @with_repeats(@without_repeats(start, deadline))
-  if not @turns.is_empty() and best.refill_by is none and @repeats_in(best) > 0 {
+  if not @turns.is_empty() and best.refill_by is none and ranking.repeats_in(self, best) > 0 {
     fair = @in_rounds()
-    fair.consider(fair.with_repeats(fair.without_repeats(start, deadline)), edit best)
-    if fair.lead_in(best).is_out_of_order and best.showings.first() is some(first) {
+    @consider(fair.with_repeats(fair.without_repeats(start, deadline)), edit best)
+    if ranking.lead_in(self, best).is_out_of_order and best.showings.first() is some(first) {
       return fair.arranged(fair.parts_of(best), first.start, best) else best
     }
   }
@@ -41,14 +41,14 @@ fn Gap.fit_with_trailers(self, fair: Gap, start: Frame, deadline: Frame) -> Reel
   }
 
   if best.refill_by is none
-      and not fair.is_settled(best, most)
+      and not @is_settled(best, most)
       and fair.with_last_round_searched(start, deadline) is some(searched) {
-    fair.consider(searched, edit best)
+    @consider(searched, edit best)
   }
 
   // Where the search is exact, any order gets just as far without repeats.
   is_searched = deadline - start <= fillers.longest_search
-  if is_searched and fair.is_settled(best, most) { return best }
+  if is_searched and @is_settled(best, most) { return best }
 
   // This is the fit if no filler were a trailer. Knowing how far its search gets lets it stop
   // early.
@@ -58,7 +58,7 @@ fn Gap.fit_with_trailers(self, fair: Gap, start: Frame, deadline: Frame) -> Reel
     deadline
   }
 
-  fair.consider(@with_repeats(@without_repeats(start, deadline, limit)), edit best)
+  @consider(@with_repeats(@without_repeats(start, deadline, limit)), edit best)
 
   if best.total < most == deadline - start
       and best.refill_by is none
@@ -71,21 +71,14 @@ fn Gap.fit_with_trailers(self, fair: Gap, start: Frame, deadline: Frame) -> Reel
 
 // It covers the most that any fit could, and no filler misses a round.
 fn Gap.is_settled(self, chosen: Reel, most: Frame) -> Bool {
-  chosen.total == most and @lead_in(chosen).of_any == 0
+  chosen.total == most and ranking.lead_in(self, chosen).of_any == 0
 }
 
-// Takes the other reel if it leaves less holding picture, or else saves a repeat or keeps closer to
-// the rounds. A reel that stops short only because it's so long will be planned again, so only a
-// full one is known to be better.
 fn Gap.consider(self, take other: Reel, edit best: Reel) {
   claim identical(best, other) or identical(best, old best)
 
-  if other.total < best.total or (best.refill_by is not none and not other.is_full()) { return }
-
-  if other.total > best.total or @flaws_of(other) < @flaws_of(best) { best = other }
+  if ranking.improves_on(self, other, best) { best = other }
 }
-
-fn Gap.flaws_of(self, chosen: Reel) -> (Bool, Lead) { (@repeats_in(chosen) > 0, @lead_in(chosen)) }
 
 // No fit covers more of the gap than this. Clips that all last whole seconds can't close an odd
 // one.

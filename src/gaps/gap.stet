@@ -7,6 +7,7 @@ part closing, favoring, fitting, opening, rounds
 import ./fillers { Filler, Offer, Runs }
 import ./keeping { LastPlan }
 import ./pool { Pool }
+import ./ranking { Outcome }
 import ./reel { Reel }
 import ../rotation { Turns }
 import ../timeline { Frame, MediaId, Slot, end_of_time, frames_after }
@@ -27,6 +28,22 @@ pub data Gap {
 } where start <= deadline
 
 pub fn Gap.length(self) -> Frame { @deadline - @start }
+
+pub fn Gap.has_trailers(self) -> Bool { @pool.offers.any(offer => offer.filler.is_trailer) }
+
+// There are both trailers and plain fillers, so favoring can make a difference.
+pub fn Gap.is_mixed(self) -> Bool {
+  @has_trailers() and @pool.offers.any(offer => not offer.filler.is_trailer)
+}
+
+// Returns the fillers that aren't too long for it.
+pub fn Gap.usable_fillers(self) -> List<Filler> {
+  @pool.offers.filter_map(offer => if offer.filler.shortest <= @length() {
+    some(offer.filler)
+  } else {
+    none
+  })
+}
 
 // Returns what's left of the gap, if the filler on air stops at `end`.
 pub fn Gap.after(self, media: MediaId, end: Frame) -> Gap {

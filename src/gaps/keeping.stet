@@ -5,6 +5,7 @@ must only panic explicitly
 
 import ./fillers { Filler }
 import ./gap { Gap }
+import ./ranking { Waste }
 import ./reel { Reel, Showing }
 import ../timeline { Frame }
 
@@ -14,9 +15,9 @@ pub type Fit {
   deadline: Frame,
   showings: List<Showing> = [],
   choice: List<Filler>,
+  waste: Waste = Waste {},
 
-  // Its frames of holding picture and its repeats, and whether the plan before had the same gap.
-  flaws: (Int, Size) = (0, 0),
+  // The plan before had the same gap.
   is_unchanged: Bool = false,
 }
 
@@ -41,12 +42,13 @@ pub fn LastPlan.settle(edit self, gap: Gap, take chosen: Reel) -> (Reel, Fit) {
   // A gap that the last plan's fit still suits gets no more holding picture.
   claim if (old self).fit_for(gap) is some(kept) { result.0.total >= kept.total }
 
-  var best = chosen, choice = choice_for(gap)
+  var best = chosen, choice = gap.usable_fillers()
   earlier = @fit_for(gap)
   if earlier is some(kept) {
     if @fits.pop() is some(fit) { choice = fit.choice }
     if kept.showings != best.showings
-        and (@has_later_fit_spoiled_by(best, gap.pool.pause) or is_worse(gap, best, kept)) {
+        and (@has_later_fit_spoiled_by(best, gap.pool.pause)
+          or ranking.falls_short_of(gap, best, kept)) {
       best = kept
     }
   } else {
@@ -60,15 +62,11 @@ pub fn LastPlan.settle(edit self, gap: Gap, take chosen: Reel) -> (Reel, Fit) {
     // A gap that's too long to plan to its end has no fit yet.
     showings: if best.refill_by is none { best.showings } else { [] },
     choice,
-    flaws: (gap.length() - best.total, gap.repeats_in(best)),
+    waste: ranking.waste_in(gap, best),
     is_unchanged: earlier is not none,
   }
 
   (best, fit)
-}
-
-fn choice_for(gap: Gap) -> List<Filler> {
-  gap.offers_within(gap.length()).map(offer => offer.filler)
 }
 
 // Returns what's left of the last plan's fit, if that was for the same gap, it can still be played,
@@ -80,7 +78,7 @@ pub fn LastPlan.fit_for(self, gap: Gap) -> Reel? {
   if (fit.resumes_at(@now), fit.deadline) != (gap.start, gap.deadline) { return none }
 
   known = Set.of(fit.choice)
-  if not choice_for(gap).all(filler => known.has(filler)) { return none }
+  if not gap.usable_fillers().all(filler => known.has(filler)) { return none }
 
   var kept = Reel(gap.pool.offers, gap.pool.pause, gap.start, gap.deadline)
   if kept.play_all(fit.showings.filter(showing => showing.start >= @now)) { kept } else { none }
@@ -91,15 +89,6 @@ pub fn LastPlan.forget_fit(edit self, end: Frame) {
   if @fits.pop() is some(was) and end < was.deadline {
     @fits.push(Frozen.of(Fit { start: end, deadline: was.deadline, choice: was.choice }))
   }
-}
-
-fn is_worse(gap: Gap, chosen: Reel, kept: Reel) -> Bool {
-  if chosen.total != kept.total { return chosen.total < kept.total }
-
-  fair = gap.in_rounds()
-  gap.repeats_in(chosen) > gap.repeats_in(kept)
-    or gap.trailers_left_out(chosen) > gap.trailers_left_out(kept)
-    or fair.lead_in(chosen) > fair.lead_in(kept)
 }
 
 // One of the reel's fillers would still be pausing when the last plan has it in a later gap.
@@ -115,8 +104,8 @@ fn LastPlan.has_later_fit_spoiled_by(self, chosen: Reel, pause: Frame) -> Bool {
 
 // Some gap that the last plan had too is filled worse in `others` than in `kept`.
 pub fn loses_by(others: [Frozen<Fit>], kept: [Frozen<Fit>]) -> Bool {
-  flaws = Map.of(others, fit => (fit.deadline, fit.flaws))
+  waste = Map.of(others, fit => (fit.deadline, fit.waste))
   kept.any(fit => {
-    fit.is_unchanged and flaws.get(fit.deadline) is some(theirs) and theirs > fit.flaws
+    fit.is_unchanged and waste.get(fit.deadline) is some(theirs) and theirs > fit.waste
   })
 }

@@ -21,46 +21,52 @@ fn Playing.remainder(self, now: Frame, earliest: Frame, deadline: Frame) -> Fill
   Filler { ..@filler, length: last_end - now, shortest: first_end - now }
 }
 
-// Returns the planned end of the filler on air, unless another is better.
+// Returns the planned end of the filler on air, unless another is better. The gap is from now.
 pub fn Gap.best_end(self, playing: Playing, edit last_plan: LastPlan) -> Frame {
   claim @start <= result <= @deadline
 
-  (now, deadline) = (@start, @deadline)
-  planned: Frame = playing.wanted_end().clamp(now, deadline)
+  planned: Frame = playing.wanted_end().clamp(@start, @deadline)
   if playing.filler.shortest == playing.filler.length { return planned }
 
-  may_yield = not playing.filler.is_trailer
   left = @after(playing.filler.media, planned)
-  var best = left.best_fit(planned, deadline)
-  if left.merit_of(best).is_final(may_yield) { return planned }
+  var best = Outcome.of(left, left.best_fit(planned, @deadline))
+  if playing.is_content_with(best) { return planned }
 
   // The last plan's fit may be better than a new one, and mustn't be given up for a worse.
-  kept = last_plan.fit_for(left)
-  if kept is some(fit) and left.merit_of(fit) >= left.merit_of(best) { best = fit }
+  kept = last_plan.fit_for(left).map(fit => Outcome.of(left, fit))
+  if kept is some(outcome) and not best.beats(outcome) { best = outcome }
 
-  // Those that suit the trailers come first, and so win a tie.
-  (plain, fair) =
-    (@other_ends(playing, now, deadline), @in_rounds().other_ends(playing, now, deadline))
-  var best_end = planned, merit = left.merit_of(best), repeats = left.repeats_in(best)
-  for end in Set.of(if @is_mixed() { fair + plain } else { plain + fair }) {
-    if merit.is_final(may_yield) { break }
-    if end == planned or not now <= end <= deadline { continue }
+  for end in @other_ends(playing) {
+    invariant @start <= best.end <= @deadline
+
+    if playing.is_content_with(best) { break }
+    if end == planned or not @start <= end <= @deadline { continue }
 
     after = @after(playing.filler.media, end)
-    fit = after.best_fit(end, deadline)
-    (its_merit, its_repeats) = (after.merit_of(fit), after.repeats_in(fit))
-    is_needless = kept is not none and its_merit.covered == merit.covered and its_repeats > repeats
-    if its_merit > merit and not is_needless {
-      (best_end, merit, repeats) = (end, its_merit, its_repeats)
+    outcome = Outcome.of(after, after.best_fit(end, @deadline))
+    if outcome.beats(best) and (kept is none or not outcome.wastes_more_than(best)) {
+      best = outcome
     }
   }
 
-  if kept is not none and best_end != planned { last_plan.forget_fit(best_end) }
-  best_end
+  if kept is not none and best.end != planned { last_plan.forget_fit(best.end) }
+  best.end
 }
 
-// Returns the ends that are worth trying for the filler on air.
-fn Gap.other_ends(self, playing: Playing, now: Frame, deadline: Frame) -> List<Frame> {
+// No other end would be better. Only a plain filler gives up time to trailers.
+fn Playing.is_content_with(self, outcome: Outcome) -> Bool {
+  outcome.is_exact_without_repeats() and (outcome.trailers_left_out == 0 or @filler.is_trailer)
+}
+
+// Returns the ends that are worth trying. Those that suit the trailers come first, and so win a
+// tie.
+fn Gap.other_ends(self, playing: Playing) -> Set<Frame> {
+  plain = @ends_for(playing, @start, @deadline)
+  fair = @in_rounds().ends_for(playing, @start, @deadline)
+  Set.of(if @is_mixed() { fair + plain } else { plain + fair })
+}
+
+fn Gap.ends_for(self, playing: Playing, now: Frame, deadline: Frame) -> List<Frame> {
   others =
     @pool.offers.filter(offer => not offer.has_aired and offer.filler.media != playing.filler.media)
   [
@@ -97,35 +103,6 @@ fn Gap.end_for_repeats(self, playing: Playing, now: Frame, deadline: Frame) -> F
   turns.add(Offer { filler: remainder }, now, now + remainder.length)
   turns.top_up()
   turns.showings[0].end
-}
-
-// How well a gap is filled. The greater is the better.
-data Merit {
-  is_exact_without_repeats: Bool,
-  covered: Int,
-
-  // The trailers that are left out, as a negative number.
-  trailers: Int,
-
-  // If there's to be a holding picture either way, the filler on air doesn't stop short for it.
-  plays_until: Frame,
-}
-
-Merit is Ordered
-
-// No other end for the filler on air would be better, given whether it may yield to a trailer.
-fn Merit.is_final(self, may_yield: Bool) -> Bool {
-  @is_exact_without_repeats and (@trailers == 0 or not may_yield)
-}
-
-// Returns how well the gap is filled, if this reel follows the filler on air.
-fn Gap.merit_of(self, chosen: Reel) -> Merit {
-  Merit {
-    is_exact_without_repeats: chosen.is_full() and @repeats_in(chosen) == 0,
-    covered: chosen.start + chosen.total,
-    trailers: -@trailers_left_out(chosen),
-    plays_until: if chosen.is_full() { 0 } else { chosen.start },
-  }
 }
 
 pub spec fn Playing.is_all_of(self, slots: [Slot]) -> Bool {

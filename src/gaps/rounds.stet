@@ -4,7 +4,7 @@ part of gap
 
 // Returns the gap with its fillers in the order of the present round, with the trailers favored or
 // not.
-pub fn Gap.in_rounds(self, is_favoring: Bool = true) -> Gap {
+fn Gap.in_rounds(self, is_favoring: Bool = true) -> Gap {
   claim are_among(result.pool.offers, @pool.offers)
 
   var offers = @pool.offers.map(offer => {
@@ -21,50 +21,8 @@ pub fn Gap.in_rounds(self, is_favoring: Bool = true) -> Gap {
   Gap { ..self, pool: Pool { ..@pool, offers } }
 }
 
-// Returns how many of the reel's showings are of a filler that will have aired in the gap already.
-pub fn Gap.repeats_in(self, chosen: Reel) -> Size {
-  shown = Set.of(chosen.showings.map(showing => showing.filler.media))
-  max(chosen.showings.size - shown.count(media => not @turns.has_aired(media)), 0)
-}
-
-// How far a reel strays from the rounds.
-pub data Lead {
-  // The turns that plain fillers have missed, by the time that a trailer last comes round.
-  of_trailers: i128,
-
-  // The same, for any filler and any other.
-  of_any: i128,
-
-  // A filler has its turn in one round after another has had its own in a later one.
-  is_out_of_order: Bool,
-}
-
-pub Lead is Ordered
-
-pub fn Gap.lead_in(self, chosen: Reel) -> Lead {
-  var is_out_of_order = false, turns = Map<MediaId, Size>(), last: Size = 0, last_trailer: Size = 0
-  for showing in chosen.showings {
-    media = showing.filler.media
-    edit round = turns.get_or_insert(media, @turns.had_by(media))
-    if round < last { is_out_of_order = true }
-    if showing.filler.is_trailer { last_trailer = max(last_trailer, round) }
-    last = max(last, round)
-    round += 1
-  }
-
-  offers = @offers_within(chosen.deadline - chosen.start)
-  counts = offers.map(offer => (offer.is_favored, turns.get(offer.filler.media) else offer.turns))
-  Lead {
-    of_trailers: counts.sum(
-      ((is_favored, had)) => i128(if is_favored { 0 } else { max(last_trailer - had, 0) })
-    ),
-    of_any: counts.sum(((_, had)) => i128(max(last - had, 0))),
-    is_out_of_order,
-  }
-}
-
 // Returns the fillers that aren't too long for the gap.
-pub fn Gap.offers_within(self, gap: Int) -> List<Offer> {
+fn Gap.offers_within(self, gap: Int) -> List<Offer> {
   @pool.offers.filter(offer => offer.filler.shortest <= gap)
 }
 
