@@ -2,8 +2,10 @@
 
 must only panic explicitly
 
-import ./gaps/gap { Gap, Playing }
+import ./gaps/fitting
+import ./gaps/gap { Gap }
 import ./gaps/keeping { Fit, LastPlan }
+import ./gaps/opening { Playing }
 import ./gaps/pool { Pool }
 import ./rotation { Turns }
 import ./timeline { Frame, MediaId, Slot, Timeline, end_of_time, keeps }
@@ -64,7 +66,7 @@ pub fn Filling.fill_after(edit self, playing: Playing, edit timeline: Timeline, 
   }
 
   whole = @next_gap(timeline.end, deadline)
-  end = whole.best_end(playing, edit @last_plan)
+  end = opening.best_end(whole, playing, edit @last_plan)
   @play_until(playing, edit timeline, end)
   @close(whole.after(playing.filler.media, end), edit timeline)
 }
@@ -99,7 +101,7 @@ fn Filling.close(edit self, gap: Gap, edit timeline: Timeline) {
 
   if gap.length() == 0 { return }
 
-  (chosen, fit) = @last_plan.settle(gap, gap.best_fit(gap.start, gap.deadline))
+  (chosen, fit) = @last_plan.settle(gap, fitting.best_fit(gap))
   prove every showing in chosen.showings {
     chosen.names(showing.filler.media) and showing.end <= expiry(@expiries, showing.filler.media)
   }

@@ -1,5 +1,6 @@
 import random
 import ./gaps/fillers { Filler, Offer }
+import ./gaps/search
 import ./timeline { Length, Source }
 
 fn offer(media: MediaId, length: Length, ready: Frame = 0) -> Offer {
@@ -203,7 +204,8 @@ test "fillers repeat only for less holding picture, and keep their lengths and t
         and used.filler.shortest <= slot.length() <= used.filler.length
     }
 
-    once = Gap { start: 0, deadline, pool }.without_repeats(0, deadline)
+    gap = Gap { start: 0, deadline, pool }
+    once = search.without_repeats(gap, gap.queue(:by_age))
     expect frames_filled(slots) > once.total
       or slots.filter(slot => slot.source is :filler(_)).map(slot => (slot.start, slot.end))
         == once.showings.map(showing => (showing.start, showing.end))

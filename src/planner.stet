@@ -4,8 +4,8 @@
 must only panic explicitly
 
 import ./gaps { Filling }
-import ./gaps/gap { Playing }
 import ./gaps/keeping { Fit, LastPlan }
+import ./gaps/opening { Playing }
 import ./gaps/pool { Pool }
 import ./rotation { Turns }
 import ./sharing { Need }

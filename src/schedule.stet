@@ -9,8 +9,8 @@ import ./edits { Change, Terms }
 import ./faults { Faults }
 import ./gaps/fillers { Filler, Offer }
 import ./gaps
-import ./gaps/gap { Playing }
 import ./gaps/keeping { Fit }
+import ./gaps/opening { Playing }
 import ./gaps/pool { Pool }
 import ./items { Ending, Entry }
 import ./order { Order }

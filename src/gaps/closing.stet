@@ -1,7 +1,14 @@
 // Plain fillers can close a gap by luck: another may open it, and it's fitted again after each
 // call. With trailers first that luck would differ, so any such fit has to be found at the outset.
 
-part of gap
+must only panic explicitly
+
+import ./favoring { Part }
+import ./fillers { Offer, Runs }
+import ./gap { Gap }
+import ./reel { Reel }
+import ./rounds { Rounds }
+import ../timeline { Frame }
 
 // A search goes back on a choice only where a filler is shorter than another's pause. It gives up
 // after this many steps, so that a call stays quick.
@@ -10,26 +17,24 @@ const most_steps = 2000
 // Returns a fit with no holding picture, if there's one that keeps all but the last whole round.
 // Those rounds have the trailers first if they can, but it matters which fillers they leave
 // pausing.
-fn Gap.exact_fit(self, start: Frame, deadline: Frame) -> Reel? {
-  proved require start <= deadline
-  claim if result is some(chosen) {
-    (chosen.start, chosen.deadline) == (start, deadline) and chosen.draws_on(@pool.offers)
-  }
+pub fn exact_fit(gap: Gap) -> Reel? {
+  claim if result is some(chosen) { gap.is_fitted_by(chosen) }
 
   var runs: Runs? = none
-  for is_favoring in [true, false] {
-    fair = @in_rounds(is_favoring)
-    var whole = fair.whole_rounds(start, deadline, keeps_last: false)
-    whole.take_turns_until(max(deadline - fillers.longest_search, 0))
-    if whole.total < whole.end() - start { continue }
+  for favors_trailers in [true, false] {
+    rounds = Rounds(gap, favors_trailers)
+    var whole = rounds.whole(keeps_last: false)
+    whole.take_turns_until(max(gap.deadline - fillers.longest_search, 0))
+    if whole.total < whole.end() - gap.start { continue }
 
     // Those rounds can be shortened to leave a total that the others can make.
-    (least, most) = (deadline - whole.end(), min(whole.room(), fillers.longest_search))
-    if runs is none { runs = Runs(whole.offers, most) }
+    (least, most) = (gap.deadline - whole.end(), min(whole.room(), fillers.longest_search))
+    offers = whole.queue.offers()
+    if runs is none { runs = Runs(offers, most) }
     known = try runs
-    openers = whole.offers.filter(offer => offer.ready <= whole.end())
+    openers = offers.filter(offer => offer.ready <= whole.end())
     if known.first_total(openers, least, most) is some(total)
-        and fair.shortened(whole, total - least) is some(first)
+        and shortened(rounds, whole, total - least) is some(first)
         and closed(first, known) is some(chosen) {
       return chosen
     }
@@ -41,14 +46,10 @@ fn Gap.exact_fit(self, start: Frame, deadline: Frame) -> Reel? {
 }
 
 // Returns the same fillers with no break, less this many frames. The last are shortened first.
-fn Gap.shortened(self, whole: Reel, frames: Frame) -> Reel? {
-  claim if result is some(chosen) {
-    (chosen.start, chosen.deadline) == (whole.start, whole.deadline)
-      and chosen.draws_on(@pool.offers)
-  }
+fn shortened(rounds: Rounds, whole: Reel, frames: Frame) -> Reel? {
+  claim if result is some(chosen) { rounds.gap.is_fitted_by(chosen) }
 
-  var chosen =
-    Reel(@offers_within(whole.deadline - whole.start), @pool.pause, whole.start, whole.deadline)
+  var chosen = rounds.empty_reel()
   var spare = max(whole.room() - (whole.deadline - whole.end()) - frames, 0)
   for showing in whole.showings {
     extra = min(showing.length() - showing.filler.shortest, spare)
@@ -72,7 +73,7 @@ fn closed(take first: Reel, runs: Runs) -> Reel? {
     (full.start, full.deadline) == (first.start, first.deadline) and full.names_no_more_than(first)
   }
 
-  empty = Reel(first.offers, first.pause, first.end(), first.deadline)
+  empty = Reel(first.queue, first.end(), first.deadline)
   var attempts: List<Attempt> = [Attempt { options: options_after(empty, runs), reel: empty }]
 
   // What can follow a frame depends only on which fillers are pausing then.
@@ -91,8 +92,7 @@ fn closed(take first: Reel, runs: Runs) -> Reel? {
       return if full.play_all(next.showings) { full } else { none }
     }
 
-    pausing = next.offers.filter(offer => offer.ready > next.end())
-    state = (next.end(), pausing.map(offer => Offer { ..offer, turns: 0 }))
+    state = (next.end(), next.queue.offers().filter(offer => offer.ready > next.end()))
     if tried.has(state) { continue }
 
     tried.add(state)
@@ -102,13 +102,10 @@ fn closed(take first: Reel, runs: Runs) -> Reel? {
   none
 }
 
-// Returns the fillers that could open a run of just what's left, with the first in turn last. A
-// trailer that's a round ahead of a plain filler waits behind them all.
+// Returns the fillers that could open a run of just what's left, with the first in turn last.
 fn options_after(chosen: Reel, runs: Runs) -> List<Part> {
   now = chosen.end()
-  due = chosen.offers.filter(offer => not offer.is_favored).map(offer => offer.turns).min()
-  order = chosen.offers.sorted_by(offer => offer.is_favored and offer.turns > (due else 0))
-  order.reversed().filter_map(offer => {
+  chosen.queue.with_leaders_last().reversed().filter_map(offer => {
     if offer.ready > now { return none }
     Part { offer, frames: try runs.opening(offer.filler, chosen.deadline - now) }
   })

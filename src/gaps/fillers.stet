@@ -11,17 +11,7 @@ pub data Filler { media: MediaId, length: Length, shortest: Length, is_trailer: 
   where shortest <= length
 
 // A filler, and the first frame at which the daemon could switch to it.
-pub data Offer {
-  filler: Filler,
-  ready: Frame = 0,
-
-  // These are set where the fillers go in rounds. One that's favored comes first in each.
-  is_favored: Bool = false,
-  turns: Size = 0,
-
-  // It aired in the gap before this plan was made.
-  has_aired: Bool = false,
-}
+pub data Offer { filler: Filler, ready: Frame = 0 }
 
 fn Offer.wait(self, start: Frame) -> Frame { max(@ready - start, 0) }
 
@@ -55,6 +45,10 @@ pub spec fn is_playable(offers: [Offer], frames: [Frame]) -> Bool {
   frames.size == offers.size and every i, offer in offers {
     frames[i] == 0 or offer.filler.shortest <= frames[i] <= offer.filler.length
   }
+}
+
+pub spec fn is_offered(offers: [Offer], media: MediaId) -> Bool {
+  any offer in offers { offer.filler.media == media }
 }
 
 fn search(offers: [Offer], gap: ShortGap, start: Frame) -> List<Frame> {

@@ -2,15 +2,12 @@
 
 must only panic explicitly
 
-part closing, favoring, fitting, opening, rounds
-
-import ./fillers { Filler, Offer, Runs }
-import ./keeping { LastPlan }
+import ./fillers { Filler }
 import ./pool { Pool }
-import ./ranking { Outcome }
+import ./queue { Queue, Sequence }
 import ./reel { Reel }
 import ../rotation { Turns }
-import ../timeline { Frame, MediaId, Slot, end_of_time, frames_after }
+import ../timeline { Frame, MediaId }
 
 pub data Gap {
   start: Frame,
@@ -45,6 +42,18 @@ pub fn Gap.usable_fillers(self) -> List<Filler> {
   })
 }
 
+pub fn Gap.queue(self, sequence: Sequence) -> Queue {
+  claim result.draws_on(@pool)
+
+  Queue(@pool, @turns, sequence)
+}
+
+pub fn Gap.empty_reel(self, take queue: Queue) -> Reel {
+  claim if queue.draws_on(@pool) { @is_fitted_by(result) }
+
+  Reel(queue, @start, @deadline)
+}
+
 // Returns what's left of the gap, if the filler on air stops at `end`.
 pub fn Gap.after(self, media: MediaId, end: Frame) -> Gap {
   proved require end <= @deadline
@@ -65,5 +74,5 @@ pub fn Gap.after(self, media: MediaId, end: Frame) -> Gap {
 
 // The reel is for this gap, and has only fillers that are on offer.
 pub spec fn Gap.is_fitted_by(self, chosen: Reel) -> Bool {
-  (chosen.start, chosen.deadline) == (@start, @deadline) and chosen.draws_on(@pool.offers)
+  (chosen.start, chosen.deadline) == (@start, @deadline) and chosen.draws_on(@pool)
 }

@@ -80,7 +80,7 @@ pub fn LastPlan.fit_for(self, gap: Gap) -> Reel? {
   known = Set.of(fit.choice)
   if not gap.usable_fillers().all(filler => known.has(filler)) { return none }
 
-  var kept = Reel(gap.pool.offers, gap.pool.pause, gap.start, gap.deadline)
+  var kept = gap.empty_reel(gap.queue(:by_age))
   if kept.play_all(fit.showings.filter(showing => showing.start >= @now)) { kept } else { none }
 }
 

@@ -3,7 +3,6 @@
 must only panic explicitly
 
 import ./fillers { Offer }
-import ./reel
 import ../timeline { Frame, MediaId, frames_after }
 
 pub data Pool {
@@ -17,8 +16,15 @@ pub data Pool {
   pause: Frame = 0,
 }
 
+// The filler pauses after `end`, and is now the one that aired last.
 pub fn Pool.note_played(edit self, media: MediaId, end: Frame) {
-  reel.note_played(edit @offers, media, frames_after(end, @pause))
+  claim every each: MediaId {
+    if @has(each) { (old self).has(each) }
+  }
+
+  at = @offers.find_where(offer => offer.filler.media == media) else return
+  played = @offers.remove(at)
+  @offers.push(Offer { ..played, ready: frames_after(end, @pause) })
 }
 
-pub spec fn Pool.has(self, media: MediaId) -> Bool { reel.is_offered(@offers, media) }
+pub spec fn Pool.has(self, media: MediaId) -> Bool { fillers.is_offered(@offers, media) }

@@ -3,6 +3,8 @@
 must only panic explicitly
 
 import ./fillers { Filler, Offer }
+import ./pool { Pool }
+import ./queue { Queue }
 import ../timeline { Frame, MediaId, frames_after }
 
 // A reel has at most this many showings more than there are fillers, so that a distant fixed start
@@ -32,18 +34,17 @@ pub type Reel {
   // frame. That leaves enough showings still to come to fit the gap's end.
   pub readonly refill_by: Frame? = none,
 
-  // The fillers that may be added, in their turn, and how long each pauses afterward.
-  pub readonly offers: List<Offer>,
-  pub readonly pause: Frame,
+  // The fillers that may be added, in their turn.
+  pub readonly queue: Queue,
 }
   claim @start <= @deadline and are_playable(@showings, @start, @deadline)
   claim @least <= @total <= (@showings.last()?.end else @start) - @start
   claim @total == @showings.sum(showing => showing.length())
 
-pub fn Reel.new(take offers: List<Offer>, pause: Frame, start: Frame, deadline: Frame) -> Reel {
+pub fn Reel.new(take queue: Queue, start: Frame, deadline: Frame) -> Reel {
   proved require start <= deadline
 
-  Reel { start, deadline, offers, pause }
+  Reel { start, deadline, queue }
 }
 
 pub fn Reel.end(self) -> Frame { @showings.last()?.end else @start }
@@ -60,18 +61,18 @@ pub fn Reel.add(edit self, offer: Offer, start: Frame, end: Frame) {
   @total += end - start
   @least += offer.filler.shortest
   @showings.push(Showing { filler: offer.filler, ready: offer.ready, start, end })
-  note_played(edit @offers, offer.filler.media, frames_after(end, @pause))
+  @queue.note_played(offer.filler.media, end)
 }
 
 pub fn Reel.is_ready(self, media: MediaId, start: Frame) -> Bool {
-  @offers.first_where(offer => offer.filler.media == media) is some(offer) and offer.ready <= start
+  @queue.offer_of(media) is some(offer) and offer.ready <= start
 }
 
 // Adds a showing and returns true, if the filler is on offer and that keeps all its rules.
 pub fn Reel.play(edit self, media: MediaId, start: Frame, frames: Frame) -> Bool {
   claim (@start, @deadline) == old (@start, @deadline) and @names_no_more_than(old self)
 
-  offer = @offers.first_where(offer => offer.filler.media == media) else return false
+  offer = @queue.offer_of(media) else return false
   is_playable = max(@end(), offer.ready) <= start <= @deadline - frames
     and offer.filler.shortest <= frames <= offer.filler.length
   if is_playable { @add(offer, start, start + frames) }
@@ -94,38 +95,9 @@ pub fn Reel.play_all(edit self, showings: [Showing]) -> Bool {
 pub fn Reel.take_turns_until(edit self, frame: Frame) {
   claim (@start, @deadline) == old (@start, @deadline) and @names_no_more_than(old self)
 
-  while @end() < frame and @showings.size < @offers.size + most_repeats {
-    offer = @next_in_turn() else return
+  while @end() < frame and @showings.size < @queue.size() + most_repeats {
+    offer = @queue.next_at(@end()) else return
     if not @play(offer.filler.media, max(offer.ready, @end()), offer.filler.length) { return }
-  }
-}
-
-// Returns the first filler that's ready, or else the one that's ready soonest.
-fn Reel.next_in_turn(self) -> Offer? {
-  claim if result is some(offer) { @offers.has(offer) }
-
-  end = @end()
-  @offers.first_where(offer => offer.ready <= end) else @offers.min_by(offer => offer.ready)
-}
-
-// The filler pauses until `pause_end`, and goes to the back so that the others have their turn. One
-// that's favored stays ahead of the plain ones that have had as many turns.
-pub fn note_played(edit offers: List<Offer>, media: MediaId, pause_end: Frame) {
-  claim every each: MediaId {
-    if is_offered(offers, each) { is_offered(old offers, each) }
-  }
-
-  if offers.find_where(offer => offer.filler.media == media) is some(at) {
-    used = offers.remove(at)
-    var next = Offer { ..used, ready: pause_end }
-    next.turns += 1
-    ahead_of = if used.is_favored {
-      offers.find_where(offer => not offer.is_favored and offer.turns >= next.turns)
-    } else {
-      none
-    }
-
-    offers.insert(ahead_of else offers.size, next)
   }
 }
 
@@ -138,14 +110,14 @@ pub fn Reel.top_up(edit self) {
   claim @total > old @total or @showings == old @showings
   claim @names_no_more_than(old self)
 
-  most_showings = @offers.size + most_repeats
+  most_showings = @queue.size() + most_repeats
   while @end() < @deadline {
     if @showings.size >= most_showings {
       @refill_by = @showings[most_showings - most_repeats / 2].start
       return
     }
 
-    offer = @next_in_turn() else return
+    offer = @queue.next_at(@end()) else return
     start = max(offer.ready, @end())
     if start >= @deadline { return }
 
@@ -156,7 +128,7 @@ pub fn Reel.top_up(edit self) {
     } else {
       // It won't fit later either. Those that are plainly too long go too, in the same step.
       room = @room()
-      @offers.retain(other => other != offer and other.filler.shortest <= room)
+      @queue.retain(other => other != offer and other.filler.shortest <= room)
     }
   }
 }
@@ -222,23 +194,19 @@ fn Reel.closed_up(self, showings: [Showing]) -> Reel {
   claim (result.start, result.deadline) == (@start, @deadline)
     and result.showings.size == showings.size
   claim every media: MediaId {
-    if result.names(media) { is_offered(@offers, media) or is_shown(showings, media) }
+    if result.names(media) { @queue.has(media) or is_shown(showings, media) }
   }
 
-  var closed = Reel(@offers, @pause, @start, @deadline), pause_ends = Map<MediaId, Frame>()
+  var closed = Reel(@queue, @start, @deadline), pause_ends = Map<MediaId, Frame>()
   for showing in showings {
     filler = showing.filler
     ready = pause_ends.get(filler.media) else showing.ready
     start = min(max(closed.end(), ready), showing.start)
     closed.add(Offer { filler, ready }, start, min(start + filler.length, showing.end))
-    pause_ends[filler.media] = frames_after(closed.end(), @pause)
+    pause_ends[filler.media] = frames_after(closed.end(), @queue.pause)
   }
 
   closed
-}
-
-pub spec fn is_offered(offers: [Offer], media: MediaId) -> Bool {
-  any offer in offers { offer.filler.media == media }
 }
 
 spec fn is_shown(showings: [Showing], media: MediaId) -> Bool {
@@ -247,7 +215,7 @@ spec fn is_shown(showings: [Showing], media: MediaId) -> Bool {
 
 // The reel has this filler, or may add it.
 pub spec fn Reel.names(self, media: MediaId) -> Bool {
-  is_offered(@offers, media) or is_shown(@showings, media)
+  @queue.has(media) or is_shown(@showings, media)
 }
 
 pub spec fn Reel.names_no_more_than(self, earlier: Reel) -> Bool {
@@ -256,9 +224,9 @@ pub spec fn Reel.names_no_more_than(self, earlier: Reel) -> Bool {
   }
 }
 
-pub spec fn Reel.draws_on(self, offers: [Offer]) -> Bool {
+pub spec fn Reel.draws_on(self, pool: Pool) -> Bool {
   every media: MediaId {
-    if @names(media) { is_offered(offers, media) }
+    if @names(media) { pool.has(media) }
   }
 }
 
