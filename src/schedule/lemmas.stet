@@ -27,6 +27,23 @@ spec fn Schedule.is_airing_request(self, request: Request) -> Bool {
         }
 }
 
+spec fn Schedule.is_request_for(self, request: Request, entries: [Entry], j: Int) -> Bool {
+  if not 0 <= j < entries.size { return false }
+
+  entry = entries[j]
+  request.source == :item(entry.id)
+    and request.fixed_start == entry.fixed_start
+    and request.until == entry.until()
+    and (request.need == sharing.nothing or request.need == entry.need(0, @timing.notice))
+    and (if entry.promotes is none and @faults.spares(entry) {
+      request.need == entry.need(0, @timing.notice)
+    })
+    and (if @faults.has_failed(entry.media) { request.need.want == 0 })
+    and if entry.promotes is some(program) and request.need.want > 0 {
+      rules.is_still_to_come(@order, program) and every i in 0..j + 1 { entries[i].id != program }
+    }
+}
+
 proof fn trailers_carry_over(schedule: Schedule, requests: [Request]) {
   require schedule.asks_for(requests)
     and planner.follows(schedule.plan.slots, requests, requests.size)

@@ -1,0 +1,125 @@
+// Makes a new plan, from what each item asks for and the fillers that are on offer.
+
+part of schedule
+
+pub fn Schedule.replan(edit self, cues: Cues) {
+  proved require @follows_take()
+  claim identical(@pending_take, old @pending_take)
+  claim identical(@order, old @order) and @now() == old @now()
+  claim @keeps_rules()
+
+  @joins = @find_joins(cues)
+  @expiries = @find_expiries()
+  var situation = Situation {
+    now: @now(),
+    requests: @skip_missed([@airing_request()] + @requests(@order.upcoming, cues)),
+    pool: @pool(cues),
+    playing: @playing_filler(),
+    expiries: @expiries,
+    turns: @turns,
+    last_fits: @fits,
+    take_at: @pending_take?.at,
+    horizon: @horizon(),
+    holding_from: if @plan.slots[0].source is :holding { @now() } else { end_of_time },
+  }
+
+  var plan = planner.plan(situation)
+
+  // An optional item that isn't ready may have been dropped to avoid a holding picture that has
+  // come up all the same.
+  holding = plan.timeline.slots.first_where(slot => slot.source is :holding)
+  holding_from = holding?.start else end_of_time
+  if holding_from < min(situation.holding_from, @prepared_by()) {
+    situation.holding_from = holding_from
+    plan = planner.plan(situation)
+  }
+
+  if @holding_back(situation.requests, plan.timeline) is some(requests) {
+    held = Situation { ..copy situation, requests }
+    other = planner.plan(held)
+    if keeping.loses_by(plan.fits, other.fits) { (situation, plan) = (held, other) }
+  }
+
+  (@plan, @refill_by, @fits) = (plan.timeline, plan.refill_by, plan.fits)
+  if @pending_take is none { @planned_end = @airing_until() }
+
+  proof trailers_carry_over(self, situation.requests)
+  proof fillers_carry_over(self, situation.requests, situation.playing_source())
+  proof failures_carry_over(self, situation.requests)
+  proof ends_carry_over(self, situation.requests)
+  proof order_carries_over(self, situation.requests)
+  proof programs_carry_over(self, situation.requests)
+}
+
+// An item that's on air asks for the rest of its time.
+fn Schedule.airing_request(self) -> Request {
+  claim result.fixed_start is none and if result.source is :item(id) { @order.past.has(id) }
+
+  airing = @airing else return Request { source: :holding, need: sharing.nothing }
+  entry = airing.entry else return Request { source: airing.source, need: sharing.nothing }
+  need = if @faults.has_failed(entry.media) or @is_stale_on_air(entry.promotes) {
+    sharing.nothing
+  } else {
+    entry.need(@now() - airing.since, @timing.notice)
+  }
+
+  Request { source: airing.source, need, until: entry.until() }
+}
+
+// Returns a request for each of these entries, which are the first ones in the order.
+fn Schedule.requests(self, entries: [Entry], cues: Cues) -> List<Request> {
+  claim result.size == entries.size
+    and every j in 0..entries.size { @is_request_for(result[j], entries, j) }
+
+  begun = @order.begun_early()
+  var requests = List<Request>(), ahead = Set<ItemId>()
+  for i, entry in entries {
+    invariant requests.size == i and every j in 0..i {
+      ahead.has(entries[j].id) and @is_request_for(requests[j], entries, j)
+    }
+
+    ahead.add(entry.id)
+
+    // A trailer is stale if its program has started, ended or had its turn, or will have by then.
+    is_stale =
+      entry.promotes is some(id) and (begun.has(id) or @order.past.has(id) or ahead.has(id))
+    requests.push(Request {
+      source: :item(entry.id),
+      need: if is_stale or @faults.has_failed(entry.media) {
+        sharing.nothing
+      } else {
+        entry.need(0, @timing.notice)
+      },
+      fixed_start: entry.fixed_start,
+      ready: cues.ready(:item(entry.id), @prepared_by()),
+      until: entry.until(),
+    })
+  }
+
+  requests
+}
+
+fn Schedule.is_stale_on_air(self, promotes: ItemId?) -> Bool {
+  promotes is some(id) and (@order.past.has(id) or @order.begun_early().has(id))
+}
+
+fn Schedule.playing_filler(self) -> Playing? {
+  airing = try @airing
+  filler = try airing.filler
+  is_stale =
+    @is_stale_on_air(airing.promotes) or @is_stale_on_air(@rotation.promotes.get(filler.media))
+  if is_stale or @faults.has_failed(filler.media) { return none }
+
+  // It keeps the lengths that it began with, but only the present list can have it favored.
+  listed = Filler { ..filler, is_trailer: @rotation.promotes.has(filler.media) }
+  Playing { filler: listed, since: airing.since, planned_end: @planned_end }
+}
+
+fn Schedule.pool(self, cues: Cues) -> Pool {
+  offers = @working_fillers().map(filler => {
+    prepared = cues.ready(:filler(filler.media), @prepared_by())
+    Offer { filler, ready: max(prepared, @pause_end(filler.media)) }
+  })
+
+  Pool { offers, prepared_by: @prepared_by(), pause: @filler_pause() }
+}
