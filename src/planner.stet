@@ -11,7 +11,7 @@ import ./rotation { Turns }
 import ./sharing { Need }
 import ./timeline { Frame, MediaId, Slot, Source, Timeline, end_of_time, frames_after, keeps }
 
-// An item that wants air time, or the rest of the one that's on air.
+// An item that wants air time, or what's left of the one that's on air.
 pub data Request {
   source: Source,
   need: Need,
@@ -23,6 +23,9 @@ pub data Request {
   // A rest's reported end. It stops there, and wants no more, however late it starts.
   until: Frame = end_of_time,
 }
+
+// Returns the same request, asking for no time.
+pub fn Request.withdrawn(self) -> Request { Request { ..self, need: sharing.nothing } }
 
 // Returns the frame at which it can start, if its turn comes at this one.
 fn Request.start_from(self, turn: Frame) -> Frame {
@@ -199,10 +202,10 @@ fn wait_for_take(
   timeline.hold_until(take_at)
 }
 
-// Begins the timeline with the rest of the filler that's on air. It gives up only the frames that
-// programs will use, so it isn't cut for one that's left out. If no item can follow it, it opens
-// the gap, which is filled too, and the first block's requests are all dropped. Returns how many
-// were.
+// Begins the timeline with what's left of the filler that's on air. It gives up only the frames
+// that programs will use, so it isn't cut for one that's left out. If no item can follow it, it
+// opens the gap, which is filled too, and the first block's requests are all dropped. Returns how
+// many were.
 fn play_on(
   playing: Playing,
   requests: [Request],

@@ -29,9 +29,11 @@ pub fn Schedule.advance(edit self, target: Frame, cues: Cues) {
 
     slot = @plan.slots[0]
     @count_turn(slot.source, min(slot.end, target))
-    waiting = @order.upcoming.size
-    if not @is_airing(slot.source) { @begin() }
-    if @order.upcoming.size < waiting - 1 { @note_dropped() }
+    if not @is_airing(slot.source) {
+      waiting = @order.upcoming.size
+      @begin()
+      @note_missed_turns(passed: waiting - @order.upcoming.size)
+    }
 
     spec begun = @order
     @air_until(min(slot.end, target))

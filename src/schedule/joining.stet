@@ -96,7 +96,7 @@ fn Schedule.skip_missed(self, take requests: List<Request>) -> List<Request> {
 
   requests.map(request => {
     is_missed = missed.any(slot => slot.source == request.source)
-    if is_missed { Request { ..request, need: sharing.nothing } } else { request }
+    if is_missed { request.withdrawn() } else { request }
   })
 }
 

@@ -3,11 +3,15 @@
 
 part of schedule
 
-// The first request is for what's on air, and the others are for the waiting items.
+// The first request is for what's on air, and the others are for the waiting items. That of an
+// optional item may have been withdrawn.
 spec fn Schedule.asks_for(self, requests: [Request]) -> Bool {
   requests.size == @order.upcoming.size + 1
     and @is_airing_request(requests[0])
-    and every j in 0..@order.upcoming.size { @is_request_for(requests[j + 1], @order.upcoming, j) }
+    and every j in 0..@order.upcoming.size {
+      @is_request_for(requests[j + 1], @order.upcoming, j)
+        or is_held_back(requests[j + 1], @order.upcoming[j])
+    }
 }
 
 spec fn Schedule.is_airing_request(self, request: Request) -> Bool {
@@ -42,6 +46,12 @@ spec fn Schedule.is_request_for(self, request: Request, entries: [Entry], j: Int
     and if entry.promotes is some(program) and request.need.want > 0 {
       rules.is_still_to_come(@order, program) and every i in 0..j + 1 { entries[i].id != program }
     }
+}
+
+spec fn is_held_back(request: Request, entry: Entry) -> Bool {
+  not entry.is_program
+    and (request.source == :item(entry.id) and request.need == sharing.nothing)
+    and (request.fixed_start == entry.fixed_start and request.until == entry.until())
 }
 
 proof fn trailers_carry_over(schedule: Schedule, requests: [Request]) {

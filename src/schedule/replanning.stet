@@ -2,6 +2,9 @@
 
 part of schedule
 
+// The planner usually runs once. Three things can only be seen in a finished plan, and each takes
+// another run where it comes up: a late program that would be over before it's ready, a holding
+// picture that wasn't foreseen, and a dropped item that spoils a gap by coming back.
 pub fn Schedule.replan(edit self, cues: Cues) {
   proved require @follows_take()
   claim identical(@pending_take, old @pending_take)
@@ -10,9 +13,10 @@ pub fn Schedule.replan(edit self, cues: Cues) {
 
   @joins = @find_joins(cues)
   @expiries = @find_expiries()
+  requests = [@airing_request()] + @requests(@order.upcoming, cues)
   var situation = Situation {
     now: @now(),
-    requests: @skip_missed([@airing_request()] + @requests(@order.upcoming, cues)),
+    requests: @skip_missed(requests),
     pool: @pool(cues),
     playing: @playing_filler(),
     expiries: @expiries,
@@ -26,16 +30,17 @@ pub fn Schedule.replan(edit self, cues: Cues) {
   var plan = planner.plan(situation)
 
   // An optional item that isn't ready may have been dropped to avoid a holding picture that has
-  // come up all the same.
-  holding = plan.timeline.slots.first_where(slot => slot.source is :holding)
-  holding_from = holding?.start else end_of_time
-  if holding_from < min(situation.holding_from, @prepared_by()) {
-    situation.holding_from = holding_from
+  // come up all the same. Then it may as well be waited for.
+  if @unforeseen_holding(situation, plan.timeline) is some(frame) {
+    situation.holding_from = frame
     plan = planner.plan(situation)
   }
 
-  if @holding_back(situation.requests, plan.timeline) is some(requests) {
-    held = Situation { ..copy situation, requests }
+  // A dropped optional item may have come back only because there was a call. That mustn't make a
+  // gap worse that would otherwise be unchanged, so the plan is compared with one that leaves it
+  // out.
+  if @holding_back(situation.requests, plan.timeline) is some(fewer) {
+    held = Situation { ..copy situation, requests: fewer }
     other = planner.plan(held)
     if keeping.loses_by(plan.fits, other.fits) { (situation, plan) = (held, other) }
   }
@@ -51,7 +56,14 @@ pub fn Schedule.replan(edit self, cues: Cues) {
   proof programs_carry_over(self, situation.requests)
 }
 
-// An item that's on air asks for the rest of its time.
+// Returns the frame at which the plan has the holding picture, if that's sooner than was supposed,
+// and some sources may not be ready by then.
+fn Schedule.unforeseen_holding(self, situation: Situation, plan: Timeline) -> Frame? {
+  holding = try plan.slots.first_where(slot => slot.source is :holding)
+  if holding.start < min(situation.holding_from, @prepared_by()) { holding.start } else { none }
+}
+
+// An item that's on air asks for what's left of its time.
 fn Schedule.airing_request(self) -> Request {
   claim result.fixed_start is none and if result.source is :item(id) { @order.past.has(id) }
 

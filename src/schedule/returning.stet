@@ -3,8 +3,13 @@
 
 part of schedule
 
-// Remembers the optional items that the plan drops before the next fixed start.
-fn Schedule.note_dropped(edit self) {
+// A slot has begun, and this many items have left the order. If an item has missed its turn, this
+// remembers the optional items that the plan still drops before the next fixed start.
+fn Schedule.note_missed_turns(edit self, passed: Int) {
+  // An item that goes on air leaves the order too, so it takes more than one to show a missed turn.
+  // A filler passes its whole block, and so leaves no item to remember.
+  if passed <= 1 { return }
+
   (entries, deadline) = @order.first_block()
   slots = @plan.slots[..@plan.slots.partition_point(slot => slot.start < deadline)]
   planned = Set.of(slots.map(slot => slot.source))
@@ -15,7 +20,8 @@ fn Schedule.note_dropped(edit self) {
   })
 }
 
-// Returns the requests with those items held back, if the new plan brings any of them back.
+// Returns the requests with those of the dropped items withdrawn, if the new plan brings any of
+// them back.
 fn Schedule.holding_back(self, requests: [Request], plan: Timeline) -> List<Request>? {
   proved require @asks_for(requests)
   claim if result is some(held) { @asks_for(held) }
@@ -30,6 +36,6 @@ fn Schedule.holding_back(self, requests: [Request], plan: Timeline) -> List<Requ
 
   List.filled_by(requests.size, i => {
     is_held = i > 0 and sources.has(requests[i].source)
-    if is_held { Request { ..requests[i], ready: end_of_time } } else { requests[i] }
+    if is_held { requests[i].withdrawn() } else { requests[i] }
   })
 }
