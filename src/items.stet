@@ -36,8 +36,7 @@ pub data Item { id: ItemId, media: MediaId, length: Int, role: Role }
 // clock, so a rest gets less than its length if it starts later.
 pub type Ending = recorded | expected | reported(Frame)
 
-// An item whose numbers have been checked. Its length is 0 if it ended before it could air, or if
-// it's a rest with nothing to resume.
+// An item whose numbers have been checked.
 pub data Entry {
   id: ItemId,
   media: MediaId,
@@ -92,9 +91,12 @@ pub fn Entry.until(self) -> Frame {
   if @is_rest and @ending is :reported(end) { end } else { end_of_time }
 }
 
+// It has no frames at all, since it ended before it could air, or is a rest with nothing to resume.
+pub fn Entry.is_empty(self) -> Bool { @length == 0 }
+
 // Nothing would be left of it, if it started at this frame.
 pub fn Entry.is_over_by(self, frame: Int) -> Bool {
-  @length == 0 or (@ending is :reported(end) and end <= frame)
+  @is_empty() or (@ending is :reported(end) and end <= frame)
 }
 
 // Returns what it asks for, once `aired` of its frames have gone out. A live program whose end
@@ -102,7 +104,8 @@ pub fn Entry.is_over_by(self, frame: Int) -> Bool {
 // guess, and if it has to be cut, that's known in time.
 pub fn Entry.need(self, aired: Frame, notice: Frame) -> Need {
   left = max(@length - aired, 0)
-  want = if @ending is :expected { max(left, frames_after(notice, 1)) } else { left }
+  is_open = @ending is :expected and not @is_empty()
+  want = if is_open { max(left, frames_after(notice, 1)) } else { left }
 
   // A live program can't be shown another day, so it's cut and not left out, unless it has a limit.
   takes_any_room = @ending is not :recorded and @shortest is none
@@ -116,9 +119,9 @@ pub fn Entry.need(self, aired: Frame, notice: Frame) -> Need {
   }
 }
 
-// Returns a rest of this program that has nothing to resume.
+// Returns a rest of this program that has nothing to resume. It's live if the program is.
 pub fn Entry.empty_rest(self, id: ItemId) -> Entry {
-  ending: Ending = if @ending is :recorded { :recorded } else { :reported(0) }
+  ending: Ending = if @ending is :recorded { :recorded } else { :expected }
   Entry { id, media: @media, length: 0, is_program: true, ending, is_rest: true }
 }
 
@@ -143,6 +146,11 @@ pub spec fn is_checked(entry: Entry) -> Bool {
   (if entry.is_program { entry.promotes is none })
     and (if entry.ending is :recorded { entry.first_frame + entry.length <= end_of_time })
     and if entry.fixed_start is some(start) { entry.is_program and start < end_of_time }
+}
+
+// Only a rest can wait with an end that has yet to come.
+pub spec fn can_wait(entry: Entry) -> Bool {
+  entry.is_rest or entry.ending is not :reported(_) or entry.length == 0
 }
 
 pub spec fn is_kept_as(item: Item, entry: Entry) -> Bool {

@@ -14,6 +14,7 @@ pub type Order {
   pub readonly past: Set<ItemId>,
 }
   claim is_well_formed(@upcoming)
+  claim every entry in @upcoming { items.can_wait(entry) }
 
   // An id names one item, which is either waiting or past.
   claim has_distinct_ids(@upcoming)
@@ -124,7 +125,7 @@ pub fn Order.new(started: [ItemId]) -> Order { Order { upcoming: [], past: Set.o
 
 // Adds the entries at the end. No fixed start may be before `earliest`.
 pub fn Order.append(edit self, entries: [Entry], earliest: Frame) fails Refusal {
-  proved require every entry in entries { items.is_checked(entry) }
+  proved require every entry in entries { items.is_checked(entry) and items.can_wait(entry) }
   claim if fails { identical(self, old self) } else { @upcoming == old @upcoming + entries }
   claim if succeeds { starts_from(entries, earliest) }
 
@@ -213,14 +214,17 @@ pub fn Order.bring_forward(edit self, id: ItemId, start: Frame) {
 
 // Puts a rest before all the waiting items.
 pub fn Order.add_rest(edit self, rest: Entry) {
-  proved require items.is_checked(rest) and rest.fixed_start is none and not @has_seen(rest.id)
+  proved require items.is_checked(rest)
+    and rest.is_rest
+    and rest.fixed_start is none
+    and not @has_seen(rest.id)
 
   @upcoming.insert(0, rest)
 }
 
 // Gives a rest its details, unless it has been removed.
 pub fn Order.update_rest(edit self, rest: Entry) {
-  proved require items.is_checked(rest) and rest.fixed_start is none
+  proved require items.is_checked(rest) and rest.is_rest and rest.fixed_start is none
 
   if @position(rest.id) is some(at) { @upcoming[at] = rest }
 }
@@ -318,7 +322,8 @@ pub fn Order.first_block(self) -> ([Entry], Frame) {
 
 pub fn Order.set_length(edit self, at: Size, length: Frame, ending: Ending) {
   require at < @upcoming.size
-  proved require ending is not :recorded
+  proved require ending is :expected
+    or (ending is :reported(_) and (@upcoming[at].is_rest or length == 0))
 
   @upcoming[at] = Entry { ..@upcoming[at], length, ending }
 }

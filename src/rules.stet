@@ -82,12 +82,13 @@ pub spec fn plans_no_failed_item(slots: [Slot], order: Order, faults: Faults) ->
   }
 }
 
-// No waiting rest is planned for any frame from its reported end on.
+// No waiting rest is planned if it has nothing to resume, or for any frame from its reported end
+// on.
 pub spec fn plans_nothing_past_its_end(slots: [Slot], order: Order) -> Bool {
   every entry in order.upcoming {
     every slot in slots {
-      if slot.source == :item(entry.id) and entry.is_rest and entry.ending is :reported(end) {
-        slot.end <= end
+      if slot.source == :item(entry.id) and entry.is_rest {
+        entry.length > 0 and if entry.ending is :reported(end) { slot.end <= end }
       }
     }
   }

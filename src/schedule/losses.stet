@@ -12,7 +12,7 @@ pub data Loss { id: ItemId, frames: Frame, reason: Reason }
 // that one a rest, the rest stands in for it.
 pub fn Schedule.losses(self, cues: Cues) -> List<Loss> {
   var losses = List<Loss>()
-  has_rest = @pending_rest() is some(rest) and rest.length > 0
+  has_rest = @pending_rest() is some(rest) and not rest.is_empty()
   if @airing is some(airing) and airing.entry is some(entry) and not has_rest {
     // A late program that's lost during its wait gets no frames.
     frames = max(@airing_until() - @shown_since(airing), 0)
@@ -37,7 +37,8 @@ pub fn Schedule.losses(self, cues: Cues) -> List<Loss> {
 // `end` is the frame at which the item leaves the air, or if it's dropped, at which it could start.
 fn Schedule.loss(self, entry: Entry, frames: Frame, end: Frame, is_stale: Bool) -> Loss? {
   // A live program that's late has lost its opening, even if it's planned to overrun by more.
-  is_late = @joins.has(entry.id) and entry.length > 0
+  is_late =
+    @joins.has(entry.id) and entry.fixed_start is some(start) and not entry.is_over_by(start)
   if (frames >= entry.length or entry.is_over_by(end)) and not is_late { return none }
 
   reason: Reason = if is_late or @faults.has_failed(entry.media) {

@@ -4,7 +4,7 @@
 part of schedule
 
 pub fn Schedule.append(edit self, entries: [Entry]) fails Refusal {
-  proved require every entry in entries { items.is_checked(entry) }
+  proved require every entry in entries { items.is_checked(entry) and items.can_wait(entry) }
 
   @booked().append(entries, @prepared_by())
 }
@@ -87,6 +87,9 @@ fn Schedule.upcoming_position(self, id: ItemId) -> Size fails Refusal {
 
 fn Schedule.set_length(edit self, id: ItemId, length: Frame, ending: Ending) {
   proved require ending is not :recorded
+  proved require every entry in @booked().upcoming {
+    entry.id != id or entry.is_rest or ending is :expected or length == 0
+  }
 
   if edit @pending_take is some(pending) and pending.rest == id {
     pending.rest_report = Report { length, ending }

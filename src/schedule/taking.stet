@@ -118,7 +118,7 @@ pub fn Schedule.resume_frame(self, id: ItemId) -> Frame? {
     @order.upcoming[try @order.position(id)]
   }
 
-  if entry.is_rest and entry.ending is :recorded and entry.length > 0 {
+  if entry.is_rest and entry.ending is :recorded and not entry.is_over_by(@now()) {
     entry.first_frame
   } else {
     none
