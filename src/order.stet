@@ -260,23 +260,13 @@ pub fn Order.position(self, id: ItemId) -> Size? { @upcoming.find_where(entry =>
 
 pub fn Order.has_seen(self, id: ItemId) -> Bool { @past.has(id) or @position(id) is not none }
 
-// Returns the programs that have ended by now, before their turn.
-pub fn Order.ended_early(self, now: Frame) -> Set<ItemId> {
+// Returns the items that are over by now, though their turn hasn't come.
+pub fn Order.over_by(self, now: Frame) -> Set<ItemId> {
   claim every id: ItemId {
     result.has(id) == any entry in @upcoming { entry.id == id and entry.is_over_by(now) }
   }
 
   Set.of(@upcoming.filter(entry => entry.is_over_by(now)).map(entry => entry.id))
-}
-
-// Returns the programs that have started or ended already, though their turn hasn't come.
-pub fn Order.begun_early(self) -> Set<ItemId> {
-  claim every id: ItemId {
-    result.has(id)
-      == any entry in @upcoming { entry.id == id and (entry.length == 0 or entry.is_rest) }
-  }
-
-  Set.of(@upcoming.filter(entry => entry.length == 0 or entry.is_rest).map(entry => entry.id))
 }
 
 // Returns the fixed start that opens the block of each of these items that's waiting. That's 0 for

@@ -26,6 +26,7 @@ import ./refusal { Refusal }
 import ./rotation { Rotation, Turns }
 import ./rules
 import ./sharing
+import ./staleness { Staleness }
 import ./timeline {
   Frame, ItemId, Length, MediaId, Slot, Source, Timeline, end_of_time, frames_after,
 }
@@ -147,6 +148,11 @@ fn Schedule.working_fillers(self) -> List<Filler> {
 
 fn Schedule.is_airing(self, source: Source) -> Bool {
   @airing is some(airing) and airing.source == source
+}
+
+// Whether what's on air is stale, if it's a trailer for this program.
+fn Schedule.is_stale_on_air(self, promotes: ItemId?) -> Bool {
+  promotes is some(program) and Staleness(@order, @now()).is_stale(program)
 }
 
 // The frame at which the plan leaves what's on air.

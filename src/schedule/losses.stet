@@ -22,13 +22,15 @@ pub fn Schedule.losses(self, cues: Cues) -> List<Loss> {
 
   planned = Map.of(@plan.slots, slot => (slot.source, slot))
   var turn = if @is_airing(:holding) { @now() } else { @airing_until() }
-  for i, request in @requests(@order.upcoming, cues) {
-    slot = planned.get(request.source)
+  var staleness = Staleness(@order, @now())
+  for entry in @order.upcoming {
+    slot = planned.get(:item(entry.id))
     frames = slot.map(each => each.end - @shown_from(each)) else 0
-    turn = slot?.end else request.fixed_start else turn
-    end = max(turn, request.ready)
-    is_stale = request.need.want == 0
-    if @loss(@order.upcoming[i], frames, end, is_stale) is some(loss) { losses.push(loss) }
+    turn = slot?.end else entry.fixed_start else turn
+    end = max(turn, cues.ready(:item(entry.id), @prepared_by()))
+    if @loss(entry, frames, end, is_stale: staleness.pass(entry)) is some(loss) {
+      losses.push(loss)
+    }
   }
 
   losses

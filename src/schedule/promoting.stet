@@ -11,14 +11,17 @@ fn Schedule.find_expiries(self) -> Map<MediaId, Frame> {
   if @rotation.promotes.is_empty() { return expiries }
 
   openings = @order.block_openings(Set.of(@rotation.promotes.values()))
-  begun = @order.begun_early()
+  staleness = Staleness(@order, @now())
   for media, program in @rotation.promotes {
     invariant every each, promoted in @rotation.promotes {
       _rest.has(each) or @is_expiry_for(promoted, expiries.get(each))
     }
 
-    is_stale = @order.past.has(program) or begun.has(program)
-    expiries[media] = if is_stale { 0 } else { openings.get(program) else end_of_time }
+    expiries[media] = if staleness.is_stale(program) {
+      0
+    } else {
+      openings.get(program) else end_of_time
+    }
   }
 
   expiries

@@ -83,18 +83,17 @@ fn Schedule.requests(self, entries: [Entry], cues: Cues) -> List<Request> {
   claim result.size == entries.size
     and every j in 0..entries.size { @is_request_for(result[j], entries, j) }
 
-  begun = @order.begun_early()
-  var requests = List<Request>(), ahead = Set<ItemId>()
+  var requests = List<Request>(), staleness = Staleness(@order, @now())
   for i, entry in entries {
     invariant requests.size == i and every j in 0..i {
-      ahead.has(entries[j].id) and @is_request_for(requests[j], entries, j)
+      staleness.is_stale(entries[j].id) and @is_request_for(requests[j], entries, j)
     }
 
-    ahead.add(entry.id)
+    invariant every program: ItemId {
+      staleness.is_stale(program) or rules.is_still_to_come(@order, program)
+    }
 
-    // A trailer is stale if its program has started, ended or had its turn, or will have by then.
-    is_stale =
-      entry.promotes is some(id) and (begun.has(id) or @order.past.has(id) or ahead.has(id))
+    is_stale = staleness.pass(entry)
     requests.push(Request {
       source: :item(entry.id),
       need: if is_stale or @faults.has_failed(entry.media) {
@@ -109,10 +108,6 @@ fn Schedule.requests(self, entries: [Entry], cues: Cues) -> List<Request> {
   }
 
   requests
-}
-
-fn Schedule.is_stale_on_air(self, promotes: ItemId?) -> Bool {
-  promotes is some(id) and (@order.past.has(id) or @order.begun_early().has(id))
 }
 
 fn Schedule.playing_filler(self) -> Playing? {

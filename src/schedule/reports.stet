@@ -17,7 +17,7 @@ pub fn Schedule.amend(edit self, changes: [Change]) -> List<ItemId> fails Refusa
   terms = Terms {
     earliest: @prepared_by(),
     on_air: @airing?.entry?.id,
-    ended: @order.ended_early(@now()),
+    ended: @order.over_by(@now()),
   }
 
   @booked().amend(changes, terms)
