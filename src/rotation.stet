@@ -4,7 +4,7 @@ must only panic explicitly
 
 import ./gaps/fillers { Filler }
 import ./refusal { Refusal }
-import ./timeline { ItemId, MediaId, end_of_time }
+import ./timeline { ItemId, Length, MediaId, end_of_time }
 
 // A clip for closing gaps, as the daemon gives it.
 pub data FillerClip {
@@ -51,6 +51,20 @@ pub fn Rotation.of(clips: [FillerClip]) -> Rotation fails Refusal {
   }
 
   Rotation { fillers: all, promotes }
+}
+
+// What the list says of one filler, to keep while it's on air even if the list is replaced.
+pub data Listing { media: MediaId, length: Length, shortest: Length, promotes: ItemId? }
+  where shortest <= length
+
+pub fn Rotation.listing(self, media: MediaId) -> Listing? {
+  filler = try @fillers.first_where(filler => filler.media == media)
+  Listing {
+    media,
+    length: filler.length,
+    shortest: filler.shortest,
+    promotes: @promotes.get(media),
+  }
 }
 
 // Sends a filler that has gone on air to the back.

@@ -23,7 +23,7 @@ import ./items { Ending, Entry }
 import ./order { Order }
 import ./planner { Request, Situation }
 import ./refusal { Refusal }
-import ./rotation { Rotation, Turns }
+import ./rotation { Listing, Rotation, Turns }
 import ./rules
 import ./sharing
 import ./staleness { Staleness }
@@ -33,17 +33,9 @@ import ./timeline {
 
 pub data Timing { preroll: Frame, notice: Frame, horizon: Frame }
 
-// The source of the last frame that aired, with an item's entry or a filler's lengths. Even if the
+// The source of the last frame that aired, with an item's entry or a filler's listing. Even if the
 // plan leaves it now, a report can keep it on air until the current frame has gone out.
-data Airing {
-  source: Source,
-  since: Frame,
-  entry: Entry? = none,
-  filler: Filler? = none,
-
-  // The program that the filler was a trailer for when it began.
-  promotes: ItemId? = none,
-}
+data Airing { source: Source, since: Frame, entry: Entry? = none, listing: Listing? = none }
 
 // An edit to anything but the clock leaves the plan out of date, until `replan` is called.
 pub type Schedule {
@@ -104,8 +96,8 @@ pub type Schedule {
     }
   }
 
-  claim if @airing is some(airing) and airing.filler is some(filler) {
-    airing.source == :filler(filler.media)
+  claim if @airing is some(airing) and airing.listing is some(listing) {
+    airing.source == :filler(listing.media)
   }
 
   claim if @airing is some(airing) {

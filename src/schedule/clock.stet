@@ -81,8 +81,7 @@ fn Schedule.begin(edit self) {
     :filler(media) => {
       // Fillers come last in a block, so whatever was dropped from it has now missed its turn.
       @order.pass_block(slot.start)
-      airing.filler = @rotation.fillers.first_where(filler => filler.media == media)
-      airing.promotes = @rotation.promotes.get(media)
+      airing.listing = @rotation.listing(media)
       @rotation.note_aired(media)
     }
   }

@@ -110,16 +110,18 @@ fn Schedule.requests(self, entries: [Entry], cues: Cues) -> List<Request> {
   requests
 }
 
+// The filler on air keeps the lengths that it began with. It's favored only if it's a trailer now,
+// but goes stale by the program that it began with too.
 fn Schedule.playing_filler(self) -> Playing? {
   airing = try @airing
-  filler = try airing.filler
-  is_stale =
-    @is_stale_on_air(airing.promotes) or @is_stale_on_air(@rotation.promotes.get(filler.media))
-  if is_stale or @faults.has_failed(filler.media) { return none }
+  Listing { media, length, shortest, promotes: began_with } = try airing.listing
+  promotes = @rotation.promotes.get(media)
+  if @is_stale_on_air(began_with) or @is_stale_on_air(promotes) or @faults.has_failed(media) {
+    return none
+  }
 
-  // It keeps the lengths that it began with, but only the present list can have it favored.
-  listed = Filler { ..filler, is_trailer: @rotation.promotes.has(filler.media) }
-  Playing { filler: listed, since: airing.since, planned_end: @planned_end }
+  filler = Filler { media, length, shortest, is_trailer: promotes is not none }
+  Playing { filler, since: airing.since, planned_end: @planned_end }
 }
 
 fn Schedule.pool(self, cues: Cues) -> Pool {
