@@ -51,12 +51,13 @@ pub fn Filling.fill(edit self, edit timeline: Timeline, deadline: Frame) {
   claim identical(@expiries, old @expiries)
     and adds_nothing_expired(old timeline.slots, timeline.slots, @expiries)
 
-  // An item ends the gap that's open now.
-  if not @turns.is_empty() and timeline.slots.any(slot => slot.source is :item(_)) {
+  // The gap that's open now ends with an item, or if it has no frames left.
+  is_empty = timeline.end == deadline
+  if not @turns.is_empty() and (is_empty or timeline.slots.any(slot => slot.source is :item(_))) {
     @turns = Turns()
   }
 
-  @close(@next_gap(timeline.end, deadline), edit timeline)
+  if not is_empty { @close(@next_gap(timeline.end, deadline), edit timeline) }
 }
 
 // Fills a gap that the filler on air opens. That one plays for the length that suits the gap best.
@@ -64,17 +65,14 @@ pub fn Filling.fill_after(edit self, playing: Playing, edit timeline: Timeline, 
   proved require timeline.slots.is_empty() and timeline.end <= deadline
   claim timeline.start == old timeline.start and timeline.end == deadline
   claim identical(@expiries, old @expiries)
-  claim every i, slot in timeline.slots {
-    slot.source is not :item(_)
-      and if slot.source is :filler(media) {
-        (i == 0 and media == playing.filler.media) or slot.end <= expiry(@expiries, media)
-      }
-  }
+  claim is_opened_by(playing, timeline.slots, @expiries)
 
   whole = @next_gap(timeline.end, deadline)
   end = opening.best_end(whole, playing, edit @last_plan)
   @play_until(playing, edit timeline, end)
-  @close(whole.after(playing.filler.media, end), edit timeline)
+  if end < deadline {
+    @close(whole.after(playing.filler.media, end), edit timeline)
+  }
 }
 
 // Keeps the filler on air up to `end`.
@@ -105,8 +103,6 @@ fn Filling.close(edit self, gap: Gap, edit timeline: Timeline) {
   claim identical(@expiries, old @expiries)
     and adds_nothing_expired(old timeline.slots, timeline.slots, @expiries)
 
-  if gap.length() == 0 { return }
-
   (chosen, fit) = @last_plan.settle(gap, fitting.best_fit(gap))
   prove every showing in chosen.showings {
     chosen.names(showing.filler.media) and showing.end <= expiry(@expiries, showing.filler.media)
@@ -126,6 +122,16 @@ fn Filling.close(edit self, gap: Gap, edit timeline: Timeline) {
 // A plain filler never expires.
 pub fn expiry(expiries: Map<MediaId, Frame>, media: MediaId) -> Frame {
   expiries.get(media) else end_of_time
+}
+
+// The slots have no item, and no filler past its expiry but the one that's on air.
+pub spec fn is_opened_by(playing: Playing, slots: [Slot], expiries: Map<MediaId, Frame>) -> Bool {
+  every i, slot in slots {
+    slot.source is not :item(_)
+      and if slot.source is :filler(media) {
+        (i == 0 and media == playing.filler.media) or slot.end <= expiry(expiries, media)
+      }
+  }
 }
 
 spec fn has_nothing_stale(gap: Gap, expiries: Map<MediaId, Frame>) -> Bool {

@@ -215,7 +215,9 @@ fn play_on(
 ) -> Size {
   proved require is_plannable(requests, timeline.end) and timeline.slots.is_empty()
   claim timeline.start == old timeline.start and is_plannable(requests, timeline.end)
-  claim if result == 0 { playing.is_all_of(timeline.slots) }
+  claim gaps.is_opened_by(playing, timeline.slots, filling.expiries)
+    and identical(filling.expiries, old filling.expiries)
+  claim playing.is_all_of(timeline.slots) or requests.get(result)?.fixed_start == timeline.end
   claim result == 0 or (result < requests.size and requests[result].fixed_start is not none)
   claim every j in 0..result { requests[j].fixed_start is none }
 

@@ -134,10 +134,6 @@ fn Schedule.pause_end(self, media: MediaId) -> Frame {
   @pause_ends.get(media) else 0
 }
 
-fn Schedule.working_fillers(self) -> List<Filler> {
-  @rotation.fillers.filter(filler => not @faults.has_failed(filler.media))
-}
-
 fn Schedule.is_airing(self, source: Source) -> Bool {
   @airing is some(airing) and airing.source == source
 }

@@ -42,17 +42,17 @@ pub fn LastPlan.settle(edit self, gap: Gap, take chosen: Reel) -> (Reel, Fit) {
   // A gap that the last plan's fit still suits gets no more holding picture.
   claim if (old self).fit_for(gap) is some(kept) { result.0.total >= kept.total }
 
-  var best = chosen, choice = gap.usable_fillers()
+  // Once a gap has changed, so has whose turn it is in all the later ones.
   earlier = @fit_for(gap)
-  if earlier is some(kept) {
-    if @fits.pop() is some(fit) { choice = fit.choice }
-    if kept.showings != best.showings
-        and (@has_later_fit_spoiled_by(best, gap.pool.pause)
-          or ranking.falls_short_of(gap, best, kept)) {
-      best = kept
-    }
-  } else {
-    @fits.clear()
+  if earlier is none { @fits.clear() }
+  was = @fits.pop()
+
+  var best = chosen
+  if earlier is some(kept)
+      and kept.showings != best.showings
+      and (@has_later_fit_spoiled_by(best, gap.pool.pause)
+        or ranking.falls_short_of(gap, best, kept)) {
+    best = kept
   }
 
   fit = Fit {
@@ -61,7 +61,7 @@ pub fn LastPlan.settle(edit self, gap: Gap, take chosen: Reel) -> (Reel, Fit) {
 
     // A gap that's too long to plan to its end has no fit yet.
     showings: if best.refill_by is none { best.showings } else { [] },
-    choice,
+    choice: if was is some(same) { same.choice } else { gap.usable_fillers() },
     waste: ranking.waste_in(gap, best),
     is_unchanged: earlier is not none,
   }

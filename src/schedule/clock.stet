@@ -14,9 +14,10 @@ pub fn Schedule.advance(edit self, target: Frame, cues: Cues) {
   // The daemon has been given the switches up to here. One that it has made can't be taken back.
   settled = min(target, @now() + @timing.notice)
 
-  needs_fillers = @order.upcoming.any(entry => {
-    entry.fixed_start is some(start) and @horizon() < start <= target + @timing.horizon
-  })
+  // The next gap gets its fillers once the fixed start before it comes within the horizon.
+  beyond =
+    @order.upcoming.first_where(entry => entry.fixed_start is some(start) and start > @horizon())
+  needs_fillers = beyond?.fixed_start is some(start) and start <= target + @timing.horizon
 
   while @now() < target {
     // No step passes a fixed start that the clock hasn't, and so nor do all of them together.

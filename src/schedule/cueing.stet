@@ -45,8 +45,9 @@ pub fn Schedule.standbys(self, cues: Cues) -> List<Source> {
 // Returns the filler to open a sudden gap with. The shortest fits most gaps, and it has to last
 // while the others are prepared.
 fn Schedule.bridge(self) -> Filler? {
-  bridges = @working_fillers().filter(filler => {
+  bridges = @rotation.fillers.filter(filler => {
     filler.length >= @timing.preroll
+      and not @faults.has_failed(filler.media)
       and not @is_airing(:filler(filler.media))
       and @pause_end(filler.media) <= @prepared_by()
       and frames_after(@now(), filler.shortest) <= gaps.expiry(@expiries, filler.media)

@@ -84,6 +84,7 @@ fn Schedule.requests(self, entries: [Entry], cues: Cues) -> List<Request> {
     and every j in 0..entries.size { @is_request_for(result[j], entries, j) }
 
   var requests = List<Request>(), staleness = Staleness(@order, @now())
+  requests.reserve(entries.size)
   for i, entry in entries {
     invariant requests.size == i and every j in 0..i {
       staleness.is_stale(entries[j].id) and @is_request_for(requests[j], entries, j)
@@ -125,7 +126,8 @@ fn Schedule.playing_filler(self) -> Playing? {
 }
 
 fn Schedule.pool(self, cues: Cues) -> Pool {
-  offers = @working_fillers().map(filler => {
+  working = @rotation.fillers.filter(filler => not @faults.has_failed(filler.media))
+  offers = working.map(filler => {
     prepared = cues.ready(:filler(filler.media), @prepared_by())
     Offer { filler, ready: max(prepared, @pause_end(filler.media)) }
   })
