@@ -158,6 +158,10 @@ pub fn plan(situation: Situation) -> Plan {
     invariant follows(timeline.slots, requests, first)
       and is_block(requests, first, i, timeline.end)
 
+    invariant every j in i..requests.size {
+      if requests[j].fixed_start is some(start) { timeline.end <= start }
+    }
+
     invariant every j in 0..first { is_met(requests[j], timeline.slots) }
     invariant fills_last(timeline.slots, requests, on_air, timeline.end)
 

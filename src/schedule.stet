@@ -79,7 +79,6 @@ pub type Schedule {
 }
   claim @plan.slots.size > 0 and @plan.end == end_of_time
   claim order.starts_from(@order.upcoming, @plan.start)
-  claim every entry in @dropped { not entry.is_program }
   claim if @airing is some(airing) {
     airing.since <= @plan.start and if airing.source is :item(id) { @order.past.has(id) }
   }

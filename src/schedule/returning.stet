@@ -35,7 +35,7 @@ fn Schedule.holding_back(self, requests: [Request], plan: Timeline) -> List<Requ
   if not plan.slots.any(slot => sources.has(slot.source)) { return none }
 
   List.filled_by(requests.size, i => {
-    is_held = i > 0 and sources.has(requests[i].source)
+    is_held = i > 0 and not requests[i].need.is_program and sources.has(requests[i].source)
     if is_held { requests[i].withdrawn() } else { requests[i] }
   })
 }
