@@ -125,7 +125,7 @@ pub fn plan(situation: Situation) -> Plan {
   claim result.timeline.start == situation.now and result.timeline.end == end_of_time
   claim follows(result.timeline.slots, situation.requests, situation.requests.size)
   claim every request in situation.requests { is_met(request, result.timeline.slots) }
-  claim puts_programs_first(result.timeline.slots, situation.requests)
+  claim puts_programs_first(result.timeline.slots, situation.requests, situation.now)
 
   spec on_air = situation.playing_source()
   claim fills_last(result.timeline.slots, situation.requests, on_air, end_of_time)
@@ -162,6 +162,11 @@ pub fn plan(situation: Situation) -> Plan {
       if requests[j].fixed_start is some(start) { timeline.end <= start }
     }
 
+    invariant first > 0
+      or requests.size == 0
+      or has_no_turn_before(timeline.slots, requests, timeline.start, 0, timeline.end)
+    invariant timeline.start == situation.now
+      and puts_programs_first(timeline.slots, requests, situation.now)
     invariant every j in 0..first { is_met(requests[j], timeline.slots) }
     invariant fills_last(timeline.slots, requests, on_air, timeline.end)
 
@@ -279,8 +284,10 @@ fn place_block(
 
   proved require first == 0 or (first < requests.size and requests[first].fixed_start is not none)
   proved require after == requests.size or requests[after].fixed_start is not none
-  proved require puts_programs_first(timeline.slots, requests)
-  claim puts_programs_first(timeline.slots, requests)
+  proved require first == after
+    or has_no_turn_before(timeline.slots, requests, timeline.start, first, timeline.end)
+  proved require puts_programs_first(timeline.slots, requests, timeline.start)
+  claim puts_programs_first(timeline.slots, requests, timeline.start)
 
   spec is_first_settled = is_first_or_never(old timeline.slots, requests)
     and (first > 0 or ((old timeline.slots).is_empty() and can_start_at_once(requests)))
@@ -304,13 +311,21 @@ fn place_block(
     timeline.add(slot.source, slot.end)
   }
 
-  proof block_puts_programs_first(old timeline.slots, timeline.slots, requests, first, slots)
+  proof block_puts_programs_first(
+    old timeline.slots,
+    timeline.slots,
+    requests,
+    first,
+    slots,
+    timeline.start,
+    old timeline.end,
+  )
 }
 
 // Returns a slot for each of a block's requests, which is empty for one that's dropped.
 fn lay_out(block: [Request], start: Frame, deadline: Frame, holding_from: Frame) -> List<Slot> {
   proved require can_open(block, start, deadline)
-  claim is_layout(block, result, start, deadline)
+  claim is_layout(block, result, start, deadline) and drops_in_turn(result, start)
 
   // Optional items go before any program is cut, even by the wait for its source.
   claim has_whole_programs(block, result) or has_only_programs(block, result)
@@ -334,7 +349,7 @@ fn fit(
   with_optional_items: Bool,
 ) -> List<Slot> {
   proved require can_open(block, start, deadline)
-  claim is_layout(block, result, start, deadline)
+  claim is_layout(block, result, start, deadline) and drops_in_turn(result, start)
   claim with_optional_items or has_only_programs(block, result)
 
   needs = needs_of(block, start, deadline).map(need => {
@@ -345,6 +360,7 @@ fn fit(
   for i, request in block {
     invariant is_within_wants(block, frames) and next + frames[i..].sum() <= deadline
     invariant slots.size == i and is_layout(block[..i], slots, start, next) and start <= next
+    invariant drops_in_turn(slots, start) and is_turn(slots, start, i, next)
     invariant with_optional_items or every j, each in block {
       each.need.is_program or if j < i { slots[j].length() == 0 } else { frames[j] == 0 }
     }
@@ -459,6 +475,16 @@ spec fn is_layout(block: [Request], slots: [Slot], start: Int, deadline: Int) ->
   }
 }
 
+// An empty slot is at the frame where its turn came.
+spec fn drops_in_turn(slots: [Slot], start: Int) -> Bool {
+  every i, slot in slots { slot.length() > 0 or is_turn(slots, start, i, slot.end) }
+}
+
+// The frame is the block's start, or the end of a slot that's played before the ith.
+spec fn is_turn(slots: [Slot], start: Int, i: Int, frame: Int) -> Bool {
+  frame == start or any a, slot in slots { a < i and slot.length() > 0 and slot.end == frame }
+}
+
 spec fn has_whole_programs(block: [Request], slots: [Slot]) -> Bool {
   slots.size == block.size
     and every i, request in block { not request.need.is_program or request.is_whole_in(slots[i]) }
@@ -531,13 +557,13 @@ spec fn adds_items_from(before: [Slot], after: [Slot], start: Int) -> Bool {
 }
 
 // Wherever an optional item has a slot, each program in its block has all the frames that it wants.
-pub spec fn puts_programs_first(slots: [Slot], requests: [Request]) -> Bool {
+pub spec fn puts_programs_first(slots: [Slot], requests: [Request], now: Int) -> Bool {
   every slot in slots {
     if slot.source is :item(_) {
       any j in 0..requests.size {
         requests[j].source == slot.source
           and requests[j].need.want > 0
-          and (requests[j].need.is_program or has_whole_block(slots, requests, j))
+          and (requests[j].need.is_program or has_whole_block(slots, requests, now, j))
       }
     }
   }
@@ -563,12 +589,14 @@ proof fn block_puts_programs_first(
   requests: [Request],
   first: Size,
   block: [Slot],
+  now: Int,
+  start: Int,
 ) {
   spec end = first + block.size
 
   require end == requests.size or (end < requests.size and requests[end].fixed_start is not none)
   require first == 0 or (first < requests.size and requests[first].fixed_start is not none)
-  require are_for_items(requests) and puts_programs_first(before, requests)
+  require are_for_items(requests) and puts_programs_first(before, requests, now)
   require keeps(before, after) and adds_just(before, after, block, block.size)
   require every slot in before {
     if slot.source is :item(_) {
@@ -580,18 +608,73 @@ proof fn block_puts_programs_first(
   require has_whole_programs(requests[first..end], block)
     or has_only_programs(requests[first..end], block)
 
-  claim puts_programs_first(after, requests)
+  require drops_in_turn(block, start)
+  require block.size == 0 or has_no_turn_before(before, requests, now, first, start)
+
+  claim puts_programs_first(after, requests, now)
+
+  prove every k in 0..requests.size {
+    if has_no_turn_before(before, requests, now, k, requests[k].until) {
+      has_no_turn_before(after, requests, now, k, requests[k].until)
+    }
+  }
+
+  prove every k in 0..first {
+    if requests[k].source is :item(_)
+        and timeline.never_cuts(before, requests[k].source, requests[k].until) {
+      timeline.never_cuts(after, requests[k].source, requests[k].until)
+    }
+  }
+
+  prove every j in 0..first {
+    if has_whole_block(before, requests, now, j) { has_whole_block(after, requests, now, j) }
+  }
+
+  prove every j, slot in block {
+    if slot.length() == 0 and requests[first + j].until <= slot.end {
+      has_no_turn_before(after, requests, now, first + j, requests[first + j].until)
+    }
+  }
+
+  prove if has_whole_programs(requests[first..end], block) {
+    every j in first..end { has_whole_block(after, requests, now, j) }
+  }
 }
 
-spec fn has_whole_block(slots: [Slot], requests: [Request], j: Int) -> Bool {
+pub spec fn has_whole_block(slots: [Slot], requests: [Request], now: Int, j: Int) -> Bool {
   0 <= j < requests.size and every k, request in requests {
     not request.need.is_program
       or (any i in min(j, k) + 1..max(j, k) + 1 { requests[i].fixed_start is not none })
       or timeline.gives(slots, request.source, request.need.want)
       or (request.source is :item(_)
         and request.until < end_of_time
-        and timeline.never_cuts(slots, request.source, request.until))
+        and timeline.never_cuts(slots, request.source, request.until)
+        and (timeline.plays(slots, request.source)
+          or request.until <= request.ready
+          or has_no_turn_before(slots, requests, now, k, request.until)))
   }
+}
+
+// This frame has come, or the kth request is held back until then by a fixed start, by the filler
+// on air or by an earlier item.
+pub spec fn has_no_turn_before(
+  slots: [Slot],
+  requests: [Request],
+  now: Int,
+  k: Int,
+  frame: Int,
+) -> Bool {
+  frame <= now
+    or (any i, request in requests {
+      i <= k and request.fixed_start is some(start) and frame <= start
+    })
+    or any b, slot in slots {
+      frame <= slot.end and match slot.source {
+        :holding => false
+        :filler(_) => b == 0
+        :item(_) => any i, request in requests { i < k and request.source == slot.source }
+      }
+    }
 }
 
 // The first request has no slot but the first.
@@ -642,11 +725,15 @@ spec fn Request.is_due(self) -> Bool {
   @fixed_start is some(start) and start < @until and @need.want > 0
 }
 
-// None asks for more than its request, and one that opens the block at a fixed start still insists.
+// None asks for more than its request, or for anything if it's only ready after its end. One that
+// opens the block at a fixed start still insists.
 pub spec fn are_needs_of(needs: [Need], block: [Request], start: Int, deadline: Int) -> Bool {
   needs.size == block.size and every i, need in needs {
     need.want <= block[i].need.want
       and need.is_program == block[i].need.is_program
+      and (need.want == 0
+        or block[i].until == end_of_time
+        or block[i].start_from(0) < block[i].until)
       and if i == 0 and block[0].is_due() and block[0].fixed_start == start {
         need.room == deadline and (sharing.insists(need) or not sharing.insists(block[0].need))
       }

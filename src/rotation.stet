@@ -54,17 +54,11 @@ pub fn Rotation.of(clips: [FillerClip]) -> Rotation fails Refusal {
 }
 
 // What the list says of one filler, to keep while it's on air even if the list is replaced.
-pub data Listing { media: MediaId, length: Length, shortest: Length, promotes: ItemId? }
-  where shortest <= length
+pub data Listing { length: Length, shortest: Length, promotes: ItemId? } where shortest <= length
 
 pub fn Rotation.listing(self, media: MediaId) -> Listing? {
   filler = try @fillers.first_where(filler => filler.media == media)
-  Listing {
-    media,
-    length: filler.length,
-    shortest: filler.shortest,
-    promotes: @promotes.get(media),
-  }
+  Listing { length: filler.length, shortest: filler.shortest, promotes: @promotes.get(media) }
 }
 
 // Sends a filler that has gone on air to the back.

@@ -1,9 +1,10 @@
 // The rules that the plan has to keep, and why the passing of time doesn't break them.
 
+import ./cues { Cues }
 import ./faults { Faults }
 import ./items { Entry }
 import ./order { Order }
-import ./timeline { ItemId, MediaId, Slot, Source, end_of_time }
+import ./timeline { Frame, ItemId, MediaId, Slot, Source, end_of_time }
 
 // Every program with a fixed start goes on air at that very frame, unless it has ended or its media
 // hasn't worked for the whole preroll.
@@ -94,10 +95,23 @@ pub spec fn plans_nothing_past_its_end(slots: [Slot], order: Order) -> Bool {
   }
 }
 
+// What the daemon had prepared when a plan was made, and when any other source would be ready.
+pub spec data Readiness { cues: Cues, prepared_by: Frame }
+
+pub spec fn Readiness.of(self, source: Source) -> Frame { @cues.ready(source, @prepared_by) }
+
 // Wherever a waiting optional item is planned, the waiting programs in its block are planned whole.
-pub spec fn puts_programs_first(slots: [Slot], order: Order, faults: Faults) -> Bool {
+pub spec fn puts_programs_first(
+  slots: [Slot],
+  order: Order,
+  faults: Faults,
+  readiness: Readiness,
+  now: Int,
+) -> Bool {
   every j in 0..order.upcoming.size {
-    if is_planned_optional(slots, order.upcoming[j]) { has_whole_block(slots, order, faults, j) }
+    if is_planned_optional(slots, order.upcoming[j]) {
+      has_whole_block(slots, order, faults, readiness, now, j)
+    }
   }
 }
 
@@ -106,17 +120,41 @@ pub spec fn is_planned_optional(slots: [Slot], entry: Entry) -> Bool {
 }
 
 // Each program that can air is planned whole, unless a fixed start comes between it and the jth
-// item, or it's late and has been skipped. A rest with a reported end plays up to that, if at all.
-// The item on air counts as number -1.
-pub spec fn has_whole_block(slots: [Slot], order: Order, faults: Faults, j: Int) -> Bool {
+// item, or it's late and has been skipped. The item on air counts as number -1.
+pub spec fn has_whole_block(
+  slots: [Slot],
+  order: Order,
+  faults: Faults,
+  readiness: Readiness,
+  now: Int,
+  j: Int,
+) -> Bool {
   every k, entry in order.upcoming {
     not entry.is_program
       or faults.has_failed(entry.media)
       or (faults.is_late(entry) and every slot in slots { slot.source != :item(entry.id) })
       or are_apart(order, j, k)
       or timeline.gives(slots, :item(entry.id), entry.length)
+      // A rest with a reported end plays up to that. It's left out only if that end has come by the
+      // time that it's ready, or by its turn.
       or (entry.until() < end_of_time
-        and timeline.never_cuts(slots, :item(entry.id), entry.until()))
+        and timeline.never_cuts(slots, :item(entry.id), entry.until())
+        and (timeline.plays(slots, :item(entry.id))
+          or entry.until() <= max(now, readiness.of(:item(entry.id)))
+          or has_no_turn_before(slots, order, k, entry.until())))
+  }
+}
+
+// The kth item is held back until this frame by a fixed start, by what's on air or by an earlier
+// item.
+pub spec fn has_no_turn_before(slots: [Slot], order: Order, k: Int, frame: Int) -> Bool {
+  order.follows_start(k, frame) or any b, slot in slots {
+    frame <= slot.end and match slot.source {
+      :holding => false
+      :filler(_) => b == 0
+      :item(id) => order.past.has(id)
+        or any i in 0..order.upcoming.size { i < k and order.upcoming[i].id == id }
+    }
   }
 }
 
@@ -257,17 +295,27 @@ pub proof fn fillers_survive_airing(
   claim airs_no_stale_filler(after, kept, promotes, before[0].source)
 }
 
-pub proof fn programs_survive_passing(slots: [Slot], before: Order, after: Order, faults: Faults) {
-  require after.has_moved_on_from(before)
-  require puts_programs_first(slots, before, faults) and plans_no_failed_item(slots, before, faults)
+pub proof fn programs_survive_passing(
+  slots: [Slot],
+  before: Order,
+  after: Order,
+  faults: Faults,
+  readiness: Readiness,
+  then: Int,
+  now: Int,
+) {
+  require after.has_moved_on_until(now + 1, before) and then <= now
+  require puts_programs_first(slots, before, faults, readiness, then)
+    and plans_no_failed_item(slots, before, faults)
   require plans_nothing_past_its_end(slots, before)
-  claim puts_programs_first(slots, after, faults) and plans_no_failed_item(slots, after, faults)
+  claim puts_programs_first(slots, after, faults, readiness, now)
+    and plans_no_failed_item(slots, after, faults)
   claim plans_nothing_past_its_end(slots, after)
 
   // The last item to be passed is the one that's now on air.
   spec last = before.upcoming.size - after.upcoming.size - 1
-  claim if has_whole_block(slots, before, faults, last) {
-    has_whole_block(slots, after, faults, -1)
+  claim if has_whole_block(slots, before, faults, readiness, then, last) {
+    has_whole_block(slots, after, faults, readiness, now, -1)
   }
 
   claim every k in 0..after.upcoming.size {
@@ -280,13 +328,18 @@ pub proof fn programs_survive_airing(
   after: [Slot],
   kept: Order,
   faults: Faults,
+  readiness: Readiness,
   frame: Int,
 ) {
   require timeline.is_rest_of(after, before, frame)
   require if before[0].source is :item(id) { kept.past.has(id) }
-  require puts_programs_first(before, kept, faults) and plans_no_failed_item(before, kept, faults)
+  require puts_programs_first(before, kept, faults, readiness, frame)
+    and plans_no_failed_item(before, kept, faults)
   require plans_nothing_past_its_end(before, kept)
-  claim puts_programs_first(after, kept, faults) and plans_no_failed_item(after, kept, faults)
+  claim puts_programs_first(after, kept, faults, readiness, frame)
+    and plans_no_failed_item(after, kept, faults)
   claim plans_nothing_past_its_end(after, kept)
-  claim if has_whole_block(before, kept, faults, -1) { has_whole_block(after, kept, faults, -1) }
+  claim if has_whole_block(before, kept, faults, readiness, frame, -1) {
+    has_whole_block(after, kept, faults, readiness, frame, -1)
+  }
 }

@@ -24,7 +24,7 @@ import ./order { Order }
 import ./planner { Request, Situation }
 import ./refusal { Refusal }
 import ./rotation { Listing, Rotation, Turns }
-import ./rules
+import ./rules { Readiness }
 import ./sharing
 import ./staleness { Staleness }
 import ./timeline {
@@ -76,6 +76,9 @@ pub type Schedule {
 
   // If viewers got the holding picture in the last frame, this is when it came up.
   holding_since: Frame? = none,
+
+  // When each source could be ready, as things stood when the plan was made.
+  readiness: ProofOnly<Readiness> = proof_only(Readiness { cues: Cues(), prepared_by: 0 }),
 }
   claim @plan.slots.size > 0 and @plan.end == end_of_time
   claim order.starts_from(@order.upcoming, @plan.start)
@@ -93,10 +96,6 @@ pub type Schedule {
     pending.booked.past.has(id) or any entry in pending.booked.upcoming {
       entry.id == id and entry.is_rest and entry.length == 0
     }
-  }
-
-  claim if @airing is some(airing) and airing.listing is some(listing) {
-    airing.source == :filler(listing.media)
   }
 
   claim if @airing is some(airing) {

@@ -77,6 +77,10 @@ pub spec fn gives(slots: [Slot], source: Source, frames: Int) -> Bool {
   frames <= 0 or any slot in slots { slot.source == source and slot.end - slot.start >= frames }
 }
 
+pub spec fn plays(slots: [Slot], source: Source) -> Bool {
+  any slot in slots { slot.source == source }
+}
+
 // If the source is played at all, it's played up to this frame.
 pub spec fn never_cuts(slots: [Slot], source: Source, end: Int) -> Bool {
   every slot in slots { slot.source != source or slot.end >= end }

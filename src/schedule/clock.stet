@@ -88,7 +88,15 @@ fn Schedule.begin(edit self) {
   }
 
   proof rules.survive_passing(@plan.slots, old @order, @order, @faults)
-  proof rules.programs_survive_passing(@plan.slots, old @order, @order, @faults)
+  proof rules.programs_survive_passing(
+    @plan.slots,
+    old @order,
+    @order,
+    @faults,
+    @readiness,
+    @now(),
+    @now(),
+  )
   proof rules.order_survives_passing(@plan.slots, old @order, @order, @airing?.source)
   proof rules.fillers_survive_passing(
     @plan.slots,
@@ -114,7 +122,15 @@ fn Schedule.air_until(edit self, frame: Frame) {
 
   @order.pass_fixed_starts(frame)
   proof rules.survive_passing(@plan.slots, old @order, @order, @faults)
-  proof rules.programs_survive_passing(@plan.slots, old @order, @order, @faults)
+  proof rules.programs_survive_passing(
+    @plan.slots,
+    old @order,
+    @order,
+    @faults,
+    @readiness,
+    @now(),
+    frame,
+  )
   proof rules.order_survives_passing(@plan.slots, old @order, @order, @airing?.source)
   proof rules.fillers_survive_passing(
     @plan.slots,
@@ -124,7 +140,14 @@ fn Schedule.air_until(edit self, frame: Frame) {
     @airing?.source,
   )
   @plan.skip_to(frame)
-  proof rules.programs_survive_airing(old @plan.slots, @plan.slots, @order, @faults, frame)
+  proof rules.programs_survive_airing(
+    old @plan.slots,
+    @plan.slots,
+    @order,
+    @faults,
+    @readiness,
+    frame,
+  )
   proof rules.order_survives_airing(old @plan.slots, @plan.slots, @order, frame)
   proof rules.fillers_survive_airing(
     old @plan.slots,

@@ -8,6 +8,7 @@ part of schedule
 spec fn Schedule.asks_for(self, requests: [Request]) -> Bool {
   requests.size == @order.upcoming.size + 1
     and @is_airing_request(requests[0])
+    and (every j in 1..requests.size { requests[j].ready == @readiness.of(requests[j].source) })
     and every j in 0..@order.upcoming.size {
       @is_request_for(requests[j + 1], @order.upcoming, j)
         or is_held_back(requests[j + 1], @order.upcoming[j])
@@ -85,7 +86,8 @@ proof fn order_carries_over(schedule: Schedule, requests: [Request]) {
 }
 
 proof fn programs_carry_over(schedule: Schedule, requests: [Request]) {
-  require schedule.asks_for(requests) and planner.puts_programs_first(schedule.plan.slots, requests)
+  require schedule.asks_for(requests)
+    and planner.puts_programs_first(schedule.plan.slots, requests, schedule.now())
   require planner.follows(schedule.plan.slots, requests, requests.size)
   require rules.plans_no_past_item(schedule.plan.slots, schedule.order, schedule.airing?.source)
   require if schedule.plan.slots[0].source is :item(_)
@@ -93,8 +95,69 @@ proof fn programs_carry_over(schedule: Schedule, requests: [Request]) {
     order.starts_from(schedule.order.upcoming, schedule.plan.slots[0].end)
   }
 
-  claim rules.puts_programs_first(schedule.plan.slots, schedule.order, schedule.faults)
+  require rules.keeps_order(schedule.plan.slots, schedule.order)
+  require rules.fills_last(schedule.plan.slots, schedule.order, schedule.airing?.source)
+  claim rules.puts_programs_first(
+    schedule.plan.slots,
+    schedule.order,
+    schedule.faults,
+    schedule.readiness,
+    schedule.now(),
+  )
   claim schedule.puts_programs_first_on_air()
+
+  spec slots = schedule.plan.slots
+  prove every j in -1..schedule.order.upcoming.size {
+    if planner.has_whole_block(slots, requests, schedule.now(), j + 1) {
+      rules.has_whole_block(
+        slots,
+        schedule.order,
+        schedule.faults,
+        schedule.readiness,
+        schedule.now(),
+        j,
+      )
+    }
+  } by {
+    block_carries_over(schedule, requests, j)
+  }
+
+  prove every j, entry in schedule.order.upcoming {
+    if rules.is_planned_optional(slots, entry) {
+      planner.has_whole_block(slots, requests, schedule.now(), j + 1)
+    }
+  }
+
+  // A filler can't open the plan while an item is still to come before the next fixed start.
+  prove every j, entry in schedule.order.upcoming {
+    if rules.is_planned_optional(slots, entry) and not rules.are_apart(schedule.order, -1, j) {
+      slots[0].source is not :filler(_) or schedule.airing?.source == slots[0].source
+    }
+  }
+}
+
+proof fn block_carries_over(schedule: Schedule, requests: [Request], j: Int) {
+  spec slots = schedule.plan.slots
+
+  require schedule.asks_for(requests) and planner.follows(slots, requests, requests.size)
+
+  claim if planner.has_whole_block(slots, requests, schedule.now(), j + 1) {
+    rules.has_whole_block(
+      slots,
+      schedule.order,
+      schedule.faults,
+      schedule.readiness,
+      schedule.now(),
+      j,
+    )
+  }
+
+  prove every k, entry in schedule.order.upcoming {
+    if planner.has_no_turn_before(slots, requests, schedule.now(), k + 1, entry.until()) {
+      entry.until() <= schedule.now()
+        or rules.has_no_turn_before(slots, schedule.order, k, entry.until())
+    }
+  }
 }
 
 proof fn fillers_carry_over(schedule: Schedule, requests: [Request], on_air: Source?) {

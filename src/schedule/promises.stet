@@ -27,11 +27,13 @@ pub spec fn Schedule.follows_running_order(self) -> Bool {
 }
 
 pub spec fn Schedule.puts_programs_first(self) -> Bool {
-  rules.puts_programs_first(@plan.slots, @order, @faults) and @puts_programs_first_on_air()
+  rules.puts_programs_first(@plan.slots, @order, @faults, @readiness, @now())
+    and @puts_programs_first_on_air()
 }
 
 // An optional item doesn't stay on air while a program in its block is cut, and a program isn't cut
-// on air while an optional item in its block is still planned.
+// on air while an optional item in its block is still planned. A rest with a reported end is whole
+// once it has played up to that.
 spec fn Schedule.puts_programs_first_on_air(self) -> Bool {
   airing = @airing else return true
   entry = airing.entry else return true
@@ -41,14 +43,14 @@ spec fn Schedule.puts_programs_first_on_air(self) -> Bool {
   order.starts_from(@order.upcoming, end)
     and if entry.is_program {
       end >= airing.since + entry.length
-        or (entry.until() < end_of_time and (not stays or end >= entry.until()))
+        or (entry.until() < end_of_time and end >= entry.until())
         or @faults.has_failed(entry.media)
         or (not stays and @is_awaited(entry.id))
         or every k, waiting in @order.upcoming {
           rules.are_apart(@order, -1, k) or not rules.is_planned_optional(@plan.slots, waiting)
         }
     } else {
-      not stays or rules.has_whole_block(@plan.slots, @order, @faults, -1)
+      not stays or rules.has_whole_block(@plan.slots, @order, @faults, @readiness, @now(), -1)
     }
 }
 

@@ -10,9 +10,11 @@ pub fn Schedule.replan(edit self, cues: Cues) {
   claim identical(@pending_take, old @pending_take)
   claim identical(@order, old @order) and @now() == old @now()
   claim @keeps_rules()
+  claim identical(@readiness, Readiness { cues, prepared_by: @prepared_by() })
 
   @joins = @find_joins(cues)
   @expiries = @find_expiries()
+  @readiness = proof_only(Readiness { cues, prepared_by: @prepared_by() })
   requests = [@airing_request()] + @requests(@order.upcoming, cues)
   var situation = Situation {
     now: @now(),
@@ -83,6 +85,8 @@ fn Schedule.requests(self, entries: [Entry], cues: Cues) -> List<Request> {
   claim result.size == entries.size
     and every j in 0..entries.size { @is_request_for(result[j], entries, j) }
 
+  claim every request in result { request.ready == cues.ready(request.source, @prepared_by()) }
+
   var requests = List<Request>(), staleness = Staleness(@order, @now())
   requests.reserve(entries.size)
   for i, entry in entries {
@@ -115,7 +119,8 @@ fn Schedule.requests(self, entries: [Entry], cues: Cues) -> List<Request> {
 // but goes stale by the program that it began with too.
 fn Schedule.playing_filler(self) -> Playing? {
   airing = try @airing
-  Listing { media, length, shortest, promotes: began_with } = try airing.listing
+  :filler(media) = airing.source else return none
+  Listing { length, shortest, promotes: began_with } = try airing.listing
   promotes = @rotation.promotes.get(media)
   if @is_stale_on_air(began_with) or @is_stale_on_air(promotes) or @faults.has_failed(media) {
     return none
