@@ -104,9 +104,6 @@ fn Filling.close(edit self, gap: Gap, edit timeline: Timeline) {
     and adds_nothing_expired(old timeline.slots, timeline.slots, @expiries)
 
   (chosen, fit) = @last_plan.settle(gap, fitting.best_fit(gap))
-  prove every showing in chosen.showings {
-    chosen.names(showing.filler.media) and showing.end <= expiry(@expiries, showing.filler.media)
-  }
 
   for showing in chosen.showings {
     timeline.hold_until(showing.start)

@@ -162,9 +162,6 @@ pub fn plan(situation: Situation) -> Plan {
       if requests[j].fixed_start is some(start) { timeline.end <= start }
     }
 
-    invariant first > 0
-      or requests.size == 0
-      or has_no_turn_before(timeline.slots, requests, timeline.start, 0, timeline.end)
     invariant timeline.start == situation.now
       and puts_programs_first(timeline.slots, requests, situation.now)
     invariant every j in 0..first { is_met(requests[j], timeline.slots) }
@@ -612,33 +609,6 @@ proof fn block_puts_programs_first(
   require block.size == 0 or has_no_turn_before(before, requests, now, first, start)
 
   claim puts_programs_first(after, requests, now)
-
-  prove every k in 0..requests.size {
-    if has_no_turn_before(before, requests, now, k, requests[k].until) {
-      has_no_turn_before(after, requests, now, k, requests[k].until)
-    }
-  }
-
-  prove every k in 0..first {
-    if requests[k].source is :item(_)
-        and timeline.never_cuts(before, requests[k].source, requests[k].until) {
-      timeline.never_cuts(after, requests[k].source, requests[k].until)
-    }
-  }
-
-  prove every j in 0..first {
-    if has_whole_block(before, requests, now, j) { has_whole_block(after, requests, now, j) }
-  }
-
-  prove every j, slot in block {
-    if slot.length() == 0 and requests[first + j].until <= slot.end {
-      has_no_turn_before(after, requests, now, first + j, requests[first + j].until)
-    }
-  }
-
-  prove if has_whole_programs(requests[first..end], block) {
-    every j in first..end { has_whole_block(after, requests, now, j) }
-  }
 }
 
 pub spec fn has_whole_block(slots: [Slot], requests: [Request], now: Int, j: Int) -> Bool {

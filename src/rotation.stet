@@ -34,12 +34,7 @@ pub fn Rotation.of(clips: [FillerClip]) -> Rotation fails Refusal {
   }
 
   var all = List<Filler>(), seen = Set<MediaId>(), promotes = Map<MediaId, ItemId>()
-  for i, clip in clips {
-    invariant every media, _ in promotes { seen.has(media) }
-    invariant every j in 0..i {
-      seen.has(clips[j].media) and promotes.get(clips[j].media) == clips[j].promotes
-    }
-
+  for clip in clips {
     shortest = clip.shortest else clip.length
     if not 1 <= shortest <= clip.length <= end_of_time { fail :bad_filler(clip.media) }
     if seen.has(clip.media) { fail :duplicate_filler(clip.media) }

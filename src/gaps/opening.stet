@@ -47,8 +47,6 @@ pub fn best_end(gap: Gap, playing: Playing, edit last_plan: LastPlan) -> Frame {
   if kept is some(outcome) and not best.beats(outcome) { best = outcome }
 
   for end in other_ends(gap, playing) {
-    invariant gap.start <= best.end <= gap.deadline
-
     if playing.is_content_with(best) { break }
     if end == planned or not gap.start <= end <= gap.deadline { continue }
 

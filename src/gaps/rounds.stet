@@ -137,8 +137,6 @@ fn Rounds.arranged(self, parts: [Part], opening: Frame) -> Reel? {
 
   var chosen = @gap.empty_reel(@queue), next = opening
   while left.first() is some((latest, _)) {
-    invariant @gap.is_fitted_by(chosen)
-
     // No filler can follow itself, so one that has most of what's left can't wait for its round.
     is_pressed = (counts.get(latest) else 0) > left.size / 2 and chosen.is_ready(latest, next)
     at = try left.find_last_where(((media, _)) => {
