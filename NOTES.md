@@ -40,6 +40,8 @@ README.md explains the words that are used here.
 
 ### Failed media and late programs
 - A fixed start holds even if its own media has failed. What's before it is cut as usual, and what follows it moves up to that frame. Once that frame has aired with the media failed, the program is over.
+- A program can join late even if its media is restored at the very frame of its fixed start. What's before it ends at that start, the holding picture covers the wait, and its switch comes in the same list as its `prepare`. If an operator moves or lifts its start first, it's no longer late, and plays from its first frame.
+- A late program ends where it would have ended, so a live one's length counts from its fixed start. `losses` lists it with the frames that it gets, for `failed_media`.
 - A late program is skipped if it would have ended by the time that it's ready, even by shortening it for other programs, or by an end that's reported during its wait. A live one doesn't end at its expected length, so that alone never skips it. Until its fixed start has aired, a skipped one comes back if a report makes time for it, and takes a new preroll.
 - A late program counts as started during its wait. So its start can't be moved, an end that's still to come can be reported, and if its media fails again it's over.
 
@@ -55,6 +57,7 @@ README.md explains the words that are used here.
 - A filler airs for less than its `shortest` only once it's on air: if its media fails, if a fixed start is brought forward into it, if a program is taken, if programs will use its time, or if it's a trailer that has gone stale.
 
 ### Fillers that are trailers
+- One keeps a filler's rules, is favored however recently it aired, and is never a loss. Its program needn't be in the running order, and no id is refused.
 - One is chosen only for the gaps that come before its program in the running order, or for any gap while that program is unknown. So it isn't played in the time of a program that's left out.
 - If the fillers are replaced while one is on air, it's cut off once it's stale by either the program that it began with or the one that it names now.
 - A gap gets the fillers that it would if none were a trailer, if that leaves less holding picture or saves a repeat. Plain fillers, even one on air, are then shortened, dropped or exchanged for each trailer in turn that they can make room for, with no more holding picture and no added repeat. No trailer is shortened for that. If there's to be holding picture anyway, it may come first, while the trailers get ready.
@@ -64,24 +67,30 @@ README.md explains the words that are used here.
 ### The limits of the searches
 - A gap of more than 216,000 frames needs no exact fit. Fillers are taken as they come until that much is left, so a short filler can crowd out one that's hours long and would have fitted exactly. Plain fillers that take more than that make room only for all of the trailers at once.
 - The search for an exact fit with any repeats covers up to 216,000 frames too. It can miss a fit among many fillers that are shorter than the notice.
+- A gap is planned as far as one airing for each filler and 2,000 more. `plan` shows what's beyond as the holding picture, and no repeats in the later gaps, until `advance` puts them there, about 1,000 airings ahead.
 - Fillers that are shorter than the preroll can't always be chained at short notice, so a report can still cost up to the preroll of them.
 
 ### Edits
+- An edit makes its changes in order, and the instructions give only the net change. Each names an item that's waiting, or inserts a new one.
+- An item that's removed isn't a loss, and its id stays used.
 - A live program that has ended before its turn is over, so an edit can't name it. If it has a fixed start, `set_fixed_start` can still lift that.
 - Moving an item before itself changes nothing.
-- A replacement can change anything but the id, even from a program to an optional item. Its length replaces any forecast.
-- An item is prepared afresh only if its media differs once the whole edit is done. A switch to it that's still for the same frame isn't given again.
+- A replacement can change anything but the id, even from a program to an optional item. It keeps its place and its trailers, and its length replaces any forecast.
+- An item is released and prepared afresh only if its media differs once the whole edit is done. A switch to it that's still for the same frame isn't given again.
 
 ### Takes
+- A take puts its program ahead of all the waiting items. It's refused for an optional item, for a program with a fixed start or failed media, while another take is pending, or if a fixed start would come by the frame at which the program is ready.
 - A take interrupts the source of the last frame that aired, so an item whose switch is due at that very frame is still waiting.
 - What's on air plays until the taken program is ready, even if it's a trailer and the take shortens a later program. If it ends sooner, the holding picture covers the wait, and no other item or filler starts in it.
-- A take lapses as soon as it would be refused: if the program is removed, ends, fails, becomes optional or gets a fixed start, or if a fixed start comes by the frame at which it's ready. It doesn't come back.
+- A pending take lapses as soon as it would be refused, or its program is removed or ends. What's on air then carries on, and the take doesn't come back.
 - A program whose take lapses waits in its own place in the order. While the take is pending, an edit that moves it, or puts an item before it, is about that place. If an edit gives it new media, it goes on air once that's ready.
 - Once it's on air, a taken program can be shortened for other programs like any other, as far as its `shortest`.
 - A program that's cut by a take and has no rest is listed as a loss for `no_time`, until it has left the air.
 
 ### Rests
-- The rest is in the plan from the take on, and can be moved or removed at once. Until the cut, it follows the reports about the program on air, and there's none if that ends or fails first. A forecast under the rest's own id outranks a forecast under the program's. Otherwise the later report holds, until an end has come.
+- A rest has its program's media, and waits directly after the taken program. It's in the plan from the take on, can be moved or removed at once, and can be interrupted again. No trailer airs for it under either id.
+- A live program is rejoined for what was left of it, and from the cut on, its end is reported under the rest's id. An end that was reported already holds for the rest. If that has come by its turn, the rest doesn't air and isn't a loss.
+- Until the cut, a rest follows the reports about the program on air, and there's none if that ends or fails first. A forecast under the rest's own id outranks a forecast under the program's. Otherwise the later report holds, until an end has come.
 - An end that's still to come can be reported for any live rest, even while it waits. Once that end has come the rest is over, and it can't be taken for that frame or a later one.
 - A rest with a reported end takes up any time before that end. So the programs before it aren't shortened into that time for the programs after it, unless the rest has a `shortest` and is cut first.
 - A rest can't be replaced or given a fixed start. Both are refused as `already_started`.
@@ -89,4 +98,4 @@ README.md explains the words that are used here.
 - A rest's id has to be new. It stays used if a program was on air at the take, even if there turns out to be no rest, and is left free otherwise.
 - A rest whose program has already aired for its `shortest` may be shortened to one frame.
 - A late recording that's cut before viewers have joined it resumes from its first frame. So may one that has just been skipped, if it would have ended at the very frame when it's ready.
-- A rest's loss gives only the frames that it gets under its own id.
+- `losses` lists a rest in place of its program, with only the frames that it gets under its own id.

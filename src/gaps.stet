@@ -1,10 +1,9 @@
-// Fills the gaps of one plan, in their order. Each gap takes three steps, whose modules are in
-// gaps/:
+// Fills the gaps of one plan, in their order. Each takes three steps, which are in gaps/:
 // 1. If the filler on air opens it, `opening` chooses that filler's end.
 // 2. `fitting` tries several fits for what's left, and returns the best.
 // 3. `keeping` uses the last plan's fit instead, if the gap is unchanged and the new one is worse.
 //
-// `ranking` has every rule for which of two fits is the better.
+// All three ask `ranking` which of two fits is the better.
 
 must only panic explicitly
 

@@ -14,8 +14,8 @@ part schedule/promises, schedule/lemmas
 import ./cues { Cues, Switch }
 import ./edits { Change, Terms }
 import ./faults { Faults }
-import ./gaps/fillers { Filler, Offer }
 import ./gaps
+import ./gaps/fillers { Filler, Offer }
 import ./gaps/keeping { Fit }
 import ./gaps/opening { Playing }
 import ./gaps/pool { Pool }
