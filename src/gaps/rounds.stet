@@ -120,8 +120,8 @@ fn Rounds.parts_of(self, chosen: Reel) -> List<Part> {
   firsts + repeats
 }
 
-// Returns a reel, if the parts can be played from `opening` with no break. They go
-// in rounds, with the trailers first in each as far as they're ready.
+// Returns a reel, if the parts can be played from `opening` with no break. They go in rounds,
+// with the trailers first in each as far as they're ready.
 fn Rounds.arranged(self, parts: [Part], opening: Frame) -> Reel? {
   claim if result is some(chosen) { @gap.is_fitted_by(chosen) }
 

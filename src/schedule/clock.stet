@@ -62,6 +62,10 @@ fn Schedule.begin(edit self) {
   claim if @airing?.entry is some(entry) { (old @order).upcoming.has(entry) }
   claim @keeps_rules()
 
+  spec slots = @plan.slots
+  spec before = @order
+  spec now = @now()
+
   slot = @plan.slots[0]
   if @airing?.source is some(:filler(media)) {
     @pause_ends.retain((_, end) => end > slot.start)
@@ -87,24 +91,10 @@ fn Schedule.begin(edit self) {
     }
   }
 
-  proof rules.survive_passing(@plan.slots, old @order, @order, @faults)
-  proof rules.programs_survive_passing(
-    @plan.slots,
-    old @order,
-    @order,
-    @faults,
-    @readiness,
-    @now(),
-    @now(),
-  )
-  proof rules.order_survives_passing(@plan.slots, old @order, @order, @airing?.source)
-  proof rules.fillers_survive_passing(
-    @plan.slots,
-    old @order,
-    @order,
-    @rotation.promotes,
-    @airing?.source,
-  )
+  proof rules.survive_passing(slots, before, @order, @faults)
+  proof rules.programs_survive_passing(slots, before, @order, @faults, @readiness, now, now)
+  proof rules.order_survives_passing(slots, before, @order, @airing?.source)
+  proof rules.fillers_survive_passing(slots, before, @order, @rotation.promotes, @airing?.source)
   (@airing, @planned_end) = (airing, slot.end)
 }
 
@@ -117,46 +107,23 @@ fn Schedule.air_until(edit self, frame: Frame) {
   claim @has_passed_in_turn(old self, frame)
   claim @keeps_rules()
 
+  spec slots = @plan.slots
+  spec before = @order
+  spec now = @now()
+
   is_holding = frame <= @shown_from(@plan.slots[0])
   @holding_since = if is_holding { @holding_since else @now() } else { none }
 
   @order.pass_fixed_starts(frame)
-  proof rules.survive_passing(@plan.slots, old @order, @order, @faults)
-  proof rules.programs_survive_passing(
-    @plan.slots,
-    old @order,
-    @order,
-    @faults,
-    @readiness,
-    @now(),
-    frame,
-  )
-  proof rules.order_survives_passing(@plan.slots, old @order, @order, @airing?.source)
-  proof rules.fillers_survive_passing(
-    @plan.slots,
-    old @order,
-    @order,
-    @rotation.promotes,
-    @airing?.source,
-  )
+  proof rules.survive_passing(slots, before, @order, @faults)
+  proof rules.programs_survive_passing(slots, before, @order, @faults, @readiness, now, frame)
+  proof rules.order_survives_passing(slots, before, @order, @airing?.source)
+  proof rules.fillers_survive_passing(slots, before, @order, @rotation.promotes, @airing?.source)
   @plan.skip_to(frame)
-  proof rules.programs_survive_airing(
-    old @plan.slots,
-    @plan.slots,
-    @order,
-    @faults,
-    @readiness,
-    frame,
-  )
-  proof rules.order_survives_airing(old @plan.slots, @plan.slots, @order, frame)
-  proof rules.fillers_survive_airing(
-    old @plan.slots,
-    @plan.slots,
-    @order,
-    @rotation.promotes,
-    frame,
-  )
-  proof rules.survive_airing(old @plan.slots, @plan.slots, @order, @faults, frame)
+  proof rules.programs_survive_airing(slots, @plan.slots, @order, @faults, @readiness, frame)
+  proof rules.order_survives_airing(slots, @plan.slots, @order, frame)
+  proof rules.fillers_survive_airing(slots, @plan.slots, @order, @rotation.promotes, frame)
+  proof rules.survive_airing(slots, @plan.slots, @order, @faults, frame)
 }
 
 // If the live program on air is due to end within the notice of `target`, and no end has been
